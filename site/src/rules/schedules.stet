@@ -1,0 +1,69 @@
+// What a habit asks for, and what it asked for in the past.
+import ./days { Day, Weekday }
+
+pub type Quota = Int where 1 <= it <= 7
+pub type Weekdays = List<Weekday> where it.size >= 1
+
+pub type Schedule = daily | on_days(Weekdays) | weekly(Quota)
+
+pub data Change { from: Day, schedule: Schedule }
+
+// Every schedule that a habit has had. `first` applies from `start` until the first change.
+pub type Timeline {
+  pub readonly start: Day,
+  pub readonly first: Schedule,
+  pub readonly changes: List<Change> = [],
+}
+  claim every change in @changes { @start < change.from }
+  claim every later in 0..@changes.size {
+    every earlier in 0..later { @changes[earlier].from < @changes[later].from }
+  }
+
+pub fn Timeline.new(start: Day, schedule: Schedule) -> Timeline {
+  claim every day: Int {
+    result.on(day) == if day < start { none } else { some(schedule) }
+  }
+
+  Timeline { start, first: schedule }
+}
+
+// Returns the schedule in force on a day, or none if the habit hadn't started.
+pub fn Timeline.on(self, day: Int) -> Schedule? {
+  if day < @start { return none }
+  @changes.last_where(change => change.from <= day)?.schedule else @first
+}
+
+// Puts a schedule in force from a day on, in place of any that were planned for then or later.
+pub fn Timeline.change(edit self, from: Day, schedule: Schedule) {
+  claim @start == old @start
+  claim every day: Int {
+    if day < from { @on(day) == (old self).on(day) }
+  }
+
+  claim every day: Int {
+    if day >= from and day >= @start { @on(day) == schedule }
+  }
+
+  if from <= @start {
+    self = Timeline(@start, schedule)
+    return
+  }
+
+  if @changes.find_where(change => change.from >= from) is some(at) { @changes.truncate(at) }
+  if @latest().schedule != schedule { @changes.push(Change { from, schedule }) }
+}
+
+// Returns the last schedule and the day that it begins, which may still be to come.
+pub fn Timeline.latest(self) -> Change {
+  @changes.last() else Change { from: @start, schedule: @first }
+}
+
+// Stretches the first schedule back to an earlier day.
+pub fn Timeline.start_by(edit self, start: Day) {
+  claim @start == min(start, old @start)
+  claim every day: Int {
+    if day >= old @start { @on(day) == (old self).on(day) }
+  }
+
+  @start = min(start, @start)
+}
