@@ -1,0 +1,38 @@
+import ./days { Day }
+import ./schedules { Timeline }
+
+pub type Color = green | teal | blue | violet | pink | red | orange | gold
+
+pub type Symbol =
+  | star
+  | stretch
+  | swim
+  | phone
+  | book
+  | walk
+  | weights
+  | bicycle
+  | water
+  | food
+  | sleep
+  | music
+  | pen
+  | language
+  | plant
+  | medicine
+
+// What a habit is called and how it's drawn. None of this affects how its days are judged.
+pub data Label { name: Text, symbol: Symbol = :star, color: Color = :green }
+
+pub data Habit { key id: Int, label: Label, timeline: Timeline, checks: Set<Day> = Set() }
+
+pub fn Habit.is_checked(self, day: Int) -> Bool { Day.of(day) is some(it) and @checks.has(it) }
+
+pub fn Habit.set_checked(edit self, day: Day, is_checked: Bool) {
+  claim @is_checked(day) == is_checked
+  claim every other: Int {
+    other == day or @is_checked(other) == (old self).is_checked(other)
+  }
+
+  if is_checked { @checks.add(day) } else { @checks.swap_remove(day) }
+}

@@ -1,0 +1,100 @@
+// What each day asks of a habit, and how it's judged.
+//
+// A day is judged by what it asked for that morning, which depends on nothing that comes after it.
+// So a week is never failed as a whole. A weekly habit misses a day when it was urgent on that day
+// and wasn't done, and that's why a schedule can change midweek without touching the past.
+import ./days { Day, monday_of, next_monday, weekday }
+import ./habits { Habit }
+import ./pauses { Pause }
+import ./schedules { Quota }
+
+// All that it takes to judge a habit. The pauses may include some that are for other habits.
+pub data Logbook { habit: Habit, pauses: List<Pause> }
+
+// Where a weekly habit stands on the morning of a day.
+pub data Week {
+  quota: Quota,
+  paused: Int,     // The paused days in the whole week.
+  done: Int,       // The check marks that count, before this day.
+  days_left: Int,  // The days from this one to Sunday that aren't paused.
+}
+
+// Each paused day takes one off the quota, since it might have been the day that the habit was
+// done. With any less, falling ill on Friday could turn Wednesday's rest into a miss.
+pub fn Week.goal(self) -> Int { max(0, @quota - @paused) }
+
+pub fn Week.needed(self) -> Int { max(0, @goal() - @done) }
+
+pub type Demand = not_started | paused | urgent | can_wait
+
+// Only today can be `due`. A later day is `upcoming`, unless it's paused or before the start.
+pub type Verdict = not_started | paused | done | rest | missed | due | upcoming
+
+pub fn Logbook.is_paused(self, day: Int) -> Bool {
+  @pauses.any(pause => pause.covers(@habit.id, day))
+}
+
+// A check mark on a paused day is kept, but counts for nothing while the pause is there.
+pub fn Logbook.is_done(self, day: Int) -> Bool {
+  day >= @habit.timeline.start and @habit.is_checked(day) and not @is_paused(day)
+}
+
+pub fn Logbook.week_at(self, day: Day, quota: Quota) -> Week {
+  spec monday = monday_of(day)
+  claim result.quota == quota
+  claim result.paused == range_list(monday, monday + 7).count(it => @is_paused(it))
+  claim result.done == range_list(monday, day).count(it => @is_done(it))
+  claim result.days_left == range_list(day, monday + 7).count(it => not @is_paused(it))
+
+  var week = Week { quota, paused: 0, done: 0, days_left: 0 }
+  for other in monday_of(day)..next_monday(day) {
+    invariant week.paused == range_list(monday, other).count(it => @is_paused(it))
+    invariant week.done == range_list(monday, min(other, day)).count(it => @is_done(it))
+    invariant week.days_left == range_list(day, max(other, day)).count(it => not @is_paused(it))
+
+    if @is_paused(other) {
+      week.paused += 1
+    } else if other >= day {
+      week.days_left += 1
+    } else if @is_done(other) {
+      week.done += 1
+    }
+  }
+
+  week
+}
+
+// Returns what a day asks for in the morning. Its own check mark makes no difference.
+pub fn Logbook.demand(self, day: Day) -> Demand {
+  schedule = @habit.timeline.on(day) else return :not_started
+  if @is_paused(day) { return :paused }
+
+  is_urgent = match schedule {
+    :daily => true
+    :on_days(weekdays) => weekdays.has(weekday(day))
+    :weekly(quota) => {
+      week = @week_at(day, quota)
+      week.needed() >= week.days_left
+    }
+  }
+
+  if is_urgent { :urgent } else { :can_wait }
+}
+
+pub fn Logbook.verdict(self, day: Day, today: Day) -> Verdict {
+  claim (result == :paused) == (day >= @habit.timeline.start and @is_paused(day))
+  claim (result == :done) == (day <= today and @is_done(day))
+
+  // Nobody is blamed for a day that isn't over, or one on which they were told that it could wait.
+  claim (result == :missed)
+    == (day < today and @demand(day) == :urgent and not @habit.is_checked(day))
+
+  match @demand(day) {
+    :not_started => :not_started
+    :paused => :paused
+    _ if day > today => :upcoming
+    _ if @habit.is_checked(day) => :done
+    :can_wait => :rest
+    :urgent => if day == today { :due } else { :missed }
+  }
+}

@@ -1,0 +1,19 @@
+import ./days { Day }
+
+// A pause of `every_habit` also covers the habits that are added after it's planned.
+pub type Scope = every_habit | only(habit_ids: List<Int>)
+
+// A vacation or an illness. It includes both its first day and its last, and may overlap others.
+pub data Pause { reason: Text, first: Day, last: Day, scope: Scope = :every_habit }
+  where first <= last
+
+pub fn Pause.applies_to(self, habit_id: Int) -> Bool {
+  match @scope {
+    :every_habit => true
+    :only(habit_ids) => habit_ids.has(habit_id)
+  }
+}
+
+pub fn Pause.covers(self, habit_id: Int, day: Int) -> Bool {
+  @first <= day <= @last and @applies_to(habit_id)
+}

@@ -1,0 +1,23 @@
+// Lets a test draw a habit's days as a line of text, which begins on a Monday.
+import ./days { Day }
+import ./habits { Habit, Label }
+import ./judging { Logbook }
+import ./pauses { Pause }
+import ./schedules { Schedule, Timeline }
+
+// This is February 1, 2027.
+pub const monday: Day = 20_850
+
+// An x is a check mark, a ~ is a paused day, a * is both, and a dot is neither. Spaces part the
+// weeks.
+pub fn sketch(schedule: Schedule, days: Str) -> Logbook {
+  var habit = Habit { id: 1, label: Label { name: "Swim" }, timeline: Timeline(monday, schedule) }
+  var pauses = List<Pause>()
+  for offset, mark in days.replace(" ", "").bytes {
+    day = monday + offset
+    if mark is 'x' | '*' { habit.set_checked(day, true) }
+    if mark is '~' | '*' { pauses.push(Pause { reason: "Away", first: day, last: day }) }
+  }
+
+  Logbook { habit, pauses }
+}
