@@ -1,0 +1,134 @@
+// The promises that the page makes about its verdicts. Each is proved for every habit, every set of
+// pauses and every day, and none of this is in the built page.
+import ./days { Day, monday_of, next_monday, weekday }
+import ./judging { Logbook }
+import ./schedules { Quota }
+
+spec fn paused_between(log: Logbook, from: Int, to: Int) -> Int {
+  range_list(from, to).count(it => log.is_paused(it))
+}
+
+spec fn open_between(log: Logbook, from: Int, to: Int) -> Int {
+  range_list(from, to).count(it => not log.is_paused(it))
+}
+
+spec fn done_between(log: Logbook, from: Int, to: Int) -> Int {
+  range_list(from, to).count(it => log.is_done(it))
+}
+
+// Counts the days on which the habit was neither done nor paused.
+spec fn skipped_between(log: Logbook, from: Int, to: Int) -> Int {
+  to - from - paused_between(log, from, to) - done_between(log, from, to)
+}
+
+pub proof fn set_days_are_urgent(log: Logbook, day: Day) {
+  require not log.is_paused(day)
+  claim if log.habit.timeline.on(day) == :daily { log.demand(day) == :urgent }
+  claim if log.habit.timeline.on(day) is some(:on_days(weekdays)) {
+    (log.demand(day) == :urgent) == weekdays.has(weekday(day))
+  }
+}
+
+// A weekly habit is urgent exactly when the check marks still needed equal or exceed the days left.
+pub proof fn urgent_when_days_run_out(log: Logbook, day: Day, quota: Quota) {
+  require log.habit.timeline.on(day) == :weekly(quota) and not log.is_paused(day)
+
+  spec goal = quota - paused_between(log, monday_of(day), next_monday(day))
+  spec needed = goal - done_between(log, monday_of(day), day)
+  spec days_left = open_between(log, day, next_monday(day))
+  claim (log.demand(day) == :urgent) == (needed >= days_left)
+
+  // Put another way, it's urgent once the week's spare days are spent, whatever is paused later on.
+  claim (log.demand(day) == :urgent) == (skipped_between(log, monday_of(day), day) >= 7 - quota)
+
+  days_add_up(log, monday_of(day), day, next_monday(day))
+}
+
+proof fn days_add_up(log: Logbook, from: Int, day: Int, to: Int) {
+  require from <= day <= to
+  decreases to - day
+  claim paused_between(log, from, to) + open_between(log, day, to)
+    == paused_between(log, from, day) + to - day
+  claim if day < to and not log.is_paused(day) { open_between(log, day, to) >= 1 }
+
+  if day < to { days_add_up(log, from, day, to - 1) }
+}
+
+// A day's verdict depends on no schedule but the one that was in force on that day.
+pub proof fn judged_by_its_own_schedule(before: Logbook, after: Logbook, day: Day, today: Day) {
+  require after.pauses == before.pauses and after.habit.id == before.habit.id
+  require after.habit.checks == before.habit.checks
+  require after.habit.timeline.start == before.habit.timeline.start
+  require after.habit.timeline.on(day) == before.habit.timeline.on(day)
+  claim after.verdict(day, today) == before.verdict(day, today)
+
+  no_new_misses(before, after, day, today)
+  no_new_misses(after, before, day, today)
+}
+
+// Says that `after` differs from `before` only by having more paused days or more check marks.
+pub spec fn only_adds(before: Logbook, after: Logbook) -> Bool {
+  after.habit.timeline.start == before.habit.timeline.start
+    and every day: Int {
+      if before.is_paused(day) { after.is_paused(day) }
+    }
+    and every day: Int {
+      if before.habit.is_checked(day) { after.habit.is_checked(day) }
+    }
+}
+
+// Adding a pause or filling in a check mark never makes any day urgent, or turns one into a miss.
+pub proof fn no_new_misses(before: Logbook, after: Logbook, day: Day, today: Day) {
+  require only_adds(before, after)
+  require after.habit.timeline.on(day) == before.habit.timeline.on(day)
+  claim if after.demand(day) == :urgent { before.demand(day) == :urgent }
+  claim if after.verdict(day, today) == :missed { before.verdict(day, today) == :missed }
+
+  if not after.is_paused(day) and after.habit.timeline.on(day) is some(:weekly(quota)) {
+    urgent_when_days_run_out(before, day, quota)
+    urgent_when_days_run_out(after, day, quota)
+    no_more_skipped(before, after, monday_of(day), day)
+  }
+}
+
+proof fn no_more_skipped(before: Logbook, after: Logbook, from: Int, to: Int) {
+  require only_adds(before, after) and from <= to
+  decreases to - from
+  claim skipped_between(after, from, to) <= skipped_between(before, from, to)
+
+  if from < to { no_more_skipped(before, after, from, to - 1) }
+}
+
+spec fn has_miss(log: Logbook, from: Day, to: Day, today: Day) -> Bool {
+  any day in from..to { log.verdict(day, today) == :missed }
+}
+
+// A finished week with one quota has a miss exactly if it fell short. So whoever meets the quota
+// keeps their streak, and whoever waits until the page says "must" still meets the quota.
+pub proof fn a_week_has_a_miss_if_it_fell_short(
+  log: Logbook,
+  monday: Day,
+  quota: Quota,
+  today: Day,
+) {
+  require weekday(monday) == 1 and monday + 7 <= today
+  require every day in monday..monday + 7 { log.habit.timeline.on(day) == :weekly(quota) }
+
+  spec goal = quota - paused_between(log, monday, monday + 7)
+  claim has_miss(log, monday, monday + 7, today) == (done_between(log, monday, monday + 7) < goal)
+
+  misses_so_far(log, monday, monday + 7, quota, today)
+}
+
+proof fn misses_so_far(log: Logbook, monday: Day, to: Day, quota: Quota, today: Day) {
+  require weekday(monday) == 1 and monday <= to <= monday + 7 and to <= today
+  require every day in monday..to { log.habit.timeline.on(day) == :weekly(quota) }
+  decreases to - monday
+  claim has_miss(log, monday, to, today) == (skipped_between(log, monday, to) > 7 - quota)
+
+  if monday < to {
+    misses_so_far(log, monday, to - 1, quota, today)
+    prove monday_of(to - 1) == monday
+    if not log.is_paused(to - 1) { urgent_when_days_run_out(log, to - 1, quota) }
+  }
+}
