@@ -1,0 +1,98 @@
+// A streak is a run of check marks with no missed day among them. Counting check marks, and not
+// days or weeks, lets one streak carry on through any change of schedule.
+import ./days { Day }
+import ./judging { Logbook, Verdict }
+
+pub data Streaks { current: Int = 0, best: Int = 0 }
+
+// Returns the streaks after one more day.
+pub fn Streaks.after(self, verdict: Verdict) -> Streaks {
+  match verdict {
+    :done => Streaks { current: @current + 1, best: max(@best, @current + 1) }
+    :missed => Streaks { current: 0, best: @best }
+    :not_started | :paused | :rest | :due | :upcoming => self
+  }
+}
+
+spec fn streaks_of(verdicts: [Verdict]) -> (Int, Int) {
+  last = verdicts.last() else return (0, 0)
+  (current, best) = streaks_of(verdicts[..verdicts.size - 1])
+  next = if last == :missed { 0 } else if last == :done { current + 1 } else { current }
+  (next, max(best, next))
+}
+
+spec fn is_unbroken(verdicts: [Verdict], from: Int, to: Int) -> Bool {
+  every at in from..to { verdicts.get(at) != :missed }
+}
+
+spec fn marks(verdicts: [Verdict], from: Int, to: Int) -> Int {
+  range_list(from, to).count(at => verdicts.get(at) == :done)
+}
+
+pub fn count_streaks(verdicts: [Verdict]) -> Streaks {
+  spec size = verdicts.size
+  claim (result.current, result.best) == streaks_of(verdicts)
+
+  // The current streak is all the check marks since the last miss.
+  claim any from in 0..=size {
+    (from == 0 or verdicts[from - 1] == :missed)
+      and is_unbroken(verdicts, from, size)
+      and result.current == marks(verdicts, from, size)
+  }
+
+  // The best is the highest that the current streak has ever been.
+  claim every to in 0..=size { streaks_of(verdicts[..to]).0 <= result.best }
+  claim any to in 0..=size { streaks_of(verdicts[..to]).0 == result.best }
+
+  var streaks = Streaks {}
+  spec var run_start = 0
+  spec var best_end = 0
+  for at, verdict in verdicts {
+    invariant (streaks.current, streaks.best) == streaks_of(verdicts[..at])
+    invariant 0 <= streaks.current <= streaks.best <= at
+    invariant 0 <= run_start <= at and (run_start == 0 or verdicts[run_start - 1] == :missed)
+    invariant is_unbroken(verdicts, run_start, at)
+      and streaks.current == marks(verdicts, run_start, at)
+    invariant every to in 0..=at { streaks_of(verdicts[..to]).0 <= streaks.best }
+    invariant 0 <= best_end <= at and streaks_of(verdicts[..best_end]).0 == streaks.best
+
+    streaks = streaks.after(verdict)
+    spec run_start = if verdict == :missed { at + 1 } else { run_start }
+    spec best_end = if streaks.current == streaks.best { at + 1 } else { best_end }
+  }
+
+  streaks
+}
+
+// A paused day neither extends nor breaks a streak: both streaks are as if it had never been.
+pub proof fn a_paused_day_is_skipped(before: [Verdict], after: [Verdict]) {
+  decreases after.size
+  claim streaks_of(before + [Verdict.paused] + after) == streaks_of(before + after)
+
+  if after.size > 0 { a_paused_day_is_skipped(before, after[..after.size - 1]) }
+}
+
+// Returns the verdict on each day from `first` to `last`.
+pub fn verdicts_between(log: Logbook, first: Day, last: Day, today: Day) -> List<Verdict> {
+  claim result.size == max(0, last + 1 - first)
+  claim every at, verdict in result { verdict == log.verdict(first + at, today) }
+
+  List.filled_by(max(0, last + 1 - first), at => log.verdict(first + at, today))
+}
+
+// Returns the verdict on each day that the habit has had, including today.
+pub fn history(log: Logbook, today: Day) -> List<Verdict> {
+  verdicts_between(log, log.habit.timeline.start, today, today)
+}
+
+// How many days were done, and how many were missed.
+pub data Tally { done: Int, missed: Int }
+
+pub fn tally(verdicts: [Verdict]) -> Tally {
+  Tally { done: verdicts.count(it => it == :done), missed: verdicts.count(it => it == :missed) }
+}
+
+// It's rounded down, so that 100% means no misses at all. It's none until there's a day to go by.
+pub fn Tally.percent_kept(self) -> Int? {
+  if @done + @missed == 0 { none } else { 100 * @done / (@done + @missed) }
+}

@@ -1,0 +1,70 @@
+import ./schedules { Quota, Schedule }
+import ./sketches { monday, sketch }
+
+// Returns the current streak and the best, if the last day that's drawn is today.
+fn streaks(schedule: Schedule, days: Str) -> (Int, Int) {
+  today = monday + days.replace(" ", "").size - 1
+  found = count_streaks(history(sketch(schedule, days), today))
+  (found.current, found.best)
+}
+
+test "a miss ends the current streak, and the best is remembered" {
+  expect streaks(:daily, "xxx.xx") == (2, 3)
+  expect streaks(:daily, "xxx..") == (0, 3)
+}
+
+test "today doesn't break a streak while there's still time" {
+  expect streaks(:daily, "xxx.") == (3, 3)
+}
+
+test "paused days neither extend nor break a streak, even with a check mark" {
+  expect streaks(:daily, "xx~*~xx") == (4, 4)
+}
+
+test "a streak counts check marks across rest days, including extra ones" {
+  expect streaks(:weekly(2), "x..x... .x.xx.. ...") == (5, 5)
+  expect streaks(:on_days([7]), "......x ..x...x .") == (3, 3)
+}
+
+test "a habit that hasn't started has no streak" {
+  expect count_streaks(history(sketch(:daily, ""), monday - 3)) == Streaks {}
+}
+
+test "the share kept is rounded down" {
+  expect Tally { done: 999, missed: 1 }.percent_kept() == 99
+  expect tally([:rest, :paused, :due]).percent_kept() is none
+  expect tally([:done, :rest, :missed, :done]).percent_kept() == 66
+}
+
+data LivedDay { new_schedule: Schedule?, is_checked: Bool, is_paused: Bool }
+
+// The model lives through the days in order, and never looks back or ahead. It gives a weekly habit
+// a number of spare days, where the real code compares what's needed with the days left.
+test "streaks agree with a diary that's kept day by day" (diary: List<LivedDay>) {
+  drawn = diary.map(day => [".", "x", "~", "*"][Int(day.is_checked) + 2 * Int(day.is_paused)])
+  var log = sketch(:daily, drawn.join(""))
+  var schedule = Schedule.daily, skipped = 0, current = 0, best = 0
+  for at, day in diary {
+    if day.new_schedule is some(next) {
+      schedule = next
+      log.habit.timeline.change(monday + at, next)
+    }
+
+    if at % 7 == 0 { skipped = 0 }
+    if day.is_paused { continue }
+    if day.is_checked {
+      current += 1
+      best = max(best, current)
+      continue
+    }
+
+    skipped += 1
+    match schedule {
+      :daily => current = 0
+      :on_days(weekdays) => if weekdays.has(at % 7 + 1) { current = 0 }
+      :weekly(quota) => if skipped > 7 - quota { current = 0 }
+    }
+  }
+
+  expect count_streaks(history(log, monday + diary.size)) == Streaks { current, best }
+}
