@@ -54,19 +54,30 @@ proof fn days_add_up(log: Logbook, from: Int, day: Int, to: Int) {
   if day < to { days_add_up(log, from, day, to - 1) }
 }
 
-// A day's verdict depends on no schedule but the one that was in force on that day.
-pub proof fn judged_by_its_own_schedule(before: Logbook, after: Logbook, day: Day, today: Day) {
+pub spec fn judged_alike(before: Logbook, after: Logbook, until: Day) -> Bool {
+  every day in 0..until {
+    every today: Day { after.verdict(day, today) == before.verdict(day, today) }
+  }
+}
+
+// No verdict depends on a schedule that begins after its day.
+pub proof fn the_past_stands(before: Logbook, after: Logbook, until: Day) {
   require after.pauses == before.pauses and after.habit.id == before.habit.id
   require after.habit.checks == before.habit.checks
   require after.habit.timeline.start == before.habit.timeline.start
-  require after.habit.timeline.on(day) == before.habit.timeline.on(day)
-  claim after.verdict(day, today) == before.verdict(day, today)
+  require every day in 0..until {
+    after.habit.timeline.on(day) == before.habit.timeline.on(day)
+  }
 
-  no_new_misses(before, after, day, today)
-  no_new_misses(after, before, day, today)
+  claim judged_alike(before, after, until)
+
+  prove every day in 0..until { after.demand(day) == before.demand(day) } by {
+    no_more_urgent(before, after, day)
+    no_more_urgent(after, before, day)
+  }
 }
 
-// Says that `after` differs from `before` only by having more paused days or more check marks.
+// Says that `after` has the same start as `before`, and all of its paused days and check marks.
 pub spec fn only_adds(before: Logbook, after: Logbook) -> Bool {
   after.habit.timeline.start == before.habit.timeline.start
     and every day: Int {
@@ -77,12 +88,30 @@ pub spec fn only_adds(before: Logbook, after: Logbook) -> Bool {
     }
 }
 
-// Adding a pause or filling in a check mark never makes any day urgent, or turns one into a miss.
-pub proof fn no_new_misses(before: Logbook, after: Logbook, day: Day, today: Day) {
+pub spec fn has_no_new_misses(before: Logbook, after: Logbook) -> Bool {
+  every day: Day {
+    every today: Day {
+      if after.verdict(day, today) == :missed { before.verdict(day, today) == :missed }
+    }
+  }
+}
+
+// Adding a pause or filling in a check mark never turns any day into a miss.
+pub proof fn adding_never_hurts(before: Logbook, after: Logbook) {
+  require only_adds(before, after) and after.habit.timeline == before.habit.timeline
+  claim has_no_new_misses(before, after)
+
+  prove every day: Day {
+    if after.demand(day) == :urgent { before.demand(day) == :urgent }
+  } by {
+    no_more_urgent(before, after, day)
+  }
+}
+
+proof fn no_more_urgent(before: Logbook, after: Logbook, day: Day) {
   require only_adds(before, after)
   require after.habit.timeline.on(day) == before.habit.timeline.on(day)
   claim if after.demand(day) == :urgent { before.demand(day) == :urgent }
-  claim if after.verdict(day, today) == :missed { before.verdict(day, today) == :missed }
 
   if not after.is_paused(day) and after.habit.timeline.on(day) is some(:weekly(quota)) {
     urgent_when_days_run_out(before, day, quota)

@@ -17,3 +17,10 @@ pub fn Pause.applies_to(self, habit_id: Int) -> Bool {
 pub fn Pause.covers(self, habit_id: Int, day: Int) -> Bool {
   @first <= day <= @last and @applies_to(habit_id)
 }
+
+// Returns the pause for its other habits, or none if it has no others.
+pub fn Pause.without(self, habit_id: Int) -> Pause? {
+  :only(habit_ids) = @scope else return self
+  others = habit_ids.filter(id => id != habit_id)
+  if others.is_empty() { none } else { Pause { ..self, scope: :only(others) } }
+}

@@ -1,4 +1,5 @@
 // What a habit asks for, and what it asked for in the past.
+import json { Json }
 import ./days { Day, Weekday }
 
 pub type Quota = Int where 1 <= it <= 7
@@ -15,9 +16,12 @@ pub type Timeline {
   pub readonly changes: List<Change> = [],
 }
   claim every change in @changes { @start < change.from }
+  // allow(slow-guard): a habit changes its schedule a few times a year.
   claim every later in 0..@changes.size {
     every earlier in 0..later { @changes[earlier].from < @changes[later].from }
   }
+
+pub Timeline is Json
 
 pub fn Timeline.new(start: Day, schedule: Schedule) -> Timeline {
   claim every day: Int {

@@ -1,0 +1,116 @@
+// Everything that's saved, and every way in which it can change.
+import json { Json }
+import ./days { Day }
+import ./fairness { has_no_new_misses, judged_alike }
+import ./habits { Habit, Label }
+import ./judging { Logbook }
+import ./pauses { Pause }
+import ./schedules { Schedule, Timeline }
+
+pub type Tracker {
+  pub readonly habits: List<Habit>,
+  pub readonly pauses: List<Pause>,
+  next_id: Int,
+}
+  claim every habit in @habits { habit.id < @next_id }
+  // allow(slow-guard): a person has a few dozen habits at most.
+  claim every later in 0..@habits.size {
+    every earlier in 0..later { @habits[earlier].id != @habits[later].id }
+  }
+
+pub Tracker is Json
+
+pub table Refusal | message: Str {
+  no_such_habit   | "That habit has been deleted."
+  in_the_future   | "A day can't be checked off before it comes."
+  in_the_past     | "A new schedule can't begin before today."
+}
+
+pub fn Tracker.new() -> Tracker { Tracker { habits: [], pauses: [], next_id: 1 } }
+
+pub fn Tracker.logbook(self, habit: Habit) -> Logbook { Logbook { habit, pauses: @pauses } }
+
+pub fn Tracker.has_habit(self, id: Int) -> Bool { @habits.any(habit => habit.id == id) }
+
+fn Tracker.position_of(self, id: Int) -> Size {
+  @habits.find_where(habit => habit.id == id) else fail Refusal.no_such_habit
+}
+
+// Returns the new habit's id.
+pub fn Tracker.add_habit(edit self, label: Label, schedule: Schedule, start: Day) -> ignorable Int {
+  @habits.push(Habit { id: @next_id, label, timeline: Timeline(start, schedule) })
+  @next_id += 1
+  @next_id - 1
+}
+
+// A pause that was only for this habit goes with it.
+pub fn Tracker.remove_habit(edit self, id: Int) {
+  _ = @habits.remove(@position_of(id))
+  @pauses = @pauses.filter_map(pause => pause.without(id))
+}
+
+pub fn Tracker.relabel(edit self, id: Int, label: Label) { @habits[@position_of(id)].label = label }
+
+// Checking off a day before the habit's start moves the start back to that day.
+pub fn Tracker.check(edit self, id: Int, day: Day, today: Day) {
+  claim fails == (day > today or not (old self).has_habit(id))
+  claim if succeeds {
+    any habit in @habits { habit.id == id and habit.is_checked(day) }
+  }
+
+  if day > today { fail Refusal.in_the_future }
+  edit habit = @habits[@position_of(id)]
+  habit.timeline.start_by(day)
+  habit.set_checked(day, true)
+}
+
+pub fn Tracker.uncheck(edit self, id: Int, day: Day) {
+  @habits[@position_of(id)].set_checked(day, false)
+}
+
+pub fn Tracker.reschedule(edit self, id: Int, schedule: Schedule, from: Day, today: Day) {
+  claim fails == (from < today or not (old self).has_habit(id))
+  claim if fails { identical(self, old self) }
+  claim if succeeds {
+    every habit in @habits {
+      every day: Day {
+        if habit.id == id and day >= max(from, habit.timeline.start) {
+          habit.timeline.on(day) == schedule
+        }
+      }
+    }
+  }
+
+  // Changing a schedule never changes how an earlier day is judged, now or at any later time.
+  claim @habits.size == old @habits.size
+  claim every at, habit in old @habits {
+    judged_alike((old self).logbook(habit), @logbook(@habits[at]), from)
+  }
+
+  if from < today { fail Refusal.in_the_past }
+  @habits[@position_of(id)].timeline.change(from, schedule)
+  prove every at, habit in old @habits {
+    judged_alike((old self).logbook(habit), @logbook(@habits[at]), from)
+  } by {
+    fairness.the_past_stands((old self).logbook(habit), @logbook(@habits[at]), from)
+  }
+}
+
+// A pause is known by its value, so one that's there already isn't added again.
+pub fn Tracker.add_pause(edit self, pause: Pause) {
+  claim identical(@habits, old @habits) and @pauses.has(pause)
+
+  // A new pause never breaks a streak, even on the days around it.
+  claim every habit in @habits {
+    has_no_new_misses((old self).logbook(habit), @logbook(habit))
+  }
+
+  if not @pauses.has(pause) { @pauses.push(pause) }
+  prove every habit in @habits {
+    has_no_new_misses((old self).logbook(habit), @logbook(habit))
+  } by {
+    fairness.adding_never_hurts((old self).logbook(habit), @logbook(habit))
+  }
+}
+
+pub fn Tracker.remove_pause(edit self, pause: Pause) { @pauses.retain(other => other != pause) }

@@ -1,0 +1,55 @@
+import ./sketches { monday }
+
+fn two_habits() -> Tracker {
+  var tracker = Tracker()
+  tracker.add_habit(Label { name: "Stretch" }, :daily, monday)
+  tracker.add_habit(Label { name: "Swim" }, :weekly(3), monday)
+  tracker
+}
+
+test "a past day can be checked off, and a future one can't" {
+  var tracker = two_habits()
+  tracker.check(2, monday + 1, monday + 3)
+  expect tracker.check(2, monday + 4, monday + 3) fails :in_the_future
+  expect tracker.habits.map(habit => habit.checks.keys()) == [[], [monday + 1]]
+  tracker.uncheck(2, monday + 1)
+  expect tracker == two_habits()
+}
+
+test "checking off a day before the start moves the start back" {
+  var tracker = two_habits()
+  tracker.check(1, monday - 2, monday)
+  expect tracker.habits[0].timeline.start == monday - 2
+}
+
+test "a schedule can't be backdated" {
+  var tracker = two_habits()
+  expect tracker.reschedule(1, :weekly(1), monday + 2, monday + 3) fails :in_the_past
+  tracker.reschedule(1, :weekly(1), monday + 3, monday + 3)
+  log = tracker.logbook(tracker.habits[0])
+  expect log.verdict(monday + 2, monday + 5) == :missed
+  expect log.verdict(monday + 3, monday + 5) == :rest
+}
+
+test "a deleted habit takes its own pauses with it, and its id isn't used again" {
+  var tracker = two_habits()
+  trip = Pause { reason: "Trip", first: monday, last: monday }
+  tracker.add_pause(trip)
+  tracker.add_pause(Pause { ..trip, scope: :only([2]) })
+  tracker.add_pause(Pause { ..trip, scope: :only([1, 2]) })
+  tracker.remove_habit(2)
+  expect tracker.pauses == [trip, Pause { ..trip, scope: :only([1]) }]
+  expect tracker.check(2, monday, monday) fails :no_such_habit
+  expect tracker.add_habit(Label { name: "Read" }, :daily, monday) == 3
+}
+
+test "a tracker reads back as it was saved" (tracker: Tracker) {
+  expect json.try_decode<Tracker>(json.encode(tracker)) == tracker
+}
+
+test "saved text that breaks the rules isn't read" {
+  saved = json.encode(two_habits())
+  expect json.try_decode<Tracker>(saved) == two_habits()
+  expect json.try_decode<Tracker>(saved.replace(`"id":2`, `"id":1`)) is none
+  expect json.try_decode<Tracker>(saved.replace(`"weekly":3`, `"weekly":8`)) is none
+}
