@@ -34,6 +34,11 @@ pub fn Logbook.is_paused(self, day: Int) -> Bool {
   @pauses.any(pause => pause.covers(@habit.id, day))
 }
 
+// If several pauses cover the day, this is the one that lasts longest.
+pub fn Logbook.pause_on(self, day: Day) -> Pause? {
+  @pauses.filter(pause => pause.covers(@habit.id, day)).max_by(pause => pause.last)
+}
+
 // A check mark on a paused day is kept, but counts for nothing while the pause is there.
 pub fn Logbook.is_done(self, day: Int) -> Bool {
   day >= @habit.timeline.start and @habit.is_checked(day) and not @is_paused(day)

@@ -1,0 +1,36 @@
+// What the page tests share. A test's clock starts at 9:00 UTC on Monday, March 1, 2027.
+import json
+import test_tabs { BrowserTab, open_blank_tab, wait }
+import ./rules/days { Day }
+import ./rules/habits { Label }
+import ./rules/tracker { Tracker }
+
+// Returns a day of March 2027. Zero is February 28, and so on back.
+pub fn march(day: Int) -> Day { 20_877 + day }
+
+// Three habits that began on Monday, February 22, as they stand on the morning of Friday, March 5.
+//
+//                       MTWTFSS MTWT
+//     Stretch, daily    xxxxxx. xxxx
+//     Swim, 3 a week    x.x..x. .x..
+//     Call home, Sun    ......x ....
+pub fn three_habits() -> Tracker {
+  var tracker = Tracker()
+  stretch = tracker.add_habit(Label { name: "Stretch" }, :daily, march(-6))
+  swim = tracker.add_habit(Label { name: "Swim", color: :blue }, :weekly(3), march(-6))
+  call = tracker.add_habit(Label { name: "Call home", color: :pink }, :on_days([7]), march(-6))
+  for day in [-6, -5, -4, -3, -2, -1, 1, 2, 3, 4] { tracker.check(stretch, march(day), march(5)) }
+  for day in [-6, -4, -1, 2] { tracker.check(swim, march(day), march(5)) }
+  tracker.check(call, march(0), march(5))
+  tracker
+}
+
+// Opens the page on Friday, March 5, with this tracker saved.
+pub fn open_on_friday(tracker: Tracker) -> BrowserTab {
+  tab = open_blank_tab()
+  wait(96h)
+  tab.visit("/")
+  tab.store(:unsent, "habits", json.encode(tracker))
+  tab.reload()
+  tab
+}

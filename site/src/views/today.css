@@ -1,0 +1,48 @@
+.today { display: grid; gap: 1.25rem }
+hgroup p { color: var(--muted-foreground) }
+h1 { font-size: clamp(1.6rem, 4vw, 2.5rem); font-weight: 500; line-height: 1.15 }
+
+h2 {
+  margin-bottom: .5rem;
+  color: var(--muted-foreground);
+  font: 600 .75rem var(--font-sans);
+  letter-spacing: .08em;
+  text-transform: uppercase;
+}
+
+.must h2 { color: var(--urgent) }
+.groups { display: grid; grid-template-columns: repeat(auto-fit, minmax(min(100%, 22rem), 1fr)); gap: 1.25rem 1.5rem }
+ul { display: grid; gap: .5rem; margin: 0; padding: 0; list-style: none }
+li { margin: 0 }
+
+.item, .nothing { min-height: 3.9rem; padding: .6rem .9rem .6rem .7rem; border: 1px solid var(--border); border-radius: .9rem }
+.nothing { display: grid; place-items: center; border-style: dashed; color: var(--muted-foreground) }
+.item { display: flex; gap: .75rem; align-items: center; font-weight: 400; transition: background .2s }
+.item:has(input) { cursor: pointer }
+.item:has(input):hover { border-color: var(--tint) }
+.must .item { background: var(--card); box-shadow: var(--lift) }
+.groups .item:has(:checked) { border-color: transparent; background: var(--tint-faint); box-shadow: none }
+.off .item { background: var(--hatching-faint) }
+
+.words { display: grid; flex: 1; min-width: 0; overflow-wrap: anywhere }
+strong { margin-inline-end: .2rem; font-size: 1rem }
+small, .advice { color: var(--muted-foreground); font-size: .8125rem }
+.must .item:not(:has(:checked)) .advice { color: var(--urgent) }
+.streak { display: flex; gap: .15rem; align-items: center; color: var(--tint) }
+
+input {
+  display: block;
+  flex: none;
+  width: 1.9rem;
+  height: 1.9rem;
+  margin: 0;
+  border: 2px solid var(--tint);
+  border-radius: 50%;
+  background: none;
+  appearance: none;
+  cursor: pointer;
+}
+
+input::before { content: none }
+input:checked { background: var(--tint) }
+input:checked::after { content: ""; display: block; width: 100%; height: 100%; background: var(--card); clip-path: var(--check-mark) }

@@ -1,0 +1,100 @@
+// The top of the page, with what must happen today and what can wait.
+import icons { Icon }
+import locale
+import ../now
+import ../rules/agenda { Standing, plan_day }
+import ../rules/days { date_of }
+import ../store
+import ../wording
+import ./emblem { Emblem }
+
+live plan = plan_day(store.standings, now.today)
+live still_due = @plan.must.count(standing => not standing.log.is_done(now.today))
+
+live headline = if @still_due > 0 {
+  "{@still_due.with_noun("thing", "things")} must happen today."
+} else if @plan.must.is_empty() {
+  "Nothing has to happen today."
+} else {
+  "That’s today taken care of."
+}
+
+pub view Today() {
+  <section class="today" aria-label="Today">
+    <hgroup>
+      <p>{locale.date(date_of(now.today), :full)}</p>
+      <h1>{@headline}</h1>
+    </hgroup>
+    <div class="groups">
+      <Group
+        class="must"
+        title="Must happen today"
+        standings={@plan.must}
+        if_empty="No streak is at stake today."
+      />
+      <div class="stack">
+        <Group
+          class="can-wait"
+          title="Can safely wait"
+          standings={@plan.can_wait}
+          if_empty="Nothing is waiting."
+        />
+        if not @plan.off.is_empty() {
+          <Group class="off" title="Off today" standings={@plan.off}/>
+        }
+      </div>
+    </div>
+  </section>
+}
+
+view Group(title: Str, standings: [Standing], if_empty: Str = "", ...div) {
+  <div ...>
+    <h2>{title}</h2>
+    if standings.is_empty() {
+      <p class="nothing">{if_empty}</p>
+    } else {
+      <ul>
+        for standing in standings { <li><Item standing={standing}/></li> }
+      </ul>
+    }
+  </div>
+}
+
+view Item(standing: Standing) {
+  live habit = standing.log.habit
+  live is_open = standing.log.demand(now.today) is :urgent | :can_wait
+
+  <label class="item tint-{@habit.label.color.name}">
+    <Emblem symbol={@habit.label.symbol}/>
+    <span class="words">
+      <span>
+        <strong>{@habit.label.name}</strong>
+        if @habit.timeline.on(now.today) is some(schedule) {
+          " " <small>{wording.schedule_text(schedule)}</small>
+        }
+      </span>
+      <span class="advice">{wording.advice(standing.log, now.today)}</span>
+    </span>
+    if standing.streaks.current > 0 {
+      <span class="streak">
+        <Icon name={icons.flame}/>
+        <span class="sr-only">"Streak: "</span>
+        <b>"{standing.streaks.current}"</b>
+      </span>
+    }
+    if @is_open {
+      <input
+        type="checkbox"
+        aria-label="{@habit.label.name} today"
+        checked={@habit.is_checked(now.today)}
+        on.change={
+          if checked {
+            store.check(@habit.id, now.today)
+          } else {
+            store.uncheck(@habit.id, now.today)
+          }
+        }
+      />
+    }
+  </label>
+}

@@ -1,0 +1,91 @@
+import test_tabs { css, open_blank_tab, open_tab, wait }
+import ../fixtures { march, open_on_friday, three_habits }
+import ../rules/habits { Label }
+import ../rules/pauses { Pause }
+
+with test_tabs
+
+test "the morning's list says what must happen, what can wait, and why" {
+  tab = open_on_friday(three_habits())
+  expect tab.is_visible("Friday, March 5, 2027")
+  expect tab.texts(css("h1")) == ["1 thing must happen today."]
+  expect tab.texts(css(".must strong")) == ["Stretch"]
+  expect tab.texts(css(".can-wait strong")) == ["Swim", "Call home"]
+  expect tab.texts(css(".item small")) == ["Every day", "3 times a week", "Sundays"]
+  expect tab.texts(css(".item .streak b")) == ["4", "4", "1"]
+  expect tab.texts(css(".advice"))
+    == ["Due today", "2 needed with 3 days left. Can wait until tomorrow", "Next due Sunday"]
+}
+
+test "a check mark extends the streak, outlasts a reload and can be taken back" {
+  tab = open_on_friday(three_habits())
+  tab.click("Stretch today")
+  tab.click("Swim today")
+  tab.reload()
+  expect tab.texts(css("h1")) == ["That’s today taken care of."]
+  expect tab.texts(css(".item .streak b")) == ["5", "5", "1"]
+  expect tab.texts(css(".advice"))[..2] == ["Done for today", "Done for today, 1 more this week"]
+  tab.click("Stretch today")
+  expect tab.texts(css(".item .streak b")) == ["4", "5", "1"]
+}
+
+test "a weekly habit turns urgent at the midnight when its days run out" {
+  tab = open_on_friday(three_habits())
+  wait(14h + 59m)
+  expect tab.texts(css(".must strong")) == ["Stretch"]
+  wait(61s)
+  expect tab.texts(css(".must .advice")) == ["Due today", "2 needed with 2 days left"]
+  wait(24h)
+  expect tab.texts(css(".must .advice")) == ["Due today", "2 needed with 1 day left", "Due today"]
+  expect tab.is_visible("Nothing is waiting.")
+}
+
+test "today is the date where the person is, and not in UTC" {
+  open_on_friday(three_habits()).close()
+  tab = open_blank_tab()
+  tab.set_time_zone("Pacific/Honolulu")
+  tab.visit("/")
+  expect tab.is_visible("Thursday, March 4, 2027") and tab.is_checked("Stretch today")
+}
+
+test "a habit that's paused or hasn't started asks for nothing" {
+  var tracker = three_habits()
+  tracker.add_habit(Label { name: "Read" }, :daily, march(15))
+  tracker.add_pause(Pause {
+    reason: "Sore back",
+    first: march(5),
+    last: march(8),
+    scope: :only([1]),
+  })
+
+  tracker.add_pause(Pause {
+    reason: "Pool shut",
+    first: march(6),
+    last: march(6),
+    scope: :only([2]),
+  })
+
+  tab = open_on_friday(tracker)
+  expect tab.texts(css("h1")) == ["Nothing has to happen today."]
+  expect tab.texts(css(".off .advice")) == ["Sore back, through Monday", "Starts Mar 15"]
+  expect tab.count(css(".off input")) == 0
+  expect tab.is_visible("1 needed with 2 days left, allowing for a pause. Can wait until Sunday")
+}
+
+test "a quota can be met by check marks, or with the help of a pause" {
+  var tracker = three_habits()
+  tracker.check(2, march(3), march(5))
+  tracker.add_pause(Pause { reason: "Wedding", first: march(6), last: march(6) })
+  tab = open_on_friday(tracker)
+  expect tab.is_visible("A pause covers the rest of this week’s quota")
+  tab.click("Swim today")
+  expect tab.is_visible("Done for the week")
+}
+
+test "two tabs keep each other's check marks" {
+  first = open_on_friday(three_habits())
+  second = open_tab("/")
+  first.click("Stretch today")
+  second.click("Swim today")
+  for tab in [first, second] { expect tab.texts(css(".item .streak b")) == ["5", "5", "1"] }
+}

@@ -1,0 +1,75 @@
+// Puts schedules, days and verdicts into words.
+import locale
+import ./rules/agenda { next_urgent_day }
+import ./rules/days { Day, date_of }
+import ./rules/judging { Logbook, Week }
+import ./rules/schedules { Schedule, Weekdays }
+
+pub fn schedule_text(schedule: Schedule) -> Text {
+  match schedule {
+    :daily => "Every day"
+    :on_days(weekdays) => weekdays_text(weekdays)
+    :weekly(1) => "Once a week"
+    :weekly(2) => "Twice a week"
+    :weekly(quota) => "{quota} times a week"
+  }
+}
+
+fn weekdays_text(weekdays: Weekdays) -> Text {
+  match weekdays {
+    [only] => "{locale.weekday_name(only)}s"
+    [1, 2, 3, 4, 5] => "Weekdays"
+    [6, 7] => "Weekends"
+    else => weekdays.map(it => locale.weekday_name(it, short: true)).join(", ")
+  }
+}
+
+// Gives "Mar 4", with the year only if it isn't this one.
+pub fn day_text(day: Int, today: Day) -> Text {
+  is_this_year = date_of(day).year == date_of(today).year
+  locale.date(date_of(day), if is_this_year { :month_and_day } else { :medium })
+}
+
+// Names a day that's today or later, as one would in speech.
+pub fn coming_day_text(day: Day, today: Day) -> Text {
+  match day - today {
+    0 => "today"
+    1 => "tomorrow"
+    2..=6 => locale.date(date_of(day), :weekday)
+    else => day_text(day, today)
+  }
+}
+
+// Says why a habit is where it is in today's list.
+pub fn advice(log: Logbook, today: Day) -> Text {
+  timeline = log.habit.timeline
+  schedule = timeline.on(today) else return "Starts {coming_day_text(timeline.start, today)}"
+  if log.pause_on(today) is some(pause) {
+    return "{pause.reason}, through {coming_day_text(pause.last, today)}"
+  }
+
+  if schedule is :weekly(quota) { return weekly_advice(log, log.week_at(today, quota), today) }
+  if log.demand(today) == :urgent {
+    return if log.is_done(today) { "Done for today" } else { "Due today" }
+  }
+
+  next = next_urgent_day(log, today) else return "Nothing is due"
+  "Next due {coming_day_text(next, today)}"
+}
+
+fn weekly_advice(log: Logbook, week: Week, today: Day) -> Text {
+  done = week.done + Int(log.is_done(today))
+  if done >= week.quota { return "Done for the week" }
+  if done >= week.goal() { return "A pause covers the rest of this week’s quota" }
+  if log.is_done(today) { return "Done for today, {week.goal() - done} more this week" }
+  if log.demand(today) == :can_wait and next_urgent_day(log, today) is some(next) {
+    return "{shortfall_text(week)}. Can wait until {coming_day_text(next, today)}"
+  }
+
+  shortfall_text(week)
+}
+
+fn shortfall_text(week: Week) -> Text {
+  allowance = if week.paused > 0 { ", allowing for a pause" } else { "" }
+  "{week.needed()} needed with {week.days_left.with_noun("day", "days")} left{allowance}"
+}
