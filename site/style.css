@@ -10,6 +10,7 @@
   --lift: 0 1px 2px #3b24100f, 0 4px 14px #3b24100a;
   --hatching: repeating-linear-gradient(135deg, #8a7f7466 0 1.5px, transparent 1.5px 5px);
   --hatching-faint: repeating-linear-gradient(135deg, #8a7f741a 0 2px, transparent 2px 8px);
+  --cross: polygon(28% 34%, 34% 28%, 50% 44%, 66% 28%, 72% 34%, 56% 50%, 72% 66%, 66% 72%, 50% 56%, 34% 72%, 28% 66%, 44% 50%);
   --check-mark: polygon(24% 53%, 31% 46%, 43% 58%, 69% 31%, 76% 38%, 43% 72%);
 }
 
@@ -35,3 +36,21 @@ html { background: var(--paper) }
 .masthead { display: flex; gap: .4rem; align-items: center; padding: 1rem 0 1.25rem }
 .logo { display: flex; gap: .35rem; align-items: center; margin-inline-end: auto; font: 600 1.25rem var(--font-heading); white-space: nowrap }
 .logo svg { color: var(--urgent) }
+
+.panel { padding: clamp(.75rem, 2.5vw, 1.25rem); border: 1px solid var(--border); border-radius: 1.1rem; background: var(--card); box-shadow: var(--lift) }
+.panel > header { display: flex; flex-wrap: wrap; gap: .5rem 1rem; align-items: center; justify-content: space-between; margin-bottom: .75rem }
+.panel h2 { font-size: 1.35rem; letter-spacing: 0 }
+
+/* A tile is one day. Each verdict has its own shape, so that none is told by color alone. */
+.tile { position: relative; display: block; min-width: 0; min-height: 0; aspect-ratio: 1; padding: 0; border-radius: 28%; transition: background-color .15s }
+.tile::after { content: ""; position: absolute; inset: 0 }
+button.tile:hover { outline: 2px solid var(--tint); outline-offset: 1px }
+.tile.is-done { background: var(--tint) }
+.tile.is-done::after { background: var(--card); clip-path: var(--check-mark) }
+.tile.is-due { background: var(--card); box-shadow: inset 0 0 0 2px var(--tint) }
+.tile.is-rest::after { background: var(--tint); clip-path: circle(10%); opacity: .6 }
+.tile.is-missed::after { background: var(--urgent); clip-path: var(--cross) }
+.tile.is-paused { background: var(--hatching) }
+.tile.is-upcoming { box-shadow: inset 0 0 0 1px var(--border) }
+.tile.is-not_started { background: #8a7f7412 }
+.tile[aria-pressed="true"]:not(.is-done)::after { background: var(--muted-foreground); clip-path: var(--check-mark) }

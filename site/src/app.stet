@@ -1,6 +1,9 @@
 import icons { Icon }
+import widgets/dialog
 import widgets/toasts
+import widgets/tooltips
 import ./views/today { Today }
+import ./views/wall { Wall }
 
 view Page() {
   <div class="page">
@@ -9,7 +12,10 @@ view Page() {
     </header>
     <main>
       <Today/>
+      <Wall/>
     </main>
+    <dialog.ConfirmDialog/>
     <toasts.ToastList/>
+    <tooltips.Tooltips/>
   </div>
 }

@@ -1,8 +1,10 @@
 // What the page tests share. A test's clock starts at 9:00 UTC on Monday, March 1, 2027.
 import json
-import test_tabs { BrowserTab, open_blank_tab, wait }
+import test_tabs { BrowserTab, css, open_blank_tab, wait }
 import ./rules/days { Day }
 import ./rules/habits { Label }
+import ./rules/judging { Verdict }
+import ./rules/sketches { mark }
 import ./rules/tracker { Tracker }
 
 // Returns a day of March 2027. Zero is February 28, and so on back.
@@ -33,4 +35,27 @@ pub fn open_on_friday(tracker: Tracker) -> BrowserTab {
   tab.store(:unsent, "habits", json.encode(tracker))
   tab.reload()
   tab
+}
+
+// Reads the tile that a selector finds, by the class that draws it.
+pub fn mark_at(tab: BrowserTab, selector: Str) -> Text {
+  classes = tab.attribute(css(selector), "class") else ""
+  verdict = Verdict.all.first_where(it => classes.words().any(word => word == "is-{it.name}"))
+  mark(verdict else panic("the tile has no verdict"))
+}
+
+// Reads a habit's row of the wall back as a line of text.
+pub fn wall_row(tab: BrowserTab, id: Int) -> Text {
+  weeks = List.filled_by(tab.count(css("#habit-{id} .week")), week => {
+    selector = "#habit-{id} .week:nth-child({week + 1})"
+    List.filled_by(7, day => mark_at(tab, "{selector} .day:nth-child({day + 1}) .tile")).join("")
+  })
+
+  weeks.join(" ")
+}
+
+// Returns each habit's current streak and its best, as in "4/6".
+pub fn streaks_shown(tab: BrowserTab) -> List<Text> {
+  (current, best) = (tab.texts(css(".wall .current")), tab.texts(css(".wall .best")))
+  List.filled_by(current.size, at => "{current[at]}/{best[at]}")
 }

@@ -2,8 +2,9 @@
 import locale
 import ./rules/agenda { next_urgent_day }
 import ./rules/days { Day, date_of }
-import ./rules/judging { Logbook, Week }
+import ./rules/judging { Logbook, Verdict, Week }
 import ./rules/schedules { Schedule, Weekdays }
+import ./rules/tiles { Score, Tile }
 
 pub fn schedule_text(schedule: Schedule) -> Text {
   match schedule {
@@ -28,6 +29,11 @@ fn weekdays_text(weekdays: Weekdays) -> Text {
 pub fn day_text(day: Int, today: Day) -> Text {
   is_this_year = date_of(day).year == date_of(today).year
   locale.date(date_of(day), if is_this_year { :month_and_day } else { :medium })
+}
+
+pub fn range_text(first: Int, last: Int, today: Day) -> Text {
+  if first == last { return day_text(first, today) }
+  "{day_text(first, today)} – {day_text(last, today)}"
 }
 
 // Names a day that's today or later, as one would in speech.
@@ -72,4 +78,41 @@ fn weekly_advice(log: Logbook, week: Week, today: Day) -> Text {
 fn shortfall_text(week: Week) -> Text {
   allowance = if week.paused > 0 { ", allowing for a pause" } else { "" }
   "{week.needed()} needed with {week.days_left.with_noun("day", "days")} left{allowance}"
+}
+
+pub table verdict_text(verdict: Verdict) -> Str {
+  :not_started => "Not started"
+  :paused      => "Paused"
+  :done        => "Done"
+  :rest        => "Rest day"
+  :missed      => "Missed"
+  :due         => "Due"
+  :upcoming    => "Still to come"
+}
+
+// Says how a day was judged, and why.
+pub fn explanation(log: Logbook, tile: Tile, today: Day) -> Text {
+  date = "{locale.date(date_of(tile.day), :short_weekday)}, {day_text(tile.day, today)}"
+  "{date} · {verdict_text(tile.verdict)} · {grounds(log, tile, today)}"
+}
+
+fn grounds(log: Logbook, tile: Tile, today: Day) -> Text {
+  timeline = log.habit.timeline
+  schedule = timeline.on(tile.day) else return "Tracked from {day_text(timeline.start, today)}"
+  if log.pause_on(tile.day) is some(pause) {
+    if not log.habit.is_checked(tile.day) { return pause.reason }
+    return "{pause.reason}, so this check mark isn’t counted"
+  }
+
+  rule = schedule_text(schedule)
+  if tile.verdict == :done { return "{rule} · Streak of {tile.streak}" }
+  if tile.verdict is :missed | :due and schedule is :weekly(quota) {
+    return "{rule} · {shortfall_text(log.week_at(tile.day, quota))}"
+  }
+
+  rule
+}
+
+pub fn score_text(score: Score) -> Text {
+  if score.goal == 0 { "{score.done} done, none needed" } else { "{score.done} of {score.goal}" }
 }

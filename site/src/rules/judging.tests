@@ -1,15 +1,5 @@
 import ./schedules { Timeline }
-import ./sketches { monday, sketch }
-
-table mark(verdict: Verdict) -> Str {
-  :not_started => "_"
-  :paused      => "~"
-  :done        => "x"
-  :rest        => "."
-  :missed      => "!"
-  :due         => "?"
-  :upcoming    => ">"
-}
+import ./sketches { mark, monday, sketch }
 
 // Draws the verdicts on the first weeks. `today` counts from the first Monday.
 fn judged(log: Logbook, weeks: Int = 1, today: Int = 100) -> Text {

@@ -1,7 +1,7 @@
 // Lets a test draw a habit's days as a line of text, which begins on a Monday.
 import ./days { Day }
 import ./habits { Habit, Label }
-import ./judging { Logbook }
+import ./judging { Logbook, Verdict }
 import ./pauses { Pause }
 import ./schedules { Schedule, Timeline }
 
@@ -13,11 +13,21 @@ pub const monday: Day = 20_850
 pub fn sketch(schedule: Schedule, days: Str) -> Logbook {
   var habit = Habit { id: 1, label: Label { name: "Swim" }, timeline: Timeline(monday, schedule) }
   var pauses = List<Pause>()
-  for offset, mark in days.replace(" ", "").bytes {
+  for offset, drawn in days.replace(" ", "").bytes {
     day = monday + offset
-    if mark is 'x' | '*' { habit.set_checked(day, true) }
-    if mark is '~' | '*' { pauses.push(Pause { reason: "Away", first: day, last: day }) }
+    if drawn is 'x' | '*' { habit.set_checked(day, true) }
+    if drawn is '~' | '*' { pauses.push(Pause { reason: "Away", first: day, last: day }) }
   }
 
   Logbook { habit, pauses }
+}
+
+pub table mark(verdict: Verdict) -> Str {
+  :not_started => "_"
+  :paused      => "~"
+  :done        => "x"
+  :rest        => "."
+  :missed      => "!"
+  :due         => "?"
+  :upcoming    => ">"
 }

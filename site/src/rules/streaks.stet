@@ -73,7 +73,7 @@ pub proof fn a_paused_day_is_skipped(before: [Verdict], after: [Verdict]) {
 }
 
 // Returns the verdict on each day from `first` to `last`.
-pub fn verdicts_between(log: Logbook, first: Day, last: Day, today: Day) -> List<Verdict> {
+pub fn verdicts_between(log: Logbook, first: Day, last: Int, today: Day) -> List<Verdict> {
   claim result.size == max(0, last + 1 - first)
   claim every at, verdict in result { verdict == log.verdict(first + at, today) }
 

@@ -22,8 +22,8 @@ pub Tracker is Json
 
 pub table Refusal | message: Str {
   no_such_habit   | "That habit has been deleted."
-  in_the_future   | "A day can't be checked off before it comes."
-  in_the_past     | "A new schedule can't begin before today."
+  in_the_future   | "A day can’t be checked off before it comes."
+  in_the_past     | "A new schedule can’t begin before today."
 }
 
 pub fn Tracker.new() -> Tracker { Tracker { habits: [], pauses: [], next_id: 1 } }

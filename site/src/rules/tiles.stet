@@ -1,0 +1,40 @@
+// What the wall shows for a stretch of days.
+import ./days { Day, weekday }
+import ./judging { Logbook, Verdict }
+import ./streaks { count_streaks, verdicts_between }
+
+// `streak` is the streak as the day ended.
+pub data Tile { key day: Day, verdict: Verdict, streak: Int }
+
+pub fn Tile.is_in_streak(self, today: Day) -> Bool { @streak > 0 and @day <= today }
+
+pub fn tiles_between(log: Logbook, first: Day, last: Day, today: Day) -> List<Tile> {
+  claim result.size == max(0, last + 1 - first)
+  claim every at, tile in result {
+    tile.day == first + at and tile.verdict == log.verdict(tile.day, today)
+  }
+
+  var streaks = count_streaks(verdicts_between(log, log.habit.timeline.start, first - 1, today))
+  var tiles = List<Tile>()
+  for day in first..=last {
+    verdict = log.verdict(day, today)
+    streaks = streaks.after(verdict)
+    tiles.push(Tile { day, verdict, streak: streaks.current })
+  }
+
+  tiles
+}
+
+pub data Score { done: Int, goal: Int }
+
+// Returns a week's check marks against its quota. It goes by the schedule on the week's latest day
+// so far, and is none if that has no quota, or if the week is all paused or still to come.
+pub fn week_score(log: Logbook, sunday: Day, today: Day) -> Score? {
+  require weekday(sunday) == 7
+
+  if sunday - 6 > today { return none }
+  some(:weekly(quota)) = log.habit.timeline.on(min(sunday, today)) else return none
+  week = log.week_at(sunday, quota)
+  if week.paused == 7 { return none }
+  Score { done: week.done + Int(log.is_done(sunday)), goal: week.goal() }
+}

@@ -1,0 +1,37 @@
+// Which weeks the wall is showing.
+import ../now
+import ../rules/days { Day, monday_of }
+
+// This is the first Monday of 1970.
+const earliest_monday = 4
+
+var window_width = Window.size().0
+var weeks_ahead = 0
+
+pub live week_count = weeks_that_fit(@window_width)
+
+pub live first: Day =
+  max(earliest_monday, monday_of(now.today) + 7 * (@weeks_ahead + 1 - @week_count))
+
+pub live last: Day = @first + 7 * @week_count - 1
+pub live is_at_this_week = @weeks_ahead == 0
+
+table weeks_that_fit(width: Int) -> Int {
+  0..=719    => 1
+  720..=939  => 2
+  940..=1159 => 3
+  else       => 4
+}
+
+pub fn go_earlier() { @weeks_ahead -= @week_count }
+
+pub fn go_later() { @weeks_ahead += @week_count }
+
+pub fn go_to_this_week() { @weeks_ahead = 0 }
+
+task follow_the_window {
+  loop {
+    await Window.wait_for(["resize"])
+    @window_width = Window.size().0
+  }
+}

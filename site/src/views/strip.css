@@ -1,0 +1,24 @@
+.strip { display: flex; overflow-x: clip }
+.week { position: relative; display: grid; flex: 1; grid-template-columns: repeat(7, minmax(0, 1fr)) }
+.week + .week { box-shadow: -1px 0 var(--border) }
+.day { position: relative; display: grid; padding: 1.2rem 0 }
+.day.is-today { background: var(--today) }
+.day > .tile { grid-area: 1 / 1; width: calc(100% - 6px); margin: 3px }
+
+/* A streak is a ribbon behind the tiles, which runs on through rest days and pauses. */
+.in-streak::before { content: ""; grid-area: 1 / 1; background: var(--tint-soft) }
+.streak-start::before { border-start-start-radius: 34%; border-end-start-radius: 34% }
+.in-streak:is(.is-today, :has(+ .day:not(.in-streak)))::before { border-start-end-radius: 34%; border-end-end-radius: 34% }
+
+.score, .new-schedule { position: absolute; font-size: .6875rem; line-height: 1rem; white-space: nowrap; pointer-events: none }
+.score { inset: auto 0 .1rem; color: var(--muted-foreground); text-align: center }
+.score.met { color: var(--tint); font-weight: 600 }
+
+.new-schedule {
+  z-index: 1;
+  top: .15rem;
+  left: -1px;
+  padding-inline: .25rem;
+  border-left: 2px solid var(--foreground);
+  background: var(--card);
+}

@@ -1,0 +1,68 @@
+// One habit's days on the wall.
+import widgets/dialog
+import ../now
+import ../rules/days { Day }
+import ../rules/habits { Habit }
+import ../rules/judging { Logbook }
+import ../rules/tiles { Tile, tiles_between, week_score }
+import ../store
+import ../wording
+import ./paging
+
+pub view Strip(log: Logbook) {
+  live tiles = tiles_between(log, paging.first, paging.last, now.today)
+
+  <div class="strip" role="group" aria-label="Days of {log.habit.label.name}">
+    for week in 0..@tiles.size / 7 {
+      <div class="week">
+        for tile in @tiles[7 * week..7 * week + 7] { <DayButton log={log} tile={tile}/> }
+        if week_score(log, @tiles[7 * week + 6].day, now.today) is some(score) {
+          <span class="score" class.met={score.done >= score.goal}>
+            {wording.score_text(score)}
+          </span>
+        }
+      </div>
+    }
+  </div>
+}
+
+view DayButton(log: Logbook, tile: Tile) {
+  live habit = log.habit
+  live date = wording.day_text(tile.day, now.today)
+
+  <div
+    class="day"
+    class.in-streak={tile.is_in_streak(now.today)}
+    class.is-today={tile.day == now.today}
+    class.streak-start={tile.verdict == :done and tile.streak == 1}
+  >
+    <button
+      id="day-{@habit.id}-{tile.day}"
+      class="plain tile is-{tile.verdict.name}"
+      aria-label="{@habit.label.name}, {@date}: {wording.verdict_text(tile.verdict)}"
+      aria-pressed={@habit.is_checked(tile.day)}
+      data-tip={wording.explanation(log, tile, now.today)}
+      on.click={toggle(@habit, tile.day)}
+    ></button>
+    if @habit.timeline.changes.first_where(change => change.from == tile.day) is some(change) {
+      <span class="new-schedule">{wording.schedule_text(change.schedule)}</span>
+    }
+  </div>
+}
+
+action toggle(habit: Habit, day: Day) {
+  skip if running
+
+  if habit.is_checked(day) { return store.uncheck(habit.id, day) }
+  is_early = day < habit.timeline.start and day <= now.today
+  if not is_early or await confirm_earlier_start(habit, day) { store.check(habit.id, day) }
+}
+
+fn confirm_earlier_start(habit: Habit, day: Day) -> Bool {
+  schedule = wording.schedule_text(habit.timeline.first)
+  await dialog.confirm(
+    "Start “{habit.label.name}” on {wording.day_text(day, now.today)}?",
+    detail: "The days that this adds will be judged by its first schedule, “{schedule}”. You can fill them in too.",
+    accept: "Start earlier",
+  )
+}

@@ -1,0 +1,43 @@
+.wall { --today: light-dark(#f7eedf, #ffffff0f); --emblem-size: 2.1rem }
+.pager { display: flex; gap: .25rem; align-items: center }
+.pager :disabled { visibility: hidden }
+.range { min-width: 7.5rem; font-weight: 500; text-align: center }
+
+.wall-row { display: grid; grid-template: "name days figures" / 11.5rem minmax(0, 1fr) 6.5rem; align-items: center }
+.days { grid-area: days }
+small { color: var(--muted-foreground); font-size: .75rem }
+
+.dates { display: grid; grid-auto-columns: minmax(0, 1fr); grid-auto-flow: column }
+.dates > span { display: grid; padding: .35rem 0; border-radius: .5rem .5rem 0 0; font-size: .8125rem; line-height: 1.3; text-align: center }
+.dates small { font-size: .6875rem }
+.dates b { color: var(--foreground) }
+.dates .is-today { background: var(--today); color: var(--urgent); font-weight: 700 }
+
+.name { display: flex; grid-area: name; gap: .6rem; align-items: center; min-width: 0; padding-inline-end: .5rem; text-align: start }
+.name > span:last-child { display: grid; min-width: 0; line-height: 1.3; overflow-wrap: anywhere }
+
+.figures { display: grid; grid-area: figures; grid-template-columns: 1fr 1fr; align-items: baseline; text-align: end }
+.current { color: var(--tint); font-size: 1.4rem }
+.best { color: var(--muted-foreground); font-size: 1rem; font-weight: 500 }
+
+.legend {
+  --tint: var(--muted-foreground);
+  --tint-soft: color-mix(in srgb, var(--tint) 19%, transparent);
+  display: flex;
+  flex-wrap: wrap;
+  gap: .4rem 1.1rem;
+  margin: 0;
+  padding: .9rem 0 0;
+  color: var(--muted-foreground);
+  font-size: .75rem;
+}
+
+.legend li { display: flex; gap: .35rem; align-items: center; margin: 0 }
+.legend .tile { width: 1rem }
+.ribbon { width: 2rem; height: 1rem; border-radius: .35rem; background: var(--tint-soft) }
+.divider { width: 2px; height: 1rem; background: var(--foreground) }
+
+@media (width < 720px) {
+  .wall-row { grid-template: "name figures" "days days" / minmax(0, 1fr) 6.5rem }
+  .wall-row:not(.heading) { padding-top: .6rem }
+}

@@ -1,0 +1,74 @@
+import test_tabs { css }
+import ../fixtures { march, open_on_friday, streaks_shown, three_habits, wall_row }
+import ../rules/pauses { Pause }
+
+with test_tabs
+
+test "the wall shows each day's verdict, each week's score and the streaks" {
+  tab = open_on_friday(three_habits())
+  expect tab.texts(css(".range")) == ["Feb 8 – Mar 7"]
+  expect tab.texts(css(".dates .is-today .date")) == ["5"]
+  expect wall_row(tab, 1) == "_______ _______ xxxxxx! xxxx?>>"
+  expect wall_row(tab, 2) == "_______ _______ x.x..x. .x...>>"
+  expect wall_row(tab, 3) == "_______ _______ ......x .....>>"
+  expect tab.texts(css(".score")) == ["3 of 3", "1 of 3"]
+  expect tab.texts(css(".score.met")) == ["3 of 3"]
+  expect streaks_shown(tab) == ["4/6", "4/4", "1/1"]
+  expect [1, 2, 3].map(id => tab.count(css("#habit-{id} .in-streak"))) == [11, 12, 6]
+}
+
+test "filling in a forgotten day joins two streaks, and clearing it parts them" {
+  tab = open_on_friday(three_habits())
+  tab.click("Stretch, Feb 28: Missed")
+  expect streaks_shown(tab)[0] == "11/11"
+  tab.click("Stretch, Feb 28: Done")
+  expect streaks_shown(tab)[0] == "4/6"
+}
+
+test "a day explains its verdict" {
+  tab = open_on_friday(three_habits())
+  tab.click("Swim, Feb 24: Done")
+  expect tab.attribute("Swim, Feb 28: Missed", "data-tip")
+    == "Sun, Feb 28 · Missed · 3 times a week · 1 needed with 1 day left"
+  expect tab.attribute("Swim, Feb 27: Done", "data-tip")
+    == "Sat, Feb 27 · Done · 3 times a week · Streak of 2"
+}
+
+test "a day that hasn't come can't be checked off" {
+  tab = open_on_friday(three_habits())
+  tab.click("Stretch, Mar 6: Still to come")
+  expect tab.is_visible("A day can’t be checked off before it comes.")
+  expect tab.attribute("Stretch, Mar 6: Still to come", "aria-pressed") == "false"
+}
+
+test "checking off a day before the start asks first" {
+  tab = open_on_friday(three_habits())
+  tab.click("Stretch, Feb 20: Not started")
+  tab.click("Cancel")
+  expect wall_row(tab, 1) == "_______ _______ xxxxxx! xxxx?>>"
+  tab.click("Stretch, Feb 20: Not started")
+  tab.click("Start earlier")
+  expect wall_row(tab, 1) == "_______ _____x! xxxxxx! xxxx?>>"
+}
+
+test "a streak runs through a pause, whose check marks aren't counted" {
+  var tracker = three_habits()
+  tracker.add_pause(Pause { reason: "Away", first: march(-2), last: march(0) })
+  tab = open_on_friday(tracker)
+  expect wall_row(tab, 1) == "_______ _______ xxxx~~~ xxxx?>>"
+  expect streaks_shown(tab) == ["8/8", "3/3", "0/0"]
+  expect tab.texts(css(".score")) == ["2 done, none needed", "1 of 3"]
+  expect tab.attribute("Swim, Feb 27: Paused", "data-tip")
+    == "Sat, Feb 27 · Paused · Away, so this check mark isn’t counted"
+}
+
+test "a phone shows a week at a time, and a streak carries in from the weeks before" {
+  tab = open_on_friday(three_habits())
+  tab.resize(390, 800)
+  expect wall_row(tab, 2) == ".x...>>" and tab.count(css("#habit-2 .in-streak")) == 5
+  tab.click("Earlier")
+  expect wall_row(tab, 2) == "x.x..x."
+  tab.click("This week")
+  tab.click("Later")
+  expect tab.texts(css(".range")) == ["Mar 8 – Mar 14"] and tab.count(css(".score")) == 0
+}
