@@ -6,6 +6,7 @@
   --font-heading: "Iowan Old Style", Charter, Georgia, "Liberation Serif", serif;
   --radius: .6rem;
   --paper: light-dark(#faf6ef, #171412);
+  --highlight: light-dark(#f5ead8, #302820);
   --urgent: light-dark(#ad3f16, #ff9c70);
   --lift: 0 1px 2px #3b24100f, 0 4px 14px #3b24100a;
   --hatching: repeating-linear-gradient(135deg, #8a7f7466 0 1.5px, transparent 1.5px 5px);
@@ -39,7 +40,7 @@ html { background: var(--paper) }
 
 .panel { padding: clamp(.75rem, 2.5vw, 1.25rem); border: 1px solid var(--border); border-radius: 1.1rem; background: var(--card); box-shadow: var(--lift) }
 .panel > header { display: flex; flex-wrap: wrap; gap: .5rem 1rem; align-items: center; justify-content: space-between; margin-bottom: .75rem }
-.panel h2 { font-size: 1.35rem; letter-spacing: 0 }
+.panel h2 { font: 500 1.5rem/1.2 var(--font-heading); letter-spacing: 0 }
 
 /* A tile is one day. Each verdict has its own shape, so that none is told by color alone. */
 .tile { position: relative; display: block; min-width: 0; min-height: 0; aspect-ratio: 1; padding: 0; border-radius: 28%; transition: background-color .15s }

@@ -2,8 +2,10 @@ import icons { Icon }
 import widgets/dialog
 import widgets/toasts
 import widgets/tooltips
+import ./store
 import ./views/today { Today }
 import ./views/wall { Wall }
+import ./views/welcome { ExampleNotice, Welcome }
 
 view Page() {
   <div class="page">
@@ -11,8 +13,13 @@ view Page() {
       <span class="logo"><Icon name={icons.flame}/>"Fair Streaks"</span>
     </header>
     <main>
-      <Today/>
-      <Wall/>
+      if store.tracker.habits.any(habit => habit.is_example) { <ExampleNotice/> }
+      if store.tracker.habits.is_empty() {
+        <Welcome/>
+      } else {
+        <Today/>
+        <Wall/>
+      }
     </main>
     <dialog.ConfirmDialog/>
     <toasts.ToastList/>

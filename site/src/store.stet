@@ -5,10 +5,11 @@ import widgets/toasts
 import ./now
 import ./rules/agenda
 import ./rules/days { Day }
+import ./rules/example { example_tracker }
 import ./rules/tracker { Refusal, Tracker }
 
 // Unlike the usual area, `:unsent` keeps the last check mark if the browser is killed.
-live slot = storage.slot("habits", Tracker(), area: :unsent)
+live slot = storage.slot("habits", example_tracker(now.today), area: :unsent)
 
 pub live tracker = @slot.value
 pub live standings = agenda.standings(@tracker, now.today)
@@ -23,3 +24,5 @@ pub fn check(id: Int, day: Day) {
 }
 
 pub fn uncheck(id: Int, day: Day) { change(it => it.uncheck(id, day)) }
+
+pub fn clear_example() { change(it => it.clear_example()) }

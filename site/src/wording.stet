@@ -114,5 +114,9 @@ fn grounds(log: Logbook, tile: Tile, today: Day) -> Text {
 }
 
 pub fn score_text(score: Score) -> Text {
-  if score.goal == 0 { "{score.done} done, none needed" } else { "{score.done} of {score.goal}" }
+  match (score.done, score.goal) {
+    (0, 0) => "none needed"
+    (done, 0) => "{done} done, none needed"
+    (done, goal) => "{done} of {goal}"
+  }
 }

@@ -24,7 +24,13 @@ pub type Symbol =
 // What a habit is called and how it's drawn. None of this affects how its days are judged.
 pub data Label { name: Text, symbol: Symbol = :star, color: Color = :green }
 
-pub data Habit { key id: Int, label: Label, timeline: Timeline, checks: Set<Day> = Set() }
+pub data Habit {
+  key id: Int,
+  label: Label,
+  timeline: Timeline,
+  checks: Set<Day> = Set(),
+  is_example: Bool = false,
+}
 
 pub fn Habit.is_checked(self, day: Int) -> Bool { Day.of(day) is some(it) and @checks.has(it) }
 

@@ -49,6 +49,15 @@ pub fn Tracker.remove_habit(edit self, id: Int) {
   @pauses = @pauses.filter_map(pause => pause.without(id))
 }
 
+pub fn Tracker.mark_as_example(edit self) {
+  for edit habit in @habits { habit.is_example = true }
+}
+
+// Any habits that the person has added themselves are kept.
+pub fn Tracker.clear_example(edit self) {
+  for habit in @habits.filter(it => it.is_example) { @remove_habit(habit.id) }
+}
+
 pub fn Tracker.relabel(edit self, id: Int, label: Label) { @habits[@position_of(id)].label = label }
 
 // Checking off a day before the habit's start moves the start back to that day.

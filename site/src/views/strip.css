@@ -2,7 +2,7 @@
 .week { position: relative; display: grid; flex: 1; grid-template-columns: repeat(7, minmax(0, 1fr)) }
 .week + .week { box-shadow: -1px 0 var(--border) }
 .day { position: relative; display: grid; padding: 1.2rem 0 }
-.day.is-today { background: var(--today) }
+.day.is-today { background: var(--highlight) }
 .day > .tile { grid-area: 1 / 1; width: calc(100% - 6px); margin: 3px }
 
 /* A streak is a ribbon behind the tiles, which runs on through rest days and pauses. */
@@ -21,4 +21,10 @@
   padding-inline: .25rem;
   border-left: 2px solid var(--foreground);
   background: var(--card);
+}
+
+@media (width < 720px) {
+  .day { padding-block: 1.1rem }
+  .day.is-today { background: none }
+  .week:not(:has(.new-schedule)) .day { padding-top: .5rem }
 }

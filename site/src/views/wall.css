@@ -1,9 +1,10 @@
-.wall { --today: light-dark(#f7eedf, #ffffff0f); --emblem-size: 2.1rem }
+.wall { --emblem-size: 2.1rem }
 .pager { display: flex; gap: .25rem; align-items: center }
 .pager :disabled { visibility: hidden }
 .range { min-width: 7.5rem; font-weight: 500; text-align: center }
 
 .wall-row { display: grid; grid-template: "name days figures" / 11.5rem minmax(0, 1fr) 6.5rem; align-items: center }
+.heading { position: sticky; z-index: 2; top: 0; background: var(--card) }
 .days { grid-area: days }
 small { color: var(--muted-foreground); font-size: .75rem }
 
@@ -11,7 +12,7 @@ small { color: var(--muted-foreground); font-size: .75rem }
 .dates > span { display: grid; padding: .35rem 0; border-radius: .5rem .5rem 0 0; font-size: .8125rem; line-height: 1.3; text-align: center }
 .dates small { font-size: .6875rem }
 .dates b { color: var(--foreground) }
-.dates .is-today { background: var(--today); color: var(--urgent); font-weight: 700 }
+.dates .is-today { background: var(--highlight); color: var(--urgent); font-weight: 700 }
 
 .name { display: flex; grid-area: name; gap: .6rem; align-items: center; min-width: 0; padding-inline-end: .5rem; text-align: start }
 .name > span:last-child { display: grid; min-width: 0; line-height: 1.3; overflow-wrap: anywhere }
@@ -40,4 +41,11 @@ small { color: var(--muted-foreground); font-size: .75rem }
 @media (width < 720px) {
   .wall-row { grid-template: "name figures" "days days" / minmax(0, 1fr) 6.5rem }
   .wall-row:not(.heading) { padding-top: .6rem }
+  .pager { flex: 1 0 100% }
+  .pager > :first-child { order: 1; margin-inline-start: auto }
+  .dates .is-today { border-radius: .5rem }
+  .heading .figures { display: none }
+  .figures { display: flex; gap: .5rem; justify-content: end }
+  .best { font-size: .8125rem; white-space: nowrap }
+  .best::before { content: "best " / "" }
 }

@@ -1,0 +1,65 @@
+// The made-up person whose habits a first visit shows.
+import random
+import ./days { Day, monday_of }
+import ./habits { Label }
+import ./judging { Logbook }
+import ./pauses { Pause }
+import ./tracker { Tracker }
+
+const weeks_lived = 40
+
+// The recent days have just one miss, which is there for the visitor to fill in.
+const recent_days = 35
+const days_since_the_miss = 5
+
+pub fn example_tracker(today: Day) -> Tracker {
+  make_example(today) catch _ { panic("the example breaks a rule") }
+}
+
+fn make_example(today: Day) -> Tracker {
+  monday = monday_of(today)
+  start = monday - 7 * weeks_lived
+  var tracker = Tracker()
+  stretch = tracker.add_habit(Label { name: "Stretch", symbol: :stretch }, :daily, start)
+  swim = tracker.add_habit(Label { name: "Swim", symbol: :swim, color: :blue }, :weekly(2), start)
+  tracker.add_habit(Label { name: "Call home", symbol: :phone, color: :pink }, :on_days([7]), start)
+  book = tracker.add_habit(Label { name: "Read", symbol: :book, color: :violet }, :daily, start)
+  tracker.reschedule(swim, :weekly(3), monday - 84, start)
+  tracker.reschedule(book, :weekly(5), monday - 7, start)
+  tracker.mark_as_example()
+
+  // The pauses name their habits, so that they never cover one that the visitor adds.
+  ids = tracker.habits.map(habit => habit.id)
+  for (reason, first, last) in [("Flu", -110, -104), ("Lisbon", -18, -14), ("Cabin trip", 11, 13)] {
+    tracker.add_pause(Pause {
+      reason,
+      first: monday + first,
+      last: monday + last,
+      scope: :only(ids),
+    })
+  }
+
+  live_through(edit tracker, start, today)
+  tracker.uncheck(stretch, today - days_since_the_miss)
+  tracker
+}
+
+fn live_through(edit tracker: Tracker, start: Day, today: Day) {
+  var dice = random.new(7)
+  for at in 0..tracker.habits.size {
+    for day in start..today {
+      log = tracker.logbook(tracker.habits[at])
+      if dice.below(100) < percent_chance(log, day, today) {
+        tracker.check(log.habit.id, day, today)
+      }
+    }
+  }
+}
+
+fn percent_chance(log: Logbook, day: Day, today: Day) -> Int {
+  match (log.demand(day), log.habit.timeline.on(day)) {
+    (:urgent, _) => if today - day <= recent_days { 100 } else { 91 }
+    (:can_wait, some(:weekly(quota))) if log.week_at(day, quota).needed() > 0 => 50
+    else => 0
+  }
+}
