@@ -55,3 +55,28 @@ button.tile:hover { outline: 2px solid var(--tint); outline-offset: 1px }
 .tile.is-upcoming { box-shadow: inset 0 0 0 1px var(--border) }
 .tile.is-not_started { background: #8a7f7412 }
 .tile[aria-pressed="true"]:not(.is-done)::after { background: var(--muted-foreground); clip-path: var(--check-mark) }
+
+/* A form hangs from the top, so that its fields stay put when another appears below them. */
+dialog:has(form) { margin-top: 5vh; max-height: 90dvh }
+dialog h2 { font: 500 1.5rem/1.2 var(--font-heading); letter-spacing: 0; overflow-wrap: anywhere }
+
+/* A row of radio buttons or checkboxes, drawn as buttons. Each input covers its label, unseen. */
+.choices { display: flex; gap: .3rem; width: 100% }
+
+.choices > label {
+  position: relative;
+  display: flex;
+  flex: 1;
+  align-items: center;
+  justify-content: center;
+  min-width: 0;
+  min-height: 2.3rem;
+  margin: 0;
+  border: 1px solid var(--border);
+  border-radius: var(--radius);
+  text-align: center;
+}
+
+.choices input { position: absolute; inset: 0; width: 100%; height: 100%; margin: 0; opacity: 0; cursor: pointer }
+.choices > label:has(:checked) { border-color: var(--tint); background: var(--tint-soft); font-weight: 600 }
+.choices > label:has(:focus-visible) { outline: 2px solid var(--foreground); outline-offset: 1px }

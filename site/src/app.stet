@@ -2,7 +2,9 @@ import icons { Icon }
 import widgets/dialog
 import widgets/toasts
 import widgets/tooltips
+import ./dialogs
 import ./store
+import ./views/habit_form { HabitForm }
 import ./views/today { Today }
 import ./views/wall { Wall }
 import ./views/welcome { ExampleNotice, Welcome }
@@ -11,6 +13,9 @@ view Page() {
   <div class="page">
     <header class="masthead">
       <span class="logo"><Icon name={icons.flame}/>"Fair Streaks"</span>
+      <button class="primary" on.click={dialogs.open(:new_habit)}>
+        <Icon name={icons.plus}/>"New habit"
+      </button>
     </header>
     <main>
       if store.tracker.habits.any(habit => habit.is_example) { <ExampleNotice/> }
@@ -21,8 +26,20 @@ view Page() {
         <Wall/>
       }
     </main>
+    <OpenDialog/>
     <dialog.ConfirmDialog/>
     <toasts.ToastList/>
     <tooltips.Tooltips/>
   </div>
+}
+
+view OpenDialog() {
+  kind = dialogs.showing else return
+
+  match kind {
+    :new_habit => <HabitForm key="new" habit={none}/>
+    :edit_habit(id) => if store.standing_of(id) is some(standing) {
+      <HabitForm key={id} habit={standing.log.habit}/>
+    }
+  }
 }

@@ -35,7 +35,7 @@ fn make_example(today: Day) -> Tracker {
       reason,
       first: monday + first,
       last: monday + last,
-      scope: :only(ids),
+      scope: :only(copy ids),
     })
   }
 

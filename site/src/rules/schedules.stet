@@ -37,6 +37,9 @@ pub fn Timeline.on(self, day: Int) -> Schedule? {
   @changes.last_where(change => change.from <= day)?.schedule else @first
 }
 
+// Returns today's schedule, or the first if the habit has yet to start.
+pub fn Timeline.current(self, today: Day) -> Schedule { @on(today) else @first }
+
 // Puts a schedule in force from a day on, in place of any that were planned for then or later.
 pub fn Timeline.change(edit self, from: Day, schedule: Schedule) {
   claim @start == old @start

@@ -5,7 +5,7 @@ import ./fairness { has_no_new_misses, judged_alike }
 import ./habits { Habit, Label }
 import ./judging { Logbook }
 import ./pauses { Pause }
-import ./schedules { Schedule, Timeline }
+import ./schedules { Change, Schedule, Timeline }
 
 pub type Tracker {
   pub readonly habits: List<Habit>,
@@ -103,6 +103,22 @@ pub fn Tracker.reschedule(edit self, id: Int, schedule: Schedule, from: Day, tod
   } by {
     fairness.the_past_stands((old self).logbook(habit), @logbook(@habits[at]), from)
   }
+}
+
+// Reschedules a habit, and drops any change that was planned for it and hasn't begun.
+pub fn Tracker.replan(edit self, id: Int, plan: Change, today: Day) {
+  claim @habits.size == old @habits.size
+  claim every at, habit in old @habits {
+    judged_alike((old self).logbook(habit), @logbook(@habits[at]), today)
+  }
+
+  current = @habits[@position_of(id)].timeline.current(today)
+  @reschedule(id, current, today, today)
+  @reschedule(id, plan.schedule, plan.from, today)
+
+  // A habit that has yet to start is brought forward, if its schedule is to apply sooner.
+  edit timeline = @habits[@position_of(id)].timeline
+  if plan.from < timeline.start { timeline.start_by(plan.from) }
 }
 
 // A pause is known by its value, so one that's there already isn't added again.

@@ -31,6 +31,12 @@ test "a schedule can't be backdated" {
   expect log.verdict(monday + 3, monday + 5) == :rest
 }
 
+test "a habit that has yet to start can be brought forward" {
+  var tracker = two_habits()
+  tracker.replan(1, Change { from: monday - 2, schedule: :weekly(2) }, monday - 5)
+  expect tracker.habits[0].timeline == Timeline(monday - 2, :weekly(2))
+}
+
 test "a deleted habit takes its own pauses with it, and its id isn't used again" {
   var tracker = two_habits()
   trip = Pause { reason: "Trip", first: monday, last: monday }

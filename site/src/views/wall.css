@@ -14,7 +14,8 @@ small { color: var(--muted-foreground); font-size: .75rem }
 .dates b { color: var(--foreground) }
 .dates .is-today { background: var(--highlight); color: var(--urgent); font-weight: 700 }
 
-.name { display: flex; grid-area: name; gap: .6rem; align-items: center; min-width: 0; padding-inline-end: .5rem; text-align: start }
+.name { display: flex; grid-area: name; gap: .6rem; align-items: center; justify-content: start; min-width: 0; padding-inline-end: .5rem; text-align: start }
+.name:hover strong { text-decoration: underline }
 .name > span:last-child { display: grid; min-width: 0; line-height: 1.3; overflow-wrap: anywhere }
 
 .figures { display: grid; grid-area: figures; grid-template-columns: 1fr 1fr; align-items: baseline; text-align: end }

@@ -1,6 +1,7 @@
 // The wall of days, with a row for each habit.
 import icons { Icon }
 import locale
+import ../dialogs
 import ../now
 import ../rules/agenda { Standing }
 import ../rules/days { date_of, weekday }
@@ -65,15 +66,19 @@ view Dates() {
 
 view Row(standing: Standing) {
   live habit = standing.log.habit
-  live schedule = @habit.timeline.on(now.today) else @habit.timeline.first
+  live schedule = @habit.timeline.current(now.today)
 
   <div id="habit-{@habit.id}" class="wall-row tint-{@habit.label.color.name}">
-    <div class="name">
+    <button
+      class="plain name"
+      aria-label="Edit {@habit.label.name}"
+      on.click={dialogs.open(:edit_habit(@habit.id))}
+    >
       <Emblem symbol={@habit.label.symbol}/>
       <span>
         <strong>{@habit.label.name}</strong><small>{wording.schedule_text(@schedule)}</small>
       </span>
-    </div>
+    </button>
     <div class="days"><Strip log={standing.log}/></div>
     <div class="figures">
       <span class="sr-only">"Current streak"</span>

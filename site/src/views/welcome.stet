@@ -1,4 +1,5 @@
 // What a newcomer sees.
+import ../dialogs
 import ../store
 
 pub view ExampleNotice() {
@@ -17,5 +18,6 @@ pub view Welcome() {
     <p>
       "Do it daily, on set days or a few times a week. Change your mind or take a vacation, and your streak will still be there."
     </p>
+    <button class="primary" on.click={dialogs.open(:new_habit)}>"Add your first habit"</button>
   </section>
 }

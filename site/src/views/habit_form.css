@@ -1,0 +1,9 @@
+.choices.looks { --emblem-size: 2.1rem; display: grid; grid-template-columns: repeat(8, auto); gap: .15rem 0; justify-content: space-between }
+.choices.looks > label { min-height: 0; padding: 2px; border: 2px solid transparent; border-radius: 34%; background: none }
+.choices.looks > label:has(:checked) { border-color: var(--tint) }
+.swatch { width: 1.5rem; height: 1.5rem; margin: .3rem; border-radius: 50%; background: var(--tint) }
+
+@media (width < 420px) {
+  .choices.looks { --emblem-size: 1.6rem }
+  .swatch { margin: .05rem }
+}

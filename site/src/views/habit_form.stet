@@ -1,0 +1,148 @@
+// The dialog that adds a habit or edits one.
+import time { Date }
+import unicode
+import widgets/dialog
+import ../dialogs
+import ../now
+import ../rules/days { date_of, day_of }
+import ../rules/habits { Color, Habit, Label, Symbol }
+import ../rules/schedules { Change }
+import ../store
+import ./emblem { Emblem }
+import ./schedule_fields { ScheduleDraft, ScheduleFields }
+
+table Mistake | message: Str {
+  no_name     | "Give the habit a name."
+  no_weekdays | "Choose at least one day of the week."
+  no_date     | "Choose a date from 1970 to 2999."
+  backdated   | "A new schedule can’t begin before today."
+}
+
+// `habit` is none for a new one.
+pub view HabitForm(habit: Habit?) {
+  var label = habit?.label else Label { name: "", color: least_used_color() }
+  var plan_at_opening = plan_of(habit)
+  var draft = ScheduleDraft(@plan_at_opening.schedule)
+  var from: Date? = date_of(@plan_at_opening.from)
+  var mistake: Mistake? = none
+
+  live is_replanned =
+    @draft.schedule() != @plan_at_opening.schedule or @from != date_of(@plan_at_opening.from)
+
+  fn chosen_plan() -> Change {
+    schedule = @draft.schedule() else fail Mistake.no_weekdays
+    date = @from else fail Mistake.no_date
+    Change { schedule, from: day_of(date) else fail Mistake.no_date }
+  }
+
+  fn save() {
+    @label.name = unicode.trim(@label.name)
+    if @label.name.is_empty() { fail Mistake.no_name }
+    plan = chosen_plan()
+    if habit is some(saved) {
+      now.refresh()
+      if @is_replanned and plan.from < now.today { fail Mistake.backdated }
+      store.edit_habit(saved.id, @label, if @is_replanned { plan } else { none })
+    } else {
+      store.add_habit(@label, plan.schedule, plan.from)
+    }
+
+    dialogs.close()
+  }
+
+  // A stray click outside this kind of dialog doesn't throw away what's been filled in.
+  <dialog.AlertDialog
+    aria-labelledby="form-title"
+    class="tint-{@label.color.name}"
+    on.close={dialogs.close()}
+  >
+    <form novalidate on.submit={save() catch found { @mistake = found }} on.input={@mistake = none}>
+      <h2 id="form-title">
+        if habit is none { "Add a habit" } else { "Edit habit" }
+      </h2>
+      <label>
+        "Name"
+        <input
+          autofocus
+          autocomplete="off"
+          maxlength="60"
+          placeholder="Water the plants"
+          value={edit @label.name}
+        />
+      </label>
+      <ScheduleFields draft={edit @draft}/>
+      if habit is none {
+        <DateField
+          label="First day"
+          date={edit @from}
+          hint="Choose an earlier day if you have check marks to fill in."
+        />
+      } else if @is_replanned or @plan_at_opening.from > now.today {
+        <DateField
+          label="Schedule applies from"
+          date={edit @from}
+          hint="Earlier days stay as they were judged, and your streak carries on."
+        />
+      }
+      <LookFields label={edit @label}/>
+      if @mistake is some(mistake) { <p role="alert" class="alert danger">{mistake.message}</p> }
+      <footer>
+        <button type="button" on.click={dialogs.close()}>"Cancel"</button>
+        <button class="primary">
+          if habit is none { "Add habit" } else { "Save" }
+        </button>
+      </footer>
+    </form>
+  </dialog.AlertDialog>
+}
+
+// If a change of schedule is planned, the form opens on that, so that it can be moved or taken
+// back.
+fn plan_of(habit: Habit?) -> Change {
+  latest = habit?.timeline.latest() else return Change { from: now.today, schedule: :daily }
+  Change { ..latest, from: max(latest.from, now.today) }
+}
+
+fn least_used_color() -> Color {
+  Color.all.min_by(color => store.tracker.habits.count(it => it.label.color == color)) else :green
+}
+
+view DateField(label: Str, edit date: Date?, hint: Str) {
+  <label>
+    {label}
+    <input type="date" aria-label={label} value={edit @date}/>
+    <small>{hint}</small>
+  </label>
+}
+
+view LookFields(edit label: Label) {
+  <fieldset>
+    <legend>"Symbol and color"</legend>
+    <div class="choices looks">
+      for symbol in Symbol.all {
+        <label>
+          <input
+            type="radio"
+            name="symbol"
+            aria-label={symbol.name}
+            checked={@label.symbol == symbol}
+            on.change={@label.symbol = symbol}
+          />
+          <Emblem symbol={symbol}/>
+        </label>
+      }
+      for color in Color.all {
+        <label class="tint-{color.name}">
+          <input
+            type="radio"
+            name="color"
+            aria-label={color.name}
+            checked={@label.color == color}
+            on.change={@label.color = color}
+          />
+          <span class="swatch"></span>
+        </label>
+      }
+    </div>
+  </fieldset>
+}

@@ -1,0 +1,114 @@
+import test_tabs { BrowserTab, css, open_tab, role, wait }
+import ../fixtures { open_on_friday, streaks_shown, three_habits, wall_row }
+import ../rules/tracker { Tracker }
+
+with test_tabs
+
+fn begin_editing(tab: BrowserTab, name: Str) { tab.click("Edit {name}") }
+
+test "a new weekly habit is judged from its first day" {
+  tab = open_on_friday(Tracker())
+  tab.click("Add your first habit")
+  tab.type("Name", "  Run ")
+  tab.click("Times a week")
+  tab.click("4 times a week")
+  tab.type("First day", "2027-03-02")
+  tab.click("Add habit")
+  expect tab.texts(css(".must strong")) == ["Run"]
+  expect wall_row(tab, 1) == "_______ _______ _______ _..!?>>"
+}
+
+test "each mistake is explained, and what's been filled in is kept" {
+  tab = open_on_friday(Tracker())
+  tab.click("New habit")
+  tab.type("Name", " ")
+  tab.click("On set days")
+  tab.type("First day", "0027-03-01")
+  tab.click("Add habit")
+  expect tab.is_visible("Give the habit a name.")
+  tab.type("Name", "Piano")
+  tab.click("Add habit")
+  expect tab.is_visible("Choose at least one day of the week.")
+  tab.click("Thursday")
+  tab.click("Monday")
+  tab.click("Add habit")
+  expect tab.is_visible("Choose a date from 1970 to 2999.")
+  tab.type("First day", "2027-03-01")
+  tab.click("Add habit")
+  expect tab.texts(css(".item small")) == ["Mon, Thu"]
+  expect wall_row(tab, 1) == "_______ _______ _______ !..!.>>"
+}
+
+test "an easier schedule doesn't forgive an earlier miss, and the streak carries on" {
+  tab = open_on_friday(three_habits())
+  begin_editing(tab, "Stretch")
+  tab.click("Times a week")
+  tab.click("Save")
+  expect wall_row(tab, 1) == "_______ _______ xxxxxx! xxxx.>>"
+  expect streaks_shown(tab)[0] == "4/6"
+  expect tab.texts(css(".is-today .new-schedule")) == ["3 times a week"]
+}
+
+test "a harder schedule doesn't turn earlier rest days into misses, and can't be backdated" {
+  tab = open_on_friday(three_habits())
+  begin_editing(tab, "Swim")
+  tab.click(role(:radio, "Every day"))
+  tab.type("Schedule applies from", "2027-03-04")
+  tab.click("Save")
+  expect tab.is_visible("A new schedule can’t begin before today.")
+  tab.type("Schedule applies from", "2027-03-05")
+  tab.click("Save")
+  expect wall_row(tab, 2) == "_______ _______ x.x..x. .x..?>>"
+}
+
+test "a form that's left open past midnight can't change yesterday" {
+  tab = open_on_friday(three_habits())
+  begin_editing(tab, "Stretch")
+  tab.click("Times a week")
+  wait(16h)
+  tab.click("Save")
+  expect tab.is_visible("A new schedule can’t begin before today.")
+  tab.click("Cancel")
+  expect wall_row(tab, 1) == "_______ _______ xxxxxx! xxxx!?>"
+}
+
+test "a planned change outlasts a new name, and can be put off or taken back" {
+  tab = open_on_friday(three_habits())
+  begin_editing(tab, "Stretch")
+  tab.click("Times a week")
+  tab.type("Schedule applies from", "2027-03-06")
+  tab.click("Save")
+  begin_editing(tab, "Stretch")
+  tab.type("Name", "Yoga")
+  tab.click("Save")
+  expect tab.texts(css(".must strong")) == ["Yoga"]
+  expect tab.count(css(".day:nth-child(6) .new-schedule")) == 1
+
+  begin_editing(tab, "Yoga")
+  tab.type("Schedule applies from", "2027-03-07")
+  tab.click("Save")
+  expect tab.count(css(".day:nth-child(7) .new-schedule")) == 1
+
+  begin_editing(tab, "Yoga")
+  tab.click(role(:radio, "Every day"))
+  tab.click("Save")
+  expect tab.count(css(".new-schedule")) == 0
+}
+
+test "a canceled form changes nothing, and starts afresh" {
+  tab = open_on_friday(three_habits())
+  begin_editing(tab, "Swim")
+  tab.type("Name", "Dive")
+  tab.press("escape")
+  begin_editing(tab, "Swim")
+  expect tab.value("Name") == "Swim" and tab.is_checked(role(:radio, "3 times a week"))
+}
+
+test "clearing the example keeps a habit that the visitor added" {
+  tab = open_tab("/")
+  tab.click("New habit")
+  tab.type("Name", "Floss")
+  tab.press("enter")
+  tab.click("Clear the example")
+  expect tab.texts(css(".wall strong")) == ["Floss"]
+}
