@@ -58,6 +58,7 @@ button.tile:hover { outline: 2px solid var(--tint); outline-offset: 1px }
 
 /* A form hangs from the top, so that its fields stay put when another appears below them. */
 dialog:has(form) { margin-top: 5vh; max-height: 90dvh }
+dialog .apart { margin-inline-end: auto }
 dialog h2 { font: 500 1.5rem/1.2 var(--font-heading); letter-spacing: 0; overflow-wrap: anywhere }
 
 /* A row of radio buttons or checkboxes, drawn as buttons. Each input covers its label, unseen. */

@@ -5,6 +5,8 @@ import widgets/tooltips
 import ./dialogs
 import ./store
 import ./views/habit_form { HabitForm }
+import ./views/pause_form { PauseForm }
+import ./views/pause_list { PauseList }
 import ./views/today { Today }
 import ./views/wall { Wall }
 import ./views/welcome { ExampleNotice, Welcome }
@@ -24,6 +26,7 @@ view Page() {
       } else {
         <Today/>
         <Wall/>
+        <PauseList/>
       }
     </main>
     <OpenDialog/>
@@ -37,6 +40,8 @@ view OpenDialog() {
   kind = dialogs.showing else return
 
   match kind {
+    :new_pause => <PauseForm key="new" saved={none}/>
+    :edit_pause(pause) => <PauseForm key={pause.first} saved={pause}/>
     :new_habit => <HabitForm key="new" habit={none}/>
     :edit_habit(id) => if store.standing_of(id) is some(standing) {
       <HabitForm key={id} habit={standing.log.habit}/>

@@ -1,6 +1,7 @@
 // Which dialog is open. There's at most one, apart from a question that it asks.
+import ./rules/pauses { Pause }
 
-pub type Kind = new_habit | edit_habit(id: Int)
+pub type Kind = new_habit | edit_habit(id: Int) | new_pause | edit_pause(Pause)
 
 pub var showing: Kind? = none
 

@@ -7,6 +7,7 @@ import ./rules/agenda
 import ./rules/days { Day }
 import ./rules/example { example_tracker }
 import ./rules/habits { Label }
+import ./rules/pauses { Pause }
 import ./rules/schedules { Change, Schedule }
 import ./rules/tracker { Refusal, Tracker }
 
@@ -42,4 +43,21 @@ pub fn edit_habit(id: Int, label: Label, plan: Change?) {
     it.relabel(id, label)
     if plan is some(new_plan) { it.replan(id, new_plan, today) }
   })
+}
+
+pub fn save_pause(pause: Pause, replaced: Pause?) {
+  change(it => {
+    if replaced is some(earlier) { it.remove_pause(earlier) }
+    it.add_pause(pause)
+  })
+}
+
+pub fn remove_pause(pause: Pause) { change(it => it.remove_pause(pause)) }
+
+pub fn end_pause(pause: Pause) {
+  if pause.cut_short(now.today) is some(rest) {
+    save_pause(rest, pause)
+  } else {
+    remove_pause(pause)
+  }
 }

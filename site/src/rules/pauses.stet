@@ -24,3 +24,22 @@ pub fn Pause.without(self, habit_id: Int) -> Pause? {
   others = habit_ids.filter(id => id != habit_id)
   if others.is_empty() { none } else { Pause { ..self, scope: :only(others) } }
 }
+
+pub fn Pause.day_count(self) -> Int { @last - @first + 1 }
+
+pub type Stage = under_way | planned | over
+
+pub fn Pause.stage(self, today: Day) -> Stage {
+  if today < @first { :planned } else if today <= @last { :under_way } else { :over }
+}
+
+// Returns the part of the pause that's before a day, or none if there's no such part.
+pub fn Pause.cut_short(self, day: Day) -> Pause? {
+  claim every id: Int {
+    every other: Int {
+      (result is some(rest) and rest.covers(id, other)) == (other < day and @covers(id, other))
+    }
+  }
+
+  if day <= @first { none } else { Pause { ..self, last: min(@last, day - 1) } }
+}

@@ -32,6 +32,11 @@ pub fn Tracker.logbook(self, habit: Habit) -> Logbook { Logbook { habit, pauses:
 
 pub fn Tracker.has_habit(self, id: Int) -> Bool { @habits.any(habit => habit.id == id) }
 
+// Counts the check marks on the days that a pause covers.
+pub fn Tracker.checks_under(self, pause: Pause) -> Int {
+  @habits.sum(habit => habit.checks.count(day => pause.covers(habit.id, day)))
+}
+
 fn Tracker.position_of(self, id: Int) -> Size {
   @habits.find_where(habit => habit.id == id) else fail Refusal.no_such_habit
 }

@@ -1,0 +1,146 @@
+// The dialog that plans a pause or edits one.
+import text_search
+import time { Date }
+import unicode
+import widgets/combobox
+import widgets/dialog
+import ../dialogs
+import ../now
+import ../rules/days { Day, date_of, day_of }
+import ../rules/habits { Habit }
+import ../rules/pauses { Pause, Scope }
+import ../store
+
+table Mistake | message: Str {
+  no_date     | "Choose both dates, from 1970 to 2999."
+  backward    | "The last day can’t be before the first."
+  no_habits   | "Choose at least one habit to pause."
+}
+
+// `saved` is none for a new pause.
+pub view PauseForm(saved: Pause?) {
+  var reason = saved?.reason else ""
+  var first: Date? = date_of(saved?.first else now.today)
+  var last: Date? = date_of(saved?.last else now.today)
+  var is_for_all = saved?.scope is none | some(:every_habit)
+  var habit_ids: List<Int> = if saved?.scope is some(:only(ids)) { ids } else { [] }
+
+  live preview: Pause? = chosen_pause() catch _ { none }
+  var mistake: Mistake? = none
+
+  fn chosen_pause() -> Pause {
+    (from, to) = (entered_day(@first), entered_day(@last))
+    if to < from { fail Mistake.backward }
+    words = unicode.trim(@reason)
+    Pause {
+      reason: if words.is_empty() { "Vacation" } else { words },
+      first: from,
+      last: to,
+      scope: chosen_scope(),
+    }
+  }
+
+  fn chosen_scope() -> Scope {
+    if @is_for_all { return :every_habit }
+    ids = @habit_ids.filter(id => store.tracker.has_habit(id))
+    if ids.is_empty() { fail Mistake.no_habits }
+    :only(ids)
+  }
+
+  fn save() {
+    store.save_pause(chosen_pause(), saved)
+    dialogs.close()
+  }
+
+  <dialog.AlertDialog aria-labelledby="form-title" class="tint-orange" on.close={dialogs.close()}>
+    <form novalidate on.submit={save() catch found { @mistake = found }} on.input={@mistake = none}>
+      <h2 id="form-title">
+        if saved is none { "Plan a pause" } else { "Edit pause" }
+      </h2>
+      <label>
+        "Reason"
+        <input
+          autofocus
+          autocomplete="off"
+          maxlength="60"
+          placeholder="Vacation"
+          value={edit @reason}
+        />
+      </label>
+      <div class="dates">
+        <label>"First day" <input type="date" value={edit @first}/></label>
+        <label>"Last day" <input type="date" value={edit @last}/></label>
+      </div>
+      <fieldset>
+        <legend>"What to pause"</legend>
+        <div class="choices">
+          <label>
+            <input type="radio" name="scope" checked={@is_for_all} on.change={@is_for_all = true}/>
+            "Every habit"
+          </label>
+          <label>
+            <input
+              type="radio"
+              name="scope"
+              checked={not @is_for_all}
+              on.change={@is_for_all = false}
+            />
+            "Only some"
+          </label>
+        </div>
+        if not @is_for_all { <HabitPicker ids={edit @habit_ids}/> }
+      </fieldset>
+      if @preview is some(pause) {
+        <p class="effect muted">{effect_text(pause)}</p>
+      } else if @mistake is some(mistake) {
+        <p role="alert" class="alert danger">{mistake.message}</p>
+      }
+      <footer>
+        if saved is some(pause) {
+          <button
+            type="button"
+            class="ghost danger apart"
+            on.click={
+              store.remove_pause(pause)
+              dialogs.close()
+            }
+          >
+            "Remove"
+          </button>
+        }
+        <button type="button" on.click={dialogs.close()}>"Cancel"</button>
+        <button class="primary">"Save pause"</button>
+      </footer>
+    </form>
+  </dialog.AlertDialog>
+}
+
+fn entered_day(date: Date?) -> Day {
+  day_of(date else fail Mistake.no_date) else fail Mistake.no_date
+}
+
+fn effect_text(pause: Pause) -> Text {
+  effect = "{pause.day_count().with_noun("day", "days")} will neither extend nor break a streak."
+  covered = store.tracker.checks_under(pause)
+  if covered == 0 { return effect }
+  "{effect} {covered.with_noun("check mark", "check marks")} will be kept, but not counted."
+}
+
+view HabitPicker(edit ids: List<Int>) {
+  var search = ""
+
+  <combobox.MultiSelect
+    aria-label="Habits to pause"
+    placeholder="Choose habits"
+    chosen={store.tracker.habits.filter(it => @ids.has(it.id)).map(as_option)}
+    options={store.tracker.habits
+      .filter(it => text_search.contains(it.label.name, @search))
+      .map(as_option)}
+    on.search={@search = value}
+    on.change={@ids = value.filter_map(option => option.value.to_int())}
+  />
+}
+
+fn as_option(habit: Habit) -> combobox.Option {
+  combobox.Option { value: "{habit.id}", label: habit.label.name }
+}
