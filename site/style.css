@@ -34,9 +34,6 @@ html { background: var(--paper) }
 
 .page { max-width: 76rem; margin: auto; padding: 0 clamp(.75rem, 3vw, 2rem) 3rem }
 .page > main { display: grid; grid-template-columns: minmax(0, 1fr); gap: 1.75rem }
-.masthead { display: flex; gap: .4rem; align-items: center; padding: 1rem 0 1.25rem }
-.logo { display: flex; gap: .35rem; align-items: center; margin-inline-end: auto; font: 600 1.25rem var(--font-heading); white-space: nowrap }
-.logo svg { color: var(--urgent) }
 
 .panel { padding: clamp(.75rem, 2.5vw, 1.25rem); border: 1px solid var(--border); border-radius: 1.1rem; background: var(--card); box-shadow: var(--lift) }
 .panel > header { display: flex; flex-wrap: wrap; gap: .5rem 1rem; align-items: center; justify-content: space-between; margin-bottom: .75rem }

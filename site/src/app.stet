@@ -1,10 +1,10 @@
-import icons { Icon }
 import widgets/dialog
 import widgets/toasts
 import widgets/tooltips
 import ./dialogs
 import ./store
 import ./views/habit_form { HabitForm }
+import ./views/masthead { Masthead }
 import ./views/pause_form { PauseForm }
 import ./views/pause_list { PauseList }
 import ./views/today { Today }
@@ -13,12 +13,7 @@ import ./views/welcome { ExampleNotice, Welcome }
 
 view Page() {
   <div class="page">
-    <header class="masthead">
-      <span class="logo"><Icon name={icons.flame}/>"Fair Streaks"</span>
-      <button class="primary" on.click={dialogs.open(:new_habit)}>
-        <Icon name={icons.plus}/>"New habit"
-      </button>
-    </header>
+    <Masthead/>
     <main>
       if store.tracker.habits.any(habit => habit.is_example) { <ExampleNotice/> }
       if store.tracker.habits.is_empty() {

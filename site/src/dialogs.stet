@@ -1,5 +1,6 @@
 // Which dialog is open. There's at most one, apart from a question that it asks.
 import ./rules/pauses { Pause }
+import ./store
 
 pub type Kind = new_habit | edit_habit(id: Int) | new_pause | edit_pause(Pause)
 
@@ -8,3 +9,10 @@ pub var showing: Kind? = none
 pub fn open(kind: Kind) { @showing = kind }
 
 pub fn close() { @showing = none }
+
+// Another tab may delete the habit that a dialog is about.
+task close_if_deleted {
+  run while @showing is some(:edit_habit(id)) and not store.tracker.has_habit(id)
+
+  close()
+}

@@ -59,3 +59,5 @@ pub fn streaks_shown(tab: BrowserTab) -> List<Text> {
   (current, best) = (tab.texts(css(".wall .current")), tab.texts(css(".wall .best")))
   List.filled_by(current.size, at => "{current[at]}/{best[at]}")
 }
+
+pub fn begin_editing(tab: BrowserTab, name: Str) { tab.click("Edit {name}") }

@@ -87,6 +87,15 @@ pub view HabitForm(habit: Habit?) {
       <LookFields label={edit @label}/>
       if @mistake is some(mistake) { <p role="alert" class="alert danger">{mistake.message}</p> }
       <footer>
+        if habit is some(saved) {
+          <button
+            type="button"
+            class="ghost danger apart"
+            on.click={ask_to_delete(saved.id, saved.label.name)}
+          >
+            "Delete"
+          </button>
+        }
         <button type="button" on.click={dialogs.close()}>"Cancel"</button>
         <button class="primary">
           if habit is none { "Add habit" } else { "Save" }
@@ -94,6 +103,21 @@ pub view HabitForm(habit: Habit?) {
       </footer>
     </form>
   </dialog.AlertDialog>
+}
+
+action ask_to_delete(id: Int, name: Text) {
+  skip if running
+
+  detail = "Its check marks and streaks go with it. To take a break, plan a pause instead."
+  if await dialog.confirm(
+    "Delete “{name}”?",
+    detail: detail,
+    accept: "Delete habit",
+    is_destructive: true,
+  ) {
+    dialogs.close()
+    store.delete_habit(id, name)
+  }
 }
 
 // If a change of schedule is planned, the form opens on that, so that it can be moved or taken

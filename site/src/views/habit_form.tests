@@ -1,10 +1,8 @@
-import test_tabs { BrowserTab, css, open_tab, role, wait }
-import ../fixtures { open_on_friday, streaks_shown, three_habits, wall_row }
+import test_tabs { css, open_tab, role, wait }
+import ../fixtures { begin_editing, open_on_friday, streaks_shown, three_habits, wall_row }
 import ../rules/tracker { Tracker }
 
 with test_tabs
-
-fn begin_editing(tab: BrowserTab, name: Str) { tab.click("Edit {name}") }
 
 test "a new weekly habit is judged from its first day" {
   tab = open_on_friday(Tracker())

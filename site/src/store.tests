@@ -1,0 +1,68 @@
+import test_tabs { BrowserTab, css, open_tab, wait }
+import ./fixtures { begin_editing, open_on_friday, streaks_shown, three_habits }
+
+with test_tabs
+
+fn delete_swim(tab: BrowserTab) {
+  begin_editing(tab, "Swim")
+  tab.click("Delete")
+  tab.click("Delete habit")
+}
+
+test "a deleted habit can be brought back, and deleted again" {
+  tab = open_on_friday(three_habits())
+  delete_swim(tab)
+  expect streaks_shown(tab) == ["4/6", "1/1"]
+  tab.click("Undo")
+  expect streaks_shown(tab) == ["4/6", "4/4", "1/1"] and tab.is_disabled("Undo the last change")
+  tab.click("Redo")
+  tab.reload()
+  expect streaks_shown(tab) == ["4/6", "1/1"]
+}
+
+test "declining to delete a habit goes back to its form" {
+  tab = open_on_friday(three_habits())
+  begin_editing(tab, "Swim")
+  tab.click("Delete")
+  tab.press("escape")
+  expect tab.value("Name") == "Swim"
+  tab.click("Cancel")
+  expect streaks_shown(tab).size == 3
+}
+
+test "the offer to undo a deletion goes once something else has changed" {
+  tab = open_on_friday(three_habits())
+  delete_swim(tab)
+  expect tab.is_visible("“Swim” is deleted.")
+  tab.click("Stretch today")
+  wait(1s)
+  expect not tab.is_visible("“Swim” is deleted.")
+}
+
+test "Undo never erases another tab's work" {
+  first = open_on_friday(three_habits())
+  first.click("Stretch today")
+  expect first.is_enabled("Undo the last change")
+  open_tab("/").click("Swim today")
+  expect first.is_disabled("Undo the last change")
+}
+
+test "yesterday's change of schedule can't be undone" {
+  tab = open_on_friday(three_habits())
+  begin_editing(tab, "Stretch")
+  tab.click("Times a week")
+  tab.click("Save")
+  expect tab.is_enabled("Undo the last change")
+  wait(16h)
+  expect tab.is_disabled("Undo the last change")
+}
+
+test "a form closes if another tab deletes its habit, and stays closed if that's undone" {
+  first = open_on_friday(three_habits())
+  begin_editing(first, "Swim")
+  second = open_tab("/")
+  delete_swim(second)
+  expect first.count(css("dialog")) == 0
+  second.click("Undo")
+  expect first.count(css("dialog")) == 0
+}

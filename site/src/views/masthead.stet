@@ -1,0 +1,30 @@
+import icons { Icon }
+import ../dialogs
+import ../store
+
+pub view Masthead() {
+  <header class="masthead">
+    <span class="logo"><Icon name={icons.flame}/>"Fair Streaks"</span>
+    <button
+      class="ghost icon"
+      aria-label="Undo the last change"
+      data-tip="Undo"
+      disabled={not store.can_undo}
+      on.click={store.undo_change()}
+    >
+      <Icon name={icons.undo_2}/>
+    </button>
+    <button
+      class="ghost icon"
+      aria-label="Redo"
+      data-tip="Redo"
+      disabled={not store.can_redo}
+      on.click={store.redo_change()}
+    >
+      <Icon name={icons.redo_2}/>
+    </button>
+    <button class="primary" aria-label="New habit" on.click={dialogs.open(:new_habit)}>
+      <Icon name={icons.plus}/><span class="wide-only">"New habit"</span>
+    </button>
+  </header>
+}
