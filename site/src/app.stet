@@ -3,6 +3,7 @@ import widgets/toasts
 import widgets/tooltips
 import ./dialogs
 import ./store
+import ./views/details { Details }
 import ./views/habit_form { HabitForm }
 import ./views/masthead { Masthead }
 import ./views/pause_form { PauseForm }
@@ -35,6 +36,7 @@ view OpenDialog() {
   kind = dialogs.showing else return
 
   match kind {
+    :details(id) => if store.standing_of(id) is some(standing) { <Details standing={standing}/> }
     :new_pause => <PauseForm key="new" saved={none}/>
     :edit_pause(pause) => <PauseForm key={pause.first} saved={pause}/>
     :new_habit => <HabitForm key="new" habit={none}/>

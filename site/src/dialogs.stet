@@ -2,9 +2,14 @@
 import ./rules/pauses { Pause }
 import ./store
 
-pub type Kind = new_habit | edit_habit(id: Int) | new_pause | edit_pause(Pause)
+pub type Kind = details(id: Int) | new_habit | edit_habit(id: Int) | new_pause | edit_pause(Pause)
 
 pub var showing: Kind? = none
+
+live habit_id: Int? = match @showing {
+  some(:details(id)) | some(:edit_habit(id)) => id
+  else => none
+}
 
 pub fn open(kind: Kind) { @showing = kind }
 
@@ -12,7 +17,7 @@ pub fn close() { @showing = none }
 
 // Another tab may delete the habit that a dialog is about.
 task close_if_deleted {
-  run while @showing is some(:edit_habit(id)) and not store.tracker.has_habit(id)
+  run while @habit_id is some(id) and not store.tracker.has_habit(id)
 
   close()
 }

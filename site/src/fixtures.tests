@@ -60,4 +60,7 @@ pub fn streaks_shown(tab: BrowserTab) -> List<Text> {
   List.filled_by(current.size, at => "{current[at]}/{best[at]}")
 }
 
-pub fn begin_editing(tab: BrowserTab, name: Str) { tab.click("Edit {name}") }
+pub fn begin_editing(tab: BrowserTab, name: Str) {
+  tab.click("Open {name}")
+  tab.click("Edit")
+}

@@ -6,7 +6,7 @@ import ./judging { Logbook }
 import ./pauses { Pause }
 import ./tracker { Tracker }
 
-const weeks_lived = 40
+const weeks_lived = 52
 
 // The recent days have just one miss, which is there for the visitor to fill in.
 const recent_days = 35

@@ -17,7 +17,7 @@ pub view Wall() {
     <header>
       <hgroup>
         <h2 id="wall-title">"Wall of days"</h2>
-        <p>"Forgot to check one off? Pick any past day to fill it in."</p>
+        <p>"Pick a day to fill it in, or a name to see its record and change its schedule."</p>
       </hgroup>
       <Pager/>
     </header>
@@ -71,8 +71,8 @@ view Row(standing: Standing) {
   <div id="habit-{@habit.id}" class="wall-row tint-{@habit.label.color.name}">
     <button
       class="plain name"
-      aria-label="Edit {@habit.label.name}"
-      on.click={dialogs.open(:edit_habit(@habit.id))}
+      aria-label="Open {@habit.label.name}"
+      on.click={dialogs.open(:details(@habit.id))}
     >
       <Emblem symbol={@habit.label.symbol}/>
       <span>

@@ -1,0 +1,38 @@
+// A picture of a habit's last year, with a column for each week.
+import locale
+import ../now
+import ../rules/days { date_of, monday_of }
+import ../rules/judging { Logbook }
+import ../rules/tiles { Tile, tiles_between }
+import ../wording
+
+const week_count = 53
+
+pub view Year(log: Logbook) {
+  live first = monday_of(now.today) - 7 * (week_count - 1)
+  live tiles = tiles_between(log, @first, @first + 7 * week_count - 1, now.today)
+
+  <div class="scroller">
+    <div class="year" role="img" aria-label="The last year of {log.habit.label.name}, day by day">
+      for week in 0..@tiles.size / 7 {
+        <Column log={log} tiles={@tiles[7 * week..7 * week + 7]}/>
+      }
+    </div>
+  </div>
+}
+
+view Column(log: Logbook, tiles: [Tile]) {
+  <div class="column">
+    monday = date_of(tiles[0].day)
+    <small>
+      if monday.day <= 7 { {locale.date(monday, :short_month)} }
+    </small>
+    for tile in tiles {
+      <span
+        class="tile is-{tile.verdict.name}"
+        class.in-streak={tile.is_in_streak(now.today)}
+        data-tip={wording.explanation(log, tile, now.today)}
+      ></span>
+    }
+  </div>
+}
