@@ -98,6 +98,8 @@ pub fn edit_habit(id: Int, label: Label, plan: Change?) {
   })
 }
 
+pub fn move_habit(id: Int, before: Int?) { change(it => it.move_habit(id, before)) }
+
 pub fn delete_habit(id: Int, name: Str) {
   change(it => it.remove_habit(id), news: "“{name}” is deleted.")
 }

@@ -54,6 +54,14 @@ pub fn Tracker.remove_habit(edit self, id: Int) {
   @pauses = @pauses.filter_map(pause => pause.without(id))
 }
 
+// Puts a habit just before another, or last if there's no such other.
+pub fn Tracker.move_habit(edit self, id: Int, before: Int?) {
+  claim is_permutation(@habits, old @habits)
+
+  habit = @habits.remove(@position_of(id))
+  @habits.insert(@habits.find_where(other => other.id == before) else @habits.size, habit)
+}
+
 pub fn Tracker.mark_as_example(edit self) {
   for edit habit in @habits { habit.is_example = true }
 }

@@ -1,6 +1,7 @@
 // The wall of days, with a row for each habit.
 import icons { Icon }
 import locale
+import extra/sortable { Sortable }
 import ../dialogs
 import ../now
 import ../rules/agenda { Standing }
@@ -22,7 +23,17 @@ pub view Wall() {
       <Pager/>
     </header>
     <Dates/>
-    for standing in store.standings { <Row standing={standing}/> }
+    <Sortable
+      class="rows"
+      label="Habits"
+      items={store.standings}
+      id={standing => standing.id}
+      name={standing => standing.log.habit.label.name}
+      by_handle_only={true}
+      on.move={store.move_habit(value.id, value.before)}
+    >
+      view row(standing) { <Row standing={standing}/> }
+    </Sortable>
     <Legend/>
   </section>
 }

@@ -72,3 +72,14 @@ test "a phone shows a week at a time, and a streak carries in from the weeks bef
   tab.click("Later")
   expect tab.texts(css(".range")) == ["Mar 8 – Mar 14"] and tab.count(css(".score")) == 0
 }
+
+test "habits can be put in any order, and a move that's abandoned changes nothing" {
+  tab = open_on_friday(three_habits())
+  tab.focus("Move Stretch")
+  for key in ["space", "down", "down", "space"] { tab.press(key) }
+  expect tab.texts(css(".wall strong")) == ["Swim", "Call home", "Stretch"]
+  tab.focus("Move Call home")
+  for key in ["space", "up", "space", "space", "down", "escape"] { tab.press(key) }
+  tab.reload()
+  expect tab.texts(css(".wall strong")) == ["Call home", "Swim", "Stretch"]
+}
