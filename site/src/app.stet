@@ -1,10 +1,12 @@
 import widgets/dialog
 import widgets/toasts
 import widgets/tooltips
+import ./commands
 import ./dialogs
 import ./store
 import ./views/details { Details }
 import ./views/habit_form { HabitForm }
+import ./views/help { Help }
 import ./views/masthead { Masthead }
 import ./views/pause_form { PauseForm }
 import ./views/pause_list { PauseList }
@@ -13,7 +15,7 @@ import ./views/wall { Wall }
 import ./views/welcome { ExampleNotice, Welcome }
 
 view Page() {
-  <div class="page">
+  <div class="page" on.keydown={commands.press(event)}>
     <Masthead/>
     <main>
       if store.tracker.habits.any(habit => habit.is_example) { <ExampleNotice/> }
@@ -36,6 +38,7 @@ view OpenDialog() {
   kind = dialogs.showing else return
 
   match kind {
+    :help => <Help/>
     :details(id) => if store.standing_of(id) is some(standing) { <Details standing={standing}/> }
     :new_pause => <PauseForm key="new" saved={none}/>
     :edit_pause(pause) => <PauseForm key={pause.first} saved={pause}/>

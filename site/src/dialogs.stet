@@ -2,7 +2,13 @@
 import ./rules/pauses { Pause }
 import ./store
 
-pub type Kind = details(id: Int) | new_habit | edit_habit(id: Int) | new_pause | edit_pause(Pause)
+pub type Kind =
+  | details(id: Int)
+  | new_habit
+  | edit_habit(id: Int)
+  | new_pause
+  | edit_pause(Pause)
+  | help
 
 pub var showing: Kind? = none
 

@@ -23,6 +23,14 @@ pub view Masthead() {
     >
       <Icon name={icons.redo_2}/>
     </button>
+    <button
+      class="ghost icon"
+      aria-label="Help"
+      data-tip="How streaks work"
+      on.click={dialogs.open(:help)}
+    >
+      <Icon name={icons.circle_question_mark}/>
+    </button>
     <button class="primary" aria-label="New habit" on.click={dialogs.open(:new_habit)}>
       <Icon name={icons.plus}/><span class="wide-only">"New habit"</span>
     </button>

@@ -29,6 +29,11 @@ pub fn go_later() { @weeks_ahead += @week_count }
 
 pub fn go_to_this_week() { @weeks_ahead = 0 }
 
+// The day is at most one page away.
+pub fn bring_into_view(day: Day) {
+  if day < @first { go_earlier() } else if day > @last { go_later() }
+}
+
 task follow_the_window {
   loop {
     await Window.wait_for(["resize"])

@@ -7,6 +7,7 @@ import ../rules/judging { Logbook }
 import ../rules/tiles { Tile, tiles_between, week_score }
 import ../store
 import ../wording
+import ./cursor
 import ./paging
 
 pub view Strip(log: Logbook) {
@@ -28,6 +29,7 @@ pub view Strip(log: Logbook) {
 
 view DayButton(log: Logbook, tile: Tile) {
   live habit = log.habit
+  live spot = cursor.Spot { habit_id: @habit.id, day: tile.day }
   live date = wording.day_text(tile.day, now.today)
 
   <div
@@ -37,11 +39,14 @@ view DayButton(log: Logbook, tile: Tile) {
     class.streak-start={tile.verdict == :done and tile.streak == 1}
   >
     <button
-      id="day-{@habit.id}-{tile.day}"
+      id={@spot.element_id()}
+      tabindex={if @spot == cursor.tab_stop { 0 } else { -1 }}
       class="plain tile is-{tile.verdict.name}"
       aria-label="{@habit.label.name}, {@date}: {wording.verdict_text(tile.verdict)}"
       aria-pressed={@habit.is_checked(tile.day)}
       data-tip={wording.explanation(log, tile, now.today)}
+      on.focus={cursor.visit(@spot)}
+      on.keydown={cursor.press(@spot, event)}
       on.click={toggle(@habit, tile.day)}
     ></button>
     if @habit.timeline.changes.first_where(change => change.from == tile.day) is some(change) {
