@@ -4,6 +4,7 @@ import widgets/tooltips
 import ./commands
 import ./dialogs
 import ./store
+import ./views/backup { Backup }
 import ./views/details { Details }
 import ./views/habit_form { HabitForm }
 import ./views/help { Help }
@@ -18,6 +19,11 @@ view Page() {
   <div class="page" on.keydown={commands.press(event)}>
     <Masthead/>
     <main>
+      if store.is_unreadable {
+        <p role="alert" class="alert danger">
+          "Your saved habits couldn’t be read. If you have a backup, restore it at the foot of the page."
+        </p>
+      }
       if store.tracker.habits.any(habit => habit.is_example) { <ExampleNotice/> }
       if store.tracker.habits.is_empty() {
         <Welcome/>
@@ -27,6 +33,7 @@ view Page() {
         <PauseList/>
       }
     </main>
+    <Backup/>
     <OpenDialog/>
     <dialog.ConfirmDialog/>
     <toasts.ToastList/>

@@ -24,6 +24,7 @@ var history = undo.History<Tracker>.new(max_steps: 50)
 
 pub live tracker = @slot.value
 pub live standings = agenda.standings(@tracker, now.today)
+pub live is_unreadable = @slot.is_unreadable
 pub live can_undo = @history.can_undo()
 pub live can_redo = @history.can_redo()
 
@@ -121,4 +122,8 @@ pub fn end_pause(pause: Pause) {
   } else {
     remove_pause(pause)
   }
+}
+
+pub fn restore(backup: Tracker) {
+  change(it => { it = copy backup }, news: "The backup is restored.")
 }

@@ -1,0 +1,2 @@
+footer { display: flex; flex-wrap: wrap; gap: .25rem; align-items: center; margin-top: 1.5rem }
+p { margin: 0 auto 0 0; color: var(--muted-foreground); font-size: .8125rem }

@@ -1,0 +1,52 @@
+// The foot of the page, where everything can be saved to a file or read back from one.
+import browser
+import icons { Icon }
+import json
+import uploads
+import widgets/dialog
+import widgets/toasts
+import ../now
+import ../rules/days { date_of }
+import ../rules/tracker { Tracker }
+import ../store
+
+pub view Backup() {
+  <footer>
+    <p>"Your habits are saved in this browser, and nowhere else."</p>
+    <button class="ghost small" on.click={download()}>
+      <Icon name={icons.download}/>"Download a backup"
+    </button>
+    <uploads.FileButton
+      class="ghost small"
+      accept=".json,application/json"
+      multiple={false}
+      on.files={for file in value { restore(file) }}
+    >
+      <Icon name={icons.upload}/>"Restore a backup"
+    </uploads.FileButton>
+  </footer>
+}
+
+fn download() {
+  Files.download(File([json.encode(store.tracker)], "fair-streaks-{date_of(now.today)}.json"))
+}
+
+action restore(file: File) {
+  skip if running
+
+  text = await Files.read_text(file) else return refuse_file()
+  backup = json.try_decode<Tracker>(text) else return refuse_file()
+  detail = "It has {backup.habits.size.with_noun("habit", "habits")}, and takes the place of everything here."
+  if await dialog.confirm(
+    "Restore this backup?",
+    detail: detail,
+    accept: "Restore",
+    is_destructive: true,
+  ) {
+    store.restore(backup)
+  }
+}
+
+fn refuse_file() {
+  toasts.show("That file isn’t a Fair Streaks backup.", kind: :error)
+}

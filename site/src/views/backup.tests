@@ -1,0 +1,38 @@
+import test_tabs { BrowserTab, css, open_tab, role }
+import ../fixtures { open_on_friday, streaks_shown, three_habits }
+
+with test_tabs
+
+fn choose_file(tab: BrowserTab, contents: [u8]) {
+  tab.add_file("backup.json", "application/json", contents)
+  tab.type(css("input[type=file]"), "backup.json")
+}
+
+test "a backup carries everything to another browser, once that's confirmed" {
+  laptop = open_on_friday(three_habits())
+  laptop.click("Download a backup")
+  file = laptop.downloads()[0]
+  expect file.name == "fair-streaks-2027-03-05.json"
+
+  phone = open_tab("/", browser: "phone")
+  choose_file(phone, file.body)
+  phone.click("Cancel")
+  expect phone.is_visible("Clear the example")
+  choose_file(phone, file.body)
+  phone.click("Restore")
+  expect streaks_shown(phone) == ["4/6", "4/4", "1/1"]
+}
+
+test "a file that isn't a backup changes nothing" {
+  tab = open_on_friday(three_habits())
+  choose_file(tab, each("", `{}`, `{"habits":[{"id":1`).bytes)
+  expect tab.is_visible("That file isn’t a Fair Streaks backup.")
+  expect streaks_shown(tab) == ["4/6", "4/4", "1/1"]
+}
+
+test "saved habits that can't be read are reported" {
+  tab = open_on_friday(three_habits())
+  tab.store(:unsent, "habits", `{"habits":[`)
+  tab.reload()
+  expect tab.has_text(role(:alert), "couldn’t be read")
+}
