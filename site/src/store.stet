@@ -80,6 +80,11 @@ pub fn check(id: Int, day: Day) {
   change(it => it.check(id, day, today))
 }
 
+pub fn check_yesterday(id: Int, name: Str) {
+  today = now.today
+  change(it => it.check(id, today - 1, today), news: "“{name}” is checked off for yesterday.")
+}
+
 pub fn uncheck(id: Int, day: Day) { change(it => it.uncheck(id, day)) }
 
 pub fn clear_example() {

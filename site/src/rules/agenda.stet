@@ -45,6 +45,11 @@ pub fn plan_day(standings: [Standing], today: Day) -> Agenda {
   agenda
 }
 
+pub fn missed_yesterday(standings: [Standing], today: Day) -> List<Standing> {
+  yesterday = Day.of(today - 1) else return []
+  standings.filter(standing => standing.log.verdict(yesterday, today) == :missed)
+}
+
 // Returns the first day after today on which the habit will be urgent, if it's left until then.
 pub fn next_urgent_day(log: Logbook, today: Day) -> Day? {
   claim if result is some(found) { found > today and log.demand(found) == :urgent }

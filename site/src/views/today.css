@@ -24,6 +24,9 @@ li { margin: 0 }
 .groups .item:has(:checked) { border-color: transparent; background: var(--tint-faint); box-shadow: none }
 .off .item { background: var(--hatching-faint) }
 
+.forgotten { display: flex; flex-wrap: wrap; gap: .4rem; align-items: center; color: var(--muted-foreground) }
+.forgotten button { background: var(--highlight); white-space: normal; overflow-wrap: anywhere }
+
 .words { display: grid; flex: 1; min-width: 0; overflow-wrap: anywhere }
 strong { margin-inline-end: .2rem; font-size: 1rem }
 small, .advice { color: var(--muted-foreground); font-size: .8125rem }

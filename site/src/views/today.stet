@@ -2,7 +2,7 @@
 import icons { Icon }
 import locale
 import ../now
-import ../rules/agenda { Standing, plan_day }
+import ../rules/agenda { Standing, missed_yesterday, plan_day }
 import ../rules/days { date_of }
 import ../store
 import ../wording
@@ -26,12 +26,15 @@ pub view Today() {
       <h1>{@headline}</h1>
     </hgroup>
     <div class="groups">
-      <Group
-        class="must"
-        title="Must happen today"
-        standings={@plan.must}
-        if_empty="No streak is at stake today."
-      />
+      <div class="stack">
+        <Group
+          class="must"
+          title="Must happen today"
+          standings={@plan.must}
+          if_empty="No streak is at stake today."
+        />
+        <Forgotten/>
+      </div>
       <div class="stack">
         <Group
           class="can-wait"
@@ -56,6 +59,25 @@ view Group(title: Str, standings: [Standing], if_empty: Str = "", ...div) {
       <ul>
         for standing in standings { <li><Item standing={standing}/></li> }
       </ul>
+    }
+  </div>
+}
+
+view Forgotten() {
+  live missed = missed_yesterday(store.standings, now.today)
+
+  if @missed.is_empty() { return }
+  <div class="forgotten">
+    <span>"Did you forget to check off yesterday?"</span>
+    for standing in @missed {
+      name = standing.log.habit.label.name
+      <button
+        class="small"
+        aria-label="Check off {name} for yesterday"
+        on.click={store.check_yesterday(standing.id, name)}
+      >
+        <Icon name={icons.check}/>{name}
+      </button>
     }
   </div>
 }

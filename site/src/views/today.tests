@@ -89,3 +89,13 @@ test "two tabs keep each other's check marks" {
   second.click("Swim today")
   for tab in [first, second] { expect tab.texts(css(".item .streak b")) == ["5", "5", "1"] }
 }
+
+test "the morning after a miss offers to fill it in" {
+  tab = open_on_friday(three_habits())
+  expect tab.count(css(".forgotten")) == 0
+  wait(24h)
+  expect tab.texts(css(".forgotten button")) == ["Stretch"]
+  tab.click("Check off Stretch for yesterday")
+  expect tab.texts(css(".item .streak b")) == ["5", "4", "1"]
+  expect not tab.is_checked("Stretch today") and tab.count(css(".forgotten")) == 0
+}
