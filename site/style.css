@@ -78,3 +78,6 @@ dialog h2 { font: 500 1.5rem/1.2 var(--font-heading); letter-spacing: 0; overflo
 .choices input { position: absolute; inset: 0; width: 100%; height: 100%; margin: 0; opacity: 0; cursor: pointer }
 .choices > label:has(:checked) { border-color: var(--tint); background: var(--tint-soft); font-weight: 600 }
 .choices > label:has(:focus-visible) { outline: 2px solid var(--foreground); outline-offset: 1px }
+
+/* A tooltip lies over the next row of days, and mustn't take a click that's meant for one. */
+.tip { max-width: min(30rem, 90vw); pointer-events: none }

@@ -110,7 +110,7 @@ pub fn delete_habit(id: Int, name: Str) {
   change(it => it.remove_habit(id), news: "“{name}” is deleted.")
 }
 
-pub fn save_pause(pause: Pause, replaced: Pause?) {
+pub fn save_pause(pause: Pause, replaced: read Pause?) {
   change(it => {
     if replaced is some(earlier) { it.remove_pause(earlier) }
     it.add_pause(pause)

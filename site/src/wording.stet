@@ -72,6 +72,7 @@ fn weekly_advice(log: Logbook, week: Week, today: Day) -> Text {
     return "{shortfall_text(week)}. Can wait until {coming_day_text(next, today)}"
   }
 
+  if week.needed() > week.days_left { return "{shortfall_text(week)}. Today still counts" }
   shortfall_text(week)
 }
 

@@ -23,6 +23,10 @@
   background: var(--card);
 }
 
+/* Near the end of the wall, the label goes before its line, or it would be cut off. */
+.week:last-child .day:nth-child(n + 6) .new-schedule { right: calc(100% - 1px); left: auto; border-right: 2px solid var(--foreground); border-left: 0 }
+.week:last-child .day:nth-child(n + 6) .new-schedule::after { content: " →" / "" }
+
 @media (width < 720px) {
   .day { padding-block: 1.1rem }
   .day.is-today { background: none }

@@ -25,7 +25,7 @@ li { margin: 0 }
 .off .item { background: var(--hatching-faint) }
 
 .forgotten { display: flex; flex-wrap: wrap; gap: .4rem; align-items: center; color: var(--muted-foreground) }
-.forgotten button { background: var(--highlight); white-space: normal; overflow-wrap: anywhere }
+.forgotten button { max-width: 100%; background: var(--highlight); white-space: normal; overflow-wrap: anywhere }
 
 .words { display: grid; flex: 1; min-width: 0; overflow-wrap: anywhere }
 strong { margin-inline-end: .2rem; font-size: 1rem }
@@ -49,3 +49,8 @@ input {
 input::before { content: none }
 input:checked { background: var(--tint) }
 input:checked::after { content: ""; display: block; width: 100%; height: 100%; background: var(--card); clip-path: var(--check-mark) }
+
+@media (prefers-reduced-motion: no-preference) {
+  input { transition: scale .35s cubic-bezier(.3, 2.4, .5, 1) }
+  .item:active input { scale: .8; transition-duration: .05s }
+}

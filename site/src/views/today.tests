@@ -36,7 +36,8 @@ test "a weekly habit turns urgent at the midnight when its days run out" {
   wait(61s)
   expect tab.texts(css(".must .advice")) == ["Due today", "2 needed with 2 days left"]
   wait(24h)
-  expect tab.texts(css(".must .advice")) == ["Due today", "2 needed with 1 day left", "Due today"]
+  expect tab.texts(css(".must .advice"))
+    == ["Due today", "2 needed with 1 day left. Today still counts", "Due today"]
   expect tab.is_visible("Nothing is waiting.")
 }
 

@@ -1,12 +1,12 @@
 .wall { --emblem-size: 2.1rem }
-.pager { display: flex; gap: .25rem; align-items: center }
+.pager { display: flex; gap: .25rem; align-items: center; margin-inline-start: auto }
 .pager :disabled { visibility: hidden }
-.range { min-width: 7.5rem; font-weight: 500; text-align: center }
+.range { min-width: 12rem; font-weight: 500; text-align: center }
 
 .wall-row { display: grid; grid-template: "name days figures" / 12.5rem minmax(0, 1fr) 6.5rem; align-items: center }
 .rows { gap: 0 }
 .rows :global(.sortable-row) { position: relative; display: block; margin: 0; padding: 0; border: 0 }
-.rows :global(.sortable-handle) { position: absolute; top: calc(50% - 1rem); left: -.5rem; width: 1.5rem; min-width: 0; height: 2rem; opacity: .5 }
+.rows :global(.sortable-handle) { position: absolute; top: calc(50% - 1rem); left: -.85rem; opacity: .5 }
 .rows :global(.sortable-handle:is(:hover, :focus-visible)) { opacity: 1 }
 .heading { position: sticky; z-index: 2; top: 0; background: var(--card) }
 .days { grid-area: days }
@@ -19,6 +19,7 @@ small { color: var(--muted-foreground); font-size: .75rem }
 .dates .is-today { background: var(--highlight); color: var(--urgent); font-weight: 700 }
 
 .name { display: flex; grid-area: name; gap: .6rem; align-items: center; justify-content: start; min-width: 0; margin-inline: 1.1rem .5rem; text-align: start }
+.name strong { display: -webkit-box; overflow: hidden; -webkit-box-orient: vertical; -webkit-line-clamp: 2 }
 .name:hover strong { text-decoration: underline }
 .name > span:last-child { display: grid; min-width: 0; line-height: 1.3; overflow-wrap: anywhere }
 
@@ -47,6 +48,7 @@ small { color: var(--muted-foreground); font-size: .75rem }
   .wall-row { grid-template: "name figures" "days days" / minmax(0, 1fr) 6.5rem }
   .wall-row:not(.heading) { padding-top: .6rem }
   .rows :global(.sortable-handle) { top: .65rem }
+  .range { min-width: 7.5rem }
   .pager { flex: 1 0 100% }
   .pager > :first-child { order: 1; margin-inline-start: auto }
   .dates .is-today { border-radius: .5rem }

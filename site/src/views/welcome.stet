@@ -1,6 +1,22 @@
 // What a newcomer sees.
 import ../dialogs
+import ../now
+import ../rules/habits { Label }
+import ../rules/schedules { Schedule }
 import ../store
+import ../wording
+import ./emblem { Emblem }
+
+data Idea { label: Label, schedule: Schedule }
+
+const ideas: List<Idea> = [
+  Idea { label: Label { name: "Stretch", symbol: :stretch }, schedule: :daily },
+  Idea { label: Label { name: "Swim", symbol: :swim, color: :blue }, schedule: :weekly(3) },
+  Idea {
+    label: Label { name: "Call home", symbol: :phone, color: :pink },
+    schedule: :on_days([7]),
+  },
+]
 
 pub view ExampleNotice() {
   <aside aria-label="Example">
@@ -19,5 +35,20 @@ pub view Welcome() {
       "Do it daily, on set days or a few times a week. Change your mind or take a vacation, and your streak will still be there."
     </p>
     <button class="primary" on.click={dialogs.open(:new_habit)}>"Add your first habit"</button>
+    <div class="ideas" role="group" aria-label="Ideas">
+      <p>"Or start with one of these."</p>
+      for idea in ideas key idea.label.name {
+        <button
+          class="plain idea tint-{idea.label.color.name}"
+          aria-label="Start with {idea.label.name}"
+          on.click={store.add_habit(idea.label, idea.schedule, now.today)}
+        >
+          <Emblem symbol={idea.label.symbol}/>
+          <span class="words">
+            <strong>{idea.label.name}</strong><small>{wording.schedule_text(idea.schedule)}</small>
+          </span>
+        </button>
+      }
+    </div>
   </section>
 }

@@ -20,3 +20,11 @@ test "the example stays gone once it's cleared" {
   expect tab.is_visible("What would you like to keep up?")
   expect not tab.is_visible("Clear the example")
 }
+
+test "an empty page offers habits to start with" {
+  tab = open_tab("/")
+  tab.click("Clear the example")
+  tab.click("Start with Swim")
+  expect tab.texts(css(".advice")) == ["3 needed with 7 days left. Can wait until Friday"]
+  expect tab.is_visible("No pauses are coming up.")
+}
