@@ -71,7 +71,12 @@ pub fn Tracker.clear_example(edit self) {
   for habit in @habits.filter(it => it.is_example) { @remove_habit(habit.id) }
 }
 
-pub fn Tracker.relabel(edit self, id: Int, label: Label) { @habits[@position_of(id)].label = label }
+// An example habit that's given a new name becomes the person's own.
+pub fn Tracker.relabel(edit self, id: Int, label: Label) {
+  edit habit = @habits[@position_of(id)]
+  if label.name != habit.label.name { habit.is_example = false }
+  habit.label = label
+}
 
 // Checking off a day before the habit's start moves the start back to that day.
 pub fn Tracker.check(edit self, id: Int, day: Day, today: Day) {

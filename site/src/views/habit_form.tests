@@ -102,11 +102,14 @@ test "a canceled form changes nothing, and starts afresh" {
   expect tab.value("Name") == "Swim" and tab.is_checked(role(:radio, "3 times a week"))
 }
 
-test "clearing the example keeps a habit that the visitor added" {
+test "clearing the example keeps a habit that the visitor added or renamed" {
   tab = open_tab("/")
   tab.click("New habit")
   tab.type("Name", "Floss")
   tab.press("enter")
+  begin_editing(tab, "Swim")
+  tab.type("Name", "Row")
+  tab.click("Save")
   tab.click("Clear the example")
-  expect tab.texts(css(".wall strong")) == ["Floss"]
+  expect tab.texts(css(".wall strong")) == ["Row", "Floss"]
 }
