@@ -13,6 +13,9 @@ pub data Standing { key id: Int, log: Logbook, streaks: Streaks }
 pub fn standings(tracker: Tracker, today: Day) -> List<Standing> {
   claim result.size == tracker.habits.size
   claim every at, standing in result { standing.log == tracker.logbook(tracker.habits[at]) }
+  claim every standing in result {
+    standing.streaks == count_streaks(history(standing.log, today))
+  }
 
   tracker.habits.map(habit => {
     log = tracker.logbook(habit)

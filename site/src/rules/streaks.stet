@@ -82,6 +82,10 @@ pub fn verdicts_between(log: Logbook, first: Day, last: Int, today: Day) -> List
 
 // Returns the verdict on each day that the habit has had, including today.
 pub fn history(log: Logbook, today: Day) -> List<Verdict> {
+  spec start = log.habit.timeline.start
+  claim result.size == max(0, today + 1 - start)
+  claim every at, verdict in result { verdict == log.verdict(start + at, today) }
+
   verdicts_between(log, log.habit.timeline.start, today, today)
 }
 

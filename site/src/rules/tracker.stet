@@ -85,10 +85,27 @@ pub fn Tracker.check(edit self, id: Int, day: Day, today: Day) {
     any habit in @habits { habit.id == id and habit.is_checked(day) }
   }
 
+  // Filling in a day since the start never turns another day into a miss.
+  claim @habits.size == old @habits.size
+  claim every at, before in old @habits {
+    if day >= before.timeline.start {
+      has_no_new_misses((old self).logbook(before), @logbook(@habits[at]))
+    }
+  }
+
   if day > today { fail Refusal.in_the_future }
   edit habit = @habits[@position_of(id)]
   habit.timeline.start_by(day)
   habit.set_checked(day, true)
+  prove every at, before in old @habits {
+    if day >= before.timeline.start {
+      has_no_new_misses((old self).logbook(before), @logbook(@habits[at]))
+    }
+  } by {
+    if day >= before.timeline.start {
+      fairness.adding_never_hurts((old self).logbook(before), @logbook(@habits[at]))
+    }
+  }
 }
 
 pub fn Tracker.uncheck(edit self, id: Int, day: Day) {
@@ -125,6 +142,15 @@ pub fn Tracker.reschedule(edit self, id: Int, schedule: Schedule, from: Day, tod
 
 // Reschedules a habit, and drops any change that was planned for it and hasn't begun.
 pub fn Tracker.replan(edit self, id: Int, plan: Change, today: Day) {
+  claim fails == (plan.from < today or not (old self).has_habit(id))
+  claim if succeeds {
+    every habit in @habits {
+      every day: Day {
+        if habit.id == id and day >= plan.from { habit.timeline.on(day) == plan.schedule }
+      }
+    }
+  }
+
   claim @habits.size == old @habits.size
   claim every at, habit in old @habits {
     judged_alike((old self).logbook(habit), @logbook(@habits[at]), today)
