@@ -46,19 +46,14 @@ pub fn count_streaks(verdicts: [Verdict]) -> Streaks {
 
   var streaks = Streaks {}
   spec var run_start = 0
-  spec var best_end = 0
   for at, verdict in verdicts {
     invariant (streaks.current, streaks.best) == streaks_of(verdicts[..at])
-    invariant 0 <= streaks.current <= streaks.best <= at
     invariant 0 <= run_start <= at and (run_start == 0 or verdicts[run_start - 1] == :missed)
     invariant is_unbroken(verdicts, run_start, at)
       and streaks.current == marks(verdicts, run_start, at)
-    invariant every to in 0..=at { streaks_of(verdicts[..to]).0 <= streaks.best }
-    invariant 0 <= best_end <= at and streaks_of(verdicts[..best_end]).0 == streaks.best
 
     streaks = streaks.after(verdict)
     spec run_start = if verdict == :missed { at + 1 } else { run_start }
-    spec best_end = if streaks.current == streaks.best { at + 1 } else { best_end }
   }
 
   streaks

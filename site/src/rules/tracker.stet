@@ -133,6 +133,8 @@ pub fn Tracker.reschedule(edit self, id: Int, schedule: Schedule, from: Day, tod
 
   if from < today { fail Refusal.in_the_past }
   @habits[@position_of(id)].timeline.change(from, schedule)
+
+  // Each earlier day still has its own schedule, and no other schedule bears on its verdict.
   prove every at, habit in old @habits {
     judged_alike((old self).logbook(habit), @logbook(@habits[at]), from)
   } by {
