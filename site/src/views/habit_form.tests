@@ -93,6 +93,17 @@ test "a planned change outlasts a new name, and can be put off or taken back" {
   expect tab.count(css(".new-schedule")) == 0
 }
 
+test "a habit keeps the symbol and the color that were chosen" {
+  tab = open_on_friday(three_habits())
+  begin_editing(tab, "Swim")
+  tab.click("water")
+  tab.click("teal")
+  tab.click("Save")
+  expect tab.count(css("#habit-2.tint-teal")) == 1
+  begin_editing(tab, "Swim")
+  expect tab.is_checked("water")
+}
+
 test "a canceled form changes nothing, and starts afresh" {
   tab = open_on_friday(three_habits())
   begin_editing(tab, "Swim")

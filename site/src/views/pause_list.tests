@@ -69,3 +69,14 @@ test "each mistake is explained" {
   tab.click("Save pause")
   expect tab.is_visible("Choose at least one habit to pause.")
 }
+
+test "overlapping pauses are both under way, and a habit is off until the later one ends" {
+  tab = open_on_friday(three_habits())
+  for last in ["2027-03-05", "2027-03-09"] {
+    fill_in(tab, "2027-03-05", last)
+    tab.click("Save pause")
+  }
+
+  expect tab.count("Resume today") == 2
+  expect tab.texts(css(".off .advice"))[0] == "Vacation, through Tuesday"
+}

@@ -83,3 +83,22 @@ test "habits can be put in any order, and a move that's abandoned changes nothin
   tab.reload()
   expect tab.texts(css(".wall strong")) == ["Call home", "Swim", "Stretch"]
 }
+
+test "the headings name each day, and give the year if it isn't this one" {
+  tab = open_on_friday(three_habits())
+  expect tab.texts(css(".dates small"))[19..24] == ["Sa", "Su", "Mar", "Tu", "We"]
+  expect tab.texts(css(".dates .date"))[19..24] == ["27", "28", "1", "2", "3"]
+  tab.click("Earlier")
+  tab.click("Earlier")
+  expect tab.texts(css(".range")) == ["Dec 14, 2026 – Jan 10"]
+}
+
+test "each week is scored by its own quota, up to Sunday, and not by one that's still planned" {
+  var tracker = three_habits()
+  tracker.check(2, march(0), march(5))
+  tracker.reschedule(2, :weekly(2), march(1), march(1))
+  tracker.reschedule(2, :weekly(5), march(7), march(5))
+  tab = open_on_friday(tracker)
+  expect tab.texts(css(".score")) == ["4 of 3", "1 of 2"]
+  expect tab.texts(css("#habit-2 .name small")) == ["Twice a week"]
+}
