@@ -27,10 +27,12 @@ pub fn three_habits() -> Tracker {
   tracker
 }
 
-// Opens the page on Friday, March 5, with this tracker saved.
-pub fn open_on_friday(tracker: Tracker) -> BrowserTab {
+pub fn open_on_friday(tracker: Tracker) -> BrowserTab { open_on(march(5), tracker) }
+
+// Opens the page on March 1 or a later day, with this tracker saved.
+pub fn open_on(day: Day, tracker: Tracker) -> BrowserTab {
   tab = open_blank_tab()
-  wait(96h)
+  wait(24h * (day - march(1)))
   tab.visit("/")
   tab.store(:unsent, "habits", json.encode(tracker))
   tab.reload()

@@ -1,0 +1,82 @@
+// The figures that a week is planned by, as a weekly habit's card and the wall show them.
+import test_tabs { BrowserTab, css, role, wait }
+import ./fixtures { begin_editing, march, open_on, streaks_shown }
+import ./rules/days { Day }
+import ./rules/habits { Label }
+import ./rules/pauses { Pause }
+import ./rules/schedules { Quota }
+import ./rules/tracker { Tracker }
+
+with test_tabs
+
+fn swimming(quota: Quota, start: Day) -> Tracker {
+  var tracker = Tracker()
+  tracker.add_habit(Label { name: "Swim" }, :weekly(quota), start)
+  tracker
+}
+
+fn card(tab: BrowserTab) -> Text { tab.texts(css(".advice"))[0] }
+
+fn met(tab: BrowserTab) -> List<Text> { tab.texts(css(".score.met")) }
+
+fn unmet(tab: BrowserTab) -> List<Text> { tab.texts(css(".score:not(.met)")) }
+
+test "a quota that begins on Sunday is met by one check mark, for good" {
+  tab = open_on(march(7), Tracker())
+  tab.click("New habit")
+  tab.type("Name", "Swim")
+  tab.click("Times a week")
+  tab.click("Add habit")
+  expect tab.texts(css(".must .advice")) == ["1 needed with 1 day left"]
+  tab.click("Swim today")
+  expect card(tab) == "Done for the week" and met(tab) == ["1 of 1"]
+  wait(24h)
+  expect met(tab) == ["1 of 1"] and unmet(tab) == ["0 of 3"]
+}
+
+test "a quota that begins on Saturday is met by two check marks" {
+  tab = open_on(march(6), swimming(3, march(6)))
+  expect card(tab) == "2 needed with 2 days left"
+  tab.click("Swim today")
+  expect card(tab) == "Done for today, 1 more this week"
+  wait(24h)
+  tab.click("Swim today")
+  expect card(tab) == "Done for the week" and met(tab) == ["2 of 2"]
+  expect streaks_shown(tab) == ["2/2"]
+}
+
+test "missing a day after a quota has begun doesn't lower the goal" {
+  tab = open_on(march(7), swimming(3, march(6)))
+  expect tab.attribute("Swim, Mar 6: Missed", "data-tip")
+    == "Sat, Mar 6 · Missed · 3 times a week · 2 needed with 2 days left"
+  expect card(tab) == "2 needed with 1 day left. Today still counts"
+  tab.click("Swim today")
+  expect unmet(tab) == ["1 of 2"]
+}
+
+test "a quota that's raised late counts the earlier check marks, even one that's filled in" {
+  var tracker = swimming(1, march(1))
+  tracker.check(1, march(1), march(1))
+  tab = open_on(march(6), tracker)
+  begin_editing(tab, "Swim")
+  tab.click(role(:radio, "5 times a week"))
+  tab.click("Save")
+  expect card(tab) == "2 needed with 2 days left" and unmet(tab) == ["1 of 3"]
+  tab.click("Swim, Mar 2: Rest day")
+  expect card(tab) == "2 needed with 2 days left" and unmet(tab) == ["2 of 4"]
+}
+
+test "a quota that begins midweek is asked for in full if there's room" {
+  tab = open_on(march(3), swimming(3, march(3)))
+  expect card(tab) == "3 needed with 5 days left. Can wait until Friday"
+  expect unmet(tab) == ["0 of 3"]
+}
+
+test "a paused day is no room for a quota that begins late" {
+  var tracker = swimming(3, march(6))
+  tracker.add_pause(Pause { reason: "Away", first: march(7), last: march(7) })
+  tab = open_on(march(6), tracker)
+  expect card(tab) == "1 needed with 1 day left, allowing for a pause"
+  tab.click("Swim today")
+  expect card(tab) == "A pause covers the rest of this week’s quota" and met(tab) == ["1 of 1"]
+}
