@@ -4,15 +4,15 @@ import ./days { Day, monday_of, next_monday, weekday }
 import ./judging { Logbook }
 import ./schedules { Quota }
 
-spec fn paused_between(log: Logbook, from: Int, to: Int) -> Int {
+pub spec fn paused_between(log: Logbook, from: Int, to: Int) -> Int {
   range_list(from, to).count(it => log.is_paused(it))
 }
 
-spec fn open_between(log: Logbook, from: Int, to: Int) -> Int {
+pub spec fn open_between(log: Logbook, from: Int, to: Int) -> Int {
   range_list(from, to).count(it => not log.is_paused(it))
 }
 
-spec fn done_between(log: Logbook, from: Int, to: Int) -> Int {
+pub spec fn done_between(log: Logbook, from: Int, to: Int) -> Int {
   range_list(from, to).count(it => log.is_done(it))
 }
 

@@ -1,0 +1,75 @@
+// The promises that the page makes about a week's goal. None of this is in the built page.
+import ./days { Day, monday_of, next_monday, weekday }
+import ./fairness { done_between, open_between, paused_between }
+import ./judging { Logbook }
+import ./schedules { Quota }
+import ./tiles { week_score }
+
+// Says that the schedule in force on `day` is this quota, and that it began on `first`.
+spec fn has_quota_since(log: Logbook, quota: Quota, first: Day, day: Day) -> Bool {
+  timeline = log.habit.timeline
+  timeline.on(day) == :weekly(quota)
+    and first <= day
+    and (first == timeline.start or timeline.changes.any(change => change.from == first))
+    and not timeline.changes.any(change => first < change.from <= day)
+}
+
+// On its first day, a quota asks for no more check marks than there are days left.
+pub proof fn a_new_quota_is_within_reach(log: Logbook, quota: Quota, first: Day) {
+  require has_quota_since(log, quota, first, first)
+  claim log.week_at(first, quota).needed() <= open_between(log, first, next_monday(first))
+}
+
+// Whoever checks off every unpaused day from a quota's first day to Sunday sees the goal met.
+pub proof fn doing_every_day_is_enough(
+  log: Logbook,
+  quota: Quota,
+  first: Day,
+  sunday: Day,
+  today: Day,
+) {
+  require weekday(sunday) == 7 and sunday - 6 <= first and sunday <= today
+  require has_quota_since(log, quota, first, sunday)
+  require every day in first..sunday + 1 { log.is_paused(day) or log.habit.is_checked(day) }
+  claim if week_score(log, sunday, today) is some(score) {
+    score.done >= score.goal
+  } else {
+    paused_between(log, sunday - 6, sunday + 1) == 7
+  }
+}
+
+// Neither today's date nor any check mark since `first` comes into this, so a miss can't lower it.
+spec fn goal_of(log: Logbook, quota: Quota, first: Day, monday: Int) -> Int {
+  usual = max(0, quota - paused_between(log, monday, monday + 7))
+  if first < monday { return usual }
+  min(usual, done_between(log, monday, first) + open_between(log, first, monday + 7))
+}
+
+// These are the figures on a card, and in a day's explanation.
+pub proof fn each_day_goes_by_the_goal(log: Logbook, quota: Quota, first: Day, day: Day) {
+  require has_quota_since(log, quota, first, day)
+
+  spec week = log.week_at(day, quota)
+  claim week.goal() == goal_of(log, quota, first, monday_of(day))
+  claim week.needed() == max(0, week.goal() - done_between(log, monday_of(day), day))
+  claim if not log.is_paused(day) {
+    (log.demand(day) == :urgent) == (week.needed() >= week.days_left)
+  }
+}
+
+pub proof fn the_score_goes_by_the_goal(
+  log: Logbook,
+  quota: Quota,
+  first: Day,
+  sunday: Day,
+  today: Day,
+) {
+  require weekday(sunday) == 7 and sunday - 6 <= today
+  require has_quota_since(log, quota, first, min(sunday, today))
+  claim if week_score(log, sunday, today) is some(score) {
+    score.goal == goal_of(log, quota, first, sunday - 6)
+      and score.done == done_between(log, sunday - 6, sunday + 1)
+  } else {
+    paused_between(log, sunday - 6, sunday + 1) == 7
+  }
+}
