@@ -80,3 +80,11 @@ test "a paused day is no room for a quota that begins late" {
   tab.click("Swim today")
   expect card(tab) == "A pause covers the rest of this week’s quota" and met(tab) == ["1 of 1"]
 }
+
+test "a quota that's planned for late in the week doesn't lower today's goal" {
+  var tracker = swimming(3, march(1))
+  tracker.reschedule(1, :weekly(5), march(7), march(1))
+  tab = open_on(march(2), tracker)
+  expect card(tab) == "3 needed with 6 days left. Can wait until Friday"
+  expect unmet(tab) == ["0 of 3"]
+}

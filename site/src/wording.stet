@@ -65,8 +65,11 @@ pub fn advice(log: Logbook, today: Day) -> Text {
 
 fn weekly_advice(log: Logbook, week: Week, today: Day) -> Text {
   done = week.done + Int(log.is_done(today))
-  if done >= week.quota { return "Done for the week" }
-  if done >= week.goal() { return "A pause covers the rest of this week’s quota" }
+  if done >= week.goal() {
+    if done >= week.quota or week.paused == 0 { return "Done for the week" }
+    return "A pause covers the rest of this week’s quota"
+  }
+
   if log.is_done(today) { return "Done for today, {week.goal() - done} more this week" }
   if log.demand(today) == :can_wait and next_urgent_day(log, today) is some(next) {
     return "{shortfall_text(week)}. Can wait until {coming_day_text(next, today)}"

@@ -17,11 +17,13 @@ pub data Week {
   paused: Int,     // The paused days in the whole week.
   done: Int,       // The check marks that count, before this day.
   days_left: Int,  // The days from this one to Sunday that aren't paused.
+  room: Int,       // The counted check marks before the quota began, plus its unpaused days.
 }
 
 // Each paused day takes one off the quota, since it might have been the day that the habit was
 // done. With any less, falling ill on Friday could turn Wednesday's rest into a miss.
-pub fn Week.goal(self) -> Int { max(0, @quota - @paused) }
+// Only a quota that begins midweek can be short of room.
+pub fn Week.goal(self) -> Int { min(max(0, @quota - @paused), @room) }
 
 pub fn Week.needed(self) -> Int { max(0, @goal() - @done) }
 
@@ -44,26 +46,41 @@ pub fn Logbook.is_done(self, day: Int) -> Bool {
   day >= @habit.timeline.start and @habit.is_checked(day) and not @is_paused(day)
 }
 
+// `quota` is the one that's in force on the day.
 pub fn Logbook.week_at(self, day: Day, quota: Quota) -> Week {
+  require day >= @habit.timeline.start
+
   spec monday = monday_of(day)
+  spec since = max(monday, @habit.timeline.in_force_since(day))
   claim result.quota == quota
   claim result.paused == range_list(monday, monday + 7).count(it => @is_paused(it))
   claim result.done == range_list(monday, day).count(it => @is_done(it))
   claim result.days_left == range_list(day, monday + 7).count(it => not @is_paused(it))
+  claim result.room
+    == range_list(monday, since).count(it => @is_done(it))
+      + range_list(since, monday + 7).count(it => not @is_paused(it))
 
-  var week = Week { quota, paused: 0, done: 0, days_left: 0 }
+  // This is why a goal that's cut down to the room makes no day less urgent.
+  claim result.room >= result.done + result.days_left
+
+  first = @habit.timeline.in_force_since(day)
+  var week = Week { quota, paused: 0, done: 0, days_left: 0, room: 0 }
   for other in monday_of(day)..next_monday(day) {
     invariant week.paused == range_list(monday, other).count(it => @is_paused(it))
     invariant week.done == range_list(monday, min(other, day)).count(it => @is_done(it))
     invariant week.days_left == range_list(day, max(other, day)).count(it => not @is_paused(it))
+    invariant week.room
+      == range_list(monday, min(other, since)).count(it => @is_done(it))
+        + range_list(since, max(other, since)).count(it => not @is_paused(it))
+    invariant week.room >= week.done + week.days_left
 
     if @is_paused(other) {
       week.paused += 1
-    } else if other >= day {
-      week.days_left += 1
-    } else if @is_done(other) {
-      week.done += 1
+      continue
     }
+
+    if other >= first or @is_done(other) { week.room += 1 }
+    if other >= day { week.days_left += 1 } else if @is_done(other) { week.done += 1 }
   }
 
   week

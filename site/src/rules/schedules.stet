@@ -37,6 +37,11 @@ pub fn Timeline.on(self, day: Int) -> Schedule? {
   @changes.last_where(change => change.from <= day)?.schedule else @first
 }
 
+// Returns the first day of the schedule that's in force on a day, or the start if none is yet.
+pub fn Timeline.in_force_since(self, day: Int) -> Day {
+  @changes.last_where(change => change.from <= day)?.from else @start
+}
+
 // Returns today's schedule, or the first if the habit has yet to start.
 pub fn Timeline.current(self, today: Day) -> Schedule { @on(today) else @first }
 

@@ -33,8 +33,9 @@ pub fn week_score(log: Logbook, sunday: Day, today: Day) -> Score? {
   require weekday(sunday) == 7
 
   if sunday - 6 > today { return none }
-  some(:weekly(quota)) = log.habit.timeline.on(min(sunday, today)) else return none
-  week = log.week_at(sunday, quota)
+  latest = min(sunday, today)
+  some(:weekly(quota)) = log.habit.timeline.on(latest) else return none
+  week = log.week_at(latest, quota)
   if week.paused == 7 { return none }
-  Score { done: week.done + Int(log.is_done(sunday)), goal: week.goal() }
+  Score { done: log.week_at(sunday, quota).done + Int(log.is_done(sunday)), goal: week.goal() }
 }
