@@ -1,6 +1,6 @@
 // The figures that a week is planned by, as a weekly habit's card and the wall show them.
 import test_tabs { BrowserTab, css, role, wait }
-import ./fixtures { begin_editing, march, open_on, streaks_shown }
+import ./fixtures { begin_editing, march, open_on, streaks_shown, wall_row }
 import ./rules/days { Day }
 import ./rules/habits { Label }
 import ./rules/pauses { Pause }
@@ -51,7 +51,7 @@ test "missing a day after a quota has begun doesn't lower the goal" {
     == "Sat, Mar 6 · Missed · 3 times a week · 2 needed with 2 days left"
   expect card(tab) == "2 needed with 1 day left. Today still counts"
   tab.click("Swim today")
-  expect unmet(tab) == ["1 of 2"]
+  expect card(tab) == "Done for today" and unmet(tab) == ["1 of 2"]
 }
 
 test "a quota that's raised late counts the earlier check marks, even one that's filled in" {
@@ -87,4 +87,23 @@ test "a quota that's planned for late in the week doesn't lower today's goal" {
   tab = open_on(march(2), tracker)
   expect card(tab) == "3 needed with 6 days left. Can wait until Friday"
   expect unmet(tab) == ["0 of 3"]
+}
+
+test "a card asks for no more check marks than there are days after today" {
+  tab = open_on(march(6), swimming(3, march(1)))
+  tab.click("Swim today")
+  expect card(tab) == "Done for today, 1 more this week" and unmet(tab) == ["1 of 3"]
+  wait(24h)
+  expect card(tab) == "2 needed with 1 day left. Today still counts"
+  tab.click("Swim today")
+  expect card(tab) == "Done for today" and unmet(tab) == ["2 of 3"]
+  expect wall_row(tab, 1) == "_______ _______ _______ ....!xx"
+}
+
+test "a card asks for no more if the rest of the week is paused" {
+  var tracker = swimming(3, march(1))
+  tracker.add_pause(Pause { reason: "Away", first: march(7), last: march(7) })
+  tab = open_on(march(6), tracker)
+  tab.click("Swim today")
+  expect card(tab) == "Done for today" and unmet(tab) == ["1 of 2"]
 }
