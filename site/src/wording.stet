@@ -3,7 +3,8 @@ import locale
 import ./rules/agenda { next_urgent_day }
 import ./rules/days { Day, date_of }
 import ./rules/judging { Logbook, Verdict, Week }
-import ./rules/schedules { Schedule, Weekdays }
+import ./rules/progress { week_progress }
+import ./rules/schedules { Quota, Schedule, Weekdays }
 import ./rules/tiles { Score, Tile }
 
 pub fn schedule_text(schedule: Schedule) -> Text {
@@ -54,7 +55,7 @@ pub fn advice(log: Logbook, today: Day) -> Text {
     return "{pause.reason}, through {coming_day_text(pause.last, today)}"
   }
 
-  if schedule is :weekly(quota) { return weekly_advice(log, log.week_at(today, quota), today) }
+  if schedule is :weekly(quota) { return weekly_advice(log, quota, today) }
   if log.demand(today) == :urgent {
     return if log.is_done(today) { "Done for today" } else { "Due today" }
   }
@@ -63,14 +64,16 @@ pub fn advice(log: Logbook, today: Day) -> Text {
   "Next due {coming_day_text(next, today)}"
 }
 
-fn weekly_advice(log: Logbook, week: Week, today: Day) -> Text {
-  done = week.done + Int(log.is_done(today))
-  if done >= week.goal() {
-    if done >= week.quota or week.paused == 0 { return "Done for the week" }
-    return "A pause covers the rest of this week’s quota"
+fn weekly_advice(log: Logbook, quota: Quota, today: Day) -> Text {
+  match week_progress(log, quota, today) {
+    :short => shortfall_advice(log, log.week_at(today, quota), today)
+    :done_for_today(more) => "Done for today, {more} more this week"
+    :done_for_the_week => "Done for the week"
+    :covered_by_pause => "A pause covers the rest of this week’s quota"
   }
+}
 
-  if log.is_done(today) { return "Done for today, {week.goal() - done} more this week" }
+fn shortfall_advice(log: Logbook, week: Week, today: Day) -> Text {
   if log.demand(today) == :can_wait and next_urgent_day(log, today) is some(next) {
     return "{shortfall_text(week)}. Can wait until {coming_day_text(next, today)}"
   }

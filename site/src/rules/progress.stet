@@ -1,0 +1,31 @@
+// How far a weekly habit has got with its week, which is what its card reports.
+import ./days { Day, next_monday }
+import ./fairness { open_between }
+import ./judging { Logbook }
+import ./schedules { Quota }
+
+pub type Progress = short | done_for_today(more: Int) | done_for_the_week | covered_by_pause
+
+pub fn week_progress(log: Logbook, quota: Quota, today: Day) -> Progress {
+  require log.habit.timeline.on(today) == :weekly(quota) and not log.is_paused(today)
+
+  spec lacking = log.week_at(today, quota).needed() - Int(log.is_done(today))
+  spec days_after = open_between(log, today + 1, next_monday(today))
+  claim (result == :short) == (lacking > 0 and not log.is_done(today))
+  claim (result is :done_for_today(_)) == (lacking > 0 and log.is_done(today))
+
+  // It never asks for more check marks than there are days for, and otherwise asks for them all.
+  claim if result is :done_for_today(more) { 0 <= more <= days_after }
+  claim if result is :done_for_today(more) {
+    more == lacking or (more == days_after and more < lacking)
+  }
+
+  week = log.week_at(today, quota)
+  done = week.done + Int(log.is_done(today))
+  if done < week.goal() {
+    if not log.is_done(today) { return :short }
+    return :done_for_today(week.goal() - done)
+  }
+
+  if done >= quota or week.paused == 0 { :done_for_the_week } else { :covered_by_pause }
+}
