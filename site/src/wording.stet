@@ -67,6 +67,7 @@ pub fn advice(log: Logbook, today: Day) -> Text {
 fn weekly_advice(log: Logbook, quota: Quota, today: Day) -> Text {
   match week_progress(log, quota, today) {
     :short => shortfall_advice(log, log.week_at(today, quota), today)
+    :done_for_today(0) => "Done for today"
     :done_for_today(more) => "Done for today, {more} more this week"
     :done_for_the_week => "Done for the week"
     :covered_by_pause => "A pause covers the rest of this week’s quota"

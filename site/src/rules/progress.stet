@@ -24,7 +24,7 @@ pub fn week_progress(log: Logbook, quota: Quota, today: Day) -> Progress {
   done = week.done + Int(log.is_done(today))
   if done < week.goal() {
     if not log.is_done(today) { return :short }
-    return :done_for_today(week.goal() - done)
+    return :done_for_today(min(week.goal() - done, week.days_left - 1))
   }
 
   if done >= quota or week.paused == 0 { :done_for_the_week } else { :covered_by_pause }
