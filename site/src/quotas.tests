@@ -107,3 +107,32 @@ test "a card asks for no more if the rest of the week is paused" {
   tab.click("Swim today")
   expect card(tab) == "Done for today" and unmet(tab) == ["1 of 2"]
 }
+
+test "the week isn't done if a planned schedule will make one of its days urgent" {
+  var tracker = swimming(1, march(1))
+  tracker.reschedule(1, :daily, march(3), march(1))
+  tab = open_on(march(1), tracker)
+  tab.click("Swim today")
+  expect card(tab) == "Next due Wednesday" and met(tab) == ["1 of 1"]
+  wait(24h)
+  expect card(tab) == "Next due tomorrow"
+}
+
+test "a schedule that's planned for next week leaves this one done" {
+  var tracker = swimming(1, march(1))
+  tracker.reschedule(1, :daily, march(8), march(1))
+  tab = open_on(march(1), tracker)
+  tab.click("Swim today")
+  expect card(tab) == "Done for the week"
+  wait(24h)
+  expect card(tab) == "Done for the week"
+}
+
+test "a pause doesn't cover the rest if a higher quota is planned for this week" {
+  var tracker = swimming(2, march(1))
+  tracker.add_pause(Pause { reason: "Away", first: march(2), last: march(2) })
+  tracker.reschedule(1, :weekly(3), march(4), march(1))
+  tab = open_on(march(1), tracker)
+  tab.click("Swim today")
+  expect card(tab) == "Next due Sunday"
+}
