@@ -20,6 +20,15 @@ pub fn week_progress(log: Logbook, quota: Quota, today: Day) -> Progress {
     more == lacking or (more == days_after and more < lacking)
   }
 
+  // Whoever is told that the week needs no more can stay away until Monday, and miss nothing.
+  claim if result is :done_for_the_week | :covered_by_pause {
+    every day: Day {
+      every later: Day {
+        if today <= day < next_monday(today) { log.verdict(day, later) != :missed }
+      }
+    }
+  }
+
   week = log.week_at(today, quota)
   done = week.done + Int(log.is_done(today))
   if done < week.goal() {
