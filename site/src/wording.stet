@@ -61,14 +61,17 @@ pub fn advice(log: Logbook, today: Day) -> Text {
   }
 
   next = next_urgent_day(log, today) else return "Nothing is due"
-  "Next due {coming_day_text(next, today)}"
+  next_due_text(next, today)
 }
+
+fn next_due_text(day: Day, today: Day) -> Text { "Next due {coming_day_text(day, today)}" }
 
 fn weekly_advice(log: Logbook, quota: Quota, today: Day) -> Text {
   match week_progress(log, quota, today) {
     :short => shortfall_advice(log, log.week_at(today, quota), today)
     :done_for_today(0) => "Done for today"
     :done_for_today(more) => "Done for today, {more} more this week"
+    :next_due(day) => next_due_text(day, today)
     :done_for_the_week => "Done for the week"
     :covered_by_pause => "A pause covers the rest of this week’s quota"
   }

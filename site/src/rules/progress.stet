@@ -1,10 +1,17 @@
 // How far a weekly habit has got with its week, which is what its card reports.
+import ./agenda { next_urgent_day }
 import ./days { Day, next_monday }
 import ./fairness { open_between }
 import ./judging { Logbook }
 import ./schedules { Quota }
 
-pub type Progress = short | done_for_today(more: Int) | done_for_the_week | covered_by_pause
+// Today's goal is unmet in the first two cases, and met in the others.
+pub type Progress =
+  | short
+  | done_for_today(more: Int)
+  | next_due(Day)
+  | done_for_the_week
+  | covered_by_pause
 
 pub fn week_progress(log: Logbook, quota: Quota, today: Day) -> Progress {
   require log.habit.timeline.on(today) == :weekly(quota) and not log.is_paused(today)
@@ -29,6 +36,13 @@ pub fn week_progress(log: Logbook, quota: Quota, today: Day) -> Progress {
     }
   }
 
+  // The day that's named instead is the week's next urgent one.
+  claim if result is :next_due(due) {
+    today < due < next_monday(today)
+      and log.demand(due) == :urgent
+      and every day in today + 1..due { log.demand(day) != :urgent }
+  }
+
   week = log.week_at(today, quota)
   done = week.done + Int(log.is_done(today))
   if done < week.goal() {
@@ -36,5 +50,7 @@ pub fn week_progress(log: Logbook, quota: Quota, today: Day) -> Progress {
     return :done_for_today(min(week.goal() - done, week.days_left - 1))
   }
 
+  // Today's quota is met, but a planned schedule may ask for more.
+  if next_urgent_day(log, today) is some(due) and due < next_monday(today) { return :next_due(due) }
   if done >= quota or week.paused == 0 { :done_for_the_week } else { :covered_by_pause }
 }
