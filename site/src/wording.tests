@@ -1,0 +1,53 @@
+import ./rules/schedules { Timeline }
+import ./rules/sketches { monday, sketch }
+import ./rules/tiles { week_score }
+
+type Offset = Int where 0 <= it <= 6
+type Few = List<Offset> where it.size <= 2
+
+// The model works from the rules as they're written, on days that count from Monday. The quota
+// begins on `first`, and may be followed by a change to every day from `planned`.
+test "a weekly card and its score agree with a plain model" (
+  quota: Quota,
+  one: Offset,
+  another: Offset,
+  is_new_habit: Bool,
+  planned: Offset,
+  checked: List<Offset>,
+  paused: Few,
+) {
+  (first, today) = (min(one, another), max(one, another))
+  start = if is_new_habit { first } else { 0 }
+  days = List.filled_by(7, day => day)
+  open = days.filter(day => day == today or not paused.has(day))
+  marks = days.filter(day => start <= day <= today and checked.has(day))
+  drawn = days.map(day => ["~", "*", ".", "x"][Int(marks.has(day)) + 2 * Int(open.has(day))])
+  var log = sketch(:daily, drawn.join(""))
+  log.habit.timeline = Timeline(monday + start, :daily)
+  log.habit.timeline.change(monday + first, :weekly(quota))
+  if planned > today { log.habit.timeline.change(monday + planned, :daily) }
+
+  done = marks.filter(day => open.has(day))
+  room = done.count(day => day < first) + open.count(day => day >= first)
+  goal = min(max(0, quota - (7 - open.size)), room)
+  expect week_score(log, monday + 6, monday + today) == Score { done: done.size, goal }
+
+  card = advice(log, monday + today)
+  days_after = open.count(day => day > today)
+  if done.size < goal and not done.has(today) {
+    expect card.starts_with("{goal - done.size} needed with {days_after + 1} day")
+    expect card.contains("Can wait") == (goal - done.size <= days_after)
+  } else if done.size < goal {
+    more = min(goal - done.size, days_after)
+    expect card
+      == if more == 0 { "Done for today" } else { "Done for today, {more} more this week" }
+  } else if planned > today and open.first_where(day => day >= planned) is some(due) {
+    // It takes a browser to name a weekday, so quotas.tests reads that part.
+    expect card.starts_with("Next due ")
+    expect week_progress(log, quota, monday + today) == :next_due(monday + due)
+  } else if open.size < 7 and done.size < quota {
+    expect card == "A pause covers the rest of this week’s quota"
+  } else {
+    expect card == "Done for the week"
+  }
+}
