@@ -3,6 +3,7 @@ import widgets/toasts
 import widgets/tooltips
 import ./commands
 import ./dialogs
+import ./now { Calendar, DeviceCalendar }
 import ./store
 import ./views/backup { Backup }
 import ./views/details { Details }
@@ -14,6 +15,8 @@ import ./views/pause_list { PauseList }
 import ./views/today { Today }
 import ./views/wall { Wall }
 import ./views/welcome { ExampleNotice, Welcome }
+
+with Calendar = DeviceCalendar {}
 
 view Page() {
   <div class="page" on.keydown={commands.press(event)}>

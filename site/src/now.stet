@@ -2,14 +2,23 @@
 import locale
 import ./rules/days { Day, day_of }
 
-pub var today = read_today()
-
-fn read_today() -> Day {
-  date = locale.local_date(Clock.now()) else panic("the device has no time zone")
-  day_of(date) else panic("the device's date is outside the years 1970 to 2999")
+// It's a port so that a test can change the date with no time passing, as sleep does.
+pub port Calendar {
+  today() -> Day
 }
 
-pub fn refresh() { @today = read_today() }
+pub data DeviceCalendar {}
+
+pub DeviceCalendar is Calendar {
+  fn today(self) -> Day {
+    date = locale.local_date(Clock.now()) else panic("the device has no time zone")
+    day_of(date) else panic("the device's date is outside the years 1970 to 2999")
+  }
+}
+
+pub var today = Calendar.today()
+
+pub fn refresh() { @today = Calendar.today() }
 
 task follow_the_clock {
   loop {
