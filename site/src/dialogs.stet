@@ -1,4 +1,5 @@
 // Which dialog is open. There's at most one, apart from a question that it asks.
+import ./now
 import ./rules/pauses { Pause }
 import ./store
 
@@ -17,7 +18,11 @@ live habit_id: Int? = match @showing {
   else => none
 }
 
-pub fn open(kind: Kind) { @showing = kind }
+pub fn open(kind: Kind) {
+  // A form starts out with today's date.
+  now.refresh()
+  @showing = kind
+}
 
 pub fn close() { @showing = none }
 

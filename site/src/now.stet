@@ -18,7 +18,13 @@ pub DeviceCalendar is Calendar {
 
 pub var today = Calendar.today()
 
-pub fn refresh() { @today = Calendar.today() }
+// `today` can be behind for up to a minute after a device wakes, so whatever acts on the date asks
+// for it here.
+pub fn refresh() -> ignorable Day {
+  day = Calendar.today()
+  @today = day
+  day
+}
 
 task follow_the_clock {
   loop {

@@ -2,6 +2,7 @@
 import json
 import test_tabs { BrowserTab, css, open_tab, wait }
 import ./fixtures { begin_editing, march, three_habits, wall_row }
+import ./rules/pauses { Pause }
 import ./rules/tracker { Tracker }
 
 with test_tabs, Calendar = FakeCalendar { day: march(5) }
@@ -49,4 +50,80 @@ test "a new schedule can't apply from the day on which the device fell asleep" {
   tab.type("Schedule applies from", "2027-03-06")
   tab.click("Save")
   expect wall_row(tab, 1) == "_______ _______ xxxxxx! xxxx!.>"
+}
+
+test "just after waking, Undo can't take back yesterday's schedule" {
+  tab = open_with(three_habits())
+  begin_editing(tab, "Stretch")
+  tab.click("Times a week")
+  tab.click("Save")
+  sleep_until_saturday()
+  tab.click("Undo the last change")
+  wait(1m)
+  expect wall_row(tab, 1) == "_______ _______ xxxxxx! xxxx..>"
+}
+
+test "just after waking, Redo can't give yesterday a new schedule" {
+  tab = open_with(three_habits())
+  begin_editing(tab, "Stretch")
+  tab.click("Times a week")
+  tab.click("Save")
+  tab.click("Undo the last change")
+  sleep_until_saturday()
+  tab.click("Redo")
+  wait(1m)
+  expect wall_row(tab, 1) == "_______ _______ xxxxxx! xxxx!?>"
+}
+
+test "just after waking, resuming leaves yesterday paused" {
+  var tracker = three_habits()
+  tracker.add_pause(Pause { reason: "Flu", first: march(4), last: march(10) })
+  tab = open_with(tracker)
+  sleep_until_saturday()
+  tab.click("Resume today")
+  wait(1m)
+  expect wall_row(tab, 1) == "_______ _______ xxxxxx! xxx~~?>"
+}
+
+test "just after waking, a card checks off the new day, and only that can be undone" {
+  tab = open_with(three_habits())
+  tab.click("Swim today")
+  sleep_until_saturday()
+  tab.click("Stretch today")
+  wait(1m)
+  expect wall_row(tab, 1) == "_______ _______ xxxxxx! xxxx!x>"
+  tab.click("Undo the last change")
+  expect not tab.is_checked("Stretch today") and tab.is_disabled("Undo the last change")
+}
+
+test "just after waking, a card doesn't clear yesterday's check mark" {
+  tab = open_with(three_habits())
+  tab.click("Stretch today")
+  sleep_until_saturday()
+  tab.click("Stretch today")
+  wait(1m)
+  expect wall_row(tab, 1) == "_______ _______ xxxxxx! xxxxx?>"
+}
+
+test "just after waking, the new day can be checked off on the wall" {
+  tab = open_with(three_habits())
+  sleep_until_saturday()
+  tab.click("Stretch, Mar 6: Still to come")
+  wait(1m)
+  expect wall_row(tab, 1) == "_______ _______ xxxxxx! xxxx!x>"
+}
+
+test "just after waking, a suggested habit doesn't begin with a miss" {
+  tab = open_with(Tracker())
+  sleep_until_saturday()
+  tab.click("Start with Stretch")
+  wait(1m)
+  expect wall_row(tab, 1) == "_______ _______ _______ _____?>"
+}
+
+test "just after waking, a form offers the new date" {
+  tab = open_with(three_habits())
+  sleep_until_saturday()
+  tab.click(each("New habit", "Plan a pause"))
+  expect tab.value("First day") == "2027-03-06"
 }

@@ -21,6 +21,7 @@ live slot = storage.slot(
 )
 
 var history = undo.History<Tracker>.new(max_steps: 50)
+var history_day = now.today
 
 pub live tracker = @slot.value
 pub live standings = agenda.standings(@tracker, now.today)
@@ -31,10 +32,13 @@ pub live can_redo = @history.can_redo()
 pub fn standing_of(id: Int) -> agenda.Standing? { @standings.first_where(it => it.id == id) }
 
 // Saves a change as one step that can be undone. `news` is announced with an Undo button.
-fn change(make_change: pure fn(edit Tracker) fails Refusal, news: Str? = none) {
+// `make_change` is given today's date, which the page may not be showing yet.
+fn change(make_change: pure fn(edit Tracker, Day) fails Refusal, news: Str? = none) {
+  today = now.refresh()
+  forget_other_days(today)
   before = @slot.change(it => {
     unchanged = copy it
-    make_change(edit it)
+    make_change(edit it, today)
     unchanged
   }) catch refusal {
     return toasts.show(refusal.message, kind: :error)
@@ -57,6 +61,7 @@ pub fn undo_change() { step_through_history(is_back: true) }
 pub fn redo_change() { step_through_history(is_back: false) }
 
 fn step_through_history(is_back: Bool) {
+  forget_other_days(now.refresh())
   var restored = copy @tracker
   has_moved = if is_back { @history.undo(edit restored) } else { @history.redo(edit restored) }
   if has_moved { @slot.set(restored) }
@@ -69,60 +74,66 @@ fn forget_history() {
 }
 
 // Undoing yesterday's change of schedule would change how yesterday was judged.
+fn forget_other_days(today: Day) {
+  if @history_day != today { forget_history() }
+  @history_day = today
+}
+
 task forget_history_at_midnight {
   restart on now.today
 
-  forget_history()
+  forget_other_days(now.today)
 }
 
-pub fn check(id: Int, day: Day) {
-  today = now.today
-  change(it => it.check(id, day, today))
+pub fn check(id: Int, day: Day) { change((it, today) => it.check(id, day, today)) }
+
+pub fn uncheck(id: Int, day: Day) { change((it, _) => it.uncheck(id, day)) }
+
+pub fn mark_today(id: Int, is_checked: Bool) {
+  change((it, today) => if is_checked { it.check(id, today, today) } else { it.uncheck(id, today) })
 }
 
 pub fn check_yesterday(id: Int, name: Str) {
-  today = now.today
-  change(it => it.check(id, today - 1, today), news: "“{name}” is checked off for yesterday.")
+  news = "“{name}” is checked off for yesterday."
+  change((it, today) => it.check(id, today - 1, today), news: news)
 }
-
-pub fn uncheck(id: Int, day: Day) { change(it => it.uncheck(id, day)) }
 
 pub fn clear_example() {
-  change(it => it.clear_example(), news: "The example is cleared.")
+  change((it, _) => it.clear_example(), news: "The example is cleared.")
 }
 
-pub fn add_habit(label: Label, schedule: Schedule, start: Day) {
-  change(it => { it.add_habit(label, schedule, start) })
+// With no `start`, it begins today.
+pub fn add_habit(label: Label, schedule: Schedule, start: Day? = none) {
+  change((it, today) => { it.add_habit(label, schedule, start else today) })
 }
 
 // `plan` is none if the schedule is to stay as it is.
 pub fn edit_habit(id: Int, label: Label, plan: Change?) {
-  today = now.today
-  change(it => {
+  change((it, today) => {
     it.relabel(id, label)
     if plan is some(new_plan) { it.replan(id, new_plan, today) }
   })
 }
 
-pub fn move_habit(id: Int, before: Int?) { change(it => it.move_habit(id, before)) }
+pub fn move_habit(id: Int, before: Int?) { change((it, _) => it.move_habit(id, before)) }
 
 pub fn delete_habit(id: Int, name: Str) {
-  change(it => it.remove_habit(id), news: "“{name}” is deleted.")
+  change((it, _) => it.remove_habit(id), news: "“{name}” is deleted.")
 }
 
 pub fn save_pause(pause: Pause, replaced: read Pause?) {
-  change(it => {
+  change((it, _) => {
     if replaced is some(earlier) { it.remove_pause(earlier) }
     it.add_pause(pause)
   })
 }
 
 pub fn remove_pause(pause: Pause) {
-  change(it => it.remove_pause(pause), news: "“{pause.reason}” is removed.")
+  change((it, _) => it.remove_pause(pause), news: "“{pause.reason}” is removed.")
 }
 
 pub fn end_pause(pause: Pause) {
-  if pause.cut_short(now.today) is some(rest) {
+  if pause.cut_short(now.refresh()) is some(rest) {
     save_pause(rest, pause)
   } else {
     remove_pause(pause)
@@ -130,5 +141,5 @@ pub fn end_pause(pause: Pause) {
 }
 
 pub fn restore(backup: Tracker) {
-  change(it => { it = copy backup }, news: "The backup is restored.")
+  change((it, _) => { it = copy backup }, news: "The backup is restored.")
 }

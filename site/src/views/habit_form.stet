@@ -40,11 +40,10 @@ pub view HabitForm(habit: Habit?) {
     if @label.name.is_empty() { fail Mistake.no_name }
     plan = chosen_plan()
     if habit is some(saved) {
-      now.refresh()
-      if @is_replanned and plan.from < now.today { fail Mistake.backdated }
+      if @is_replanned and plan.from < now.refresh() { fail Mistake.backdated }
       store.edit_habit(saved.id, @label, if @is_replanned { plan } else { none })
     } else {
-      store.add_habit(@label, plan.schedule, plan.from)
+      store.add_habit(@label, plan.schedule, start: plan.from)
     }
 
     dialogs.close()

@@ -109,13 +109,7 @@ view Item(standing: Standing) {
         type="checkbox"
         aria-label="{@habit.label.name} today"
         checked={@habit.is_checked(now.today)}
-        on.change={
-          if checked {
-            store.check(@habit.id, now.today)
-          } else {
-            store.uncheck(@habit.id, now.today)
-          }
-        }
+        on.change={store.mark_today(@habit.id, checked)}
       />
     }
   </label>

@@ -41,7 +41,7 @@ pub view Welcome() {
         <button
           class="plain idea tint-{idea.label.color.name}"
           aria-label="Start with {idea.label.name}"
-          on.click={store.add_habit(idea.label, idea.schedule, now.today)}
+          on.click={store.add_habit(idea.label, idea.schedule)}
         >
           <Emblem symbol={idea.label.symbol}/>
           <span class="words">
