@@ -1,9 +1,13 @@
+import extra/undo
 import widgets/dialog
 import widgets/toasts
 import widgets/tooltips
 import ./commands
 import ./dialogs
 import ./now { Calendar, DeviceCalendar }
+import ./rules/example
+import ./rules/schedules { Timeline }
+import ./rules/tracker { Tracker }
 import ./store
 import ./views/backup { Backup }
 import ./views/details { Details }
@@ -17,6 +21,23 @@ import ./views/wall { Wall }
 import ./views/welcome { ExampleNotice, Welcome }
 
 with Calendar = DeviceCalendar {}
+
+// The rules take today's date on trust, so every handler has to give them one that it has just read
+// from the device.
+claim before Tracker.replan(_, _, _, today) {
+  any DeviceCalendar.today returned day { day == today }
+}
+
+// There's no other way to change a schedule, apart from making up the example's past.
+claim never uses Timeline.change except [Tracker.replan, example.example_tracker]
+
+// Undo and Redo could bring back a schedule too, so they first see whether the day has changed.
+claim before undo.History.undo { has_seen_the_date() }
+claim before undo.History.redo { has_seen_the_date() }
+
+spec fn has_seen_the_date() -> Bool {
+  any DeviceCalendar.today returned day { store.forget_other_days(day) called }
+}
 
 view Page() {
   <div class="page" on.keydown={commands.press(event)}>
