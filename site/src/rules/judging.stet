@@ -33,11 +33,20 @@ pub type Demand = not_started | paused | urgent | can_wait
 pub type Verdict = not_started | paused | done | rest | missed | due | upcoming
 
 pub fn Logbook.is_paused(self, day: Int) -> Bool {
+  claim result == any pause in @pauses { pause.covers(@habit.id, day) }
+
   @pauses.any(pause => pause.covers(@habit.id, day))
 }
 
 // If several pauses cover the day, this is the one that lasts longest.
 pub fn Logbook.pause_on(self, day: Day) -> Pause? {
+  claim (result is none) == not @is_paused(day)
+  claim if result is some(named) {
+    @pauses.has(named)
+      and named.covers(@habit.id, day)
+      and every pause in @pauses { pause.last <= named.last or not pause.covers(@habit.id, day) }
+  }
+
   @pauses.filter(pause => pause.covers(@habit.id, day)).max_by(pause => pause.last)
 }
 

@@ -15,11 +15,20 @@ pub fn Pause.applies_to(self, habit_id: Int) -> Bool {
 }
 
 pub fn Pause.covers(self, habit_id: Int, day: Int) -> Bool {
+  spec is_listed = @scope is :only(ids) and any id in ids { id == habit_id }
+  claim result == (day >= @first and day <= @last and (@scope == :every_habit or is_listed))
+
   @first <= day <= @last and @applies_to(habit_id)
 }
 
 // Returns the pause for its other habits, or none if it has no others.
 pub fn Pause.without(self, habit_id: Int) -> Pause? {
+  claim every id: Int {
+    every day: Int {
+      id == habit_id or (result is some(rest) and rest.covers(id, day)) == @covers(id, day)
+    }
+  }
+
   :only(habit_ids) = @scope else return self
   others = habit_ids.filter(id => id != habit_id)
   if others.is_empty() { none } else { Pause { ..self, scope: :only(others) } }
@@ -30,6 +39,12 @@ pub fn Pause.day_count(self) -> Int { @last - @first + 1 }
 pub type Stage = under_way | planned | over
 
 pub fn Pause.stage(self, today: Day) -> Stage {
+  claim every id: Int {
+    if @applies_to(id) { (result == :under_way) == @covers(id, today) }
+  }
+
+  claim (result == :over) == (@last < today)
+
   if today < @first { :planned } else if today <= @last { :under_way } else { :over }
 }
 

@@ -28,7 +28,11 @@ pub table Refusal | message: Str {
 
 pub fn Tracker.new() -> Tracker { Tracker { habits: [], pauses: [], next_id: 1 } }
 
-pub fn Tracker.logbook(self, habit: Habit) -> Logbook { Logbook { habit, pauses: @pauses } }
+pub fn Tracker.logbook(self, habit: Habit) -> Logbook {
+  claim identical(result.habit, habit) and result.pauses == @pauses
+
+  Logbook { habit, pauses: @pauses }
+}
 
 pub fn Tracker.has_habit(self, id: Int) -> Bool { @habits.any(habit => habit.id == id) }
 
@@ -170,6 +174,17 @@ pub fn Tracker.replan(edit self, id: Int, plan: Change, today: Day) {
 // A pause is known by its value, so one that's there already isn't added again.
 pub fn Tracker.add_pause(edit self, pause: Pause) {
   claim identical(@habits, old @habits) and @pauses.has(pause)
+  claim every other: Pause {
+    other == pause or @pauses.has(other) == old @pauses.has(other)
+  }
+
+  // It pauses the days that it covers, and no others.
+  claim every habit in @habits {
+    every day: Int {
+      @logbook(habit).is_paused(day)
+        == (pause.covers(habit.id, day) or (old self).logbook(habit).is_paused(day))
+    }
+  }
 
   // A new pause never breaks a streak, even on the days around it.
   claim every habit in @habits {
