@@ -54,38 +54,57 @@ proof fn days_add_up(log: Logbook, from: Int, day: Int, to: Int) {
   if day < to { days_add_up(log, from, day, to - 1) }
 }
 
-pub spec fn judged_alike(before: Logbook, after: Logbook, until: Day) -> Bool {
-  every day in 0..until {
+pub spec fn judged_alike(before: Logbook, after: Logbook, until: Int) -> Bool {
+  every day: Day {
+    every today: Day {
+      day >= until or after.verdict(day, today) == before.verdict(day, today)
+    }
+  }
+}
+
+pub spec fn always_judged_alike(before: Logbook, after: Logbook) -> Bool {
+  every day: Day {
     every today: Day { after.verdict(day, today) == before.verdict(day, today) }
   }
 }
 
-// No verdict depends on a schedule that begins after its day.
-pub proof fn the_past_stands(before: Logbook, after: Logbook, until: Day) {
-  require after.pauses == before.pauses and after.habit.id == before.habit.id
-  require after.habit.checks == before.habit.checks
-  require after.habit.timeline.start == before.habit.timeline.start
-  require every day in 0..until {
-    after.habit.timeline.on(day) == before.habit.timeline.on(day)
-  }
+pub spec fn is_same_day(before: Logbook, after: Logbook, day: Int) -> Bool {
+  after.habit.timeline.on(day) == before.habit.timeline.on(day)
+    and after.habit.is_checked(day) == before.habit.is_checked(day)
+    and after.is_paused(day) == before.is_paused(day)
+}
 
+// No verdict depends on a schedule, a check mark or a paused day that comes after its own day.
+pub proof fn the_past_stands(before: Logbook, after: Logbook, until: Int) {
+  require after.habit.timeline.start == before.habit.timeline.start
+  require every day: Int { day >= until or is_same_day(before, after, day) }
   claim judged_alike(before, after, until)
 
-  prove every day in 0..until { after.demand(day) == before.demand(day) } by {
-    no_more_urgent(before, after, day)
-    no_more_urgent(after, before, day)
+  prove every day: Day { day >= until or after.demand(day) == before.demand(day) } by {
+    if day < until {
+      no_more_urgent(before, after, day)
+      no_more_urgent(after, before, day)
+    }
   }
 }
 
-// Says that `after` has the same start as `before`, and all of its paused days and check marks.
-pub spec fn only_adds(before: Logbook, after: Logbook) -> Bool {
+// Nothing else bears on a verdict, such as a name, another habit, or which pause covers a day.
+pub proof fn only_the_days_matter(before: Logbook, after: Logbook) {
+  require after.habit.timeline == before.habit.timeline
+    and after.habit.checks == before.habit.checks
+  require every day: Int { after.is_paused(day) == before.is_paused(day) }
+  claim always_judged_alike(before, after)
+
+  prove every day: Day { judged_alike(before, after, day + 1) } by {
+    the_past_stands(before, after, day + 1)
+  }
+}
+
+// Says that `after` has the same start as `before`, and has kept a day's pause and its check mark.
+pub spec fn only_adds(before: Logbook, after: Logbook, day: Int) -> Bool {
   after.habit.timeline.start == before.habit.timeline.start
-    and every day: Int {
-      if before.is_paused(day) { after.is_paused(day) }
-    }
-    and every day: Int {
-      if before.habit.is_checked(day) { after.habit.is_checked(day) }
-    }
+    and (after.is_paused(day) or not before.is_paused(day))
+    and (after.habit.is_checked(day) or not before.habit.is_checked(day))
 }
 
 pub spec fn has_no_new_misses(before: Logbook, after: Logbook) -> Bool {
@@ -98,7 +117,8 @@ pub spec fn has_no_new_misses(before: Logbook, after: Logbook) -> Bool {
 
 // Adding a pause or filling in a check mark never turns any day into a miss.
 pub proof fn adding_never_hurts(before: Logbook, after: Logbook) {
-  require only_adds(before, after) and after.habit.timeline == before.habit.timeline
+  require every day: Int { only_adds(before, after, day) }
+  require after.habit.timeline == before.habit.timeline
   claim has_no_new_misses(before, after)
 
   prove every day: Day {
@@ -109,7 +129,7 @@ pub proof fn adding_never_hurts(before: Logbook, after: Logbook) {
 }
 
 proof fn no_more_urgent(before: Logbook, after: Logbook, day: Day) {
-  require only_adds(before, after)
+  require every other in monday_of(day)..day + 1 { only_adds(before, after, other) }
   require after.habit.timeline.on(day) == before.habit.timeline.on(day)
   claim if after.demand(day) == :urgent { before.demand(day) == :urgent }
 
@@ -121,7 +141,7 @@ proof fn no_more_urgent(before: Logbook, after: Logbook, day: Day) {
 }
 
 proof fn no_more_skipped(before: Logbook, after: Logbook, from: Int, to: Int) {
-  require only_adds(before, after) and from <= to
+  require from <= to and every day in from..to { only_adds(before, after, day) }
   decreases to - from
   claim skipped_between(after, from, to) <= skipped_between(before, from, to)
 

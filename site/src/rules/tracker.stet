@@ -1,7 +1,7 @@
 // Everything that's saved, and every way in which it can change.
 import json { Json }
 import ./days { Day }
-import ./fairness { has_no_new_misses, judged_alike }
+import ./fairness { always_judged_alike, has_no_new_misses, judged_alike }
 import ./habits { Habit, Label }
 import ./judging { Logbook }
 import ./pauses { Pause }
@@ -191,7 +191,10 @@ pub fn Tracker.add_pause(edit self, pause: Pause) {
     has_no_new_misses((old self).logbook(habit), @logbook(habit))
   }
 
+  claim is_confined_to(pause, old self, self)
+
   if not @pauses.has(pause) { @pauses.push(pause) }
+  proof a_pause_is_confined(pause, old self, self)
   prove every habit in @habits {
     has_no_new_misses((old self).logbook(habit), @logbook(habit))
   } by {
@@ -199,4 +202,42 @@ pub fn Tracker.add_pause(edit self, pause: Pause) {
   }
 }
 
-pub fn Tracker.remove_pause(edit self, pause: Pause) { @pauses.retain(other => other != pause) }
+pub fn Tracker.remove_pause(edit self, pause: Pause) {
+  claim identical(@habits, old @habits)
+  claim every other: Pause {
+    @pauses.has(other) == (other != pause and old @pauses.has(other))
+  }
+
+  claim is_confined_to(pause, old self, self)
+
+  @pauses.retain(other => other != pause)
+  proof a_pause_is_confined(pause, old self, self)
+}
+
+// Says that no verdict differs before the pause, or for a habit that it isn't for.
+spec fn is_confined_to(pause: Pause, before: Tracker, after: Tracker) -> Bool {
+  every habit in before.habits {
+    if pause.applies_to(habit.id) {
+      judged_alike(before.logbook(habit), after.logbook(habit), pause.first)
+    } else {
+      always_judged_alike(before.logbook(habit), after.logbook(habit))
+    }
+  }
+}
+
+proof fn a_pause_is_confined(pause: Pause, before: Tracker, after: Tracker) {
+  require every other in before.pauses { other == pause or after.pauses.has(other) }
+  require every other in after.pauses { other == pause or before.pauses.has(other) }
+  claim is_confined_to(pause, before, after)
+
+  prove every habit in before.habits {
+    judged_alike(before.logbook(habit), after.logbook(habit), pause.first)
+      and (pause.applies_to(habit.id)
+        or always_judged_alike(before.logbook(habit), after.logbook(habit)))
+  } by {
+    fairness.the_past_stands(before.logbook(habit), after.logbook(habit), pause.first)
+    if not pause.applies_to(habit.id) {
+      fairness.only_the_days_matter(before.logbook(habit), after.logbook(habit))
+    }
+  }
+}
