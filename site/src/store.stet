@@ -133,11 +133,8 @@ pub fn remove_pause(pause: Pause) {
 }
 
 pub fn end_pause(pause: Pause) {
-  if pause.cut_short(now.refresh()) is some(rest) {
-    save_pause(rest, pause)
-  } else {
-    remove_pause(pause)
-  }
+  if pause.first >= now.refresh() { return remove_pause(pause) }
+  change((it, today) => it.end_pause(pause, today))
 }
 
 pub fn restore(backup: Tracker) {

@@ -214,6 +214,36 @@ pub fn Tracker.remove_pause(edit self, pause: Pause) {
   proof a_pause_is_confined(pause, old self, self)
 }
 
+// Makes yesterday a pause's last day, or removes it if it hadn't begun by then.
+pub fn Tracker.end_pause(edit self, pause: Pause, today: Day) {
+  claim identical(@habits, old @habits)
+
+  // From today on, only the other pauses count.
+  claim every habit in @habits {
+    every day: Int {
+      if day >= today {
+        @logbook(habit).is_paused(day)
+          == any other in old @pauses { other != pause and other.covers(habit.id, day) }
+      }
+    }
+  }
+
+  // Coming back early never changes how an earlier day was judged.
+  claim every habit in @habits {
+    judged_alike((old self).logbook(habit), @logbook(habit), today)
+  }
+
+  // Another tab may have changed it.
+  if not @pauses.has(pause) { return }
+  @remove_pause(pause)
+  if pause.cut_short(today) is some(rest) { @add_pause(rest) }
+  prove every habit in @habits {
+    judged_alike((old self).logbook(habit), @logbook(habit), today)
+  } by {
+    fairness.the_past_stands((old self).logbook(habit), @logbook(habit), today)
+  }
+}
+
 // Says that no verdict differs before the pause, or for a habit that it isn't for.
 spec fn is_confined_to(pause: Pause, before: Tracker, after: Tracker) -> Bool {
   every habit in before.habits {

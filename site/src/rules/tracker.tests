@@ -59,3 +59,13 @@ test "saved text that breaks the rules isn't read" {
   expect json.try_decode<Tracker>(saved.replace(`"id":2`, `"id":1`)) is none
   expect json.try_decode<Tracker>(saved.replace(`"weekly":3`, `"weekly":8`)) is none
 }
+
+test "ending a pause keeps its past, and doesn't bring back one that has gone" {
+  var tracker = two_habits()
+  trip = Pause { reason: "Trip", first: monday, last: monday + 6 }
+  tracker.end_pause(trip, monday + 3)
+  expect tracker == two_habits()
+  tracker.add_pause(trip)
+  tracker.end_pause(trip, monday + 3)
+  expect tracker.pauses == [Pause { ..trip, last: monday + 2 }]
+}

@@ -44,6 +44,14 @@ test "resuming early keeps the days that were paused" {
   expect wall_row(tab, 1) == "_______ _______ xxxxxx! xxx~?>>"
 }
 
+test "resuming on a pause's first day removes it, and says so" {
+  tab = open_on_friday(three_habits())
+  fill_in(tab, "2027-03-05", "2027-03-10")
+  tab.click("Save pause")
+  tab.click("Resume today")
+  expect tab.is_visible("“Vacation” is removed.") and tab.count(css(".pauses li")) == 0
+}
+
 test "editing a pause replaces it" {
   tab = open_on_friday(three_habits())
   fill_in(tab, "2027-03-06", "2027-03-07")
