@@ -100,17 +100,20 @@ pub proof fn only_the_days_matter(before: Logbook, after: Logbook) {
   }
 }
 
-// Says that `after` has the same start as `before`, and has kept a day's pause and its check mark.
+// Says that `after` starts no later than `before`, and has kept a day's pause and its check mark.
 pub spec fn only_adds(before: Logbook, after: Logbook, day: Int) -> Bool {
-  after.habit.timeline.start == before.habit.timeline.start
+  after.habit.timeline.start <= before.habit.timeline.start
     and (after.is_paused(day) or not before.is_paused(day))
     and (after.habit.is_checked(day) or not before.habit.is_checked(day))
 }
 
+// It leaves out any days that `after` has gained by starting earlier.
 pub spec fn has_no_new_misses(before: Logbook, after: Logbook) -> Bool {
   every day: Day {
     every today: Day {
-      if after.verdict(day, today) == :missed { before.verdict(day, today) == :missed }
+      if day >= before.habit.timeline.start and after.verdict(day, today) == :missed {
+        before.verdict(day, today) == :missed
+      }
     }
   }
 }
@@ -118,13 +121,41 @@ pub spec fn has_no_new_misses(before: Logbook, after: Logbook) -> Bool {
 // Adding a pause or filling in a check mark never turns any day into a miss.
 pub proof fn adding_never_hurts(before: Logbook, after: Logbook) {
   require every day: Int { only_adds(before, after, day) }
-  require after.habit.timeline == before.habit.timeline
+  require every day: Day {
+    day < before.habit.timeline.start
+      or after.habit.timeline.on(day) == before.habit.timeline.on(day)
+  }
+
   claim has_no_new_misses(before, after)
 
   prove every day: Day {
-    if after.demand(day) == :urgent { before.demand(day) == :urgent }
+    if after.demand(day) == :urgent { before.demand(day) is :urgent | :not_started }
   } by {
-    no_more_urgent(before, after, day)
+    if day >= before.habit.timeline.start { no_more_urgent(before, after, day) }
+  }
+}
+
+// Says that the verdicts differ only from a day to its Sunday.
+pub spec fn differ_only_that_week(before: Logbook, after: Logbook, from: Day) -> Bool {
+  every day: Day {
+    every today: Day {
+      from <= day < next_monday(from) or after.verdict(day, today) == before.verdict(day, today)
+    }
+  }
+}
+
+pub proof fn a_day_bears_only_on_its_week(before: Logbook, after: Logbook, changed: Day) {
+  require after.habit.timeline.start == before.habit.timeline.start
+  require every day: Int { day == changed or is_same_day(before, after, day) }
+  claim differ_only_that_week(before, after, changed)
+
+  prove every day: Day {
+    changed <= day < next_monday(changed) or after.demand(day) == before.demand(day)
+  } by {
+    if day < changed or day >= next_monday(changed) {
+      no_more_urgent(before, after, day)
+      no_more_urgent(after, before, day)
+    }
   }
 }
 

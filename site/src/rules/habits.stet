@@ -35,6 +35,7 @@ pub data Habit {
 pub fn Habit.is_checked(self, day: Int) -> Bool { Day.of(day) is some(it) and @checks.has(it) }
 
 pub fn Habit.set_checked(edit self, day: Day, is_checked: Bool) {
+  claim identical(self, Habit { ..old self, checks: @checks })
   claim @is_checked(day) == is_checked
   claim every other: Int {
     other == day or @is_checked(other) == (old self).is_checked(other)

@@ -77,5 +77,7 @@ pub fn Timeline.start_by(edit self, start: Day) {
     if day >= old @start { @on(day) == (old self).on(day) }
   }
 
+  claim every day in @start..old @start { @on(day) == old @first }
+
   @start = min(start, @start)
 }

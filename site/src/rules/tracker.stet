@@ -1,7 +1,7 @@
 // Everything that's saved, and every way in which it can change.
 import json { Json }
 import ./days { Day }
-import ./fairness { always_judged_alike, has_no_new_misses, judged_alike }
+import ./fairness { always_judged_alike, differ_only_that_week, has_no_new_misses, judged_alike }
 import ./habits { Habit, Label }
 import ./judging { Logbook }
 import ./pauses { Pause }
@@ -45,6 +45,15 @@ fn Tracker.position_of(self, id: Int) -> Size {
   @habits.find_where(habit => habit.id == id) else fail Refusal.no_such_habit
 }
 
+// Says that the pauses, the order of the habits and every other habit are as they were.
+spec fn changes_only(id: Int, before: Tracker, after: Tracker) -> Bool {
+  after.pauses == before.pauses
+    and after.habits.size == before.habits.size
+    and every at, habit in before.habits {
+      if habit.id == id { after.habits[at].id == id } else { identical(after.habits[at], habit) }
+    }
+}
+
 // Returns the new habit's id.
 pub fn Tracker.add_habit(edit self, label: Label, schedule: Schedule, start: Day) -> ignorable Int {
   @habits.push(Habit { id: @next_id, label, timeline: Timeline(start, schedule) })
@@ -85,16 +94,26 @@ pub fn Tracker.relabel(edit self, id: Int, label: Label) {
 // Checking off a day before the habit's start moves the start back to that day.
 pub fn Tracker.check(edit self, id: Int, day: Day, today: Day) {
   claim fails == (day > today or not (old self).has_habit(id))
+  claim if fails { identical(self, old self) }
+  claim changes_only(id, old self, self)
   claim if succeeds {
     any habit in @habits { habit.id == id and habit.is_checked(day) }
   }
 
-  // Filling in a day since the start never turns another day into a miss.
-  claim @habits.size == old @habits.size
   claim every at, before in old @habits {
-    if day >= before.timeline.start {
-      has_no_new_misses((old self).logbook(before), @logbook(@habits[at]))
+    if succeeds and before.id == id {
+      after = @habits[at]
+      after == Habit { ..before, checks: after.checks, timeline: after.timeline }
+        and keeps_other_marks(before, after, day)
+        and after.timeline.start == min(day, before.timeline.start)
+        and after.timeline.first == before.timeline.first
+        and after.timeline.changes == before.timeline.changes
     }
+  }
+
+  // None of the days that a habit already had turns into a miss.
+  claim every at, before in old @habits {
+    has_no_new_misses((old self).logbook(before), @logbook(@habits[at]))
   }
 
   if day > today { fail Refusal.in_the_future }
@@ -102,18 +121,41 @@ pub fn Tracker.check(edit self, id: Int, day: Day, today: Day) {
   habit.timeline.start_by(day)
   habit.set_checked(day, true)
   prove every at, before in old @habits {
-    if day >= before.timeline.start {
-      has_no_new_misses((old self).logbook(before), @logbook(@habits[at]))
-    }
+    has_no_new_misses((old self).logbook(before), @logbook(@habits[at]))
   } by {
-    if day >= before.timeline.start {
-      fairness.adding_never_hurts((old self).logbook(before), @logbook(@habits[at]))
-    }
+    fairness.adding_never_hurts((old self).logbook(before), @logbook(@habits[at]))
   }
 }
 
 pub fn Tracker.uncheck(edit self, id: Int, day: Day) {
+  claim fails == not (old self).has_habit(id)
+  claim changes_only(id, old self, self)
+  claim every at, before in old @habits {
+    if before.id == id {
+      after = @habits[at]
+      after == Habit { ..before, checks: after.checks }
+        and keeps_other_marks(before, after, day)
+        and not after.is_checked(day)
+    }
+  }
+
+  // It can bring misses back, but only from that day to its Sunday.
+  claim every at, before in old @habits {
+    differ_only_that_week((old self).logbook(before), @logbook(@habits[at]), day)
+  }
+
   @habits[@position_of(id)].set_checked(day, false)
+  prove every at, before in old @habits {
+    differ_only_that_week((old self).logbook(before), @logbook(@habits[at]), day)
+  } by {
+    fairness.a_day_bears_only_on_its_week((old self).logbook(before), @logbook(@habits[at]), day)
+  }
+}
+
+spec fn keeps_other_marks(before: Habit, after: Habit, day: Day) -> Bool {
+  every other: Day {
+    other == day or after.checks.has(other) == before.checks.has(other)
+  }
 }
 
 pub fn Tracker.reschedule(edit self, id: Int, schedule: Schedule, from: Day, today: Day) {
