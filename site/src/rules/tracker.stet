@@ -56,6 +56,16 @@ spec fn changes_only(id: Int, before: Tracker, after: Tracker) -> Bool {
 
 // Returns the new habit's id.
 pub fn Tracker.add_habit(edit self, label: Label, schedule: Schedule, start: Day) -> ignorable Int {
+  claim not (old self).has_habit(result) and @pauses == old @pauses
+  claim @habits.size == old @habits.size + 1
+    and identical(@habits[..old @habits.size], old @habits[..])
+  claim @habits.last() is some(added)
+    and added.id == result
+    and added.label == label
+    and added.checks.is_empty()
+    and not added.is_example
+    and added.timeline == Timeline(start, schedule)
+
   @habits.push(Habit { id: @next_id, label, timeline: Timeline(start, schedule) })
   @next_id += 1
   @next_id - 1
@@ -69,7 +79,8 @@ pub fn Tracker.remove_habit(edit self, id: Int) {
 
 // Puts a habit just before another, or last if there's no such other.
 pub fn Tracker.move_habit(edit self, id: Int, before: Int?) {
-  claim is_permutation(@habits, old @habits)
+  claim fails == not (old self).has_habit(id)
+  claim is_permutation(@habits, old @habits) and @pauses == old @pauses
 
   habit = @habits.remove(@position_of(id))
   @habits.insert(@habits.find_where(other => other.id == before) else @habits.size, habit)
@@ -86,6 +97,13 @@ pub fn Tracker.clear_example(edit self) {
 
 // An example habit that's given a new name becomes the person's own.
 pub fn Tracker.relabel(edit self, id: Int, label: Label) {
+  claim fails == not (old self).has_habit(id)
+  claim changes_only(id, old self, self)
+  claim every at, before in old @habits {
+    is_example = before.is_example and label.name == before.label.name
+    before.id != id or @habits[at] == Habit { ..before, label, is_example }
+  }
+
   edit habit = @habits[@position_of(id)]
   if label.name != habit.label.name { habit.is_example = false }
   habit.label = label
@@ -160,6 +178,7 @@ spec fn keeps_other_marks(before: Habit, after: Habit, day: Day) -> Bool {
 
 pub fn Tracker.reschedule(edit self, id: Int, schedule: Schedule, from: Day, today: Day) {
   claim fails == (from < today or not (old self).has_habit(id))
+  claim changes_only_the_timeline(id, old self, self)
   claim if fails { identical(self, old self) }
   claim if succeeds {
     every habit in @habits {
@@ -188,9 +207,17 @@ pub fn Tracker.reschedule(edit self, id: Int, schedule: Schedule, from: Day, tod
   }
 }
 
+spec fn changes_only_the_timeline(id: Int, before: Tracker, after: Tracker) -> Bool {
+  changes_only(id, before, after) and every at, habit in before.habits {
+    after.habits[at] == Habit { ..habit, timeline: after.habits[at].timeline }
+  }
+}
+
 // Reschedules a habit, and drops any change that was planned for it and hasn't begun.
 pub fn Tracker.replan(edit self, id: Int, plan: Change, today: Day) {
   claim fails == (plan.from < today or not (old self).has_habit(id))
+  claim if fails { identical(self, old self) }
+  claim changes_only_the_timeline(id, old self, self)
   claim if succeeds {
     every habit in @habits {
       every day: Day {
@@ -204,6 +231,16 @@ pub fn Tracker.replan(edit self, id: Int, plan: Change, today: Day) {
     judged_alike((old self).logbook(habit), @logbook(@habits[at]), today)
   }
 
+  // Until the plan begins, today's schedule stays, whatever had been planned.
+  claim every at, habit in old @habits {
+    every day in max(today, habit.timeline.start)..plan.from {
+      if succeeds and habit.id == id {
+        @habits[at].timeline.on(day) == (habit.timeline.on(today) else habit.timeline.first)
+      }
+    }
+  }
+
+  if plan.from < today { fail Refusal.in_the_past }
   current = @habits[@position_of(id)].timeline.current(today)
   @reschedule(id, current, today, today)
   @reschedule(id, plan.schedule, plan.from, today)

@@ -31,6 +31,14 @@ test "a schedule can't be backdated" {
   expect log.verdict(monday + 3, monday + 5) == :rest
 }
 
+test "a plan that's refused leaves the one that was there" {
+  var tracker = two_habits()
+  planned = Change { from: monday + 7, schedule: :weekly(2) }
+  tracker.replan(1, planned, monday + 3)
+  expect tracker.replan(1, Change { ..planned, from: monday + 2 }, monday + 3) fails :in_the_past
+  expect tracker.habits[0].timeline.changes == [planned]
+}
+
 test "a habit that has yet to start can be brought forward" {
   var tracker = two_habits()
   tracker.replan(1, Change { from: monday - 2, schedule: :weekly(2) }, monday - 5)
