@@ -22,15 +22,15 @@ pub fn Pause.covers(self, habit_id: Int, day: Int) -> Bool {
 }
 
 // Returns the pause for its other habits, or none if it has no others.
-pub fn Pause.without(self, habit_id: Int) -> Pause? {
+pub fn Pause.without(self, removed: [Int]) -> Pause? {
   claim every id: Int {
     every day: Int {
-      id == habit_id or (result is some(rest) and rest.covers(id, day)) == @covers(id, day)
+      removed.has(id) or (result is some(rest) and rest.covers(id, day)) == @covers(id, day)
     }
   }
 
   :only(habit_ids) = @scope else return self
-  others = habit_ids.filter(id => id != habit_id)
+  others = habit_ids.filter(id => not removed.has(id))
   if others.is_empty() { none } else { Pause { ..self, scope: :only(others) } }
 }
 

@@ -73,8 +73,48 @@ pub fn Tracker.add_habit(edit self, label: Label, schedule: Schedule, start: Day
 
 // A pause that was only for this habit goes with it.
 pub fn Tracker.remove_habit(edit self, id: Int) {
-  _ = @habits.remove(@position_of(id))
-  @pauses = @pauses.filter_map(pause => pause.without(id))
+  claim fails == not (old self).has_habit(id)
+  claim identical(@habits, old @habits.filter(habit => habit.id != id))
+  claim if succeeds {
+    every pause in @pauses { pause.scope == :every_habit or not pause.applies_to(id) }
+  }
+
+  claim keeps_paused_days(old self, self)
+  claim keeps_verdicts(old self, self)
+
+  if not @has_habit(id) { fail Refusal.no_such_habit }
+  @remove_habits([id])
+  proof the_rest_are_judged_as_before(old self, self)
+}
+
+fn Tracker.remove_habits(edit self, ids: [Int]) {
+  @habits.retain(habit => not ids.has(habit.id))
+  @pauses = @pauses.filter_map(pause => pause.without(ids))
+}
+
+spec fn keeps_paused_days(before: Tracker, after: Tracker) -> Bool {
+  every habit in after.habits {
+    every day: Int {
+      after.logbook(habit).is_paused(day) == before.logbook(habit).is_paused(day)
+    }
+  }
+}
+
+spec fn keeps_verdicts(before: Tracker, after: Tracker) -> Bool {
+  every habit in after.habits {
+    always_judged_alike(before.logbook(habit), after.logbook(habit))
+  }
+}
+
+proof fn the_rest_are_judged_as_before(before: Tracker, after: Tracker) {
+  require keeps_paused_days(before, after)
+  claim keeps_verdicts(before, after)
+
+  prove every habit in after.habits {
+    always_judged_alike(before.logbook(habit), after.logbook(habit))
+  } by {
+    fairness.only_the_days_matter(before.logbook(habit), after.logbook(habit))
+  }
 }
 
 // Puts a habit just before another, or last if there's no such other.
@@ -92,7 +132,14 @@ pub fn Tracker.mark_as_example(edit self) {
 
 // Any habits that the person has added themselves are kept.
 pub fn Tracker.clear_example(edit self) {
-  for habit in @habits.filter(it => it.is_example) { @remove_habit(habit.id) }
+  claim identical(@habits, old @habits.filter(habit => not habit.is_example))
+  claim keeps_paused_days(old self, self)
+  claim keeps_verdicts(old self, self)
+
+  ids = @habits.filter(habit => habit.is_example).map(habit => habit.id)
+  proof filter_same(@habits, habit => not ids.has(habit.id), habit => not habit.is_example)
+  @remove_habits(ids)
+  proof the_rest_are_judged_as_before(old self, self)
 }
 
 // An example habit that's given a new name becomes the person's own.
