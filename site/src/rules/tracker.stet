@@ -89,7 +89,16 @@ pub fn Tracker.remove_habit(edit self, id: Int) {
 
 fn Tracker.remove_habits(edit self, ids: [Int]) {
   @habits.retain(habit => not ids.has(habit.id))
-  @pauses = @pauses.filter_map(pause => pause.without(ids))
+  @pauses = without_repeats(@pauses.filter_map(pause => pause.without(ids)))
+}
+
+fn without_repeats(pauses: [Pause]) -> List<Pause> {
+  claim every pause: Pause { result.has(pause) == pauses.has(pause) }
+
+  var kept = List<Pause>()
+  for pause in pauses { kept.push_unique(pause) }
+
+  kept
 }
 
 spec fn keeps_paused_days(before: Tracker, after: Tracker) -> Bool {

@@ -57,6 +57,16 @@ test "a deleted habit takes its own pauses with it, and its id isn't used again"
   expect tracker.add_habit(Label { name: "Read" }, :daily, monday) == 3
 }
 
+// A pause is known by its value, so editing one of two that are alike would remove the other.
+test "two pauses that a deletion makes alike become one" {
+  var tracker = two_habits()
+  trip = Pause { reason: "Trip", first: monday, last: monday, scope: :only([1]) }
+  tracker.add_pause(trip)
+  tracker.add_pause(Pause { ..trip, scope: :only([1, 2]) })
+  tracker.remove_habit(2)
+  expect tracker.pauses == [trip]
+}
+
 test "a tracker reads back as it was saved" (tracker: Tracker) {
   expect json.try_decode<Tracker>(json.encode(tracker)) == tracker
 }
