@@ -1,7 +1,7 @@
 // The morning's list, which separates what must happen today from what can wait.
 import ./days { Day }
 import ./judging { Logbook }
-import ./streaks { Streaks, count_streaks, history }
+import ./streaks { Streaks, count_streaks, history, streak_on, streaks_through }
 import ./tracker { Tracker }
 
 // How far ahead to look for a habit's next urgent day.
@@ -17,9 +17,14 @@ pub fn standings(tracker: Tracker, today: Day) -> List<Standing> {
     standing.streaks == count_streaks(history(standing.log, today))
   }
 
+  // A card agrees with today's place on the wall.
+  claim every standing in result {
+    standing.streaks.current == streak_on(standing.log, today, today)
+  }
+
   tracker.habits.map(habit => {
     log = tracker.logbook(habit)
-    Standing { id: habit.id, streaks: count_streaks(history(log, today)), log }
+    Standing { id: habit.id, streaks: streaks_through(log, today, today), log }
   })
 }
 

@@ -84,6 +84,42 @@ pub fn history(log: Logbook, today: Day) -> List<Verdict> {
   verdicts_between(log, log.habit.timeline.start, today, today)
 }
 
+// The streak as a day ended.
+pub spec fn streak_on(log: Logbook, day: Day, today: Day) -> Int {
+  decreases day
+
+  if day < log.habit.timeline.start or log.verdict(day, today) == :missed { return 0 }
+  earlier = if day > 0 { streak_on(log, day - 1, today) } else { 0 }
+  if log.verdict(day, today) == :done { earlier + 1 } else { earlier }
+}
+
+// Returns the streaks as the day `last` ended.
+pub fn streaks_through(log: Logbook, last: Int, today: Day) -> Streaks {
+  claim result.current == if Day.of(last) is some(day) { streak_on(log, day, today) } else { 0 }
+
+  verdicts = verdicts_between(log, log.habit.timeline.start, last, today)
+  proof streaks_go_by_the_days(log, verdicts, today)
+  count_streaks(verdicts)
+}
+
+proof fn streaks_go_by_the_days(log: Logbook, verdicts: [Verdict], today: Day) {
+  spec start = log.habit.timeline.start
+
+  require every at, verdict in verdicts {
+    Day.of(start + at) is some(day) and verdict == log.verdict(day, today)
+  }
+
+  decreases verdicts.size
+
+  claim if verdicts.size > 0 {
+    streaks_of(verdicts).0 == streak_on(log, start + verdicts.size - 1, today)
+  }
+
+  if verdicts.size > 0 {
+    streaks_go_by_the_days(log, verdicts[..verdicts.size - 1], today)
+  }
+}
+
 // How many days were done, and how many were missed.
 pub data Tally { done: Int, missed: Int }
 

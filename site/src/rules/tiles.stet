@@ -1,7 +1,7 @@
 // What the wall shows for a stretch of days.
 import ./days { Day, weekday }
 import ./judging { Logbook, Verdict }
-import ./streaks { count_streaks, verdicts_between }
+import ./streaks { streak_on, streaks_through }
 
 // `streak` is the streak as the day ended.
 pub data Tile { key day: Day, verdict: Verdict, streak: Int }
@@ -14,7 +14,10 @@ pub fn tiles_between(log: Logbook, first: Day, last: Day, today: Day) -> List<Ti
     tile.day == first + at and tile.verdict == log.verdict(tile.day, today)
   }
 
-  var streaks = count_streaks(verdicts_between(log, log.habit.timeline.start, first - 1, today))
+  // A day shows the same streak, whichever day the wall begins on.
+  claim every tile in result { tile.streak == streak_on(log, tile.day, today) }
+
+  var streaks = streaks_through(log, first - 1, today)
   var tiles = List<Tile>()
   for day in first..=last {
     verdict = log.verdict(day, today)
