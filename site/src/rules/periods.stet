@@ -2,18 +2,39 @@
 import ./days { Day }
 import ./judging { Logbook }
 import ./schedules { Change, Schedule }
-import ./streaks { Tally, tally, verdicts_between }
+import ./streaks { Tally, days_judged, tally_between }
 
 // `last` is none for the latest schedule.
 pub data Period { schedule: Schedule, first: Day, last: Day?, tally: Tally }
 
 pub fn periods(log: Logbook, today: Day) -> List<Period> {
+  // The periods follow one another from the start, with no gap or overlap.
+  claim result.size == log.habit.timeline.changes.size + 1
+  claim result[0].first == log.habit.timeline.start and result[result.size - 1].last is none
+  claim every at in 1..result.size {
+    result[at - 1].first < result[at].first and result[at - 1].last == result[at].first - 1
+  }
+
+  claim every period in result {
+    every day: Day {
+      if period.first <= day <= (period.last else day) {
+        log.habit.timeline.on(day) == period.schedule
+      }
+    }
+  }
+
+  claim every period in result {
+    last = min(period.last else today, today)
+    period.tally.done == days_judged(log, :done, period.first, last, today)
+      and period.tally.missed == days_judged(log, :missed, period.first, last, today)
+  }
+
   timeline = log.habit.timeline
   changes = [Change { from: timeline.start, schedule: timeline.first }] + timeline.changes
   List.filled_by(changes.size, at => {
     first = changes[at].from
     last: Day? = if changes.get(at + 1) is some(next) { next.from - 1 } else { none }
-    verdicts = verdicts_between(log, first, min(last else today, today), today)
-    Period { schedule: changes[at].schedule, first, last, tally: tally(verdicts) }
+    tally = tally_between(log, first, min(last else today, today), today)
+    Period { schedule: changes[at].schedule, first, last, tally }
   })
 }

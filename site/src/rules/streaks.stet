@@ -121,13 +121,33 @@ proof fn streaks_go_by_the_days(log: Logbook, verdicts: [Verdict], today: Day) {
 }
 
 // How many days were done, and how many were missed.
-pub data Tally { done: Int, missed: Int }
+pub data Tally { done: Size, missed: Size }
 
 pub fn tally(verdicts: [Verdict]) -> Tally {
+  claim result.done == verdicts.count(it => it == :done)
+  claim result.missed == verdicts.count(it => it == :missed)
+
   Tally { done: verdicts.count(it => it == :done), missed: verdicts.count(it => it == :missed) }
+}
+
+pub spec fn days_judged(log: Logbook, verdict: Verdict, first: Int, last: Int, today: Day) -> Int {
+  range_list(first, last + 1)
+    .count(it => Day.of(it) is some(day) and log.verdict(day, today) == verdict)
+}
+
+pub fn tally_between(log: Logbook, first: Day, last: Day, today: Day) -> Tally {
+  claim result.done == days_judged(log, :done, first, last, today)
+  claim result.missed == days_judged(log, :missed, first, last, today)
+
+  tally(verdicts_between(log, first, last, today))
 }
 
 // It's rounded down, so that 100% means no misses at all. It's none until there's a day to go by.
 pub fn Tally.percent_kept(self) -> Int? {
+  spec judged = @done + @missed
+  claim (result is none) == (judged == 0)
+  claim if result is some(percent) { percent * judged <= 100 * @done < (percent + 1) * judged }
+  claim if result is some(percent) { (percent == 100) == (@missed == 0) }
+
   if @done + @missed == 0 { none } else { 100 * @done / (@done + @missed) }
 }

@@ -10,7 +10,7 @@ import ../rules/agenda { Standing }
 import ../rules/days { date_of }
 import ../rules/judging { Logbook }
 import ../rules/periods { Period, periods }
-import ../rules/streaks { Tally, history, tally }
+import ../rules/streaks { Tally, tally_between }
 import ../wording
 import ./emblem { Emblem }
 import ./year { Year }
@@ -45,7 +45,7 @@ pub view Details(standing: Standing) {
 }
 
 view Figures(standing: Standing) {
-  live total = tally(history(standing.log, now.today))
+  live total = tally_between(standing.log, standing.log.habit.timeline.start, now.today, now.today)
 
   <dl>
     <div><dt>"Current streak"</dt><dd>"{standing.streaks.current}"</dd></div>
