@@ -3,6 +3,7 @@ import ./days { Day, monday_of, next_monday, weekday }
 import ./fairness { done_between, open_between, paused_between }
 import ./judging { Logbook }
 import ./schedules { Quota }
+import ./streaks { days_judged }
 import ./tiles { week_score }
 
 // Says that the schedule in force on `day` is this quota, and that it began on `first`.
@@ -68,8 +69,36 @@ pub proof fn the_score_goes_by_the_goal(
   require has_quota_since(log, quota, first, min(sunday, today))
   claim if week_score(log, sunday, today) is some(score) {
     score.goal == goal_of(log, quota, first, sunday - 6)
-      and score.done == done_between(log, sunday - 6, sunday + 1)
+      and score.done == done_between(log, sunday - 6, min(sunday, today) + 1)
   } else {
     paused_between(log, sunday - 6, sunday + 1) == 7
   }
+}
+
+// A week has no score if it hasn't come, if it's all paused, or if it isn't under a quota.
+pub proof fn only_a_quota_is_scored(log: Logbook, sunday: Day, today: Day) {
+  require weekday(sunday) == 7
+  claim (week_score(log, sunday, today) is not none)
+    == (today >= sunday - 6
+      and log.habit.timeline.on(min(sunday, today)) is some(:weekly(_))
+      and paused_between(log, sunday - 6, sunday + 1) < 7)
+}
+
+// A score counts just the days that the wall shows as done.
+pub proof fn the_score_matches_the_wall(log: Logbook, sunday: Day, today: Day) {
+  require weekday(sunday) == 7
+  claim if week_score(log, sunday, today) is some(score) {
+    score.done == days_judged(log, :done, sunday - 6, sunday, today)
+  }
+
+  done_days_are_counted(log, sunday - 6, sunday, today)
+}
+
+proof fn done_days_are_counted(log: Logbook, first: Int, last: Int, today: Day) {
+  decreases last + 1 - first
+  require -6 <= first <= last + 1
+  claim days_judged(log, :done, first, last, today)
+    == done_between(log, first, min(last, today) + 1)
+
+  if first <= last { done_days_are_counted(log, first, last - 1, today) }
 }

@@ -40,5 +40,5 @@ pub fn week_score(log: Logbook, sunday: Day, today: Day) -> Score? {
   some(:weekly(quota)) = log.habit.timeline.on(latest) else return none
   week = log.week_at(latest, quota)
   if week.paused == 7 { return none }
-  Score { done: log.week_at(sunday, quota).done + Int(log.is_done(sunday)), goal: week.goal() }
+  Score { done: week.done + Int(log.is_done(latest)), goal: week.goal() }
 }

@@ -6,3 +6,15 @@ test "each day shows the streak as it ended, which carries in from before the wa
   expect tiles.map(tile => tile.streak) == [3, 3, 4, 0, 1, 2, 2, 2]
   expect tiles.map(tile => Int(tile.is_in_streak(monday + 8))) == [1, 1, 1, 0, 1, 1, 1, 0]
 }
+
+test "only a week that has come, under a quota and not all paused, has a score" {
+  sunday = monday + 6
+  expect week_score(sketch(:weekly(3), "x"), sunday, monday) == Score { done: 1, goal: 3 }
+  expect week_score(sketch(:weekly(3), "x"), sunday + 7, sunday) is none
+  expect week_score(sketch(:weekly(3), "~~~~~~~"), sunday, monday) is none
+  expect week_score(sketch(:daily, "x"), sunday, monday) is none
+}
+
+test "a score leaves out a check mark that's after today, as after a flight west" {
+  expect week_score(sketch(:weekly(2), "xx"), monday + 6, monday) == Score { done: 1, goal: 2 }
+}
