@@ -102,3 +102,27 @@ proof fn done_days_are_counted(log: Logbook, first: Int, last: Int, today: Day) 
 
   if first <= last { done_days_are_counted(log, first, last - 1, today) }
 }
+
+// Says that each week that's over before `until` has the same score.
+pub spec fn scored_alike(before: Logbook, after: Logbook, until: Day) -> Bool {
+  every sunday: Day {
+    every today: Day {
+      if weekday(sunday) == 7 and sunday < until {
+        week_score(after, sunday, today) == week_score(before, sunday, today)
+      }
+    }
+  }
+}
+
+pub proof fn past_scores_stand(before: Logbook, after: Logbook, until: Day) {
+  spec was = before.habit.timeline
+  spec now = after.habit.timeline
+
+  require after.pauses == before.pauses and after.habit.id == before.habit.id
+  require after.habit.checks == before.habit.checks and now.start == was.start
+  require every day in 0..until {
+    now.on(day) == was.on(day) and now.in_force_since(day) == was.in_force_since(day)
+  }
+
+  claim scored_alike(before, after, until)
+}

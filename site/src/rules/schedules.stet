@@ -52,6 +52,7 @@ pub fn Timeline.change(edit self, from: Day, schedule: Schedule) {
     if day < from { @on(day) == (old self).on(day) }
   }
 
+  claim every day in 0..from { @in_force_since(day) == (old self).in_force_since(day) }
   claim every day: Int {
     if day >= from and day >= @start { @on(day) == schedule }
   }

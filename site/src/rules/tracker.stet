@@ -2,6 +2,7 @@
 import json { Json }
 import ./days { Day }
 import ./fairness { always_judged_alike, differ_only_that_week, has_no_new_misses, judged_alike }
+import ./goals { scored_alike }
 import ./habits { Habit, Label }
 import ./judging { Logbook }
 import ./pauses { Pause }
@@ -252,6 +253,10 @@ pub fn Tracker.reschedule(edit self, id: Int, schedule: Schedule, from: Day, tod
     judged_alike((old self).logbook(habit), @logbook(@habits[at]), from)
   }
 
+  claim every at, habit in old @habits {
+    scored_alike((old self).logbook(habit), @logbook(@habits[at]), from)
+  }
+
   if from < today { fail Refusal.in_the_past }
   @habits[@position_of(id)].timeline.change(from, schedule)
 
@@ -260,6 +265,12 @@ pub fn Tracker.reschedule(edit self, id: Int, schedule: Schedule, from: Day, tod
     judged_alike((old self).logbook(habit), @logbook(@habits[at]), from)
   } by {
     fairness.the_past_stands((old self).logbook(habit), @logbook(@habits[at]), from)
+  }
+
+  prove every at, habit in old @habits {
+    scored_alike((old self).logbook(habit), @logbook(@habits[at]), from)
+  } by {
+    goals.past_scores_stand((old self).logbook(habit), @logbook(@habits[at]), from)
   }
 }
 
@@ -285,6 +296,10 @@ pub fn Tracker.replan(edit self, id: Int, plan: Change, today: Day) {
   claim @habits.size == old @habits.size
   claim every at, habit in old @habits {
     judged_alike((old self).logbook(habit), @logbook(@habits[at]), today)
+  }
+
+  claim every at, habit in old @habits {
+    scored_alike((old self).logbook(habit), @logbook(@habits[at]), today)
   }
 
   // Until the plan begins, today's schedule stays, whatever had been planned.
