@@ -13,6 +13,7 @@ pub data Standing { key id: Int, log: Logbook, streaks: Streaks }
 pub fn standings(tracker: Tracker, today: Day) -> List<Standing> {
   claim result.size == tracker.habits.size
   claim every at, standing in result { standing.log == tracker.logbook(tracker.habits[at]) }
+  claim every standing in result { standing.id == standing.log.habit.id }
   claim every standing in result {
     standing.streaks == count_streaks(history(standing.log, today))
   }
@@ -34,6 +35,7 @@ pub data Agenda { must: List<Standing>, can_wait: List<Standing>, off: List<Stan
 pub fn plan_day(standings: [Standing], today: Day) -> Agenda {
   claim result.must == standings.filter(it => it.log.demand(today) == :urgent)
   claim result.can_wait == standings.filter(it => it.log.demand(today) == :can_wait)
+  claim result.off == standings.filter(it => it.log.demand(today) is :paused | :not_started)
   claim result.must.size + result.can_wait.size + result.off.size == standings.size
 
   // Whatever isn't under "must" can be left undone, and today will never count as a miss.
@@ -54,6 +56,12 @@ pub fn plan_day(standings: [Standing], today: Day) -> Agenda {
 }
 
 pub fn missed_yesterday(standings: [Standing], today: Day) -> List<Standing> {
+  claim result == standings.filter(
+    it => today > 0
+      and it.log.demand(today - 1) == :urgent
+      and not it.log.habit.is_checked(today - 1)
+  )
+
   yesterday = Day.of(today - 1) else return []
   standings.filter(standing => standing.log.verdict(yesterday, today) == :missed)
 }
