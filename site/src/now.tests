@@ -127,3 +127,12 @@ test "just after waking, a form offers the new date" {
   tab.click(each("New habit", "Plan a pause"))
   expect tab.value("First day") == "2027-03-06"
 }
+
+test "Undo starts afresh if the date goes back, as after a flight west" {
+  tab = open_with(three_habits())
+  tab.click("Stretch today")
+  Calendar.day = march(4)
+  wait(1m)
+  expect tab.is_disabled("Undo the last change")
+  expect wall_row(tab, 1) == "_______ _______ xxxxxx! xxxx>>>"
+}

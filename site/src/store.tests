@@ -66,3 +66,34 @@ test "a form closes if another tab deletes its habit, and stays closed if that's
   second.click("Undo")
   expect first.count(css("dialog")) == 0
 }
+
+test "Undo goes back 50 changes" {
+  set_time_limit(120s)
+  tab = open_on_friday(three_habits())
+  tab.click("Swim today")
+  for _ in 0..50 { tab.click("Stretch today") }
+  for _ in 0..50 { tab.click("Undo the last change") }
+  expect tab.is_disabled("Undo the last change")
+  expect tab.is_checked("Swim today") and not tab.is_checked("Stretch today")
+}
+
+test "saving a form as it was leaves nothing to undo" {
+  tab = open_on_friday(three_habits())
+  begin_editing(tab, "Swim")
+  tab.click("Save")
+  expect tab.is_disabled("Undo the last change")
+}
+
+test "the offer to undo a deletion goes once it's undone, or another tab saves" {
+  tab = open_on_friday(three_habits())
+  delete_swim(tab)
+  expect tab.is_visible("“Swim” is deleted.")
+  if each(true, false) {
+    tab.click("Undo the last change")
+  } else {
+    open_tab("/").click("Stretch today")
+  }
+
+  wait(1s)
+  expect not tab.is_visible("“Swim” is deleted.")
+}

@@ -21,6 +21,8 @@ test "a backup carries everything to another browser, once that's confirmed" {
   choose_file(phone, file.body)
   phone.click("Restore")
   expect streaks_shown(phone) == ["4/6", "4/4", "1/1"]
+  phone.click("Undo")
+  expect phone.is_visible("Clear the example")
 }
 
 test "a file that isn't a backup changes nothing" {

@@ -41,6 +41,14 @@ test "a weekly habit turns urgent at the midnight when its days run out" {
   expect tab.is_visible("Nothing is waiting.")
 }
 
+test "the day changes at midnight, even if the page was opened partway through a minute" {
+  tab = open_on_friday(three_habits())
+  wait(14h + 59m + 40s)
+  tab.reload()
+  wait(21s)
+  expect tab.is_visible("Saturday, March 6, 2027")
+}
+
 test "today is the date where the person is, and not in UTC" {
   open_on_friday(three_habits()).close()
   tab = open_blank_tab()
@@ -97,6 +105,7 @@ test "the morning after a miss offers to fill it in" {
   wait(24h)
   expect tab.texts(css(".forgotten button")) == ["Stretch"]
   tab.click("Check off Stretch for yesterday")
+  expect tab.is_visible("“Stretch” is checked off for yesterday.")
   expect tab.texts(css(".item .streak b")) == ["5", "4", "1"]
   expect not tab.is_checked("Stretch today") and tab.count(css(".forgotten")) == 0
 }
