@@ -124,3 +124,21 @@ test "clearing the example keeps a habit that the visitor added or renamed" {
   tab.click("Clear the example")
   expect tab.texts(css(".wall strong")) == ["Row", "Floss"]
 }
+
+test "a form that's left open past midnight can still rename a habit" {
+  tab = open_on_friday(three_habits())
+  begin_editing(tab, "Stretch")
+  tab.type("Name", "Yoga")
+  wait(16h)
+  tab.click("Save")
+  expect tab.texts(css(".wall strong")) == ["Yoga", "Swim", "Call home"]
+}
+
+test "a set day can be swapped for another" {
+  tab = open_on_friday(three_habits())
+  begin_editing(tab, "Call home")
+  tab.click("Sunday")
+  tab.click("Friday")
+  tab.click("Save")
+  expect tab.texts(css(".must small")) == ["Every day", "Fridays"]
+}

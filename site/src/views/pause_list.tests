@@ -1,5 +1,6 @@
-import test_tabs { BrowserTab, css, role }
-import ../fixtures { open_on_friday, streaks_shown, three_habits, wall_row }
+import test_tabs { BrowserTab, css, open_tab, role }
+import ../fixtures { begin_editing, march, open_on_friday, streaks_shown, three_habits, wall_row }
+import ../rules/pauses { Pause }
 
 with test_tabs
 
@@ -87,4 +88,41 @@ test "overlapping pauses are both under way, and a habit is off until the later 
 
   expect tab.count("Resume today") == 2
   expect tab.texts(css(".off .advice"))[0] == "Vacation, through Tuesday"
+}
+
+fn open_with_a_sprain() -> BrowserTab {
+  var tracker = three_habits()
+  tracker.add_pause(Pause { reason: "Sprain", first: march(3), last: march(9), scope: :only([2]) })
+  open_on_friday(tracker)
+}
+
+test "a pause that's given a new reason keeps its days and its habits" {
+  tab = open_with_a_sprain()
+  tab.click("Edit Sprain")
+  tab.type("Reason", "Ankle")
+  tab.click("Save pause")
+  expect tab.texts(css(".pauses strong")) == ["Ankle"]
+  expect tab.texts(css(".pauses small")) == ["Mar 3 – Mar 9 · 7 days · Swim"]
+}
+
+test "a pause can't be saved for a habit that another tab has deleted" {
+  first = open_with_a_sprain()
+  first.click("Edit Sprain")
+  second = open_tab("/")
+  begin_editing(second, "Swim")
+  second.click("Delete")
+  second.click("Delete habit")
+  first.click("Save pause")
+  expect first.is_visible("Choose at least one habit to pause.")
+}
+
+test "coming pauses are listed soonest first, and past ones latest first" {
+  var tracker = three_habits()
+  for day in [12, 1, 8, 3, 20, 2] {
+    tracker.add_pause(Pause { reason: "{day}", first: march(day), last: march(day) })
+  }
+
+  tab = open_on_friday(tracker)
+  tab.click("3 past pauses")
+  expect tab.texts(css(".pauses strong")) == ["8", "12", "20", "3", "2", "1"]
 }
