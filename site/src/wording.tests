@@ -2,6 +2,9 @@ import ./rules/schedules { Timeline }
 import ./rules/sketches { monday, sketch }
 import ./rules/tiles { week_score }
 
+expect schedule_text(:on_days([6, 7])) == "Weekends"
+expect score_text(Score { done: 0, goal: 0 }) == "none needed"
+
 type Offset = Int where 0 <= it <= 6
 type Few = List<Offset> where it.size <= 2
 

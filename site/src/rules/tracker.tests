@@ -67,6 +67,13 @@ test "two pauses that a deletion makes alike become one" {
   expect tracker.pauses == [trip]
 }
 
+test "only its own habits' check marks are under a pause" {
+  var tracker = two_habits()
+  for id in [1, 2] { tracker.check(id, monday, monday) }
+  sprain = Pause { reason: "Sprain", first: monday, last: monday, scope: :only([2]) }
+  expect tracker.checks_under(sprain) == 1
+}
+
 test "a tracker reads back as it was saved" (tracker: Tracker) {
   expect json.try_decode<Tracker>(json.encode(tracker)) == tracker
 }

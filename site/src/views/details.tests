@@ -20,6 +20,7 @@ test "a habit's record has its figures, its year and each of its schedules" {
   expect tab.texts(css("dialog dd")) == ["4", "6", "10", "90%"]
   expect [51, 52, 53].map(week => year_column(tab, week)) == ["_______", "xxxxxx!", "xxxx?>>"]
   expect tab.texts(css(".year > :nth-child(49) > small")) == ["Feb"]
+  expect tab.count(css(".year .in-streak")) == 11
 
   cells = tab.texts(css("dialog td"))
   expect cells[..6] == ["Every day", "Feb 22, 2027", "Feb 28, 2027", "6", "1", "85%"]

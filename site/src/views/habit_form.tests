@@ -123,6 +123,7 @@ test "clearing the example keeps a habit that the visitor added or renamed" {
   tab.click("Save")
   tab.click("Clear the example")
   expect tab.texts(css(".wall strong")) == ["Row", "Floss"]
+  expect tab.texts(css(".pauses small")) == ["Mar 12 – Mar 14 · 3 days · Row"]
 }
 
 test "a form that's left open past midnight can still rename a habit" {

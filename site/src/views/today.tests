@@ -109,3 +109,23 @@ test "the morning after a miss offers to fill it in" {
   expect tab.texts(css(".item .streak b")) == ["5", "4", "1"]
   expect not tab.is_checked("Stretch today") and tab.count(css(".forgotten")) == 0
 }
+
+test "a card shows today's schedule and not tomorrow's, and no streak once it's broken" {
+  var tracker = three_habits()
+  tracker.reschedule(1, :weekly(2), march(6), march(5))
+  tracker.uncheck(1, march(4))
+  tracker.uncheck(2, march(2))
+  tab = open_on_friday(tracker)
+  expect tab.texts(css("h1")) == ["2 things must happen today."]
+  expect tab.texts(css(".must small")) == ["Every day", "3 times a week"]
+  expect tab.texts(css(".must .streak b")) == ["3"]
+}
+
+test "a day that's a week away is given by its date, since its name is today's" {
+  var tracker = three_habits()
+  for day in [11, 12] {
+    tracker.add_habit(Label { name: "Read" }, :daily, march(day))
+  }
+
+  expect open_on_friday(tracker).texts(css(".off .advice")) == ["Starts Thursday", "Starts Mar 12"]
+}

@@ -1,5 +1,6 @@
 import test_tabs { css }
 import ../fixtures { march, open_on_friday, streaks_shown, three_habits, wall_row }
+import ../rules/habits { Label }
 import ../rules/pauses { Pause }
 
 with test_tabs
@@ -15,6 +16,7 @@ test "the wall shows each day's verdict, each week's score and the streaks" {
   expect tab.texts(css(".score.met")) == ["3 of 3"]
   expect streaks_shown(tab) == ["4/6", "4/4", "1/1"]
   expect [1, 2, 3].map(id => tab.count(css("#habit-{id} .in-streak"))) == [11, 12, 6]
+  expect tab.name_of(css("#habit-2 .streak-start .tile")) == "Swim, Feb 22: Done"
 }
 
 test "filling in a forgotten day joins two streaks, and clearing it parts them" {
@@ -60,6 +62,8 @@ test "a streak runs through a pause, whose check marks aren't counted" {
   expect tab.texts(css(".score")) == ["2 done, none needed", "1 of 3"]
   expect tab.attribute("Swim, Feb 27: Paused", "data-tip")
     == "Sat, Feb 27 · Paused · Away, so this check mark isn’t counted"
+  expect tab.attribute("Swim, Feb 27: Paused", "aria-pressed") == "true"
+  expect tab.attribute("Swim, Feb 28: Paused", "data-tip") == "Sun, Feb 28 · Paused · Away"
 }
 
 test "a phone shows a week at a time, and a streak carries in from the weeks before" {
@@ -100,5 +104,27 @@ test "each week is scored by its own quota, up to Sunday, and not by one that's 
   tracker.reschedule(2, :weekly(5), march(7), march(5))
   tab = open_on_friday(tracker)
   expect tab.texts(css(".score")) == ["4 of 3", "1 of 2"]
+  expect tab.texts(css(".score.met")) == ["4 of 3"]
   expect tab.texts(css("#habit-2 .name small")) == ["Twice a week"]
+}
+
+test "a day is explained by the schedule that it had, or would be given" {
+  var tracker = three_habits()
+  tracker.reschedule(1, :weekly(2), march(1), march(1))
+  tab = open_on_friday(tracker)
+  expect tab.attribute("Stretch, Feb 28: Missed", "data-tip") == "Sun, Feb 28 · Missed · Every day"
+  expect tab.attribute("Stretch, Feb 20: Not started", "data-tip")
+    == "Sat, Feb 20 · Not started · Tracked from Feb 22"
+  tab.click("Stretch, Feb 20: Not started")
+  expect tab.has_text(css("dialog"), "by its first schedule, “Every day”")
+}
+
+test "nothing is asked about a day that wouldn't move the start" {
+  var tracker = three_habits()
+  tracker.add_habit(Label { name: "Read" }, :daily, march(9))
+  tab = open_on_friday(tracker)
+  tab.click("Call home, Feb 22: Rest day")
+  expect streaks_shown(tab)[2] == "2/2"
+  tab.click("Read, Mar 6: Not started")
+  expect tab.is_visible("A day can’t be checked off before it comes.")
 }
