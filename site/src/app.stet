@@ -28,7 +28,7 @@ claim before Tracker.replan(_, _, _, today) {
   any DeviceCalendar.today returned day { day == today }
 }
 
-// There's no other way to change a schedule, apart from making up the example's past.
+// Nothing else edits a schedule, apart from making up the example's past.
 claim never uses Timeline.change except [Tracker.replan, example.example_tracker]
 
 // Undo and Redo could bring back a schedule too, so they first see whether the day has changed.
