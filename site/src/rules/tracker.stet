@@ -89,6 +89,8 @@ pub fn Tracker.remove_habit(edit self, id: Int) {
 }
 
 fn Tracker.remove_habits(edit self, ids: [Int]) {
+  claim keeps_paused_days(old self, self)
+
   @habits.retain(habit => not ids.has(habit.id))
   @pauses = without_repeats(@pauses.filter_map(pause => pause.without(ids)))
 }
