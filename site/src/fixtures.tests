@@ -66,3 +66,11 @@ pub fn begin_editing(tab: BrowserTab, name: Str) {
   tab.click("Open {name}")
   tab.click("Edit")
 }
+
+// Another tab checks off Swim on Friday, while this one is frozen and doesn't hear of it.
+pub fn swim_unheard(tab: BrowserTab) {
+  text = tab.stored(:unsent, "habits") else panic("nothing is saved")
+  var saved = json.decode<Tracker>(text)
+  saved.check(2, march(5), march(5))
+  tab.store(:unsent, "habits", json.encode(saved), is_heard: false)
+}

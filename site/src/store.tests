@@ -1,5 +1,5 @@
-import test_tabs { BrowserTab, css, open_tab, wait }
-import ./fixtures { begin_editing, open_on_friday, streaks_shown, three_habits }
+import test_tabs { BrowserTab, css, open_tab, role, wait }
+import ./fixtures { begin_editing, open_on_friday, streaks_shown, swim_unheard, three_habits }
 
 with test_tabs
 
@@ -45,6 +45,40 @@ test "Undo never erases another tab's work" {
   expect first.is_enabled("Undo the last change")
   open_tab("/").click("Swim today")
   expect first.is_disabled("Undo the last change")
+}
+
+test "Undo and Redo don't erase what another tab saved while this one was frozen" {
+  tab = open_on_friday(three_habits())
+  tab.click("Stretch today")
+  tab.click("Call home today")
+  tab.click("Undo the last change")
+  swim_unheard(tab)
+  tab.click(each("Undo the last change", "Redo"))
+  tab.reload()
+  expect streaks_shown(tab) == ["5/6", "5/5", "1/1"]
+}
+
+test "a tab that was frozen catches up with the others when it's shown" {
+  tab = open_on_friday(three_habits())
+  tab.hide()
+  swim_unheard(tab)
+  tab.show()
+  expect tab.is_checked("Swim today")
+}
+
+test "changes that there was no room to save are kept, and can be undone" {
+  tab = open_on_friday(three_habits())
+  tab.set_storage_full(true)
+  tab.click("Stretch today")
+  tab.click("Swim today")
+  expect tab.has_text(role(:alert), "couldn't be saved")
+  tab.hide()
+  tab.show()
+  tab.click("Undo the last change")
+  tab.set_storage_full(false)
+  tab.click("Call home today")
+  tab.reload()
+  expect streaks_shown(tab) == ["5/6", "4/4", "2/2"]
 }
 
 test "yesterday's change of schedule can't be undone" {

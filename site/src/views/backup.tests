@@ -1,5 +1,5 @@
 import test_tabs { BrowserTab, css, open_tab, role }
-import ../fixtures { open_on_friday, streaks_shown, three_habits }
+import ../fixtures { open_on_friday, streaks_shown, swim_unheard, three_habits }
 
 with test_tabs
 
@@ -37,4 +37,11 @@ test "saved habits that can't be read are reported" {
   tab.store(:unsent, "habits", `{"habits":[`)
   tab.reload()
   expect tab.has_text(role(:alert), "couldn’t be read")
+}
+
+test "a backup has what another tab saved while this one was frozen" {
+  tab = open_on_friday(three_habits())
+  swim_unheard(tab)
+  tab.click("Download a backup")
+  expect tab.downloads()[0].text() == tab.stored(:unsent, "habits")
 }
