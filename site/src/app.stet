@@ -39,6 +39,12 @@ spec fn has_seen_the_date() -> Bool {
   any DeviceCalendar.today returned day { store.forget_other_days(day) called }
 }
 
+// Undo and Redo write over everything, and a backup has to hold everything. So they first see what
+// other tabs have saved.
+claim before undo.History.undo { store.catch_up called }
+claim before undo.History.redo { store.catch_up called }
+claim before Files.download { store.catch_up called }
+
 view Page() {
   <div class="page" on.keydown={commands.press(event)}>
     <Masthead/>

@@ -31,6 +31,9 @@ pub live can_redo = @history.can_redo()
 
 pub fn standing_of(id: Int) -> agenda.Standing? { @standings.first_where(it => it.id == id) }
 
+// A tab that's frozen doesn't hear what the others save.
+pub fn catch_up() { @slot.read_again() }
+
 // Saves a change as one step that can be undone. `news` is announced with an Undo button.
 // `make_change` is given today's date, which the page may not be showing yet.
 fn change(make_change: pure fn(edit Tracker, Day) fails Refusal, news: Str? = none) {
