@@ -34,10 +34,12 @@ task follow_the_clock {
   }
 }
 
+pub fn wait_for_waking() { await Window.wait_for(["visibilitychange", "focus"]) }
+
 // Timers stop while a device sleeps, so a page that was left open overnight has to look again.
 task catch_up_on_waking {
   loop {
-    await Window.wait_for(["visibilitychange", "focus"])
+    await wait_for_waking()
     refresh()
   }
 }

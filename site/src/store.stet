@@ -34,6 +34,13 @@ pub fn standing_of(id: Int) -> agenda.Standing? { @standings.first_where(it => i
 // A tab that's frozen doesn't hear what the others save.
 pub fn catch_up() { @slot.read_again() }
 
+task catch_up_on_waking {
+  loop {
+    await now.wait_for_waking()
+    catch_up()
+  }
+}
+
 // Saves a change as one step that can be undone. `news` is announced with an Undo button.
 // `make_change` is given today's date, which the page may not be showing yet.
 fn change(make_change: pure fn(edit Tracker, Day) fails Refusal, news: Str? = none) {
@@ -64,6 +71,7 @@ pub fn undo_change() { step_through_history(is_back: true) }
 pub fn redo_change() { step_through_history(is_back: false) }
 
 fn step_through_history(is_back: Bool) {
+  catch_up()
   forget_other_days(now.refresh())
   var restored = copy @tracker
   has_moved = if is_back { @history.undo(edit restored) } else { @history.redo(edit restored) }
