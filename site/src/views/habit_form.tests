@@ -143,3 +143,15 @@ test "a set day can be swapped for another" {
   tab.click("Save")
   expect tab.texts(css(".must small")) == ["Every day", "Fridays"]
 }
+
+test "saving a schedule doesn't take back a name that another tab gave" {
+  first = open_on_friday(three_habits())
+  begin_editing(first, "Swim")
+  second = open_tab("/")
+  begin_editing(second, "Swim")
+  second.type("Name", "Dive")
+  second.click("Save")
+  first.click(role(:radio, "Twice a week"))
+  first.click("Save")
+  expect first.texts(css("#habit-2 .name :is(strong, small)")) == ["Dive", "Twice a week"]
+}

@@ -126,3 +126,14 @@ test "coming pauses are listed soonest first, and past ones latest first" {
   tab.click("3 past pauses")
   expect tab.texts(css(".pauses strong")) == ["8", "12", "20", "3", "2", "1"]
 }
+
+test "a pause that another tab has ended isn't brought back, or said to be removed" {
+  first = open_with_a_sprain()
+  first.click("Edit Sprain")
+  first.type("Reason", "Ankle")
+  open_tab("/").click("Resume today")
+  first.click(each("Save pause", "Remove"))
+  expect wall_row(first, 2) == "_______ _______ x.x..x. .x~~.>>"
+  expect first.is_visible("That pause has since been changed or removed.")
+  expect first.value("Reason") == "Ankle"
+}
