@@ -355,6 +355,7 @@ pub fn Tracker.add_pause(edit self, pause: Pause) {
 }
 
 pub fn Tracker.remove_pause(edit self, pause: Pause) {
+  claim fails == not old @pauses.has(pause)
   claim identical(@habits, old @habits)
   claim every other: Pause {
     @pauses.has(other) == (other != pause and old @pauses.has(other))

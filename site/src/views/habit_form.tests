@@ -1,4 +1,5 @@
-import test_tabs { css, open_tab, role, wait }
+import json
+import test_tabs { BrowserTab, css, open_tab, role, wait }
 import ../fixtures { begin_editing, open_on_friday, streaks_shown, three_habits, wall_row }
 import ../rules/tracker { Tracker }
 
@@ -154,4 +155,39 @@ test "saving a schedule doesn't take back a name that another tab gave" {
   first.click(role(:radio, "Twice a week"))
   first.click("Save")
   expect first.texts(css("#habit-2 .name :is(strong, small)")) == ["Dive", "Twice a week"]
+}
+
+type Field = name | symbol | color | schedule
+
+// There are two values to choose from for each field.
+fn fill_in(tab: BrowserTab, field: Field, choice: Int) {
+  match field {
+    :name => tab.type("Name", ["Dive", "Row"][choice])
+    :symbol => tab.click(["water", "walk"][choice])
+    :color => tab.click(["teal", "gold"][choice])
+    :schedule => tab.click(role(:radio, ["Once a week", "Twice a week"][choice]))
+  }
+}
+
+test "two forms that are open at once save what they would have, one after the other" {
+  set_time_limit(120s)
+  (earlier, later) = (Field.all[each(0..4)], Field.all[each(0..4)])
+  tabs = [open_on_friday(three_habits()), open_tab("/")]
+  for at, field in [earlier, later] {
+    begin_editing(tabs[at], "Swim")
+    fill_in(tabs[at], field, at)
+  }
+
+  for tab in tabs { tab.click("Save") }
+  at_once = tabs[0].stored(:unsent, "habits")
+
+  tabs[0].store(:unsent, "habits", json.encode(three_habits()))
+  for at, field in [earlier, later] {
+    tabs[0].click(css("#habit-2 .name"))
+    tabs[0].click("Edit")
+    fill_in(tabs[0], field, at)
+    tabs[0].click("Save")
+  }
+
+  expect at_once == tabs[0].stored(:unsent, "habits")
 }
