@@ -43,7 +43,11 @@ task catch_up_on_waking {
 
 // Saves a change as one step that can be undone. `news` is announced with an Undo button.
 // `make_change` is given today's date, which the page may not be showing yet.
-fn change(make_change: pure fn(edit Tracker, Day) fails Refusal, news: Str? = none) {
+// Returns false if the change is refused.
+fn change(
+  make_change: pure fn(edit Tracker, Day) fails Refusal,
+  news: Str? = none,
+) -> ignorable Bool {
   today = now.refresh()
   forget_other_days(today)
   before = @slot.change(it => {
@@ -51,12 +55,14 @@ fn change(make_change: pure fn(edit Tracker, Day) fails Refusal, news: Str? = no
     make_change(edit it, today)
     unchanged
   }) catch refusal {
-    return toasts.show(refusal.message, kind: :error)
+    toasts.show(refusal.message, kind: :error)
+    return false
   }
 
-  if before == @tracker { return }
+  if before == @tracker { return true }
   @history.record(before)
   if news is some(text) { offer_undo(text) } else { offer_undo.stop() }
+  true
 }
 
 // Any other change stops this, so that its button never undoes something else.
@@ -118,10 +124,11 @@ pub fn add_habit(label: Label, schedule: Schedule, start: Day? = none) {
   change((it, today) => { it.add_habit(label, schedule, start else today) })
 }
 
-// `plan` is none if the schedule is to stay as it is.
-pub fn edit_habit(id: Int, label: Label, plan: Change?) {
+// Only what a form has edited is saved, since another tab may have changed the rest. So `plan` is
+// none if the schedule is to stay as it is.
+pub fn edit_habit(id: Int, label_at_opening: Label, label: Label, plan: Change?) {
   change((it, today) => {
-    it.relabel(id, label)
+    it.relabel(id, it.label_of(id).with_edits(label_at_opening, label))
     if plan is some(new_plan) { it.replan(id, new_plan, today) }
   })
 }
@@ -132,20 +139,23 @@ pub fn delete_habit(id: Int, name: Str) {
   change((it, _) => it.remove_habit(id), news: "“{name}” is deleted.")
 }
 
-pub fn save_pause(pause: Pause, replaced: read Pause?) {
+pub fn save_pause(pause: Pause, replaced: read Pause?) -> Bool {
   change((it, _) => {
     if replaced is some(earlier) { it.remove_pause(earlier) }
     it.add_pause(pause)
   })
 }
 
-pub fn remove_pause(pause: Pause) {
+pub fn remove_pause(pause: Pause) -> ignorable Bool {
   change((it, _) => it.remove_pause(pause), news: "“{pause.reason}” is removed.")
 }
 
 pub fn end_pause(pause: Pause) {
-  if pause.first >= now.refresh() { return remove_pause(pause) }
-  change((it, today) => it.end_pause(pause, today))
+  if pause.first >= now.refresh() {
+    remove_pause(pause)
+  } else {
+    change((it, today) => it.end_pause(pause, today))
+  }
 }
 
 pub fn restore(backup: Tracker) {

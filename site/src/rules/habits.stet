@@ -24,6 +24,15 @@ pub type Symbol =
 // What a habit is called and how it's drawn. None of this affects how its days are judged.
 pub data Label { name: Text, symbol: Symbol = :star, color: Color = :green }
 
+// Takes the fields that differ between `before` and `after`, and keeps the others.
+pub fn Label.with_edits(self, before: Label, after: Label) -> Label {
+  Label {
+    name: if after.name == before.name { @name } else { after.name },
+    symbol: if after.symbol == before.symbol { @symbol } else { after.symbol },
+    color: if after.color == before.color { @color } else { after.color },
+  }
+}
+
 pub data Habit {
   key id: Int,
   label: Label,

@@ -23,6 +23,7 @@ pub Tracker is Json
 
 pub table Refusal | message: Str {
   no_such_habit   | "That habit has been deleted."
+  no_such_pause   | "That pause has since been changed or removed."
   in_the_future   | "A day can’t be checked off before it comes."
   in_the_past     | "A new schedule can’t begin before today."
 }
@@ -45,6 +46,8 @@ pub fn Tracker.checks_under(self, pause: Pause) -> Int {
 fn Tracker.position_of(self, id: Int) -> Size {
   @habits.find_where(habit => habit.id == id) else fail Refusal.no_such_habit
 }
+
+pub fn Tracker.label_of(self, id: Int) -> Label { @habits[@position_of(id)].label }
 
 // Says that the pauses, the order of the habits and every other habit are as they were.
 spec fn changes_only(id: Int, before: Tracker, after: Tracker) -> Bool {
@@ -363,6 +366,7 @@ pub fn Tracker.remove_pause(edit self, pause: Pause) {
 
   claim is_confined_to(pause, old self, self)
 
+  if not @pauses.has(pause) { fail Refusal.no_such_pause }
   @pauses.retain(other => other != pause)
   proof a_pause_is_confined(pause, old self, self)
 }

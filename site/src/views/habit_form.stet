@@ -20,7 +20,8 @@ table Mistake | message: Str {
 
 // `habit` is none for a new one.
 pub view HabitForm(habit: Habit?) {
-  var label = habit?.label else Label { name: "", color: least_used_color() }
+  var label_at_opening = habit?.label else Label { name: "", color: least_used_color() }
+  var label = @label_at_opening
   var plan_at_opening = plan_of(habit)
   var draft = ScheduleDraft(@plan_at_opening.schedule)
   var from: Date? = date_of(@plan_at_opening.from)
@@ -41,7 +42,7 @@ pub view HabitForm(habit: Habit?) {
     plan = chosen_plan()
     if habit is some(saved) {
       if @is_replanned and plan.from < now.refresh() { fail Mistake.backdated }
-      store.edit_habit(saved.id, @label, if @is_replanned { plan } else { none })
+      store.edit_habit(saved.id, @label_at_opening, @label, if @is_replanned { plan } else { none })
     } else {
       store.add_habit(@label, plan.schedule, start: plan.from)
     }

@@ -48,8 +48,7 @@ pub view PauseForm(saved: Pause?) {
   }
 
   fn save() {
-    store.save_pause(chosen_pause(), saved)
-    dialogs.close()
+    if store.save_pause(chosen_pause(), saved) { dialogs.close() }
   }
 
   <dialog.AlertDialog aria-labelledby="form-title" class="tint-orange" on.close={dialogs.close()}>
@@ -100,10 +99,7 @@ pub view PauseForm(saved: Pause?) {
           <button
             type="button"
             class="ghost danger apart"
-            on.click={
-              store.remove_pause(pause)
-              dialogs.close()
-            }
+            on.click={if store.remove_pause(pause) { dialogs.close() }}
           >
             "Remove"
           </button>
