@@ -1,6 +1,9 @@
 import json
 import test_tabs { BrowserTab, css, open_tab, role, wait }
-import ../fixtures { begin_editing, open_on_friday, streaks_shown, three_habits, wall_row }
+import ../fixtures {
+  begin_editing, march, open_on, open_on_friday, streaks_shown, three_habits, wall_row,
+}
+import ../rules/habits { Label }
 import ../rules/tracker { Tracker }
 
 with test_tabs
@@ -172,7 +175,9 @@ fn fill_in(tab: BrowserTab, field: Field, choice: Int) {
 test "two forms that are open at once save what they would have, one after the other" {
   set_time_limit(120s)
   (earlier, later) = (Field.all[each(0..4)], Field.all[each(0..4)])
-  tabs = [open_on_friday(three_habits()), open_tab("/")]
+  var tracker = Tracker()
+  tracker.add_habit(Label { name: "Swim" }, :weekly(3), march(1))
+  tabs = [open_on(march(1), tracker), open_tab("/")]
   for at, field in [earlier, later] {
     begin_editing(tabs[at], "Swim")
     fill_in(tabs[at], field, at)
@@ -181,9 +186,9 @@ test "two forms that are open at once save what they would have, one after the o
   for tab in tabs { tab.click("Save") }
   at_once = tabs[0].stored(:unsent, "habits")
 
-  tabs[0].store(:unsent, "habits", json.encode(three_habits()))
+  tabs[0].store(:unsent, "habits", json.encode(tracker))
   for at, field in [earlier, later] {
-    tabs[0].click(css("#habit-2 .name"))
+    tabs[0].click(css("#habit-1 .name"))
     tabs[0].click("Edit")
     fill_in(tabs[0], field, at)
     tabs[0].click("Save")
