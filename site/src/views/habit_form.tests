@@ -97,6 +97,18 @@ test "a planned change outlasts a new name, and can be put off or taken back" {
   expect tab.count(css(".new-schedule")) == 0
 }
 
+test "a habit that has yet to start can be put off, and misses nothing meanwhile" {
+  var tracker = Tracker()
+  tracker.add_habit(Label { name: "Read" }, :daily, march(2))
+  tab = open_on(march(1), tracker)
+  begin_editing(tab, "Read")
+  tab.type("Schedule applies from", "2027-03-05")
+  tab.click("Save")
+  wait(48h)
+  expect wall_row(tab, 1) == "_______ _______ _______ ____>>>"
+  expect tab.texts(css(".advice")) == ["Starts Friday"]
+}
+
 test "a habit keeps the symbol and the color that were chosen" {
   tab = open_on_friday(three_habits())
   begin_editing(tab, "Swim")
