@@ -316,6 +316,24 @@ pub fn Tracker.replan(edit self, id: Int, plan: Change, today: Day) {
     }
   }
 
+  // A habit that's still only a plan begins on the new date, if that's all that has changed.
+  // Otherwise the start moves only if the schedule is to apply sooner.
+  claim every at, habit in old @habits {
+    start = habit.timeline.start
+    is_only_a_plan = today < start and habit.checks.is_empty() and habit.timeline.changes.is_empty()
+    is_moved = is_only_a_plan and plan.schedule == habit.timeline.first
+    if succeeds and habit.id == id {
+      @habits[at].timeline.start == if is_moved { plan.from } else { min(start, plan.from) }
+    }
+  }
+
+  // No check mark stops counting.
+  claim every at, habit in old @habits {
+    every day: Day {
+      if (old self).logbook(habit).is_done(day) { @logbook(@habits[at]).is_done(day) }
+    }
+  }
+
   if plan.from < today { fail Refusal.in_the_past }
   current = @habits[@position_of(id)].timeline.current(today)
   @reschedule(id, current, today, today)
