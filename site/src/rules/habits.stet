@@ -43,6 +43,11 @@ pub data Habit {
 
 pub fn Habit.is_checked(self, day: Int) -> Bool { Day.of(day) is some(it) and @checks.has(it) }
 
+// Such a habit has nothing to lose if its first day moves.
+pub fn Habit.is_only_planned(self, today: Day) -> Bool {
+  today < @timeline.start and @checks.is_empty() and @timeline.changes.is_empty()
+}
+
 pub fn Habit.set_checked(edit self, day: Day, is_checked: Bool) {
   claim identical(self, Habit { ..old self, checks: @checks })
   claim @is_checked(day) == is_checked

@@ -309,7 +309,7 @@ pub fn Tracker.replan(edit self, id: Int, plan: Change, today: Day) {
 
   // Until the plan begins, today's schedule stays, whatever had been planned.
   claim every at, habit in old @habits {
-    every day in max(today, habit.timeline.start)..plan.from {
+    every day in max(today, @habits[at].timeline.start)..plan.from {
       if succeeds and habit.id == id {
         @habits[at].timeline.on(day) == (habit.timeline.on(today) else habit.timeline.first)
       }
@@ -335,12 +335,18 @@ pub fn Tracker.replan(edit self, id: Int, plan: Change, today: Day) {
   }
 
   if plan.from < today { fail Refusal.in_the_past }
-  current = @habits[@position_of(id)].timeline.current(today)
+  position = @position_of(id)
+  current = @habits[position].timeline.current(today)
+  if plan.schedule == current and @habits[position].is_only_planned(today) {
+    @habits[position].timeline = Timeline(plan.from, plan.schedule)
+    return
+  }
+
   @reschedule(id, current, today, today)
   @reschedule(id, plan.schedule, plan.from, today)
 
   // A habit that has yet to start is brought forward, if its schedule is to apply sooner.
-  edit timeline = @habits[@position_of(id)].timeline
+  edit timeline = @habits[position].timeline
   if plan.from < timeline.start { timeline.start_by(plan.from) }
 }
 

@@ -45,6 +45,14 @@ test "a habit that has yet to start can be brought forward" {
   expect tracker.habits[0].timeline == Timeline(monday - 2, :weekly(2))
 }
 
+test "planning a second schedule, or taking it back, doesn't put off a habit's start" {
+  var tracker = two_habits()
+  tracker.replan(1, Change { from: monday + 7, schedule: :weekly(2) }, monday - 5)
+  expect tracker.habits[0].timeline.on(monday) == :daily
+  tracker.replan(1, Change { from: monday + 7, schedule: :daily }, monday - 5)
+  expect tracker == two_habits()
+}
+
 test "a deleted habit takes its own pauses with it, and its id isn't used again" {
   var tracker = two_habits()
   trip = Pause { reason: "Trip", first: monday, last: monday }
