@@ -2,6 +2,7 @@
 import json
 import test_tabs { BrowserTab, css, open_tab, wait }
 import ./fixtures { begin_editing, march, three_habits, wall_row }
+import ./rules/habits { Label }
 import ./rules/pauses { Pause }
 import ./rules/tracker { Tracker }
 
@@ -135,4 +136,27 @@ test "Undo starts afresh if the date goes back, as after a flight west" {
   wait(1m)
   expect tab.is_disabled("Undo the last change")
   expect wall_row(tab, 1) == "_______ _______ xxxxxx! xxxx>>>"
+}
+
+fn reading_from(start: Day) -> Tracker {
+  var tracker = Tracker()
+  tracker.add_habit(Label { name: "Read" }, :daily, start)
+  tracker
+}
+
+test "just after waking, the wall still asks before it moves a start" {
+  tab = open_with(reading_from(march(20)))
+  sleep_until_saturday()
+  tab.click("Read, Mar 6: Not started")
+  expect tab.is_visible("Start “Read” on Mar 6?")
+  tab.click("Cancel")
+  expect tab.texts(css(".advice")) == ["Starts Mar 20"]
+}
+
+test "just after the date goes back, a card doesn't move a start" {
+  tab = open_with(reading_from(march(5)))
+  Calendar.day = march(4)
+  tab.click("Read today")
+  expect tab.texts(css(".advice")) == ["Starts tomorrow"]
+  expect tab.is_visible("That day is before the habit’s first.")
 }
