@@ -183,11 +183,7 @@ pub fn Tracker.check(edit self, id: Int, day: Day, today: Day) {
   claim every at, before in old @habits {
     if succeeds and before.id == id {
       after = @habits[at]
-      after == Habit { ..before, checks: after.checks, timeline: after.timeline }
-        and keeps_other_marks(before, after, day)
-        and after.timeline.start == min(day, before.timeline.start)
-        and after.timeline.first == before.timeline.first
-        and after.timeline.changes == before.timeline.changes
+      after == Habit { ..before, checks: after.checks } and keeps_other_marks(before, after, day)
     }
   }
 
