@@ -31,6 +31,10 @@ claim before Tracker.replan(_, _, _, today) {
 // Nothing else edits a schedule, apart from making up the example's past.
 claim never uses Timeline.change except [Tracker.replan, example.example_tracker]
 
+// Moving a start into the past can add misses, so it's done only once the person has agreed.
+claim before Tracker.start_earlier { dialog.confirm returned true }
+claim never uses Timeline.start_by except [Tracker.start_earlier, Tracker.replan]
+
 // Undo and Redo could bring back a schedule too, so they first see whether the day has changed.
 claim before undo.History.undo { has_seen_the_date() }
 claim before undo.History.redo { has_seen_the_date() }

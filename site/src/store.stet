@@ -104,6 +104,8 @@ task forget_history_at_midnight {
 
 pub fn check(id: Int, day: Day) { change((it, today) => it.check(id, day, today)) }
 
+pub fn start_earlier(id: Int, day: Day) { change((it, today) => it.start_earlier(id, day, today)) }
+
 pub fn uncheck(id: Int, day: Day) { change((it, _) => it.uncheck(id, day)) }
 
 pub fn mark_today(id: Int, is_checked: Bool) {

@@ -25,6 +25,7 @@ pub table Refusal | message: Str {
   no_such_habit   | "That habit has been deleted."
   no_such_pause   | "That pause has since been changed or removed."
   in_the_future   | "A day can’t be checked off before it comes."
+  not_started     | "That day is before the habit’s first."
   in_the_past     | "A new schedule can’t begin before today."
 }
 
@@ -171,9 +172,9 @@ pub fn Tracker.relabel(edit self, id: Int, label: Label) {
   habit.label = label
 }
 
-// Checking off a day before the habit's start moves the start back to that day.
 pub fn Tracker.check(edit self, id: Int, day: Day, today: Day) {
-  claim fails == (day > today or not (old self).has_habit(id))
+  claim succeeds
+    == any habit in old @habits { habit.id == id and habit.timeline.start <= day <= today }
   claim if fails { identical(self, old self) }
   claim changes_only(id, old self, self)
   claim if succeeds {
@@ -184,6 +185,39 @@ pub fn Tracker.check(edit self, id: Int, day: Day, today: Day) {
     if succeeds and before.id == id {
       after = @habits[at]
       after == Habit { ..before, checks: after.checks } and keeps_other_marks(before, after, day)
+    }
+  }
+
+  // No day turns into a miss.
+  claim every at, before in old @habits {
+    has_no_new_misses((old self).logbook(before), @logbook(@habits[at]))
+  }
+
+  if day > today { fail Refusal.in_the_future }
+  edit habit = @habits[@position_of(id)]
+  if day < habit.timeline.start { fail Refusal.not_started }
+  habit.set_checked(day, true)
+  prove every at, before in old @habits {
+    has_no_new_misses((old self).logbook(before), @logbook(@habits[at]))
+  } by {
+    fairness.adding_never_hurts((old self).logbook(before), @logbook(@habits[at]))
+  }
+}
+
+// Moves a habit's start back to a day, and checks that day off.
+pub fn Tracker.start_earlier(edit self, id: Int, day: Day, today: Day) {
+  claim fails == (day > today or not (old self).has_habit(id))
+  claim if fails { identical(self, old self) }
+  claim changes_only(id, old self, self)
+  claim every at, before in old @habits {
+    if succeeds and before.id == id {
+      after = @habits[at]
+      after == Habit { ..before, checks: after.checks, timeline: after.timeline }
+        and after.is_checked(day)
+        and keeps_other_marks(before, after, day)
+        and after.timeline.start == min(day, before.timeline.start)
+        and after.timeline.first == before.timeline.first
+        and after.timeline.changes == before.timeline.changes
     }
   }
 

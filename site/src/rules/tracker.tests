@@ -16,9 +16,10 @@ test "a past day can be checked off, and a future one can't" {
   expect tracker == two_habits()
 }
 
-test "checking off a day before the start moves the start back" {
+test "a day before the start is checked off only by moving the start back" {
   var tracker = two_habits()
-  tracker.check(1, monday - 2, monday)
+  expect tracker.check(1, monday - 2, monday) fails :not_started
+  tracker.start_earlier(1, monday - 2, monday)
   expect tracker.habits[0].timeline.start == monday - 2
 }
 

@@ -59,8 +59,9 @@ action toggle(habit: Habit, day: Day) {
   skip if running
 
   if habit.is_checked(day) { return store.uncheck(habit.id, day) }
-  is_early = day < habit.timeline.start and day <= now.today
-  if not is_early or await confirm_earlier_start(habit, day) { store.check(habit.id, day) }
+  is_early = day < habit.timeline.start and day <= now.refresh()
+  if not is_early { return store.check(habit.id, day) }
+  if await confirm_earlier_start(habit, day) { store.start_earlier(habit.id, day) }
 }
 
 fn confirm_earlier_start(habit: Habit, day: Day) -> Bool {
