@@ -45,3 +45,11 @@ test "a backup has what another tab saved while this one was frozen" {
   tab.click("Download a backup")
   expect tab.downloads()[0].text() == tab.stored(:unsent, "habits")
 }
+
+test "a backup of habits that can't be read isn't the example" {
+  tab = open_on_friday(three_habits())
+  tab.store(:unsent, "habits", `{"habits":[`)
+  tab.reload()
+  tab.click("Download a backup")
+  expect tab.downloads()[0].text() == `{"habits":[`
+}
