@@ -1,3 +1,4 @@
+import json
 import test_tabs { BrowserTab, css, open_tab, role }
 import ../fixtures { open_on_friday, streaks_shown, swim_unheard, three_habits }
 
@@ -52,4 +53,30 @@ test "a backup of habits that can't be read isn't the example" {
   tab.reload()
   tab.click("Download a backup")
   expect tab.downloads()[0].text() == `{"habits":[`
+}
+
+test "a backup is just what's saved, whether or not the page can read it or has heard of it" {
+  whole = json.encode(three_habits())
+  text = [
+    whole,
+    whole.first_bytes(whole.size / 2),
+    whole.replace(`"id":2`, `"id":1`),
+    whole.replace(`"weekly"`, `"monthly"`),
+  ][each(0..4)]
+
+  tab = open_tab("/")
+  tab.store(:unsent, "habits", text, is_heard: each(true, false))
+  tab.click("Download a backup")
+  expect tab.downloads()[0].text() == text
+}
+
+test "a backup also has the changes that there was no room to save" {
+  tab = open_on_friday(three_habits())
+  if each(true, false) { tab.store(:unsent, "habits", `{"habits":[`) }
+  tab.set_storage_full(true)
+  tab.click("New habit")
+  tab.type("Name", "Floss")
+  tab.click("Add habit")
+  tab.click("Download a backup")
+  expect tab.downloads()[0].text().contains("Floss")
 }
