@@ -1,5 +1,6 @@
 // The tracker, as it's saved in the browser. Views read it here, and change it only by these
 // functions.
+import json
 import storage
 import extra/undo
 import widgets/toasts
@@ -12,9 +13,11 @@ import ./rules/pauses { Pause }
 import ./rules/schedules { Change, Schedule }
 import ./rules/tracker { Refusal, Tracker }
 
+const storage_key = "habits"
+
 // Unlike the usual area, `:unsent` keeps the last check mark if the browser is killed.
 live slot = storage.slot(
-  "habits",
+  storage_key,
   example_tracker(now.today),
   area: :unsent,
   on.outside_change: forget_history(),
@@ -32,13 +35,20 @@ pub live can_redo = @history.can_redo()
 pub fn standing_of(id: Int) -> agenda.Standing? { @standings.first_where(it => it.id == id) }
 
 // A tab that's frozen doesn't hear what the others save.
-pub fn catch_up() { @slot.read_again() }
+fn catch_up() { @slot.read_again() }
 
 task catch_up_on_waking {
   loop {
     await now.wait_for_waking()
     catch_up()
   }
+}
+
+// Habits that can't be read are handed over as they are, since someone may yet mend them.
+pub fn backup_text() -> Text {
+  catch_up()
+  if @slot.found is none and Storage.get(:unsent, storage_key) is some(text) { return text }
+  json.encode(@tracker)
 }
 
 // Saves a change as one step that can be undone. `news` is announced with an Undo button.

@@ -28,8 +28,7 @@ pub view Backup() {
 }
 
 fn download() {
-  store.catch_up()
-  Files.download(File([json.encode(store.tracker)], "fair-streaks-{date_of(now.today)}.json"))
+  Files.download(File([store.backup_text()], "fair-streaks-{date_of(now.today)}.json"))
 }
 
 action restore(file: File) {
