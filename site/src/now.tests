@@ -160,3 +160,11 @@ test "just after the date goes back, a card doesn't move a start" {
   expect tab.texts(css(".advice")) == ["Starts tomorrow"]
   expect tab.is_visible("That day is before the habit’s first.")
 }
+
+test "a device whose clock was reset to 1970 still shows the habits, and can back them up" {
+  Calendar.day = 0
+  tab = open_with(three_habits())
+  expect tab.texts(css(".off strong")) == ["Stretch", "Swim", "Call home"]
+  tab.click("Download a backup")
+  expect tab.downloads()[0].text() == json.encode(three_habits())
+}
