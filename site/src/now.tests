@@ -168,3 +168,20 @@ test "a device whose clock was reset to 1970 still shows the habits, and can bac
   tab.click("Download a backup")
   expect tab.downloads()[0].text() == json.encode(three_habits())
 }
+
+// These are the first and last days, and those around where a week or the example stops fitting.
+test "the wall and a year are whole at both ends of the calendar, and the wall can turn back" {
+  set_time_limit(120s)
+  Calendar.day = each(376_190, 376_191, 376_199, 368, 367, 4, 0)
+  tab = open_with(reading_from(Calendar.day))
+  for (out, back) in [("Later", "Earlier"), ("Earlier", "Later")] {
+    for _ in 0..3 { tab.click(out) }
+    expect tab.count(css(".strip .tile")) == 28
+    furthest = tab.texts(css(".range"))
+    tab.click(back)
+    expect tab.texts(css(".range")) != furthest
+  }
+
+  tab.click("Open Read")
+  expect tab.count(css(".year .tile")) == 53 * 7
+}
