@@ -23,6 +23,19 @@ pub fn monday_of(day: Int) -> Int {
 
 pub fn next_monday(day: Int) -> Int { monday_of(day) + 7 }
 
+// The first and last Mondays whose whole weeks can be saved.
+const first_monday = 4
+const last_monday = 376_191
+
+// Returns where a run of weeks begins, once it's been moved to lie within the years 1970 to 2999.
+pub fn fit_weeks(monday: Int, week_count: Int) -> Day {
+  require weekday(monday) == 1 and 1 <= week_count <= 53
+  claim weekday(result) == 1 and Day.of(result + 7 * week_count - 1) is not none
+  claim if 0 <= monday <= 376_200 - 7 * week_count { result == monday }
+
+  monday.clamp(first_monday, last_monday - 7 * (week_count - 1))
+}
+
 pub fn day_of(date: Date) -> Day? { Day.of(date.day_number()) }
 
 pub fn date_of(day: Int) -> Date { Date.from_day_number(day) }

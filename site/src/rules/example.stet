@@ -19,6 +19,10 @@ pub fn example_tracker(today: Day) -> Tracker {
 fn make_example(today: Day) -> Tracker {
   monday = monday_of(today)
   start = monday - 7 * weeks_lived
+
+  // It needs the past year and next week, so there's none if a clock has been reset to 1970.
+  if Day.of(start) is none or Day.of(monday + 13) is none { return Tracker() }
+
   var tracker = Tracker()
   stretch = tracker.add_habit(Label { name: "Stretch", symbol: :stretch }, :daily, start)
   swim = tracker.add_habit(Label { name: "Swim", symbol: :swim, color: :blue }, :weekly(2), start)

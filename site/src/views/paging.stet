@@ -1,18 +1,16 @@
 // Which weeks the wall is showing.
 import ../now
-import ../rules/days { Day, monday_of }
-
-// This is the first Monday of 1970.
-const earliest_monday = 4
+import ../rules/days { Day, fit_weeks, monday_of }
 
 var window_width = Window.size().0
 var weeks_ahead = 0
 
 pub live week_count = weeks_that_fit(@window_width)
 
-pub live first: Day =
-  max(earliest_monday, monday_of(now.today) + 7 * (@weeks_ahead + 1 - @week_count))
+// Where the wall begins when this week is its last.
+live home = monday_of(now.today) - 7 * (@week_count - 1)
 
+pub live first = fit_weeks(@home + 7 * @weeks_ahead, @week_count)
 pub live last: Day = @first + 7 * @week_count - 1
 pub live is_at_this_week = @weeks_ahead == 0
 
@@ -23,9 +21,11 @@ table weeks_that_fit(width: Int) -> Int {
   else       => 4
 }
 
-pub fn go_earlier() { @weeks_ahead -= @week_count }
+pub fn go_earlier() { turn_to(@first - 7 * @week_count) }
 
-pub fn go_later() { @weeks_ahead += @week_count }
+pub fn go_later() { turn_to(@first + 7 * @week_count) }
+
+fn turn_to(monday: Int) { @weeks_ahead = (fit_weeks(monday, @week_count) - @home) / 7 }
 
 pub fn go_to_this_week() { @weeks_ahead = 0 }
 
