@@ -22,14 +22,15 @@ import ./views/welcome { ExampleNotice, Welcome }
 
 with Calendar = DeviceCalendar {}
 
-// The rules take today's date on trust, so every handler has to give them one that it has just read
-// from the device.
+// The rules take today's date on trust, so every handler has to give them one that it has read from
+// the device. The claim can't see a wait in between, so read the date after any `await`.
 claim before Tracker.replan(_, _, _, today) {
   any DeviceCalendar.today returned day { day == today }
 }
 
 // Nothing else edits a schedule, apart from making up the example's past.
 claim never uses Timeline.change except [Tracker.replan, example.example_tracker]
+claim never uses Timeline.new except [Tracker.add_habit, Tracker.replan, example.example_tracker]
 
 // Moving a start into the past can add misses, so it's done only once the person has agreed.
 claim before Tracker.start_earlier { dialog.confirm returned true }

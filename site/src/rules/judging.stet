@@ -120,6 +120,12 @@ pub fn Logbook.verdict(self, day: Day, today: Day) -> Verdict {
   claim (result == :missed)
     == (day < today and @demand(day) == :urgent and not @habit.is_checked(day))
 
+  // The wall shows as due just what must happen today and hasn't yet.
+  claim (result == :due) == (day == today and @demand(day) == :urgent and not @is_done(day))
+  claim (result == :not_started) == (day < @habit.timeline.start)
+  claim (result == :upcoming)
+    == (day > today and day >= @habit.timeline.start and not @is_paused(day))
+
   match @demand(day) {
     :not_started => :not_started
     :paused => :paused
