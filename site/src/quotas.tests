@@ -136,3 +136,28 @@ test "a pause doesn't cover the rest if a higher quota is planned for this week"
   tab.click("Swim today")
   expect card(tab) == "Next due Sunday"
 }
+
+fn add_swim_after_a_pause(last_paused: Day, today: Day) -> BrowserTab {
+  var tracker = swimming(3, today)
+  tracker.add_pause(Pause { reason: "Away", first: march(1), last: last_paused })
+  open_on(today, tracker)
+}
+
+test "a card doesn't credit a pause that made no difference to the goal" {
+  tab = add_swim_after_a_pause(march(1), march(7))
+  expect card(tab) == "1 needed with 1 day left"
+  expect tab.attribute("Swim, Mar 7: Due", "data-tip")
+    == "Sun, Mar 7 · Due · 3 times a week · 1 needed with 1 day left"
+  tab.click("Swim today")
+  expect card(tab) == "Done for the week" and met(tab) == ["1 of 1"]
+}
+
+test "a pause covers the rest only until the goal with no pauses is met" {
+  tab = add_swim_after_a_pause(march(2), march(6))
+  expect card(tab) == "1 needed with 2 days left, allowing for a pause. Can wait until tomorrow"
+  tab.click("Swim today")
+  expect card(tab) == "A pause covers the rest of this week’s quota"
+  wait(24h)
+  tab.click("Swim today")
+  expect card(tab) == "Done for the week"
+}
