@@ -35,11 +35,14 @@ test "a weekly card and its score agree with a plain model" (
   goal = min(max(0, quota - (7 - open.size)), room)
   expect week_score(log, monday + 6, monday + today) == Score { done: done.size, goal }
 
+  // With no pauses, the check marks on paused days would count too.
+  unpaused_goal = min(quota, marks.count(day => day < first) + 7 - first)
   card = advice(log, monday + today)
   days_after = open.count(day => day > today)
   if done.size < goal and not done.has(today) {
     expect card.starts_with("{goal - done.size} needed with {days_after + 1} day")
     expect card.contains("Can wait") == (goal - done.size <= days_after)
+    expect card.contains(", allowing for a pause") == (goal < unpaused_goal)
   } else if done.size < goal {
     more = min(goal - done.size, days_after)
     expect card
@@ -48,7 +51,7 @@ test "a weekly card and its score agree with a plain model" (
     // It takes a browser to name a weekday, so quotas.tests reads that part.
     expect card.starts_with("Next due ")
     expect week_progress(log, quota, monday + today) == :next_due(monday + due)
-  } else if open.size < 7 and done.size < quota {
+  } else if done.size < unpaused_goal {
     expect card == "A pause covers the rest of this week’s quota"
   } else {
     expect card == "Done for the week"

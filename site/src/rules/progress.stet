@@ -36,6 +36,13 @@ pub fn week_progress(log: Logbook, quota: Quota, today: Day) -> Progress {
     }
   }
 
+  // A pause gets the credit just if the check marks wouldn't be enough with no pauses at all.
+  claim if result is :done_for_the_week | :covered_by_pause {
+    counted = log.week_at(today, quota).done + Int(log.is_done(today))
+    unpaused = Logbook { ..log, pauses: [] }
+    (result == :covered_by_pause) == (counted < unpaused.week_at(today, quota).goal())
+  }
+
   // The day that's named instead is the week's next urgent one.
   claim if result is :next_due(due) {
     today < due < next_monday(today)
