@@ -2,7 +2,7 @@
 import locale
 import ./rules/agenda { next_urgent_day }
 import ./rules/days { Day, date_of }
-import ./rules/judging { Logbook, Verdict, Week }
+import ./rules/judging { Logbook, Verdict }
 import ./rules/progress { week_progress }
 import ./rules/schedules { Quota, Schedule, Weekdays }
 import ./rules/tiles { Score, Tile }
@@ -68,7 +68,7 @@ fn next_due_text(day: Day, today: Day) -> Text { "Next due {coming_day_text(day,
 
 fn weekly_advice(log: Logbook, quota: Quota, today: Day) -> Text {
   match week_progress(log, quota, today) {
-    :short => shortfall_advice(log, log.week_at(today, quota), today)
+    :short => shortfall_advice(log, quota, today)
     :done_for_today(0) => "Done for today"
     :done_for_today(more) => "Done for today, {more} more this week"
     :next_due(day) => next_due_text(day, today)
@@ -77,17 +77,20 @@ fn weekly_advice(log: Logbook, quota: Quota, today: Day) -> Text {
   }
 }
 
-fn shortfall_advice(log: Logbook, week: Week, today: Day) -> Text {
+fn shortfall_advice(log: Logbook, quota: Quota, today: Day) -> Text {
+  shortfall = shortfall_text(log, quota, today)
   if log.demand(today) == :can_wait and next_urgent_day(log, today) is some(next) {
-    return "{shortfall_text(week)}. Can wait until {coming_day_text(next, today)}"
+    return "{shortfall}. Can wait until {coming_day_text(next, today)}"
   }
 
-  if week.needed() > week.days_left { return "{shortfall_text(week)}. Today still counts" }
-  shortfall_text(week)
+  week = log.week_at(today, quota)
+  if week.needed() > week.days_left { "{shortfall}. Today still counts" } else { shortfall }
 }
 
-fn shortfall_text(week: Week) -> Text {
-  allowance = if week.paused > 0 { ", allowing for a pause" } else { "" }
+fn shortfall_text(log: Logbook, quota: Quota, day: Day) -> Text {
+  week = log.week_at(day, quota)
+  is_lowered = week.goal() < log.unpaused_goal(day, quota)
+  allowance = if is_lowered { ", allowing for a pause" } else { "" }
   "{week.needed()} needed with {week.days_left.with_noun("day", "days")} left{allowance}"
 }
 
@@ -118,7 +121,7 @@ fn grounds(log: Logbook, tile: Tile, today: Day) -> Text {
   rule = schedule_text(schedule)
   if tile.verdict == :done { return "{rule} · Streak of {tile.streak}" }
   if tile.verdict is :missed | :due and schedule is :weekly(quota) {
-    return "{rule} · {shortfall_text(log.week_at(tile.day, quota))}"
+    return "{rule} · {shortfall_text(log, quota, tile.day)}"
   }
 
   rule

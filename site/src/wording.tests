@@ -40,9 +40,10 @@ test "a weekly card and its score agree with a plain model" (
   card = advice(log, monday + today)
   days_after = open.count(day => day > today)
   if done.size < goal and not done.has(today) {
-    expect card.starts_with("{goal - done.size} needed with {days_after + 1} day")
+    figures = "{goal - done.size} needed with {(days_after + 1).with_noun("day", "days")} left"
+    expect card.starts_with(figures)
     expect card.contains("Can wait") == (goal - done.size <= days_after)
-    expect card.contains(", allowing for a pause") == (goal < unpaused_goal)
+    expect card.starts_with("{figures}, allowing for a pause") == (goal < unpaused_goal)
   } else if done.size < goal {
     more = min(goal - done.size, days_after)
     expect card

@@ -95,6 +95,14 @@ pub fn Logbook.week_at(self, day: Day, quota: Quota) -> Week {
   week
 }
 
+// Returns the goal that a day's week would have with no pauses at all. A check mark on a paused day
+// would then count, and so could make room for a quota that begins late.
+pub fn Logbook.unpaused_goal(self, day: Day, quota: Quota) -> Int {
+  require day >= @habit.timeline.start
+
+  Logbook { ..self, pauses: [] }.week_at(day, quota).goal()
+}
+
 // Returns what a day asks for in the morning. Its own check mark makes no difference.
 pub fn Logbook.demand(self, day: Day) -> Demand {
   schedule = @habit.timeline.on(day) else return :not_started

@@ -59,5 +59,5 @@ pub fn week_progress(log: Logbook, quota: Quota, today: Day) -> Progress {
 
   // Today's quota is met, but a planned schedule may ask for more.
   if next_urgent_day(log, today) is some(due) and due < next_monday(today) { return :next_due(due) }
-  if done >= quota or week.paused == 0 { :done_for_the_week } else { :covered_by_pause }
+  if done < log.unpaused_goal(today, quota) { :covered_by_pause } else { :done_for_the_week }
 }
