@@ -208,3 +208,15 @@ test "two forms that are open at once save what they would have, one after the o
 
   expect at_once == tabs[0].stored(:unsent, "habits")
 }
+
+test "a habit that's saved just after midnight begins that day, unless another was chosen" {
+  (typed, row) = each((none, "_______ _?>>>>>"), (some("2027-02-28"), "______! !?>>>>>"))
+  tab = open_on(march(1), Tracker())
+  wait(14h)
+  tab.click("New habit")
+  tab.type("Name", "Walk")
+  if typed is some(date) { tab.type("First day", date) }
+  wait(2h)
+  tab.click("Add habit")
+  expect wall_row(tab, 1) == "_______ _______ {row}"
+}
