@@ -185,3 +185,28 @@ test "the wall and a year are whole at both ends of the calendar, and the wall c
   tab.click("Open Read")
   expect tab.count(css(".year .tile")) == 53 * 7
 }
+
+// March 5 is the day that the form opens with, and stands like any other once it has been chosen.
+test "however the date moves under a form, a habit begins on the day chosen, or else when it's saved" {
+  set_time_limit(120s)
+  chosen = each(none, some(5), some(3))
+  tab = open_with(Tracker())
+  tab.click("New habit")
+  tab.type("Name", "Walk")
+  tab.click("Times a week")
+  if chosen is some(day) {
+    for typed in [1, day] { tab.type("First day", "2027-03-0{typed}") }
+  }
+
+  (saved_on, is_noticed) = each((6, false), (8, true), (4, false))
+  Calendar.day = march(saved_on)
+  first = chosen else saved_on
+  if is_noticed {
+    wait(1m)
+    expect tab.value("First day") == "2027-03-0{first}"
+  }
+
+  tab.click("Add habit")
+  saved = json.decode<Tracker>(tab.stored(:unsent, "habits") else panic("nothing is saved"))
+  expect saved.habits[0].timeline.start == march(first)
+}
