@@ -4,7 +4,7 @@ import unicode
 import widgets/dialog
 import ../dialogs
 import ../now
-import ../rules/days { date_of, day_of }
+import ../rules/days { Day, date_of, day_of }
 import ../rules/habits { Color, Habit, Label, Symbol }
 import ../rules/schedules { Change }
 import ../store
@@ -25,10 +25,19 @@ pub view HabitForm(habit: Habit?) {
   var plan_at_opening = plan_of(habit)
   var draft = ScheduleDraft(@plan_at_opening.schedule)
   var from: Date? = date_of(@plan_at_opening.from)
+  var is_first_day_chosen = false
   var mistake: Mistake? = none
 
   live is_replanned =
     @draft.schedule() != @plan_at_opening.schedule or @from != date_of(@plan_at_opening.from)
+
+  // Unless its first day is chosen, a new habit begins on the day when it's saved.
+  task show_today_as_first_day {
+    run while habit is none and not @is_first_day_chosen
+    restart on now.today
+
+    @from = date_of(now.today)
+  }
 
   fn chosen_plan() -> Change {
     schedule = @draft.schedule() else fail Mistake.no_weekdays
@@ -44,7 +53,8 @@ pub view HabitForm(habit: Habit?) {
       if @is_replanned and plan.from < now.refresh() { fail Mistake.backdated }
       store.edit_habit(saved.id, @label_at_opening, @label, if @is_replanned { plan } else { none })
     } else {
-      store.add_habit(@label, plan.schedule, start: plan.from)
+      start: Day? = if @is_first_day_chosen { plan.from } else { none }
+      store.add_habit(@label, plan.schedule, start: start)
     }
 
     dialogs.close()
@@ -76,6 +86,7 @@ pub view HabitForm(habit: Habit?) {
           label="First day"
           date={edit @from}
           hint="Choose an earlier day if you have check marks to fill in."
+          on.input={@is_first_day_chosen = true}
         />
       } else if @is_replanned or @plan_at_opening.from > now.today {
         <DateField
@@ -131,10 +142,10 @@ fn least_used_color() -> Color {
   Color.all.min_by(color => store.tracker.habits.count(it => it.label.color == color)) else :green
 }
 
-view DateField(label: Str, edit date: Date?, hint: Str) {
+view DateField(label: Str, edit date: Date?, hint: Str, ...input) {
   <label>
     {label}
-    <input type="date" aria-label={label} value={edit @date}/>
+    <input type="date" aria-label={label} value={edit @date} .../>
     <small>{hint}</small>
   </label>
 }
