@@ -74,3 +74,8 @@ pub fn swim_unheard(tab: BrowserTab) {
   saved.check(2, march(5), march(5))
   tab.store(:unsent, "habits", json.encode(saved), is_heard: false)
 }
+
+pub fn choose_file(tab: BrowserTab, contents: [u8]) {
+  tab.add_file("backup.json", "application/json", contents)
+  tab.type(css("input[type=file]"), "backup.json")
+}

@@ -1,13 +1,8 @@
 import json
 import test_tabs { BrowserTab, css, open_tab, role }
-import ../fixtures { open_on_friday, streaks_shown, swim_unheard, three_habits }
+import ../fixtures { choose_file, open_on_friday, streaks_shown, swim_unheard, three_habits }
 
 with test_tabs
-
-fn choose_file(tab: BrowserTab, contents: [u8]) {
-  tab.add_file("backup.json", "application/json", contents)
-  tab.type(css("input[type=file]"), "backup.json")
-}
 
 test "a backup carries everything to another browser, once that's confirmed" {
   laptop = open_on_friday(three_habits())
