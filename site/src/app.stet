@@ -17,6 +17,7 @@ import ./views/masthead { Masthead }
 import ./views/pause_form { PauseForm }
 import ./views/pause_list { PauseList }
 import ./views/today { Today }
+import ./views/unreadable { UnreadableWarning }
 import ./views/wall { Wall }
 import ./views/welcome { ExampleNotice, Welcome }
 
@@ -50,15 +51,21 @@ claim before undo.History.undo { store.catch_up called }
 claim before undo.History.redo { store.catch_up called }
 claim before Files.download { store.catch_up called }
 
+// Habits that can't be read are discarded only once the person has agreed. Nothing else writes to
+// storage, apart from a change, Undo and Redo.
+claim before store.discard_unreadable { dialog.confirm returned true }
+
+claim never uses Storage.set except [
+  store.discard_unreadable,
+  store.change,
+  store.step_through_history,
+]
+
 view Page() {
   <div class="page" on.keydown={commands.press(event)}>
     <Masthead/>
     <main>
-      if store.is_unreadable {
-        <p role="alert" class="alert danger">
-          "Your saved habits couldn’t be read. If you have a backup, restore it at the foot of the page."
-        </p>
-      }
+      if not store.unreadable.is_empty() { <UnreadableWarning/> }
       if store.tracker.habits.any(habit => habit.is_example) { <ExampleNotice/> }
       if store.tracker.habits.is_empty() {
         <Welcome/>

@@ -15,6 +15,10 @@ import ./rules/tracker { Refusal, Tracker }
 
 const storage_key = "habits"
 
+// The slot never saves over a text that it can't read until it has copied it to this key. Any more
+// go to "habits.unread.2", and so on.
+const unreadable_key = "habits.unread"
+
 // Unlike the usual area, `:unsent` keeps the last check mark if the browser is killed.
 live slot = storage.slot(
   storage_key,
@@ -23,19 +27,25 @@ live slot = storage.slot(
   on.outside_change: forget_history(),
 )
 
+// Each saved text that couldn't be read, and hasn't been discarded.
+pub var unreadable = find_unreadable()
+live other_tabs = storage.watch(storage_key, on.outside_change: catch_up())
+
 var history = undo.History<Tracker>.new(max_steps: 50)
 var history_day = now.today
 
 pub live tracker = @slot.value
 pub live standings = agenda.standings(@tracker, now.today)
-pub live is_unreadable = @slot.is_unreadable
 pub live can_undo = @history.can_undo()
 pub live can_redo = @history.can_redo()
 
 pub fn standing_of(id: Int) -> agenda.Standing? { @standings.first_where(it => it.id == id) }
 
 // A tab that's frozen doesn't hear what the others save.
-fn catch_up() { @slot.read_again() }
+pub fn catch_up() {
+  @slot.read_again()
+  @unreadable = find_unreadable()
+}
 
 task catch_up_on_waking {
   loop {
@@ -51,6 +61,34 @@ pub fn backup_text() -> Text {
   json.encode(@tracker)
 }
 
+fn keys_of_unreadable() -> List<Text> {
+  copies = Storage.keys(:unsent).filter(key => key.starts_with(unreadable_key))
+  if is_latest_save_unreadable() { copies + [storage_key] } else { copies }
+}
+
+fn is_latest_save_unreadable() -> Bool {
+  if not @slot.has_failed { return @slot.is_unreadable }
+
+  // While the slot has changes that there was no room for, it doesn't read what other tabs save.
+  Storage.get(:unsent, storage_key) is some(text) and json.try_decode<Tracker>(text) is none
+}
+
+fn find_unreadable() -> List<Text> {
+  Set.of(keys_of_unreadable().filter_map(key => Storage.get(:unsent, key))).into_list()
+}
+
+// It's given the texts that were asked about, since another may have turned up meanwhile.
+pub fn discard_unreadable(texts: [Text]) {
+  catch_up()
+  for key in keys_of_unreadable() {
+    if Storage.get(:unsent, key) is some(text) and texts.has(text) {
+      _ = Storage.set(:unsent, key, none)
+    }
+  }
+
+  catch_up()
+}
+
 // Saves a change as one step that can be undone. `news` is announced with an Undo button.
 // `make_change` is given today's date, which the page may not be showing yet.
 // Returns false if the change is refused.
@@ -58,6 +96,7 @@ fn change(
   make_change: pure fn(edit Tracker, Day) fails Refusal,
   news: Str? = none,
 ) -> ignorable Bool {
+  catch_up()
   today = now.refresh()
   forget_other_days(today)
   before = @slot.change(it => {

@@ -1,6 +1,6 @@
 import json
-import test_tabs { BrowserTab, css, open_tab }
-import ../fixtures { choose_file, three_habits }
+import test_tabs { BrowserTab, css, open_tab, wait }
+import ../fixtures { choose_file, streaks_shown, three_habits }
 
 with test_tabs
 
@@ -67,4 +67,68 @@ test "whatever is done short of discarding, each unreadable text can be download
   discard(tab)
   tab.reload()
   expect not is_warning(tab)
+}
+
+test "they can be discarded before any change, and the next one doesn't bring them back" {
+  tab = open_tab("/")
+  tab.store(:unsent, "habits", each(cut_off, ""))
+  discard(tab)
+  expect not is_warning(tab)
+  tab.click("Stretch today")
+  tab.reload()
+  expect not is_warning(tab) and tab.is_checked("Stretch today")
+}
+
+test "each tab warns of them, even one that hadn't heard, until any tab discards them" {
+  first = open_tab("/")
+  first.store(:unsent, "habits", cut_off, is_heard: false)
+  first.click("Stretch today")
+  expect is_warning(first)
+  discard(open_tab("/"))
+  expect not is_warning(first)
+}
+
+test "discarding spares what was saved while the question was open" {
+  (is_mended, is_heard) = (each(true, false), each(true, false))
+  tab = open_tab("/")
+  tab.store(:unsent, "habits", cut_off)
+  if each(true, false) {
+    take_step(tab, :check_with_no_room)
+    tab.set_storage_full(false)
+  }
+
+  tab.click("Discard them")
+  text = if is_mended { json.encode(three_habits()) } else { "other" }
+  tab.store(:unsent, "habits", text, is_heard: is_heard)
+  tab.click("Discard")
+  expect is_warning(tab) == not is_mended
+  tab.reload()
+  if is_mended {
+    expect not is_warning(tab) and streaks_shown(tab).size == 3
+  } else {
+    expect download(tab) == ["other"]
+  }
+}
+
+test "discarding keeps the changes that there was no room to save" {
+  tab = open_tab("/")
+  tab.store(:unsent, "habits", cut_off)
+  take_step(tab, :check_with_no_room)
+  discard(tab)
+  wait(1s)
+  expect not is_warning(tab) and tab.is_checked("Stretch today")
+}
+
+test "none is lost if it happens many times" {
+  set_time_limit(120s)
+  texts = List.filled_by(12, at => "text {at}")
+  tab = open_tab("/")
+  for text in texts {
+    tab.store(:unsent, "habits", text)
+    tab.click("Stretch today")
+  }
+
+  tab.click("Download them")
+  wait(5s)
+  expect tab.downloads().map(file => file.text()).sorted() == texts.sorted()
 }
