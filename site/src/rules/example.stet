@@ -30,7 +30,7 @@ fn make_example(today: Day) -> Tracker {
   book = tracker.add_habit(Label { name: "Read", symbol: :book, color: :violet }, :daily, start)
   tracker.reschedule(swim, :weekly(3), monday - 84, start)
   tracker.reschedule(book, :weekly(5), monday - 7, start)
-  tracker.mark_as_example()
+  tracker.mark_as_example(today)
 
   // The pauses name their habits, so that they never cover one that the visitor adds.
   ids = tracker.habits.map(habit => habit.id)

@@ -12,6 +12,7 @@ pub type Tracker {
   pub readonly habits: List<Habit>,
   pub readonly pauses: List<Pause>,
   next_id: Int,
+  pub readonly example_made_on: Day? = none,  // Older saves have an example without this.
 }
   claim every habit in @habits { habit.id < @next_id }
   // allow(slow-guard): a person has a few dozen habits at most.
@@ -142,7 +143,8 @@ pub fn Tracker.move_habit(edit self, id: Int, before: Int?) {
   @habits.insert(@habits.find_where(other => other.id == before) else @habits.size, habit)
 }
 
-pub fn Tracker.mark_as_example(edit self) {
+pub fn Tracker.mark_as_example(edit self, today: Day) {
+  @example_made_on = today
   for edit habit in @habits { habit.is_example = true }
 }
 
@@ -151,6 +153,15 @@ pub fn Tracker.clear_example(edit self) {
   claim identical(@habits, old @habits.filter(habit => not habit.is_example))
   claim keeps_paused_days(old self, self)
   claim keeps_verdicts(old self, self)
+
+  // No check mark that's dated after the made-up history is lost.
+  claim every habit in old @habits {
+    every day in habit.checks {
+      if old @example_made_on is some(made_on) and day >= made_on {
+        any kept in @habits { kept.id == habit.id and kept.is_checked(day) }
+      }
+    }
+  }
 
   ids = @habits.filter(habit => habit.is_example).map(habit => habit.id)
   proof filter_same(@habits, habit => not ids.has(habit.id), habit => not habit.is_example)
