@@ -10,6 +10,7 @@ import ./rules/schedules { Timeline }
 import ./rules/tracker { Tracker }
 import ./store
 import ./views/backup { Backup }
+import ./views/clearing { ClearingQuestion }
 import ./views/details { Details }
 import ./views/habit_form { HabitForm }
 import ./views/help { Help }
@@ -88,6 +89,7 @@ view OpenDialog() {
 
   match kind {
     :help => <Help/>
+    :clearing => <ClearingQuestion/>
     :details(id) => if store.standing_of(id) is some(standing) { <Details standing={standing}/> }
     :new_pause => <PauseForm key="new" saved={none}/>
     :edit_pause(pause) => <PauseForm key={pause.first} saved={pause}/>

@@ -9,6 +9,7 @@ pub type Kind =
   | edit_habit(id: Int)
   | new_pause
   | edit_pause(Pause)
+  | clearing
   | help
 
 pub var showing: Kind? = none

@@ -6,6 +6,7 @@ import extra/undo
 import widgets/toasts
 import ./now
 import ./rules/agenda
+import ./rules/clearing { Used }
 import ./rules/days { Day }
 import ./rules/example { example_tracker }
 import ./rules/habits { Label }
@@ -166,8 +167,8 @@ pub fn check_yesterday(id: Int, name: Str) {
   change((it, today) => it.check(id, today - 1, today), news: news)
 }
 
-pub fn clear_example() {
-  change((it, _) => it.clear_example(), news: "The example is cleared.")
+pub fn clear_example(given_up: [Used]) -> ignorable Bool {
+  change((it, _) => it.clear_example(given_up), news: "The example is cleared.")
 }
 
 // With no `start`, it begins today.

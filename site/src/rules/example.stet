@@ -6,7 +6,8 @@ import ./judging { Logbook }
 import ./pauses { Pause }
 import ./tracker { Tracker }
 
-const weeks_lived = 52
+// Older saves are dated by this, so it can't change without their keeping the old value.
+pub const weeks_lived = 52
 
 // The recent days have just one miss, which is there for the visitor to fill in.
 const recent_days = 35

@@ -1,5 +1,6 @@
 // Everything that's saved, and every way in which it can change.
 import json { Json }
+import ./clearing { Used, made_on, used_habits }
 import ./days { Day }
 import ./fairness { always_judged_alike, differ_only_that_week, has_no_new_misses, judged_alike }
 import ./goals { scored_alike }
@@ -28,6 +29,7 @@ pub table Refusal | message: Str {
   in_the_future   | "A day can’t be checked off before it comes."
   not_started     | "That day is before the habit’s first."
   in_the_past     | "A new schedule can’t begin before today."
+  example_changed | "The example has just changed in another tab, so nothing was cleared."
 }
 
 pub fn Tracker.new() -> Tracker { Tracker { habits: [], pauses: [], next_id: 1 } }
@@ -148,25 +150,37 @@ pub fn Tracker.mark_as_example(edit self, today: Day) {
   for edit habit in @habits { habit.is_example = true }
 }
 
-// Any habits that the person has added themselves are kept.
-pub fn Tracker.clear_example(edit self) {
-  claim identical(@habits, old @habits.filter(habit => not habit.is_example))
+// Any habits that the person has added themselves are kept. `given_up` is what they were asked
+// about, which another tab may since have added to.
+pub fn Tracker.clear_example(edit self, given_up: [Used]) {
+  claim fails == (used_habits(old self) != given_up)
+  claim if fails { identical(self, old self) }
+  claim if succeeds { identical(@habits, old @habits.filter(habit => not habit.is_example)) }
   claim keeps_paused_days(old self, self)
   claim keeps_verdicts(old self, self)
 
-  // No check mark that's dated after the made-up history is lost.
+  // No check mark that's dated after the made-up history is lost, unless it was given up.
   claim every habit in old @habits {
     every day in habit.checks {
-      if old @example_made_on is some(made_on) and day >= made_on {
-        any kept in @habits { kept.id == habit.id and kept.is_checked(day) }
+      if succeeds and habit.is_example and day >= made_on(old self) {
+        any used in given_up { used.id == habit.id and used.checks.has(day) }
       }
     }
   }
 
+  if used_habits(self) != given_up { fail Refusal.example_changed }
+  @remove_example()
+  proof the_rest_are_judged_as_before(old self, self)
+}
+
+fn Tracker.remove_example(edit self) {
+  claim identical(@habits, old @habits.filter(habit => not habit.is_example))
+  claim keeps_paused_days(old self, self)
+
   ids = @habits.filter(habit => habit.is_example).map(habit => habit.id)
   proof filter_same(@habits, habit => not ids.has(habit.id), habit => not habit.is_example)
   @remove_habits(ids)
-  proof the_rest_are_judged_as_before(old self, self)
+  @example_made_on = none
 }
 
 // An example habit that's given a new name becomes the person's own.

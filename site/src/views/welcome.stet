@@ -5,6 +5,7 @@ import ../rules/habits { Label }
 import ../rules/schedules { Schedule }
 import ../store
 import ../wording
+import ./clearing { clear_or_ask }
 import ./emblem { Emblem }
 
 data Idea { label: Label, schedule: Schedule }
@@ -24,7 +25,7 @@ pub view ExampleNotice() {
       <strong>"These are example habits. "</strong>
       "Try filling in a day that Stretch missed, and watch its streak mend."
     </p>
-    <button on.click={store.clear_example()}>"Clear the example"</button>
+    <button on.click={clear_or_ask()}>"Clear the example"</button>
   </aside>
 }
 

@@ -1,0 +1,49 @@
+// The question that's asked before clearing an example that the person has used.
+import locale
+import widgets/dialog
+import ../dialogs
+import ../rules/clearing { Used, used_habits }
+import ../store
+
+pub fn clear_or_ask() {
+  store.catch_up()
+  if used_habits(store.tracker).is_empty() {
+    store.clear_example([])
+  } else {
+    dialogs.open(:clearing)
+  }
+}
+
+pub view ClearingQuestion() {
+  live used = used_habits(store.tracker)
+
+  // Another tab may leave nothing to ask about.
+  task close_if_settled {
+    run while @used.is_empty()
+
+    dialogs.close()
+  }
+
+  <dialog.AlertDialog
+    aria-labelledby="clearing-title"
+    aria-describedby="clearing-used"
+    on.close={dialogs.close()}
+  >
+    <h2 id="clearing-title">"Keep what’s yours?"</h2>
+    <p id="clearing-used">{used_text(@used)}</p>
+    <footer>
+      <button
+        class="ghost danger apart"
+        on.click={if store.clear_example(@used) { dialogs.close() }}
+      >
+        "Clear the whole example"
+      </button>
+      <button autofocus on.click={dialogs.close()}>"Cancel"</button>
+    </footer>
+  </dialog.AlertDialog>
+}
+
+fn used_text(used: [Used]) -> Text {
+  marks = used.sum(habit => habit.checks.size).with_noun("check mark", "check marks")
+  "You’ve used {locale.list(used.map(habit => habit.name))}, with {marks} of your own."
+}
