@@ -171,6 +171,13 @@ pub fn clear_example(given_up: [Used]) -> ignorable Bool {
   change((it, _) => it.clear_example(given_up), news: "The example is cleared.")
 }
 
+pub fn keep_mine() {
+  change(
+    (it, today) => it.keep_mine(today),
+    news: "The example is cleared, and what’s yours is kept.",
+  )
+}
+
 // With no `start`, it begins today.
 pub fn add_habit(label: Label, schedule: Schedule, start: Day? = none) {
   change((it, today) => { it.add_habit(label, schedule, start else today) })

@@ -1,7 +1,8 @@
 // Tells what a person has done with the example from what was made up.
-import ./days { Day }
-import ./example { weeks_lived }
+import ./days { Day, monday_of }
+import ./example { habit_count, made_up_pauses, weeks_lived }
 import ./habits { Habit }
+import ./pauses { Pause }
 import ./tracker { Tracker }
 
 // The made-up history ends on the day before this one. An older save tells only the week, by where
@@ -29,4 +30,38 @@ pub fn used_habits(tracker: Tracker) -> List<Used> {
   tracker.habits
     .filter(habit => is_used(tracker, habit))
     .map(habit => Used { id: habit.id, name: habit.label.name, checks: own_checks(tracker, habit) })
+}
+
+// Returns an example habit as it would be if the person had added it themselves.
+pub fn made_own(tracker: Tracker, habit: Habit, today: Day) -> Habit {
+  checks = own_checks(tracker, habit)
+  start = min(checks.keys().min() else today, today)
+  Habit { ..habit, timeline: habit.timeline.starting_on(start), checks, is_example: false }
+}
+
+// A pause is known by its value, so one with another reason, other days or other habits is the
+// person's own. The example's habits have the first ids, and some may have been deleted.
+pub fn is_made_up(tracker: Tracker, pause: Pause) -> Bool {
+  monday = monday_of(made_on(tracker))
+  made_up_pauses.has((pause.reason, pause.first - monday, pause.last - monday))
+    and pause.scope != :every_habit
+    and tracker.habits.all(habit => pause.applies_to(habit.id) == (habit.id <= habit_count))
+}
+
+// The example's habits keep just the days of a made-up pause that they've really lived through. A
+// habit that left the example in an older save, by being renamed, keeps all of it.
+pub fn pauses_to_keep(tracker: Tracker, today: Day) -> List<Pause> {
+  ids = tracker.habits.filter(habit => habit.is_example).map(habit => habit.id)
+  var kept = List<Pause>()
+  for pause in tracker.pauses {
+    if not is_made_up(tracker, pause) {
+      kept.push(pause)
+      continue
+    }
+
+    if pause.without(ids) is some(for_others) { kept.push(for_others) }
+    if pause.part(ids, made_on(tracker), today) is some(lived) { kept.push(lived) }
+  }
+
+  kept
 }

@@ -1,6 +1,7 @@
 import json
 import ./example { example_tracker }
 import ./habits { Label }
+import ./schedules { Change, Timeline }
 import ./sketches { monday }
 
 // Returns the example as it was saved before its date was.
@@ -24,4 +25,84 @@ test "an older save's example counts as made on that week's Monday" {
   tracker.add_habit(Label { name: "Floss" }, :daily, monday + 30)
   tracker.start_earlier(1, monday - 400, monday + 30)
   expect made_on(tracker) == monday
+}
+
+test "a kept habit is just like one that I added on the day of its first check mark" {
+  var tracker = example_tracker(monday + 5)
+  var added = Tracker()
+  added.add_habit(tracker.label_of(1), :daily, monday + 5)
+  added.add_habit(tracker.label_of(2), :weekly(3), monday + 6)
+  added.remove_habit(1)
+  plan = Change { from: monday + 20, schedule: :daily }
+  for day in [monday + 8, monday + 6] {
+    tracker.check(2, day, monday + 9)
+    added.check(2, day, monday + 9)
+  }
+
+  tracker.replan(2, plan, monday + 9)
+  added.replan(2, plan, monday + 9)
+  tracker.keep_mine(monday + 9)
+  expect tracker.habits == added.habits and tracker.pauses == []
+}
+
+test "a kept habit begins today if its check marks are all later, as after a flight west" {
+  var tracker = example_tracker(monday)
+  tracker.check(1, monday, monday)
+  tracker.keep_mine(monday - 1)
+  expect tracker.habits[0].timeline == Timeline(monday - 1, :daily)
+  expect tracker.habits[0].checks.keys() == [monday]
+}
+
+const cabin = Pause {
+  reason: "Cabin trip",
+  first: monday + 11,
+  last: monday + 13,
+  scope: :only([1, 2, 3, 4]),
+}
+
+test "a made-up pause stays if I changed anything about it" {
+  changed = each(
+    Pause { ..cabin, reason: "Skiing" },
+    Pause { ..cabin, first: monday + 12 },
+    Pause { ..cabin, last: monday + 14 },
+    Pause { ..cabin, scope: :only([1, 2, 3]) },
+    Pause { ..cabin, scope: :only([1, 2, 3, 4, 5]) },
+    Pause { ..cabin, scope: :every_habit },
+  )
+
+  var tracker = example_tracker(monday)
+  tracker.add_habit(Label { name: "Floss" }, :daily, monday)
+  tracker.check(1, monday, monday)
+  tracker.remove_pause(cabin)
+  tracker.add_pause(changed)
+  tracker.keep_mine(monday)
+  expect tracker.pauses.size == 1 and tracker.pauses[0] == changed.without([2, 3, 4])
+}
+
+test "a made-up pause keeps only its past days, even after one of its habits is deleted" {
+  var tracker = if each(true, false) { older_save(monday) } else { example_tracker(monday) }
+  tracker.check(1, monday, monday)
+  tracker.remove_habit(3)
+  (today, last) = each((11, none), (12, some(11)), (14, some(13)), (30, some(13)))
+  tracker.keep_mine(monday + today)
+  expect tracker.pauses.size <= 1
+  expect tracker.pauses.first()
+    == last.map(day => Pause { ..cabin, last: monday + day, scope: :only([1]) })
+}
+
+test "a habit that was renamed in an older save keeps its year and its pauses, either way" {
+  text = json.encode(older_save(monday))
+  (start, rest) = text.cut_text(`"is_example":true`)
+  var tracker =
+    json.decode<Tracker>(start.replace("Stretch", "Yoga") + `"is_example":false` + (rest else ""))
+  tracker.check(2, monday, monday)
+  before = copy tracker
+  if each(true, false) {
+    tracker.keep_mine(monday)
+  } else {
+    tracker.clear_example(used_habits(before))
+  }
+
+  expect tracker.habits[0] == before.habits[0]
+  expect tracker.pauses == before.pauses.map(pause => Pause { ..pause, scope: :only([1]) })
 }

@@ -6,8 +6,14 @@ import ./judging { Logbook }
 import ./pauses { Pause }
 import ./tracker { Tracker }
 
-// Older saves are dated by this, so it can't change without their keeping the old value.
+// Clearing knows a saved example by these, so it would need the old values if they were changed.
 pub const weeks_lived = 52
+pub const habit_count = 4
+
+// Each has its reason, and its first and last days, counted from the Monday of the first visit.
+pub const made_up_pauses: List<(Text, Int, Int)> = [
+  ("Flu", -110, -104), ("Lisbon", -18, -14), ("Cabin trip", 11, 13),
+]
 
 // The recent days have just one miss, which is there for the visitor to fill in.
 const recent_days = 35
@@ -35,7 +41,7 @@ fn make_example(today: Day) -> Tracker {
 
   // The pauses name their habits, so that they never cover one that the visitor adds.
   ids = tracker.habits.map(habit => habit.id)
-  for (reason, first, last) in [("Flu", -110, -104), ("Lisbon", -18, -14), ("Cabin trip", 11, 13)] {
+  for (reason, first, last) in made_up_pauses {
     tracker.add_pause(Pause {
       reason,
       first: monday + first,

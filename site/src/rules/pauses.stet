@@ -58,3 +58,21 @@ pub fn Pause.cut_short(self, day: Day) -> Pause? {
 
   if day <= @first { none } else { Pause { ..self, last: min(@last, day - 1) } }
 }
+
+// Returns the part of the pause that's for some habits, from one day until just before another.
+pub fn Pause.part(self, habit_ids: [Int], from: Int, until: Day) -> Pause? {
+  claim every id: Int {
+    every day: Int {
+      (result is some(part) and part.covers(id, day))
+        == (habit_ids.has(id) and from <= day < until and @covers(id, day))
+    }
+  }
+
+  (first, last) = (max(@first, from), min(@last, until - 1))
+  ids = habit_ids.filter(id => @applies_to(id))
+  if first > last or ids.is_empty() {
+    none
+  } else {
+    Pause { ..self, first, last, scope: :only(ids) }
+  }
+}

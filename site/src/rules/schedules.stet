@@ -71,6 +71,20 @@ pub fn Timeline.latest(self) -> Change {
   @changes.last() else Change { from: @start, schedule: @first }
 }
 
+// Returns the timeline of a habit that begins on this day instead.
+pub fn Timeline.starting_on(self, start: Day) -> Timeline {
+  claim result.start == start
+  claim every day: Day {
+    if day >= start { result.on(day) == @current(day) }
+  }
+
+  Timeline {
+    start,
+    first: @current(start),
+    changes: @changes.filter(change => change.from > start),
+  }
+}
+
 // Stretches the first schedule back to an earlier day.
 pub fn Timeline.start_by(edit self, start: Day) {
   claim @start == min(start, old @start)

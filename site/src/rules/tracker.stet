@@ -1,6 +1,6 @@
 // Everything that's saved, and every way in which it can change.
 import json { Json }
-import ./clearing { Used, made_on, used_habits }
+import ./clearing { Used, is_used, made_on, made_own, pauses_to_keep, used_habits }
 import ./days { Day }
 import ./fairness { always_judged_alike, differ_only_that_week, has_no_new_misses, judged_alike }
 import ./goals { scored_alike }
@@ -155,7 +155,10 @@ pub fn Tracker.mark_as_example(edit self, today: Day) {
 pub fn Tracker.clear_example(edit self, given_up: [Used]) {
   claim fails == (used_habits(old self) != given_up)
   claim if fails { identical(self, old self) }
-  claim if succeeds { identical(@habits, old @habits.filter(habit => not habit.is_example)) }
+  claim if succeeds {
+    identical(@habits, old @habits.filter(habit => not habit.is_example))
+  }
+
   claim keeps_paused_days(old self, self)
   claim keeps_verdicts(old self, self)
 
@@ -171,6 +174,19 @@ pub fn Tracker.clear_example(edit self, given_up: [Used]) {
   if used_habits(self) != given_up { fail Refusal.example_changed }
   @remove_example()
   proof the_rest_are_judged_as_before(old self, self)
+}
+
+// Makes the example habits that the person has used their own, and removes the example's others.
+pub fn Tracker.keep_mine(edit self, today: Day) {
+  before = copy self
+  @pauses = pauses_to_keep(before, today)
+  @habits = before.habits.map(habit => if is_used(before, habit) {
+    made_own(before, habit, today)
+  } else {
+    habit
+  })
+
+  @remove_example()
 }
 
 fn Tracker.remove_example(edit self) {

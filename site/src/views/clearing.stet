@@ -31,6 +31,9 @@ pub view ClearingQuestion() {
   >
     <h2 id="clearing-title">"Keep what’s yours?"</h2>
     <p id="clearing-used">{used_text(@used)}</p>
+    <p class="muted">
+      "What you keep loses its made-up history, and the rest of the example goes."
+    </p>
     <footer>
       <button
         class="ghost danger apart"
@@ -38,9 +41,15 @@ pub view ClearingQuestion() {
       >
         "Clear the whole example"
       </button>
-      <button autofocus on.click={dialogs.close()}>"Cancel"</button>
+      <button on.click={dialogs.close()}>"Cancel"</button>
+      <button autofocus class="primary" on.click={keep_mine()}>"Keep mine"</button>
     </footer>
   </dialog.AlertDialog>
+}
+
+fn keep_mine() {
+  store.keep_mine()
+  dialogs.close()
 }
 
 fn used_text(used: [Used]) -> Text {

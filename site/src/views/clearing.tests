@@ -1,5 +1,5 @@
 import test_tabs { BrowserTab, css, open_tab, wait }
-import ../fixtures { march, open_on_friday, swim_unheard }
+import ../fixtures { march, open_on, open_on_friday, streaks_shown, swim_unheard, wall_row }
 import ../rules/example { example_tracker }
 
 with test_tabs
@@ -19,13 +19,18 @@ fn use_for_three_days() -> BrowserTab {
 
 fn question(tab: BrowserTab) -> Text? { tab.texts(css("dialog p")).first() }
 
+fn clear_keeping_mine(tab: BrowserTab) {
+  tab.click("Clear the example")
+  tab.click("Keep mine")
+}
+
 test "clearing the example asks first about my check marks" {
   tab = use_for_three_days()
   tab.click("Clear the example")
   expect question(tab) == "You’ve used Stretch and Swim, with 4 check marks of your own."
 }
 
-test "canceling changes nothing, and one Undo takes back clearing it all" {
+test "canceling changes nothing, and one Undo takes back either way of clearing" {
   set_time_limit(120s)
   tab = use_for_three_days()
   saved = tab.stored(:unsent, "habits")
@@ -36,6 +41,9 @@ test "canceling changes nothing, and one Undo takes back clearing it all" {
   tab.click("Clear the whole example")
   expect question(tab) is none and tab.is_visible("What would you like to keep up?")
   tab.click("Undo")
+  expect tab.stored(:unsent, "habits") == saved
+  clear_keeping_mine(tab)
+  tab.click("Undo the last change")
   expect tab.stored(:unsent, "habits") == saved
 }
 
@@ -71,4 +79,39 @@ test "the question goes if another tab clears the example" {
   for tab in tabs { tab.click("Clear the example") }
   tabs[1].click("Clear the whole example")
   expect question(tabs[0]) is none
+}
+
+test "a habit that I keep begins at my first check mark, with nothing that was made up" {
+  set_time_limit(120s)
+  tab = use_for_three_days()
+  clear_keeping_mine(tab)
+  for _ in 0..2 {
+    expect tab.texts(css(".wall .name :is(strong, small)"))
+      == ["Stretch", "Every day", "Swim", "3 times a week"]
+    expect wall_row(tab, 1) == "_______ _______ _______ xxx>>>>"
+    expect wall_row(tab, 2) == "_______ _______ _______ _x.>>>>"
+    expect streaks_shown(tab) == ["3/3", "1/1"] and tab.texts(css(".score")) == ["1 of 3"]
+    expect tab.is_visible("2 needed with 5 days left. Can wait until Saturday")
+    expect tab.count(css(".pauses :is(li, summary)")) == 0
+      and not tab.is_visible("Clear the example")
+    tab.reload()
+  }
+}
+
+test "keeping mine during a made-up pause leaves just its past days paused" {
+  var tracker = example_tracker(march(1))
+  for day in 1..=11 { tracker.check(1, march(day), march(day)) }
+  tab = open_on(march(13), tracker)
+  clear_keeping_mine(tab)
+  expect wall_row(tab, 1) == "_______ _______ xxxxxxx xxxx~?>"
+  expect streaks_shown(tab) == ["11/11"]
+}
+
+test "keeping mine keeps a check mark that the question left out" {
+  tab = open_on_friday(example_tracker(march(5)))
+  tab.click("Stretch today")
+  tab.click("Clear the example")
+  swim_unheard(tab)
+  tab.click("Keep mine")
+  expect tab.is_checked("Stretch today") and tab.is_checked("Swim today")
 }
