@@ -1,6 +1,6 @@
 // Tells what a person has done with the example from what was made up.
 import ./days { Day, monday_of }
-import ./example { habit_count, made_up_pauses, weeks_lived }
+import ./example { made_up_habits, made_up_pauses, weeks_lived }
 import ./habits { Habit }
 import ./pauses { Pause }
 import ./tracker { Tracker }
@@ -21,8 +21,13 @@ pub fn own_checks(tracker: Tracker, habit: Habit) -> Set<Day> {
   habit.checks.filter(day => day >= first)
 }
 
+fn has_new_name(habit: Habit) -> Bool {
+  (label, _) = made_up_habits.get(habit.id - 1) else return true
+  habit.label.name != label.name
+}
+
 pub fn is_used(tracker: Tracker, habit: Habit) -> Bool {
-  habit.is_example and not own_checks(tracker, habit).is_empty()
+  habit.is_example and (has_new_name(habit) or not own_checks(tracker, habit).is_empty())
 }
 
 // Returns what clearing has to ask about.
@@ -45,7 +50,7 @@ pub fn is_made_up(tracker: Tracker, pause: Pause) -> Bool {
   monday = monday_of(made_on(tracker))
   made_up_pauses.has((pause.reason, pause.first - monday, pause.last - monday))
     and pause.scope != :every_habit
-    and tracker.habits.all(habit => pause.applies_to(habit.id) == (habit.id <= habit_count))
+    and tracker.habits.all(habit => pause.applies_to(habit.id) == (habit.id <= made_up_habits.size))
 }
 
 // The example's habits keep just the days of a made-up pause that they've really lived through. A

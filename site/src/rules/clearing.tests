@@ -106,3 +106,14 @@ test "a habit that was renamed in an older save keeps its year and its pauses, e
   expect tracker.habits[0] == before.habits[0]
   expect tracker.pauses == before.pauses.map(pause => Pause { ..pause, scope: :only([1]) })
 }
+
+test "a new name is asked about, and a new look or schedule isn't" {
+  var tracker = example_tracker(monday)
+  tracker.relabel(1, Label { name: "Stretch", color: :gold })
+  tracker.replan(2, Change { from: monday, schedule: :daily }, monday)
+  tracker.relabel(4, Label { name: "Swim" })
+  expect used_habits(tracker).map(used => used.id) == [4]
+  expect tracker.clear_example([]) fails :example_changed
+  tracker.clear_example(used_habits(tracker))
+  expect tracker.habits == []
+}

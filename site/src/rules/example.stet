@@ -4,11 +4,19 @@ import ./days { Day, monday_of }
 import ./habits { Label }
 import ./judging { Logbook }
 import ./pauses { Pause }
+import ./schedules { Schedule }
 import ./tracker { Tracker }
 
-// Clearing knows a saved example by these, so it would need the old values if they were changed.
+// Clearing knows a saved example by these three, so it would need the old values if they changed.
 pub const weeks_lived = 52
-pub const habit_count = 4
+
+// The habits' ids count from 1, in this order.
+pub const made_up_habits: List<(Label, Schedule)> = [
+  (Label { name: "Stretch", symbol: :stretch }, :daily),
+  (Label { name: "Swim", symbol: :swim, color: :blue }, :weekly(2)),
+  (Label { name: "Call home", symbol: :phone, color: :pink }, :on_days([7])),
+  (Label { name: "Read", symbol: :book, color: :violet }, :daily),
+]
 
 // Each has its reason, and its first and last days, counted from the Monday of the first visit.
 pub const made_up_pauses: List<(Text, Int, Int)> = [
@@ -31,10 +39,8 @@ fn make_example(today: Day) -> Tracker {
   if Day.of(start) is none or Day.of(monday + 13) is none { return Tracker() }
 
   var tracker = Tracker()
-  stretch = tracker.add_habit(Label { name: "Stretch", symbol: :stretch }, :daily, start)
-  swim = tracker.add_habit(Label { name: "Swim", symbol: :swim, color: :blue }, :weekly(2), start)
-  tracker.add_habit(Label { name: "Call home", symbol: :phone, color: :pink }, :on_days([7]), start)
-  book = tracker.add_habit(Label { name: "Read", symbol: :book, color: :violet }, :daily, start)
+  for (label, schedule) in made_up_habits { tracker.add_habit(label, schedule, start) }
+  (stretch, swim, book) = (1, 2, 4)
   tracker.reschedule(swim, :weekly(3), monday - 84, start)
   tracker.reschedule(book, :weekly(5), monday - 7, start)
   tracker.mark_as_example(today)

@@ -199,17 +199,14 @@ fn Tracker.remove_example(edit self) {
   @example_made_on = none
 }
 
-// An example habit that's given a new name becomes the person's own.
 pub fn Tracker.relabel(edit self, id: Int, label: Label) {
   claim fails == not (old self).has_habit(id)
   claim changes_only(id, old self, self)
   claim every at, before in old @habits {
-    is_example = before.is_example and label.name == before.label.name
-    before.id != id or @habits[at] == Habit { ..before, label, is_example }
+    before.id != id or @habits[at] == Habit { ..before, label }
   }
 
   edit habit = @habits[@position_of(id)]
-  if label.name != habit.label.name { habit.is_example = false }
   habit.label = label
 }
 

@@ -1,5 +1,7 @@
 import test_tabs { BrowserTab, css, open_tab, wait }
-import ../fixtures { march, open_on, open_on_friday, streaks_shown, swim_unheard, wall_row }
+import ../fixtures {
+  begin_editing, march, open_on, open_on_friday, streaks_shown, swim_unheard, wall_row,
+}
 import ../rules/example { example_tracker }
 
 with test_tabs
@@ -114,4 +116,18 @@ test "keeping mine keeps a check mark that the question left out" {
   swim_unheard(tab)
   tab.click("Keep mine")
   expect tab.is_checked("Stretch today") and tab.is_checked("Swim today")
+}
+
+test "a renamed habit is asked about, and is kept without its made-up streak or trip" {
+  tab = open_tab("/")
+  begin_editing(tab, "Read")
+  tab.type("Name", "Piano")
+  tab.click("Save")
+  tab.click("Clear the example")
+  expect question(tab) == "You’ve used Piano, with 0 check marks of your own."
+  tab.click("Keep mine")
+  expect tab.texts(css(".wall strong")) == ["Piano"] and streaks_shown(tab) == ["0/0"]
+  expect wall_row(tab, 4) == "_______ _______ _______ .>>>>>>"
+  expect tab.count(css(".pauses :is(li, summary)")) == 0
+  expect tab.texts(css(".advice")) == ["5 needed with 7 days left. Can wait until Wednesday"]
 }

@@ -138,8 +138,9 @@ test "clearing the example keeps a habit that the visitor added or renamed" {
   tab.type("Name", "Row")
   tab.click("Save")
   tab.click("Clear the example")
+  tab.click("Keep mine")
   expect tab.texts(css(".wall strong")) == ["Row", "Floss"]
-  expect tab.texts(css(".pauses small")) == ["Mar 12 – Mar 14 · 3 days · Row"]
+  expect tab.texts(css(".pauses small")) == []
 }
 
 test "a form that's left open past midnight can still rename a habit" {
