@@ -30,9 +30,16 @@ claim before Tracker.replan(_, _, _, today) {
   any DeviceCalendar.today returned day { day == today }
 }
 
-// Nothing else edits a schedule, apart from making up the example's past.
+// Nothing else edits a schedule, apart from making up the example's past or cutting it off.
 claim never uses Timeline.change except [Tracker.replan, example.example_tracker]
 claim never uses Timeline.new except [Tracker.add_habit, Tracker.replan, example.example_tracker]
+
+// Only keeping an example habit cuts off a habit's past, and it too goes by the device's date.
+claim never uses Timeline.starting_on except [Tracker.keep_mine]
+
+claim before Tracker.keep_mine(_, today) {
+  any DeviceCalendar.today returned day { day == today }
+}
 
 // Moving a start into the past can add misses, so it's done only once the person has agreed.
 claim before Tracker.start_earlier { dialog.confirm returned true }

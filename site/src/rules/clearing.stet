@@ -8,6 +8,8 @@ import ./tracker { Tracker }
 // The made-up history ends on the day before this one. An older save tells only the week, by where
 // its habits begin. So its Monday stands in, which errs toward keeping check marks.
 pub fn made_on(tracker: Tracker) -> Int {
+  claim if tracker.example_made_on is some(day) { result == day }
+
   if tracker.example_made_on is some(day) { return day }
   starts = tracker.habits.filter(habit => habit.is_example).map(habit => habit.timeline.start)
   (starts.max() else 0) + 7 * weeks_lived
@@ -16,7 +18,7 @@ pub fn made_on(tracker: Tracker) -> Int {
 // An example habit that the person has used, with just the check marks that are their own.
 pub data Used { id: Int, name: Text, checks: Set<Day> }
 
-pub fn own_checks(tracker: Tracker, habit: Habit) -> Set<Day> {
+fn own_checks(tracker: Tracker, habit: Habit) -> Set<Day> {
   first = made_on(tracker)
   habit.checks.filter(day => day >= first)
 }
@@ -26,7 +28,7 @@ fn has_new_name(habit: Habit) -> Bool {
   habit.label.name != label.name
 }
 
-pub fn is_used(tracker: Tracker, habit: Habit) -> Bool {
+fn is_used(tracker: Tracker, habit: Habit) -> Bool {
   habit.is_example and (has_new_name(habit) or not own_checks(tracker, habit).is_empty())
 }
 
@@ -37,8 +39,32 @@ pub fn used_habits(tracker: Tracker) -> List<Used> {
     .map(habit => Used { id: habit.id, name: habit.label.name, checks: own_checks(tracker, habit) })
 }
 
-// Returns an example habit as it would be if the person had added it themselves.
+// Returns a used habit as it would be if the person had added it themselves, and any other as it
+// is.
 pub fn made_own(tracker: Tracker, habit: Habit, today: Day) -> Habit {
+  spec is_kept = habit.is_example
+    and (has_new_name(habit) or any day in habit.checks { day >= made_on(tracker) })
+  claim is_kept or identical(result, habit)
+  claim result.id == habit.id and result.label == habit.label
+  claim if is_kept {
+    not result.is_example and every day: Day {
+      result.checks.has(day) == (habit.checks.has(day) and day >= made_on(tracker))
+    }
+  }
+
+  // It begins at its first check mark or today, whichever is sooner, with the schedules that it
+  // had.
+  claim if is_kept {
+    first = result.timeline.start
+    (first == today or (first < today and result.checks.has(first)))
+      and every day in result.checks { first <= day }
+  }
+
+  claim every day: Day {
+    if day >= result.timeline.start { result.timeline.on(day) == habit.timeline.current(day) }
+  }
+
+  if not is_used(tracker, habit) { return habit }
   checks = own_checks(tracker, habit)
   start = min(checks.keys().min() else today, today)
   Habit { ..habit, timeline: habit.timeline.starting_on(start), checks, is_example: false }
@@ -46,7 +72,7 @@ pub fn made_own(tracker: Tracker, habit: Habit, today: Day) -> Habit {
 
 // A pause is known by its value, so one with another reason, other days or other habits is the
 // person's own. The example's habits have the first ids, and some may have been deleted.
-pub fn is_made_up(tracker: Tracker, pause: Pause) -> Bool {
+fn is_made_up(tracker: Tracker, pause: Pause) -> Bool {
   monday = monday_of(made_on(tracker))
   made_up_pauses.has((pause.reason, pause.first - monday, pause.last - monday))
     and pause.scope != :every_habit
@@ -55,18 +81,37 @@ pub fn is_made_up(tracker: Tracker, pause: Pause) -> Bool {
 
 // The example's habits keep just the days of a made-up pause that they've really lived through. A
 // habit that left the example in an older save, by being renamed, keeps all of it.
-pub fn pauses_to_keep(tracker: Tracker, today: Day) -> List<Pause> {
-  ids = tracker.habits.filter(habit => habit.is_example).map(habit => habit.id)
-  var kept = List<Pause>()
-  for pause in tracker.pauses {
-    if not is_made_up(tracker, pause) {
-      kept.push(pause)
-      continue
-    }
+spec fn goes_on_covering(tracker: Tracker, pause: Pause, id: Int, day: Int, today: Day) -> Bool {
+  is_example = any habit in tracker.habits { habit.id == id and habit.is_example }
+  pause.covers(id, day)
+    and (not is_example or not is_made_up(tracker, pause) or made_on(tracker) <= day < today)
+}
 
-    if pause.without(ids) is some(for_others) { kept.push(for_others) }
-    if pause.part(ids, made_on(tracker), today) is some(lived) { kept.push(lived) }
+pub spec fn stays_paused(tracker: Tracker, id: Int, day: Int, today: Day) -> Bool {
+  any pause in tracker.pauses { goes_on_covering(tracker, pause, id, day, today) }
+}
+
+pub fn pauses_to_keep(tracker: Tracker, today: Day) -> List<Pause> {
+  claim every id: Int {
+    every day: Int {
+      result.any(pause => pause.covers(id, day)) == stays_paused(tracker, id, day, today)
+    }
   }
 
-  kept
+  tracker.pauses.flat_map(pause => what_remains(tracker, pause, today))
+}
+
+fn what_remains(tracker: Tracker, pause: Pause, today: Day) -> List<Pause> {
+  claim every id: Int {
+    every day: Int {
+      result.any(part => part.covers(id, day)) == goes_on_covering(tracker, pause, id, day, today)
+    }
+  }
+
+  if not is_made_up(tracker, pause) { return [pause] }
+  ids = tracker.habits.filter(habit => habit.is_example).map(habit => habit.id)
+  var parts = List<Pause>()
+  if pause.without(ids) is some(for_others) { parts.push(for_others) }
+  if pause.part(ids, made_on(tracker), today) is some(lived) { parts.push(lived) }
+  parts
 }

@@ -1,6 +1,6 @@
 // Everything that's saved, and every way in which it can change.
 import json { Json }
-import ./clearing { Used, is_used, made_on, made_own, pauses_to_keep, used_habits }
+import ./clearing { Used, made_on, made_own, pauses_to_keep, stays_paused, used_habits }
 import ./days { Day }
 import ./fairness { always_judged_alike, differ_only_that_week, has_no_new_misses, judged_alike }
 import ./goals { scored_alike }
@@ -178,15 +178,48 @@ pub fn Tracker.clear_example(edit self, given_up: [Used]) {
 
 // Makes the example habits that the person has used their own, and removes the example's others.
 pub fn Tracker.keep_mine(edit self, today: Day) {
+  claim identical(
+    @habits,
+    old @habits
+      .map(habit => made_own(old self, habit, today))
+      .filter(habit => not habit.is_example),
+  )
+
+  // No check mark that's dated after the made-up history is lost, or left before its habit's start.
+  claim every habit in old @habits {
+    every day in habit.checks {
+      if habit.is_example and day >= made_on(old self) {
+        any kept in @habits {
+          kept.id == habit.id and kept.is_checked(day) and kept.timeline.start <= day
+        }
+      }
+    }
+  }
+
+  // A day stays paused, unless the pause was made up and the day wasn't lived through.
+  claim every habit in @habits {
+    every day: Int {
+      @logbook(habit).is_paused(day) == stays_paused(old self, habit.id, day, today)
+    }
+  }
+
+  // The habits that weren't in the example are untouched.
+  claim every habit in old @habits {
+    habit.is_example
+      or (@habits.has(habit) and always_judged_alike((old self).logbook(habit), @logbook(habit)))
+  }
+
   before = copy self
   @pauses = pauses_to_keep(before, today)
-  @habits = before.habits.map(habit => if is_used(before, habit) {
-    made_own(before, habit, today)
-  } else {
-    habit
-  })
-
+  @habits = before.habits.map(habit => made_own(before, habit, today))
   @remove_example()
+  prove every habit in before.habits {
+    habit.is_example or always_judged_alike(before.logbook(habit), @logbook(habit))
+  } by {
+    if not habit.is_example {
+      fairness.only_the_days_matter(before.logbook(habit), @logbook(habit))
+    }
+  }
 }
 
 fn Tracker.remove_example(edit self) {
