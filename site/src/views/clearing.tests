@@ -131,3 +131,23 @@ test "a renamed habit is asked about, and is kept without its made-up streak or 
   expect tab.count(css(".pauses :is(li, summary)")) == 0
   expect tab.texts(css(".advice")) == ["5 needed with 7 days left. Can wait until Wednesday"]
 }
+
+test "an example that's never been changed is made afresh, so its history still isn't mine" {
+  tab = open_tab("/")
+  wait(48h)
+  if each(true, false) { tab.reload() }
+  expect wall_row(tab, 1).ends_with(" xx?>>>>")
+  tab.click("Stretch today")
+  tab.click("Clear the example")
+  expect question(tab) == "You’ve used Stretch, with 1 check mark of your own."
+}
+
+test "the question fits a phone, even with a long name, and opens on the safe answer" {
+  tab = open_tab("/")
+  tab.resize(320, 800)
+  begin_editing(tab, "Read")
+  tab.type("Name", "W".repeat(60))
+  tab.click("Save")
+  tab.click("Clear the example")
+  expect not tab.overflows_horizontally(css("dialog")) and tab.is_focused("Keep mine")
+}
