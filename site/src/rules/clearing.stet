@@ -39,8 +39,7 @@ pub fn used_habits(tracker: Tracker) -> List<Used> {
     .map(habit => Used { id: habit.id, name: habit.label.name, checks: own_checks(tracker, habit) })
 }
 
-// Returns a used habit as it would be if the person had added it themselves, and any other as it
-// is.
+// Returns a used habit as if the person had added it themselves, and any other as it is.
 pub fn made_own(tracker: Tracker, habit: Habit, today: Day) -> Habit {
   spec is_kept = habit.is_example
     and (has_new_name(habit) or any day in habit.checks { day >= made_on(tracker) })
@@ -52,8 +51,7 @@ pub fn made_own(tracker: Tracker, habit: Habit, today: Day) -> Habit {
     }
   }
 
-  // It begins at its first check mark or today, whichever is sooner, with the schedules that it
-  // had.
+  // It begins at its first check mark or today, whichever is sooner, and keeps its schedules.
   claim if is_kept {
     first = result.timeline.start
     (first == today or (first < today and result.checks.has(first)))
