@@ -43,7 +43,7 @@ fn take_step(tab: BrowserTab, step: Step) {
       choose_file(tab, json.encode(three_habits()).bytes)
       tab.click("Restore")
     }
-    :clear => tab.click("Clear the example")
+    :clear => for target in ["Clear the example", "Clear the whole example"] { tab.click(target) }
     :check_with_no_room => {
       tab.set_storage_full(true)
       tab.click("Stretch today")
