@@ -50,7 +50,8 @@ pub fn mark_at(tab: BrowserTab, selector: Str) -> Text {
 pub fn wall_row(tab: BrowserTab, id: Int) -> Text {
   weeks = List.filled_by(tab.count(css("#habit-{id} .week")), week => {
     selector = "#habit-{id} .week:nth-child({week + 1})"
-    List.filled_by(7, day => mark_at(tab, "{selector} .day:nth-child({day + 1}) .tile")).join("")
+    days = tab.count(css("{selector} .day"))
+    List.filled_by(days, day => mark_at(tab, "{selector} .day:nth-child({day + 1}) .tile")).join("")
   })
 
   weeks.join(" ")

@@ -28,12 +28,15 @@ const first_monday = 4
 const last_monday = 376_191
 
 // Returns where a run of weeks begins, once it's been moved to lie within the years 1970 to 2999.
-pub fn fit_weeks(monday: Int, week_count: Int) -> Day {
-  require weekday(monday) == 1 and 1 <= week_count <= 53
-  claim weekday(result) == 1 and Day.of(result + 7 * week_count - 1) is not none
-  claim if 0 <= monday <= 376_200 - 7 * week_count { result == monday }
+pub fn fit_weeks(first: Int, week_count: Int) -> Day {
+  require 1 <= week_count <= 53
+  claim if weekday(first) == 1 { weekday(result) == 1 }
+  claim Day.of(next_monday(result + 7 * week_count - 1) - 1) is not none
+  claim if monday_of(first) >= 0 and next_monday(first + 7 * week_count - 1) <= 376_200 {
+    result == first
+  }
 
-  monday.clamp(first_monday, last_monday - 7 * (week_count - 1))
+  first.clamp(first_monday, last_monday - 7 * (week_count - 1))
 }
 
 pub fn day_of(date: Date) -> Day? { Day.of(date.day_number()) }

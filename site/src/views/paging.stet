@@ -1,18 +1,18 @@
-// Which weeks the wall is showing.
+// Which days the wall is showing.
 import ../now
 import ../rules/days { Day, fit_weeks, monday_of }
 
 var window_width = Window.size().0
-var weeks_ahead = 0
+var days_ahead = 0
 
 pub live week_count = weeks_that_fit(@window_width)
 
-// Where the wall begins when this week is its last.
-live home = monday_of(now.today) - 7 * (@week_count - 1)
+// Where the wall begins when it opens. A phone has room for only seven days, so they end today.
+live home = if @week_count == 1 { now.today - 6 } else { monday_of(now.today) - 7 * (@week_count - 1) }
 
-pub live first = fit_weeks(@home + 7 * @weeks_ahead, @week_count)
+pub live first = fit_weeks(@home + @days_ahead, @week_count)
 pub live last: Day = @first + 7 * @week_count - 1
-pub live is_at_this_week = @weeks_ahead == 0
+pub live is_at_this_week = @days_ahead == 0
 
 table weeks_that_fit(width: Int) -> Int {
   0..=719    => 1
@@ -25,9 +25,9 @@ pub fn go_earlier() { turn_to(@first - 7 * @week_count) }
 
 pub fn go_later() { turn_to(@first + 7 * @week_count) }
 
-fn turn_to(monday: Int) { @weeks_ahead = (fit_weeks(monday, @week_count) - @home) / 7 }
+fn turn_to(day: Int) { @days_ahead = fit_weeks(day, @week_count) - @home }
 
-pub fn go_to_this_week() { @weeks_ahead = 0 }
+pub fn go_to_this_week() { @days_ahead = 0 }
 
 // The day is at most one page away.
 pub fn bring_into_view(day: Day) {

@@ -1,5 +1,5 @@
 .strip { display: flex; overflow-x: clip }
-.week { position: relative; display: grid; flex: 1; grid-template-columns: repeat(7, minmax(0, 1fr)) }
+.week { position: relative; display: grid; flex-basis: 0; grid-auto-columns: minmax(0, 1fr); grid-auto-flow: column }
 .week + .week { box-shadow: -1px 0 var(--border) }
 .day { position: relative; display: grid; padding: 1.2rem 0 }
 .day.is-today { background: var(--highlight) }
@@ -11,7 +11,10 @@
 .in-streak:is(.is-today, :has(+ .day:not(.in-streak)))::before { border-start-end-radius: 34%; border-end-end-radius: 34% }
 
 .score, .new-schedule { position: absolute; font-size: .6875rem; line-height: 1rem; white-space: nowrap; pointer-events: none }
-.score { inset: auto 0 .1rem; color: var(--muted-foreground); text-align: center }
+.score { inset: auto 0 .1rem; display: flex; justify-content: safe center; color: var(--muted-foreground) }
+
+/* A score that's wider than the days showing of its week runs toward the middle of the wall. */
+.week:last-child .score { flex-direction: row-reverse }
 .score.met { color: var(--tint); font-weight: 600 }
 
 .new-schedule {
@@ -24,11 +27,11 @@
 }
 
 /* Near the end of the wall, the label goes before its line, or it would be cut off. */
-.week:last-child .day:nth-child(n + 6) .new-schedule { right: calc(100% - 1px); left: auto; border-right: 2px solid var(--foreground); border-left: 0 }
-.week:last-child .day:nth-child(n + 6) .new-schedule::after { content: " →" / "" }
+.new-schedule.before { right: calc(100% - 1px); left: auto; border-right: 2px solid var(--foreground); border-left: 0 }
+.new-schedule.before::after { content: " →" / "" }
 
 @media (width < 720px) {
   .day { padding-block: 1.1rem }
   .day.is-today { background: none }
-  .week:not(:has(.new-schedule)) .day { padding-top: .5rem }
+  .strip:not(:has(.new-schedule)) .day { padding-top: .5rem }
 }

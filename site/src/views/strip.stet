@@ -1,7 +1,7 @@
 // One habit's days on the wall.
 import widgets/dialog
 import ../now
-import ../rules/days { Day }
+import ../rules/days { Day, monday_of }
 import ../rules/habits { Habit }
 import ../rules/judging { Logbook }
 import ../rules/tiles { Tile, tiles_between, week_score }
@@ -14,10 +14,12 @@ pub view Strip(log: Logbook) {
   live tiles = tiles_between(log, paging.first, paging.last, now.today)
 
   <div class="strip" role="group" aria-label="Days of {log.habit.label.name}">
-    for week in 0..@tiles.size / 7 {
-      <div class="week">
-        for tile in @tiles[7 * week..7 * week + 7] { <DayButton log={log} tile={tile}/> }
-        if week_score(log, @tiles[7 * week + 6].day, now.today) is some(score) {
+    // On a phone, only part of a week may be showing.
+    for monday in monday_of(paging.first)..=paging.last by 7 {
+      days = @tiles.filter(tile => monday_of(tile.day) == monday)
+      <div class="week" style.flex-grow="{days.size}">
+        for tile in days { <DayButton log={log} tile={tile}/> }
+        if week_score(log, monday + 6, now.today) is some(score) {
           <span class="score" class.met={score.done >= score.goal}>
             {wording.score_text(score)}
           </span>
@@ -50,7 +52,9 @@ view DayButton(log: Logbook, tile: Tile) {
       on.click={toggle(@habit, tile.day)}
     ></button>
     if @habit.timeline.changes.first_where(change => change.from == tile.day) is some(change) {
-      <span class="new-schedule">{wording.schedule_text(change.schedule)}</span>
+      <span class="new-schedule" class.before={paging.last - tile.day < 2}>
+        {wording.schedule_text(change.schedule)}
+      </span>
     }
   </div>
 }

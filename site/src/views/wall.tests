@@ -1,4 +1,4 @@
-import test_tabs { css }
+import test_tabs { css, open_blank_tab, wait }
 import ../fixtures { march, open_on_friday, streaks_shown, three_habits, wall_row }
 import ../rules/habits { Label }
 import ../rules/pauses { Pause }
@@ -66,15 +66,27 @@ test "a streak runs through a pause, whose check marks aren't counted" {
   expect tab.attribute("Swim, Feb 28: Paused", "data-tip") == "Sun, Feb 28 · Paused · Away"
 }
 
-test "a phone shows a week at a time, and a streak carries in from the weeks before" {
+test "a phone shows seven days at a time, and a streak carries in from the weeks before" {
   tab = open_on_friday(three_habits())
   tab.resize(390, 800)
-  expect wall_row(tab, 2) == ".x...>>" and tab.count(css("#habit-2 .in-streak")) == 5
+  expect wall_row(tab, 2) == "x. .x..." and tab.count(css("#habit-2 .in-streak")) == 7
+  expect tab.texts(css(".score")) == ["3 of 3", "1 of 3"]
   tab.click("Earlier")
-  expect wall_row(tab, 2) == "x.x..x."
+  expect wall_row(tab, 2) == "__ x.x.."
   tab.click("This week")
   tab.click("Later")
-  expect tab.texts(css(".range")) == ["Mar 8 – Mar 14"] and tab.count(css(".score")) == 0
+  expect tab.texts(css(".range")) == ["Mar 6 – Mar 12"] and tab.texts(css(".score")) == ["1 of 3"]
+}
+
+test "a phone opens on today and the six days before, with the example's miss" {
+  set_time_limit(120s)
+  (days_in, range) = each((0, "Feb 23 – Mar 1"), (5, "Feb 28 – Mar 6"), (6, "Mar 1 – Mar 7"))
+  tab = open_blank_tab()
+  tab.resize(390, 800)
+  wait(24h * days_in)
+  tab.visit("/")
+  expect tab.texts(css(".range")) == [range] and wall_row(tab, 1).replace(" ", "") == "x!xxxx?"
+  expect not tab.overflows_horizontally(css("html"))
 }
 
 test "habits can be put in any order, and a move that's abandoned changes nothing" {
