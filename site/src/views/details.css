@@ -8,3 +8,4 @@ dl { display: grid; grid-template-columns: repeat(auto-fit, minmax(7.5rem, 1fr))
 dl > div { display: block; padding: .7rem .9rem; border-radius: .9rem; background: var(--tint-faint) }
 dt { color: var(--muted-foreground); font-size: .8125rem }
 dd { margin: 0; color: var(--tint); font-size: 1.9rem; font-weight: 700; line-height: 1.2 }
+.counted { margin: -.75rem 0 0; font-size: .8125rem }

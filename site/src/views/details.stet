@@ -53,6 +53,7 @@ view Figures(standing: Standing) {
     <div><dt>"Days done"</dt><dd>"{@total.done}"</dd></div>
     <div><dt>"Kept"</dt><dd>{kept_text(@total)}</dd></div>
   </dl>
+  <p class="counted muted">"A streak counts check marks, and not days or weeks."</p>
 }
 
 fn kept_text(total: Tally) -> Text { total.percent_kept().map(percent => "{percent}%") else "–" }

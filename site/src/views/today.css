@@ -31,7 +31,9 @@ li { margin: 0 }
 strong { margin-inline-end: .2rem; font-size: 1rem }
 small, .advice { color: var(--muted-foreground); font-size: .8125rem }
 .must .item:not(:has(:checked)) .advice { color: var(--urgent) }
-.streak { display: flex; gap: .15rem; align-items: center; color: var(--tint) }
+.streak { display: grid; grid-template-columns: auto auto; gap: 0 .15rem; place-items: center start; color: var(--tint) }
+.streak > :global(svg) { justify-self: end }
+.counted { grid-column: span 2; color: var(--muted-foreground); font-size: .6875rem; line-height: 1.2 }
 
 input {
   display: block;

@@ -102,6 +102,9 @@ view Item(standing: Standing) {
         <Icon name={icons.flame}/>
         <span class="sr-only">"Streak: "</span>
         <b>"{standing.streaks.current}"</b>
+        <span class="counted">
+          if standing.streaks.current == 1 { "check mark" } else { "check marks" }
+        </span>
       </span>
     }
     if @is_open {

@@ -129,3 +129,11 @@ test "a day that's a week away is given by its date, since its name is today's" 
 
   expect open_on_friday(tracker).texts(css(".off .advice")) == ["Starts Thursday", "Starts Mar 12"]
 }
+
+test "the page says that a streak counts check marks" {
+  tab = open_on_friday(three_habits())
+  expect tab.texts(css(".item .counted")) == ["check marks", "check marks", "check mark"]
+  expect tab.is_visible("Streak, which counts check marks")
+  tab.click("Open Swim")
+  expect tab.is_visible("A streak counts check marks, and not days or weeks.")
+}

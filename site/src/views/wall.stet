@@ -105,7 +105,7 @@ view Legend() {
     for verdict in [Verdict.done, :due, :rest, :missed, :paused] {
       <li><span class="tile is-{verdict.name}"></span>{wording.verdict_text(verdict)}</li>
     }
-    <li><span class="ribbon"></span>"Streak"</li>
+    <li><span class="ribbon"></span>"Streak, which counts check marks"</li>
     <li><span class="divider"></span>"New schedule"</li>
   </ul>
 }
