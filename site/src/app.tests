@@ -2,13 +2,14 @@ import test_tabs { css, open_tab }
 import ./fixtures { march, open_on_friday, streaks_shown, three_habits }
 import ./rules/habits { Label }
 import ./rules/pauses { Pause }
+import ./rules/schedules { Schedule }
 import ./rules/tracker { Tracker }
 
 with test_tabs
 
 test "the page fits each width of window, even with a long name" {
   var tracker = three_habits()
-  tracker.add_habit(Label { name: "W".repeat(60) }, :daily, march(1))
+  tracker.add_habit(Label { name: "W".repeat(60) }, Schedule(:daily), march(1))
   tab = open_on_friday(tracker)
   for width in [320, 719, 720, 940, 1160] {
     tab.resize(width, 800)
@@ -21,7 +22,7 @@ test "ten years of a dozen habits are counted" {
   start = march(1) - 520 * 7
   var tracker = Tracker()
   for number in 0..12 {
-    id = tracker.add_habit(Label { name: "Habit {number}" }, :weekly(5), start)
+    id = tracker.add_habit(Label { name: "Habit {number}" }, Schedule(:weekly(5)), start)
     for day in start..march(5) { tracker.check(id, day, march(5)) }
   }
 

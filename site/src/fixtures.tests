@@ -4,6 +4,7 @@ import test_tabs { BrowserTab, css, open_blank_tab, wait }
 import ./rules/days { Day }
 import ./rules/habits { Label }
 import ./rules/judging { Verdict }
+import ./rules/schedules { Schedule }
 import ./rules/sketches { mark }
 import ./rules/tracker { Tracker }
 
@@ -18,9 +19,10 @@ pub fn march(day: Int) -> Day { 20_877 + day }
 //     Call home, Sun    ......x ....
 pub fn three_habits() -> Tracker {
   var tracker = Tracker()
-  stretch = tracker.add_habit(Label { name: "Stretch" }, :daily, march(-6))
-  swim = tracker.add_habit(Label { name: "Swim", color: :blue }, :weekly(3), march(-6))
-  call = tracker.add_habit(Label { name: "Call home", color: :pink }, :on_days([7]), march(-6))
+  stretch = tracker.add_habit(Label { name: "Stretch" }, Schedule(:daily), march(-6))
+  swim = tracker.add_habit(Label { name: "Swim", color: :blue }, Schedule(:weekly(3)), march(-6))
+  call =
+    tracker.add_habit(Label { name: "Call home", color: :pink }, Schedule(:on_days([7])), march(-6))
   for day in [-6, -5, -4, -3, -2, -1, 1, 2, 3, 4] { tracker.check(stretch, march(day), march(5)) }
   for day in [-6, -4, -1, 2] { tracker.check(swim, march(day), march(5)) }
   tracker.check(call, march(0), march(5))

@@ -4,6 +4,7 @@ import test_tabs { BrowserTab, css, open_tab, wait }
 import ./fixtures { begin_editing, march, three_habits, wall_row }
 import ./rules/habits { Label }
 import ./rules/pauses { Pause }
+import ./rules/schedules { Schedule }
 import ./rules/tracker { Tracker }
 
 with test_tabs, Calendar = FakeCalendar { day: march(5) }
@@ -140,7 +141,7 @@ test "Undo starts afresh if the date goes back, as after a flight west" {
 
 fn reading_from(start: Day) -> Tracker {
   var tracker = Tracker()
-  tracker.add_habit(Label { name: "Read" }, :daily, start)
+  tracker.add_habit(Label { name: "Read" }, Schedule(:daily), start)
   tracker
 }
 

@@ -4,14 +4,14 @@ import ./fixtures { begin_editing, march, open_on, streaks_shown, wall_row }
 import ./rules/days { Day }
 import ./rules/habits { Label }
 import ./rules/pauses { Pause }
-import ./rules/schedules { Quota }
+import ./rules/schedules { Quota, Schedule }
 import ./rules/tracker { Tracker }
 
 with test_tabs
 
 fn swimming(quota: Quota, start: Day) -> Tracker {
   var tracker = Tracker()
-  tracker.add_habit(Label { name: "Swim" }, :weekly(quota), start)
+  tracker.add_habit(Label { name: "Swim" }, Schedule(:weekly(quota)), start)
   tracker
 }
 
@@ -83,7 +83,7 @@ test "a paused day is no room for a quota that begins late" {
 
 test "a quota that's planned for late in the week doesn't lower today's goal" {
   var tracker = swimming(3, march(1))
-  tracker.reschedule(1, :weekly(5), march(7), march(1))
+  tracker.reschedule(1, Schedule(:weekly(5)), march(7), march(1))
   tab = open_on(march(2), tracker)
   expect card(tab) == "3 needed with 6 days left. Can wait until Friday"
   expect unmet(tab) == ["0 of 3"]
@@ -110,7 +110,7 @@ test "a card asks for no more if the rest of the week is paused" {
 
 test "the week isn't done if a planned schedule will make one of its days urgent" {
   var tracker = swimming(1, march(1))
-  tracker.reschedule(1, :daily, march(3), march(1))
+  tracker.reschedule(1, Schedule(:daily), march(3), march(1))
   tab = open_on(march(1), tracker)
   tab.click("Swim today")
   expect card(tab) == "Next due Wednesday" and met(tab) == ["1 of 1"]
@@ -120,7 +120,7 @@ test "the week isn't done if a planned schedule will make one of its days urgent
 
 test "a schedule that's planned for next week leaves this one done" {
   var tracker = swimming(1, march(1))
-  tracker.reschedule(1, :daily, march(8), march(1))
+  tracker.reschedule(1, Schedule(:daily), march(8), march(1))
   tab = open_on(march(1), tracker)
   tab.click("Swim today")
   expect card(tab) == "Done for the week"
@@ -131,7 +131,7 @@ test "a schedule that's planned for next week leaves this one done" {
 test "a pause doesn't cover the rest if a higher quota is planned for this week" {
   var tracker = swimming(2, march(1))
   tracker.add_pause(Pause { reason: "Away", first: march(2), last: march(2) })
-  tracker.reschedule(1, :weekly(3), march(4), march(1))
+  tracker.reschedule(1, Schedule(:weekly(3)), march(4), march(1))
   tab = open_on(march(1), tracker)
   tab.click("Swim today")
   expect card(tab) == "Next due Sunday"

@@ -4,11 +4,24 @@ import ./rules/agenda { next_urgent_day }
 import ./rules/days { Day, date_of }
 import ./rules/judging { Logbook, Verdict }
 import ./rules/progress { week_progress }
-import ./rules/schedules { Quota, Schedule, Weekdays }
+import ./rules/schedules { Quota, Rhythm, Schedule, Weekdays }
+import ./rules/targets { Quantity }
 import ./rules/tiles { Score, Tile }
 
 pub fn schedule_text(schedule: Schedule) -> Text {
-  match schedule {
+  how_often = rhythm_text(schedule.rhythm)
+  target = schedule.target else return how_often
+  "{amount_text(target.amount, target.unit)} · {how_often}"
+}
+
+pub fn number_text(number: Quantity) -> Text {
+  number.text().without_trailing_zeros().with_commas()
+}
+
+pub fn amount_text(amount: Quantity, unit: Str) -> Text { "{number_text(amount)} {unit}" }
+
+pub fn rhythm_text(rhythm: Rhythm) -> Text {
+  match rhythm {
     :daily => "Every day"
     :on_days(weekdays) => weekdays_text(weekdays)
     :weekly(1) => "Once a week"
@@ -55,7 +68,7 @@ pub fn advice(log: Logbook, today: Day) -> Text {
     return "{pause.reason}, through {coming_day_text(pause.last, today)}"
   }
 
-  if schedule is :weekly(quota) { return weekly_advice(log, quota, today) }
+  if schedule.rhythm is :weekly(quota) { return weekly_advice(log, quota, today) }
   if log.demand(today) == :urgent {
     return if log.is_done(today) { "Done for today" } else { "Due today" }
   }
@@ -120,7 +133,7 @@ fn grounds(log: Logbook, tile: Tile, today: Day) -> Text {
 
   rule = schedule_text(schedule)
   if tile.verdict == :done { return "{rule} · Streak of {tile.streak}" }
-  if tile.verdict is :missed | :due and schedule is :weekly(quota) {
+  if tile.verdict is :missed | :due and schedule.rhythm is :weekly(quota) {
     return "{rule} · {shortfall_text(log, quota, tile.day)}"
   }
 

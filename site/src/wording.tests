@@ -1,8 +1,14 @@
 import ./rules/schedules { Timeline }
 import ./rules/sketches { monday, sketch }
+import ./rules/targets { Target }
 import ./rules/tiles { week_score }
 
-expect schedule_text(:on_days([6, 7])) == "Weekends"
+expect rhythm_text(:on_days([6, 7])) == "Weekends"
+
+expect schedule_text(Schedule { rhythm: :daily, target: Target { amount: 10_000, unit: "steps" } })
+  == "10,000 steps · Every day"
+
+expect amount_text(0.8, "km") == "0.8 km"
 expect score_text(Score { done: 0, goal: 0 }) == "none needed"
 
 type Offset = Int where 0 <= it <= 6
@@ -26,9 +32,11 @@ test "a weekly card and its score agree with a plain model" (
   marks = days.filter(day => start <= day <= today and checked.has(day))
   drawn = days.map(day => ["~", "*", ".", "x"][Int(marks.has(day)) + 2 * Int(open.has(day))])
   var log = sketch(:daily, drawn.join(""))
-  log.habit.timeline = Timeline(monday + start, :daily)
-  log.habit.timeline.change(monday + first, :weekly(quota))
-  if planned > today { log.habit.timeline.change(monday + planned, :daily) }
+  log.habit.timeline = Timeline(monday + start, Schedule(:daily))
+  log.habit.timeline.change(monday + first, Schedule(:weekly(quota)))
+  if planned > today {
+    log.habit.timeline.change(monday + planned, Schedule(:daily))
+  }
 
   done = marks.filter(day => open.has(day))
   room = done.count(day => day < first) + open.count(day => day >= first)

@@ -1,13 +1,14 @@
 import ./habits { Label }
 import ./pauses { Pause }
+import ./schedules { Schedule }
 import ./sketches { monday, sketch }
 
 test "each habit is in one group" {
   var tracker = Tracker()
-  tracker.add_habit(Label { name: "Stretch" }, :daily, monday)
-  tracker.add_habit(Label { name: "Swim" }, :weekly(3), monday)
-  tracker.add_habit(Label { name: "Run" }, :daily, monday)
-  tracker.add_habit(Label { name: "Read" }, :daily, monday + 7)
+  tracker.add_habit(Label { name: "Stretch" }, Schedule(:daily), monday)
+  tracker.add_habit(Label { name: "Swim" }, Schedule(:weekly(3)), monday)
+  tracker.add_habit(Label { name: "Run" }, Schedule(:daily), monday)
+  tracker.add_habit(Label { name: "Read" }, Schedule(:daily), monday + 7)
   tracker.add_pause(Pause { reason: "Sprain", first: monday, last: monday + 9, scope: :only([3]) })
 
   thursday = plan_day(standings(tracker, monday + 3), monday + 3)
@@ -25,7 +26,7 @@ test "the next urgent day allows for check marks, pauses and planned changes" {
   expect next_urgent_day(sketch(:on_days([7]), "......~"), monday) == monday + 13
 
   var log = sketch(:weekly(1), "x")
-  log.habit.timeline.change(monday + 7, :daily)
+  log.habit.timeline.change(monday + 7, Schedule(:daily))
   expect next_urgent_day(log, monday) == monday + 7
 
   log.pauses.push(Pause { reason: "Abroad", first: monday, last: monday + 500 })

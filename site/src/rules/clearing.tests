@@ -1,7 +1,7 @@
 import json
 import ./example { example_tracker }
 import ./habits { Label }
-import ./schedules { Change, Timeline }
+import ./schedules { Change, Schedule, Timeline }
 import ./sketches { monday }
 
 // Returns the example as it was saved before its date was.
@@ -22,7 +22,7 @@ test "a check mark is mine from the day that the example was made" {
 test "an older save's example counts as made on that week's Monday" {
   days_in = each(0..7)
   var tracker = older_save(monday + days_in)
-  tracker.add_habit(Label { name: "Floss" }, :daily, monday + 30)
+  tracker.add_habit(Label { name: "Floss" }, Schedule(:daily), monday + 30)
   tracker.start_earlier(1, monday - 400, monday + 30)
   expect made_on(tracker) == monday
 }
@@ -30,10 +30,10 @@ test "an older save's example counts as made on that week's Monday" {
 test "a kept habit is just like one that I added on the day of its first check mark" {
   var tracker = example_tracker(monday + 5)
   var added = Tracker()
-  added.add_habit(tracker.label_of(1), :daily, monday + 5)
-  added.add_habit(tracker.label_of(2), :weekly(3), monday + 6)
+  added.add_habit(tracker.label_of(1), Schedule(:daily), monday + 5)
+  added.add_habit(tracker.label_of(2), Schedule(:weekly(3)), monday + 6)
   added.remove_habit(1)
-  plan = Change { from: monday + 20, schedule: :daily }
+  plan = Change { from: monday + 20, schedule: Schedule(:daily) }
   for day in [monday + 8, monday + 6] {
     tracker.check(2, day, monday + 9)
     added.check(2, day, monday + 9)
@@ -49,7 +49,7 @@ test "a kept habit begins today if its check marks are all later, as after a fli
   var tracker = example_tracker(monday)
   tracker.check(1, monday, monday)
   tracker.keep_mine(monday - 1)
-  expect tracker.habits[0].timeline == Timeline(monday - 1, :daily)
+  expect tracker.habits[0].timeline == Timeline(monday - 1, Schedule(:daily))
   expect tracker.habits[0].checks.keys() == [monday]
 }
 
@@ -71,7 +71,7 @@ test "a made-up pause stays if I changed anything about it" {
   )
 
   var tracker = example_tracker(monday)
-  tracker.add_habit(Label { name: "Floss" }, :daily, monday)
+  tracker.add_habit(Label { name: "Floss" }, Schedule(:daily), monday)
   tracker.check(1, monday, monday)
   tracker.remove_pause(cabin)
   tracker.add_pause(changed)
@@ -110,7 +110,7 @@ test "a habit that was renamed in an older save keeps its year and its pauses, e
 test "a new name is asked about, and a new look or schedule isn't" {
   var tracker = example_tracker(monday)
   tracker.relabel(1, Label { name: "Stretch", color: :gold })
-  tracker.replan(2, Change { from: monday, schedule: :daily }, monday)
+  tracker.replan(2, Change { from: monday, schedule: Schedule(:daily) }, monday)
   tracker.relabel(4, Label { name: "Swim" })
   expect used_habits(tracker).map(used => used.id) == [4]
   expect tracker.clear_example([]) fails :example_changed

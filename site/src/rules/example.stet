@@ -4,14 +4,14 @@ import ./days { Day, monday_of }
 import ./habits { Label }
 import ./judging { Logbook }
 import ./pauses { Pause }
-import ./schedules { Schedule }
+import ./schedules { Rhythm, Schedule }
 import ./tracker { Tracker }
 
 // Clearing knows a saved example by these three, so it would need the old values if they changed.
 pub const weeks_lived = 52
 
 // The habits' ids count from 1, in this order.
-pub const made_up_habits: List<(Label, Schedule)> = [
+pub const made_up_habits: List<(Label, Rhythm)> = [
   (Label { name: "Stretch", symbol: :stretch }, :daily),
   (Label { name: "Swim", symbol: :swim, color: :blue }, :weekly(2)),
   (Label { name: "Call home", symbol: :phone, color: :pink }, :on_days([7])),
@@ -39,10 +39,10 @@ fn make_example(today: Day) -> Tracker {
   if Day.of(start) is none or Day.of(monday + 13) is none { return Tracker() }
 
   var tracker = Tracker()
-  for (label, schedule) in made_up_habits { tracker.add_habit(label, schedule, start) }
+  for (label, rhythm) in made_up_habits { tracker.add_habit(label, Schedule(rhythm), start) }
   (stretch, swim, book) = (1, 2, 4)
-  tracker.reschedule(swim, :weekly(3), monday - 84, start)
-  tracker.reschedule(book, :weekly(5), monday - 7, start)
+  tracker.reschedule(swim, Schedule(:weekly(3)), monday - 84, start)
+  tracker.reschedule(book, Schedule(:weekly(5)), monday - 7, start)
   tracker.mark_as_example(today)
 
   // The pauses name their habits, so that they never cover one that the visitor adds.
@@ -74,7 +74,7 @@ fn live_through(edit tracker: Tracker, start: Day, today: Day) {
 }
 
 fn percent_chance(log: Logbook, day: Day, today: Day) -> Int {
-  match (log.demand(day), log.habit.timeline.on(day)) {
+  match (log.demand(day), log.habit.timeline.rhythm_on(day)) {
     (:urgent, _) => if today - day <= recent_days { 100 } else { 91 }
     (:can_wait, some(:weekly(quota))) if log.week_at(day, quota).needed() > 0 => 50
     else => 0

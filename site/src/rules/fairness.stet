@@ -23,15 +23,15 @@ spec fn skipped_between(log: Logbook, from: Int, to: Int) -> Int {
 
 pub proof fn set_days_are_urgent(log: Logbook, day: Day) {
   require not log.is_paused(day)
-  claim if log.habit.timeline.on(day) == :daily { log.demand(day) == :urgent }
-  claim if log.habit.timeline.on(day) is some(:on_days(weekdays)) {
+  claim if log.habit.timeline.rhythm_on(day) == :daily { log.demand(day) == :urgent }
+  claim if log.habit.timeline.rhythm_on(day) is some(:on_days(weekdays)) {
     (log.demand(day) == :urgent) == weekdays.has(weekday(day))
   }
 }
 
 // A weekly habit is urgent exactly when the check marks still needed equal or exceed the days left.
 pub proof fn urgent_when_days_run_out(log: Logbook, day: Day, quota: Quota) {
-  require log.habit.timeline.on(day) == :weekly(quota) and not log.is_paused(day)
+  require log.habit.timeline.rhythm_on(day) == :weekly(quota) and not log.is_paused(day)
 
   spec goal = quota - paused_between(log, monday_of(day), next_monday(day))
   spec needed = goal - done_between(log, monday_of(day), day)
@@ -69,7 +69,7 @@ pub spec fn always_judged_alike(before: Logbook, after: Logbook) -> Bool {
 }
 
 pub spec fn is_same_day(before: Logbook, after: Logbook, day: Int) -> Bool {
-  after.habit.timeline.on(day) == before.habit.timeline.on(day)
+  after.habit.timeline.rhythm_on(day) == before.habit.timeline.rhythm_on(day)
     and after.habit.is_checked(day) == before.habit.is_checked(day)
     and after.is_paused(day) == before.is_paused(day)
 }
@@ -123,7 +123,7 @@ pub proof fn adding_never_hurts(before: Logbook, after: Logbook) {
   require every day: Int { only_adds(before, after, day) }
   require every day: Day {
     day < before.habit.timeline.start
-      or after.habit.timeline.on(day) == before.habit.timeline.on(day)
+      or after.habit.timeline.rhythm_on(day) == before.habit.timeline.rhythm_on(day)
   }
 
   claim has_no_new_misses(before, after)
@@ -161,10 +161,10 @@ pub proof fn a_day_bears_only_on_its_week(before: Logbook, after: Logbook, chang
 
 proof fn no_more_urgent(before: Logbook, after: Logbook, day: Day) {
   require every other in monday_of(day)..day + 1 { only_adds(before, after, other) }
-  require after.habit.timeline.on(day) == before.habit.timeline.on(day)
+  require after.habit.timeline.rhythm_on(day) == before.habit.timeline.rhythm_on(day)
   claim if after.demand(day) == :urgent { before.demand(day) == :urgent }
 
-  if not after.is_paused(day) and after.habit.timeline.on(day) is some(:weekly(quota)) {
+  if not after.is_paused(day) and after.habit.timeline.rhythm_on(day) is some(:weekly(quota)) {
     urgent_when_days_run_out(before, day, quota)
     urgent_when_days_run_out(after, day, quota)
     no_more_skipped(before, after, monday_of(day), day)
@@ -192,7 +192,7 @@ pub proof fn a_week_has_a_miss_if_it_fell_short(
   today: Day,
 ) {
   require weekday(monday) == 1 and monday + 7 <= today
-  require every day in monday..monday + 7 { log.habit.timeline.on(day) == :weekly(quota) }
+  require every day in monday..monday + 7 { log.habit.timeline.rhythm_on(day) == :weekly(quota) }
 
   spec goal = quota - paused_between(log, monday, monday + 7)
   claim has_miss(log, monday, monday + 7, today) == (done_between(log, monday, monday + 7) < goal)
@@ -202,7 +202,7 @@ pub proof fn a_week_has_a_miss_if_it_fell_short(
 
 proof fn misses_so_far(log: Logbook, monday: Day, to: Day, quota: Quota, today: Day) {
   require weekday(monday) == 1 and monday <= to <= monday + 7 and to <= today
-  require every day in monday..to { log.habit.timeline.on(day) == :weekly(quota) }
+  require every day in monday..to { log.habit.timeline.rhythm_on(day) == :weekly(quota) }
   decreases to - monday
   claim has_miss(log, monday, to, today) == (skipped_between(log, monday, to) > 7 - quota)
 

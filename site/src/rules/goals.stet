@@ -6,13 +6,12 @@ import ./schedules { Quota }
 import ./streaks { days_judged }
 import ./tiles { week_score }
 
-// Says that the schedule in force on `day` is this quota, and that it began on `first`.
+// Says that this quota is in force on `day`, and that it began on `first`, whatever the targets.
 spec fn has_quota_since(log: Logbook, quota: Quota, first: Day, day: Day) -> Bool {
   timeline = log.habit.timeline
-  timeline.on(day) == :weekly(quota)
-    and first <= day
-    and (first == timeline.start or timeline.changes.any(change => change.from == first))
-    and not timeline.changes.any(change => first < change.from <= day)
+  first <= day
+    and timeline.rhythm_on(first - 1) != :weekly(quota)
+    and every other in first..day + 1 { timeline.rhythm_on(other) == :weekly(quota) }
 }
 
 // On its first day, a quota asks for no more check marks than there are days left.
@@ -80,7 +79,7 @@ pub proof fn only_a_quota_is_scored(log: Logbook, sunday: Day, today: Day) {
   require weekday(sunday) == 7
   claim (week_score(log, sunday, today) is not none)
     == (today >= sunday - 6
-      and log.habit.timeline.on(min(sunday, today)) is some(:weekly(_))
+      and log.habit.timeline.rhythm_on(min(sunday, today)) is some(:weekly(_))
       and paused_between(log, sunday - 6, sunday + 1) < 7)
 }
 
@@ -121,7 +120,7 @@ pub proof fn past_scores_stand(before: Logbook, after: Logbook, until: Day) {
   require after.pauses == before.pauses and after.habit.id == before.habit.id
   require after.habit.checks == before.habit.checks and now.start == was.start
   require every day in 0..until {
-    now.on(day) == was.on(day) and now.in_force_since(day) == was.in_force_since(day)
+    now.on(day) == was.on(day) and now.rhythm_since(day) == was.rhythm_since(day)
   }
 
   claim scored_alike(before, after, until)

@@ -60,7 +60,7 @@ pub fn Logbook.week_at(self, day: Day, quota: Quota) -> Week {
   require day >= @habit.timeline.start
 
   spec monday = monday_of(day)
-  spec since = max(monday, @habit.timeline.in_force_since(day))
+  spec since = max(monday, @habit.timeline.rhythm_since(day))
   claim result.quota == quota
   claim result.paused == range_list(monday, monday + 7).count(it => @is_paused(it))
   claim result.done == range_list(monday, day).count(it => @is_done(it))
@@ -72,7 +72,7 @@ pub fn Logbook.week_at(self, day: Day, quota: Quota) -> Week {
   // This is why a goal that's cut down to the room makes no day less urgent.
   claim result.room >= result.done + result.days_left
 
-  first = @habit.timeline.in_force_since(day)
+  first = @habit.timeline.rhythm_since(day)
   var week = Week { quota, paused: 0, done: 0, days_left: 0, room: 0 }
   for other in monday_of(day)..next_monday(day) {
     invariant week.paused == range_list(monday, other).count(it => @is_paused(it))
@@ -105,10 +105,10 @@ pub fn Logbook.unpaused_goal(self, day: Day, quota: Quota) -> Int {
 
 // Returns what a day asks for in the morning. Its own check mark makes no difference.
 pub fn Logbook.demand(self, day: Day) -> Demand {
-  schedule = @habit.timeline.on(day) else return :not_started
+  rhythm = @habit.timeline.rhythm_on(day) else return :not_started
   if @is_paused(day) { return :paused }
 
-  is_urgent = match schedule {
+  is_urgent = match rhythm {
     :daily => true
     :on_days(weekdays) => weekdays.has(weekday(day))
     :weekly(quota) => {

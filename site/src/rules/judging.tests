@@ -1,4 +1,4 @@
-import ./schedules { Timeline }
+import ./schedules { Schedule, Timeline }
 import ./sketches { mark, monday, sketch }
 
 // Draws the verdicts on the first weeks. `today` counts from the first Monday.
@@ -49,17 +49,17 @@ test "a pause covers only its own habits, and overlapping pauses count once" {
 
 test "a midweek change counts the week's check marks, and leaves its verdicts" {
   var eased = sketch(:daily, "x.x....")
-  eased.habit.timeline.change(monday + 3, :weekly(3))
+  eased.habit.timeline.change(monday + 3, Schedule(:weekly(3)))
   expect judged(eased) == "x!x...!"
 
   var raised = sketch(:weekly(1), ".......")
-  raised.habit.timeline.change(monday + 5, :weekly(6))
+  raised.habit.timeline.change(monday + 5, Schedule(:weekly(6)))
   expect judged(raised) == ".....!!"
 }
 
 test "a habit that starts late in the week owes only the days that it has" {
   var log = sketch(:daily, ".....xx")
-  log.habit.timeline = Timeline(monday + 5, :weekly(3))
+  log.habit.timeline = Timeline(monday + 5, Schedule(:weekly(3)))
   expect judged(log) == "_____xx"
 }
 

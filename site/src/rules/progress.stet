@@ -14,7 +14,7 @@ pub type Progress =
   | covered_by_pause
 
 pub fn week_progress(log: Logbook, quota: Quota, today: Day) -> Progress {
-  require log.habit.timeline.on(today) == :weekly(quota) and not log.is_paused(today)
+  require log.habit.timeline.rhythm_on(today) == :weekly(quota) and not log.is_paused(today)
 
   spec lacking = log.week_at(today, quota).needed() - Int(log.is_done(today))
   spec days_after = open_between(log, today + 1, next_monday(today))

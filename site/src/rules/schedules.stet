@@ -1,11 +1,42 @@
 // What a habit asks for, and what it asked for in the past.
 import json { Json }
 import ./days { Day, Weekday }
+import ./targets { Target }
 
 pub type Quota = Int where 1 <= it <= 7
 pub type Weekdays = List<Weekday> where it.size >= 1
 
-pub type Schedule = daily | on_days(Weekdays) | weekly(Quota)
+pub type Rhythm = daily | on_days(Weekdays) | weekly(Quota)
+
+// How often a habit is to be done, and how much of it counts as done.
+pub data Schedule { rhythm: Rhythm, target: Target? = none }
+
+pub fn Schedule.new(rhythm: Rhythm) -> Schedule { Schedule { rhythm } }
+
+// With no target, a schedule is saved as just its rhythm, as it was before there were targets.
+type SavedSchedule = daily | on_days(Weekdays) | weekly(Quota) | with_target(Rhythm, Target)
+
+pub Schedule is StandIn {
+  fn stand_in(self) -> SavedSchedule {
+    claim Schedule.from_stand_in(result) == self
+
+    if @target is some(target) { return :with_target(@rhythm, target) }
+    match @rhythm {
+      :daily => :daily
+      :on_days(weekdays) => :on_days(weekdays)
+      :weekly(quota) => :weekly(quota)
+    }
+  }
+
+  fn from_stand_in(take value: SavedSchedule) -> Schedule? {
+    match value {
+      :daily => Schedule(:daily)
+      :on_days(weekdays) => Schedule(:on_days(weekdays))
+      :weekly(quota) => Schedule(:weekly(quota))
+      :with_target(rhythm, target) => Schedule { rhythm, target }
+    }
+  }
+}
 
 pub data Change { from: Day, schedule: Schedule }
 
@@ -37,9 +68,13 @@ pub fn Timeline.on(self, day: Int) -> Schedule? {
   @changes.last_where(change => change.from <= day)?.schedule else @first
 }
 
-// Returns the first day of the schedule that's in force on a day, or the start if none is yet.
-pub fn Timeline.in_force_since(self, day: Int) -> Day {
-  @changes.last_where(change => change.from <= day)?.from else @start
+pub fn Timeline.rhythm_on(self, day: Int) -> Rhythm? { @on(day)?.rhythm }
+
+// Returns the first day of the rhythm that's in force on a day, or the start if none is yet. A
+// change of just the target doesn't begin it afresh.
+pub fn Timeline.rhythm_since(self, day: Int) -> Day {
+  @changes.last_where(it => it.from <= day and @rhythm_on(it.from - 1) != it.schedule.rhythm)?.from
+    else @start
 }
 
 // Returns today's schedule, or the first if the habit has yet to start.
@@ -52,7 +87,7 @@ pub fn Timeline.change(edit self, from: Day, schedule: Schedule) {
     if day < from { @on(day) == (old self).on(day) }
   }
 
-  claim every day in 0..from { @in_force_since(day) == (old self).in_force_since(day) }
+  claim every day in 0..from { @rhythm_since(day) == (old self).rhythm_since(day) }
   claim every day: Int {
     if day >= from and day >= @start { @on(day) == schedule }
   }

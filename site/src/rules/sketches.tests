@@ -3,15 +3,20 @@ import ./days { Day }
 import ./habits { Habit, Label }
 import ./judging { Logbook, Verdict }
 import ./pauses { Pause }
-import ./schedules { Schedule, Timeline }
+import ./schedules { Rhythm, Schedule, Timeline }
 
 // This is February 1, 2027.
 pub const monday: Day = 20_850
 
 // An x is a check mark, a ~ is a paused day, a * is both, and a dot is neither. Spaces part the
 // weeks.
-pub fn sketch(schedule: Schedule, days: Str) -> Logbook {
-  var habit = Habit { id: 1, label: Label { name: "Swim" }, timeline: Timeline(monday, schedule) }
+pub fn sketch(rhythm: Rhythm, days: Str) -> Logbook {
+  var habit = Habit {
+    id: 1,
+    label: Label { name: "Swim" },
+    timeline: Timeline(monday, Schedule(rhythm)),
+  }
+
   var pauses = List<Pause>()
   for offset, drawn in days.replace(" ", "").bytes {
     day = monday + offset

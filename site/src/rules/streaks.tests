@@ -1,10 +1,10 @@
-import ./schedules { Quota, Schedule }
+import ./schedules { Quota, Rhythm, Schedule }
 import ./sketches { monday, sketch }
 
 // Returns the current streak and the best, if the last day that's drawn is today.
-fn streaks(schedule: Schedule, days: Str) -> (Int, Int) {
+fn streaks(rhythm: Rhythm, days: Str) -> (Int, Int) {
   today = monday + days.replace(" ", "").size - 1
-  found = count_streaks(history(sketch(schedule, days), today))
+  found = count_streaks(history(sketch(rhythm, days), today))
   (found.current, found.best)
 }
 
@@ -43,7 +43,7 @@ data LivedDay { new_schedule: Schedule?, is_checked: Bool, is_paused: Bool }
 test "streaks agree with a diary that's kept day by day" (diary: List<LivedDay>) {
   drawn = diary.map(day => [".", "x", "~", "*"][Int(day.is_checked) + 2 * Int(day.is_paused)])
   var log = sketch(:daily, drawn.join(""))
-  var schedule = Schedule.daily, skipped = 0, current = 0, best = 0
+  var schedule = Schedule(:daily), skipped = 0, current = 0, best = 0
   for at, day in diary {
     if day.new_schedule is some(next) {
       schedule = next
@@ -59,7 +59,7 @@ test "streaks agree with a diary that's kept day by day" (diary: List<LivedDay>)
     }
 
     skipped += 1
-    match schedule {
+    match schedule.rhythm {
       :daily => current = 0
       :on_days(weekdays) => if weekdays.has(at % 7 + 1) { current = 0 }
       :weekly(quota) => if skipped > 7 - quota { current = 0 }

@@ -37,7 +37,7 @@ pub fn week_score(log: Logbook, sunday: Day, today: Day) -> Score? {
 
   if sunday - 6 > today { return none }
   latest = min(sunday, today)
-  some(:weekly(quota)) = log.habit.timeline.on(latest) else return none
+  some(:weekly(quota)) = log.habit.timeline.rhythm_on(latest) else return none
   week = log.week_at(latest, quota)
   if week.paused == 7 { return none }
   Score { done: week.done + Int(log.is_done(latest)), goal: week.goal() }

@@ -2,8 +2,8 @@ import ./sketches { monday }
 
 fn two_habits() -> Tracker {
   var tracker = Tracker()
-  tracker.add_habit(Label { name: "Stretch" }, :daily, monday)
-  tracker.add_habit(Label { name: "Swim" }, :weekly(3), monday)
+  tracker.add_habit(Label { name: "Stretch" }, Schedule(:daily), monday)
+  tracker.add_habit(Label { name: "Swim" }, Schedule(:weekly(3)), monday)
   tracker
 }
 
@@ -25,8 +25,8 @@ test "a day before the start is checked off only by moving the start back" {
 
 test "a schedule can't be backdated" {
   var tracker = two_habits()
-  expect tracker.reschedule(1, :weekly(1), monday + 2, monday + 3) fails :in_the_past
-  tracker.reschedule(1, :weekly(1), monday + 3, monday + 3)
+  expect tracker.reschedule(1, Schedule(:weekly(1)), monday + 2, monday + 3) fails :in_the_past
+  tracker.reschedule(1, Schedule(:weekly(1)), monday + 3, monday + 3)
   log = tracker.logbook(tracker.habits[0])
   expect log.verdict(monday + 2, monday + 5) == :missed
   expect log.verdict(monday + 3, monday + 5) == :rest
@@ -34,7 +34,7 @@ test "a schedule can't be backdated" {
 
 test "a plan that's refused leaves the one that was there" {
   var tracker = two_habits()
-  planned = Change { from: monday + 7, schedule: :weekly(2) }
+  planned = Change { from: monday + 7, schedule: Schedule(:weekly(2)) }
   tracker.replan(1, planned, monday + 3)
   expect tracker.replan(1, Change { ..planned, from: monday + 2 }, monday + 3) fails :in_the_past
   expect tracker.habits[0].timeline.changes == [planned]
@@ -42,15 +42,15 @@ test "a plan that's refused leaves the one that was there" {
 
 test "a habit that has yet to start can be brought forward" {
   var tracker = two_habits()
-  tracker.replan(1, Change { from: monday - 2, schedule: :weekly(2) }, monday - 5)
-  expect tracker.habits[0].timeline == Timeline(monday - 2, :weekly(2))
+  tracker.replan(1, Change { from: monday - 2, schedule: Schedule(:weekly(2)) }, monday - 5)
+  expect tracker.habits[0].timeline == Timeline(monday - 2, Schedule(:weekly(2)))
 }
 
 test "planning a second schedule, or taking it back, doesn't put off a habit's start" {
   var tracker = two_habits()
-  tracker.replan(1, Change { from: monday + 7, schedule: :weekly(2) }, monday - 5)
-  expect tracker.habits[0].timeline.on(monday) == :daily
-  tracker.replan(1, Change { from: monday + 7, schedule: :daily }, monday - 5)
+  tracker.replan(1, Change { from: monday + 7, schedule: Schedule(:weekly(2)) }, monday - 5)
+  expect tracker.habits[0].timeline.on(monday) == Schedule(:daily)
+  tracker.replan(1, Change { from: monday + 7, schedule: Schedule(:daily) }, monday - 5)
   expect tracker == two_habits()
 }
 
@@ -63,7 +63,7 @@ test "a deleted habit takes its own pauses with it, and its id isn't used again"
   tracker.remove_habit(2)
   expect tracker.pauses == [trip, Pause { ..trip, scope: :only([1]) }]
   expect tracker.check(2, monday, monday) fails :no_such_habit
-  expect tracker.add_habit(Label { name: "Read" }, :daily, monday) == 3
+  expect tracker.add_habit(Label { name: "Read" }, Schedule(:daily), monday) == 3
 }
 
 // A pause is known by its value, so editing one of two that are alike would remove the other.

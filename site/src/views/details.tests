@@ -1,6 +1,7 @@
 import test_tabs { BrowserTab, css }
 import ../fixtures { march, mark_at, open_on_friday, three_habits }
 import ../rules/habits { Label }
+import ../rules/schedules { Schedule }
 
 with test_tabs
 
@@ -12,8 +13,8 @@ fn year_column(tab: BrowserTab, week: Int) -> Text {
 
 test "a habit's record has its figures, its year and each of its schedules" {
   var tracker = three_habits()
-  tracker.reschedule(1, :on_days([1, 2, 3, 4, 5]), march(1), march(1))
-  tracker.reschedule(1, :weekly(2), march(8), march(5))
+  tracker.reschedule(1, Schedule(:on_days([1, 2, 3, 4, 5])), march(1), march(1))
+  tracker.reschedule(1, Schedule(:weekly(2)), march(8), march(5))
   tab = open_on_friday(tracker)
   tab.click("Open Stretch")
   expect tab.texts(css("dialog hgroup p")) == ["Weekdays"]
@@ -30,7 +31,7 @@ test "a habit's record has its figures, its year and each of its schedules" {
 
 test "a habit with no days yet has a record too" {
   var tracker = three_habits()
-  tracker.add_habit(Label { name: "Read" }, :daily, march(9))
+  tracker.add_habit(Label { name: "Read" }, Schedule(:daily), march(9))
   tab = open_on_friday(tracker)
   tab.click("Open Read")
   expect tab.texts(css("dialog dd")) == ["0", "0", "0", "–"]

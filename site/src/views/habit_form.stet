@@ -6,7 +6,7 @@ import ../dialogs
 import ../now
 import ../rules/days { Day, date_of, day_of }
 import ../rules/habits { Color, Habit, Label, Symbol }
-import ../rules/schedules { Change }
+import ../rules/schedules { Change, Schedule }
 import ../store
 import ./emblem { Emblem }
 import ./schedule_fields { ScheduleDraft, ScheduleFields }
@@ -134,7 +134,8 @@ action ask_to_delete(id: Int, name: Text) {
 // If a change of schedule is planned, the form opens on that, so that it can be moved or taken
 // back.
 fn plan_of(habit: Habit?) -> Change {
-  latest = habit?.timeline.latest() else return Change { from: now.today, schedule: :daily }
+  latest = habit?.timeline.latest()
+    else return Change { from: now.today, schedule: Schedule(:daily) }
   Change { ..latest, from: max(latest.from, now.today) }
 }
 

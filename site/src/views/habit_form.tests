@@ -99,7 +99,7 @@ test "a planned change outlasts a new name, and can be put off or taken back" {
 
 test "a habit that has yet to start can be put off, and misses nothing meanwhile" {
   var tracker = Tracker()
-  tracker.add_habit(Label { name: "Read" }, :daily, march(2))
+  tracker.add_habit(Label { name: "Read" }, Schedule(:daily), march(2))
   tab = open_on(march(1), tracker)
   begin_editing(tab, "Read")
   tab.type("Schedule applies from", "2027-03-05")
@@ -189,7 +189,7 @@ test "two forms that are open at once save what they would have, one after the o
   set_time_limit(120s)
   (earlier, later) = (Field.all[each(0..4)], Field.all[each(0..4)])
   var tracker = Tracker()
-  tracker.add_habit(Label { name: "Swim" }, :weekly(3), march(1))
+  tracker.add_habit(Label { name: "Swim" }, Schedule(:weekly(3)), march(1))
   tabs = [open_on(march(1), tracker), open_tab("/")]
   for at, field in [earlier, later] {
     begin_editing(tabs[at], "Swim")

@@ -8,7 +8,11 @@ var days_ahead = 0
 pub live week_count = weeks_that_fit(@window_width)
 
 // Where the wall begins when it opens. A phone has room for only seven days, so they end today.
-live home = if @week_count == 1 { now.today - 6 } else { monday_of(now.today) - 7 * (@week_count - 1) }
+live home = if @week_count == 1 {
+  now.today - 6
+} else {
+  monday_of(now.today) - 7 * (@week_count - 1)
+}
 
 pub live first = fit_weeks(@home + @days_ahead, @week_count)
 pub live last: Day = @first + 7 * @week_count - 1

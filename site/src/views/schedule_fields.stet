@@ -1,36 +1,38 @@
 // The part of a form in which a schedule is chosen.
 import locale
 import ../rules/days { Weekday }
-import ../rules/schedules { Quota, Schedule, Weekdays }
+import ../rules/schedules { Quota, Rhythm, Schedule, Weekdays }
 import ../wording
 
-table Rhythm | label: Str {
-  daily      | "Every day"
-  on_days    | "On set days"
-  weekly     | "Times a week"
+table Kind | label: Str {
+  daily    | "Every day"
+  on_days  | "On set days"
+  weekly   | "Times a week"
 }
 
-// Each rhythm keeps its own choices, so that looking at another doesn't lose them.
-pub type ScheduleDraft { rhythm: Rhythm, weekdays: List<Weekday> = [], quota: Quota = 3 }
+// Each kind of rhythm keeps its own choices, so that looking at another doesn't lose them.
+pub type ScheduleDraft { kind: Kind, weekdays: List<Weekday> = [], quota: Quota = 3 }
 
 pub fn ScheduleDraft.new(schedule: Schedule) -> ScheduleDraft {
-  claim result.schedule() == schedule
+  claim result.rhythm() == schedule.rhythm
 
-  match schedule {
-    :daily => ScheduleDraft { rhythm: :daily }
-    :on_days(weekdays) => ScheduleDraft { rhythm: :on_days, weekdays }
-    :weekly(quota) => ScheduleDraft { rhythm: :weekly, quota }
+  match schedule.rhythm {
+    :daily => ScheduleDraft { kind: :daily }
+    :on_days(weekdays) => ScheduleDraft { kind: :on_days, weekdays }
+    :weekly(quota) => ScheduleDraft { kind: :weekly, quota }
   }
 }
 
 // Returns none if it's on set days, and none are chosen.
-pub fn ScheduleDraft.schedule(self) -> Schedule? {
-  match @rhythm {
+fn ScheduleDraft.rhythm(self) -> Rhythm? {
+  match @kind {
     :daily => :daily
     :on_days => :on_days(try Weekdays.of(@weekdays))
     :weekly => :weekly(@quota)
   }
 }
+
+pub fn ScheduleDraft.schedule(self) -> Schedule? { Schedule(try @rhythm()) }
 
 fn ScheduleDraft.set_weekday(edit self, weekday: Weekday, is_chosen: Bool) {
   @weekdays.retain(other => other != weekday)
@@ -42,19 +44,19 @@ pub view ScheduleFields(edit draft: ScheduleDraft) {
   <fieldset>
     <legend>"How often"</legend>
     <div class="choices">
-      for rhythm in Rhythm.all {
+      for kind in Kind.all {
         <label>
           <input
             type="radio"
             name="rhythm"
-            checked={@draft.rhythm == rhythm}
-            on.change={@draft.rhythm = rhythm}
+            checked={@draft.kind == kind}
+            on.change={@draft.kind = kind}
           />
-          {rhythm.label}
+          {kind.label}
         </label>
       }
     </div>
-    match @draft.rhythm {
+    match @draft.kind {
       :daily => {}
       :on_days => <WeekdayChoices draft={edit @draft}/>
       :weekly => <QuotaChoices chosen={edit @draft.quota}/>
@@ -85,7 +87,7 @@ view QuotaChoices(edit chosen: Quota) {
         <input
           type="radio"
           name="quota"
-          aria-label={wording.schedule_text(:weekly(quota))}
+          aria-label={wording.rhythm_text(:weekly(quota))}
           checked={@chosen == quota}
           on.change={@chosen = quota}
         />

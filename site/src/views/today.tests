@@ -2,6 +2,7 @@ import test_tabs { css, open_blank_tab, open_tab, wait }
 import ../fixtures { march, open_on_friday, three_habits }
 import ../rules/habits { Label }
 import ../rules/pauses { Pause }
+import ../rules/schedules { Schedule }
 
 with test_tabs
 
@@ -59,7 +60,7 @@ test "today is the date where the person is, and not in UTC" {
 
 test "a habit that's paused or hasn't started asks for nothing" {
   var tracker = three_habits()
-  tracker.add_habit(Label { name: "Read" }, :daily, march(15))
+  tracker.add_habit(Label { name: "Read" }, Schedule(:daily), march(15))
   tracker.add_pause(Pause {
     reason: "Sore back",
     first: march(5),
@@ -112,7 +113,7 @@ test "the morning after a miss offers to fill it in" {
 
 test "a card shows today's schedule and not tomorrow's, and no streak once it's broken" {
   var tracker = three_habits()
-  tracker.reschedule(1, :weekly(2), march(6), march(5))
+  tracker.reschedule(1, Schedule(:weekly(2)), march(6), march(5))
   tracker.uncheck(1, march(4))
   tracker.uncheck(2, march(2))
   tab = open_on_friday(tracker)
@@ -124,7 +125,7 @@ test "a card shows today's schedule and not tomorrow's, and no streak once it's 
 test "a day that's a week away is given by its date, since its name is today's" {
   var tracker = three_habits()
   for day in [11, 12] {
-    tracker.add_habit(Label { name: "Read" }, :daily, march(day))
+    tracker.add_habit(Label { name: "Read" }, Schedule(:daily), march(day))
   }
 
   expect open_on_friday(tracker).texts(css(".off .advice")) == ["Starts Thursday", "Starts Mar 12"]

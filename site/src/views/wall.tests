@@ -2,6 +2,7 @@ import test_tabs { css, open_blank_tab, wait }
 import ../fixtures { march, open_on_friday, streaks_shown, three_habits, wall_row }
 import ../rules/habits { Label }
 import ../rules/pauses { Pause }
+import ../rules/schedules { Schedule }
 
 with test_tabs
 
@@ -112,8 +113,8 @@ test "the headings name each day, and give the year if it isn't this one" {
 test "each week is scored by its own quota, up to Sunday, and not by one that's still planned" {
   var tracker = three_habits()
   tracker.check(2, march(0), march(5))
-  tracker.reschedule(2, :weekly(2), march(1), march(1))
-  tracker.reschedule(2, :weekly(5), march(7), march(5))
+  tracker.reschedule(2, Schedule(:weekly(2)), march(1), march(1))
+  tracker.reschedule(2, Schedule(:weekly(5)), march(7), march(5))
   tab = open_on_friday(tracker)
   expect tab.texts(css(".score")) == ["4 of 3", "1 of 2"]
   expect tab.texts(css(".score.met")) == ["4 of 3"]
@@ -122,7 +123,7 @@ test "each week is scored by its own quota, up to Sunday, and not by one that's 
 
 test "a day is explained by the schedule that it had, or would be given" {
   var tracker = three_habits()
-  tracker.reschedule(1, :weekly(2), march(1), march(1))
+  tracker.reschedule(1, Schedule(:weekly(2)), march(1), march(1))
   tab = open_on_friday(tracker)
   expect tab.attribute("Stretch, Feb 28: Missed", "data-tip") == "Sun, Feb 28 · Missed · Every day"
   expect tab.attribute("Stretch, Feb 20: Not started", "data-tip")
@@ -133,7 +134,7 @@ test "a day is explained by the schedule that it had, or would be given" {
 
 test "nothing is asked about a day that wouldn't move the start" {
   var tracker = three_habits()
-  tracker.add_habit(Label { name: "Read" }, :daily, march(9))
+  tracker.add_habit(Label { name: "Read" }, Schedule(:daily), march(9))
   tab = open_on_friday(tracker)
   tab.click("Call home, Feb 22: Rest day")
   expect streaks_shown(tab)[2] == "2/2"

@@ -2,21 +2,18 @@
 import ../dialogs
 import ../now
 import ../rules/habits { Label }
-import ../rules/schedules { Schedule }
+import ../rules/schedules { Rhythm, Schedule }
 import ../store
 import ../wording
 import ./clearing { clear_or_ask }
 import ./emblem { Emblem }
 
-data Idea { label: Label, schedule: Schedule }
+data Idea { label: Label, rhythm: Rhythm }
 
 const ideas: List<Idea> = [
-  Idea { label: Label { name: "Stretch", symbol: :stretch }, schedule: :daily },
-  Idea { label: Label { name: "Swim", symbol: :swim, color: :blue }, schedule: :weekly(3) },
-  Idea {
-    label: Label { name: "Call home", symbol: :phone, color: :pink },
-    schedule: :on_days([7]),
-  },
+  Idea { label: Label { name: "Stretch", symbol: :stretch }, rhythm: :daily },
+  Idea { label: Label { name: "Swim", symbol: :swim, color: :blue }, rhythm: :weekly(3) },
+  Idea { label: Label { name: "Call home", symbol: :phone, color: :pink }, rhythm: :on_days([7]) },
 ]
 
 pub view ExampleNotice() {
@@ -42,11 +39,11 @@ pub view Welcome() {
         <button
           class="plain idea tint-{idea.label.color.name}"
           aria-label="Start with {idea.label.name}"
-          on.click={store.add_habit(idea.label, idea.schedule)}
+          on.click={store.add_habit(idea.label, Schedule(idea.rhythm))}
         >
           <Emblem symbol={idea.label.symbol}/>
           <span class="words">
-            <strong>{idea.label.name}</strong><small>{wording.schedule_text(idea.schedule)}</small>
+            <strong>{idea.label.name}</strong><small>{wording.rhythm_text(idea.rhythm)}</small>
           </span>
         </button>
       }
