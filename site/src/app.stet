@@ -43,7 +43,13 @@ claim before Tracker.keep_mine(_, today) {
 
 // Moving a start into the past can add misses, so it's done only once the person has agreed.
 claim before Tracker.start_earlier { dialog.confirm returned true }
-claim never uses Timeline.start_by except [Tracker.start_earlier, Tracker.replan]
+claim before Tracker.start_earlier_with { dialog.confirm returned true }
+
+claim never uses Timeline.start_by except [
+  Tracker.start_earlier,
+  Tracker.start_earlier_with,
+  Tracker.replan,
+]
 
 // Undo and Redo could bring back a schedule too, so they first see whether the day has changed.
 claim before undo.History.undo { has_seen_the_date() }

@@ -1,6 +1,7 @@
 // The promises that the page makes about its verdicts. Each is proved for every habit, every set of
 // pauses and every day, and none of this is in the built page.
 import ./days { Day, monday_of, next_monday, weekday }
+import ./habits { Habit }
 import ./judging { Logbook }
 import ./schedules { Quota }
 
@@ -19,6 +20,35 @@ pub spec fn done_between(log: Logbook, from: Int, to: Int) -> Int {
 // Counts the days on which the habit was neither done nor paused.
 spec fn skipped_between(log: Logbook, from: Int, to: Int) -> Int {
   to - from - paused_between(log, from, to) - done_between(log, from, to)
+}
+
+// An unpaused day under a target is done exactly when its amount reaches that day's target.
+pub proof fn done_at_the_target(log: Logbook, day: Day, today: Day) {
+  require day <= today and not log.is_paused(day)
+  claim if log.habit.timeline.on(day)?.target is some(target) {
+    (log.verdict(day, today) == :done)
+      == (log.habit.amounts.get(day) is some(amount) and amount >= target.amount)
+  }
+
+  claim if log.habit.timeline.on(day) is some(schedule) and schedule.target is none {
+    (log.verdict(day, today) == :done) == log.habit.checks.has(day)
+  }
+}
+
+// A day that falls short is judged as if it had no amount, and so is every other day.
+pub proof fn a_short_day_counts_for_nothing(short: Logbook, blank: Logbook, day: Day) {
+  require short.habit.target_on(day) is some(target) and short.habit.amount_on(day) < target.amount
+  require blank == Logbook { ..short, habit: Habit { ..short.habit, amounts: blank.habit.amounts } }
+  require every other: Day {
+    blank.habit.amounts.get(other)
+      == if other == day { none } else { short.habit.amounts.get(other) }
+  }
+
+  claim always_judged_alike(short, blank)
+
+  prove every last: Day { judged_alike(short, blank, last + 1) } by {
+    the_past_stands(short, blank, last + 1)
+  }
 }
 
 pub proof fn set_days_are_urgent(log: Logbook, day: Day) {
@@ -92,6 +122,7 @@ pub proof fn the_past_stands(before: Logbook, after: Logbook, until: Int) {
 pub proof fn only_the_days_matter(before: Logbook, after: Logbook) {
   require after.habit.timeline == before.habit.timeline
     and after.habit.checks == before.habit.checks
+    and after.habit.amounts == before.habit.amounts
   require every day: Int { after.is_paused(day) == before.is_paused(day) }
   claim always_judged_alike(before, after)
 

@@ -119,6 +119,7 @@ pub proof fn past_scores_stand(before: Logbook, after: Logbook, until: Day) {
 
   require after.pauses == before.pauses and after.habit.id == before.habit.id
   require after.habit.checks == before.habit.checks and now.start == was.start
+  require after.habit.amounts == before.habit.amounts
   require every day in 0..until {
     now.on(day) == was.on(day) and now.rhythm_since(day) == was.rhythm_since(day)
   }

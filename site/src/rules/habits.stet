@@ -1,5 +1,6 @@
 import ./days { Day }
 import ./schedules { Timeline }
+import ./targets { Amount, Quantity, Target }
 
 pub type Color = green | teal | blue | violet | pink | red | orange | gold
 
@@ -37,23 +38,55 @@ pub data Habit {
   key id: Int,
   label: Label,
   timeline: Timeline,
-  checks: Set<Day> = Set(),
+  checks: Set<Day> = Set(),           // These are for days with no target.
+  amounts: Map<Day, Amount> = Map(),  // Each is in the unit of its day's target.
   is_example: Bool = false,
 }
 
-pub fn Habit.is_checked(self, day: Int) -> Bool { Day.of(day) is some(it) and @checks.has(it) }
+// A day before the start has the first target, as it would if the habit started earlier.
+pub fn Habit.target_on(self, day: Day) -> Target? { @timeline.current(day).target }
+
+pub fn Habit.unit_on(self, day: Day) -> Text? { @timeline.current(day).unit() }
+
+pub fn Habit.amount_on(self, day: Day) -> Quantity { @amounts.get(day) else 0 }
+
+// An amount that reaches its day's target counts as a check mark, and a short one as none.
+pub fn Habit.is_checked(self, day: Int) -> Bool {
+  it = Day.of(day) else return false
+  if @target_on(it) is some(target) { @amount_on(it) >= target.amount } else { @checks.has(it) }
+}
+
+// Says whether a day has a check mark or any amount at all.
+pub fn Habit.is_logged(self, day: Day) -> Bool { @checks.has(day) or @amounts.has(day) }
+
+pub fn Habit.logged_days(self) -> List<Day> {
+  claim every day: Day { result.has(day) == @is_logged(day) }
+
+  @checks.keys() + @amounts.keys()
+}
 
 // Such a habit has nothing to lose if its first day moves.
 pub fn Habit.is_only_planned(self, today: Day) -> Bool {
-  today < @timeline.start and @checks.is_empty() and @timeline.changes.is_empty()
+  today < @timeline.start
+    and @checks.is_empty()
+    and @amounts.is_empty()
+    and @timeline.changes.is_empty()
 }
 
+// Under a target, checking a day raises its amount to the target, and unchecking clears it.
 pub fn Habit.set_checked(edit self, day: Day, is_checked: Bool) {
-  claim identical(self, Habit { ..old self, checks: @checks })
+  claim identical(self, Habit { ..old self, checks: @checks, amounts: @amounts })
   claim @is_checked(day) == is_checked
   claim every other: Int {
     other == day or @is_checked(other) == (old self).is_checked(other)
   }
 
-  if is_checked { @checks.add(day) } else { @checks.swap_remove(day) }
+  if not is_checked {
+    @checks.swap_remove(day)
+    _ = @amounts.swap_remove(day)
+  } else if @target_on(day) is some(target) {
+    if @amount_on(day) < target.amount { @amounts[day] = target.amount }
+  } else {
+    @checks.add(day)
+  }
 }

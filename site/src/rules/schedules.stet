@@ -13,6 +13,8 @@ pub data Schedule { rhythm: Rhythm, target: Target? = none }
 
 pub fn Schedule.new(rhythm: Rhythm) -> Schedule { Schedule { rhythm } }
 
+pub fn Schedule.unit(self) -> Text? { @target?.unit }
+
 // With no target, a schedule is saved as just its rhythm, as it was before there were targets.
 type SavedSchedule = daily | on_days(Weekdays) | weekly(Quota) | with_target(Rhythm, Target)
 

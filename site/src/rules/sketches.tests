@@ -4,9 +4,14 @@ import ./habits { Habit, Label }
 import ./judging { Logbook, Verdict }
 import ./pauses { Pause }
 import ./schedules { Rhythm, Schedule, Timeline }
+import ./targets { Amount, Target, Unit }
 
 // This is February 1, 2027.
 pub const monday: Day = 20_850
+
+pub fn daily(amount: Amount, unit: Unit) -> Schedule {
+  Schedule { rhythm: :daily, target: Target { amount, unit } }
+}
 
 // An x is a check mark, a ~ is a paused day, a * is both, and a dot is neither. Spaces part the
 // weeks.

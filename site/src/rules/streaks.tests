@@ -1,5 +1,6 @@
 import ./schedules { Quota, Rhythm, Schedule }
 import ./sketches { monday, sketch }
+import ./targets { Quantity, Target }
 
 // Returns the current streak and the best, if the last day that's drawn is today.
 fn streaks(rhythm: Rhythm, days: Str) -> (Int, Int) {
@@ -36,30 +37,42 @@ test "the share kept is rounded down" {
   expect tally([:done, :rest, :missed, :done]).percent_kept() == 66
 }
 
-data LivedDay { new_schedule: Schedule?, is_checked: Bool, is_paused: Bool }
+// The numbers are small, so that amounts often fall just short of a target, or just reach it.
+type Pages = Int where 1 <= it <= 4
+
+data LivedDay { new_schedule: (Rhythm, Pages?)?, pages: Pages?, is_paused: Bool }
 
 // The model lives through the days in order, and never looks back or ahead. It gives a weekly habit
 // a number of spare days, where the real code compares what's needed with the days left.
 test "streaks agree with a diary that's kept day by day" (diary: List<LivedDay>) {
-  drawn = diary.map(day => [".", "x", "~", "*"][Int(day.is_checked) + 2 * Int(day.is_paused)])
-  var log = sketch(:daily, drawn.join(""))
-  var schedule = Schedule(:daily), skipped = 0, current = 0, best = 0
+  var log = sketch(:daily, diary.map(day => if day.is_paused { "~" } else { "." }).join(""))
+  var rhythm = Rhythm.daily, aim: Pages? = none, skipped = 0, current = 0, best = 0
   for at, day in diary {
     if day.new_schedule is some(next) {
-      schedule = next
-      log.habit.timeline.change(monday + at, next)
+      (rhythm, aim) = next
+      target = aim.map(pages => Target { amount: Quantity(pages), unit: "pages" })
+      log.habit.timeline.change(monday + at, Schedule { rhythm, target })
+    }
+
+    // With no target, any reading at all gets a check mark.
+    if day.pages is some(pages) {
+      if aim is none {
+        log.habit.checks.add(monday + at)
+      } else {
+        log.habit.amounts[monday + at] = Quantity(pages)
+      }
     }
 
     if at % 7 == 0 { skipped = 0 }
     if day.is_paused { continue }
-    if day.is_checked {
+    if (day.pages else 0) >= (aim else 1) {
       current += 1
       best = max(best, current)
       continue
     }
 
     skipped += 1
-    match schedule.rhythm {
+    match rhythm {
       :daily => current = 0
       :on_days(weekdays) => if weekdays.has(at % 7 + 1) { current = 0 }
       :weekly(quota) => if skipped > 7 - quota { current = 0 }

@@ -8,6 +8,7 @@ import ./habits { Habit, Label }
 import ./judging { Logbook }
 import ./pauses { Pause }
 import ./schedules { Change, Schedule, Timeline }
+import ./targets { Amount }
 
 pub type Tracker {
   pub readonly habits: List<Habit>,
@@ -29,6 +30,9 @@ pub table Refusal | message: Str {
   in_the_future   | "A day can’t be checked off before it comes."
   not_started     | "That day is before the habit’s first."
   in_the_past     | "A new schedule can’t begin before today."
+  amount_too_soon | "A day takes no amount before it comes."
+  too_much        | "A day’s amount can’t come to more than 1,000,000."
+  unit_changed    | "That day’s target has changed, so nothing was logged."
   example_changed | "The example has just changed in another tab, so nothing was cleared."
 }
 
@@ -71,6 +75,7 @@ pub fn Tracker.add_habit(edit self, label: Label, schedule: Schedule, start: Day
     and added.id == result
     and added.label == label
     and added.checks.is_empty()
+    and added.amounts.is_empty()
     and not added.is_example
     and added.timeline == Timeline(start, schedule)
 
@@ -255,7 +260,9 @@ pub fn Tracker.check(edit self, id: Int, day: Day, today: Day) {
   claim every at, before in old @habits {
     if succeeds and before.id == id {
       after = @habits[at]
-      after == Habit { ..before, checks: after.checks } and keeps_other_marks(before, after, day)
+      after == Habit { ..before, checks: after.checks, amounts: after.amounts }
+        and keeps_other_marks(before, after, day)
+        and raises_to_the_target(before, after, day)
     }
   }
 
@@ -283,8 +290,14 @@ pub fn Tracker.start_earlier(edit self, id: Int, day: Day, today: Day) {
   claim every at, before in old @habits {
     if succeeds and before.id == id {
       after = @habits[at]
-      after == Habit { ..before, checks: after.checks, timeline: after.timeline }
+      after == Habit {
+        ..before,
+        checks: after.checks,
+        amounts: after.amounts,
+        timeline: after.timeline,
+      }
         and after.is_checked(day)
+        and raises_to_the_target(before, after, day)
         and keeps_other_marks(before, after, day)
         and after.timeline.start == min(day, before.timeline.start)
         and after.timeline.first == before.timeline.first
@@ -314,9 +327,10 @@ pub fn Tracker.uncheck(edit self, id: Int, day: Day) {
   claim every at, before in old @habits {
     if before.id == id {
       after = @habits[at]
-      after == Habit { ..before, checks: after.checks }
+      after == Habit { ..before, checks: after.checks, amounts: after.amounts }
         and keeps_other_marks(before, after, day)
         and not after.is_checked(day)
+        and not after.is_logged(day)
     }
   }
 
@@ -335,7 +349,144 @@ pub fn Tracker.uncheck(edit self, id: Int, day: Day) {
 
 spec fn keeps_other_marks(before: Habit, after: Habit, day: Day) -> Bool {
   every other: Day {
-    other == day or after.checks.has(other) == before.checks.has(other)
+    other == day
+      or (after.checks.has(other) == before.checks.has(other)
+        and after.amounts.get(other) == before.amounts.get(other))
+  }
+}
+
+spec fn raises_to_the_target(before: Habit, after: Habit, day: Day) -> Bool {
+  if before.target_on(day) is some(target) {
+    after.amount_on(day) == max(before.amount_on(day), target.amount)
+      and after.checks == before.checks
+  } else {
+    after.amounts == before.amounts
+  }
+}
+
+// `unit` is the one that the person was shown. Another tab may have changed it, or a new day come.
+pub fn Tracker.set_amount(edit self, id: Int, day: Day, amount: Amount, unit: Str, today: Day) {
+  claim succeeds
+    == any habit in old @habits { habit.id == id and takes_amount(habit, day, unit, today) }
+  claim if fails { identical(self, old self) }
+  claim changes_only(id, old self, self)
+  claim every at, before in old @habits {
+    if succeeds and before.id == id {
+      after = @habits[at]
+      after == Habit { ..before, amounts: after.amounts }
+        and keeps_other_marks(before, after, day)
+        and after.amount_on(day) == amount
+    }
+  }
+
+  // Logging more turns no day into a miss. Logging less can, but only up to that day's Sunday.
+  claim every at, before in old @habits {
+    if amount >= before.amount_on(day) {
+      has_no_new_misses((old self).logbook(before), @logbook(@habits[at]))
+    }
+  }
+
+  claim every at, before in old @habits {
+    differ_only_that_week((old self).logbook(before), @logbook(@habits[at]), day)
+  }
+
+  if day > today { fail Refusal.amount_too_soon }
+  edit habit = @habits[@position_of(id)]
+  if day < habit.timeline.start { fail Refusal.not_started }
+  if habit.unit_on(day) != unit { fail Refusal.unit_changed }
+  habit.amounts[day] = amount
+  prove every at, before in old @habits {
+    amount < before.amount_on(day)
+      or has_no_new_misses((old self).logbook(before), @logbook(@habits[at]))
+  } by {
+    if amount >= before.amount_on(day) {
+      fairness.adding_never_hurts((old self).logbook(before), @logbook(@habits[at]))
+    }
+  }
+
+  prove every at, before in old @habits {
+    differ_only_that_week((old self).logbook(before), @logbook(@habits[at]), day)
+  } by {
+    fairness.a_day_bears_only_on_its_week((old self).logbook(before), @logbook(@habits[at]), day)
+  }
+}
+
+spec fn takes_amount(habit: Habit, day: Day, unit: Str, today: Day) -> Bool {
+  day <= today and habit.timeline.on(day)?.target is some(target) and target.unit == unit
+}
+
+pub fn Tracker.add_amount(edit self, id: Int, day: Day, more: Amount, unit: Str, today: Day) {
+  claim succeeds == any habit in old @habits {
+    habit.id == id
+      and takes_amount(habit, day, unit, today)
+      and habit.amount_on(day) + more <= 1_000_000
+  }
+
+  claim if fails { identical(self, old self) }
+  claim changes_only(id, old self, self)
+  claim every at, before in old @habits {
+    if succeeds and before.id == id {
+      after = @habits[at]
+      after == Habit { ..before, amounts: after.amounts }
+        and keeps_other_marks(before, after, day)
+        and after.amount_on(day) == before.amount_on(day) + more
+    }
+  }
+
+  claim every at, before in old @habits {
+    has_no_new_misses((old self).logbook(before), @logbook(@habits[at]))
+  }
+
+  sum = Amount.of(@habits[@position_of(id)].amount_on(day) + more) else fail Refusal.too_much
+  @set_amount(id, day, sum, unit, today)
+}
+
+// Moves a habit's start back to a day, and gives that day an amount, which may fall short.
+pub fn Tracker.start_earlier_with(
+  edit self,
+  id: Int,
+  day: Day,
+  amount: Amount,
+  unit: Str,
+  today: Day,
+) {
+  claim succeeds == any habit in old @habits {
+    habit.id == id and day <= today and habit.unit_on(day) == unit
+  }
+
+  claim if fails { identical(self, old self) }
+  claim changes_only(id, old self, self)
+  claim every at, before in old @habits {
+    if succeeds and before.id == id {
+      after = @habits[at]
+      after == Habit { ..before, amounts: after.amounts, timeline: after.timeline }
+        and after.amount_on(day) == amount
+        and keeps_other_marks(before, after, day)
+        and after.timeline.start == min(day, before.timeline.start)
+        and after.timeline.first == before.timeline.first
+        and after.timeline.changes == before.timeline.changes
+    }
+  }
+
+  // Logging more turns none of the days that a habit already had into a miss.
+  claim every at, before in old @habits {
+    if amount >= before.amount_on(day) {
+      has_no_new_misses((old self).logbook(before), @logbook(@habits[at]))
+    }
+  }
+
+  if day > today { fail Refusal.amount_too_soon }
+  edit habit = @habits[@position_of(id)]
+  if habit.unit_on(day) != unit { fail Refusal.unit_changed }
+  habit.timeline.start_by(day)
+  habit.amounts[day] = amount
+  prove every at, before in old @habits {
+    amount < before.amount_on(day)
+      or has_no_new_misses((old self).logbook(before), @logbook(@habits[at]))
+  } by {
+    if amount >= before.amount_on(day) {
+      fairness.adding_never_hurts((old self).logbook(before), @logbook(@habits[at]))
+    }
   }
 }
 
@@ -421,7 +572,10 @@ pub fn Tracker.replan(edit self, id: Int, plan: Change, today: Day) {
   // Otherwise the start moves only if the schedule is to apply sooner.
   claim every at, habit in old @habits {
     start = habit.timeline.start
-    is_only_a_plan = today < start and habit.checks.is_empty() and habit.timeline.changes.is_empty()
+    is_only_a_plan = today < start
+      and habit.checks.is_empty()
+      and habit.amounts.is_empty()
+      and habit.timeline.changes.is_empty()
     is_moved = is_only_a_plan and plan.schedule == habit.timeline.first
     if succeeds and habit.id == id {
       @habits[at].timeline.start == if is_moved { plan.from } else { min(start, plan.from) }
