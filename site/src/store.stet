@@ -13,6 +13,7 @@ import ./rules/habits { Label }
 import ./rules/pauses { Pause }
 import ./rules/schedules { Change, Schedule }
 import ./rules/tracker { Refusal, Tracker }
+import ./wording
 
 const storage_key = "habits"
 
@@ -105,7 +106,7 @@ fn change(
     make_change(edit it, today)
     unchanged
   }) catch refusal {
-    toasts.show(refusal.message, kind: :error)
+    toasts.show(wording.refusal_text(refusal), kind: :error)
     return false
   }
 

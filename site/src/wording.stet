@@ -1,4 +1,4 @@
-// Puts schedules, days and verdicts into words.
+// Puts schedules, days, verdicts and refusals into words.
 import locale
 import ./rules/agenda { next_urgent_day }
 import ./rules/days { Day, date_of }
@@ -7,6 +7,7 @@ import ./rules/progress { week_progress }
 import ./rules/schedules { Quota, Rhythm, Schedule, Weekdays }
 import ./rules/targets { Quantity }
 import ./rules/tiles { Score, Tile }
+import ./rules/tracker { Refusal }
 
 pub fn schedule_text(schedule: Schedule) -> Text {
   how_often = rhythm_text(schedule.rhythm)
@@ -145,5 +146,24 @@ pub fn score_text(score: Score) -> Text {
     (0, 0) => "none needed"
     (done, 0) => "{done} done, none needed"
     (done, goal) => "{done} of {goal}"
+  }
+}
+
+pub fn refusal_text(refusal: Refusal) -> Text {
+  match refusal {
+    :no_such_habit => "That habit has been deleted."
+    :no_such_pause => "That pause has since been changed or removed."
+    :in_the_future => "A day can’t be checked off before it comes."
+    :not_started => "That day is before the habit’s first."
+    :in_the_past => "A new schedule can’t begin before today."
+    :amount_too_soon => "A day takes no amount before it comes."
+    :too_much => "A day’s amount can’t come to more than 1,000,000."
+    :unit_changed => "That day’s target has changed, so nothing was logged."
+    :example_changed => "The example has just changed in another tab, so nothing was cleared."
+    :already_logged(first_free) => {
+      date = locale.date(date_of(first_free), :long)
+      "Adding or dropping a target, or changing its unit, has to begin after your last check mark or amount. The first day that would work is {date}."
+    }
+    :plan_in_use => "A day under the planned schedule already has a check mark or an amount. Try again once that day has come."
   }
 }

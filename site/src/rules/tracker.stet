@@ -24,17 +24,18 @@ pub type Tracker {
 
 pub Tracker is Json
 
-pub table Refusal | message: Str {
-  no_such_habit   | "That habit has been deleted."
-  no_such_pause   | "That pause has since been changed or removed."
-  in_the_future   | "A day can’t be checked off before it comes."
-  not_started     | "That day is before the habit’s first."
-  in_the_past     | "A new schedule can’t begin before today."
-  amount_too_soon | "A day takes no amount before it comes."
-  too_much        | "A day’s amount can’t come to more than 1,000,000."
-  unit_changed    | "That day’s target has changed, so nothing was logged."
-  example_changed | "The example has just changed in another tab, so nothing was cleared."
-}
+pub type Refusal =
+  | no_such_habit
+  | no_such_pause
+  | in_the_future
+  | not_started
+  | in_the_past
+  | amount_too_soon
+  | too_much
+  | unit_changed
+  | example_changed
+  | already_logged(first_free: Int)
+  | plan_in_use
 
 pub fn Tracker.new() -> Tracker { Tracker { habits: [], pauses: [], next_id: 1 } }
 
@@ -539,7 +540,10 @@ spec fn changes_only_the_timeline(id: Int, before: Tracker, after: Tracker) -> B
 
 // Reschedules a habit, and drops any change that was planned for it and hasn't begun.
 pub fn Tracker.replan(edit self, id: Int, plan: Change, today: Day) {
-  claim fails == (plan.from < today or not (old self).has_habit(id))
+  claim succeeds == any habit in old @habits {
+    habit.id == id and plan.from >= today and keeps_units(habit, plan, today)
+  }
+
   claim if fails { identical(self, old self) }
   claim changes_only_the_timeline(id, old self, self)
   claim if succeeds {
@@ -582,15 +586,30 @@ pub fn Tracker.replan(edit self, id: Int, plan: Change, today: Day) {
     }
   }
 
-  // No check mark stops counting.
+  // No check mark stops counting, and nor does an amount, unless its own day's target is raised.
   claim every at, habit in old @habits {
     every day: Day {
-      if (old self).logbook(habit).is_done(day) { @logbook(@habits[at]).is_done(day) }
+      is_raised = habit.target_on(day) is some(was)
+        and @habits[at].target_on(day) is some(now)
+        and now.amount > was.amount
+      if (old self).logbook(habit).is_done(day) {
+        @logbook(@habits[at]).is_done(day) or (day >= today and is_raised)
+      }
+    }
+  }
+
+  // Pages never become minutes, and a check mark never becomes an amount, or the reverse.
+  claim every at, habit in old @habits {
+    every day: Day {
+      if day >= habit.timeline.start and habit.is_logged(day) {
+        @habits[at].unit_on(day) == habit.unit_on(day)
+      }
     }
   }
 
   if plan.from < today { fail Refusal.in_the_past }
   position = @position_of(id)
+  if clash_of_units(@habits[position], plan, today) is some(refusal) { fail refusal }
   current = @habits[position].timeline.current(today)
   if plan.schedule == current and @habits[position].is_only_planned(today) {
     @habits[position].timeline = Timeline(plan.from, plan.schedule)
@@ -603,6 +622,38 @@ pub fn Tracker.replan(edit self, id: Int, plan: Change, today: Day) {
   // A habit that has yet to start is brought forward, if its schedule is to apply sooner.
   edit timeline = @habits[position].timeline
   if plan.from < timeline.start { timeline.start_by(plan.from) }
+}
+
+// Says that a plan leaves each day that has a check mark or an amount with the unit that it has.
+spec fn keeps_units(habit: Habit, plan: Change, today: Day) -> Bool {
+  every day: Day {
+    schedule = if day >= plan.from { plan.schedule } else { habit.timeline.current(today) }
+    if day >= today and habit.is_logged(day) { habit.unit_on(day) == schedule.unit() }
+  }
+}
+
+fn clash_of_units(habit: Habit, plan: Change, today: Day) -> Refusal? {
+  claim (result is none) == keeps_units(habit, plan, today)
+
+  // The day that's named is the first from which the same schedule would be accepted.
+  claim if result is some(:already_logged(first_free)) {
+    first_free > plan.from and every from: Day {
+      keeps_units(habit, Change { ..plan, from }, today) == (from >= first_free)
+    }
+  }
+
+  unit = habit.timeline.current(today).unit()
+  logged = habit.logged_days().filter(day => day >= today)
+  last = logged.max() else return none
+  if logged.all(
+    day => habit.unit_on(day) == if day < plan.from { unit } else { plan.schedule.unit() }
+  ) {
+    return none
+  }
+
+  // After a flight west, a change that's still planned may have been logged under already.
+  if logged.any(day => habit.unit_on(day) != unit) { return :plan_in_use }
+  :already_logged(last + 1)
 }
 
 // A pause is known by its value, so one that's there already isn't added again.

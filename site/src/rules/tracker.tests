@@ -145,3 +145,45 @@ test "a day that's added by starting earlier is judged by the first target" {
   tracker.start_earlier_with(1, monday - 2, 19, "pages", monday + 1)
   expect tracker.logbook(tracker.habits[0]).verdict(monday - 2, monday + 1) == :missed
 }
+
+test "a target can't be added, dropped or given another unit from a day that's been logged" {
+  (before, after) = each(
+    (Schedule(:daily), daily(20, "pages")),
+    (daily(20, "pages"), Schedule(:daily)),
+    (daily(20, "pages"), daily(20, "Pages")),
+  )
+
+  var tracker = Tracker()
+  tracker.add_habit(Label { name: "Read" }, before, monday)
+  tracker.check(1, monday, monday)
+  plan = Change { from: monday, schedule: after }
+  expect tracker.replan(1, plan, monday) fails :already_logged(20_851)
+
+  // A check mark can be dated after today, as after a flight west.
+  tracker.check(1, monday + 1, monday + 1)
+  expect tracker.replan(1, plan, monday) fails :already_logged(20_852)
+  tracker.replan(1, Change { ..plan, from: monday + 2 }, monday)
+  expect tracker.habits[0].timeline.changes == [Change { ..plan, from: monday + 2 }]
+}
+
+test "a short amount stands in the way of a new unit too, but not of a new number or rhythm" {
+  var tracker = reading()
+  tracker.set_amount(1, monday, 5, "pages", monday)
+  expect tracker.replan(
+    1,
+    Change { from: monday, schedule: daily(5, "minutes") },
+    monday,
+  ) fails :already_logged(_)
+  easier = Schedule { ..daily(5, "pages"), rhythm: :weekly(2) }
+  tracker.replan(1, Change { from: monday, schedule: easier }, monday)
+  expect tracker.habits[0].amount_on(monday) == 5 and tracker.habits[0].is_checked(monday)
+}
+
+test "a planned unit can't be put off or taken back once it's been logged in, as after a flight west" {
+  var tracker = reading()
+  plan = Change { from: monday + 1, schedule: daily(10, "minutes") }
+  tracker.replan(1, plan, monday)
+  tracker.set_amount(1, monday + 1, 5, "minutes", monday + 1)
+  other = each(Change { ..plan, from: monday + 2 }, Change { ..plan, schedule: daily(20, "pages") })
+  expect tracker.replan(1, other, monday) fails :plan_in_use
+}
