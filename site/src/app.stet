@@ -71,7 +71,7 @@ claim before store.discard_unreadable { dialog.confirm returned true }
 
 claim never uses Storage.set except [
   store.discard_unreadable,
-  store.change,
+  store.try_change,
   store.step_through_history,
 ]
 

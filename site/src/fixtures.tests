@@ -70,6 +70,11 @@ pub fn begin_editing(tab: BrowserTab, name: Str) {
   tab.click("Edit")
 }
 
+pub fn fill_in_target(tab: BrowserTab, number: Str, unit: Str) {
+  tab.type("Target", number)
+  tab.type("Unit", unit)
+}
+
 // Another tab checks off Swim on Friday, while this one is frozen and doesn't hear of it.
 pub fn swim_unheard(tab: BrowserTab) {
   text = tab.stored(:unsent, "habits") else panic("nothing is saved")

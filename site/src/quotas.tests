@@ -1,6 +1,6 @@
 // The figures that a week is planned by, as a weekly habit's card and the wall show them.
 import test_tabs { BrowserTab, css, role, wait }
-import ./fixtures { begin_editing, march, open_on, streaks_shown, wall_row }
+import ./fixtures { begin_editing, fill_in_target, march, open_on, streaks_shown, wall_row }
 import ./rules/days { Day }
 import ./rules/habits { Label }
 import ./rules/pauses { Pause }
@@ -160,4 +160,12 @@ test "a pause covers the rest only until the goal with no pauses is met" {
   wait(24h)
   tab.click("Swim today")
   expect card(tab) == "Done for the week"
+}
+
+test "a new target late in the week doesn't lower the goal" {
+  tab = open_on(march(6), swimming(3, march(1)))
+  begin_editing(tab, "Swim")
+  fill_in_target(tab, "40", "laps")
+  tab.click("Save")
+  expect card(tab) == "3 needed with 2 days left. Today still counts" and unmet(tab) == ["0 of 3"]
 }

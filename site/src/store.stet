@@ -93,11 +93,7 @@ pub fn discard_unreadable(texts: [Text]) {
 
 // Saves a change as one step that can be undone. `news` is announced with an Undo button.
 // `make_change` is given today's date, which the page may not be showing yet.
-// Returns false if the change is refused.
-fn change(
-  make_change: pure fn(edit Tracker, Day) fails Refusal,
-  news: Str? = none,
-) -> ignorable Bool {
+fn try_change(make_change: pure fn(edit Tracker, Day) fails Refusal, news: Str? = none) {
   catch_up()
   today = now.refresh()
   forget_other_days(today)
@@ -105,14 +101,23 @@ fn change(
     unchanged = copy it
     make_change(edit it, today)
     unchanged
-  }) catch refusal {
+  })
+
+  if before == @tracker { return }
+  @history.record(before)
+  if news is some(text) { offer_undo(text) } else { offer_undo.stop() }
+}
+
+// If the change is refused, this says why in a toast, and returns false.
+fn change(
+  make_change: pure fn(edit Tracker, Day) fails Refusal,
+  news: Str? = none,
+) -> ignorable Bool {
+  try_change(make_change, news: news) catch refusal {
     toasts.show(wording.refusal_text(refusal), kind: :error)
     return false
   }
 
-  if before == @tracker { return true }
-  @history.record(before)
-  if news is some(text) { offer_undo(text) } else { offer_undo.stop() }
   true
 }
 
@@ -186,10 +191,19 @@ pub fn add_habit(label: Label, schedule: Schedule, start: Day? = none) {
 
 // Only what a form has edited is saved, since another tab may have changed the rest. So `plan` is
 // none if the schedule is to stay as it is.
-pub fn edit_habit(id: Int, label_at_opening: Label, label: Label, plan: Change?) {
-  change((it, today) => {
+pub fn edit_habit(
+  id: Int,
+  label_at_opening: Label,
+  label: Label,
+  schedule_at_opening: Schedule,
+  plan: Change?,
+) {
+  try_change((it, today) => {
     it.relabel(id, it.label_of(id).with_edits(label_at_opening, label))
-    if plan is some(new_plan) { it.replan(id, new_plan, today) }
+    if plan is some(edited) {
+      schedule = it.latest_schedule_of(id).with_edits(schedule_at_opening, edited.schedule)
+      it.replan(id, Change { ..edited, schedule }, today)
+    }
   })
 }
 

@@ -15,6 +15,14 @@ pub fn Schedule.new(rhythm: Rhythm) -> Schedule { Schedule { rhythm } }
 
 pub fn Schedule.unit(self) -> Text? { @target?.unit }
 
+// Takes the parts that differ between `before` and `after`, and keeps the others.
+pub fn Schedule.with_edits(self, before: Schedule, after: Schedule) -> Schedule {
+  Schedule {
+    rhythm: if after.rhythm == before.rhythm { @rhythm } else { after.rhythm },
+    target: if after.target == before.target { @target } else { after.target },
+  }
+}
+
 // With no target, a schedule is saved as just its rhythm, as it was before there were targets.
 type SavedSchedule = daily | on_days(Weekdays) | weekly(Quota) | with_target(Rhythm, Target)
 

@@ -58,6 +58,10 @@ fn Tracker.position_of(self, id: Int) -> Size {
 
 pub fn Tracker.label_of(self, id: Int) -> Label { @habits[@position_of(id)].label }
 
+pub fn Tracker.latest_schedule_of(self, id: Int) -> Schedule {
+  @habits[@position_of(id)].timeline.latest().schedule
+}
+
 // Says that the pauses, the order of the habits and every other habit are as they were.
 spec fn changes_only(id: Int, before: Tracker, after: Tracker) -> Bool {
   after.pauses == before.pauses

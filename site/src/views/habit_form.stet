@@ -7,13 +7,14 @@ import ../now
 import ../rules/days { Day, date_of, day_of }
 import ../rules/habits { Color, Habit, Label, Symbol }
 import ../rules/schedules { Change, Schedule }
+import ../rules/tracker { Refusal }
 import ../store
+import ../wording
 import ./emblem { Emblem }
-import ./schedule_fields { ScheduleDraft, ScheduleFields }
+import ./schedule_fields { ScheduleDraft, ScheduleFields, ScheduleMistake }
 
 table Mistake | message: Str {
   no_name     | "Give the habit a name."
-  no_weekdays | "Choose at least one day of the week."
   no_date     | "Choose a date from 1970 to 2999."
   backdated   | "A new schedule can’t begin before today."
 }
@@ -26,10 +27,11 @@ pub view HabitForm(habit: Habit?) {
   var draft = ScheduleDraft(@plan_at_opening.schedule)
   var from: Date? = date_of(@plan_at_opening.from)
   var is_first_day_chosen = false
-  var mistake: Mistake? = none
+  var mistake: Text? = none
 
+  live drafted: Schedule? = @draft.schedule() catch _ { none }
   live is_replanned =
-    @draft.schedule() != @plan_at_opening.schedule or @from != date_of(@plan_at_opening.from)
+    @drafted != @plan_at_opening.schedule or @from != date_of(@plan_at_opening.from)
 
   // Unless its first day is chosen, a new habit begins on the day when it's saved.
   task show_today_as_first_day {
@@ -40,7 +42,7 @@ pub view HabitForm(habit: Habit?) {
   }
 
   fn chosen_plan() -> Change {
-    schedule = @draft.schedule() else fail Mistake.no_weekdays
+    schedule = @draft.schedule()
     date = @from else fail Mistake.no_date
     Change { schedule, from: day_of(date) else fail Mistake.no_date }
   }
@@ -51,7 +53,13 @@ pub view HabitForm(habit: Habit?) {
     plan = chosen_plan()
     if habit is some(saved) {
       if @is_replanned and plan.from < now.refresh() { fail Mistake.backdated }
-      store.edit_habit(saved.id, @label_at_opening, @label, if @is_replanned { plan } else { none })
+      store.edit_habit(
+        saved.id,
+        @label_at_opening,
+        @label,
+        @plan_at_opening.schedule,
+        if @is_replanned { plan } else { none },
+      )
     } else {
       start: Day? = if @is_first_day_chosen { plan.from } else { none }
       store.add_habit(@label, plan.schedule, start: start)
@@ -60,13 +68,23 @@ pub view HabitForm(habit: Habit?) {
     dialogs.close()
   }
 
+  fn submit() {
+    save() catch found {
+      @mistake = match found {
+        Mistake(it) => it.message
+        ScheduleMistake(it) => it.message
+        Refusal(it) => wording.refusal_text(it)
+      }
+    }
+  }
+
   // A stray click outside this kind of dialog doesn't throw away what's been filled in.
   <dialog.AlertDialog
     aria-labelledby="form-title"
     class="tint-{@label.color.name}"
     on.close={dialogs.close()}
   >
-    <form novalidate on.submit={save() catch found { @mistake = found }} on.input={@mistake = none}>
+    <form novalidate on.submit={submit()} on.input={@mistake = none}>
       <h2 id="form-title">
         if habit is none { "Add a habit" } else { "Edit habit" }
       </h2>
@@ -96,7 +114,7 @@ pub view HabitForm(habit: Habit?) {
         />
       }
       <LookFields label={edit @label}/>
-      if @mistake is some(mistake) { <p role="alert" class="alert danger">{mistake.message}</p> }
+      if @mistake is some(mistake) { <p role="alert" class="alert danger">{mistake}</p> }
       <footer>
         if habit is some(saved) {
           <button

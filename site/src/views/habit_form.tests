@@ -1,7 +1,8 @@
 import json
 import test_tabs { BrowserTab, css, open_tab, role, wait }
 import ../fixtures {
-  begin_editing, march, open_on, open_on_friday, streaks_shown, three_habits, wall_row,
+  begin_editing, fill_in_target, march, open_on, open_on_friday, streaks_shown, three_habits,
+  wall_row,
 }
 import ../rules/habits { Label }
 import ../rules/tracker { Tracker }
@@ -220,4 +221,63 @@ test "a habit that's saved just after midnight begins that day, unless another w
   wait(2h)
   tab.click("Add habit")
   expect wall_row(tab, 1) == "_______ _______ {row}"
+}
+
+test "a target is shown with its schedule, and can be changed or dropped" {
+  tab = open_on_friday(Tracker())
+  tab.click("New habit")
+  tab.type("Name", "Walk")
+  fill_in_target(tab, "10000.50", "  Big steps ")
+  tab.click("Add habit")
+  expect tab.texts(css(".name small")) == ["10,000.5 Big steps · Every day"]
+  begin_editing(tab, "Walk")
+  expect tab.value("Target") == "10,000.5" and tab.value("Unit") == "Big steps"
+  fill_in_target(tab, "", " ")
+  tab.type("Schedule applies from", "2027-03-06")
+  tab.click("Save")
+  expect tab.texts(css(".new-schedule")) == ["Every day"]
+}
+
+test "a target that breaks the rules is refused with a reason" {
+  tab = open_on_friday(Tracker())
+  tab.click("New habit")
+  tab.type("Name", "Run")
+  for number in ["0", "", "-1", "1.234", "1000000.01"] {
+    fill_in_target(tab, number, "km")
+    tab.click("Add habit")
+    expect tab.has_text(role(:alert), "A target is a number above 0")
+  }
+
+  for unit in ["", "  ", "é".repeat(21)] {
+    fill_in_target(tab, "0.8", unit)
+    tab.click("Add habit")
+    expect tab.has_text(role(:alert), "a unit of 1 to 20 characters")
+  }
+
+  fill_in_target(tab, "1000000", "é".repeat(20))
+  tab.click("Add habit")
+  expect tab.texts(css(".item small")) == ["1,000,000 {"é".repeat(20)} · Every day"]
+}
+
+test "a target that's refused leaves the form open, and saves nothing else from it" {
+  tab = open_on_friday(three_habits())
+  tab.click("Stretch today")
+  saved = tab.stored(:unsent, "habits")
+  begin_editing(tab, "Stretch")
+  tab.type("Name", "Yoga")
+  fill_in_target(tab, "10", "minutes")
+  tab.click("Save")
+  expect tab.has_text(role(:alert), "The first day that would work is March 6, 2027.")
+  expect tab.value("Name") == "Yoga" and tab.stored(:unsent, "habits") == saved
+  expect tab.texts(css("#habit-1 strong")) == ["Stretch"]
+}
+
+test "a target and a rhythm that are edited in two tabs are both kept" {
+  tabs = [open_on_friday(three_habits()), open_tab("/")]
+  for tab in tabs { begin_editing(tab, "Swim") }
+  fill_in_target(tabs[0], "40", "laps")
+  tabs[1].click(role(:radio, "Twice a week"))
+  first = each(0, 1)
+  for at in [first, 1 - first] { tabs[at].click("Save") }
+  expect tabs[0].texts(css("#habit-2 .name small")) == ["40 laps · Twice a week"]
 }

@@ -1,7 +1,9 @@
 // The part of a form in which a schedule is chosen.
 import locale
+import unicode
 import ../rules/days { Weekday }
 import ../rules/schedules { Quota, Rhythm, Schedule, Weekdays }
+import ../rules/targets { Amount, Target, Unit, read_number }
 import ../wording
 
 table Kind | label: Str {
@@ -10,16 +12,30 @@ table Kind | label: Str {
   weekly   | "Times a week"
 }
 
+pub table ScheduleMistake | message: Str {
+  no_weekdays             | "Choose at least one day of the week."
+  bad_number              | "A target is a number above 0 and at most 1,000,000, with up to two decimal places."
+  bad_unit                | "Give the target a unit of 1 to 20 characters, such as “pages”."
+}
+
 // Each kind of rhythm keeps its own choices, so that looking at another doesn't lose them.
-pub type ScheduleDraft { kind: Kind, weekdays: List<Weekday> = [], quota: Quota = 3 }
+pub type ScheduleDraft {
+  kind: Kind,
+  weekdays: List<Weekday> = [],
+  quota: Quota = 3,
+  number: Text,
+  unit: Text,
+}
 
 pub fn ScheduleDraft.new(schedule: Schedule) -> ScheduleDraft {
   claim result.rhythm() == schedule.rhythm
 
+  number = schedule.target.map(target => wording.number_text(target.amount)) else ""
+  unit = schedule.unit() else ""
   match schedule.rhythm {
-    :daily => ScheduleDraft { kind: :daily }
-    :on_days(weekdays) => ScheduleDraft { kind: :on_days, weekdays }
-    :weekly(quota) => ScheduleDraft { kind: :weekly, quota }
+    :daily => ScheduleDraft { kind: :daily, number, unit }
+    :on_days(weekdays) => ScheduleDraft { kind: :on_days, weekdays, number, unit }
+    :weekly(quota) => ScheduleDraft { kind: :weekly, quota, number, unit }
   }
 }
 
@@ -32,7 +48,18 @@ fn ScheduleDraft.rhythm(self) -> Rhythm? {
   }
 }
 
-pub fn ScheduleDraft.schedule(self) -> Schedule? { Schedule(try @rhythm()) }
+pub fn ScheduleDraft.schedule(self) -> Schedule {
+  rhythm = @rhythm() else fail ScheduleMistake.no_weekdays
+  (number, unit) = (unicode.trim(@number), unicode.trim(@unit))
+  if number.is_empty() and unit.is_empty() { return Schedule(rhythm) }
+  typed = read_number(number) else fail ScheduleMistake.bad_number
+  target = Target {
+    amount: Amount.of(typed) else fail ScheduleMistake.bad_number,
+    unit: Unit.of(unit) else fail ScheduleMistake.bad_unit,
+  }
+
+  Schedule { rhythm, target }
+}
 
 fn ScheduleDraft.set_weekday(edit self, weekday: Weekday, is_chosen: Bool) {
   @weekdays.retain(other => other != weekday)
@@ -62,6 +89,29 @@ pub view ScheduleFields(edit draft: ScheduleDraft) {
       :weekly => <QuotaChoices chosen={edit @draft.quota}/>
     }
   </fieldset>
+  <div class="target">
+    <label>
+      "Target"
+      <input
+        inputmode="decimal"
+        autocomplete="off"
+        aria-describedby="target-hint"
+        value={edit @draft.number}
+      />
+    </label>
+    <label>
+      "Unit"
+      <input
+        autocomplete="off"
+        autocapitalize="none"
+        aria-describedby="target-hint"
+        value={edit @draft.unit}
+      />
+    </label>
+    <small id="target-hint" class="muted">
+      "Such as 20 pages a day. Leave both empty for a plain check mark."
+    </small>
+  </div>
 }
 
 view WeekdayChoices(edit draft: ScheduleDraft) {
