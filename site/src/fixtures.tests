@@ -4,8 +4,9 @@ import test_tabs { BrowserTab, css, open_blank_tab, wait }
 import ./rules/days { Day }
 import ./rules/habits { Label }
 import ./rules/judging { Verdict }
-import ./rules/schedules { Schedule }
+import ./rules/schedules { Rhythm, Schedule }
 import ./rules/sketches { mark }
+import ./rules/targets { Amount, Target, Unit }
 import ./rules/tracker { Tracker }
 
 // Returns a day of March 2027. Zero is February 28, and so on back.
@@ -26,6 +27,13 @@ pub fn three_habits() -> Tracker {
   for day in [-6, -5, -4, -3, -2, -1, 1, 2, 3, 4] { tracker.check(stretch, march(day), march(5)) }
   for day in [-6, -4, -1, 2] { tracker.check(swim, march(day), march(5)) }
   tracker.check(call, march(0), march(5))
+  tracker
+}
+
+// One habit with a target, from March 1.
+pub fn aiming_at(name: Str, amount: Amount, unit: Unit, rhythm: Rhythm = :daily) -> Tracker {
+  var tracker = Tracker()
+  tracker.add_habit(Label { name }, Schedule { rhythm, target: Target { amount, unit } }, march(1))
   tracker
 }
 
@@ -74,6 +82,14 @@ pub fn fill_in_target(tab: BrowserTab, number: Str, unit: Str) {
   tab.type("Target", number)
   tab.type("Unit", unit)
 }
+
+pub fn add_on_card(tab: BrowserTab, name: Str, amount: Str) {
+  tab.type("Amount to add to {name}", amount)
+  tab.click("Add to {name}")
+}
+
+// Reads the first card that has a target.
+pub fn so_far(tab: BrowserTab) -> Text { tab.texts(css(".so-far"))[0] }
 
 // Another tab checks off Swim on Friday, while this one is frozen and doesn't hear of it.
 pub fn swim_unheard(tab: BrowserTab) {

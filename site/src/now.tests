@@ -1,7 +1,7 @@
 // A page that was left open on Friday morning, on a device that then slept until Saturday.
 import json
 import test_tabs { BrowserTab, css, open_tab, wait }
-import ./fixtures { begin_editing, march, three_habits, wall_row }
+import ./fixtures { aiming_at, begin_editing, march, so_far, three_habits, wall_row }
 import ./rules/habits { Label }
 import ./rules/pauses { Pause }
 import ./rules/schedules { Schedule }
@@ -105,6 +105,14 @@ test "just after waking, a card doesn't clear yesterday's check mark" {
   tab.click("Stretch today")
   wait(1m)
   expect wall_row(tab, 1) == "_______ _______ xxxxxx! xxxxx?>"
+}
+
+test "just after waking, a card adds to the new day's amount" {
+  tab = open_with(aiming_at("Water", 8, "glasses"))
+  tab.click("Water today")
+  sleep_until_saturday()
+  tab.click("Add 1 to Water")
+  expect so_far(tab) == "1 of 8 glasses" and wall_row(tab, 1).ends_with(" !!!!x?>")
 }
 
 test "just after waking, the new day can be checked off on the wall" {

@@ -12,6 +12,7 @@ import ./rules/example { example_tracker }
 import ./rules/habits { Label }
 import ./rules/pauses { Pause }
 import ./rules/schedules { Change, Schedule }
+import ./rules/targets { Amount }
 import ./rules/tracker { Refusal, Tracker }
 import ./wording
 
@@ -166,6 +167,10 @@ pub fn uncheck(id: Int, day: Day) { change((it, _) => it.uncheck(id, day)) }
 
 pub fn mark_today(id: Int, is_checked: Bool) {
   change((it, today) => if is_checked { it.check(id, today, today) } else { it.uncheck(id, today) })
+}
+
+pub fn add_today(id: Int, more: Amount, unit: Str) -> ignorable Bool {
+  change((it, today) => it.add_amount(id, today, more, unit, today))
 }
 
 pub fn check_yesterday(id: Int, name: Str) {

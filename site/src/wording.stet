@@ -5,7 +5,7 @@ import ./rules/days { Day, date_of }
 import ./rules/judging { Logbook, Verdict }
 import ./rules/progress { week_progress }
 import ./rules/schedules { Quota, Rhythm, Schedule, Weekdays }
-import ./rules/targets { Quantity }
+import ./rules/targets { Quantity, Target }
 import ./rules/tiles { Score, Tile }
 import ./rules/tracker { Refusal }
 
@@ -20,6 +20,11 @@ pub fn number_text(number: Quantity) -> Text {
 }
 
 pub fn amount_text(amount: Quantity, unit: Str) -> Text { "{number_text(amount)} {unit}" }
+
+// Gives "12 of 20 pages".
+pub fn progress_text(amount: Quantity, target: Target) -> Text {
+  "{number_text(amount)} of {amount_text(target.amount, target.unit)}"
+}
 
 pub fn rhythm_text(rhythm: Rhythm) -> Text {
   match rhythm {

@@ -22,6 +22,8 @@ pub fn read_number(typed: Str) -> Quantity? {
   Quantity.read("{digits}.{decimals}")
 }
 
+pub fn read_amount(typed: Str) -> Amount? { Amount.of(try read_number(typed)) }
+
 fn is_grouped(text: Str) -> Bool {
   text.replace(",", "").to_int() is some(number) and number.with_commas() == text
 }

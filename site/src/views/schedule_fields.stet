@@ -3,7 +3,7 @@ import locale
 import unicode
 import ../rules/days { Weekday }
 import ../rules/schedules { Quota, Rhythm, Schedule, Weekdays }
-import ../rules/targets { Amount, Target, Unit, read_number }
+import ../rules/targets { Target, Unit, read_amount }
 import ../wording
 
 table Kind | label: Str {
@@ -52,9 +52,8 @@ pub fn ScheduleDraft.schedule(self) -> Schedule {
   rhythm = @rhythm() else fail ScheduleMistake.no_weekdays
   (number, unit) = (unicode.trim(@number), unicode.trim(@unit))
   if number.is_empty() and unit.is_empty() { return Schedule(rhythm) }
-  typed = read_number(number) else fail ScheduleMistake.bad_number
   target = Target {
-    amount: Amount.of(typed) else fail ScheduleMistake.bad_number,
+    amount: read_amount(number) else fail ScheduleMistake.bad_number,
     unit: Unit.of(unit) else fail ScheduleMistake.bad_unit,
   }
 

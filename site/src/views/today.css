@@ -15,11 +15,13 @@ h2 {
 ul { display: grid; gap: .5rem; margin: 0; padding: 0; list-style: none }
 li { margin: 0 }
 
-.item, .nothing { min-height: 3.9rem; padding: .6rem .9rem .6rem .7rem; border: 1px solid var(--border); border-radius: .9rem }
-.nothing { display: grid; place-items: center; border-style: dashed; color: var(--muted-foreground) }
-.item { display: flex; gap: .75rem; align-items: center; font-weight: 400; transition: background .2s }
-.item:has(input) { cursor: pointer }
-.item:has(input):hover { border-color: var(--tint) }
+.item, .nothing { display: grid; min-height: 3.9rem; border: 1px solid var(--border); border-radius: .9rem }
+.item > label, .nothing { padding: .6rem .9rem .6rem .7rem }
+.nothing { place-items: center; border-style: dashed; color: var(--muted-foreground) }
+.item { grid-template-columns: minmax(0, 1fr); transition: background .2s }
+.item > label { display: flex; gap: .75rem; align-items: center; font-weight: 400 }
+.item > label:has(input) { cursor: pointer }
+.item:has(> label:hover input) { border-color: var(--tint) }
 .must .item { background: var(--card); box-shadow: var(--lift) }
 .groups .item:has(:checked) { border-color: transparent; background: var(--tint-faint); box-shadow: none }
 .off .item { background: var(--hatching-faint) }
@@ -54,5 +56,5 @@ input:checked::after { content: ""; display: block; width: 100%; height: 100%; b
 
 @media (prefers-reduced-motion: no-preference) {
   input { transition: scale .35s cubic-bezier(.3, 2.4, .5, 1) }
-  .item:active input { scale: .8; transition-duration: .05s }
+  label:active input { scale: .8; transition-duration: .05s }
 }

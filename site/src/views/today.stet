@@ -6,6 +6,7 @@ import ../rules/agenda { Standing, missed_yesterday, plan_day }
 import ../rules/days { date_of }
 import ../store
 import ../wording
+import ./amounts { Amounts }
 import ./emblem { Emblem }
 
 live plan = plan_day(store.standings, now.today)
@@ -86,34 +87,39 @@ view Item(standing: Standing) {
   live habit = standing.log.habit
   live is_open = standing.log.demand(now.today) is :urgent | :can_wait
 
-  <label class="item tint-{@habit.label.color.name}">
-    <Emblem symbol={@habit.label.symbol}/>
-    <span class="words">
-      <span>
-        <strong>{@habit.label.name}</strong>
-        if @habit.timeline.on(now.today) is some(schedule) {
-          " " <small>{wording.schedule_text(schedule)}</small>
-        }
-      </span>
-      <span class="advice">{wording.advice(standing.log, now.today)}</span>
-    </span>
-    if standing.streaks.current > 0 {
-      <span class="streak">
-        <Icon name={icons.flame}/>
-        <span class="sr-only">"Streak: "</span>
-        <b>"{standing.streaks.current}"</b>
-        <span class="counted">
-          if standing.streaks.current == 1 { "check mark" } else { "check marks" }
+  <div class="item tint-{@habit.label.color.name}">
+    <label>
+      <Emblem symbol={@habit.label.symbol}/>
+      <span class="words">
+        <span>
+          <strong>{@habit.label.name}</strong>
+          if @habit.timeline.on(now.today) is some(schedule) {
+            " " <small>{wording.schedule_text(schedule)}</small>
+          }
         </span>
+        <span class="advice">{wording.advice(standing.log, now.today)}</span>
       </span>
+      if standing.streaks.current > 0 {
+        <span class="streak">
+          <Icon name={icons.flame}/>
+          <span class="sr-only">"Streak: "</span>
+          <b>"{standing.streaks.current}"</b>
+          <span class="counted">
+            if standing.streaks.current == 1 { "check mark" } else { "check marks" }
+          </span>
+        </span>
+      }
+      if @is_open {
+        <input
+          type="checkbox"
+          aria-label="{@habit.label.name} today"
+          checked={@habit.is_checked(now.today)}
+          on.change={store.mark_today(@habit.id, checked)}
+        />
+      }
+    </label>
+    if @habit.timeline.on(now.today)?.target is some(target) {
+      <Amounts habit={@habit} target={target} is_open={@is_open}/>
     }
-    if @is_open {
-      <input
-        type="checkbox"
-        aria-label="{@habit.label.name} today"
-        checked={@habit.is_checked(now.today)}
-        on.change={store.mark_today(@habit.id, checked)}
-      />
-    }
-  </label>
+  </div>
 }
