@@ -11,6 +11,7 @@ import ./rules/tracker { Tracker }
 import ./store
 import ./views/backup { Backup }
 import ./views/clearing { ClearingQuestion }
+import ./views/day { DayDialog }
 import ./views/details { Details }
 import ./views/habit_form { HabitForm }
 import ./views/help { Help }
@@ -104,6 +105,9 @@ view OpenDialog() {
     :help => <Help/>
     :clearing => <ClearingQuestion/>
     :details(id) => if store.standing_of(id) is some(standing) { <Details standing={standing}/> }
+    :day(id, day) => if store.standing_of(id) is some(standing) {
+      <DayDialog log={standing.log} day={day}/>
+    }
     :new_pause => <PauseForm key="new" saved={none}/>
     :edit_pause(pause) => <PauseForm key={pause.first} saved={pause}/>
     :new_habit => <HabitForm key="new" habit={none}/>

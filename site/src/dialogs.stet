@@ -1,10 +1,12 @@
 // Which dialog is open. There's at most one, apart from a question that it asks.
 import ./now
+import ./rules/days { Day }
 import ./rules/pauses { Pause }
 import ./store
 
 pub type Kind =
   | details(id: Int)
+  | day(id: Int, day: Day)
   | new_habit
   | edit_habit(id: Int)
   | new_pause
@@ -15,7 +17,7 @@ pub type Kind =
 pub var showing: Kind? = none
 
 live habit_id: Int? = match @showing {
-  some(:details(id)) | some(:edit_habit(id)) => id
+  some(:details(id)) | some(:day(id, _)) | some(:edit_habit(id)) => id
   else => none
 }
 

@@ -88,6 +88,13 @@ pub fn add_on_card(tab: BrowserTab, name: Str, amount: Str) {
   tab.click("Add to {name}")
 }
 
+// `tile` is a day's label on the wall.
+pub fn set_on_wall(tab: BrowserTab, tile: Str, amount: Str) {
+  tab.click(tile)
+  tab.type("Set the day’s amount", amount)
+  tab.click("Save")
+}
+
 // Reads the first card that has a target.
 pub fn so_far(tab: BrowserTab) -> Text { tab.texts(css(".so-far"))[0] }
 

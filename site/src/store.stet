@@ -163,7 +163,15 @@ pub fn check(id: Int, day: Day) { change((it, today) => it.check(id, day, today)
 
 pub fn start_earlier(id: Int, day: Day) { change((it, today) => it.start_earlier(id, day, today)) }
 
-pub fn uncheck(id: Int, day: Day) { change((it, _) => it.uncheck(id, day)) }
+pub fn uncheck(id: Int, day: Day) -> ignorable Bool { change((it, _) => it.uncheck(id, day)) }
+
+pub fn set_amount(id: Int, day: Day, amount: Amount, unit: Str) -> Bool {
+  change((it, today) => it.set_amount(id, day, amount, unit, today))
+}
+
+pub fn start_earlier_with(id: Int, day: Day, amount: Amount, unit: Str) -> Bool {
+  change((it, today) => it.start_earlier_with(id, day, amount, unit, today))
+}
 
 pub fn mark_today(id: Int, is_checked: Bool) {
   change((it, today) => if is_checked { it.check(id, today, today) } else { it.uncheck(id, today) })

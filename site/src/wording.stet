@@ -132,12 +132,19 @@ pub fn explanation(log: Logbook, tile: Tile, today: Day) -> Text {
 fn grounds(log: Logbook, tile: Tile, today: Day) -> Text {
   timeline = log.habit.timeline
   schedule = timeline.on(tile.day) else return "Tracked from {day_text(timeline.start, today)}"
+  reason = reason_text(log, schedule, tile)
+  target = schedule.target else return reason
+  "{progress_text(log.habit.amount_on(tile.day), target)} · {reason}"
+}
+
+fn reason_text(log: Logbook, schedule: Schedule, tile: Tile) -> Text {
   if log.pause_on(tile.day) is some(pause) {
-    if not log.habit.is_checked(tile.day) { return pause.reason }
-    return "{pause.reason}, so this check mark isn’t counted"
+    if not log.habit.is_logged(tile.day) { return pause.reason }
+    logged = if schedule.target is none { "check mark" } else { "amount" }
+    return "{pause.reason}, so this {logged} isn’t counted"
   }
 
-  rule = schedule_text(schedule)
+  rule = rhythm_text(schedule.rhythm)
   if tile.verdict == :done { return "{rule} · Streak of {tile.streak}" }
   if tile.verdict is :missed | :due and schedule.rhythm is :weekly(quota) {
     return "{rule} · {shortfall_text(log, quota, tile.day)}"

@@ -22,8 +22,11 @@ test "amounts add up to a check mark, and the offer for yesterday makes up a sho
   expect wall_row(tab, 1).ends_with(" x!?>>>>") and streaks_shown(tab) == ["0/1"]
   tab.click("Check off Read for yesterday")
   expect streaks_shown(tab) == ["2/2"]
+  expect tab.attribute("Read, Mar 2: Done", "data-tip")
+    == "Tue, Mar 2 · Done · 20 of 20 pages · Every day · Streak of 2"
   tab.click("Undo")
-  expect streaks_shown(tab) == ["0/1"]
+  expect tab.attribute("Read, Mar 2: Missed", "data-tip")
+    == "Tue, Mar 2 · Missed · 19 of 20 pages · Every day"
 }
 
 test "amounts are exact, a bad one changes nothing, and unchecking the card clears them" {

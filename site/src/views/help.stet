@@ -18,6 +18,10 @@ pub view Help() {
         <p>
           "Each one adds to it, and only a missed day ends it. A day is missed if the habit had to happen that day, and didn’t."
         </p>
+        <h3>"Reaching a target is one check mark"</h3>
+        <p>
+          "A day that falls short is judged as if it had none, and nothing carries over to another day."
+        </p>
         <h3>"The past keeps its own schedule"</h3>
         <p>
           "A new schedule begins today or later. Earlier days stay as they were judged, and the streak carries on."
@@ -33,7 +37,9 @@ pub view Help() {
       </div>
       <div>
         <h3>"Keys"</h3>
-        <p>"On the wall, the arrows move from day to day, and Space checks one off."</p>
+        <p>
+          "On the wall, the arrows move from day to day, and Space checks one off or asks for its amount."
+        </p>
         <shortcuts.Sheet commands={commands.available}/>
       </div>
     </div>

@@ -1,5 +1,5 @@
 // One habit's days on the wall.
-import widgets/dialog
+import ../dialogs
 import ../now
 import ../rules/days { Day, monday_of }
 import ../rules/habits { Habit }
@@ -8,6 +8,7 @@ import ../rules/tiles { Tile, tiles_between, week_score }
 import ../store
 import ../wording
 import ./cursor
+import ./day { confirm_earlier_start, moves_the_start }
 import ./paging
 
 pub view Strip(log: Logbook) {
@@ -33,6 +34,7 @@ view DayButton(log: Logbook, tile: Tile) {
   live habit = log.habit
   live spot = cursor.Spot { habit_id: @habit.id, day: tile.day }
   live date = wording.day_text(tile.day, now.today)
+  live opens_dialog = @habit.target_on(tile.day) is not none
 
   <div
     class="day"
@@ -46,10 +48,17 @@ view DayButton(log: Logbook, tile: Tile) {
       class="plain tile is-{tile.verdict.name}"
       aria-label="{@habit.label.name}, {@date}: {wording.verdict_text(tile.verdict)}"
       aria-pressed={@habit.is_checked(tile.day)}
+      aria-haspopup={if @opens_dialog { "dialog" } else { none }}
       data-tip={wording.explanation(log, tile, now.today)}
       on.focus={cursor.visit(@spot)}
       on.keydown={cursor.press(@spot, event)}
-      on.click={toggle(@habit, tile.day)}
+      on.click={
+        if @opens_dialog {
+          dialogs.open(:day(@habit.id, tile.day))
+        } else {
+          toggle(@habit, tile.day)
+        }
+      }
     ></button>
     if @habit.timeline.changes.first_where(change => change.from == tile.day) is some(change) {
       <span class="new-schedule" class.before={paging.last - tile.day < 2}>
@@ -62,17 +71,11 @@ view DayButton(log: Logbook, tile: Tile) {
 action toggle(habit: Habit, day: Day) {
   skip if running
 
-  if habit.is_checked(day) { return store.uncheck(habit.id, day) }
-  is_early = day < habit.timeline.start and day <= now.refresh()
-  if not is_early { return store.check(habit.id, day) }
-  if await confirm_earlier_start(habit, day) { store.start_earlier(habit.id, day) }
-}
+  if habit.is_checked(day) {
+    store.uncheck(habit.id, day)
+    return
+  }
 
-fn confirm_earlier_start(habit: Habit, day: Day) -> Bool {
-  schedule = wording.schedule_text(habit.timeline.first)
-  await dialog.confirm(
-    "Start “{habit.label.name}” on {wording.day_text(day, now.today)}?",
-    detail: "The days that this adds will be judged by its first schedule, “{schedule}”. You can fill them in too.",
-    accept: "Start earlier",
-  )
+  if not moves_the_start(habit, day) { return store.check(habit.id, day) }
+  if await confirm_earlier_start(habit, day) { store.start_earlier(habit.id, day) }
 }
