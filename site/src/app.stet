@@ -105,8 +105,8 @@ view OpenDialog() {
     :help => <Help/>
     :clearing => <ClearingQuestion/>
     :details(id) => if store.standing_of(id) is some(standing) { <Details standing={standing}/> }
-    :day(id, day) => if store.standing_of(id) is some(standing) {
-      <DayDialog log={standing.log} day={day}/>
+    :day(id, day, is_only_explained) => if store.standing_of(id) is some(standing) {
+      <DayDialog log={standing.log} day={day} is_only_explained={is_only_explained}/>
     }
     :new_pause => <PauseForm key="new" saved={none}/>
     :edit_pause(pause) => <PauseForm key={pause.first} saved={pause}/>

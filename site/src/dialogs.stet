@@ -6,7 +6,7 @@ import ./store
 
 pub type Kind =
   | details(id: Int)
-  | day(id: Int, day: Day)
+  | day(id: Int, day: Day, is_only_explained: Bool)
   | new_habit
   | edit_habit(id: Int)
   | new_pause
@@ -17,7 +17,7 @@ pub type Kind =
 pub var showing: Kind? = none
 
 live habit_id: Int? = match @showing {
-  some(:details(id)) | some(:day(id, _)) | some(:edit_habit(id)) => id
+  some(:details(id)) | some(:day(id, _, _)) | some(:edit_habit(id)) => id
   else => none
 }
 

@@ -11,7 +11,7 @@ import ../rules/tiles { tiles_between }
 import ../store
 import ../wording
 
-pub view DayDialog(log: Logbook, day: Day) {
+pub view DayDialog(log: Logbook, day: Day, is_only_explained: Bool) {
   live habit = log.habit
   live tile = tiles_between(log, day, day, now.today)[0]
 
@@ -28,7 +28,7 @@ pub view DayDialog(log: Logbook, day: Day) {
       </button>
     </header>
     <p id="day-explanation">{wording.explanation(log, @tile, now.today)}</p>
-    if @habit.target_on(day) is some(target) {
+    if not is_only_explained and @habit.target_on(day) is some(target) {
       // An amount can be dated after today, as after a flight west, and that one can be cleared.
       if day <= now.today or @habit.is_logged(day) {
         <AmountForm habit={@habit} day={day} target={target}/>

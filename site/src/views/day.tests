@@ -1,4 +1,4 @@
-import test_tabs { BrowserTab, css, open_tab, role, wait }
+import test_tabs { BrowserTab, css, open_blank_tab, open_tab, role, wait }
 import ../fixtures {
   add_on_card, aiming_at, begin_editing, choose_file, fill_in_target, march, open_on, set_on_wall,
   so_far, streaks_shown, wall_row,
@@ -113,4 +113,34 @@ test "an amount that's dated after today, as after a flight west, can only be cl
   tab.click("Save")
   expect tab.attribute("Read, Mar 2: Still to come", "data-tip")
     == "Tue, Mar 2 · Still to come · 0 of 20 pages · Every day"
+}
+
+test "on a phone, a day can be read by touch, and stays as it was" {
+  set_time_limit(120s)
+  tab = open_blank_tab()
+  tab.add_touch_screen()
+  tab.resize(390, 800)
+  tab.visit("/")
+  tab.tap("Just explain")
+  tab.tap("Stretch, Feb 24: Missed")
+  expect explanation(tab) == "Wed, Feb 24 · Missed · Every day"
+  tab.tap("Close")
+  expect wall_row(tab, 1) == "x!xxxx ?" and tab.is_disabled("Undo the last change")
+
+  tab.tap("Open Stretch")
+  tab.tap(css(".year > :nth-child(52) > .is-missed"))
+  expect tab.texts(css(".explanation")) == ["Wed, Feb 24 · Missed · Every day"]
+  tab.tap("Close")
+
+  tab.tap("Just explain")
+  tab.tap("Stretch, Feb 24: Missed")
+  expect wall_row(tab, 1) == "xxxxxx ?"
+}
+
+test "just explaining a day under a target asks for no amount" {
+  tab = open_on(march(2), aiming_at("Read", 20, "pages"))
+  tab.click("Just explain")
+  tab.click("Read, Mar 1: Missed")
+  expect explanation(tab) == "Mon, Mar 1 · Missed · 0 of 20 pages · Every day"
+  expect tab.count(css("dialog form")) == 0
 }

@@ -11,7 +11,7 @@ import ./cursor
 import ./day { confirm_earlier_start, moves_the_start }
 import ./paging
 
-pub view Strip(log: Logbook) {
+pub view Strip(log: Logbook, is_only_explained: Bool) {
   live tiles = tiles_between(log, paging.first, paging.last, now.today)
 
   <div class="strip" role="group" aria-label="Days of {log.habit.label.name}">
@@ -19,7 +19,9 @@ pub view Strip(log: Logbook) {
     for monday in monday_of(paging.first)..=paging.last by 7 {
       days = @tiles.filter(tile => monday_of(tile.day) == monday)
       <div class="week" style.flex-grow="{days.size}">
-        for tile in days { <DayButton log={log} tile={tile}/> }
+        for tile in days {
+          <DayButton log={log} tile={tile} is_only_explained={is_only_explained}/>
+        }
         if week_score(log, monday + 6, now.today) is some(score) {
           <span class="score" class.met={score.done >= score.goal}>
             {wording.score_text(score)}
@@ -30,11 +32,11 @@ pub view Strip(log: Logbook) {
   </div>
 }
 
-view DayButton(log: Logbook, tile: Tile) {
+view DayButton(log: Logbook, tile: Tile, is_only_explained: Bool) {
   live habit = log.habit
   live spot = cursor.Spot { habit_id: @habit.id, day: tile.day }
   live date = wording.day_text(tile.day, now.today)
-  live opens_dialog = @habit.target_on(tile.day) is not none
+  live opens_dialog = is_only_explained or @habit.target_on(tile.day) is not none
 
   <div
     class="day"
@@ -54,7 +56,7 @@ view DayButton(log: Logbook, tile: Tile) {
       on.keydown={cursor.press(@spot, event)}
       on.click={
         if @opens_dialog {
-          dialogs.open(:day(@habit.id, tile.day))
+          dialogs.open(:day(@habit.id, tile.day, is_only_explained))
         } else {
           toggle(@habit, tile.day)
         }

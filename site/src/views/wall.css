@@ -1,5 +1,7 @@
 .wall { --emblem-size: 2.1rem }
-.pager { display: flex; gap: .25rem; align-items: center; margin-inline-start: auto }
+hgroup { margin-inline-end: auto }
+.explain { min-height: 2.25rem; margin: 0; align-items: center }
+.pager { display: flex; gap: .25rem; align-items: center }
 .pager :disabled { visibility: hidden }
 .range { min-width: 12rem; font-weight: 500; text-align: center }
 

@@ -13,13 +13,27 @@ import ./emblem { Emblem }
 import ./paging
 import ./strip { Strip }
 
+// A finger can't point at a day without picking it, so this makes picking harmless.
+var is_only_explained = false
+
 pub view Wall() {
   <section class="wall panel" aria-labelledby="wall-title">
     <header>
       <hgroup>
         <h2 id="wall-title">"Wall of days"</h2>
-        <p>"Pick a day to fill it in, or a name to see its record and change its schedule."</p>
+        <p>
+          if @is_only_explained {
+            "Pick a day to read about it"
+          } else {
+            "Pick a day to fill it in"
+          }
+          ", or a name to see its record and change its schedule."
+        </p>
       </hgroup>
+      <label class="explain">
+        <input type="checkbox" role="switch" checked={edit @is_only_explained}/>
+        "Just explain"
+      </label>
       <Pager/>
     </header>
     <Dates/>
@@ -90,7 +104,7 @@ view Row(standing: Standing) {
         <strong>{@habit.label.name}</strong><small>{wording.schedule_text(@schedule)}</small>
       </span>
     </button>
-    <div class="days"><Strip log={standing.log}/></div>
+    <div class="days"><Strip log={standing.log} is_only_explained={@is_only_explained}/></div>
     <div class="figures">
       <span class="sr-only">"Current streak"</span>
       <b class="current">"{standing.streaks.current}"</b>

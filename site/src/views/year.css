@@ -6,4 +6,7 @@ small { height: 1rem; color: var(--muted-foreground); font-size: .6875rem; white
 
 .tile.in-streak:is(.is-rest, .is-paused) { background-color: var(--tint-soft) }
 .tile.is-done::after, .tile.in-streak.is-rest::after { content: none }
-.tile.is-missed::after { inset: -25% }
+.tile.is-missed::after { inset: -25%; pointer-events: none }
+.tile { cursor: pointer }
+.picked { outline: 2px solid var(--foreground) }
+.explanation { margin: -1rem 0 0; font-size: .8125rem; overflow-wrap: anywhere }

@@ -1,7 +1,7 @@
 // A picture of a habit's last year, with a column for each week.
 import locale
 import ../now
-import ../rules/days { date_of, fit_weeks, monday_of }
+import ../rules/days { Day, date_of, fit_weeks, monday_of }
 import ../rules/judging { Logbook }
 import ../rules/tiles { Tile, tiles_between }
 import ../wording
@@ -11,27 +11,39 @@ const week_count = 53
 pub view Year(log: Logbook) {
   live first = fit_weeks(monday_of(now.today) - 7 * (week_count - 1), week_count)
   live tiles = tiles_between(log, @first, @first + 7 * week_count - 1, now.today)
+  var picked: Day? = none
 
   <div class="scroller">
     <div class="year" role="img" aria-label="The last year of {log.habit.label.name}, day by day">
       for week in 0..@tiles.size / 7 {
-        <Column log={log} tiles={@tiles[7 * week..7 * week + 7]}/>
+        <Column log={log} tiles={@tiles[7 * week..7 * week + 7]} picked={edit @picked}/>
       }
     </div>
   </div>
+  <p class="explanation muted" aria-live="polite">
+    if @tiles.first_where(tile => tile.day == @picked) is some(tile) {
+      {wording.explanation(log, tile, now.today)}
+    } else {
+      "Pick a day to read about it."
+    }
+  </p>
 }
 
-view Column(log: Logbook, tiles: [Tile]) {
+view Column(log: Logbook, tiles: [Tile], edit picked: Day?) {
   <div class="column">
     monday = date_of(tiles[0].day)
     <small>
       if monday.day <= 7 { {locale.date(monday, :short_month)} }
     </small>
     for tile in tiles {
+      // This is for a finger or a mouse. A keyboard reaches the same explanations on the wall.
       <span
+        role="presentation"
         class="tile is-{tile.verdict.name}"
         class.in-streak={tile.is_in_streak(now.today)}
+        class.picked={tile.day == @picked}
         data-tip={wording.explanation(log, tile, now.today)}
+        on.click={@picked = tile.day}
       ></span>
     }
   </div>
