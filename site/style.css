@@ -53,6 +53,18 @@ button.tile:hover { outline: 2px solid var(--tint); outline-offset: 1px }
 .tile.is-not_started { background: #8a7f7412 }
 .tile[aria-pressed="true"]:not(.is-done)::after { background: var(--muted-foreground); clip-path: var(--check-mark) }
 
+/* A short day is filled partway up, behind the shape of its verdict. */
+.tile.short::before {
+  content: "";
+  position: absolute;
+  inset: 0;
+  border-radius: inherit;
+  background: linear-gradient(to top, color-mix(in srgb, var(--tint) 40%, transparent) var(--filled), transparent 0);
+  box-shadow: inset 0 0 0 1px color-mix(in srgb, var(--tint) 40%, transparent);
+}
+
+.tile.short.is-rest::after { opacity: 1 }
+
 /* A form hangs from the top, so that its fields stay put when another appears below them. */
 dialog:has(form) { margin-top: 5vh; max-height: 90dvh }
 dialog .apart { margin-inline-end: auto }

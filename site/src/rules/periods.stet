@@ -3,9 +3,10 @@ import ./days { Day }
 import ./judging { Logbook }
 import ./schedules { Change, Schedule }
 import ./streaks { Tally, days_judged, tally_between }
+import ./targets { Quantity }
 
 // `last` is none for the latest schedule.
-pub data Period { schedule: Schedule, first: Day, last: Day?, tally: Tally }
+pub data Period { schedule: Schedule, first: Day, last: Day?, tally: Tally, total: Quantity }
 
 pub fn periods(log: Logbook, today: Day) -> List<Period> {
   // The periods follow one another from the start, with no gap or overlap.
@@ -27,6 +28,7 @@ pub fn periods(log: Logbook, today: Day) -> List<Period> {
     last = min(period.last else today, today)
     period.tally.done == days_judged(log, :done, period.first, last, today)
       and period.tally.missed == days_judged(log, :missed, period.first, last, today)
+      and period.total.units == amount_between(log, period.first, last)
   }
 
   timeline = log.habit.timeline
@@ -35,6 +37,27 @@ pub fn periods(log: Logbook, today: Day) -> List<Period> {
     first = changes[at].from
     last: Day? = if changes.get(at + 1) is some(next) { next.from - 1 } else { none }
     tally = tally_between(log, first, min(last else today, today), today)
-    Period { schedule: changes[at].schedule, first, last, tally }
+    total = total_between(log, first, min(last else today, today))
+    Period { schedule: changes[at].schedule, first, last, tally, total }
   })
+}
+
+// Adds up the amounts on the days that aren't paused, short or not, in hundredths.
+spec fn amount_between(log: Logbook, first: Int, last: Int) -> Int {
+  range_list(first, last + 1).sum(it => if Day.of(it) is some(day) and not log.is_paused(day) {
+    log.habit.amount_on(day).units
+  } else {
+    0
+  })
+}
+
+fn total_between(log: Logbook, first: Day, last: Day) -> Quantity {
+  claim result.units == amount_between(log, first, last)
+
+  var total: Quantity = 0
+  for day in first..=last {
+    if log.habit.amounts.get(day) is some(amount) and not log.is_paused(day) { total += amount }
+  }
+
+  total
 }

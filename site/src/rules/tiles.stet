@@ -1,5 +1,6 @@
 // What the wall shows for a stretch of days.
 import ./days { Day, weekday }
+import ./habits { Habit }
 import ./judging { Logbook, Verdict }
 import ./streaks { streak_on, streaks_through }
 
@@ -26,6 +27,18 @@ pub fn tiles_between(log: Logbook, first: Day, last: Day, today: Day) -> List<Ti
   }
 
   tiles
+}
+
+// Returns how much of a short day's tile is filled, or none if the day isn't short. It's kept
+// from both ends, so that 1 of 100 doesn't look empty, nor 99 of 100 full.
+pub fn percent_filled(habit: Habit, day: Day) -> Int? {
+  claim (result is not none)
+    == (habit.target_on(day) is some(target) and 0 < habit.amount_on(day) < target.amount)
+  claim if result is some(percent) { 25 <= percent < 75 }
+
+  target = try habit.target_on(day)
+  amount = try habit.amounts.get(day)
+  if amount < target.amount { 25 + 50 * amount.units / target.amount.units } else { none }
 }
 
 pub data Score { done: Int, goal: Int }

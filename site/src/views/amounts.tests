@@ -20,8 +20,9 @@ test "amounts add up to a check mark, and the offer for yesterday makes up a sho
   add_on_card(tab, "Read", "19")
   wait(24h)
   expect wall_row(tab, 1).ends_with(" x!?>>>>") and streaks_shown(tab) == ["0/1"]
+  expect tab.name_of(css(".strip .short")) == "Read, Mar 2: Missed"
   tab.click("Check off Read for yesterday")
-  expect streaks_shown(tab) == ["2/2"]
+  expect streaks_shown(tab) == ["2/2"] and tab.count(css(".strip .short")) == 0
   expect tab.attribute("Read, Mar 2: Done", "data-tip")
     == "Tue, Mar 2 · Done · 20 of 20 pages · Every day · Streak of 2"
   tab.click("Undo")

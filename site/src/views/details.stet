@@ -58,7 +58,16 @@ view Figures(standing: Standing) {
 
 fn kept_text(total: Tally) -> Text { total.percent_kept().map(percent => "{percent}%") else "–" }
 
-pub data Row { schedule: Text, from: Text, until: Text, done: Int, missed: Int, kept: Text }
+pub data Row {
+  schedule: Text,
+  from: Text,
+  until: Text,
+  done: Int,
+  missed: Int,
+  kept: Text,
+  total: Text,
+}
+
 pub Row is fields.Fields
 
 fn row_of(period: Period) -> Row {
@@ -69,20 +78,24 @@ fn row_of(period: Period) -> Row {
     done: period.tally.done,
     missed: period.tally.missed,
     kept: kept_text(period.tally),
+    total: period.schedule.target.map(it => wording.amount_text(period.total, it.unit)) else "–",
   }
 }
 
 view Schedules(log: Logbook) {
+  live history = periods(log, now.today)
+  live has_totals = @history.any(period => period.schedule.target is not none)
   live columns = [
-    data_table.column("schedule", "Schedule", sortable: false),
+    data_table.column("schedule", "Schedule", sortable: false, cell_class: "wrap"),
     data_table.column("from", "From", sortable: false),
     data_table.column("until", "Through", sortable: false),
     data_table.column("done", "Done", sortable: false),
     data_table.column("missed", "Missed", sortable: false),
     data_table.column("kept", "Kept", sortable: false, numeric: true),
+    data_table.column("total", "Total", sortable: false, hidden: not @has_totals, numeric: true),
   ]
 
-  live rows = periods(log, now.today).map(row_of)
+  live rows = @history.map(row_of)
   live table = data_table.table(@rows, row => row.from, @columns)
 
   <data_table.Table table={@table} label="Schedules"/>

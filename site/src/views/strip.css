@@ -19,6 +19,7 @@
 
 .new-schedule {
   z-index: 1;
+  display: flex;
   top: .15rem;
   left: -1px;
   padding-inline: .25rem;
@@ -26,9 +27,9 @@
   background: var(--card);
 }
 
-/* Near the end of the wall, the label goes before its line, or it would be cut off. */
+.new-schedule > span { overflow: hidden; text-overflow: ellipsis }
 .new-schedule.before { right: calc(100% - 1px); left: auto; border-right: 2px solid var(--foreground); border-left: 0 }
-.new-schedule.before::after { content: " →" / "" }
+.new-schedule.before::after { content: "→" / ""; margin-left: .2rem }
 
 @media (width < 720px) {
   .day { padding-block: 1.1rem }

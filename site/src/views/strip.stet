@@ -4,7 +4,8 @@ import ../now
 import ../rules/days { Day, monday_of }
 import ../rules/habits { Habit }
 import ../rules/judging { Logbook }
-import ../rules/tiles { Tile, tiles_between, week_score }
+import ../rules/schedules { Change }
+import ../rules/tiles { Tile, percent_filled, tiles_between, week_score }
 import ../store
 import ../wording
 import ./cursor
@@ -37,6 +38,7 @@ view DayButton(log: Logbook, tile: Tile, is_only_explained: Bool) {
   live spot = cursor.Spot { habit_id: @habit.id, day: tile.day }
   live date = wording.day_text(tile.day, now.today)
   live opens_dialog = is_only_explained or @habit.target_on(tile.day) is not none
+  live filled = percent_filled(@habit, tile.day)
 
   <div
     class="day"
@@ -48,6 +50,8 @@ view DayButton(log: Logbook, tile: Tile, is_only_explained: Bool) {
       id={@spot.element_id()}
       tabindex={if @spot == cursor.tab_stop { 0 } else { -1 }}
       class="plain tile is-{tile.verdict.name}"
+      class.short={@filled is not none}
+      style.--filled="{@filled else 0}%"
       aria-label="{@habit.label.name}, {@date}: {wording.verdict_text(tile.verdict)}"
       aria-pressed={@habit.is_checked(tile.day)}
       aria-haspopup={if @opens_dialog { "dialog" } else { none }}
@@ -63,11 +67,24 @@ view DayButton(log: Logbook, tile: Tile, is_only_explained: Bool) {
       }
     ></button>
     if @habit.timeline.changes.first_where(change => change.from == tile.day) is some(change) {
-      <span class="new-schedule" class.before={paging.last - tile.day < 2}>
-        {wording.schedule_text(change.schedule)}
-      </span>
+      <NewSchedule change={change}/>
     }
   </div>
+}
+
+// Near the end of the wall, the label goes before its line, or it would be cut off.
+view NewSchedule(change: Change) {
+  (days_before, days_after) = (change.from - paging.first, paging.last + 1 - change.from)
+  days_wanted = if change.schedule.target is none { 3 } else { 6 }
+  is_before = days_after < min(days_wanted, days_before)
+
+  <span
+    class="new-schedule"
+    class.before={is_before}
+    style.max-width="{100 * if is_before { days_before } else { days_after }}%"
+  >
+    <span>{wording.schedule_text(change.schedule)}</span>
+  </span>
 }
 
 action toggle(habit: Habit, day: Day) {

@@ -119,6 +119,7 @@ view Legend() {
     for verdict in [Verdict.done, :due, :rest, :missed, :paused] {
       <li><span class="tile is-{verdict.name}"></span>{wording.verdict_text(verdict)}</li>
     }
+    <li><span class="tile short" style.--filled="50%"></span>"Short of its target"</li>
     <li><span class="ribbon"></span>"Streak, which counts check marks"</li>
     <li><span class="divider"></span>"New schedule"</li>
   </ul>

@@ -5,7 +5,7 @@
 small { height: 1rem; color: var(--muted-foreground); font-size: .6875rem; white-space: nowrap }
 
 .tile.in-streak:is(.is-rest, .is-paused) { background-color: var(--tint-soft) }
-.tile.is-done::after, .tile.in-streak.is-rest::after { content: none }
+.tile.is-done::after, .tile.in-streak.is-rest:not(.short)::after { content: none }
 .tile.is-missed::after { inset: -25%; pointer-events: none }
 .tile { cursor: pointer }
 .picked { outline: 2px solid var(--foreground) }

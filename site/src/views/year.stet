@@ -3,7 +3,7 @@ import locale
 import ../now
 import ../rules/days { Day, date_of, fit_weeks, monday_of }
 import ../rules/judging { Logbook }
-import ../rules/tiles { Tile, tiles_between }
+import ../rules/tiles { Tile, percent_filled, tiles_between }
 import ../wording
 
 const week_count = 53
@@ -36,11 +36,15 @@ view Column(log: Logbook, tiles: [Tile], edit picked: Day?) {
       if monday.day <= 7 { {locale.date(monday, :short_month)} }
     </small>
     for tile in tiles {
+      filled = percent_filled(log.habit, tile.day)
+
       // This is for a finger or a mouse. A keyboard reaches the same explanations on the wall.
       <span
         role="presentation"
         class="tile is-{tile.verdict.name}"
         class.in-streak={tile.is_in_streak(now.today)}
+        class.short={filled is not none}
+        style.--filled="{filled else 0}%"
         class.picked={tile.day == @picked}
         data-tip={wording.explanation(log, tile, now.today)}
         on.click={@picked = tile.day}
