@@ -15,12 +15,13 @@ pub fn made_on(tracker: Tracker) -> Int {
   (starts.max() else 0) + 7 * weeks_lived
 }
 
-// An example habit that the person has used, with just the check marks that are their own.
+// An example habit that the person has used, with just the check marks that are their own. Here a
+// day with any amount counts as a check mark.
 pub data Used { id: Int, name: Text, checks: Set<Day> }
 
 fn own_checks(tracker: Tracker, habit: Habit) -> Set<Day> {
   first = made_on(tracker)
-  habit.checks.filter(day => day >= first)
+  Set.of(habit.logged_days().filter(day => day >= first))
 }
 
 fn has_new_name(habit: Habit) -> Bool {
@@ -42,20 +43,23 @@ pub fn used_habits(tracker: Tracker) -> List<Used> {
 // Returns a used habit as if the person had added it themselves, and any other as it is.
 pub fn made_own(tracker: Tracker, habit: Habit, today: Day) -> Habit {
   spec is_kept = habit.is_example
-    and (has_new_name(habit) or any day in habit.checks { day >= made_on(tracker) })
+    and (has_new_name(habit) or any day: Day { habit.is_logged(day) and day >= made_on(tracker) })
   claim is_kept or identical(result, habit)
   claim result.id == habit.id and result.label == habit.label
   claim if is_kept {
     not result.is_example and every day: Day {
       result.checks.has(day) == (habit.checks.has(day) and day >= made_on(tracker))
+        and result.amounts.get(day)
+          == if day >= made_on(tracker) { habit.amounts.get(day) } else { none }
     }
   }
 
-  // It begins at its first check mark or today, whichever is sooner, and keeps its schedules.
+  // It begins at its first check mark or amount, or today, whichever is sooner, and keeps its
+  // schedules.
   claim if is_kept {
     first = result.timeline.start
-    (first == today or (first < today and result.checks.has(first)))
-      and every day in result.checks { first <= day }
+    (first == today or (first < today and result.is_logged(first)))
+      and every day: Day { first <= day or not result.is_logged(day) }
   }
 
   claim every day: Day {
@@ -63,9 +67,14 @@ pub fn made_own(tracker: Tracker, habit: Habit, today: Day) -> Habit {
   }
 
   if not is_used(tracker, habit) { return habit }
-  checks = own_checks(tracker, habit)
-  start = min(checks.keys().min() else today, today)
-  Habit { ..habit, timeline: habit.timeline.starting_on(start), checks, is_example: false }
+  own = own_checks(tracker, habit)
+  Habit {
+    ..habit,
+    timeline: habit.timeline.starting_on(min(own.keys().min() else today, today)),
+    checks: habit.checks.filter(day => own.has(day)),
+    amounts: habit.amounts.filter((day, _) => own.has(day)),
+    is_example: false,
+  }
 }
 
 // A pause is known by its value, so one with another reason, other days or other habits is the

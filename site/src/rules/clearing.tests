@@ -2,7 +2,7 @@ import json
 import ./example { example_tracker }
 import ./habits { Label }
 import ./schedules { Change, Schedule, Timeline }
-import ./sketches { monday }
+import ./sketches { daily, monday }
 
 // Returns the example as it was saved before its date was.
 fn older_save(today: Day) -> Tracker {
@@ -116,4 +116,18 @@ test "a new name is asked about, and a new look or schedule isn't" {
   expect tracker.clear_example([]) fails :example_changed
   tracker.clear_example(used_habits(tracker))
   expect tracker.habits == []
+}
+
+test "a kept habit begins at its first amount, under the target of that day" {
+  var tracker = example_tracker(monday)
+  for (day, schedule) in [(monday, daily(10, "minutes")), (monday + 2, daily(20, "minutes"))] {
+    tracker.replan(1, Change { from: day, schedule }, day)
+    tracker.add_amount(1, day + 1, 4, "minutes", day + 1)
+  }
+
+  expect tracker.clear_example([]) fails :example_changed
+  tracker.keep_mine(monday + 5)
+  habit = tracker.habits[0]
+  expect habit.timeline.start == monday + 1 and habit.timeline.first == daily(10, "minutes")
+  expect habit.logged_days() == [monday + 1, monday + 3] and habit.amount_on(monday + 3) == 4
 }

@@ -172,10 +172,10 @@ pub fn Tracker.clear_example(edit self, given_up: [Used]) {
   claim keeps_paused_days(old self, self)
   claim keeps_verdicts(old self, self)
 
-  // No check mark that's dated after the made-up history is lost, unless it was given up.
+  // No check mark or amount that's dated after the made-up history is lost, unless it was given up.
   claim every habit in old @habits {
-    every day in habit.checks {
-      if succeeds and habit.is_example and day >= made_on(old self) {
+    every day: Day {
+      if succeeds and habit.is_example and habit.is_logged(day) and day >= made_on(old self) {
         any used in given_up { used.id == habit.id and used.checks.has(day) }
       }
     }
@@ -195,12 +195,17 @@ pub fn Tracker.keep_mine(edit self, today: Day) {
       .filter(habit => not habit.is_example),
   )
 
-  // No check mark that's dated after the made-up history is lost, or left before its habit's start.
+  // No check mark or amount that's dated after the made-up history is lost, or left before its
+  // habit's start.
   claim every habit in old @habits {
-    every day in habit.checks {
-      if habit.is_example and day >= made_on(old self) {
+    every day: Day {
+      if habit.is_example and habit.is_logged(day) and day >= made_on(old self) {
         any kept in @habits {
-          kept.id == habit.id and kept.is_checked(day) and kept.timeline.start <= day
+          kept.id == habit.id
+            and kept.checks.has(day) == habit.checks.has(day)
+            and kept.amounts.get(day) == habit.amounts.get(day)
+            and kept.is_checked(day) == habit.is_checked(day)
+            and kept.timeline.start <= day
         }
       }
     }

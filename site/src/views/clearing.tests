@@ -1,6 +1,7 @@
 import test_tabs { BrowserTab, css, open_tab, wait }
 import ../fixtures {
-  begin_editing, march, open_on, open_on_friday, streaks_shown, swim_unheard, wall_row,
+  add_on_card, begin_editing, fill_in_target, march, open_on, open_on_friday, so_far, streaks_shown,
+  swim_unheard, wall_row,
 }
 import ../rules/example { example_tracker }
 
@@ -150,4 +151,17 @@ test "the question fits a phone, even with a long name, and opens on the safe an
   tab.click("Save")
   tab.click("Clear the example")
   expect not tab.overflows_horizontally(css("dialog")) and tab.is_focused("Keep mine")
+}
+
+test "a short amount is asked about as a check mark is, and is kept" {
+  tab = open_tab("/")
+  begin_editing(tab, "Stretch")
+  fill_in_target(tab, "10", "minutes")
+  tab.click("Save")
+  add_on_card(tab, "Stretch", "4")
+  tab.click("Clear the example")
+  expect question(tab) == "You’ve used Stretch, with 1 check mark of your own."
+  tab.click("Keep mine")
+  expect tab.texts(css(".wall strong")) == ["Stretch"] and streaks_shown(tab) == ["0/0"]
+  expect wall_row(tab, 1) == "_______ _______ _______ ?>>>>>>" and so_far(tab) == "4 of 10 minutes"
 }
