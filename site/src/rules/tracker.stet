@@ -52,6 +52,10 @@ pub fn Tracker.checks_under(self, pause: Pause) -> Int {
   @habits.sum(habit => habit.checks.count(day => pause.covers(habit.id, day)))
 }
 
+pub fn Tracker.amounts_under(self, pause: Pause) -> Int {
+  @habits.sum(habit => habit.amounts.count((day, _) => pause.covers(habit.id, day)))
+}
+
 fn Tracker.position_of(self, id: Int) -> Size {
   @habits.find_where(habit => habit.id == id) else fail Refusal.no_such_habit
 }

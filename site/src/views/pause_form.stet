@@ -1,4 +1,5 @@
 // The dialog that plans a pause or edits one.
+import locale
 import text_search
 import time { Date }
 import unicode
@@ -117,9 +118,12 @@ fn entered_day(date: Date?) -> Day {
 
 fn effect_text(pause: Pause) -> Text {
   effect = "{pause.day_count().with_noun("day", "days")} will neither extend nor break a streak."
-  covered = store.tracker.checks_under(pause)
-  if covered == 0 { return effect }
-  "{effect} {covered.with_noun("check mark", "check marks")} will be kept, but not counted."
+  (checks, amounts) = (store.tracker.checks_under(pause), store.tracker.amounts_under(pause))
+  var covered = List<Text>()
+  if checks > 0 { covered.push(checks.with_noun("check mark", "check marks")) }
+  if amounts > 0 { covered.push(amounts.with_noun("amount", "amounts")) }
+  if covered.is_empty() { return effect }
+  "{effect} {locale.list(covered)} will be kept, but not counted."
 }
 
 view HabitPicker(edit ids: List<Int>) {

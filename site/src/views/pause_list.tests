@@ -1,6 +1,7 @@
 import test_tabs { BrowserTab, css, open_tab, role }
 import ../fixtures { begin_editing, march, open_on_friday, streaks_shown, three_habits, wall_row }
 import ../rules/pauses { Pause }
+import ../rules/sketches { daily }
 
 with test_tabs
 
@@ -136,4 +137,17 @@ test "a pause that another tab has ended isn't brought back, or said to be remov
   expect wall_row(first, 2) == "_______ _______ x.x..x. .x~~.>>"
   expect first.is_visible("That pause has since been changed or removed.")
   expect first.value("Reason") == "Ankle"
+}
+
+test "the form warns of amounts that the pause would cover too, even short ones" {
+  var tracker = three_habits()
+  tracker.reschedule(2, daily(40, "laps"), march(4), march(4))
+  for day in [4, 5] { tracker.add_amount(2, march(day), 25, "laps", march(5)) }
+  tab = open_on_friday(tracker)
+  tab.click("Plan a pause")
+  for field in ["First day", "Last day"] { tab.type(field, "2027-03-04") }
+  expect tab.has_text(
+    css(".effect"),
+    "streak. 1 check mark and 1 amount will be kept, but not counted.",
+  )
 }
