@@ -1,6 +1,6 @@
 .wall { --emblem-size: 2.1rem }
 hgroup { margin-inline-end: auto }
-.explain { min-height: 2.25rem; margin: 0; align-items: center }
+.explain { margin: 0; padding-block: .4rem }
 .pager { display: flex; gap: .25rem; align-items: center }
 .pager :disabled { visibility: hidden }
 .range { min-width: 12rem; font-weight: 500; text-align: center }
