@@ -32,9 +32,7 @@ pub fn fit_weeks(first: Int, week_count: Int) -> Day {
   require 1 <= week_count <= 53
   claim if weekday(first) == 1 { weekday(result) == 1 }
   claim Day.of(next_monday(result + 7 * week_count - 1) - 1) is not none
-  claim if monday_of(first) >= 0 and next_monday(first + 7 * week_count - 1) <= 376_200 {
-    result == first
-  }
+  claim if 4 <= first <= 376_198 - 7 * week_count { result == first }
 
   first.clamp(first_monday, last_monday - 7 * (week_count - 1))
 }

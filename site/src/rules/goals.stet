@@ -14,6 +14,14 @@ spec fn has_quota_since(log: Logbook, quota: Quota, first: Day, day: Day) -> Boo
     and every other in first..day + 1 { timeline.rhythm_on(other) == :weekly(quota) }
 }
 
+proof fn the_first_day_is_found(log: Logbook, quota: Quota, first: Day, day: Day) {
+  require has_quota_since(log, quota, first, day)
+  decreases day
+  claim log.habit.timeline.rhythm_since(day) == first
+
+  if first < day { the_first_day_is_found(log, quota, first, day - 1) }
+}
+
 // On its first day, a quota asks for no more check marks than there are days left.
 pub proof fn a_new_quota_is_within_reach(log: Logbook, quota: Quota, first: Day) {
   require has_quota_since(log, quota, first, first)
@@ -36,6 +44,8 @@ pub proof fn doing_every_day_is_enough(
   } else {
     paused_between(log, sunday - 6, sunday + 1) == 7
   }
+
+  the_first_day_is_found(log, quota, first, sunday)
 }
 
 // Neither today's date nor any check mark since `first` comes into this, so a miss can't lower it.
@@ -55,6 +65,8 @@ pub proof fn each_day_goes_by_the_goal(log: Logbook, quota: Quota, first: Day, d
   claim if not log.is_paused(day) {
     (log.demand(day) == :urgent) == (week.needed() >= week.days_left)
   }
+
+  the_first_day_is_found(log, quota, first, day)
 }
 
 pub proof fn the_score_goes_by_the_goal(
@@ -72,6 +84,8 @@ pub proof fn the_score_goes_by_the_goal(
   } else {
     paused_between(log, sunday - 6, sunday + 1) == 7
   }
+
+  the_first_day_is_found(log, quota, first, min(sunday, today))
 }
 
 // A week has no score if it hasn't come, if it's all paused, or if it isn't under a quota.
@@ -125,4 +139,29 @@ pub proof fn past_scores_stand(before: Logbook, after: Logbook, until: Day) {
   }
 
   claim scored_alike(before, after, until)
+
+  prove every day: Int { day >= until or after.is_done(day) == before.is_done(day) }
+  prove every day: Int { after.is_paused(day) == before.is_paused(day) }
+  prove every sunday: Day {
+    every today: Day {
+      if weekday(sunday) == 7 and sunday < until {
+        week_score(after, sunday, today) == week_score(before, sunday, today)
+      }
+    }
+  } by {
+    if weekday(sunday) == 7 and sunday < until and sunday - 6 <= today {
+      latest = min(sunday, today)
+      if was.rhythm_on(latest) is some(:weekly(quota)) {
+        the_same_week(before, after, latest, quota)
+      }
+    }
+  }
+}
+
+proof fn the_same_week(before: Logbook, after: Logbook, day: Day, quota: Quota) {
+  require day >= before.habit.timeline.start and day >= after.habit.timeline.start
+  require after.habit.timeline.rhythm_since(day) == before.habit.timeline.rhythm_since(day)
+  require every other: Int { other > day or after.is_done(other) == before.is_done(other) }
+  require every other: Int { after.is_paused(other) == before.is_paused(other) }
+  claim after.week_at(day, quota) == before.week_at(day, quota)
 }
