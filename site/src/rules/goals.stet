@@ -141,7 +141,6 @@ pub proof fn past_scores_stand(before: Logbook, after: Logbook, until: Day) {
   claim scored_alike(before, after, until)
 
   prove every day: Int { day >= until or after.is_done(day) == before.is_done(day) }
-  prove every day: Int { after.is_paused(day) == before.is_paused(day) }
   prove every sunday: Day {
     every today: Day {
       if weekday(sunday) == 7 and sunday < until {
