@@ -1,6 +1,8 @@
 import json
 import test_tabs { BrowserTab, css, open_tab, role }
-import ../fixtures { choose_file, open_on_friday, streaks_shown, swim_unheard, three_habits }
+import ../fixtures {
+  choose_file, open_on_friday, streaks_shown, swim_unheard, three_habits, wall_row,
+}
 
 with test_tabs
 
@@ -74,4 +76,20 @@ test "a backup also has the changes that there was no room to save" {
   tab.click("Add habit")
   tab.click("Download a backup")
   expect tab.downloads()[0].text().contains("Floss")
+}
+
+test "a save or a backup from before there were amounts opens as it did" {
+  older = `{"habits":[{"id":1,"label":{"name":"Swim","symbol":"swim","color":"blue"},`
+    + `"timeline":{"start":20871,"first":"daily","changes":[{"from":20875,"schedule":{"weekly":3}}]},`
+    + `"checks":[20871,20873,20874,20878],"is_example":false}],"pauses":[],"next_id":2}`
+  tab = open_tab("/")
+  if each(true, false) {
+    tab.store(:unsent, "habits", older)
+    tab.reload()
+  } else {
+    choose_file(tab, older)
+    tab.click("Restore")
+  }
+
+  expect wall_row(tab, 1) == "_______ _______ x!xx... x>>>>>>" and streaks_shown(tab) == ["3/3"]
 }
