@@ -114,8 +114,8 @@ pub view HabitForm(habit: Habit?) {
         />
       }
       <LookFields label={edit @label}/>
-      if @mistake is some(mistake) { <p role="alert" class="alert danger">{mistake}</p> }
       <footer>
+        if @mistake is some(mistake) { <p role="alert" class="alert danger">{mistake}</p> }
         if habit is some(saved) {
           <button
             type="button"

@@ -281,3 +281,15 @@ test "a target and a rhythm that are edited in two tabs are both kept" {
   for at in [first, 1 - first] { tabs[at].click("Save") }
   expect tabs[0].texts(css("#habit-2 .name small")) == ["40 laps · Twice a week"]
 }
+
+test "a mistake and the buttons are in sight, even in a short window" {
+  set_time_limit(120s)
+  tab = open_on_friday(Tracker())
+  tab.resize(390, 600)
+  tab.click("New habit")
+  tab.press("enter")
+  for target in [css("dialog [role=alert]"), css("dialog .primary")] {
+    box = tab.bounding_box(target)
+    expect box.y + box.height < 570.0
+  }
+}

@@ -108,7 +108,7 @@ pub view ScheduleFields(edit draft: ScheduleDraft) {
       />
     </label>
     <small id="target-hint" class="muted">
-      "Such as 20 pages a day. Leave both empty for a plain check mark."
+      "Optional. How much to do in a day, such as 20 pages."
     </small>
   </div>
 }

@@ -1,7 +1,7 @@
 .wall { --emblem-size: 2.1rem }
-hgroup { margin-inline-end: auto }
+hgroup { flex-grow: 1 }
 .explain { margin: 0; padding-block: .4rem }
-.pager { display: flex; gap: .25rem; align-items: center }
+.pager { display: flex; gap: .25rem; align-items: center; margin-inline-start: auto }
 .pager :disabled { visibility: hidden }
 .range { min-width: 12rem; font-weight: 500; text-align: center }
 
