@@ -59,5 +59,12 @@ pub fn week_progress(log: Logbook, quota: Quota, today: Day) -> Progress {
 
   // Today's quota is met, but a planned schedule may ask for more.
   if next_urgent_day(log, today) is some(due) and due < next_monday(today) { return :next_due(due) }
+
+  // Today is done or can wait, and no later day of the week is urgent.
+  prove log.habit.is_checked(today) or log.demand(today) != :urgent
+  prove every day: Day {
+    if today < day < next_monday(today) { log.demand(day) != :urgent }
+  }
+
   if done < log.unpaused_goal(today, quota) { :covered_by_pause } else { :done_for_the_week }
 }
