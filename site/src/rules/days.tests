@@ -1,6 +1,7 @@
 test "weekdays and weeks agree with the calendar" (day: Day) {
   expect weekday(day) == date_of(day).weekday()
   expect date_of(monday_of(day)) == date_of(day).monday()
+  expect date_of(WeekStart.sunday.first_day(day) + 1) == date_of(day + 1).monday()
   expect day_of(date_of(day)) == day
 }
 

@@ -1,6 +1,6 @@
 // The promises that the page makes about its verdicts. Each is proved for every habit, every set of
 // pauses and every day, and none of this is in the built page.
-import ./days { Day, monday_of, next_monday, weekday }
+import ./days { Day, weekday }
 import ./habits { Habit }
 import ./judging { Logbook }
 import ./schedules { Quota }
@@ -63,15 +63,16 @@ pub proof fn set_days_are_urgent(log: Logbook, day: Day) {
 pub proof fn urgent_when_days_run_out(log: Logbook, day: Day, quota: Quota) {
   require log.habit.timeline.rhythm_on(day) == :weekly(quota) and not log.is_paused(day)
 
-  spec goal = quota - paused_between(log, monday_of(day), next_monday(day))
-  spec needed = goal - done_between(log, monday_of(day), day)
-  spec days_left = open_between(log, day, next_monday(day))
+  spec goal = quota - paused_between(log, log.week_began(day), log.next_week(day))
+  spec needed = goal - done_between(log, log.week_began(day), day)
+  spec days_left = open_between(log, day, log.next_week(day))
   claim (log.demand(day) == :urgent) == (needed >= days_left)
 
   // Put another way, it's urgent once the week's spare days are spent, whatever is paused later on.
-  claim (log.demand(day) == :urgent) == (skipped_between(log, monday_of(day), day) >= 7 - quota)
+  claim (log.demand(day) == :urgent)
+    == (skipped_between(log, log.week_began(day), day) >= 7 - quota)
 
-  days_add_up(log, monday_of(day), day, next_monday(day))
+  days_add_up(log, log.week_began(day), day, log.next_week(day))
 }
 
 proof fn days_add_up(log: Logbook, from: Int, day: Int, to: Int) {
@@ -102,6 +103,11 @@ pub spec fn is_same_day(before: Logbook, after: Logbook, day: Int) -> Bool {
   after.habit.timeline.rhythm_on(day) == before.habit.timeline.rhythm_on(day)
     and after.habit.is_checked(day) == before.habit.is_checked(day)
     and after.is_paused(day) == before.is_paused(day)
+    and after.week_began(day) == before.week_began(day)
+}
+
+spec fn has_same_weeks(before: Logbook, after: Logbook) -> Bool {
+  after.week_start == before.week_start
 }
 
 // No verdict depends on a schedule, a check mark or a paused day that comes after its own day.
@@ -124,6 +130,7 @@ pub proof fn only_the_days_matter(before: Logbook, after: Logbook) {
     and after.habit.checks == before.habit.checks
     and after.habit.amounts == before.habit.amounts
   require every day: Int { after.is_paused(day) == before.is_paused(day) }
+  require has_same_weeks(before, after)
   claim always_judged_alike(before, after)
 
   prove every day: Day { judged_alike(before, after, day + 1) } by {
@@ -151,7 +158,7 @@ pub spec fn has_no_new_misses(before: Logbook, after: Logbook) -> Bool {
 
 // Adding a pause or filling in a check mark never turns any day into a miss.
 pub proof fn adding_never_hurts(before: Logbook, after: Logbook) {
-  require every day: Int { only_adds(before, after, day) }
+  require has_same_weeks(before, after) and every day: Int { only_adds(before, after, day) }
   require every day: Day {
     day < before.habit.timeline.start
       or after.habit.timeline.rhythm_on(day) == before.habit.timeline.rhythm_on(day)
@@ -166,24 +173,30 @@ pub proof fn adding_never_hurts(before: Logbook, after: Logbook) {
   }
 }
 
-// Says that the verdicts differ only from a day to its Sunday.
+// Says that `day` is no earlier than `from`, and is judged in a week that `from` is part of.
+spec fn looks_back_to(log: Logbook, day: Day, from: Day) -> Bool {
+  log.week_began(day) <= from <= day
+}
+
+// Says that the verdicts differ only from a day to the end of its week.
 pub spec fn differ_only_that_week(before: Logbook, after: Logbook, from: Day) -> Bool {
   every day: Day {
     every today: Day {
-      from <= day < next_monday(from) or after.verdict(day, today) == before.verdict(day, today)
+      looks_back_to(before, day, from) or after.verdict(day, today) == before.verdict(day, today)
     }
   }
 }
 
 pub proof fn a_day_bears_only_on_its_week(before: Logbook, after: Logbook, changed: Day) {
   require after.habit.timeline.start == before.habit.timeline.start
+    and has_same_weeks(before, after)
   require every day: Int { day == changed or is_same_day(before, after, day) }
   claim differ_only_that_week(before, after, changed)
 
   prove every day: Day {
-    changed <= day < next_monday(changed) or after.demand(day) == before.demand(day)
+    looks_back_to(before, day, changed) or after.demand(day) == before.demand(day)
   } by {
-    if day < changed or day >= next_monday(changed) {
+    if not looks_back_to(before, day, changed) {
       no_more_urgent(before, after, day)
       no_more_urgent(after, before, day)
     }
@@ -191,14 +204,15 @@ pub proof fn a_day_bears_only_on_its_week(before: Logbook, after: Logbook, chang
 }
 
 proof fn no_more_urgent(before: Logbook, after: Logbook, day: Day) {
-  require every other in monday_of(day)..day + 1 { only_adds(before, after, other) }
+  require after.week_began(day) == before.week_began(day)
+  require every other in before.week_began(day)..day + 1 { only_adds(before, after, other) }
   require after.habit.timeline.rhythm_on(day) == before.habit.timeline.rhythm_on(day)
   claim if after.demand(day) == :urgent { before.demand(day) == :urgent }
 
   if not after.is_paused(day) and after.habit.timeline.rhythm_on(day) is some(:weekly(quota)) {
     urgent_when_days_run_out(before, day, quota)
     urgent_when_days_run_out(after, day, quota)
-    no_more_skipped(before, after, monday_of(day), day)
+    no_more_skipped(before, after, before.week_began(day), day)
   }
 }
 
@@ -218,28 +232,28 @@ spec fn has_miss(log: Logbook, from: Day, to: Day, today: Day) -> Bool {
 // keeps their streak, and whoever waits until the page says "must" still meets the quota.
 pub proof fn a_week_has_a_miss_if_it_fell_short(
   log: Logbook,
-  monday: Day,
+  began: Day,
   quota: Quota,
   today: Day,
 ) {
-  require weekday(monday) == 1 and monday + 7 <= today
-  require every day in monday..monday + 7 { log.habit.timeline.rhythm_on(day) == :weekly(quota) }
+  require began + 7 <= today and every day in began..began + 7 { log.week_began(day) == began }
+  require every day in began..began + 7 { log.habit.timeline.rhythm_on(day) == :weekly(quota) }
 
-  spec goal = quota - paused_between(log, monday, monday + 7)
-  claim has_miss(log, monday, monday + 7, today) == (done_between(log, monday, monday + 7) < goal)
+  spec goal = quota - paused_between(log, began, began + 7)
+  claim has_miss(log, began, began + 7, today) == (done_between(log, began, began + 7) < goal)
 
-  misses_so_far(log, monday, monday + 7, quota, today)
+  misses_so_far(log, began, began + 7, quota, today)
 }
 
-proof fn misses_so_far(log: Logbook, monday: Day, to: Day, quota: Quota, today: Day) {
-  require weekday(monday) == 1 and monday <= to <= monday + 7 and to <= today
-  require every day in monday..to { log.habit.timeline.rhythm_on(day) == :weekly(quota) }
-  decreases to - monday
-  claim has_miss(log, monday, to, today) == (skipped_between(log, monday, to) > 7 - quota)
+proof fn misses_so_far(log: Logbook, began: Day, to: Day, quota: Quota, today: Day) {
+  require began <= to <= began + 7 and to <= today
+  require every day in began..to { log.week_began(day) == began }
+  require every day in began..to { log.habit.timeline.rhythm_on(day) == :weekly(quota) }
+  decreases to - began
+  claim has_miss(log, began, to, today) == (skipped_between(log, began, to) > 7 - quota)
 
-  if monday < to {
-    misses_so_far(log, monday, to - 1, quota, today)
-    prove monday_of(to - 1) == monday
+  if began < to {
+    misses_so_far(log, began, to - 1, quota, today)
     if not log.is_paused(to - 1) { urgent_when_days_run_out(log, to - 1, quota) }
   }
 }

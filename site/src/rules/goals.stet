@@ -1,5 +1,5 @@
 // The promises that the page makes about a week's goal. None of this is in the built page.
-import ./days { Day, monday_of, next_monday, weekday }
+import ./days { Day }
 import ./fairness { done_between, open_between, paused_between }
 import ./judging { Logbook }
 import ./schedules { Quota }
@@ -25,34 +25,35 @@ proof fn the_first_day_is_found(log: Logbook, quota: Quota, first: Day, day: Day
 // On its first day, a quota asks for no more check marks than there are days left.
 pub proof fn a_new_quota_is_within_reach(log: Logbook, quota: Quota, first: Day) {
   require has_quota_since(log, quota, first, first)
-  claim log.week_at(first, quota).needed() <= open_between(log, first, next_monday(first))
+  claim log.week_at(first, quota).needed() <= open_between(log, first, log.next_week(first))
 }
 
-// Whoever checks off every unpaused day from a quota's first day to Sunday sees the goal met.
+// Whoever checks off every unpaused day from a quota's first day to the week's last sees the goal
+// met.
 pub proof fn doing_every_day_is_enough(
   log: Logbook,
   quota: Quota,
   first: Day,
-  sunday: Day,
+  last: Day,
   today: Day,
 ) {
-  require weekday(sunday) == 7 and sunday - 6 <= first and sunday <= today
-  require has_quota_since(log, quota, first, sunday)
-  require every day in first..sunday + 1 { log.is_paused(day) or log.habit.is_checked(day) }
-  claim if week_score(log, sunday, today) is some(score) {
+  require last - 6 <= first and last <= today
+  require has_quota_since(log, quota, first, last)
+  require every day in first..last + 1 { log.is_paused(day) or log.habit.is_checked(day) }
+  claim if week_score(log, last, today) is some(score) {
     score.done >= score.goal
   } else {
-    paused_between(log, sunday - 6, sunday + 1) == 7
+    paused_between(log, last - 6, last + 1) == 7
   }
 
-  the_first_day_is_found(log, quota, first, sunday)
+  the_first_day_is_found(log, quota, first, last)
 }
 
 // Neither today's date nor any check mark since `first` comes into this, so a miss can't lower it.
-spec fn goal_of(log: Logbook, quota: Quota, first: Day, monday: Int) -> Int {
-  usual = max(0, quota - paused_between(log, monday, monday + 7))
-  if first < monday { return usual }
-  min(usual, done_between(log, monday, first) + open_between(log, first, monday + 7))
+spec fn goal_of(log: Logbook, quota: Quota, first: Day, began: Int) -> Int {
+  usual = max(0, quota - paused_between(log, began, began + 7))
+  if first < began { return usual }
+  min(usual, done_between(log, began, first) + open_between(log, first, began + 7))
 }
 
 // These are the figures on a card, and in a day's explanation.
@@ -60,8 +61,8 @@ pub proof fn each_day_goes_by_the_goal(log: Logbook, quota: Quota, first: Day, d
   require has_quota_since(log, quota, first, day)
 
   spec week = log.week_at(day, quota)
-  claim week.goal() == goal_of(log, quota, first, monday_of(day))
-  claim week.needed() == max(0, week.goal() - done_between(log, monday_of(day), day))
+  claim week.goal() == goal_of(log, quota, first, log.week_began(day))
+  claim week.needed() == max(0, week.goal() - done_between(log, log.week_began(day), day))
   claim if not log.is_paused(day) {
     (log.demand(day) == :urgent) == (week.needed() >= week.days_left)
   }
@@ -73,38 +74,36 @@ pub proof fn the_score_goes_by_the_goal(
   log: Logbook,
   quota: Quota,
   first: Day,
-  sunday: Day,
+  last: Day,
   today: Day,
 ) {
-  require weekday(sunday) == 7 and sunday - 6 <= today
-  require has_quota_since(log, quota, first, min(sunday, today))
-  claim if week_score(log, sunday, today) is some(score) {
-    score.goal == goal_of(log, quota, first, sunday - 6)
-      and score.done == done_between(log, sunday - 6, min(sunday, today) + 1)
+  require last - 6 <= today
+  require has_quota_since(log, quota, first, min(last, today))
+  claim if week_score(log, last, today) is some(score) {
+    score.goal == goal_of(log, quota, first, last - 6)
+      and score.done == done_between(log, last - 6, min(last, today) + 1)
   } else {
-    paused_between(log, sunday - 6, sunday + 1) == 7
+    paused_between(log, last - 6, last + 1) == 7
   }
 
-  the_first_day_is_found(log, quota, first, min(sunday, today))
+  the_first_day_is_found(log, quota, first, min(last, today))
 }
 
 // A week has no score if it hasn't come, if it's all paused, or if it isn't under a quota.
-pub proof fn only_a_quota_is_scored(log: Logbook, sunday: Day, today: Day) {
-  require weekday(sunday) == 7
-  claim (week_score(log, sunday, today) is not none)
-    == (today >= sunday - 6
-      and log.habit.timeline.rhythm_on(min(sunday, today)) is some(:weekly(_))
-      and paused_between(log, sunday - 6, sunday + 1) < 7)
+pub proof fn only_a_quota_is_scored(log: Logbook, last: Day, today: Day) {
+  claim (week_score(log, last, today) is not none)
+    == (today >= last - 6
+      and log.habit.timeline.rhythm_on(min(last, today)) is some(:weekly(_))
+      and paused_between(log, last - 6, last + 1) < 7)
 }
 
 // A score counts just the days that the wall shows as done.
-pub proof fn the_score_matches_the_wall(log: Logbook, sunday: Day, today: Day) {
-  require weekday(sunday) == 7
-  claim if week_score(log, sunday, today) is some(score) {
-    score.done == days_judged(log, :done, sunday - 6, sunday, today)
+pub proof fn the_score_matches_the_wall(log: Logbook, last: Day, today: Day) {
+  claim if week_score(log, last, today) is some(score) {
+    score.done == days_judged(log, :done, last - 6, last, today)
   }
 
-  done_days_are_counted(log, sunday - 6, sunday, today)
+  done_days_are_counted(log, last - 6, last, today)
 }
 
 proof fn done_days_are_counted(log: Logbook, first: Int, last: Int, today: Day) {
@@ -118,10 +117,10 @@ proof fn done_days_are_counted(log: Logbook, first: Int, last: Int, today: Day) 
 
 // Says that each week that's over before `until` has the same score.
 pub spec fn scored_alike(before: Logbook, after: Logbook, until: Day) -> Bool {
-  every sunday: Day {
+  every last: Day {
     every today: Day {
-      if weekday(sunday) == 7 and sunday < until {
-        week_score(after, sunday, today) == week_score(before, sunday, today)
+      if last < until {
+        week_score(after, last, today) == week_score(before, last, today)
       }
     }
   }
@@ -141,26 +140,27 @@ pub proof fn past_scores_stand(before: Logbook, after: Logbook, until: Day) {
   claim scored_alike(before, after, until)
 
   prove every day: Int { day >= until or after.is_done(day) == before.is_done(day) }
-  prove every sunday: Day {
+  prove every last: Day {
     every today: Day {
-      if weekday(sunday) == 7 and sunday < until {
-        week_score(after, sunday, today) == week_score(before, sunday, today)
+      if last < until {
+        week_score(after, last, today) == week_score(before, last, today)
       }
     }
   } by {
-    if weekday(sunday) == 7 and sunday < until and sunday - 6 <= today {
-      latest = min(sunday, today)
+    if last < until and last - 6 <= today {
+      latest = min(last, today)
       if was.rhythm_on(latest) is some(:weekly(quota)) {
-        the_same_week(before, after, latest, quota)
+        the_same_week(before, after, last - 6, latest, quota)
       }
     }
   }
 }
 
-proof fn the_same_week(before: Logbook, after: Logbook, day: Day, quota: Quota) {
+proof fn the_same_week(before: Logbook, after: Logbook, began: Int, day: Day, quota: Quota) {
+  require day - 6 <= began <= day
   require day >= before.habit.timeline.start and day >= after.habit.timeline.start
   require after.habit.timeline.rhythm_since(day) == before.habit.timeline.rhythm_since(day)
   require every other: Int { other > day or after.is_done(other) == before.is_done(other) }
   require every other: Int { after.is_paused(other) == before.is_paused(other) }
-  claim after.week_at(day, quota) == before.week_at(day, quota)
+  claim after.week_from(began, day, quota) == before.week_from(began, day, quota)
 }

@@ -3,20 +3,20 @@
 // A day is judged by what it asked for that morning, which depends on nothing that comes after it.
 // So a week is never failed as a whole. A weekly habit misses a day when it was urgent on that day
 // and wasn't done, and that's why a schedule can change midweek without touching the past.
-import ./days { Day, monday_of, next_monday, weekday }
+import ./days { Day, WeekStart, weekday }
 import ./habits { Habit }
 import ./pauses { Pause }
 import ./schedules { Quota }
 
 // All that it takes to judge a habit. The pauses may include some that are for other habits.
-pub data Logbook { habit: Habit, pauses: List<Pause> }
+pub data Logbook { habit: Habit, pauses: List<Pause>, week_start: WeekStart }
 
 // Where a weekly habit stands on the morning of a day.
 pub data Week {
   quota: Quota,
   paused: Int,     // The paused days in the whole week.
   done: Int,       // The check marks that count, before this day.
-  days_left: Int,  // The days from this one to Sunday that aren't paused.
+  days_left: Int,  // The days from this one to the week's last that aren't paused.
   room: Int,       // The counted check marks before the quota began, plus its unpaused days.
 }
 
@@ -55,31 +55,43 @@ pub fn Logbook.is_done(self, day: Int) -> Bool {
   day >= @habit.timeline.start and @habit.is_checked(day) and not @is_paused(day)
 }
 
+// Returns the first day of the week that a day is judged in.
+pub fn Logbook.week_began(self, day: Int) -> Int { @week_start.first_day(day) }
+
+// Returns the day after that week's last.
+pub fn Logbook.next_week(self, day: Int) -> Int { @week_began(day) + 7 }
+
 // `quota` is the one that's in force on the day.
 pub fn Logbook.week_at(self, day: Day, quota: Quota) -> Week {
   require day >= @habit.timeline.start
 
-  spec monday = monday_of(day)
-  spec since = max(monday, @habit.timeline.rhythm_since(day))
+  @week_from(@week_began(day), day, quota)
+}
+
+// The same, for the week that begins on `began`.
+pub fn Logbook.week_from(self, began: Int, day: Day, quota: Quota) -> Week {
+  require day >= @habit.timeline.start and day - 6 <= began <= day
+
+  spec since = max(began, @habit.timeline.rhythm_since(day))
   claim result.quota == quota
-  claim result.paused == range_list(monday, monday + 7).count(it => @is_paused(it))
-  claim result.done == range_list(monday, day).count(it => @is_done(it))
-  claim result.days_left == range_list(day, monday + 7).count(it => not @is_paused(it))
+  claim result.paused == range_list(began, began + 7).count(it => @is_paused(it))
+  claim result.done == range_list(began, day).count(it => @is_done(it))
+  claim result.days_left == range_list(day, began + 7).count(it => not @is_paused(it))
   claim result.room
-    == range_list(monday, since).count(it => @is_done(it))
-      + range_list(since, monday + 7).count(it => not @is_paused(it))
+    == range_list(began, since).count(it => @is_done(it))
+      + range_list(since, began + 7).count(it => not @is_paused(it))
 
   // This is why a goal that's cut down to the room makes no day less urgent.
   claim result.room >= result.done + result.days_left
 
   first = @habit.timeline.rhythm_since(day)
   var week = Week { quota, paused: 0, done: 0, days_left: 0, room: 0 }
-  for other in monday_of(day)..next_monday(day) {
-    invariant week.paused == range_list(monday, other).count(it => @is_paused(it))
-    invariant week.done == range_list(monday, min(other, day)).count(it => @is_done(it))
+  for other in began..began + 7 {
+    invariant week.paused == range_list(began, other).count(it => @is_paused(it))
+    invariant week.done == range_list(began, min(other, day)).count(it => @is_done(it))
     invariant week.days_left == range_list(day, max(other, day)).count(it => not @is_paused(it))
     invariant week.room
-      == range_list(monday, min(other, since)).count(it => @is_done(it))
+      == range_list(began, min(other, since)).count(it => @is_done(it))
         + range_list(since, max(other, since)).count(it => not @is_paused(it))
     invariant week.room >= week.done + week.days_left
 

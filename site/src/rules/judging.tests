@@ -66,3 +66,15 @@ test "a habit that starts late in the week owes only the days that it has" {
 test "a check mark in the future counts for nothing yet, as after a flight west" {
   expect judged(sketch(:daily, "xxx.~"), today: 1) == "xx>>~>>"
 }
+
+// These drawings still begin on a Monday, so a week ends just before each one's last day.
+test "in weeks from Sunday, a quota runs out on Saturday" {
+  expect judged(sketch(:weekly(3), "x.x...x .x.....", week_start: :sunday), weeks: 2)
+    == "x.x..!x .x...!."
+  expect judged(sketch(:weekly(3), "x.x..~~ .......", week_start: :sunday), weeks: 2)
+    == "x.x..~~ ....!!."
+}
+
+test "in weeks from Sunday, a habit on set days keeps its days" {
+  expect judged(sketch(:on_days([1, 7]), "", week_start: :sunday)) == "!.....!"
+}

@@ -1,6 +1,6 @@
 // How far a weekly habit has got with its week, which is what its card reports.
 import ./agenda { next_urgent_day }
-import ./days { Day, next_monday }
+import ./days { Day }
 import ./fairness { open_between }
 import ./judging { Logbook }
 import ./schedules { Quota }
@@ -17,7 +17,7 @@ pub fn week_progress(log: Logbook, quota: Quota, today: Day) -> Progress {
   require log.habit.timeline.rhythm_on(today) == :weekly(quota) and not log.is_paused(today)
 
   spec lacking = log.week_at(today, quota).needed() - Int(log.is_done(today))
-  spec days_after = open_between(log, today + 1, next_monday(today))
+  spec days_after = open_between(log, today + 1, log.next_week(today))
   claim (result == :short) == (lacking > 0 and not log.is_done(today))
   claim (result is :done_for_today(_)) == (lacking > 0 and log.is_done(today))
 
@@ -27,11 +27,11 @@ pub fn week_progress(log: Logbook, quota: Quota, today: Day) -> Progress {
     more == lacking or (more == days_after and more < lacking)
   }
 
-  // Whoever is told that the week needs no more can stay away until Monday, and miss nothing.
+  // Whoever is told that the week needs no more can stay away for the rest of it, and miss nothing.
   claim if result is :done_for_the_week | :covered_by_pause {
     every day: Day {
       every later: Day {
-        if today <= day < next_monday(today) { log.verdict(day, later) != :missed }
+        if today <= day < log.next_week(today) { log.verdict(day, later) != :missed }
       }
     }
   }
@@ -45,7 +45,7 @@ pub fn week_progress(log: Logbook, quota: Quota, today: Day) -> Progress {
 
   // The day that's named instead is the week's next urgent one.
   claim if result is :next_due(due) {
-    today < due < next_monday(today)
+    today < due < log.next_week(today)
       and log.demand(due) == :urgent
       and every day in today + 1..due { log.demand(day) != :urgent }
   }
@@ -58,12 +58,14 @@ pub fn week_progress(log: Logbook, quota: Quota, today: Day) -> Progress {
   }
 
   // Today's quota is met, but a planned schedule may ask for more.
-  if next_urgent_day(log, today) is some(due) and due < next_monday(today) { return :next_due(due) }
+  if next_urgent_day(log, today) is some(due) and due < log.next_week(today) {
+    return :next_due(due)
+  }
 
   // Today is done or can wait, and no later day of the week is urgent.
   prove log.habit.is_checked(today) or log.demand(today) != :urgent
   prove every day: Day {
-    if today < day < next_monday(today) { log.demand(day) != :urgent }
+    if today < day < log.next_week(today) { log.demand(day) != :urgent }
   }
 
   if done < log.unpaused_goal(today, quota) { :covered_by_pause } else { :done_for_the_week }

@@ -1,5 +1,5 @@
 // Lets a test draw a habit's days as a line of text, which begins on a Monday.
-import ./days { Day }
+import ./days { Day, WeekStart }
 import ./habits { Habit, Label }
 import ./judging { Logbook, Verdict }
 import ./pauses { Pause }
@@ -15,7 +15,7 @@ pub fn daily(amount: Amount, unit: Unit) -> Schedule {
 
 // An x is a check mark, a ~ is a paused day, a * is both, and a dot is neither. Spaces part the
 // weeks.
-pub fn sketch(rhythm: Rhythm, days: Str) -> Logbook {
+pub fn sketch(rhythm: Rhythm, days: Str, week_start: WeekStart = :monday) -> Logbook {
   var habit = Habit {
     id: 1,
     label: Label { name: "Swim" },
@@ -29,7 +29,7 @@ pub fn sketch(rhythm: Rhythm, days: Str) -> Logbook {
     if drawn is '~' | '*' { pauses.push(Pause { reason: "Away", first: day, last: day }) }
   }
 
-  Logbook { habit, pauses }
+  Logbook { habit, pauses, week_start }
 }
 
 pub table mark(verdict: Verdict) -> Str {

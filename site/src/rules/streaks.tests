@@ -1,3 +1,4 @@
+import ./days { WeekStart }
 import ./schedules { Quota, Rhythm, Schedule }
 import ./sketches { monday, sketch }
 import ./targets { Quantity, Target }
@@ -44,9 +45,13 @@ data LivedDay { new_schedule: (Rhythm, Pages?)?, pages: Pages?, is_paused: Bool 
 
 // The model lives through the days in order, and never looks back or ahead. It gives a weekly habit
 // a number of spare days, where the real code compares what's needed with the days left.
-test "streaks agree with a diary that's kept day by day" (diary: List<LivedDay>) {
+test "streaks agree with a diary that's kept day by day" (diary: List<LivedDay>, start: WeekStart) {
   var log = sketch(:daily, diary.map(day => if day.is_paused { "~" } else { "." }).join(""))
-  var rhythm = Rhythm.daily, aim: Pages? = none, skipped = 0, current = 0, best = 0
+  log.week_start = start
+
+  // The diary begins on a Monday, so a week from Sunday has already lost a day.
+  var skipped = Int(start == :sunday)
+  var rhythm = Rhythm.daily, aim: Pages? = none, current = 0, best = 0
   for at, day in diary {
     if day.new_schedule is some(next) {
       (rhythm, aim) = next
@@ -63,7 +68,7 @@ test "streaks agree with a diary that's kept day by day" (diary: List<LivedDay>)
       }
     }
 
-    if at % 7 == 0 { skipped = 0 }
+    if at % 7 == (if start == :sunday { 6 } else { 0 }) { skipped = 0 }
     if day.is_paused { continue }
     if (day.pages else 0) >= (aim else 1) {
       current += 1

@@ -1,5 +1,5 @@
 // What the wall shows for a stretch of days.
-import ./days { Day, weekday }
+import ./days { Day }
 import ./habits { Habit }
 import ./judging { Logbook, Verdict }
 import ./streaks { streak_on, streaks_through }
@@ -43,15 +43,14 @@ pub fn percent_filled(habit: Habit, day: Day) -> Int? {
 
 pub data Score { done: Int, goal: Int }
 
-// Returns a week's check marks against its quota. It goes by the schedule on the week's latest day
-// so far, and is none if that has no quota, or if the week is all paused or still to come.
-pub fn week_score(log: Logbook, sunday: Day, today: Day) -> Score? {
-  require weekday(sunday) == 7
-
-  if sunday - 6 > today { return none }
-  latest = min(sunday, today)
+// Returns the check marks of the week that ends on `last`, against its quota. It goes by the
+// schedule on the week's latest day so far, and is none if that has no quota, or if the week is all
+// paused or still to come.
+pub fn week_score(log: Logbook, last: Day, today: Day) -> Score? {
+  if last - 6 > today { return none }
+  latest = min(last, today)
   some(:weekly(quota)) = log.habit.timeline.rhythm_on(latest) else return none
-  week = log.week_at(latest, quota)
+  week = log.week_from(last - 6, latest, quota)
   if week.paused == 7 { return none }
   Score { done: week.done + Int(log.is_done(latest)), goal: week.goal() }
 }

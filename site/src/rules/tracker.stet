@@ -42,7 +42,7 @@ pub fn Tracker.new() -> Tracker { Tracker { habits: [], pauses: [], next_id: 1 }
 pub fn Tracker.logbook(self, habit: Habit) -> Logbook {
   claim identical(result.habit, habit) and result.pauses == @pauses
 
-  Logbook { habit, pauses: @pauses }
+  Logbook { habit, pauses: @pauses, week_start: :monday }
 }
 
 pub fn Tracker.has_habit(self, id: Int) -> Bool { @habits.any(habit => habit.id == id) }
@@ -348,7 +348,7 @@ pub fn Tracker.uncheck(edit self, id: Int, day: Day) {
     }
   }
 
-  // It can bring misses back, but only from that day to its Sunday.
+  // It can bring misses back, but only from that day to the end of its week.
   claim every at, before in old @habits {
     differ_only_that_week((old self).logbook(before), @logbook(@habits[at]), day)
   }
@@ -393,7 +393,7 @@ pub fn Tracker.set_amount(edit self, id: Int, day: Day, amount: Amount, unit: St
     }
   }
 
-  // Logging more turns no day into a miss. Logging less can, but only up to that day's Sunday.
+  // Logging more turns no day into a miss. Logging less can, but only in the rest of its week.
   claim every at, before in old @habits {
     if amount >= before.amount_on(day) {
       has_no_new_misses((old self).logbook(before), @logbook(@habits[at]))

@@ -1,6 +1,6 @@
 // Which days the wall is showing.
 import ../now
-import ../rules/days { Day, fit_weeks, monday_of }
+import ../rules/days { Day, WeekStart, monday_of }
 
 var window_width = Window.size().0
 var days_ahead = 0
@@ -14,7 +14,7 @@ live home = if @week_count == 1 {
   monday_of(now.today) - 7 * (@week_count - 1)
 }
 
-pub live first = fit_weeks(@home + @days_ahead, @week_count)
+pub live first = WeekStart.monday.fit_weeks(@home + @days_ahead, @week_count)
 pub live last: Day = @first + 7 * @week_count - 1
 pub live is_at_this_week = @days_ahead == 0
 
@@ -29,7 +29,9 @@ pub fn go_earlier() { turn_to(@first - 7 * @week_count) }
 
 pub fn go_later() { turn_to(@first + 7 * @week_count) }
 
-fn turn_to(day: Int) { @days_ahead = fit_weeks(day, @week_count) - @home }
+fn turn_to(day: Int) {
+  @days_ahead = WeekStart.monday.fit_weeks(day, @week_count) - @home
+}
 
 pub fn go_to_this_week() { @days_ahead = 0 }
 

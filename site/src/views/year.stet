@@ -1,7 +1,7 @@
 // A picture of a habit's last year, with a column for each week.
 import locale
 import ../now
-import ../rules/days { Day, date_of, fit_weeks, monday_of }
+import ../rules/days { Day, WeekStart, date_of, monday_of }
 import ../rules/judging { Logbook }
 import ../rules/tiles { Tile, percent_filled, tiles_between }
 import ../wording
@@ -9,7 +9,7 @@ import ../wording
 const week_count = 53
 
 pub view Year(log: Logbook) {
-  live first = fit_weeks(monday_of(now.today) - 7 * (week_count - 1), week_count)
+  live first = WeekStart.monday.fit_weeks(monday_of(now.today) - 7 * (week_count - 1), week_count)
   live tiles = tiles_between(log, @first, @first + 7 * week_count - 1, now.today)
   var picked: Day? = none
 
