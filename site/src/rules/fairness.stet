@@ -107,7 +107,7 @@ pub spec fn is_same_day(before: Logbook, after: Logbook, day: Int) -> Bool {
 }
 
 spec fn has_same_weeks(before: Logbook, after: Logbook) -> Bool {
-  after.week_start == before.week_start
+  after.week_start == before.week_start and after.habit.past_weeks == before.habit.past_weeks
 }
 
 // No verdict depends on a schedule, a check mark or a paused day that comes after its own day.

@@ -1,4 +1,4 @@
-import ./days { Day }
+import ./days { Day, WeekStart }
 import ./schedules { Timeline }
 import ./targets { Amount, Quantity, Target }
 
@@ -34,6 +34,9 @@ pub fn Label.with_edits(self, before: Label, after: Label) -> Label {
   }
 }
 
+// The days before `until` were judged in weeks with this start, and still are.
+pub data PastWeeks { until: Day, start: WeekStart }
+
 pub data Habit {
   key id: Int,
   label: Label,
@@ -41,6 +44,7 @@ pub data Habit {
   checks: Set<Day> = Set(),           // These are for days with no target.
   amounts: Map<Day, Amount> = Map(),  // Each is in the unit of its day's target.
   is_example: Bool = false,
+  past_weeks: List<PastWeeks> = [],  // These are oldest first.
 }
 
 // A day before the start has the first target, as it would if the habit started earlier.
@@ -71,6 +75,31 @@ pub fn Habit.is_only_planned(self, today: Day) -> Bool {
     and @checks.is_empty()
     and @amounts.is_empty()
     and @timeline.changes.is_empty()
+}
+
+// It's none for a day that goes by the present choice.
+pub fn Habit.past_start_on(self, day: Int) -> WeekStart? {
+  @past_weeks.first_where(it => day < it.until)?.start
+}
+
+// Ties the days before today to the weeks that they've been judged in, and frees the rest.
+pub fn Habit.settle_weeks(edit self, present: WeekStart, today: Day) {
+  claim identical(self, Habit { ..old self, past_weeks: @past_weeks })
+  claim every day in @timeline.start..today {
+    @past_start_on(day) == ((old self).past_start_on(day) else present)
+  }
+
+  claim every day: Int { day < today or @past_start_on(day) is none }
+
+  if today <= @timeline.start {
+    @past_weeks = []
+    return
+  }
+
+  // There may be some that reach today or later, after another choice today or a flight west.
+  yesterdays = @past_start_on(today - 1) else present
+  if @past_weeks.find_where(it => it.until >= today) is some(at) { @past_weeks.truncate(at) }
+  @past_weeks.push(PastWeeks { until: today, start: yesterdays })
 }
 
 // Under a target, checking a day raises its amount to the target, and unchecking clears it.

@@ -55,8 +55,12 @@ pub fn Logbook.is_done(self, day: Int) -> Bool {
   day >= @habit.timeline.start and @habit.is_checked(day) and not @is_paused(day)
 }
 
+pub fn Logbook.week_start_on(self, day: Int) -> WeekStart {
+  @habit.past_start_on(day) else @week_start
+}
+
 // Returns the first day of the week that a day is judged in.
-pub fn Logbook.week_began(self, day: Int) -> Int { @week_start.first_day(day) }
+pub fn Logbook.week_began(self, day: Int) -> Int { @week_start_on(day).first_day(day) }
 
 // Returns the day after that week's last.
 pub fn Logbook.next_week(self, day: Int) -> Int { @week_began(day) + 7 }

@@ -41,22 +41,31 @@ test "the share kept is rounded down" {
 // The numbers are small, so that amounts often fall just short of a target, or just reach it.
 type Pages = Int where 1 <= it <= 4
 
-data LivedDay { new_schedule: (Rhythm, Pages?)?, pages: Pages?, is_paused: Bool }
+data LivedDay {
+  new_schedule: (Rhythm, Pages?)?,
+  pages: Pages?,
+  is_paused: Bool,
+  new_start: WeekStart?,
+}
 
 // The model lives through the days in order, and never looks back or ahead. It gives a weekly habit
 // a number of spare days, where the real code compares what's needed with the days left.
-test "streaks agree with a diary that's kept day by day" (diary: List<LivedDay>, start: WeekStart) {
+test "streaks agree with a diary that's kept day by day" (diary: List<LivedDay>) {
   var log = sketch(:daily, diary.map(day => if day.is_paused { "~" } else { "." }).join(""))
-  log.week_start = start
 
   // The diary begins on a Monday, so a week from Sunday has already lost a day.
-  var skipped = Int(start == :sunday)
+  var since_monday = 0, since_sunday = 1
   var rhythm = Rhythm.daily, aim: Pages? = none, current = 0, best = 0
   for at, day in diary {
     if day.new_schedule is some(next) {
       (rhythm, aim) = next
       target = aim.map(pages => Target { amount: Quantity(pages), unit: "pages" })
       log.habit.timeline.change(monday + at, Schedule { rhythm, target })
+    }
+
+    if day.new_start is some(start) {
+      log.habit.settle_weeks(log.week_start, monday + at)
+      log.week_start = start
     }
 
     // With no target, any reading at all gets a check mark.
@@ -68,7 +77,8 @@ test "streaks agree with a diary that's kept day by day" (diary: List<LivedDay>,
       }
     }
 
-    if at % 7 == (if start == :sunday { 6 } else { 0 }) { skipped = 0 }
+    if at % 7 == 0 { since_monday = 0 }
+    if at % 7 == 6 { since_sunday = 0 }
     if day.is_paused { continue }
     if (day.pages else 0) >= (aim else 1) {
       current += 1
@@ -76,7 +86,9 @@ test "streaks agree with a diary that's kept day by day" (diary: List<LivedDay>,
       continue
     }
 
-    skipped += 1
+    since_monday += 1
+    since_sunday += 1
+    skipped = if log.week_start == :sunday { since_sunday } else { since_monday }
     match rhythm {
       :daily => current = 0
       :on_days(weekdays) => if weekdays.has(at % 7 + 1) { current = 0 }

@@ -1,7 +1,7 @@
 // Everything that's saved, and every way in which it can change.
 import json { Json }
 import ./clearing { Used, made_on, made_own, pauses_to_keep, stays_paused, used_habits }
-import ./days { Day }
+import ./days { Day, WeekStart }
 import ./fairness { always_judged_alike, differ_only_that_week, has_no_new_misses, judged_alike }
 import ./goals { scored_alike }
 import ./habits { Habit, Label }
@@ -15,6 +15,7 @@ pub type Tracker {
   pub readonly pauses: List<Pause>,
   next_id: Int,
   pub readonly example_made_on: Day? = none,  // Older saves have an example without this.
+  pub readonly week_start: WeekStart = :monday,
 }
   claim every habit in @habits { habit.id < @next_id }
   // allow(slow-guard): a person has a few dozen habits at most.
@@ -41,8 +42,9 @@ pub fn Tracker.new() -> Tracker { Tracker { habits: [], pauses: [], next_id: 1 }
 
 pub fn Tracker.logbook(self, habit: Habit) -> Logbook {
   claim identical(result.habit, habit) and result.pauses == @pauses
+  claim result.week_start == @week_start
 
-  Logbook { habit, pauses: @pauses, week_start: :monday }
+  Logbook { habit, pauses: @pauses, week_start: @week_start }
 }
 
 pub fn Tracker.has_habit(self, id: Int) -> Bool { @habits.any(habit => habit.id == id) }
@@ -66,9 +68,10 @@ pub fn Tracker.latest_schedule_of(self, id: Int) -> Schedule {
   @habits[@position_of(id)].timeline.latest().schedule
 }
 
-// Says that the pauses, the order of the habits and every other habit are as they were.
+// Says that the pauses, the weeks, the order of the habits and every other habit are as they were.
 spec fn changes_only(id: Int, before: Tracker, after: Tracker) -> Bool {
   after.pauses == before.pauses
+    and after.week_start == before.week_start
     and after.habits.size == before.habits.size
     and every at, habit in before.habits {
       if habit.id == id { after.habits[at].id == id } else { identical(after.habits[at], habit) }
@@ -667,6 +670,35 @@ fn clash_of_units(habit: Habit, plan: Change, today: Day) -> Refusal? {
   // After a flight west, a change that's still planned may have been logged under already.
   if logged.any(day => habit.unit_on(day) != unit) { return :plan_in_use }
   :already_logged(last + 1)
+}
+
+// It applies from today, as a new schedule does.
+pub fn Tracker.choose_week_start(edit self, start: WeekStart, today: Day) {
+  claim @week_start == start
+  claim if start == old @week_start { identical(self, old self) }
+
+  // No check mark, amount, pause or schedule is added, removed or moved.
+  claim identical(self, Tracker { ..old self, habits: @habits, week_start: start })
+  claim @habits.size == old @habits.size
+  claim every at, habit in old @habits {
+    identical(@habits[at], Habit { ..habit, past_weeks: @habits[at].past_weeks })
+  }
+
+  claim every habit in @habits {
+    every day: Day {
+      if start != old @week_start and day >= today { @logbook(habit).week_start_on(day) == start }
+    }
+  }
+
+  // Nobody gains or loses a miss by choosing.
+  claim every at, habit in old @habits {
+    judged_alike((old self).logbook(habit), @logbook(@habits[at]), today)
+  }
+
+  if start == @week_start { return }
+  for edit habit in @habits { habit.settle_weeks(@week_start, today) }
+
+  @week_start = start
 }
 
 // A pause is known by its value, so one that's there already isn't added again.

@@ -1,4 +1,5 @@
-import ./sketches { daily, monday }
+import ./sketches { daily, mark, monday }
+import ./streaks { history }
 
 fn two_habits() -> Tracker {
   var tracker = Tracker()
@@ -186,4 +187,58 @@ test "a planned unit can't be put off or taken back once it's been logged in, as
   tracker.set_amount(1, monday + 1, 5, "minutes", monday + 1)
   other = each(Change { ..plan, from: monday + 2 }, Change { ..plan, schedule: daily(20, "pages") })
   expect tracker.replan(1, other, monday) fails :plan_in_use
+}
+
+// Swims once a week, and only on Sundays or Mondays, which would leave a week from Sunday empty.
+fn swimming_late_then_early() -> Tracker {
+  var tracker = Tracker()
+  tracker.add_habit(Label { name: "Swim" }, Schedule(:weekly(1)), monday)
+  for day in [6, 7, 20, 21] { tracker.check(1, monday + day, monday + day) }
+  tracker
+}
+
+// Draws a habit's verdicts up to `today`, which counts from the first Monday.
+fn drawn(tracker: Tracker, at: Int, today: Int) -> Text {
+  history(tracker.logbook(tracker.habits[at]), monday + today).map(mark).join("")
+}
+
+test "choosing Sunday, or Monday again, leaves earlier days as they were judged" {
+  var tracker = swimming_late_then_early()
+  tracker.choose_week_start(:sunday, monday + 23)
+  expect drawn(tracker, 0, 35) == "......xx............xx...........!.."
+  tracker.choose_week_start(:monday, monday + 35)
+  expect drawn(tracker, 0, 42) == "......xx............xx...........!.......!."
+}
+
+test "a habit that's added after choosing goes by the new weeks, even in the past" {
+  var tracker = swimming_late_then_early()
+  tracker.choose_week_start(:sunday, monday + 23)
+  tracker.add_habit(Label { name: "Run" }, Schedule(:weekly(1)), monday + 7)
+  expect drawn(tracker, 1, 23) == ".....!......!...."
+}
+
+test "a habit with no past has no days to hold to the old weeks" {
+  var tracker = Tracker()
+  tracker.add_habit(Label { name: "Run" }, Schedule(:weekly(1)), monday + 14)
+  tracker.choose_week_start(:sunday, monday + 14)
+  tracker.start_earlier(1, monday, monday + 14)
+  expect drawn(tracker, 0, 14) == "x...........!.."
+}
+
+test "changing my mind all day saves no more than changing it once" {
+  var once = swimming_late_then_early()
+  once.choose_week_start(:sunday, monday + 23)
+  var often = copy once
+  for start in [WeekStart.monday, :sunday, :sunday] { often.choose_week_start(start, monday + 23) }
+  expect often == once
+}
+
+test "after a flight west, a new choice applies from the new today" {
+  var tracker = swimming_late_then_early()
+  tracker.choose_week_start(:sunday, monday + 23)
+  tracker.choose_week_start(:monday, monday + 27)
+  tracker.choose_week_start(:sunday, monday + 25)
+  log = tracker.logbook(tracker.habits[0])
+  expect [22, 23, 25, 27].map(day => log.week_start_on(monday + day))
+    == [WeekStart.monday, :sunday, :sunday, :sunday]
 }
