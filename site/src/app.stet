@@ -6,6 +6,7 @@ import ./commands
 import ./dialogs
 import ./now { Calendar, DeviceCalendar }
 import ./rules/example
+import ./rules/habits { Habit }
 import ./rules/schedules { Timeline }
 import ./rules/tracker { Tracker }
 import ./store
@@ -41,6 +42,13 @@ claim never uses Timeline.starting_on except [Tracker.keep_mine]
 claim before Tracker.keep_mine(_, today) {
   any DeviceCalendar.today returned day { day == today }
 }
+
+// A choice of the week's first day spares the days before today, so it needs the real date too.
+claim before Tracker.choose_week_start(_, _, today) {
+  any DeviceCalendar.today returned day { day == today }
+}
+
+claim never uses Habit.settle_weeks except [Tracker.choose_week_start]
 
 // Moving a start into the past can add misses, so it's done only once the person has agreed.
 claim before Tracker.start_earlier { dialog.confirm returned true }

@@ -73,6 +73,8 @@ pub fn streaks_shown(tab: BrowserTab) -> List<Text> {
   List.filled_by(current.size, at => "{current[at]}/{best[at]}")
 }
 
+pub fn choose_start(tab: BrowserTab, day: Str) { tab.type("Weeks start on", day) }
+
 pub fn begin_editing(tab: BrowserTab, name: Str) {
   tab.click("Open {name}")
   tab.click("Edit")

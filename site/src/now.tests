@@ -1,7 +1,7 @@
 // A page that was left open on Friday morning, on a device that then slept until Saturday.
 import json
 import test_tabs { BrowserTab, css, open_tab, wait }
-import ./fixtures { aiming_at, begin_editing, march, so_far, three_habits, wall_row }
+import ./fixtures { aiming_at, begin_editing, choose_start, march, so_far, three_habits, wall_row }
 import ./rules/habits { Label }
 import ./rules/pauses { Pause }
 import ./rules/schedules { Schedule }
@@ -193,6 +193,30 @@ test "the wall and a year are whole at both ends of the calendar, and the wall c
 
   tab.click("Open Read")
   expect tab.count(css(".year .tile")) == 53 * 7
+}
+
+test "in weeks from Sunday too, the wall and a year are whole at both ends of the calendar" {
+  set_time_limit(120s)
+  Calendar.day = each(376_196, 376_197, 376_199, 3, 0)
+  tab = open_with(reading_from(Calendar.day))
+  choose_start(tab, "Sunday")
+  for way in ["Later", "Earlier", "Earlier"] {
+    tab.click(way)
+    expect tab.count(css(".strip .tile")) == 28 and tab.count(css(".week")) == 4
+  }
+
+  tab.click("Open Read")
+  expect tab.count(css(".year .tile")) == 53 * 7
+}
+
+test "just after waking, choosing Sunday spares the real yesterday" {
+  var tracker = Tracker()
+  tracker.add_habit(Label { name: "Swim" }, Schedule(:weekly(2)), march(1))
+  tab = open_with(tracker)
+  sleep_until_saturday()
+  choose_start(tab, "Sunday")
+  expect tab.is_visible("Swim, Mar 5: Rest day")
+  expect tab.texts(css(".must .advice")) == ["2 needed with 1 day left. Today still counts"]
 }
 
 // March 5 is the day that the form opens with, and stands like any other once it has been chosen.

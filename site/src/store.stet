@@ -7,7 +7,7 @@ import widgets/toasts
 import ./now
 import ./rules/agenda
 import ./rules/clearing { Used }
-import ./rules/days { Day }
+import ./rules/days { Day, WeekStart }
 import ./rules/example { example_tracker }
 import ./rules/habits { Label }
 import ./rules/pauses { Pause }
@@ -38,6 +38,7 @@ var history = undo.History<Tracker>.new(max_steps: 50)
 var history_day = now.today
 
 pub live tracker = @slot.value
+pub live week_start = @tracker.week_start
 pub live standings = agenda.standings(@tracker, now.today)
 pub live can_undo = @history.can_undo()
 pub live can_redo = @history.can_redo()
@@ -243,6 +244,11 @@ pub fn end_pause(pause: Pause) {
   } else {
     change((it, today) => it.end_pause(pause, today))
   }
+}
+
+pub fn choose_week_start(start: WeekStart) {
+  news = "Weeks now run {wording.week_text(start)}. Earlier days stay as they were judged."
+  change((it, today) => it.choose_week_start(start, today), news: news)
 }
 
 pub fn restore(backup: Tracker) {

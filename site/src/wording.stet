@@ -1,7 +1,7 @@
 // Puts schedules, days, verdicts and refusals into words.
 import locale
 import ./rules/agenda { next_urgent_day }
-import ./rules/days { Day, date_of }
+import ./rules/days { Day, WeekStart, date_of }
 import ./rules/judging { Logbook, Verdict }
 import ./rules/progress { week_progress }
 import ./rules/schedules { Quota, Rhythm, Schedule, Weekdays }
@@ -43,6 +43,11 @@ fn weekdays_text(weekdays: Weekdays) -> Text {
     [6, 7] => "Weekends"
     else => weekdays.map(it => locale.weekday_name(it, short: true)).join(", ")
   }
+}
+
+pub table week_text(start: WeekStart) -> Str {
+  :monday => "from Monday to Sunday"
+  :sunday => "from Sunday to Saturday"
 }
 
 // Gives "Mar 4", with the year only if it isn't this one.

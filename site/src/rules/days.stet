@@ -29,6 +29,11 @@ pub fn WeekStart.first_day(self, day: Int) -> Int {
   day - (weekday(day) + 7 - @weekday) % 7
 }
 
+pub table WeekStart.weekdays(self) -> List<Weekday> {
+  :monday => [1, 2, 3, 4, 5, 6, 7]
+  :sunday => [7, 1, 2, 3, 4, 5, 6]
+}
+
 pub fn monday_of(day: Int) -> Int { WeekStart.monday.first_day(day) }
 
 // Returns where a run of weeks begins, once it's been moved to lie within the years 1970 to 2999.

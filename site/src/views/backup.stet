@@ -1,4 +1,5 @@
-// The foot of the page, where everything can be saved to a file or read back from one.
+// The foot of the page, where the week's first day is chosen, and everything can be saved to a
+// file or read back from one.
 import browser
 import icons { Icon }
 import json
@@ -13,6 +14,13 @@ import ../store
 pub view Backup() {
   <footer>
     <p>"Your habits are saved in this browser, and nowhere else."</p>
+    <label>
+      "Weeks start on"
+      <select value={store.week_start} on.change={store.choose_week_start(value)}>
+        <option value="monday">"Monday"</option>
+        <option value="sunday">"Sunday"</option>
+      </select>
+    </label>
     <button class="ghost small" on.click={download()}>
       <Icon name={icons.download}/>"Download a backup"
     </button>

@@ -3,6 +3,8 @@ import widgets/dialog
 import widgets/shortcuts
 import ../commands
 import ../dialogs
+import ../store
+import ../wording
 
 pub view Help() {
   <dialog.Dialog aria-labelledby="help-title" class="help" on.close={dialogs.close()}>
@@ -28,7 +30,7 @@ pub view Help() {
         </p>
         <h3>"A weekly habit waits while it can"</h3>
         <p>
-          "It has to happen once the check marks that it still needs equal or exceed the days left. Weeks run from Monday to Sunday."
+          "It has to happen once the check marks that it still needs equal or exceed the days left. Weeks run {wording.week_text(store.week_start)}."
         </p>
         <h3>"A pause holds your place"</h3>
         <p>

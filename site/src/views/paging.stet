@@ -1,6 +1,7 @@
 // Which days the wall is showing.
 import ../now
-import ../rules/days { Day, WeekStart, monday_of }
+import ../rules/days { Day }
+import ../store
 
 var window_width = Window.size().0
 var days_ahead = 0
@@ -11,10 +12,10 @@ pub live week_count = weeks_that_fit(@window_width)
 live home = if @week_count == 1 {
   now.today - 6
 } else {
-  monday_of(now.today) - 7 * (@week_count - 1)
+  store.week_start.first_day(now.today) - 7 * (@week_count - 1)
 }
 
-pub live first = WeekStart.monday.fit_weeks(@home + @days_ahead, @week_count)
+pub live first = store.week_start.fit_weeks(@home + @days_ahead, @week_count)
 pub live last: Day = @first + 7 * @week_count - 1
 pub live is_at_this_week = @days_ahead == 0
 
@@ -30,7 +31,7 @@ pub fn go_earlier() { turn_to(@first - 7 * @week_count) }
 pub fn go_later() { turn_to(@first + 7 * @week_count) }
 
 fn turn_to(day: Int) {
-  @days_ahead = WeekStart.monday.fit_weeks(day, @week_count) - @home
+  @days_ahead = store.week_start.fit_weeks(day, @week_count) - @home
 }
 
 pub fn go_to_this_week() { @days_ahead = 0 }

@@ -4,6 +4,7 @@ import unicode
 import ../rules/days { Weekday }
 import ../rules/schedules { Quota, Rhythm, Schedule, Weekdays }
 import ../rules/targets { Target, Unit, read_amount }
+import ../store
 import ../wording
 
 table Kind | label: Str {
@@ -115,7 +116,7 @@ pub view ScheduleFields(edit draft: ScheduleDraft) {
 
 view WeekdayChoices(edit draft: ScheduleDraft) {
   <div class="choices">
-    for weekday in 1..=7 {
+    for weekday in store.week_start.weekdays() {
       <label>
         <input
           type="checkbox"
@@ -144,5 +145,5 @@ view QuotaChoices(edit chosen: Quota) {
       </label>
     }
   </div>
-  <small class="muted">"On any days you like, from Monday to Sunday."</small>
+  <small class="muted">"On any days you like, {wording.week_text(store.week_start)}."</small>
 }

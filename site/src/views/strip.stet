@@ -1,7 +1,7 @@
 // One habit's days on the wall.
 import ../dialogs
 import ../now
-import ../rules/days { Day, monday_of }
+import ../rules/days { Day }
 import ../rules/habits { Habit }
 import ../rules/judging { Logbook }
 import ../rules/schedules { Change }
@@ -17,13 +17,13 @@ pub view Strip(log: Logbook, is_only_explained: Bool) {
 
   <div class="strip" role="group" aria-label="Days of {log.habit.label.name}">
     // On a phone, only part of a week may be showing.
-    for monday in monday_of(paging.first)..=paging.last by 7 {
-      days = @tiles.filter(tile => monday_of(tile.day) == monday)
+    for began in log.week_start.first_day(paging.first)..=paging.last by 7 {
+      days = @tiles.filter(tile => log.week_start.first_day(tile.day) == began)
       <div class="week" style.flex-grow="{days.size}">
         for tile in days {
           <DayButton log={log} tile={tile} is_only_explained={is_only_explained}/>
         }
-        if week_score(log, monday + 6, now.today) is some(score) {
+        if week_score(log, began + 6, now.today) is some(score) {
           <span class="score" class.met={score.done >= score.goal}>
             {wording.score_text(score)}
           </span>

@@ -1,7 +1,7 @@
 // A picture of a habit's last year, with a column for each week.
 import locale
 import ../now
-import ../rules/days { Day, WeekStart, date_of, monday_of }
+import ../rules/days { Day, date_of }
 import ../rules/judging { Logbook }
 import ../rules/tiles { Tile, percent_filled, tiles_between }
 import ../wording
@@ -9,7 +9,8 @@ import ../wording
 const week_count = 53
 
 pub view Year(log: Logbook) {
-  live first = WeekStart.monday.fit_weeks(monday_of(now.today) - 7 * (week_count - 1), week_count)
+  live this_week = log.week_start.first_day(now.today)
+  live first = log.week_start.fit_weeks(@this_week - 7 * (week_count - 1), week_count)
   live tiles = tiles_between(log, @first, @first + 7 * week_count - 1, now.today)
   var picked: Day? = none
 
@@ -31,9 +32,9 @@ pub view Year(log: Logbook) {
 
 view Column(log: Logbook, tiles: [Tile], edit picked: Day?) {
   <div class="column">
-    monday = date_of(tiles[0].day)
+    began = date_of(tiles[0].day)
     <small>
-      if monday.day <= 7 { {locale.date(monday, :short_month)} }
+      if began.day <= 7 { {locale.date(began, :short_month)} }
     </small>
     for tile in tiles {
       filled = percent_filled(log.habit, tile.day)
