@@ -198,3 +198,15 @@ test "choosing midweek recounts this week and the scores, and keeps earlier days
   expect wall_row(tab, 1) == "_______ _______ .x.x..x .x.>>>>" and streaks_shown(tab) == ["4/4"]
   expect scores(tab) == ["3 of 3", "1 of 3"]
 }
+
+test "a quota's day that was judged in the old weeks says so" {
+  var tracker = three_habits()
+  tracker.uncheck(2, march(-4))
+  tab = open_on_friday(tracker)
+  choose_start(tab, "Sunday")
+  expect tab.attribute("Swim, Feb 28: Missed", "data-tip")
+    == "Sun, Feb 28 · Missed · 3 times a week, counted from Monday to Sunday · 1 needed with 1 day left"
+  expect tab.attribute("Swim, Mar 5: Due", "data-tip")
+    == "Fri, Mar 5 · Due · 3 times a week · 2 needed with 2 days left"
+  expect tab.attribute("Stretch, Feb 28: Missed", "data-tip") == "Sun, Feb 28 · Missed · Every day"
+}

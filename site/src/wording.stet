@@ -149,13 +149,20 @@ fn reason_text(log: Logbook, schedule: Schedule, tile: Tile) -> Text {
     return "{pause.reason}, so this {logged} isn’t counted"
   }
 
-  rule = rhythm_text(schedule.rhythm)
+  rule = rule_text(log, schedule.rhythm, tile.day)
   if tile.verdict == :done { return "{rule} · Streak of {tile.streak}" }
   if tile.verdict is :missed | :due and schedule.rhythm is :weekly(quota) {
     return "{rule} · {shortfall_text(log, quota, tile.day)}"
   }
 
   rule
+}
+
+// A day that was judged in another week than the one that the wall draws says so.
+fn rule_text(log: Logbook, rhythm: Rhythm, day: Day) -> Text {
+  start = log.week_start_on(day)
+  if rhythm is not :weekly(_) or start == log.week_start { return rhythm_text(rhythm) }
+  "{rhythm_text(rhythm)}, counted {week_text(start)}"
 }
 
 pub fn score_text(score: Score) -> Text {
