@@ -42,6 +42,13 @@ fn listed_days(tab: BrowserTab) -> Text {
   tab.texts(css("dialog label:has([type=checkbox])")).join(" ")
 }
 
+fn days_after_lines(tab: BrowserTab) -> List<Text> {
+  List.filled_by(tab.count(css(".week-line")), at => {
+    name = tab.name_of(css(".week:nth-child({at + 2}) .week-line + .tile"))
+    name.replace("Stretch, ", "").replace(": Missed", "")
+  })
+}
+
 test "weeks start on Monday until I choose, even in American English" {
   tab = open_blank_tab()
   tab.set_language("en-US")
@@ -134,12 +141,14 @@ test "the wall's weeks and the year's columns begin on Sunday, and a phone still
 
   // The example had the first four ids.
   expect wall_row(tab, 5) == "!!!!!!! !!!!!!! !!!!!!! !!!?>>>"
+  expect days_after_lines(tab) == ["Mar 14", "Mar 21", "Mar 28"]
   tab.click("Open Stretch")
   expect tab.attribute(css(".column:last-child > small + .tile"), "data-tip")
     == "Sun, Mar 28 · Missed · Every day"
   tab.click("Close")
   tab.resize(390, 800)
   expect tab.texts(css(".range")) == ["Mar 25 – Mar 31"] and wall_row(tab, 5) == "!!! !!!?"
+  expect days_after_lines(tab) == ["Mar 28"]
 }
 
 test "the choice reaches a reload, other tabs and a backup, and an older backup has Monday" {

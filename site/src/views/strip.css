@@ -1,9 +1,9 @@
 .strip { display: flex; overflow-x: clip }
 .week { position: relative; display: grid; flex-basis: 0; grid-auto-columns: minmax(0, 1fr); grid-auto-flow: column }
-.week + .week { box-shadow: -1px 0 var(--border) }
 .day { position: relative; display: grid; padding: 1.2rem 0 }
 .day.is-today { background: var(--highlight) }
 .day > .tile { grid-area: 1 / 1; width: calc(100% - 6px); margin: 3px }
+.week-line { grid-area: 1 / 1; width: 1px; margin: -1.2rem 0 -1.2rem -1px; background: var(--border) }
 
 /* A streak is a ribbon behind the tiles, which runs on through rest days and pauses. */
 .in-streak::before { content: ""; grid-area: 1 / 1; background: var(--tint-soft) }
@@ -35,4 +35,7 @@
   .day { padding-block: 1.1rem }
   .day.is-today { background: none }
   .strip:not(:has(.new-schedule)) .day { padding-top: .5rem }
+
+  /* There's text just above and below the days, so the line is short, and dark enough for a ribbon. */
+  .week-line { margin-block: 3px; background: color-mix(in srgb, var(--muted-foreground) 50%, transparent) }
 }

@@ -46,6 +46,9 @@ view DayButton(log: Logbook, tile: Tile, is_only_explained: Bool) {
     class.is-today={tile.day == now.today}
     class.streak-start={tile.verdict == :done and tile.streak == 1}
   >
+    if tile.day > paging.first and tile.day == log.week_start.first_day(tile.day) {
+      <span class="week-line"></span>
+    }
     <button
       id={@spot.element_id()}
       tabindex={if @spot == cursor.tab_stop { 0 } else { -1 }}

@@ -1,8 +1,11 @@
-import test_tabs { css, open_blank_tab, wait }
-import ../fixtures { march, open_on_friday, streaks_shown, three_habits, wall_row }
+import test_tabs { BoundingBox, css, open_blank_tab, wait }
+import ../fixtures {
+  aiming_at, march, open_on, open_on_friday, streaks_shown, three_habits, wall_row,
+}
 import ../rules/habits { Label }
 import ../rules/pauses { Pause }
 import ../rules/schedules { Schedule }
+import ../rules/sketches { daily }
 
 with test_tabs
 
@@ -140,4 +143,26 @@ test "nothing is asked about a day that wouldn't move the start" {
   expect streaks_shown(tab)[2] == "2/2"
   tab.click("Read, Mar 6: Not started")
   expect tab.is_visible("A day can’t be checked off before it comes.")
+}
+
+// Says that there's at least a pixel between two boxes.
+fn are_apart(a: BoundingBox, b: BoundingBox) -> Bool {
+  max(a.x - b.x - b.width, b.x - a.x - a.width) >= 1
+    or max(a.y - b.y - b.height, b.y - a.y - a.height) >= 1
+}
+
+test "on a phone, the line between weeks touches no schedule, label or score" {
+  set_time_limit(120s)
+  var tracker = aiming_at("Read", 20, "pages")
+  tracker.add_habit(Label { name: "Swim" }, Schedule(:weekly(3)), march(1))
+  tracker.reschedule(2, daily(20, "lengths"), march(8), march(8))
+  tracker.add_habit(Label { name: "Run" }, Schedule(:weekly(3)), march(1))
+  tracker.choose_week_start(each(:monday, :sunday), march(1))
+  tab = open_on(march(11), tracker)
+  tab.resize(390, 800)
+  lines = tab.bounding_boxes(css(".week-line"))
+  expect lines.size == 3 and lines.all(line => line.height > 30)
+  for text in tab.bounding_boxes(css(".name small, .new-schedule, .score")) {
+    expect lines.all(line => are_apart(line, text))
+  }
 }
