@@ -2,6 +2,7 @@
 import ./days { Day }
 import ./habits { Habit }
 import ./judging { Logbook, Verdict }
+import ./schedules { Change, Timeline }
 import ./streaks { streak_on, streaks_through }
 
 // `streak` is the streak as the day ended.
@@ -39,6 +40,31 @@ pub fn percent_filled(habit: Habit, day: Day) -> Int? {
   target = try habit.target_on(day)
   amount = try habit.amounts.get(day)
   if amount < target.amount { 25 + 50 * amount.units / target.amount.units } else { none }
+}
+
+// The label for a new schedule, which has room from one day until just before another.
+pub data Caption { change: Change, from: Int, until: Int }
+
+pub fn captions_between(timeline: Timeline, first: Day, last: Day) -> List<Caption> {
+  shown = timeline.changes.filter(change => first <= change.from <= last)
+  var captions = List.filled_by(shown.size, at => Caption {
+    change: shown[at],
+    from: shown[at].from,
+    until: shown.get(at + 1)?.from else last + 1,
+  })
+
+  // Near the end of the wall, a label goes before its line, or it would be cut off. It then shares
+  // the days between with the label before it.
+  change = shown.last() else return captions
+  at = shown.size - 1
+  from = if at > 0 { (shown[at - 1].from + change.from).ceil_div(2) } else { first }
+  days_wanted = if change.schedule.target is none { 3 } else { 6 }
+  if last + 1 - change.from < min(days_wanted, change.from - from) {
+    captions[at] = Caption { change, from, until: change.from }
+    if at > 0 { captions[at - 1].until = from }
+  }
+
+  captions
 }
 
 pub data Score { done: Int, goal: Int }

@@ -1,5 +1,6 @@
-import ./schedules { Timeline }
+import ./schedules { Schedule, Timeline }
 import ./sketches { daily, monday, sketch }
+import ./targets { Quantity }
 
 test "each day shows the streak as it ended, which carries in from before the wall" {
   log = sketch(:daily, "xxx*x.x x")
@@ -29,4 +30,38 @@ test "only a short day is partly filled, and more so as it nears its target" {
   habit.amounts[monday + 4] = 20
   expect List.filled_by(5, day => percent_filled(habit, monday + day))
     == [none, some(25), some(50), some(74), none]
+}
+
+type Offset = Int where 1 <= it <= 16
+
+// The wall shows days 2 to 15, and the schedule changes on each of these days.
+fn captions_on(days: [Offset]) -> List<Caption> {
+  var timeline = Timeline(monday, Schedule(:daily))
+  for day in days.sorted() { timeline.change(monday + day, daily(Quantity(day), "pages")) }
+
+  captions_between(timeline, monday + 2, monday + 15)
+}
+
+fn rooms(days: [Offset]) -> List<(Int, Int)> {
+  captions_on(days).map(it => (it.from - monday, it.until - monday))
+}
+
+test "a label has room up to the next one, and goes before its line only to gain room" {
+  expect rooms([1, 3, 5, 16]) == [(3, 5), (5, 16)]
+  expect rooms([14]) == [(2, 14)]
+  expect rooms([12, 14]) == [(12, 14), (14, 16)]
+  expect rooms([5, 14]) == [(5, 10), (10, 14)]
+}
+
+test "each new schedule on the wall has a label at its line, and no two share a day" (
+  days: List<Offset>,
+) {
+  captions = captions_on(days)
+  expect captions.size == Set.of(days).count(day => 2 <= day <= 15)
+  var free = monday + 2
+  for caption in captions {
+    expect free <= caption.from < caption.until <= monday + 16
+    expect caption.change.from == caption.from or caption.change.from == caption.until
+    free = caption.until
+  }
 }

@@ -22,13 +22,14 @@
   display: flex;
   top: .15rem;
   left: -1px;
-  padding-inline: .25rem;
+  max-width: calc(var(--days) * 100% - 2px);
+  padding-left: .25rem;
   border-left: 2px solid var(--foreground);
   background: var(--card);
 }
 
 .new-schedule > span { overflow: hidden; text-overflow: ellipsis }
-.new-schedule.before { right: calc(100% - 1px); left: auto; border-right: 2px solid var(--foreground); border-left: 0 }
+.new-schedule.before { right: calc(100% - 1px); left: auto; padding-right: .25rem; border-right: 2px solid var(--foreground); border-left: 0 }
 .new-schedule.before::after { content: "→" / ""; margin-left: .2rem }
 
 @media (width < 720px) {

@@ -4,8 +4,7 @@ import ../now
 import ../rules/days { Day }
 import ../rules/habits { Habit }
 import ../rules/judging { Logbook }
-import ../rules/schedules { Change }
-import ../rules/tiles { Tile, percent_filled, tiles_between, week_score }
+import ../rules/tiles { Caption, Tile, captions_between, percent_filled, tiles_between, week_score }
 import ../store
 import ../wording
 import ./cursor
@@ -14,6 +13,7 @@ import ./paging
 
 pub view Strip(log: Logbook, is_only_explained: Bool) {
   live tiles = tiles_between(log, paging.first, paging.last, now.today)
+  live captions = captions_between(log.habit.timeline, paging.first, paging.last)
 
   <div class="strip" role="group" aria-label="Days of {log.habit.label.name}">
     // On a phone, only part of a week may be showing.
@@ -21,7 +21,8 @@ pub view Strip(log: Logbook, is_only_explained: Bool) {
       days = @tiles.filter(tile => log.week_start.first_day(tile.day) == began)
       <div class="week" style.flex-grow="{days.size}">
         for tile in days {
-          <DayButton log={log} tile={tile} is_only_explained={is_only_explained}/>
+          caption = @captions.first_where(it => it.change.from == tile.day)
+          <DayButton log={log} tile={tile} caption={caption} is_only_explained={is_only_explained}/>
         }
         if week_score(log, began + 6, now.today) is some(score) {
           <span class="score" class.met={score.done >= score.goal}>
@@ -33,7 +34,7 @@ pub view Strip(log: Logbook, is_only_explained: Bool) {
   </div>
 }
 
-view DayButton(log: Logbook, tile: Tile, is_only_explained: Bool) {
+view DayButton(log: Logbook, tile: Tile, caption: Caption?, is_only_explained: Bool) {
   live habit = log.habit
   live spot = cursor.Spot { habit_id: @habit.id, day: tile.day }
   live date = wording.day_text(tile.day, now.today)
@@ -69,24 +70,17 @@ view DayButton(log: Logbook, tile: Tile, is_only_explained: Bool) {
         }
       }
     ></button>
-    if @habit.timeline.changes.first_where(change => change.from == tile.day) is some(change) {
-      <NewSchedule change={change}/>
-    }
+    if caption is some(shown) { <NewSchedule caption={shown}/> }
   </div>
 }
 
-// Near the end of the wall, the label goes before its line, or it would be cut off.
-view NewSchedule(change: Change) {
-  (days_before, days_after) = (change.from - paging.first, paging.last + 1 - change.from)
-  days_wanted = if change.schedule.target is none { 3 } else { 6 }
-  is_before = days_after < min(days_wanted, days_before)
-
+view NewSchedule(caption: Caption) {
   <span
     class="new-schedule"
-    class.before={is_before}
-    style.max-width="{100 * if is_before { days_before } else { days_after }}%"
+    class.before={caption.from < caption.change.from}
+    style.--days="{caption.until - caption.from}"
   >
-    <span>{wording.schedule_text(change.schedule)}</span>
+    <span>{wording.schedule_text(caption.change.schedule)}</span>
   </span>
 }
 

@@ -166,3 +166,15 @@ test "on a phone, the line between weeks touches no schedule, label or score" {
     expect lines.all(line => are_apart(line, text))
   }
 }
+
+test "labels that are close together are shortened, and don't touch" {
+  set_time_limit(120s)
+  (width, first, second) = each((1280, 3, 5), (1280, 9, 14), (720, 4, 5), (390, 3, 5), (390, 6, 9))
+  var tracker = aiming_at("Read", 10, "pages")
+  tracker.reschedule(1, daily(15, "pages"), march(first), march(first))
+  tracker.reschedule(1, daily(20, "pages"), march(second), march(first))
+  tab = open_on(march(9), tracker)
+  tab.resize(width, 800)
+  [one, other] = tab.bounding_boxes(css(".new-schedule")) else panic("there aren't two labels")
+  expect are_apart(one, other) and tab.overflows_horizontally(css(".new-schedule > span"))
+}
