@@ -13,7 +13,6 @@ import ../store
 
 pub view Backup() {
   <footer>
-    <p>"Your habits are saved in this browser, and nowhere else."</p>
     <label>
       "Weeks start on"
       <select value={store.week_start} on.change={store.choose_week_start(value)}>
@@ -21,6 +20,7 @@ pub view Backup() {
         <option value="sunday">"Sunday"</option>
       </select>
     </label>
+    <p>"Your habits are saved in this browser, and nowhere else."</p>
     <button class="ghost small" on.click={download()}>
       <Icon name={icons.download}/>"Download a backup"
     </button>
