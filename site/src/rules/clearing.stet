@@ -68,9 +68,11 @@ pub fn made_own(tracker: Tracker, habit: Habit, today: Day) -> Habit {
 
   if not is_used(tracker, habit) { return habit }
   own = own_checks(tracker, habit)
+  start = min(own.keys().min() else today, today)
   Habit {
     ..habit,
-    timeline: habit.timeline.starting_on(min(own.keys().min() else today, today)),
+    timeline: habit.timeline.starting_on(start),
+    past_weeks: habit.past_weeks.filter(it => it.until > start),
     checks: habit.checks.filter(day => own.has(day)),
     amounts: habit.amounts.filter((day, _) => own.has(day)),
     is_example: false,

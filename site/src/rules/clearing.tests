@@ -45,6 +45,16 @@ test "a kept habit is just like one that I added on the day of its first check m
   expect tracker.habits == added.habits and tracker.pauses == []
 }
 
+test "a kept habit has the old weeks only if it began before I chose Sunday" {
+  var tracker = example_tracker(monday)
+  tracker.check(1, monday, monday)
+  tracker.choose_week_start(:sunday, monday + 1)
+  tracker.check(2, monday + 1, monday + 1)
+  tracker.keep_mine(monday + 1)
+  expect tracker.habits.map(habit => tracker.logbook(habit).week_start_on(monday).name)
+    == ["monday", "sunday"]
+}
+
 test "a kept habit begins today if its check marks are all later, as after a flight west" {
   var tracker = example_tracker(monday)
   tracker.check(1, monday, monday)
