@@ -21,8 +21,7 @@ pub view Strip(log: Logbook, is_only_explained: Bool) {
       days = @tiles.filter(tile => log.week_start.first_day(tile.day) == began)
       <div class="week" style.flex-grow="{days.size}">
         for tile in days {
-          caption = @captions.first_where(it => it.change.from == tile.day)
-          <DayButton log={log} tile={tile} caption={caption} is_only_explained={is_only_explained}/>
+          <DayButton log={log} tile={tile} captions={@captions} is_only_explained={is_only_explained}/>
         }
         if week_score(log, began + 6, now.today) is some(score) {
           <span class="score" class.met={score.done >= score.goal}>
@@ -34,7 +33,7 @@ pub view Strip(log: Logbook, is_only_explained: Bool) {
   </div>
 }
 
-view DayButton(log: Logbook, tile: Tile, caption: Caption?, is_only_explained: Bool) {
+view DayButton(log: Logbook, tile: Tile, captions: [Caption], is_only_explained: Bool) {
   live habit = log.habit
   live spot = cursor.Spot { habit_id: @habit.id, day: tile.day }
   live date = wording.day_text(tile.day, now.today)
@@ -70,7 +69,9 @@ view DayButton(log: Logbook, tile: Tile, caption: Caption?, is_only_explained: B
         }
       }
     ></button>
-    if caption is some(shown) { <NewSchedule caption={shown}/> }
+    if captions.first_where(it => it.change.from == tile.day) is some(caption) {
+      <NewSchedule caption={caption}/>
+    }
   </div>
 }
 
