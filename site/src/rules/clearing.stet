@@ -46,6 +46,7 @@ pub fn made_own(tracker: Tracker, habit: Habit, today: Day) -> Habit {
     and (has_new_name(habit) or any day: Day { habit.is_logged(day) and day >= made_on(tracker) })
   claim is_kept or identical(result, habit)
   claim result.id == habit.id and result.label == habit.label
+  claim every weeks in result.past_weeks { habit.past_weeks.has(weeks) }
   claim if is_kept {
     not result.is_example and every day: Day {
       result.checks.has(day) == (habit.checks.has(day) and day >= made_on(tracker))

@@ -15,6 +15,9 @@ pub fn weekday(day: Int) -> Weekday {
   (day.floor_mod(7) + 3) % 7 + 1
 }
 
+// The first week with a day that can be saved begins before 1970.
+pub type FirstDay = Int where -6 <= it <= last_day
+
 // The person chooses this. It doesn't follow the device's language, which can differ between their
 // devices.
 pub table WeekStart | weekday: Weekday {

@@ -75,6 +75,26 @@ pub proof fn urgent_when_days_run_out(log: Logbook, day: Day, quota: Quota) {
   days_add_up(log, log.week_began(day), day, log.next_week(day))
 }
 
+// In a week from Sunday to Saturday, those are the days left through Saturday.
+pub proof fn a_week_from_sunday(log: Logbook, saturday: Int, day: Day, quota: Quota) {
+  require log.week_start_on(day) == :sunday
+  require saturday - 6 <= day <= saturday and weekday(saturday) == 6
+  require log.habit.timeline.rhythm_on(day) == :weekly(quota) and not log.is_paused(day)
+
+  spec goal = quota - paused_between(log, saturday - 6, saturday + 1)
+  spec needed = goal - done_between(log, saturday - 6, day)
+  claim (log.demand(day) == :urgent) == (needed >= open_between(log, day, saturday + 1))
+
+  urgent_when_days_run_out(log, day, quota)
+}
+
+// Only choosing sets `week_start` or adds to `past_weeks`, so this is whoever has never chosen
+// Sunday.
+pub proof fn weeks_begin_on_monday_until_chosen(log: Logbook, day: Day) {
+  require log.week_start == :monday and log.habit.past_weeks.is_empty()
+  claim log.week_began(day) == day - (weekday(day) - 1)
+}
+
 proof fn days_add_up(log: Logbook, from: Int, day: Int, to: Int) {
   require from <= day <= to
   decreases to - day

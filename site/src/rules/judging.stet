@@ -3,7 +3,7 @@
 // A day is judged by what it asked for that morning, which depends on nothing that comes after it.
 // So a week is never failed as a whole. A weekly habit misses a day when it was urgent on that day
 // and wasn't done, and that's why a schedule can change midweek without touching the past.
-import ./days { Day, WeekStart, weekday }
+import ./days { Day, FirstDay, WeekStart, weekday }
 import ./habits { Habit }
 import ./pauses { Pause }
 import ./schedules { Quota }
@@ -73,7 +73,7 @@ pub fn Logbook.week_at(self, day: Day, quota: Quota) -> Week {
 }
 
 // The same, for the week that begins on `began`.
-pub fn Logbook.week_from(self, began: Int, day: Day, quota: Quota) -> Week {
+pub fn Logbook.week_from(self, began: FirstDay, day: Day, quota: Quota) -> Week {
   require day >= @habit.timeline.start and day - 6 <= began <= day
 
   spec since = max(began, @habit.timeline.rhythm_since(day))

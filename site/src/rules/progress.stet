@@ -52,6 +52,9 @@ pub fn week_progress(log: Logbook, quota: Quota, today: Day) -> Progress {
 
   week = log.week_at(today, quota)
   done = week.done + Int(log.is_done(today))
+
+  // Today is one of the days left. Saying so spares the prover a long search.
+  prove week.days_left == days_after + 1 and days_after >= 0
   if done < week.goal() {
     if not log.is_done(today) { return :short }
     return :done_for_today(min(week.goal() - done, week.days_left - 1))

@@ -38,7 +38,11 @@ pub type Refusal =
   | already_logged(first_free: Int)
   | plan_in_use
 
-pub fn Tracker.new() -> Tracker { Tracker { habits: [], pauses: [], next_id: 1 } }
+pub fn Tracker.new() -> Tracker {
+  claim result.week_start == :monday
+
+  Tracker { habits: [], pauses: [], next_id: 1 }
+}
 
 pub fn Tracker.logbook(self, habit: Habit) -> Logbook {
   claim identical(result.habit, habit) and result.pauses == @pauses
@@ -81,6 +85,7 @@ spec fn changes_only(id: Int, before: Tracker, after: Tracker) -> Bool {
 // Returns the new habit's id.
 pub fn Tracker.add_habit(edit self, label: Label, schedule: Schedule, start: Day) -> ignorable Int {
   claim not (old self).has_habit(result) and @pauses == old @pauses
+  claim @week_start == old @week_start
   claim @habits.size == old @habits.size + 1
     and identical(@habits[..old @habits.size], old @habits[..])
   claim @habits.last() is some(added)
@@ -89,6 +94,7 @@ pub fn Tracker.add_habit(edit self, label: Label, schedule: Schedule, start: Day
     and added.checks.is_empty()
     and added.amounts.is_empty()
     and not added.is_example
+    and added.past_weeks.is_empty()
     and added.timeline == Timeline(start, schedule)
 
   @habits.push(Habit { id: @next_id, label, timeline: Timeline(start, schedule) })
@@ -106,6 +112,7 @@ pub fn Tracker.remove_habit(edit self, id: Int) {
 
   claim keeps_paused_days(old self, self)
   claim keeps_verdicts(old self, self)
+  claim @week_start == old @week_start
 
   if not @has_habit(id) { fail Refusal.no_such_habit }
   @remove_habits([id])
@@ -143,7 +150,7 @@ spec fn keeps_verdicts(before: Tracker, after: Tracker) -> Bool {
 }
 
 proof fn the_rest_are_judged_as_before(before: Tracker, after: Tracker) {
-  require keeps_paused_days(before, after)
+  require keeps_paused_days(before, after) and after.week_start == before.week_start
   claim keeps_verdicts(before, after)
 
   prove every habit in after.habits {
@@ -157,6 +164,7 @@ proof fn the_rest_are_judged_as_before(before: Tracker, after: Tracker) {
 pub fn Tracker.move_habit(edit self, id: Int, before: Int?) {
   claim fails == not (old self).has_habit(id)
   claim is_permutation(@habits, old @habits) and @pauses == old @pauses
+  claim @week_start == old @week_start
 
   habit = @habits.remove(@position_of(id))
   @habits.insert(@habits.find_where(other => other.id == before) else @habits.size, habit)
@@ -178,6 +186,7 @@ pub fn Tracker.clear_example(edit self, given_up: [Used]) {
 
   claim keeps_paused_days(old self, self)
   claim keeps_verdicts(old self, self)
+  claim @week_start == old @week_start
 
   // No check mark or amount that's dated after the made-up history is lost, unless it was given up.
   claim every habit in old @habits {
@@ -224,6 +233,8 @@ pub fn Tracker.keep_mine(edit self, today: Day) {
       @logbook(habit).is_paused(day) == stays_paused(old self, habit.id, day, today)
     }
   }
+
+  claim @week_start == old @week_start
 
   // The habits that weren't in the example are untouched.
   claim every habit in old @habits {
@@ -722,6 +733,7 @@ pub fn Tracker.add_pause(edit self, pause: Pause) {
   }
 
   claim is_confined_to(pause, old self, self)
+  claim @week_start == old @week_start
 
   if not @pauses.has(pause) { @pauses.push(pause) }
   proof a_pause_is_confined(pause, old self, self)
@@ -740,6 +752,7 @@ pub fn Tracker.remove_pause(edit self, pause: Pause) {
   }
 
   claim is_confined_to(pause, old self, self)
+  claim @week_start == old @week_start
 
   if not @pauses.has(pause) { fail Refusal.no_such_pause }
   @pauses.retain(other => other != pause)
@@ -749,6 +762,7 @@ pub fn Tracker.remove_pause(edit self, pause: Pause) {
 // Makes yesterday a pause's last day, or removes it if it hadn't begun by then.
 pub fn Tracker.end_pause(edit self, pause: Pause, today: Day) {
   claim identical(@habits, old @habits)
+  claim @week_start == old @week_start
 
   // From today on, only the other pauses count.
   claim every habit in @habits {
@@ -788,6 +802,7 @@ spec fn is_confined_to(pause: Pause, before: Tracker, after: Tracker) -> Bool {
 }
 
 proof fn a_pause_is_confined(pause: Pause, before: Tracker, after: Tracker) {
+  require after.week_start == before.week_start
   require every other in before.pauses { other == pause or after.pauses.has(other) }
   require every other in after.pauses { other == pause or before.pauses.has(other) }
   claim is_confined_to(pause, before, after)

@@ -21,7 +21,12 @@ pub view Strip(log: Logbook, is_only_explained: Bool) {
       days = @tiles.filter(tile => log.week_start.first_day(tile.day) == began)
       <div class="week" style.flex-grow="{days.size}">
         for tile in days {
-          <DayButton log={log} tile={tile} captions={@captions} is_only_explained={is_only_explained}/>
+          <DayButton
+            log={log}
+            tile={tile}
+            captions={@captions}
+            is_only_explained={is_only_explained}
+          />
         }
         if week_score(log, began + 6, now.today) is some(score) {
           <span class="score" class.met={score.done >= score.goal}>
