@@ -1,5 +1,7 @@
 import test_tabs { css, open_tab }
-import ./fixtures { aiming_at, march, open_on, open_on_friday, so_far, streaks_shown, three_habits }
+import ./fixtures {
+  aiming_at, choose_start, march, open_on, open_on_friday, so_far, streaks_shown, three_habits,
+}
 import ./rules/habits { Label }
 import ./rules/pauses { Pause }
 import ./rules/schedules { Schedule }
@@ -36,6 +38,24 @@ test "ten years of a dozen habits are counted" {
   tab = open_on_friday(tracker)
   tab.click("Habit 0 today")
   expect streaks_shown(tab)[..2] == ["3445/3445", "3444/3444"]
+}
+
+test "ten years of a dozen habits are counted, though the week's first day changed every month" {
+  set_time_limit(120s)
+  start = march(1) - 520 * 7
+  var tracker = Tracker()
+  for number in 0..12 {
+    id = tracker.add_habit(Label { name: "Habit {number}" }, Schedule(:weekly(5)), start)
+    for day in start..march(5) { tracker.check(id, day, march(5)) }
+  }
+
+  for month in 1..=120 {
+    tracker.choose_week_start(if month % 2 == 1 { :sunday } else { :monday }, start + 30 * month)
+  }
+
+  tab = open_on_friday(tracker)
+  choose_start(tab, "Sunday")
+  expect streaks_shown(tab) == List.filled(12, "3644/3644")
 }
 
 test "the largest target fits a phone, on the page and in its dialogs" {
