@@ -10,7 +10,7 @@ import ./rules/habits { Habit }
 import ./rules/schedules { Timeline }
 import ./rules/tracker { Tracker }
 import ./store
-import ./views/backup { Backup }
+import ./views/backup { Backup, UnsavedWarning }
 import ./views/clearing { ClearingQuestion }
 import ./views/day { DayDialog }
 import ./views/details { Details }
@@ -68,21 +68,19 @@ spec fn has_seen_the_date() -> Bool {
   any DeviceCalendar.today returned day { store.forget_other_days(day) called }
 }
 
-// Undo and Redo write over everything, and a backup has to hold everything. So they first see what
-// other tabs have saved.
+// A change, Undo and Redo write over everything, and a backup has to hold everything. So they first
+// see what other tabs have saved.
 claim before undo.History.undo { store.catch_up called }
 claim before undo.History.redo { store.catch_up called }
+claim before store.save { store.catch_up called }
 claim before Files.download { store.catch_up called }
 
 // Habits that can't be read are discarded only once the person has agreed. Nothing else writes to
 // storage, apart from a change, Undo and Redo.
 claim before store.discard_unreadable { dialog.confirm returned true }
 
-claim never uses Storage.set except [
-  store.discard_unreadable,
-  store.try_change,
-  store.step_through_history,
-]
+claim never uses Storage.set except [store.discard_unreadable, store.save]
+claim never uses store.save except [store.try_change, store.step_through_history]
 
 view Page() {
   <div class="page" on.keydown={commands.press(event)}>
@@ -98,6 +96,7 @@ view Page() {
         <PauseList/>
       }
     </main>
+    if not store.is_saved { <UnsavedWarning/> }
     <Backup/>
     <OpenDialog/>
     <dialog.ConfirmDialog/>

@@ -52,17 +52,79 @@ test "a warning that can't be dismissed offers a backup, until there's room for 
   expect not is_warning(tab)
 }
 
+test "an unsaved change that can't be kept stops showing, and is reported until that's dismissed" {
+  first = open_on(march(6), stretching())
+  first.set_storage_full(true)
+  act_in(first, :check, 2)
+  act_in(first, :rename, 0)
+  first.set_storage_full(false)
+  open_tab("/").click("Stretch, Mar 3: Missed")
+  wait(10m)
+  expect first.texts(css(".wall strong")) == ["Stretch"] and this_week(first) == "xxx!!?>"
+  expect first.has_text(css("body"), "changes that this one had no room for are lost")
+  expect is_warning(first) and first.is_disabled("Undo the last change")
+}
+
+test "a backup has both what's unsaved and what another tab has saved, and nothing is lost" {
+  tab = open_on(march(6), stretching())
+  tab.set_storage_full(true)
+  tab.click("Stretch, Mar 2: Missed")
+  tab.set_storage_full(false)
+  check_unheard([tab], 3)
+  tab.click("Get a backup")
+  expect tab.downloads()[0].text().contains("[{march(1)},{march(3)},{march(2)}]")
+  expect not tab.has_text(css("body"), "are lost")
+}
+
+test "a change is saved once discarding unreadable habits has made room" {
+  tab = open_tab("/")
+  tab.store(:unsent, "habits", `{"habits":[`)
+  tab.set_storage_full(true)
+  tab.click("Stretch today")
+  for target in ["Discard them", "Discard"] { tab.click(target) }
+  tab.set_storage_full(false)
+  tab.click("Swim today")
+  tab.reload()
+  expect tab.is_checked("Stretch today") and tab.is_checked("Swim today")
+}
+
+test "unreadable habits that turn up while there's no room aren't saved over" {
+  tab = open_on(march(6), stretching())
+  tab.set_storage_full(true)
+  tab.click("Stretch, Mar 2: Missed")
+  tab.set_storage_full(false)
+  tab.store(:unsent, "habits", `{"habits":[`, is_heard: each(true, false))
+  tab.click("Stretch, Mar 3: Missed")
+  tab.reload()
+  tab.click("Download them")
+  expect this_week(tab) == "xxx!!?>" and tab.downloads()[0].text() == `{"habits":[`
+}
+
+test "the warning is in sight on a phone, wherever the page has scrolled to" {
+  set_time_limit(120s)
+  tab = open_tab("/")
+  tab.resize(390, 600)
+  tab.set_storage_full(true)
+  tab.click("Stretch today")
+  box = tab.bounding_box(css(".unsaved"))
+  expect box.y > 0.0 and box.y + box.height < 600.0
+}
+
 type Act = check | rename | undo | reload
 type Step = fill | free | in_first(Act) | in_second(Act) | check_unheard
-type Steps = List<Step> where it.size <= 10
+
+// Each has its own day, from the 3rd to the 7th.
+type Steps = List<Step> where it.size <= 5
 
 // Stretch's name, and its days that are done.
 data Sight { name: Text, done: Set<Int> }
 
 fn showing(tab: BrowserTab) -> Sight {
-  name = tab.texts(css(".wall strong"))[0]
-  days = List.filled_by(12, at => at + 1)
-  Sight { name, done: Set.of(days.filter(day => tab.is_visible("{name}, Mar {day}: Done"))) }
+  days = List.filled_by(7, at => at + 1)
+  Sight {
+    name: tab.texts(css(".wall strong"))[0],
+    done: Set.of(days.filter(day => tab.count(css("#day-1-{march(day)}.is-done")) == 1)),
+  }
 }
 
 fn saved_tracker(tab: BrowserTab) -> Tracker {
@@ -75,11 +137,10 @@ fn saved(tab: BrowserTab) -> Sight {
 }
 
 fn act_in(tab: BrowserTab, act: Act, day: Int) {
-  name = showing(tab).name
   match act {
-    :check => tab.click("{name}, Mar {day}: Missed")
+    :check => tab.click(css("#day-1-{march(day)}"))
     :rename => {
-      begin_editing(tab, name)
+      begin_editing(tab, tab.texts(css(".wall strong"))[0])
       tab.type("Name", "{day}")
       tab.click("Save")
     }
@@ -97,40 +158,39 @@ fn check_unheard(tabs: [BrowserTab], day: Int) {
   for tab in tabs { tab.show() }
 }
 
-fn expect_nothing_lost(steps: [Step]) {
-  tabs = [open_on(march(14), stretching()), open_tab("/")]
-  var is_full = false
-  for at, step in steps {
-    (were_showing, was_saved) = (tabs.map(showing), saved(tabs[0]))
+test "whatever two tabs do as room comes and goes, each shows what's saved or warns that it doesn't" (
+  later: Steps,
+) {
+  set_time_limit(120s)
+  tabs = [open_on(march(7), stretching()), open_tab("/")]
+  for tab in tabs { tab.resize(390, 800) }
+  var is_full = false, were_showing = tabs.map(showing), was_saved = saved(tabs[0])
+  for day, step in [Step.fill, :in_first(:check)] + later {
     match step {
       :fill | :free => {
         is_full = step == :fill
         for tab in tabs { tab.set_storage_full(is_full) }
       }
-      :in_first(act) => act_in(tabs[0], act, at + 2)
-      :in_second(act) => act_in(tabs[1], act, at + 2)
-      :check_unheard => if not is_full { check_unheard(tabs, at + 2) }
+      :in_first(act) => act_in(tabs[0], act, day + 1)
+      :in_second(act) => act_in(tabs[1], act, day + 1)
+      :check_unheard => if not is_full { check_unheard(tabs, day + 1) }
     }
 
-    now_saved = saved(tabs[0])
-    for tab in tabs { expect is_warning(tab) == (showing(tab) != now_saved) }
-    if step is :in_first(:undo | :reload) | :in_second(:undo | :reload) { continue }
+    (now_showing, now_saved) = (tabs.map(showing), saved(tabs[0]))
+    for at, tab in tabs { expect is_warning(tab) == (now_showing[at] != now_saved) }
+    if step is not :in_first(:undo | :reload) | :in_second(:undo | :reload) {
+      // No check mark goes, whether it was saved or only showing, and each tab shows the saved
+      // ones.
+      expect was_saved.done.all(it => now_saved.done.has(it))
+      for at, sight in now_showing {
+        expect (were_showing[at].done.keys() + now_saved.done.keys()).all(it => sight.done.has(it))
+      }
 
-    // No check mark goes, whether it was saved or only showing, and every tab shows the saved ones.
-    expect was_saved.done.all(day => now_saved.done.has(day))
-    for number, tab in tabs {
-      done = showing(tab).done
-      expect (were_showing[number].done.keys() + now_saved.done.keys()).all(day => done.has(day))
+      if not is_full and step is :in_first(_) { expect now_showing[0] == now_saved }
+      if not is_full and step is :in_second(_) { expect now_showing[1] == now_saved }
     }
 
-    if not is_full and step is :in_first(_) { expect not is_warning(tabs[0]) }
-    if not is_full and step is :in_second(_) { expect not is_warning(tabs[1]) }
+    were_showing = now_showing
+    was_saved = now_saved
   }
-}
-
-test "whatever two tabs do as room comes and goes, each shows what's saved or warns that it doesn't" (
-  later: Steps,
-) {
-  set_time_limit(120s)
-  expect_nothing_lost([Step.fill, :in_first(:check)] + later)
 }

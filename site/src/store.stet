@@ -27,8 +27,15 @@ live slot = storage.slot(
   storage_key,
   example_tracker(now.today),
   area: :unsent,
+  shows_notice: false,
   on.outside_change: forget_history(),
 )
+
+// After a save has failed, the slot stops reading what other tabs save. So until one works, this
+// stands in for it. `showing` is `base` with the changes that there was no room for.
+data Held { base: Tracker, showing: Tracker, is_saved: Bool }
+
+var held: Held? = none
 
 // Each saved text that couldn't be read, and hasn't been discarded.
 pub var unreadable = find_unreadable()
@@ -37,7 +44,8 @@ live other_tabs = storage.watch(storage_key, on.outside_change: catch_up())
 var history = undo.History<Tracker>.new(max_steps: 50)
 var history_day = now.today
 
-pub live tracker = @slot.value
+pub live tracker = @held?.showing else @slot.value
+pub live is_saved = @held?.is_saved else true
 pub live week_start = @tracker.week_start
 pub live standings = agenda.standings(@tracker, now.today)
 pub live can_undo = @history.can_undo()
@@ -48,7 +56,40 @@ pub fn standing_of(id: Int) -> agenda.Standing? { @standings.first_where(it => i
 // A tab that's frozen doesn't hear what the others save.
 pub fn catch_up() {
   @slot.read_again()
+  if @held is some(it) { @held = caught_up(it) }
   @unreadable = find_unreadable()
+}
+
+fn read_saved() -> Tracker? {
+  json.try_decode<Tracker>(try Storage.get(:unsent, storage_key))
+}
+
+// What another tab has saved comes first, and this one's unsaved changes go on top if they can.
+fn caught_up(stale: Held) -> Held {
+  saved = read_saved() else return Held { ..stale, is_saved: false }
+  if saved == stale.base { return Held { ..stale, is_saved: saved == stale.showing } }
+  forget_history()
+  var showing = copy saved
+  if not showing.carry_over(stale.base, stale.showing) { report_loss() }
+  Held { is_saved: showing == saved, base: saved, showing }
+}
+
+// This stays until it's dismissed, since the tab may be in the background.
+fn report_loss() {
+  news =
+    "Another tab has saved your habits, so some changes that this one had no room for are lost."
+  toasts.show(news, kind: :error, duration: 0s)
+}
+
+// This writes over what's there, so its callers catch up first.
+fn save(changed: Tracker) {
+  base = @held?.base else @slot.value
+  @slot.set(changed)
+  @held = if @slot.has_failed {
+    Held { base, showing: changed, is_saved: read_saved() == changed }
+  } else {
+    none
+  }
 }
 
 task catch_up_on_waking {
@@ -71,10 +112,8 @@ fn keys_of_unreadable() -> List<Text> {
 }
 
 fn is_latest_save_unreadable() -> Bool {
-  if not @slot.has_failed { return @slot.is_unreadable }
-
-  // While the slot has changes that there was no room for, it doesn't read what other tabs save.
-  Storage.get(:unsent, storage_key) is some(text) and json.try_decode<Tracker>(text) is none
+  if @held is none { return @slot.is_unreadable }
+  Storage.get(:unsent, storage_key) is not none and read_saved() is none
 }
 
 fn find_unreadable() -> List<Text> {
@@ -99,14 +138,11 @@ fn try_change(make_change: pure fn(edit Tracker, Day) fails Refusal, news: Str? 
   catch_up()
   today = now.refresh()
   forget_other_days(today)
-  before = @slot.change(it => {
-    unchanged = copy it
-    make_change(edit it, today)
-    unchanged
-  })
-
-  if before == @tracker { return }
-  @history.record(before)
+  var changed = copy @tracker
+  make_change(edit changed, today)
+  if changed == @tracker { return }
+  @history.record(@tracker)
+  save(changed)
   if news is some(text) { offer_undo(text) } else { offer_undo.stop() }
 }
 
@@ -139,7 +175,7 @@ fn step_through_history(is_back: Bool) {
   forget_other_days(now.refresh())
   var restored = copy @tracker
   has_moved = if is_back { @history.undo(edit restored) } else { @history.redo(edit restored) }
-  if has_moved { @slot.set(restored) }
+  if has_moved { save(restored) }
   offer_undo.stop()
 }
 

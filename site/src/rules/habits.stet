@@ -69,6 +69,53 @@ pub fn Habit.logged_days(self) -> List<Day> {
   @checks.keys() + @amounts.keys()
 }
 
+fn Habit.is_logged_alike(self, other: Habit, day: Day) -> Bool {
+  @checks.has(day) == other.checks.has(day) and @amounts.get(day) == other.amounts.get(day)
+}
+
+// Logs what was logged or cleared between `before` and `after`, on each day that hasn't changed
+// here meanwhile. Returns false if it had to leave some out.
+pub fn Habit.carry_over(edit self, before: Habit, after: Habit) -> Bool {
+  claim identical(self, Habit { ..old self, checks: @checks, amounts: @amounts })
+  claim every day: Day {
+    @is_logged_alike(if (old self).can_take(before, after, day) { after } else { old self }, day)
+  }
+
+  claim if result {
+    every day: Day {
+      after.is_logged_alike(before, day) or @is_logged_alike(after, day)
+    }
+  }
+
+  changed = (before.logged_days() + after.logged_days()).filter(
+    day => not after.is_logged_alike(before, day)
+  )
+
+  // Two check marks on a day are the same one, but two equal amounts may have been meant to add up.
+  is_whole = changed.all(
+    day => @can_take(before, after, day)
+      or (@is_logged_alike(after, day) and not after.amounts.has(day))
+  )
+
+  taken = changed.filter(day => @can_take(before, after, day))
+  for at, day in taken {
+    invariant identical(self, Habit { ..old self, checks: @checks, amounts: @amounts })
+    invariant every other: Day {
+      @is_logged_alike(if taken[..at].has(other) { after } else { old self }, other)
+    }
+
+    @set_checked(day, false)
+    if after.checks.has(day) { @checks.add(day) }
+    if after.amounts.get(day) is some(amount) { @amounts[day] = amount }
+  }
+
+  is_whole
+}
+
+fn Habit.can_take(self, before: Habit, after: Habit, day: Day) -> Bool {
+  @is_logged_alike(before, day) and day >= @timeline.start and @unit_on(day) == after.unit_on(day)
+}
+
 // Such a habit has nothing to lose if its first day moves.
 pub fn Habit.is_only_planned(self, today: Day) -> Bool {
   today < @timeline.start

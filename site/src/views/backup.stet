@@ -20,7 +20,9 @@ pub view Backup() {
         <option value="sunday">"Sunday"</option>
       </select>
     </label>
-    <p>"Your habits are saved in this browser, and nowhere else."</p>
+    <p>
+      if store.is_saved { "Your habits are saved in this browser, and nowhere else." }
+    </p>
     <button class="ghost small" on.click={download()}>
       <Icon name={icons.download}/>"Download a backup"
     </button>
@@ -33,6 +35,15 @@ pub view Backup() {
       <Icon name={icons.upload}/>"Restore a backup"
     </uploads.FileButton>
   </footer>
+}
+
+pub view UnsavedWarning() {
+  <div role="alert" class="alert danger unsaved">
+    <span>
+      "Your latest changes couldn't be saved, and will be lost if you close or reload this page. Free some room on this device, and your next change will save them."
+    </span>
+    <button on.click={download()}><Icon name={icons.download}/>"Get a backup"</button>
+  </div>
 }
 
 fn download() {
