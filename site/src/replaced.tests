@@ -1,9 +1,12 @@
 // What's open in one tab, while another puts a different habit in its habit's place.
 import json
-import test_tabs { BrowserTab, css, open_tab }
+import test_tabs { BrowserTab, css, open_tab, role }
 import ./fixtures { begin_editing, choose_file, march, open_on, streaks_shown }
+import ./rules/example { example_tracker }
 import ./rules/habits { Label }
+import ./rules/pauses { Pause }
 import ./rules/schedules { Schedule }
+import ./rules/sketches { daily }
 import ./rules/tracker { Tracker }
 
 with test_tabs
@@ -65,4 +68,130 @@ test "a form for a habit whose adding was undone doesn't rename the next one" {
   tab.click("Save")
   expect tab.texts(css(".wall strong")) == ["Stretch"]
   expect tab.count(css("dialog")) == 0 and tab.has_text(css("body"), "nothing was changed")
+}
+
+// Stretch has id 1 and Swim has 2, which has a target and a pause. Today is March 5.
+fn stretch_and(name: Str) -> Tracker {
+  var tracker = only("Stretch")
+  tracker.add_habit(Label { name }, daily(20, "laps"), march(3))
+  tracker.add_pause(Pause { reason: "Sprain", first: march(3), last: march(3), scope: :only([2]) })
+  tracker.check(1, march(2), march(5))
+  tracker
+}
+
+// Each is a way to act on a habit, with the clicks that lead up to it and the one that ends it.
+table Way        | leading_up: List<Text>           | last: Str {
+  form           | ["Open Swim", "Edit", "teal"]    | "Save"
+  deleting       | ["Open Swim", "Edit", "Delete"]  | "Delete habit"
+  amount         | ["Swim, Mar 4: Missed"]          | "Set to 20 laps"
+  earlier_amount | ["Swim, Mar 1: Not started", "Set to 20 laps"] | "Start earlier"
+  earlier_check  | ["Stretch, Feb 28: Not started"] | "Start earlier"
+  pause_of_all   | ["Plan a pause"]                 | "Save pause"
+  pause_form     | ["1 past pause", "Edit Sprain", "Every habit"] | "Save pause"
+  pause_removal  | ["1 past pause", "Edit Sprain"]  | "Remove"
+  card           | []                               | "Swim today"
+  adding_on_card | []                               | "Add 1 to Swim"
+  yesterday      | []                               | "Check off Swim for yesterday"
+  checking       | []                               | "Stretch, Mar 3: Missed"
+  clearing       | []                               | "Stretch, Mar 2: Done"
+}
+
+type Meanwhile = nothing_is_replaced | heard_restore | unheard_restore
+
+test "each way of acting on a habit works if it's still there, and changes nothing if it's been replaced" {
+  set_time_limit(120s)
+  way = Way.all[each(0..Way.all.size)]
+  meanwhile = Meanwhile.all[each(0..Meanwhile.all.size)]
+
+  // Once the tab has heard, a button that's on the page is the new habit's own.
+  if meanwhile == :heard_restore and way.leading_up.is_empty() { return }
+  tab = open_on(march(5), stretch_and("Swim"))
+  for target in way.leading_up { tab.click(target) }
+  other = open_elsewhere(stretch_and("Swim"))
+  if meanwhile == :nothing_is_replaced {
+    other.click("Stretch today")
+  } else {
+    restore(other, stretch_and("Piano"))
+  }
+
+  pass_on(other, tab, is_heard: meanwhile == :heard_restore)
+  click_if_there(tab, [way.last])
+  is_unchanged = tab.stored(:unsent, "habits") == other.stored(:unsent, "habits")
+  expect is_unchanged == (meanwhile != :nothing_is_replaced)
+}
+
+fn pick_for_pause(tab: BrowserTab, name: Str) {
+  tab.type("Habits to pause", name)
+  tab.click(role(:option, name))
+}
+
+test "a new pause is refused if one of its habits has gone, and not if another has" {
+  set_time_limit(120s)
+  (is_for_swim, is_heard) = (each(true, false), each(true, false))
+  tab = open_on(march(5), only("Stretch"))
+  other = open_elsewhere(only("Stretch"))
+  for target in ["Plan a pause", "Only some"] { tab.click(target) }
+  add_by_form(other, "Swim")
+  pass_on(other, tab)
+  pick_for_pause(tab, "Stretch")
+  if is_for_swim { pick_for_pause(tab, "Swim") }
+  other.click("Undo the last change")
+  add_by_form(other, "Piano")
+  pass_on(other, tab, is_heard: is_heard)
+  tab.click("Save pause")
+  expect tab.texts(css(".off strong")) == if is_for_swim { [] } else { ["Stretch"] }
+  expect tab.has_text(css("body"), "nothing was changed") == is_for_swim
+}
+
+fn add_by_form(tab: BrowserTab, name: Str) {
+  tab.click("New habit")
+  tab.type("Name", name)
+  tab.click("Add habit")
+}
+
+test "the question about clearing the example leaves a restored one alone" {
+  set_time_limit(120s)
+  var example = example_tracker(march(5))
+  example.check(1, march(5), march(5))
+  tab = open_on(march(5), example)
+  tab.click("Clear the example")
+  other = open_elsewhere(example)
+  restore(other, example)
+  pass_on(other, tab, is_heard: each(true, false))
+  click_if_there(tab, [each("Keep mine", "Clear the whole example")])
+  expect tab.stored(:unsent, "habits") == other.stored(:unsent, "habits")
+  expect tab.count(css("dialog")) == 0
+}
+
+test "an amount that was typed on Swim's card isn't left on Piano's" {
+  tab = open_on(march(5), stretch_and("Swim"))
+  tab.type("Amount to add to Swim", "12")
+  restore(open_tab("/"), stretch_and("Piano"))
+  expect tab.value("Amount to add to Piano") == ""
+}
+
+test "a form closes if the example takes the place of habits that can't be read" {
+  tab = open_on(march(5), only("Swim"))
+  begin_editing(tab, "Swim")
+  tab.store(:unsent, "habits", `{"habits":[`)
+  expect tab.count(css("dialog")) == 0
+}
+
+test "an unsaved habit's form and check mark don't pass to one that another tab adds" {
+  tab = open_on(march(5), Tracker())
+  tab.set_storage_full(true)
+  for target in ["Start with Swim", "Swim today"] { tab.click(target) }
+  begin_editing(tab, "Swim")
+  tab.set_storage_full(false)
+  open_tab("/").click("Start with Stretch")
+  expect tab.count(css("dialog")) == 0 and not tab.is_checked("Stretch today")
+}
+
+test "an unsaved check mark doesn't pass to a habit that another tab restores" {
+  tab = open_on(march(5), only("Swim"))
+  tab.set_storage_full(true)
+  tab.click("Swim today")
+  tab.set_storage_full(false)
+  restore(open_tab("/"), only("Piano"))
+  expect not tab.is_checked("Piano today") and tab.has_text(css("body"), "are lost")
 }
