@@ -111,15 +111,17 @@ view OpenDialog() {
   match kind {
     :help => <Help/>
     :clearing => <ClearingQuestion/>
-    :details(id) => if store.standing_of(id) is some(standing) { <Details standing={standing}/> }
-    :day(id, day, is_only_explained) => if store.standing_of(id) is some(standing) {
+    :details(habit) => if store.standing_of(habit) is some(standing) {
+      <Details standing={standing}/>
+    }
+    :day(habit, day, is_only_explained) => if store.standing_of(habit) is some(standing) {
       <DayDialog log={standing.log} day={day} is_only_explained={is_only_explained}/>
     }
     :new_pause => <PauseForm key="new" saved={none}/>
     :edit_pause(pause) => <PauseForm key={pause.first} saved={pause}/>
     :new_habit => <HabitForm key="new" habit={none}/>
-    :edit_habit(id) => if store.standing_of(id) is some(standing) {
-      <HabitForm key={id} habit={standing.log.habit}/>
+    :edit_habit(habit) => if store.standing_of(habit) is some(standing) {
+      <HabitForm key={habit.id} habit={standing.log.habit}/>
     }
   }
 }

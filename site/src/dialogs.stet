@@ -1,14 +1,15 @@
 // Which dialog is open. There's at most one, apart from a question that it asks.
 import ./now
 import ./rules/days { Day }
+import ./rules/habits { Identity }
 import ./rules/pauses { Pause }
 import ./store
 
 pub type Kind =
-  | details(id: Int)
-  | day(id: Int, day: Day, is_only_explained: Bool)
+  | details(Identity)
+  | day(habit: Identity, day: Day, is_only_explained: Bool)
   | new_habit
-  | edit_habit(id: Int)
+  | edit_habit(Identity)
   | new_pause
   | edit_pause(Pause)
   | clearing
@@ -16,8 +17,8 @@ pub type Kind =
 
 pub var showing: Kind? = none
 
-live habit_id: Int? = match @showing {
-  some(:details(id)) | some(:day(id, _, _)) | some(:edit_habit(id)) => id
+live habit: Identity? = match @showing {
+  some(:details(it)) | some(:day(it, _, _)) | some(:edit_habit(it)) => it
   else => none
 }
 
@@ -29,9 +30,9 @@ pub fn open(kind: Kind) {
 
 pub fn close() { @showing = none }
 
-// Another tab may delete the habit that a dialog is about.
-task close_if_deleted {
-  run while @habit_id is some(id) and not store.tracker.has_habit(id)
+// Another tab may delete or replace the habit that a dialog is about.
+task close_if_gone {
+  run while @habit is some(it) and not store.tracker.has(it)
 
   close()
 }

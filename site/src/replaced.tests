@@ -174,7 +174,9 @@ test "a form closes if the example takes the place of habits that can't be read"
   tab = open_on(march(5), only("Swim"))
   begin_editing(tab, "Swim")
   tab.store(:unsent, "habits", `{"habits":[`)
-  expect tab.count(css("dialog")) == 0
+  other = open_tab("/")
+  for target in ["Discard them", "Discard"] { other.click(target) }
+  expect tab.is_visible("Clear the example") and tab.count(css("dialog")) == 0
 }
 
 test "an unsaved habit's form and check mark don't pass to one that another tab adds" {

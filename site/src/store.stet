@@ -9,7 +9,7 @@ import ./rules/agenda
 import ./rules/clearing { Used }
 import ./rules/days { Day, WeekStart }
 import ./rules/example { example_tracker }
-import ./rules/habits { Label }
+import ./rules/habits { Identity, Label }
 import ./rules/pauses { Pause }
 import ./rules/schedules { Change, Schedule }
 import ./rules/targets { Amount }
@@ -51,7 +51,9 @@ pub live standings = agenda.standings(@tracker, now.today)
 pub live can_undo = @history.can_undo()
 pub live can_redo = @history.can_redo()
 
-pub fn standing_of(id: Int) -> agenda.Standing? { @standings.first_where(it => it.id == id) }
+pub fn standing_of(habit: Identity) -> agenda.Standing? {
+  @standings.first_where(it => it.log.habit.identity() == habit)
+}
 
 // A tab that's frozen doesn't hear what the others save.
 pub fn catch_up() {
@@ -133,11 +135,17 @@ pub fn discard_unreadable(texts: [Text]) {
 }
 
 // Saves a change as one step that can be undone. `news` is announced with an Undo button.
-// `make_change` is given today's date, which the page may not be showing yet.
-fn try_change(make_change: pure fn(edit Tracker, Day) fails Refusal, news: Str? = none) {
+// `make_change` is given today's date, which the page may not be showing yet. It's refused if a
+// habit that it's `about` has gone.
+fn try_change(
+  make_change: pure fn(edit Tracker, Day) fails Refusal,
+  about: [Identity] = [],
+  news: Str? = none,
+) {
   catch_up()
   today = now.refresh()
   forget_other_days(today)
+  if not @tracker.has_all(about) { fail Refusal.no_such_habit }
   var changed = copy @tracker
   make_change(edit changed, today)
   if changed == @tracker { return }
@@ -149,9 +157,10 @@ fn try_change(make_change: pure fn(edit Tracker, Day) fails Refusal, news: Str? 
 // If the change is refused, this says why in a toast, and returns false.
 fn change(
   make_change: pure fn(edit Tracker, Day) fails Refusal,
+  about: [Identity] = [],
   news: Str? = none,
 ) -> ignorable Bool {
-  try_change(make_change, news: news) catch refusal {
+  try_change(make_change, about: about, news: news) catch refusal {
     toasts.show(wording.refusal_text(refusal), kind: :error)
     return false
   }
@@ -196,59 +205,76 @@ task forget_history_at_midnight {
   forget_other_days(now.today)
 }
 
-pub fn check(id: Int, day: Day) { change((it, today) => it.check(id, day, today)) }
-
-pub fn start_earlier(id: Int, day: Day) { change((it, today) => it.start_earlier(id, day, today)) }
-
-pub fn uncheck(id: Int, day: Day) -> ignorable Bool { change((it, _) => it.uncheck(id, day)) }
-
-pub fn set_amount(id: Int, day: Day, amount: Amount, unit: Str) -> Bool {
-  change((it, today) => it.set_amount(id, day, amount, unit, today))
+pub fn check(habit: Identity, day: Day) {
+  change((it, today) => it.check(it.id_of(habit), day, today))
 }
 
-pub fn start_earlier_with(id: Int, day: Day, amount: Amount, unit: Str) -> Bool {
-  change((it, today) => it.start_earlier_with(id, day, amount, unit, today))
+pub fn start_earlier(habit: Identity, day: Day) {
+  change((it, today) => it.start_earlier(it.id_of(habit), day, today))
 }
 
-pub fn mark_today(id: Int, is_checked: Bool) {
-  change((it, today) => if is_checked { it.check(id, today, today) } else { it.uncheck(id, today) })
+pub fn uncheck(habit: Identity, day: Day) -> ignorable Bool {
+  change((it, _) => it.uncheck(it.id_of(habit), day))
 }
 
-pub fn add_today(id: Int, more: Amount, unit: Str) -> ignorable Bool {
-  change((it, today) => it.add_amount(id, today, more, unit, today))
+pub fn set_amount(habit: Identity, day: Day, amount: Amount, unit: Str) -> Bool {
+  change((it, today) => it.set_amount(it.id_of(habit), day, amount, unit, today))
 }
 
-pub fn check_yesterday(id: Int, name: Str) {
+pub fn start_earlier_with(habit: Identity, day: Day, amount: Amount, unit: Str) -> Bool {
+  change((it, today) => it.start_earlier_with(it.id_of(habit), day, amount, unit, today))
+}
+
+pub fn mark_today(habit: Identity, is_checked: Bool) {
+  change((it, today) => {
+    id = it.id_of(habit)
+    if is_checked { it.check(id, today, today) } else { it.uncheck(id, today) }
+  })
+}
+
+pub fn add_today(habit: Identity, more: Amount, unit: Str) -> ignorable Bool {
+  change((it, today) => it.add_amount(it.id_of(habit), today, more, unit, today))
+}
+
+pub fn check_yesterday(habit: Identity, name: Str) {
   news = "“{name}” is checked off for yesterday."
-  change((it, today) => it.check(id, today - 1, today), news: news)
+  change((it, today) => it.check(it.id_of(habit), today - 1, today), news: news)
 }
 
-pub fn clear_example(given_up: [Used]) -> ignorable Bool {
-  change((it, _) => it.clear_example(given_up), news: "The example is cleared.")
+pub fn clear_example(given_up: [Used], asked_about: [Identity]) -> ignorable Bool {
+  change((it, _) => it.clear_example(given_up), about: asked_about, news: "The example is cleared.")
 }
 
-pub fn keep_mine() {
+pub fn keep_mine(asked_about: [Identity]) {
   change(
     (it, today) => it.keep_mine(today),
+    about: asked_about,
     news: "The example is cleared, and what’s yours is kept.",
   )
 }
 
+// It's random, since a count would start over with Undo or a restore, and differ between tabs.
+fn new_stamp() -> Int { 1 + Random.below(1 << 48) }
+
 // With no `start`, it begins today.
 pub fn add_habit(label: Label, schedule: Schedule, start: Day? = none) {
-  change((it, today) => { it.add_habit(label, schedule, start else today) })
+  stamp = new_stamp()
+  change((it, today) => {
+    it.add_habit(label, schedule, start else today, stamp: stamp)
+  })
 }
 
 // Only what a form has edited is saved, since another tab may have changed the rest. So `plan` is
 // none if the schedule is to stay as it is.
 pub fn edit_habit(
-  id: Int,
+  habit: Identity,
   label_at_opening: Label,
   label: Label,
   schedule_at_opening: Schedule,
   plan: Change?,
 ) {
   try_change((it, today) => {
+    id = it.id_of(habit)
     it.relabel(id, it.label_of(id).with_edits(label_at_opening, label))
     if plan is some(edited) {
       schedule = it.latest_schedule_of(id).with_edits(schedule_at_opening, edited.schedule)
@@ -257,28 +283,32 @@ pub fn edit_habit(
   })
 }
 
-pub fn move_habit(id: Int, before: Int?) { change((it, _) => it.move_habit(id, before)) }
-
-pub fn delete_habit(id: Int, name: Str) {
-  change((it, _) => it.remove_habit(id), news: "“{name}” is deleted.")
+pub fn move_habit(habit: Identity, before: Identity?) {
+  change((it, _) => it.move_habit(it.id_of(habit), before?.id))
 }
 
-pub fn save_pause(pause: Pause, replaced: read Pause?) -> Bool {
+pub fn delete_habit(habit: Identity, name: Str) {
+  change((it, _) => it.remove_habit(it.id_of(habit)), news: "“{name}” is deleted.")
+}
+
+// A pause names its habits by their ids, so `habits` says which ones those were.
+pub fn save_pause(pause: Pause, replaced: read Pause?, habits: [Identity]) -> Bool {
   change((it, _) => {
     if replaced is some(earlier) { it.remove_pause(earlier) }
     it.add_pause(pause)
-  })
+  }, about: habits)
 }
 
-pub fn remove_pause(pause: Pause) -> ignorable Bool {
-  change((it, _) => it.remove_pause(pause), news: "“{pause.reason}” is removed.")
+pub fn remove_pause(pause: Pause, habits: [Identity]) -> ignorable Bool {
+  change((it, _) => it.remove_pause(pause), about: habits, news: "“{pause.reason}” is removed.")
 }
 
 pub fn end_pause(pause: Pause) {
+  habits = @tracker.habits_under(pause)
   if pause.first >= now.refresh() {
-    remove_pause(pause)
+    remove_pause(pause, habits)
   } else {
-    change((it, today) => it.end_pause(pause, today))
+    change((it, today) => it.end_pause(pause, today), about: habits)
   }
 }
 
@@ -287,6 +317,8 @@ pub fn choose_week_start(start: WeekStart) {
   change((it, today) => it.choose_week_start(start, today), news: news)
 }
 
-pub fn restore(backup: Tracker) {
+// A backup from elsewhere may know other habits by the same ids and stamps, as from the example.
+pub fn restore(take backup: Tracker) {
+  backup.restamp(new_stamp())
   change((it, _) => { it = copy backup }, news: "The backup is restored.")
 }

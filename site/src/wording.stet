@@ -175,7 +175,8 @@ pub fn score_text(score: Score) -> Text {
 
 pub fn refusal_text(refusal: Refusal) -> Text {
   match refusal {
-    :no_such_habit => "That habit has been deleted."
+    :no_such_habit =>
+      "A habit that this was for has been deleted or replaced, so nothing was changed."
     :no_such_pause => "That pause has since been changed or removed."
     :in_the_future => "A day can’t be checked off before it comes."
     :not_started => "That day is before the habit’s first."

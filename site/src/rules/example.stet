@@ -23,6 +23,9 @@ pub const made_up_pauses: List<(Text, Int, Int)> = [
   ("Flu", -110, -104), ("Lisbon", -18, -14), ("Cabin trip", 11, 13),
 ]
 
+// It's the same each day, and differs from that of an older save, whose place the example may take.
+const stamp = -1
+
 // The recent days have just one miss, which is there for the visitor to fill in.
 const recent_days = 35
 const days_since_the_miss = 5
@@ -39,7 +42,10 @@ fn make_example(today: Day) -> Tracker {
   if Day.of(start) is none or Day.of(monday + 13) is none { return Tracker() }
 
   var tracker = Tracker()
-  for (label, rhythm) in made_up_habits { tracker.add_habit(label, Schedule(rhythm), start) }
+  for (label, rhythm) in made_up_habits {
+    tracker.add_habit(label, Schedule(rhythm), start, stamp: stamp)
+  }
+
   (stretch, swim, book) = (1, 2, 4)
   tracker.reschedule(swim, Schedule(:weekly(3)), monday - 84, start)
   tracker.reschedule(book, Schedule(:weekly(5)), monday - 7, start)

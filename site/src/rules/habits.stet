@@ -45,7 +45,14 @@ pub data Habit {
   amounts: Map<Day, Amount> = Map(),  // Each is in the unit of its day's target.
   is_example: Bool = false,
   past_weeks: List<PastWeeks> = [],  // These are oldest first.
+  stamp: Int = 0,  // This is drawn when the habit is added or restored. Older saves have none.
 }
+
+// An id tells habits apart only within one tracker, and comes round again after Undo or a restore.
+// So whatever refers to a habit while the tracker may be replaced holds one of these.
+pub data Identity { id: Int, stamp: Int }
+
+pub fn Habit.identity(self) -> Identity { Identity { id: @id, stamp: @stamp } }
 
 // A day before the start has the first target, as it would if the habit started earlier.
 pub fn Habit.target_on(self, day: Day) -> Target? { @timeline.current(day).target }

@@ -4,7 +4,7 @@ import ./clearing { Used, made_on, made_own, pauses_to_keep, stays_paused, used_
 import ./days { Day, WeekStart }
 import ./fairness { always_judged_alike, differ_only_that_week, has_no_new_misses, judged_alike }
 import ./goals { scored_alike }
-import ./habits { Habit, Label }
+import ./habits { Habit, Identity, Label }
 import ./judging { Logbook }
 import ./pauses { Pause }
 import ./schedules { Change, Schedule, Timeline }
@@ -53,6 +53,27 @@ pub fn Tracker.logbook(self, habit: Habit) -> Logbook {
 
 pub fn Tracker.has_habit(self, id: Int) -> Bool { @habits.any(habit => habit.id == id) }
 
+pub fn Tracker.has(self, wanted: Identity) -> Bool { @habits.any(it => it.identity() == wanted) }
+
+pub fn Tracker.has_all(self, wanted: [Identity]) -> Bool { wanted.all(it => @has(it)) }
+
+pub fn Tracker.id_of(self, wanted: Identity) -> Int {
+  claim succeeds == any habit in @habits { habit.id == wanted.id and habit.stamp == wanted.stamp }
+
+  // The id never leads to a habit that has taken its place.
+  claim if succeeds {
+    result == wanted.id
+      and every habit in @habits { habit.id != result or habit.stamp == wanted.stamp }
+  }
+
+  if not @has(wanted) { fail Refusal.no_such_habit }
+  wanted.id
+}
+
+pub fn Tracker.habits_under(self, pause: Pause) -> List<Identity> {
+  @habits.filter(it => pause.applies_to(it.id)).map(it => it.identity())
+}
+
 // Counts the check marks on the days that a pause covers.
 pub fn Tracker.checks_under(self, pause: Pause) -> Int {
   @habits.sum(habit => habit.checks.count(day => pause.covers(habit.id, day)))
@@ -83,13 +104,20 @@ spec fn changes_only(id: Int, before: Tracker, after: Tracker) -> Bool {
 }
 
 // Returns the new habit's id.
-pub fn Tracker.add_habit(edit self, label: Label, schedule: Schedule, start: Day) -> ignorable Int {
+pub fn Tracker.add_habit(
+  edit self,
+  label: Label,
+  schedule: Schedule,
+  start: Day,
+  stamp: Int = 0,
+) -> ignorable Int {
   claim not (old self).has_habit(result) and @pauses == old @pauses
   claim @week_start == old @week_start
   claim @habits.size == old @habits.size + 1
     and identical(@habits[..old @habits.size], old @habits[..])
   claim @habits.last() is some(added)
     and added.id == result
+    and added.stamp == stamp
     and added.label == label
     and added.checks.is_empty()
     and added.amounts.is_empty()
@@ -97,7 +125,7 @@ pub fn Tracker.add_habit(edit self, label: Label, schedule: Schedule, start: Day
     and added.past_weeks.is_empty()
     and added.timeline == Timeline(start, schedule)
 
-  @habits.push(Habit { id: @next_id, label, timeline: Timeline(start, schedule) })
+  @habits.push(Habit { id: @next_id, label, timeline: Timeline(start, schedule), stamp })
   @next_id += 1
   @next_id - 1
 }
@@ -185,8 +213,8 @@ pub fn Tracker.carry_over(edit self, before: Tracker, after: Tracker) -> Bool {
 
   var is_whole = after.unlogged() == before.unlogged()
   for mine in after.habits {
-    was = before.habits.first_where(it => it.id == mine.id) else continue
-    if @habits.find_where(it => it.id == mine.id) is some(at) {
+    was = before.habits.first_where(it => it.identity() == mine.identity()) else continue
+    if @habits.find_where(it => it.identity() == mine.identity()) is some(at) {
       if not @habits[at].carry_over(was, mine) { is_whole = false }
     } else if mine != was {
       is_whole = false
@@ -198,6 +226,15 @@ pub fn Tracker.carry_over(edit self, before: Tracker, after: Tracker) -> Bool {
 
 fn Tracker.unlogged(self) -> (List<Habit>, List<Pause>, WeekStart) {
   (@habits.map(habit => Habit { ..habit, checks: Set(), amounts: Map() }), @pauses, @week_start)
+}
+
+// Given a new stamp, this makes each habit one that nothing refers to yet.
+pub fn Tracker.restamp(edit self, stamp: Int) {
+  claim identical(self, Tracker { ..old self, habits: @habits })
+  claim @habits.size == old @habits.size
+  claim every at, habit in old @habits { identical(@habits[at], Habit { ..habit, stamp }) }
+
+  for edit habit in @habits { habit.stamp = stamp }
 }
 
 pub fn Tracker.mark_as_example(edit self, today: Day) {

@@ -11,7 +11,7 @@ pub view Amounts(habit: Habit, target: Target, is_open: Bool) {
 
   fn add_typed() {
     more = read_amount(@typed) else return refuse_number()
-    if store.add_today(habit.id, more, target.unit) { @typed = "" }
+    if store.add_today(habit.identity(), more, target.unit) { @typed = "" }
   }
 
   <div class="amounts">
@@ -23,7 +23,7 @@ pub view Amounts(habit: Habit, target: Target, is_open: Bool) {
         <button
           type="button"
           aria-label="Add 1 to {habit.label.name}"
-          on.click={store.add_today(habit.id, 1, target.unit)}
+          on.click={store.add_today(habit.identity(), 1, target.unit)}
         >
           "+1"
         </button>

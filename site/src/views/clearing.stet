@@ -3,12 +3,13 @@ import locale
 import widgets/dialog
 import ../dialogs
 import ../rules/clearing { Used, used_habits }
+import ../rules/habits { Identity }
 import ../store
 
 pub fn clear_or_ask() {
   store.catch_up()
   if used_habits(store.tracker).is_empty() {
-    store.clear_example([])
+    store.clear_example([], [])
   } else {
     dialogs.open(:clearing)
   }
@@ -16,10 +17,13 @@ pub fn clear_or_ask() {
 
 pub view ClearingQuestion() {
   live used = used_habits(store.tracker)
+  var asked_about = store.tracker.habits
+    .filter(habit => @used.any(it => it.id == habit.id))
+    .map(it => it.identity())
 
-  // Another tab may leave nothing to ask about.
+  // Another tab may leave nothing to ask about, or delete or replace what was asked about.
   task close_if_settled {
-    run while @used.is_empty()
+    run while @used.is_empty() or not store.tracker.has_all(@asked_about)
 
     dialogs.close()
   }
@@ -37,18 +41,18 @@ pub view ClearingQuestion() {
     <footer>
       <button
         class="ghost danger apart"
-        on.click={if store.clear_example(@used) { dialogs.close() }}
+        on.click={if store.clear_example(@used, @asked_about) { dialogs.close() }}
       >
         "Clear the whole example"
       </button>
       <button on.click={dialogs.close()}>"Cancel"</button>
-      <button autofocus class="primary" on.click={keep_mine()}>"Keep mine"</button>
+      <button autofocus class="primary" on.click={keep_mine(@asked_about)}>"Keep mine"</button>
     </footer>
   </dialog.AlertDialog>
 }
 
-fn keep_mine() {
-  store.keep_mine()
+fn keep_mine(asked_about: [Identity]) {
+  store.keep_mine(asked_about)
   dialogs.close()
 }
 

@@ -47,7 +47,7 @@ view AmountForm(habit: Habit, day: Day, target: Target) {
     if read_amount(@typed) is some(amount) {
       save_amount(habit, day, amount, target.unit)
     } else if read_number(@typed) == 0 {
-      if store.uncheck(habit.id, day) { dialogs.close() }
+      if store.uncheck(habit.identity(), day) { dialogs.close() }
     } else {
       @is_mistaken = true
     }
@@ -91,9 +91,9 @@ action save_amount(habit: Habit, day: Day, amount: Amount, unit: Text) {
 
   is_saved = if moves_the_start(habit, day) {
     await confirm_earlier_start(habit, day)
-      and store.start_earlier_with(habit.id, day, amount, unit)
+      and store.start_earlier_with(habit.identity(), day, amount, unit)
   } else {
-    store.set_amount(habit.id, day, amount, unit)
+    store.set_amount(habit.identity(), day, amount, unit)
   }
 
   if is_saved { dialogs.close() }

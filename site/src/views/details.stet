@@ -30,7 +30,7 @@ pub view Details(standing: Standing) {
           <h2 id="details-title">{@habit.label.name}</h2>
           <p>{wording.schedule_text(@habit.timeline.current(now.today))}</p>
         </hgroup>
-        <button on.click={dialogs.open(:edit_habit(@habit.id))}>
+        <button on.click={dialogs.open(:edit_habit(@habit.identity()))}>
           <Icon name={icons.pencil}/>"Edit"
         </button>
         <button class="ghost icon" aria-label="Close" on.click={dialogs.close()}>

@@ -2,10 +2,11 @@
 import time { Date }
 import unicode
 import widgets/dialog
+import widgets/toasts
 import ../dialogs
 import ../now
 import ../rules/days { Day, date_of, day_of }
-import ../rules/habits { Color, Habit, Label, Symbol }
+import ../rules/habits { Color, Habit, Identity, Label, Symbol }
 import ../rules/schedules { Change, Schedule }
 import ../rules/tracker { Refusal }
 import ../store
@@ -54,7 +55,7 @@ pub view HabitForm(habit: Habit?) {
     if habit is some(saved) {
       if @is_replanned and plan.from < now.refresh() { fail Mistake.backdated }
       store.edit_habit(
-        saved.id,
+        saved.identity(),
         @label_at_opening,
         @label,
         @plan_at_opening.schedule,
@@ -70,6 +71,11 @@ pub view HabitForm(habit: Habit?) {
 
   fn submit() {
     save() catch found {
+      // The form is about to close, so it can't show this one.
+      if found is Refusal(:no_such_habit) {
+        return toasts.show(wording.refusal_text(:no_such_habit), kind: :error)
+      }
+
       @mistake = match found {
         Mistake(it) => it.message
         ScheduleMistake(it) => it.message
@@ -120,7 +126,7 @@ pub view HabitForm(habit: Habit?) {
           <button
             type="button"
             class="ghost danger apart"
-            on.click={ask_to_delete(saved.id, saved.label.name)}
+            on.click={ask_to_delete(saved.identity(), saved.label.name)}
           >
             "Delete"
           </button>
@@ -134,7 +140,7 @@ pub view HabitForm(habit: Habit?) {
   </dialog.AlertDialog>
 }
 
-action ask_to_delete(id: Int, name: Text) {
+action ask_to_delete(habit: Identity, name: Text) {
   skip if running
 
   detail = "Its check marks and streaks go with it. To take a break, plan a pause instead."
@@ -145,7 +151,7 @@ action ask_to_delete(id: Int, name: Text) {
     is_destructive: true,
   ) {
     dialogs.close()
-    store.delete_habit(id, name)
+    store.delete_habit(habit, name)
   }
 }
 

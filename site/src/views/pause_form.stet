@@ -8,7 +8,7 @@ import widgets/dialog
 import ../dialogs
 import ../now
 import ../rules/days { Day, date_of, day_of }
-import ../rules/habits { Habit }
+import ../rules/habits { Habit, Identity }
 import ../rules/pauses { Pause, Scope }
 import ../store
 
@@ -24,7 +24,9 @@ pub view PauseForm(saved: Pause?) {
   var first: Date? = date_of(saved?.first else now.today)
   var last: Date? = date_of(saved?.last else now.today)
   var is_for_all = saved?.scope is none | some(:every_habit)
-  var habit_ids: List<Int> = if saved?.scope is some(:only(ids)) { ids } else { [] }
+  var all_at_opening = store.tracker.habits.map(it => it.identity())
+  var saved_for: List<Identity> = saved.map(it => store.tracker.habits_under(it)) else []
+  var picked: List<Identity> = if @is_for_all { [] } else { @saved_for }
 
   live preview: Pause? = chosen_pause() catch _ { none }
   var mistake: Mistake? = none
@@ -43,13 +45,15 @@ pub view PauseForm(saved: Pause?) {
 
   fn chosen_scope() -> Scope {
     if @is_for_all { return :every_habit }
-    ids = @habit_ids.filter(id => store.tracker.has_habit(id))
-    if ids.is_empty() { fail Mistake.no_habits }
-    :only(ids)
+    if not @picked.any(it => store.tracker.has(it)) { fail Mistake.no_habits }
+    :only(@picked.map(it => it.id))
   }
 
+  // If one of its habits has gone, the form is refused, and there's no use in trying it again.
   fn save() {
-    if store.save_pause(chosen_pause(), saved) { dialogs.close() }
+    habits = @saved_for + if @is_for_all { @all_at_opening } else { @picked }
+    is_saved = store.save_pause(chosen_pause(), saved, habits)
+    if is_saved or not store.tracker.has_all(habits) { dialogs.close() }
   }
 
   <dialog.AlertDialog aria-labelledby="form-title" class="tint-orange" on.close={dialogs.close()}>
@@ -88,7 +92,7 @@ pub view PauseForm(saved: Pause?) {
             "Only some"
           </label>
         </div>
-        if not @is_for_all { <HabitPicker ids={edit @habit_ids}/> }
+        if not @is_for_all { <HabitPicker picked={edit @picked}/> }
       </fieldset>
       if @preview is some(pause) {
         <p class="effect muted">{effect_text(pause)}</p>
@@ -100,7 +104,7 @@ pub view PauseForm(saved: Pause?) {
           <button
             type="button"
             class="ghost danger apart"
-            on.click={if store.remove_pause(pause) { dialogs.close() }}
+            on.click={if store.remove_pause(pause, @saved_for) { dialogs.close() }}
           >
             "Remove"
           </button>
@@ -126,21 +130,26 @@ fn effect_text(pause: Pause) -> Text {
   "{effect} {locale.list(covered)} will be kept, but not counted."
 }
 
-view HabitPicker(edit ids: List<Int>) {
+view HabitPicker(edit picked: List<Identity>) {
   var search = ""
 
   <combobox.MultiSelect
     aria-label="Habits to pause"
     placeholder="Choose habits"
-    chosen={store.tracker.habits.filter(it => @ids.has(it.id)).map(as_option)}
+    chosen={store.tracker.habits.filter(it => @picked.has(it.identity())).map(as_option)}
     options={store.tracker.habits
       .filter(it => text_search.contains(it.label.name, @search))
       .map(as_option)}
     on.search={@search = value}
-    on.change={@ids = value.filter_map(option => option.value.to_int())}
+    on.change={@picked = value.filter_map(identity_of)}
   />
 }
 
 fn as_option(habit: Habit) -> combobox.Option {
   combobox.Option { value: "{habit.id}", label: habit.label.name }
+}
+
+fn identity_of(option: combobox.Option) -> Identity? {
+  habit = try store.tracker.habits.first_where(it => it.id == option.value.to_int())
+  habit.identity()
 }

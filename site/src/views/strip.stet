@@ -68,7 +68,7 @@ view DayButton(log: Logbook, tile: Tile, captions: [Caption], is_only_explained:
       on.keydown={cursor.press(@spot, event)}
       on.click={
         if @opens_dialog {
-          dialogs.open(:day(@habit.id, tile.day, is_only_explained))
+          dialogs.open(:day(@habit.identity(), tile.day, is_only_explained))
         } else {
           toggle(@habit, tile.day)
         }
@@ -94,10 +94,10 @@ action toggle(habit: Habit, day: Day) {
   skip if running
 
   if habit.is_checked(day) {
-    store.uncheck(habit.id, day)
+    store.uncheck(habit.identity(), day)
     return
   }
 
-  if not moves_the_start(habit, day) { return store.check(habit.id, day) }
-  if await confirm_earlier_start(habit, day) { store.start_earlier(habit.id, day) }
+  if not moves_the_start(habit, day) { return store.check(habit.identity(), day) }
+  if await confirm_earlier_start(habit, day) { store.start_earlier(habit.identity(), day) }
 }

@@ -75,7 +75,7 @@ view Forgotten() {
       <button
         class="small"
         aria-label="Check off {name} for yesterday"
-        on.click={store.check_yesterday(standing.id, name)}
+        on.click={store.check_yesterday(standing.log.habit.identity(), name)}
       >
         <Icon name={icons.check}/>{name}
       </button>
@@ -114,12 +114,12 @@ view Item(standing: Standing) {
           type="checkbox"
           aria-label="{@habit.label.name} today"
           checked={@habit.is_checked(now.today)}
-          on.change={store.mark_today(@habit.id, checked)}
+          on.change={store.mark_today(@habit.identity(), checked)}
         />
       }
     </label>
     if @habit.timeline.on(now.today)?.target is some(target) {
-      <Amounts habit={@habit} target={target} is_open={@is_open}/>
+      <Amounts key={@habit.stamp} habit={@habit} target={target} is_open={@is_open}/>
     }
   </div>
 }

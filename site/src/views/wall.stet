@@ -41,7 +41,7 @@ pub view Wall() {
       class="rows"
       label="Habits"
       items={store.standings}
-      id={standing => standing.id}
+      id={standing => standing.log.habit.identity()}
       name={standing => standing.log.habit.label.name}
       by_handle_only={true}
       on.move={store.move_habit(value.id, value.before)}
@@ -97,7 +97,7 @@ view Row(standing: Standing) {
     <button
       class="plain name"
       aria-label="Open {@habit.label.name}"
-      on.click={dialogs.open(:details(@habit.id))}
+      on.click={dialogs.open(:details(@habit.identity()))}
     >
       <Emblem symbol={@habit.label.symbol}/>
       <span>
