@@ -1,0 +1,76 @@
+// A habit's form that's open while its planned schedule or start changes, or comes.
+import json
+import test_tabs { BrowserTab, css, open_tab, role, wait }
+import ./fixtures { begin_editing, fill_in_target, march, open_on, streaks_shown }
+import ./rules/habits { Label }
+import ./rules/schedules { Change, Schedule }
+import ./rules/tracker { Tracker }
+
+with test_tabs
+
+fn swimming() -> Tracker {
+  var tracker = Tracker()
+  tracker.add_habit(Label { name: "Swim" }, Schedule(:weekly(3)), march(1))
+  for day in [1, 2] { tracker.check(1, march(day), march(day)) }
+  tracker
+}
+
+fn saved_plan(tab: BrowserTab) -> Change {
+  text = tab.stored(:unsent, "habits") else panic("nothing is saved")
+  json.decode<Tracker>(text).habits[0].timeline.latest()
+}
+
+fn daily_from(day: Int) -> Change { Change { from: march(day), schedule: Schedule(:daily) } }
+
+// Returns a tab whose form was opened before another tab made a plan.
+fn open_before_the_plan() -> BrowserTab {
+  tabs = [open_on(march(3), swimming()), open_tab("/")]
+  for tab in tabs { begin_editing(tab, "Swim") }
+  tabs[1].click(role(:radio, "Every day"))
+  tabs[1].type("Schedule applies from", "2027-03-15")
+  tabs[1].click("Save")
+  tabs[0]
+}
+
+test "a target is refused if another tab has planned a schedule since the form opened" {
+  tab = open_before_the_plan()
+  fill_in_target(tab, "20", "laps")
+  tab.click("Save")
+  expect tab.count(role(:alert), showing: "has changed since this form was opened") == 1
+  tab.click("Cancel")
+  expect tab.texts(css(".item :is(small, .advice)"))
+    == ["3 times a week", "1 needed with 5 days left. Can wait until Sunday"]
+  wait(24h)
+  expect streaks_shown(tab) == ["2/2"] and saved_plan(tab) == daily_from(15)
+}
+
+test "a new name and look still save, and leave the other tab's plan" {
+  tab = open_before_the_plan()
+  tab.type("Name", "Pool")
+  tab.click("teal")
+  tab.click("Save")
+  expect tab.texts(css(".tint-teal .name strong")) == ["Pool"] and saved_plan(tab) == daily_from(15)
+}
+
+test "a schedule or a start can be put off until midnight, and after that the form says why not" {
+  set_time_limit(120s)
+  (is_start, is_late) = (each(false, true), each(true, false))
+  var tracker = Tracker()
+  planned = if is_start { 8 } else { 15 }
+  if is_start {
+    tracker.add_habit(Label { name: "Swim" }, Schedule(:daily), march(planned))
+  } else {
+    tracker = swimming()
+    tracker.replan(1, daily_from(planned), march(3))
+  }
+
+  tab = open_on(march(planned - 1), tracker)
+  wait(14h)
+  begin_editing(tab, "Swim")
+  tab.type("Schedule applies from", "2027-03-{planned + 7}")
+  if is_late { wait(2h) }
+  tab.click("Save")
+  expect tab.count(css("dialog [role=alert]"), showing: "schedule has already begun")
+    == Int(is_late)
+  expect saved_plan(tab) == daily_from(if is_late { planned } else { planned + 7 })
+}
