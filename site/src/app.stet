@@ -36,6 +36,9 @@ claim before Tracker.replan(_, _, _, today) {
 claim never uses Timeline.change except [Tracker.replan, example.example_tracker]
 claim never uses Timeline.new except [Tracker.add_habit, Tracker.replan, example.example_tracker]
 
+// A new schedule always answers to what its form was showing.
+claim never uses Tracker.replan except [Tracker.replan_from_form]
+
 // Only keeping an example habit cuts off a habit's past, and it too goes by the device's date.
 claim never uses Timeline.starting_on except [Tracker.keep_mine]
 

@@ -13,7 +13,7 @@ import ./rules/habits { Identity, Label }
 import ./rules/pauses { Pause }
 import ./rules/schedules { Change, Schedule }
 import ./rules/targets { Amount }
-import ./rules/tracker { Refusal, Tracker }
+import ./rules/tracker { Opening, Refusal, Tracker }
 import ./wording
 
 const storage_key = "habits"
@@ -270,16 +270,13 @@ pub fn edit_habit(
   habit: Identity,
   label_at_opening: Label,
   label: Label,
-  schedule_at_opening: Schedule,
+  opening: Opening,
   plan: Change?,
 ) {
   try_change((it, today) => {
     id = it.id_of(habit)
     it.relabel(id, it.label_of(id).with_edits(label_at_opening, label))
-    if plan is some(edited) {
-      schedule = it.latest_schedule_of(id).with_edits(schedule_at_opening, edited.schedule)
-      it.replan(id, Change { ..edited, schedule }, today)
-    }
+    if plan is some(edited) { it.replan_from_form(id, opening, edited, today) }
   })
 }
 

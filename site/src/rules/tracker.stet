@@ -89,10 +89,6 @@ fn Tracker.position_of(self, id: Int) -> Size {
 
 pub fn Tracker.label_of(self, id: Int) -> Label { @habits[@position_of(id)].label }
 
-pub fn Tracker.latest_schedule_of(self, id: Int) -> Schedule {
-  @habits[@position_of(id)].timeline.latest().schedule
-}
-
 // Says that the pauses, the weeks, the order of the habits and every other habit are as they were.
 spec fn changes_only(id: Int, before: Tracker, after: Tracker) -> Bool {
   after.pauses == before.pauses
@@ -716,6 +712,52 @@ pub fn Tracker.replan(edit self, id: Int, plan: Change, today: Day) {
   // A habit that has yet to start is brought forward, if its schedule is to apply sooner.
   edit timeline = @habits[position].timeline
   if plan.from < timeline.start { timeline.start_by(plan.from) }
+}
+
+// A habit's schedules as they were when its form was opened, on `day`.
+pub data Opening { timeline: Timeline, day: Day }
+
+// Saves what a form has edited of the latest schedule. Another tab may have changed the rest.
+pub fn Tracker.replan_from_form(edit self, id: Int, opening: Opening, edited: Change, today: Day) {
+  claim if fails { identical(self, old self) }
+  claim changes_only_the_timeline(id, old self, self)
+
+  // No planned schedule or start has been added, changed, removed or reached since the form opened.
+  claim every habit in old @habits {
+    every plan: Change {
+      if succeeds and habit.id == id and plan.from > opening.day {
+        has_plan(habit.timeline, plan) == has_plan(opening.timeline, plan)
+          and (plan.from > today or not has_plan(habit.timeline, plan))
+      }
+    }
+  }
+
+  // From the form's date, the rhythm and the target are each what it showed, or what's in force
+  // today anyway. So a plan that it didn't show is never moved to that date.
+  claim every at, habit in old @habits {
+    present = habit.timeline.current(today)
+    if succeeds and habit.id == id {
+      @habits[at].timeline.on(edited.from) is some(saved)
+        and (saved.rhythm == edited.schedule.rhythm or saved.rhythm == present.rhythm)
+        and (saved.target == edited.schedule.target or saved.target == present.target)
+    }
+  }
+
+  // If nothing has happened meanwhile, it's accepted as any new schedule is.
+  claim every habit in old @habits {
+    if habit.id == id and opening == Opening { timeline: habit.timeline, day: today } {
+      succeeds == (edited.from >= today and keeps_units(habit, edited, today))
+    }
+  }
+
+  latest = @habits[@position_of(id)].timeline.latest().schedule
+  schedule = latest.with_edits(opening.timeline.latest().schedule, edited.schedule)
+  @replan(id, Change { ..edited, schedule }, today)
+}
+
+// Says that this is the habit's start or one of its changes.
+spec fn has_plan(timeline: Timeline, plan: Change) -> Bool {
+  plan == Change { from: timeline.start, schedule: timeline.first } or timeline.changes.has(plan)
 }
 
 // Says that a plan leaves each day that has a check mark or an amount with the unit that it has.

@@ -8,7 +8,7 @@ import ../now
 import ../rules/days { Day, date_of, day_of }
 import ../rules/habits { Color, Habit, Identity, Label, Symbol }
 import ../rules/schedules { Change, Schedule }
-import ../rules/tracker { Refusal }
+import ../rules/tracker { Opening, Refusal }
 import ../store
 import ../wording
 import ./emblem { Emblem }
@@ -24,6 +24,7 @@ table Mistake | message: Str {
 pub view HabitForm(habit: Habit?) {
   var label_at_opening = habit?.label else Label { name: "", color: least_used_color() }
   var label = @label_at_opening
+  var opening = habit.map(it => Opening { timeline: it.timeline, day: now.today })
   var plan_at_opening = plan_of(habit)
   var draft = ScheduleDraft(@plan_at_opening.schedule)
   var from: Date? = date_of(@plan_at_opening.from)
@@ -52,13 +53,13 @@ pub view HabitForm(habit: Habit?) {
     @label.name = unicode.trim(@label.name)
     if @label.name.is_empty() { fail Mistake.no_name }
     plan = chosen_plan()
-    if habit is some(saved) {
+    if habit is some(saved) and @opening is some(opening) {
       if @is_replanned and plan.from < now.refresh() { fail Mistake.backdated }
       store.edit_habit(
         saved.identity(),
         @label_at_opening,
         @label,
-        @plan_at_opening.schedule,
+        opening,
         if @is_replanned { plan } else { none },
       )
     } else {
