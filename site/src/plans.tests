@@ -4,7 +4,7 @@ import test_tabs { BrowserTab, css, open_tab, role, wait }
 import ./fixtures { begin_editing, fill_in_target, march, open_on, streaks_shown }
 import ./rules/habits { Label }
 import ./rules/schedules { Change, Schedule }
-import ./rules/tracker { Tracker }
+import ./rules/tracker { Opening, Tracker }
 
 with test_tabs
 
@@ -73,4 +73,32 @@ test "a schedule or a start can be put off until midnight, and after that the fo
   expect tab.count(css("dialog [role=alert]"), showing: "schedule has already begun")
     == Int(is_late)
   expect saved_plan(tab) == daily_from(if is_late { planned } else { planned + 7 })
+}
+
+fn swimming_with(plan: Change?) -> Tracker {
+  var tracker = swimming()
+  if plan is some(it) { tracker.replan(1, it, march(3)) }
+  tracker
+}
+
+test "a plan that's been added, changed, removed or reached refuses a form, and nothing else does" {
+  plans: List<Change?> = [
+    none,
+    daily_from(8),
+    daily_from(22),
+    Change { from: march(8), schedule: Schedule(:weekly(5)) },
+  ]
+
+  (shown, present, today) = (plans[each(0..4)], plans[each(0..4)], march(each(3, 7, 8, 9)))
+  opening = Opening { timeline: swimming_with(shown).habits[0].timeline, day: march(3) }
+  var tracker = swimming_with(present)
+  edited = Change { from: march(25), schedule: Schedule(:weekly(1)) }
+  if shown != present {
+    expect tracker.replan_from_form(1, opening, edited, today) fails :plan_changed
+  } else if shown is some(plan) and plan.from <= today {
+    expect tracker.replan_from_form(1, opening, edited, today) fails :plan_begun
+  } else {
+    tracker.replan_from_form(1, opening, edited, today)
+    expect tracker.habits[0].timeline.changes == [edited]
+  }
 }

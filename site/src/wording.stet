@@ -190,5 +190,7 @@ pub fn refusal_text(refusal: Refusal) -> Text {
       "Adding or dropping a target, or changing its unit, has to begin after your last check mark or amount. The first day that would work is {date}."
     }
     :plan_in_use => "A day under the planned schedule already has a check mark or an amount. Try again once that day has come."
+    :plan_changed => "The planned schedule or start has changed since this form was opened, so nothing was saved. Cancel and edit the habit again to see it."
+    :plan_begun => "The planned schedule has already begun, so nothing was saved. Cancel and edit the habit again to change it from today on."
   }
 }

@@ -116,6 +116,13 @@ pub fn Timeline.latest(self) -> Change {
   @changes.last() else Change { from: @start, schedule: @first }
 }
 
+// Returns the start and the changes that are still to come on a day.
+pub fn Timeline.plans_after(self, day: Day) -> List<Change> {
+  claim result.last() == if @latest().from > day { some(@latest()) } else { none }
+
+  ([Change { from: @start, schedule: @first }] + @changes).filter(plan => plan.from > day)
+}
+
 // Returns the timeline of a habit that begins on this day instead.
 pub fn Timeline.starting_on(self, start: Day) -> Timeline {
   claim result.start == start

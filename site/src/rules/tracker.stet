@@ -37,6 +37,8 @@ pub type Refusal =
   | example_changed
   | already_logged(first_free: Int)
   | plan_in_use
+  | plan_changed
+  | plan_begun
 
 pub fn Tracker.new() -> Tracker {
   claim result.week_start == :monday
@@ -750,8 +752,15 @@ pub fn Tracker.replan_from_form(edit self, id: Int, opening: Opening, edited: Ch
     }
   }
 
-  latest = @habits[@position_of(id)].timeline.latest().schedule
-  schedule = latest.with_edits(opening.timeline.latest().schedule, edited.schedule)
+  timeline = @habits[@position_of(id)].timeline
+
+  // The date may have gone back, as after a flight west.
+  since = min(opening.day, today)
+  plans = timeline.plans_after(since)
+  if plans != opening.timeline.plans_after(since) { fail Refusal.plan_changed }
+  if plans.any(plan => plan.from <= today) { fail Refusal.plan_begun }
+  schedule =
+    timeline.latest().schedule.with_edits(opening.timeline.latest().schedule, edited.schedule)
   @replan(id, Change { ..edited, schedule }, today)
 }
 

@@ -17,7 +17,6 @@ import ./schedule_fields { ScheduleDraft, ScheduleFields, ScheduleMistake }
 table Mistake | message: Str {
   no_name     | "Give the habit a name."
   no_date     | "Choose a date from 1970 to 2999."
-  backdated   | "A new schedule can’t begin before today."
 }
 
 // `habit` is none for a new one.
@@ -54,7 +53,6 @@ pub view HabitForm(habit: Habit?) {
     if @label.name.is_empty() { fail Mistake.no_name }
     plan = chosen_plan()
     if habit is some(saved) and @opening is some(opening) {
-      if @is_replanned and plan.from < now.refresh() { fail Mistake.backdated }
       store.edit_habit(
         saved.identity(),
         @label_at_opening,
