@@ -208,6 +208,40 @@ test "choosing midweek recounts this week and the scores, and keeps earlier days
   expect scores(tab) == ["3 of 3", "1 of 3"]
 }
 
+// Swim is 3 times a week from March 1, and Sunday is chosen on Wednesday the 17th.
+fn choose_sunday_after_two_weeks() -> BrowserTab {
+  var tracker = Tracker()
+  tracker.add_habit(Label { name: "Swim" }, Schedule(:weekly(3)), march(1))
+  for day in [2, 4, 7, 9, 11, 13] { tracker.check(1, march(day), march(day)) }
+  tab = open_on(march(17), tracker)
+  choose_start(tab, "Sunday")
+  tab
+}
+
+test "a finished week keeps its score and names its days, and clearing one of them updates it" {
+  tab = choose_sunday_after_two_weeks()
+  expect tab.texts(css(".range")) == ["Feb 21 – Mar 20"] and streaks_shown(tab) == ["6/6"]
+  expect scores(tab) == ["3 of 3 Monday to Sunday", "3 of 3 Monday to Sunday", "0 of 3"]
+  expect tab.count(css(".week:first-child .score")) == 0
+  expect card(tab) == "3 needed with 4 days left. Can wait until tomorrow"
+  tab.click("Swim, Mar 7: Done")
+  expect scores(tab) == ["2 of 3 Monday to Sunday", "3 of 3 Monday to Sunday", "0 of 3"]
+}
+
+test "a finished week keeps its score when I change back too" {
+  set_time_limit(120s)
+  tab = choose_sunday_after_two_weeks()
+  for _ in 18..=21 {
+    wait(24h)
+    tab.click("Swim today")
+  }
+
+  wait(72h)
+  choose_start(tab, "Monday")
+  expect scores(tab) == ["3 of 3", "3 of 3", "3 of 3 Sunday to Saturday", "0 of 3"]
+  expect streaks_shown(tab) == ["10/10"]
+}
+
 test "a quota's day that was judged in the old weeks says so" {
   var tracker = three_habits()
   tracker.uncheck(2, march(-4))
