@@ -37,6 +37,13 @@ pub table WeekStart.weekdays(self) -> List<Weekday> {
   :sunday => [7, 1, 2, 3, 4, 5, 6]
 }
 
+// Returns the Saturday of the week that a day is in.
+pub fn WeekStart.saturday_of(self, day: Int) -> Int {
+  claim weekday(result) == 6 and @first_day(result) == @first_day(day)
+
+  @first_day(day) + if self == :monday { 5 } else { 6 }
+}
+
 pub fn monday_of(day: Int) -> Int { WeekStart.monday.first_day(day) }
 
 // Returns where a run of weeks begins, once it's been moved to lie within the years 1970 to 2999.

@@ -1,10 +1,10 @@
 // The promises that the page makes about a week's goal. None of this is in the built page.
-import ./days { Day }
+import ./days { Day, weekday }
 import ./fairness { done_between, open_between, paused_between }
 import ./judging { Logbook }
 import ./schedules { Quota }
 import ./streaks { days_judged }
-import ./tiles { week_score }
+import ./tiles { wall_score, week_score }
 
 // Says that this quota is in force on `day`, and that it began on `first`, whatever the targets.
 spec fn has_quota_since(log: Logbook, quota: Quota, first: Day, day: Day) -> Bool {
@@ -163,4 +163,16 @@ proof fn the_same_week(before: Logbook, after: Logbook, began: Int, day: Day, qu
   require every other: Int { other > day or after.is_done(other) == before.is_done(other) }
   require every other: Int { after.is_paused(other) == before.is_paused(other) }
   claim after.week_from(began, day, quota) == before.week_from(began, day, quota)
+}
+
+// Says that the wall has the same score, counted by the same days, for each week that's over before
+// `until` whichever day it begins on.
+pub spec fn shown_alike(before: Logbook, after: Logbook, until: Day) -> Bool {
+  every saturday: Day {
+    every today: Day {
+      if weekday(saturday) == 6 and saturday + 1 < until {
+        wall_score(after, saturday, today) == wall_score(before, saturday, today)
+      }
+    }
+  }
 }

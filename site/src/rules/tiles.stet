@@ -1,5 +1,5 @@
 // What the wall shows for a stretch of days.
-import ./days { Day }
+import ./days { Day, WeekStart }
 import ./habits { Habit }
 import ./judging { Logbook, Verdict }
 import ./schedules { Change, Timeline }
@@ -79,4 +79,15 @@ pub fn week_score(log: Logbook, last: Day, today: Day) -> Score? {
   week = log.week_from(last - 6, latest, quota)
   if week.paused == 7 { return none }
   Score { done: week.done + Int(log.is_done(latest)), goal: week.goal() }
+}
+
+// `start` says which days the score counts.
+pub data WallScore { score: Score, start: WeekStart }
+
+// Returns the score to show under one of the wall's weeks. That's known by its Saturday, which it
+// has whichever day it begins on.
+pub fn wall_score(log: Logbook, saturday: Day, today: Day) -> WallScore? {
+  start = log.week_start
+  last = try Day.of(start.first_day(saturday) + 6)
+  WallScore { score: try week_score(log, last, today), start }
 }

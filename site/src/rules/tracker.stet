@@ -3,7 +3,7 @@ import json { Json }
 import ./clearing { Used, made_on, made_own, pauses_to_keep, stays_paused, used_habits }
 import ./days { Day, WeekStart }
 import ./fairness { always_judged_alike, differ_only_that_week, has_no_new_misses, judged_alike }
-import ./goals { scored_alike }
+import ./goals { scored_alike, shown_alike }
 import ./habits { Habit, Identity, Label }
 import ./judging { Logbook }
 import ./pauses { Pause }
@@ -822,6 +822,11 @@ pub fn Tracker.choose_week_start(edit self, start: WeekStart, today: Day) {
   // Nobody gains or loses a miss by choosing.
   claim every at, habit in old @habits {
     judged_alike((old self).logbook(habit), @logbook(@habits[at]), today)
+  }
+
+  // Nor is a finished week ever counted again by other days.
+  claim every at, habit in old @habits {
+    shown_alike((old self).logbook(habit), @logbook(@habits[at]), today)
   }
 
   if start == @week_start { return }

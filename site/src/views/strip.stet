@@ -4,7 +4,7 @@ import ../now
 import ../rules/days { Day }
 import ../rules/habits { Habit }
 import ../rules/judging { Logbook }
-import ../rules/tiles { Caption, Tile, captions_between, percent_filled, tiles_between, week_score }
+import ../rules/tiles { Caption, Tile, captions_between, percent_filled, tiles_between, wall_score }
 import ../store
 import ../wording
 import ./cursor
@@ -28,9 +28,9 @@ pub view Strip(log: Logbook, is_only_explained: Bool) {
             is_only_explained={is_only_explained}
           />
         }
-        if week_score(log, began + 6, now.today) is some(score) {
-          <span class="score" class.met={score.done >= score.goal}>
-            {wording.score_text(score)}
+        if wall_score(log, log.week_start.saturday_of(began), now.today) is some(shown) {
+          <span class="score" class.met={shown.score.done >= shown.score.goal}>
+            {wording.score_text(shown.score)}
           </span>
         }
       </div>
