@@ -193,7 +193,7 @@ test "choosing keeps what another tab saved while this one was frozen" {
   expect chosen(tab) == "sunday" and streaks_shown(tab) == ["4/6", "5/5", "1/1"]
 }
 
-test "choosing midweek recounts this week and the scores, and keeps earlier days and streaks" {
+test "choosing midweek recounts this week, and keeps earlier days, scores and streaks" {
   var tracker = Tracker()
   tracker.add_habit(Label { name: "Swim" }, Schedule(:weekly(3)), march(1))
   for day in [2, 4, 7, 9] { tracker.check(1, march(day), march(day)) }
@@ -202,7 +202,7 @@ test "choosing midweek recounts this week and the scores, and keeps earlier days
   choose_start(tab, "Sunday")
   expect card(tab) == "1 needed with 4 days left. Can wait until Saturday"
   expect wall_row(tab, 1) == "_______ _______ _.x.x.. x.x.>>>" and streaks_shown(tab) == ["4/4"]
-  expect scores(tab) == ["2 of 3", "2 of 3"]
+  expect scores(tab) == ["3 of 3 Monday to Sunday", "2 of 3"]
   choose_start(tab, "Monday")
   expect wall_row(tab, 1) == "_______ _______ .x.x..x .x.>>>>" and streaks_shown(tab) == ["4/4"]
   expect scores(tab) == ["3 of 3", "1 of 3"]

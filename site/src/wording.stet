@@ -45,10 +45,12 @@ fn weekdays_text(weekdays: Weekdays) -> Text {
   }
 }
 
-pub table week_text(start: WeekStart) -> Str {
-  :monday => "from Monday to Sunday"
-  :sunday => "from Sunday to Saturday"
+pub table week_span_text(start: WeekStart) -> Str {
+  :monday => "Monday to Sunday"
+  :sunday => "Sunday to Saturday"
 }
+
+pub fn week_text(start: WeekStart) -> Text { "from {week_span_text(start)}" }
 
 // Gives "Mar 4", with the year only if it isn't this one.
 pub fn day_text(day: Int, today: Day) -> Text {

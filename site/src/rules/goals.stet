@@ -1,10 +1,11 @@
 // The promises that the page makes about a week's goal. None of this is in the built page.
 import ./days { Day, weekday }
 import ./fairness { done_between, open_between, paused_between }
+import ./habits { Habit }
 import ./judging { Logbook }
 import ./schedules { Quota }
 import ./streaks { days_judged }
-import ./tiles { wall_score, week_score }
+import ./tiles { WallScore, wall_score, week_score }
 
 // Says that this quota is in force on `day`, and that it began on `first`, whatever the targets.
 spec fn has_quota_since(log: Logbook, quota: Quota, first: Day, day: Day) -> Bool {
@@ -175,4 +176,40 @@ pub spec fn shown_alike(before: Logbook, after: Logbook, until: Day) -> Bool {
       }
     }
   }
+}
+
+pub proof fn finished_weeks_stand(before: Logbook, after: Logbook, until: Day) {
+  require after.pauses == before.pauses
+  require identical(after.habit, Habit { ..before.habit, past_weeks: after.habit.past_weeks })
+  require every day: Int {
+    if max(day, before.habit.timeline.start) < until {
+      after.week_start_on(day) == before.week_start_on(day)
+    }
+  }
+
+  claim shown_alike(before, after, until)
+
+  past_scores_stand(before, after, until)
+}
+
+// A week that was judged by one choice through to its last day is scored by its own days, under the
+// wall's week that shares its Saturday. Only a week from Monday that's chosen the next day, and so
+// shares that place, can take it.
+pub proof fn a_week_is_scored_by_its_own_days(log: Logbook, last: Day, today: Day) {
+  require last >= 1 and log.next_week(last) == last + 1
+
+  spec start = log.week_start_on(last)
+
+  require start == :monday or log.week_start_on(last + 1) == :sunday
+
+  claim wall_score(log, start.saturday_of(last), today)
+    == week_score(log, last, today).map(score => WallScore { score, start })
+}
+
+// From the day of choosing, this week's score goes by the same week as the card does.
+pub proof fn this_week_goes_by_the_choice(log: Logbook, last: Day, today: Day) {
+  require last >= 1 and log.next_week(today) == last + 1
+  require every day: Int { day < today or log.week_start_on(day) == log.week_start }
+  claim wall_score(log, log.week_start.saturday_of(today), today)
+    == week_score(log, last, today).map(score => WallScore { score, start: log.week_start })
 }

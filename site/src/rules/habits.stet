@@ -139,8 +139,10 @@ pub fn Habit.past_start_on(self, day: Int) -> WeekStart? {
 // Ties the days before today to the weeks that they've been judged in, and frees the rest.
 pub fn Habit.settle_weeks(edit self, present: WeekStart, today: Day) {
   claim identical(self, Habit { ..old self, past_weeks: @past_weeks })
-  claim every day in @timeline.start..today {
-    @past_start_on(day) == ((old self).past_start_on(day) else present)
+  claim every day: Int {
+    if max(day, @timeline.start) < today {
+      @past_start_on(day) == ((old self).past_start_on(day) else present)
+    }
   }
 
   claim every day: Int { day < today or @past_start_on(day) is none }

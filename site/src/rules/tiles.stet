@@ -87,7 +87,14 @@ pub data WallScore { score: Score, start: WeekStart }
 // Returns the score to show under one of the wall's weeks. That's known by its Saturday, which it
 // has whichever day it begins on.
 pub fn wall_score(log: Logbook, saturday: Day, today: Day) -> WallScore? {
-  start = log.week_start
+  start = scored_start(log, saturday)
   last = try Day.of(start.first_day(saturday) + 6)
   WallScore { score: try week_score(log, last, today), start }
+}
+
+// A week from Monday and one from Sunday share six days, and so a place on the wall. It goes to
+// whichever was in force last. That's the one that this Saturday was judged in, unless Monday was
+// chosen the next day, which is still in its week.
+fn scored_start(log: Logbook, saturday: Day) -> WeekStart {
+  if log.week_start_on(saturday + 1) == :monday { :monday } else { log.week_start_on(saturday) }
 }

@@ -833,6 +833,11 @@ pub fn Tracker.choose_week_start(edit self, start: WeekStart, today: Day) {
   for edit habit in @habits { habit.settle_weeks(@week_start, today) }
 
   @week_start = start
+  prove every at, habit in old @habits {
+    shown_alike((old self).logbook(habit), @logbook(@habits[at]), today)
+  } by {
+    goals.finished_weeks_stand((old self).logbook(habit), @logbook(@habits[at]), today)
+  }
 }
 
 // A pause is known by its value, so one that's there already isn't added again.

@@ -1,5 +1,6 @@
 import ./sketches { daily, mark, monday }
 import ./streaks { history }
+import ./tiles { Score, WallScore, wall_score }
 
 fn two_habits() -> Tracker {
   var tracker = Tracker()
@@ -270,4 +271,32 @@ test "an unsaved clearing is carried over, and a check mark that both tabs made 
   theirs.check(2, monday, monday)
   is_whole = theirs.carry_over(base, mine)
   expect is_whole and theirs == mine
+}
+
+type InFourWeeks = Int where 0 <= it < 28
+
+test "the wall's scores agree with a plain model, whenever the week's first day is changed" (
+  changed_on: Set<InFourWeeks>,
+  swims: Set<InFourWeeks>,
+) {
+  var tracker = Tracker()
+  tracker.add_habit(Label { name: "Swim" }, Schedule(:weekly(3)), monday - 7)
+
+  // Each day, its week takes the place of any other that has the same Saturday.
+  var places = Map<Int, (WeekStart, Int)>()
+  for day in 0..28 {
+    if changed_on.has(day) {
+      other: WeekStart = if tracker.week_start == :monday { :sunday } else { :monday }
+      tracker.choose_week_start(other, monday + day)
+    }
+
+    if swims.has(day) { tracker.check(1, monday + day, monday + day) }
+    first = if tracker.week_start == :monday { day / 7 * 7 } else { (day + 1) / 7 * 7 - 1 }
+    places[(first + 1) / 7 * 7 + 5] = (tracker.week_start, first)
+    for saturday, (start, began) in places {
+      score = Score { done: swims.count(it => began <= it <= min(began + 6, day)), goal: 3 }
+      expect wall_score(tracker.logbook(tracker.habits[0]), monday + saturday, monday + day)
+        == WallScore { score, start }
+    }
+  }
 }

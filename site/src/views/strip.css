@@ -1,9 +1,9 @@
-.strip { display: flex; overflow-x: clip }
+.strip { --second-line: 0rem; display: flex; overflow-x: clip }
 .week { position: relative; display: grid; flex-basis: 0; grid-auto-columns: minmax(0, 1fr); grid-auto-flow: column }
-.day { position: relative; display: grid; padding: 1.2rem 0 }
+.day { position: relative; display: grid; padding: 1.2rem 0 calc(1.2rem + var(--second-line)) }
 .day.is-today { background: var(--highlight) }
 .day > .tile { grid-area: 1 / 1; width: calc(100% - 6px); margin: 3px }
-.week-line { grid-area: 1 / 1; width: 1px; margin: -1.2rem 0 -1.2rem -1px; background: var(--border) }
+.week-line { grid-area: 1 / 1; width: 1px; margin: -1.2rem 0 calc(-1.2rem - var(--second-line)) -1px; background: var(--border) }
 
 /* A streak is a ribbon behind the tiles, which runs on through rest days and pauses. */
 .in-streak::before { content: ""; grid-area: 1 / 1; background: var(--tint-soft) }
@@ -11,11 +11,16 @@
 .in-streak:is(.is-today, :has(+ .day:not(.in-streak)))::before { border-start-end-radius: 34%; border-end-end-radius: 34% }
 
 .score, .new-schedule { position: absolute; font-size: .6875rem; line-height: 1rem; white-space: nowrap; pointer-events: none }
-.score { inset: auto 0 .1rem; display: flex; justify-content: safe center; color: var(--muted-foreground) }
+.score { inset: calc(100% - 1.1rem - var(--second-line)) 0 auto; display: flex; color: var(--muted-foreground); text-align: center }
 
 /* A score that's wider than the days showing of its week runs toward the middle of the wall. */
+.score > span { margin-inline: auto }
 .week:last-child .score { flex-direction: row-reverse }
 .score.met { color: var(--tint); font-weight: 600 }
+
+/* A score that names its days does so on a second line, which the whole row makes room for. */
+.strip:has(.score small) { --second-line: .8rem }
+.score small { display: block; line-height: .8rem; color: var(--muted-foreground); font-size: inherit; font-weight: 400 }
 
 .new-schedule {
   z-index: 1;
@@ -33,7 +38,7 @@
 .new-schedule.before::after { content: "→" / ""; margin-left: .2rem }
 
 @media (width < 720px) {
-  .day { padding-block: 1.1rem }
+  .day { padding-block: 1.1rem calc(1.1rem + var(--second-line)) }
   .day.is-today { background: none }
   .strip:not(:has(.new-schedule)) .day { padding-top: .5rem }
 

@@ -30,7 +30,12 @@ pub view Strip(log: Logbook, is_only_explained: Bool) {
         }
         if wall_score(log, log.week_start.saturday_of(began), now.today) is some(shown) {
           <span class="score" class.met={shown.score.done >= shown.score.goal}>
-            {wording.score_text(shown.score)}
+            <span>
+              {wording.score_text(shown.score)}
+              if shown.start != log.week_start {
+                " " <small>{wording.week_span_text(shown.start)}</small>
+              }
+            </span>
           </span>
         }
       </div>

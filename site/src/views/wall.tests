@@ -6,6 +6,7 @@ import ../rules/habits { Label }
 import ../rules/pauses { Pause }
 import ../rules/schedules { Schedule }
 import ../rules/sketches { daily }
+import ../rules/tracker { Tracker }
 
 with test_tabs
 
@@ -177,4 +178,38 @@ test "labels that are close together are shortened, and don't touch" {
   tab.resize(width, 800)
   [one, other] = tab.bounding_boxes(css(".new-schedule")) else panic("there aren't two labels")
   expect are_apart(one, other) and tab.overflows_horizontally(css(".new-schedule > span"))
+}
+
+test "on a phone, scores that name their days are whole, and touch neither each other nor the next row" {
+  set_time_limit(120s)
+  var tracker = Tracker()
+  for name in ["Swim", "Run"] {
+    tracker.add_habit(Label { name }, Schedule(:weekly(3)), march(1))
+  }
+
+  // Swim has the longest kind of score, "1 done, none needed".
+  for monday in [march(8), march(15)] {
+    tracker.check(1, monday, monday)
+    tracker.add_pause(Pause {
+      reason: "Away",
+      first: monday + 1,
+      last: monday + 3,
+      scope: :only([1]),
+    })
+  }
+
+  // The line between weeks comes after the sixth day that's showing, the third or the first.
+  today = march(each(21, 24, 26))
+  tracker.choose_week_start(:sunday, today)
+  tab = open_on(today, tracker)
+  tab.resize(390, 800)
+  tab.click("Earlier")
+  expect tab.count(css(".score small")) == 4
+  (strip, scores) =
+    (tab.bounding_box(css("#habit-1 .strip")), tab.bounding_boxes(css(".score > span")))
+  others = scores + tab.bounding_boxes(css("#habit-2 .name, .strip .tile"))
+  for at, score in scores {
+    expect score.x >= strip.x - 0.5 and score.x + score.width <= strip.x + strip.width + 0.5
+    expect others[at + 1..].all(other => are_apart(score, other))
+  }
 }
