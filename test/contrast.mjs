@@ -68,25 +68,30 @@ async function click(selector) {
   await inPage((it) => document.querySelector(it).click(), selector);
 }
 
-// Returns an element as it's drawn, as 24 rows of 24 pixels.
-async function look(selector) {
-  await waitFor(selector);
-  const box = await inPage((it) => {
+// Given a selector for each name, returns each element as it's drawn, as 24 rows of 24 pixels.
+async function look(selectors) {
+  for (const selector of Object.values(selectors)) await waitFor(selector);
+  await inPage(() => {
     document.activeElement.blur();
     for (const animation of document.getAnimations()) animation.finish();
-    const { x, y, width, height } = document.querySelector(it).getBoundingClientRect();
-    return [x, y, width, height].map((length) => Math.round(length) * devicePixelRatio);
-  }, selector);
+  });
 
   const { data } = await send("Page.captureScreenshot", { optimizeForSpeed: true });
-  return inPage(async (png, box) => {
-    const bytes = Uint8Array.from(atob(png), (it) => it.charCodeAt(0));
-    const canvas = new OffscreenCanvas(24, 24).getContext("2d");
-    canvas.imageSmoothingQuality = "high";
-    canvas.drawImage(await createImageBitmap(new Blob([bytes]), ...box), 0, 0, 24, 24);
-    const places = [...Array(24).keys()];
-    return places.map((y) => places.map((x) => [...canvas.getImageData(x, y, 1, 1).data]));
-  }, data, box);
+  return inPage(async (png, selectors) => {
+    const screen = new Blob([Uint8Array.from(atob(png), (it) => it.charCodeAt(0))]);
+    const [pictures, places] = [{}, [...Array(24).keys()]];
+    for (const [name, selector] of Object.entries(selectors)) {
+      const { x, y, width, height } = document.querySelector(selector).getBoundingClientRect();
+      const box = [x, y, width, height].map((length) => Math.round(length) * devicePixelRatio);
+      const canvas = new OffscreenCanvas(24, 24).getContext("2d");
+      canvas.imageSmoothingQuality = "high";
+      canvas.drawImage(await createImageBitmap(screen, ...box), 0, 0, 24, 24);
+      const pixel = (x, y) => [...canvas.getImageData(x, y, 1, 1).data];
+      pictures[name] = places.map((y) => places.map((x) => pixel(x, y)));
+    }
+
+    return pictures;
+  }, data, selectors);
 }
 
 // Counts the pixels of each picture that have nothing like them nearby in the other. So an edge
@@ -108,8 +113,14 @@ function difference(one, other) {
 const faults = [];
 let theme;
 
-function expectUnlike(what, one, other) {
-  if (difference(one, other) < 8) faults.push(`${theme}: ${what} look alike`);
+function expectAllUnlike(where, pictures) {
+  const entries = Object.entries(pictures);
+  for (const [at, [name, picture]] of entries.entries()) {
+    for (const [otherName, other] of entries.slice(at + 1)) {
+      if (difference(picture, other) >= 8) continue;
+      faults.push(`${theme}, ${where}: ${name} and ${otherName} look alike`);
+    }
+  }
 }
 
 // Today is March 6, 2027.
@@ -157,14 +168,72 @@ async function openPage() {
   await waitFor('[aria-label="Swim, Mar 6: Due"]');
 }
 
+const forEach = (names, selector) => Object.fromEntries(names.map((it) => [it, selector(it)]));
+
+// Each kind of day, with a habit and a day of March that's of that kind.
+const days = {
+  done: [1, 1],
+  missed: [1, 2],
+  paused: [1, 3],
+  short: [2, 2],
+  rest: [2, 3],
+  due: [2, 6],
+};
+
+const kinds = Object.keys(days);
+const tile = (kind) => (kind === "short" ? ".tile.short" : `.tile.is-${kind}:not(.short)`);
+
 async function checkCards() {
-  const [checked, unchecked] = ["Stretch", "Swim"].map((name) => `[aria-label="${name} today"]`);
-  expectUnlike("a checked card and an unchecked one", await look(checked), await look(unchecked));
+  const card = (name) => `[aria-label="${name} today"]`;
+  expectAllUnlike("cards", await look({ checked: card("Stretch"), unchecked: card("Swim") }));
 }
 
 async function checkWall() {
-  const [missed, paused] = [2, 3].map((day) => `#day-1-${march(day)}`);
-  expectUnlike("missed and paused days", await look(missed), await look(paused));
+  const wall = await look(forEach(kinds, (it) => `#day-${days[it][0]}-${march(days[it][1])}`));
+  const others = await look({ upcoming: tile("upcoming"), unstarted: tile("not_started") });
+  expectAllUnlike("wall", { ...wall, ...others });
+
+  const legend = await look(forEach(kinds, (it) => `.legend ${tile(it)}`));
+  const marks = await look({ streak: ".legend .ribbon", "new schedule": ".legend .divider" });
+  expectAllUnlike("legend", { ...legend, ...marks, unstarted: others.unstarted });
+  for (const kind of kinds) {
+    const distance = (other) => difference(wall[kind], legend[other]);
+    if (kinds.every((other) => other === kind || distance(other) > distance(kind))) continue;
+    faults.push(`${theme}, wall: ${kind} doesn't match the legend`);
+  }
+}
+
+async function checkYears() {
+  const pictures = {};
+  for (const [at, name] of ["Stretch", "Swim"].entries()) {
+    await click(`[aria-label="Open ${name}"]`);
+    await waitFor(".year");
+    const shown = [...kinds.filter((it) => days[it][0] === at + 1), "not_started"];
+    Object.assign(pictures, await look(forEach(shown, (it) => `.year ${tile(it)}`)));
+    await click('dialog [aria-label="Close"]');
+  }
+
+  expectAllUnlike("year", pictures);
+}
+
+async function checkForm() {
+  await click('[aria-label="New habit"]');
+  await waitFor(".swatch");
+  const colors = ["green", "teal", "blue", "violet", "pink", "red", "orange", "gold"];
+  const swatches = await look(forEach(colors, (it) => `label.tint-${it} .swatch`));
+  const middles = new Set(colors.map((it) => `${swatches[it][12][12]}`));
+  if (middles.size < colors.length) faults.push(`${theme}, form: some colors are the same`);
+
+  // A choice has to look different once it's chosen.
+  for (const input of ["[aria-label=gold]", "[aria-label=water]", "[name=rhythm]:not(:checked)"]) {
+    await inPage((it) => (document.querySelector(it).parentElement.id = "choice"), input);
+    const before = await look({ [input]: "#choice" });
+    await click(input);
+    expectAllUnlike("form", { ...before, "the same, chosen": (await look(["#choice"]))[0] });
+    await inPage(() => document.querySelector("#choice").removeAttribute("id"));
+  }
+
+  await click("dialog footer [type=button]");
 }
 
 await openPage();
@@ -177,6 +246,8 @@ for (theme of ["light", "dark"]) {
   await send("Emulation.setEmulatedMedia", { features });
   await checkCards();
   await checkWall();
+  await checkYears();
+  await checkForm();
 }
 
 sessionId = undefined;
