@@ -93,3 +93,24 @@ dialog h2 { font: 500 1.5rem/1.2 var(--font-heading); letter-spacing: 0; overflo
 
 /* A tooltip lies over the next row of days, and mustn't take a click that's meant for one. */
 .tip { max-width: min(30rem, 90vw); pointer-events: none }
+
+/* A contrast theme drops backgrounds and shadows, and a day is drawn with nothing else. So a day
+   keeps them, in the theme's own colors. */
+@media (forced-colors: active) {
+  .tile {
+    --tint: CanvasText;
+    --tint-soft: transparent;
+    --card: Canvas;
+    --urgent: CanvasText;
+    --muted-foreground: CanvasText;
+    --hatching: repeating-linear-gradient(135deg, CanvasText 0 1px, transparent 1px 4px);
+    border: 0;
+    forced-color-adjust: none;
+  }
+
+  .tile:focus-visible { outline-color: Highlight }
+  .tile.is-rest::after { clip-path: circle(14%); opacity: 1 }
+  .tile.is-upcoming { border: 1px dashed GrayText; box-shadow: none }
+  .tile.short::before { background: linear-gradient(to top, color-mix(in srgb, CanvasText 50%, Canvas) var(--filled), transparent 0); box-shadow: inset 0 0 0 1px CanvasText }
+  .choices > label:has(:checked) { border-color: Highlight; background: Highlight; color: HighlightText; forced-color-adjust: none }
+}

@@ -12,3 +12,9 @@ form :global(input) { scroll-margin-bottom: 6rem }
   .choices.looks { --emblem-size: 1.6rem }
   .swatch { margin: .05rem }
 }
+
+@media (forced-colors: active) {
+  .swatch { forced-color-adjust: none }
+  .choices.looks > label { border-color: Canvas }
+  .choices.looks > label:has(:checked) { border-color: Highlight; background: none; color: CanvasText; forced-color-adjust: auto }
+}

@@ -45,3 +45,10 @@
   /* There's text just above and below the days, so the line is short, and dark enough for a ribbon. */
   .week-line { margin-block: 3px; background: color-mix(in srgb, var(--muted-foreground) 50%, transparent) }
 }
+
+@media (forced-colors: active) {
+  .week-line { background: CanvasText }
+  .in-streak::before { border-block: 1px solid }
+  .streak-start::before { border-inline-start: 1px solid }
+  .in-streak:is(.is-today, :has(+ .day:not(.in-streak)))::before { border-inline-end: 1px solid }
+}

@@ -58,3 +58,8 @@ input:checked::after { content: ""; display: block; width: 100%; height: 100%; b
   input { transition: scale .35s cubic-bezier(.3, 2.4, .5, 1) }
   label:active input { scale: .8; transition-duration: .05s }
 }
+
+@media (forced-colors: active) {
+  input { --tint: CanvasText; --card: Canvas; forced-color-adjust: none }
+  input:focus-visible { outline-color: Highlight }
+}

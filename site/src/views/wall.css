@@ -59,3 +59,8 @@ small { color: var(--muted-foreground); font-size: .75rem }
   .best { font-size: .8125rem; white-space: nowrap }
   .best::before { content: "best " / "" }
 }
+
+@media (forced-colors: active) {
+  .ribbon { border: 1px solid }
+  .divider { background: CanvasText }
+}

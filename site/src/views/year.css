@@ -10,3 +10,8 @@ small { height: 1rem; color: var(--muted-foreground); font-size: .6875rem; white
 .tile { cursor: pointer }
 .picked { outline: 2px solid var(--foreground) }
 .explanation { margin: -1rem 0 0; font-size: .8125rem; overflow-wrap: anywhere }
+
+/* With no tint behind it, a rest day needs its dot. */
+@media (forced-colors: active) {
+  .tile.in-streak.is-rest:not(.short)::after { content: "" }
+}
