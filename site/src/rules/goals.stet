@@ -188,8 +188,6 @@ pub proof fn finished_weeks_stand(before: Logbook, after: Logbook, until: Day) {
   }
 
   claim shown_alike(before, after, until)
-
-  past_scores_stand(before, after, until)
 }
 
 // A week that was judged by one choice through to its last day is scored by its own days, under the

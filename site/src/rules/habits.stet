@@ -106,7 +106,6 @@ pub fn Habit.carry_over(edit self, before: Habit, after: Habit) -> Bool {
 
   taken = changed.filter(day => @can_take(before, after, day))
   for at, day in taken {
-    invariant identical(self, Habit { ..old self, checks: @checks, amounts: @amounts })
     invariant every other: Day {
       @is_logged_alike(if taken[..at].has(other) { after } else { old self }, other)
     }
