@@ -33,6 +33,9 @@ test "a kept habit is just like one that I added on the day of its first check m
   added.add_habit(tracker.label_of(1), Schedule(:daily), monday + 5)
   added.add_habit(tracker.label_of(2), Schedule(:weekly(3)), monday + 6)
   added.remove_habit(1)
+
+  // It's still the same habit to a form that's open on it.
+  added.restamp(tracker.habits[1].stamp)
   plan = Change { from: monday + 20, schedule: Schedule(:daily) }
   for day in [monday + 8, monday + 6] {
     tracker.check(2, day, monday + 9)
