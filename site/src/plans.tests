@@ -81,6 +81,19 @@ fn swimming_with(plan: Change?) -> Tracker {
   tracker
 }
 
+test "a target that's saved after midnight joins a plan that's still to come" {
+  tab = open_on(march(10), swimming_with(daily_from(15)))
+  wait(14h)
+  begin_editing(tab, "Swim")
+  fill_in_target(tab, "20", "laps")
+  wait(2h)
+  tab.click("Save")
+  expect tab.count(css("dialog")) == 0
+  tab.click("Open Swim")
+  expect tab.texts(css("dialog td:nth-child(-n + 3)"))
+    == ["3 times a week", "Mar 1, 2027", "Mar 14, 2027", "20 laps · Every day", "Mar 15, 2027", "–"]
+}
+
 test "a plan that's been added, changed, removed or reached refuses a form, and nothing else does" {
   plans: List<Change?> = [
     none,

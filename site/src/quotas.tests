@@ -162,6 +162,22 @@ test "a pause covers the rest only until the goal with no pauses is met" {
   expect card(tab) == "Done for the week"
 }
 
+test "a pause before a habit's first day can cover its whole quota" {
+  var tracker = Tracker()
+  tracker.add_habit(Label { name: "Stretch" }, Schedule(:daily), march(1))
+  tracker.add_pause(Pause { reason: "Away", first: march(1), last: march(3) })
+  tab = open_on(march(5), tracker)
+  tab.click("New habit")
+  tab.type("Name", "Swim")
+  tab.click("Times a week")
+  tab.click("Add habit")
+  expect tab.texts(css(".can-wait :is(strong, .advice)"))
+    == ["Swim", "A pause covers the rest of this week’s quota"]
+  expect met(tab) == ["none needed"] and wall_row(tab, 2) == "_______ _______ _______ ____.>>"
+  tab.click("Swim today")
+  expect met(tab) == ["1 done, none needed"] and streaks_shown(tab)[1] == "1/1"
+}
+
 test "a new target late in the week doesn't lower the goal" {
   tab = open_on(march(6), swimming(3, march(1)))
   begin_editing(tab, "Swim")

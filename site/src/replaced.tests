@@ -149,6 +149,44 @@ fn add_by_form(tab: BrowserTab, name: Str) {
   tab.click("Add habit")
 }
 
+test "a pause of every habit is refused if one of them has gone, and covers one that's been added" {
+  var tracker = only("Stretch")
+  tracker.add_habit(Label { name: "Swim" }, Schedule(:weekly(3)), march(1))
+  tab = open_on(march(5), tracker)
+  tab.click("Plan a pause")
+  other = open_tab("/")
+  is_deleted = each(true, false)
+  if is_deleted {
+    begin_editing(other, "Swim")
+    for target in ["Delete", "Delete habit"] { other.click(target) }
+  } else {
+    add_by_form(other, "Run")
+  }
+
+  tab.click("Save pause")
+  expect tab.count(css("dialog")) == 0
+  expect tab.has_text(css("body"), "nothing was changed") == is_deleted
+  expect tab.count(css(".pauses li")) == Int(not is_deleted)
+  expect tab.texts(css(".off strong")) == if is_deleted { [] } else { ["Stretch", "Swim", "Run"] }
+}
+
+test "a restore closes a form even if the backup has its habit, and undoing that doesn't reopen it" {
+  var tracker = Tracker()
+  tracker.add_habit(Label { name: "Swim" }, Schedule(:weekly(3)), march(1))
+  tracker.check(1, march(1), march(1))
+  tab = open_on(march(1), tracker)
+  tab.click("Download a backup")
+  begin_editing(tab, "Swim")
+  tab.type("Name", "Pool")
+  other = open_tab("/")
+  choose_file(other, tab.downloads()[0].body)
+  for target in ["Restore", "Undo"] {
+    other.click(target)
+    expect tab.count(css("dialog")) == 0
+    expect tab.texts(css(".wall strong")) == ["Swim"] and streaks_shown(tab) == ["1/1"]
+  }
+}
+
 test "the question about clearing the example leaves a restored one alone" {
   set_time_limit(120s)
   var example = example_tracker(march(5))

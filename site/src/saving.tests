@@ -1,7 +1,9 @@
 // What the page does when there's no room to save.
 import json
 import test_tabs { BrowserTab, css, open_tab, role, wait }
-import ./fixtures { begin_editing, march, open_on, wall_row }
+import ./fixtures {
+  add_on_card, aiming_at, begin_editing, march, open_on, so_far, streaks_shown, wall_row,
+}
 import ./rules/habits { Label }
 import ./rules/schedules { Schedule }
 import ./rules/tracker { Tracker }
@@ -63,6 +65,41 @@ test "an unsaved change that can't be kept stops showing, and is reported until 
   expect first.texts(css(".wall strong")) == ["Stretch"] and this_week(first) == "xxx!!?>"
   expect first.has_text(css("body"), "changes that this one had no room for are lost")
   expect is_warning(first) and first.is_disabled("Undo the last change")
+}
+
+test "an unsaved amount gives way to another tab's for the same day, and then nothing is unsaved" {
+  first = open_on(march(1), aiming_at("Read", 20, "pages"))
+  second = open_tab("/")
+  first.set_storage_full(true)
+  add_on_card(first, "Read", "5")
+  expect so_far(first) == "5 of 20 pages" and is_warning(first)
+  first.set_storage_full(false)
+  add_on_card(second, "Read", "8")
+  expect so_far(first) == "8 of 20 pages" and not is_warning(first)
+  expect first.has_text(css("body"), "are lost")
+  first.click("Add 1 to Read")
+  expect so_far(second) == "9 of 20 pages"
+}
+
+test "an unsaved clearing outlasts another tab's save, and an unsaved pause doesn't" {
+  var tracker = stretching()
+  tracker.check(1, march(2), march(2))
+  first = open_on(march(6), tracker)
+  second = open_tab("/")
+  first.set_storage_full(true)
+  first.click("Stretch, Mar 1: Done")
+  first.click("Plan a pause")
+  first.type("First day", "2027-03-03")
+  first.type("Last day", "2027-03-04")
+  first.click("Save pause")
+  expect this_week(first) == "!x~~!?>"
+  first.set_storage_full(false)
+  second.click("Stretch, Mar 5: Missed")
+  expect this_week(first) == "!x!!x?>" and first.count(css(".pauses :is(li, summary)")) == 0
+  expect first.has_text(css("body"), "are lost") and is_warning(first)
+  first.click("Stretch today")
+  expect not is_warning(first)
+  expect this_week(second) == "!x!!xx>" and streaks_shown(second) == ["2/2"]
 }
 
 test "a backup has both what's unsaved and what another tab has saved, and nothing is lost" {

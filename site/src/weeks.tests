@@ -242,6 +242,32 @@ test "a finished week keeps its score when I change back too" {
   expect streaks_shown(tab) == ["10/10"]
 }
 
+test "a swim on the Sunday when I choose Sunday counts in both weeks, and so does clearing it" {
+  var tracker = Tracker()
+  tracker.add_habit(Label { name: "Swim" }, Schedule(:weekly(3)), march(1))
+  for day in [2, 4, 7] { tracker.check(1, march(day), march(day)) }
+  tab = open_on(march(7), tracker)
+  choose_start(tab, "Sunday")
+  expect scores(tab) == ["3 of 3 Monday to Sunday", "1 of 3"]
+  expect card(tab) == "Done for today, 2 more this week" and streaks_shown(tab) == ["3/3"]
+  tab.click("Swim, Mar 7: Done")
+  expect scores(tab) == ["2 of 3 Monday to Sunday", "0 of 3"] and streaks_shown(tab) == ["2/2"]
+}
+
+test "choosing Monday on a Sunday takes the place of the week that just ended, until it's undone" {
+  var tracker = Tracker()
+  tracker.choose_week_start(:sunday, march(1))
+  tracker.add_habit(Label { name: "Swim" }, Schedule(:weekly(2)), march(7))
+  for day in [7, 9] { tracker.check(1, march(day), march(day)) }
+  tab = open_on(march(14), tracker)
+  expect scores(tab) == ["2 of 2", "0 of 2"]
+  choose_start(tab, "Monday")
+  expect scores(tab) == ["1 of 2"] and streaks_shown(tab) == ["2/2"]
+  expect tab.texts(css(".must :is(strong, .advice)")) == ["Swim", "1 needed with 1 day left"]
+  tab.click("Undo the last change")
+  expect scores(tab) == ["2 of 2", "0 of 2"]
+}
+
 test "a quota's day that was judged in the old weeks says so" {
   var tracker = three_habits()
   tracker.uncheck(2, march(-4))
