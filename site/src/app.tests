@@ -1,10 +1,9 @@
 import test_tabs { css, open_tab }
-import ./fixtures {
-  aiming_at, choose_start, march, open_on, open_on_friday, so_far, streaks_shown, three_habits,
-}
+import ./fixtures { choose_start, open_on, open_on_friday, so_far, streaks_shown, three_habits }
 import ./rules/habits { Label }
 import ./rules/pauses { Pause }
 import ./rules/schedules { Schedule }
+import ./rules/sketches { daily, march, one_habit }
 import ./rules/targets { Target }
 import ./rules/tracker { Tracker }
 
@@ -60,7 +59,7 @@ test "ten years of a dozen habits are counted, though the week's first day chang
 
 test "the largest target fits a phone, on the page and in its dialogs" {
   set_time_limit(120s)
-  tab = open_on(march(1), aiming_at("Walk", 999_999.99, "W".repeat(20)))
+  tab = open_on(march(1), one_habit("Walk", daily(999_999.99, "W".repeat(20))))
   tab.resize(320, 800)
   tab.click("Walk today")
   expect not tab.overflows_horizontally(css("html"))
@@ -95,5 +94,5 @@ test "clicking and typing at random never breaks the page" {
 
 test "clicking and typing at random never breaks a habit with a target" {
   set_time_limit(120s)
-  open_on_friday(aiming_at("Read", 20, "pages")).run_random_steps(80)
+  open_on_friday(one_habit("Read", daily(20, "pages"))).run_random_steps(80)
 }

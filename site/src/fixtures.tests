@@ -4,13 +4,9 @@ import test_tabs { BrowserTab, css, open_blank_tab, wait }
 import ./rules/days { Day }
 import ./rules/habits { Label }
 import ./rules/judging { Verdict }
-import ./rules/schedules { Rhythm, Schedule }
-import ./rules/sketches { mark }
-import ./rules/targets { Amount, Target, Unit }
+import ./rules/schedules { Schedule }
+import ./rules/sketches { march, mark }
 import ./rules/tracker { Tracker }
-
-// Returns a day of March 2027. Zero is February 28, and so on back.
-pub fn march(day: Int) -> Day { 20_877 + day }
 
 // Three habits that began on Monday, February 22, as they stand on the morning of Friday, March 5.
 //
@@ -27,13 +23,6 @@ pub fn three_habits() -> Tracker {
   for day in [-6, -5, -4, -3, -2, -1, 1, 2, 3, 4] { tracker.check(stretch, march(day), march(5)) }
   for day in [-6, -4, -1, 2] { tracker.check(swim, march(day), march(5)) }
   tracker.check(call, march(0), march(5))
-  tracker
-}
-
-// One habit with a target, from March 1.
-pub fn aiming_at(name: Str, amount: Amount, unit: Unit, rhythm: Rhythm = :daily) -> Tracker {
-  var tracker = Tracker()
-  tracker.add_habit(Label { name }, Schedule { rhythm, target: Target { amount, unit } }, march(1))
   tracker
 }
 

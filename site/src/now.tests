@@ -1,10 +1,10 @@
 // A page that was left open on Friday morning, on a device that then slept until Saturday.
 import json
 import test_tabs { BrowserTab, css, open_tab, wait }
-import ./fixtures { aiming_at, begin_editing, choose_start, march, so_far, three_habits, wall_row }
-import ./rules/habits { Label }
+import ./fixtures { begin_editing, choose_start, so_far, three_habits, wall_row }
 import ./rules/pauses { Pause }
 import ./rules/schedules { Schedule }
+import ./rules/sketches { daily, march, one_habit }
 import ./rules/tracker { Tracker }
 
 with test_tabs, Calendar = FakeCalendar { day: march(5) }
@@ -108,7 +108,7 @@ test "just after waking, a card doesn't clear yesterday's check mark" {
 }
 
 test "just after waking, a card adds to the new day's amount" {
-  tab = open_with(aiming_at("Water", 8, "glasses"))
+  tab = open_with(one_habit("Water", daily(8, "glasses")))
   tab.click("Water today")
   sleep_until_saturday()
   tab.click("Add 1 to Water")
@@ -147,14 +147,8 @@ test "Undo starts afresh if the date goes back, as after a flight west" {
   expect wall_row(tab, 1) == "_______ _______ xxxxxx! xxxx>>>"
 }
 
-fn reading_from(start: Day) -> Tracker {
-  var tracker = Tracker()
-  tracker.add_habit(Label { name: "Read" }, Schedule(:daily), start)
-  tracker
-}
-
 test "just after waking, the wall still asks before it moves a start" {
-  tab = open_with(reading_from(march(20)))
+  tab = open_with(one_habit("Read", Schedule(:daily), from: march(20)))
   sleep_until_saturday()
   tab.click("Read, Mar 6: Not started")
   expect tab.is_visible("Start “Read” on Mar 6?")
@@ -163,7 +157,7 @@ test "just after waking, the wall still asks before it moves a start" {
 }
 
 test "just after the date goes back, a card doesn't move a start" {
-  tab = open_with(reading_from(march(5)))
+  tab = open_with(one_habit("Read", Schedule(:daily), from: march(5)))
   Calendar.day = march(4)
   tab.click("Read today")
   expect tab.texts(css(".advice")) == ["Starts tomorrow"]
@@ -182,7 +176,7 @@ test "a device whose clock was reset to 1970 still shows the habits, and can bac
 test "the wall and a year are whole at both ends of the calendar, and the wall can turn back" {
   set_time_limit(120s)
   Calendar.day = each(376_190, 376_191, 376_199, 368, 367, 4, 0)
-  tab = open_with(reading_from(Calendar.day))
+  tab = open_with(one_habit("Read", Schedule(:daily), from: Calendar.day))
   for (out, back) in [("Later", "Earlier"), ("Earlier", "Later")] {
     for _ in 0..3 { tab.click(out) }
     expect tab.count(css(".strip .tile")) == 28
@@ -198,7 +192,7 @@ test "the wall and a year are whole at both ends of the calendar, and the wall c
 test "in weeks from Sunday too, the wall and a year are whole at both ends of the calendar" {
   set_time_limit(120s)
   Calendar.day = each(376_196, 376_197, 376_199, 3, 0)
-  tab = open_with(reading_from(Calendar.day))
+  tab = open_with(one_habit("Read", Schedule(:daily), from: Calendar.day))
   choose_start(tab, "Sunday")
   for way in ["Later", "Earlier", "Earlier"] {
     tab.click(way)
@@ -210,9 +204,7 @@ test "in weeks from Sunday too, the wall and a year are whole at both ends of th
 }
 
 test "just after waking, choosing Sunday spares the real yesterday" {
-  var tracker = Tracker()
-  tracker.add_habit(Label { name: "Swim" }, Schedule(:weekly(2)), march(1))
-  tab = open_with(tracker)
+  tab = open_with(one_habit("Swim", Schedule(:weekly(2))))
   sleep_until_saturday()
   choose_start(tab, "Sunday")
   expect tab.is_visible("Swim, Mar 5: Rest day")

@@ -1,19 +1,12 @@
 // A habit's form that's open while its planned schedule or start changes, or comes.
 import json
 import test_tabs { BrowserTab, css, open_tab, role, wait }
-import ./fixtures { begin_editing, fill_in_target, march, open_on, streaks_shown }
-import ./rules/habits { Label }
+import ./fixtures { begin_editing, fill_in_target, open_on, streaks_shown }
 import ./rules/schedules { Change, Schedule }
+import ./rules/sketches { march, one_habit }
 import ./rules/tracker { Opening, Tracker }
 
 with test_tabs
-
-fn swimming() -> Tracker {
-  var tracker = Tracker()
-  tracker.add_habit(Label { name: "Swim" }, Schedule(:weekly(3)), march(1))
-  for day in [1, 2] { tracker.check(1, march(day), march(day)) }
-  tracker
-}
 
 fn saved_plan(tab: BrowserTab) -> Change {
   text = tab.stored(:unsent, "habits") else panic("nothing is saved")
@@ -22,9 +15,16 @@ fn saved_plan(tab: BrowserTab) -> Change {
 
 fn daily_from(day: Int) -> Change { Change { from: march(day), schedule: Schedule(:daily) } }
 
+// Swim is 3 times a week, with a streak of 2, and perhaps a plan that was made on March 3.
+fn swim_with(plan: Change?) -> Tracker {
+  var tracker = one_habit("Swim", Schedule(:weekly(3)), done: [1, 2])
+  if plan is some(it) { tracker.replan(1, it, march(3)) }
+  tracker
+}
+
 // Returns a tab whose form was opened before another tab made a plan.
 fn open_before_the_plan() -> BrowserTab {
-  tabs = [open_on(march(3), swimming()), open_tab("/")]
+  tabs = [open_on(march(3), swim_with(none)), open_tab("/")]
   for tab in tabs { begin_editing(tab, "Swim") }
   tabs[1].click(role(:radio, "Every day"))
   tabs[1].type("Schedule applies from", "2027-03-15")
@@ -55,13 +55,11 @@ test "a new name and look still save, and leave the other tab's plan" {
 test "a schedule or a start can be put off until midnight, and after that the form says why not" {
   set_time_limit(120s)
   (is_start, is_late) = (each(false, true), each(true, false))
-  var tracker = Tracker()
   planned = if is_start { 8 } else { 15 }
-  if is_start {
-    tracker.add_habit(Label { name: "Swim" }, Schedule(:daily), march(planned))
+  tracker = if is_start {
+    one_habit("Swim", Schedule(:daily), from: march(planned))
   } else {
-    tracker = swimming()
-    tracker.replan(1, daily_from(planned), march(3))
+    swim_with(daily_from(planned))
   }
 
   tab = open_on(march(planned - 1), tracker)
@@ -75,14 +73,8 @@ test "a schedule or a start can be put off until midnight, and after that the fo
   expect saved_plan(tab) == daily_from(if is_late { planned } else { planned + 7 })
 }
 
-fn swimming_with(plan: Change?) -> Tracker {
-  var tracker = swimming()
-  if plan is some(it) { tracker.replan(1, it, march(3)) }
-  tracker
-}
-
 test "a target that's saved after midnight joins a plan that's still to come" {
-  tab = open_on(march(10), swimming_with(daily_from(15)))
+  tab = open_on(march(10), swim_with(daily_from(15)))
   wait(14h)
   begin_editing(tab, "Swim")
   fill_in_target(tab, "20", "laps")
@@ -103,8 +95,8 @@ test "a plan that's been added, changed, removed or reached refuses a form, and 
   ]
 
   (shown, present, today) = (plans[each(0..4)], plans[each(0..4)], march(each(3, 7, 8, 9)))
-  opening = Opening { timeline: swimming_with(shown).habits[0].timeline, day: march(3) }
-  var tracker = swimming_with(present)
+  opening = Opening { timeline: swim_with(shown).habits[0].timeline, day: march(3) }
+  var tracker = swim_with(present)
   edited = Change { from: march(25), schedule: Schedule(:weekly(1)) }
   if shown != present {
     expect tracker.replan_from_form(1, opening, edited, today) fails :plan_changed

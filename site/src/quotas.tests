@@ -1,19 +1,13 @@
 // The figures that a week is planned by, as a weekly habit's card and the wall show them.
 import test_tabs { BrowserTab, css, role, wait }
-import ./fixtures { begin_editing, fill_in_target, march, open_on, streaks_shown, wall_row }
+import ./fixtures { begin_editing, fill_in_target, open_on, streaks_shown, wall_row }
 import ./rules/days { Day }
-import ./rules/habits { Label }
 import ./rules/pauses { Pause }
-import ./rules/schedules { Quota, Schedule }
+import ./rules/schedules { Schedule }
+import ./rules/sketches { march, one_habit }
 import ./rules/tracker { Tracker }
 
 with test_tabs
-
-fn swimming(quota: Quota, start: Day) -> Tracker {
-  var tracker = Tracker()
-  tracker.add_habit(Label { name: "Swim" }, Schedule(:weekly(quota)), start)
-  tracker
-}
 
 fn card(tab: BrowserTab) -> Text { tab.texts(css(".advice"))[0] }
 
@@ -35,7 +29,7 @@ test "a quota that begins on Sunday is met by one check mark, for good" {
 }
 
 test "a quota that begins on Saturday is met by two check marks" {
-  tab = open_on(march(6), swimming(3, march(6)))
+  tab = open_on(march(6), one_habit("Swim", Schedule(:weekly(3)), from: march(6)))
   expect card(tab) == "2 needed with 2 days left"
   tab.click("Swim today")
   expect card(tab) == "Done for today, 1 more this week"
@@ -46,7 +40,7 @@ test "a quota that begins on Saturday is met by two check marks" {
 }
 
 test "missing a day after a quota has begun doesn't lower the goal" {
-  tab = open_on(march(7), swimming(3, march(6)))
+  tab = open_on(march(7), one_habit("Swim", Schedule(:weekly(3)), from: march(6)))
   expect tab.attribute("Swim, Mar 6: Missed", "data-tip")
     == "Sat, Mar 6 · Missed · 3 times a week · 2 needed with 2 days left"
   expect card(tab) == "2 needed with 1 day left. Today still counts"
@@ -55,9 +49,7 @@ test "missing a day after a quota has begun doesn't lower the goal" {
 }
 
 test "a quota that's raised late counts the earlier check marks, even one that's filled in" {
-  var tracker = swimming(1, march(1))
-  tracker.check(1, march(1), march(1))
-  tab = open_on(march(6), tracker)
+  tab = open_on(march(6), one_habit("Swim", Schedule(:weekly(1)), done: [1]))
   begin_editing(tab, "Swim")
   tab.click(role(:radio, "5 times a week"))
   tab.click("Save")
@@ -67,13 +59,13 @@ test "a quota that's raised late counts the earlier check marks, even one that's
 }
 
 test "a quota that begins midweek is asked for in full if there's room" {
-  tab = open_on(march(3), swimming(3, march(3)))
+  tab = open_on(march(3), one_habit("Swim", Schedule(:weekly(3)), from: march(3)))
   expect card(tab) == "3 needed with 5 days left. Can wait until Friday"
   expect unmet(tab) == ["0 of 3"]
 }
 
 test "a paused day is no room for a quota that begins late" {
-  var tracker = swimming(3, march(6))
+  var tracker = one_habit("Swim", Schedule(:weekly(3)), from: march(6))
   tracker.add_pause(Pause { reason: "Away", first: march(7), last: march(7) })
   tab = open_on(march(6), tracker)
   expect card(tab) == "1 needed with 1 day left, allowing for a pause"
@@ -82,7 +74,7 @@ test "a paused day is no room for a quota that begins late" {
 }
 
 test "a quota that's planned for late in the week doesn't lower today's goal" {
-  var tracker = swimming(3, march(1))
+  var tracker = one_habit("Swim", Schedule(:weekly(3)))
   tracker.reschedule(1, Schedule(:weekly(5)), march(7), march(1))
   tab = open_on(march(2), tracker)
   expect card(tab) == "3 needed with 6 days left. Can wait until Friday"
@@ -90,7 +82,7 @@ test "a quota that's planned for late in the week doesn't lower today's goal" {
 }
 
 test "a card asks for no more check marks than there are days after today" {
-  tab = open_on(march(6), swimming(3, march(1)))
+  tab = open_on(march(6), one_habit("Swim", Schedule(:weekly(3))))
   tab.click("Swim today")
   expect card(tab) == "Done for today, 1 more this week" and unmet(tab) == ["1 of 3"]
   wait(24h)
@@ -101,7 +93,7 @@ test "a card asks for no more check marks than there are days after today" {
 }
 
 test "a card asks for no more if the rest of the week is paused" {
-  var tracker = swimming(3, march(1))
+  var tracker = one_habit("Swim", Schedule(:weekly(3)))
   tracker.add_pause(Pause { reason: "Away", first: march(7), last: march(7) })
   tab = open_on(march(6), tracker)
   tab.click("Swim today")
@@ -109,7 +101,7 @@ test "a card asks for no more if the rest of the week is paused" {
 }
 
 test "the week isn't done if a planned schedule will make one of its days urgent" {
-  var tracker = swimming(1, march(1))
+  var tracker = one_habit("Swim", Schedule(:weekly(1)))
   tracker.reschedule(1, Schedule(:daily), march(3), march(1))
   tab = open_on(march(1), tracker)
   tab.click("Swim today")
@@ -119,7 +111,7 @@ test "the week isn't done if a planned schedule will make one of its days urgent
 }
 
 test "a schedule that's planned for next week leaves this one done" {
-  var tracker = swimming(1, march(1))
+  var tracker = one_habit("Swim", Schedule(:weekly(1)))
   tracker.reschedule(1, Schedule(:daily), march(8), march(1))
   tab = open_on(march(1), tracker)
   tab.click("Swim today")
@@ -129,7 +121,7 @@ test "a schedule that's planned for next week leaves this one done" {
 }
 
 test "a pause doesn't cover the rest if a higher quota is planned for this week" {
-  var tracker = swimming(2, march(1))
+  var tracker = one_habit("Swim", Schedule(:weekly(2)))
   tracker.add_pause(Pause { reason: "Away", first: march(2), last: march(2) })
   tracker.reschedule(1, Schedule(:weekly(3)), march(4), march(1))
   tab = open_on(march(1), tracker)
@@ -138,7 +130,7 @@ test "a pause doesn't cover the rest if a higher quota is planned for this week"
 }
 
 fn add_swim_after_a_pause(last_paused: Day, today: Day) -> BrowserTab {
-  var tracker = swimming(3, today)
+  var tracker = one_habit("Swim", Schedule(:weekly(3)), from: today)
   tracker.add_pause(Pause { reason: "Away", first: march(1), last: last_paused })
   open_on(today, tracker)
 }
@@ -163,8 +155,7 @@ test "a pause covers the rest only until the goal with no pauses is met" {
 }
 
 test "a pause before a habit's first day can cover its whole quota" {
-  var tracker = Tracker()
-  tracker.add_habit(Label { name: "Stretch" }, Schedule(:daily), march(1))
+  var tracker = one_habit("Stretch", Schedule(:daily))
   tracker.add_pause(Pause { reason: "Away", first: march(1), last: march(3) })
   tab = open_on(march(5), tracker)
   tab.click("New habit")
@@ -179,7 +170,7 @@ test "a pause before a habit's first day can cover its whole quota" {
 }
 
 test "a new target late in the week doesn't lower the goal" {
-  tab = open_on(march(6), swimming(3, march(1)))
+  tab = open_on(march(6), one_habit("Swim", Schedule(:weekly(3))))
   begin_editing(tab, "Swim")
   fill_in_target(tab, "40", "laps")
   tab.click("Save")

@@ -1,21 +1,15 @@
 // What's open in one tab, while another puts a different habit in its habit's place.
 import json
 import test_tabs { BrowserTab, css, open_tab, role }
-import ./fixtures { begin_editing, choose_file, march, open_on, streaks_shown }
+import ./fixtures { begin_editing, choose_file, open_on, streaks_shown }
 import ./rules/example { example_tracker }
 import ./rules/habits { Label }
 import ./rules/pauses { Pause }
 import ./rules/schedules { Schedule }
-import ./rules/sketches { daily }
+import ./rules/sketches { daily, march, one_habit }
 import ./rules/tracker { Tracker }
 
 with test_tabs
-
-fn only(name: Str) -> Tracker {
-  var tracker = Tracker()
-  tracker.add_habit(Label { name }, Schedule(:daily), march(1))
-  tracker
-}
 
 fn restore(tab: BrowserTab, backup: Tracker) {
   choose_file(tab, json.encode(backup).bytes)
@@ -40,9 +34,8 @@ fn pass_on(other: BrowserTab, tab: BrowserTab, is_heard: Bool = true) {
 }
 
 test "a form or a question about Swim leaves Piano alone, once a backup has put it in Swim's place" {
-  var piano = only("Piano")
-  for day in [1, 2] { piano.check(1, march(day), march(3)) }
-  tab = open_on(march(3), only("Swim"))
+  piano = one_habit("Piano", Schedule(:daily), done: [1, 2])
+  tab = open_on(march(3), one_habit("Swim", Schedule(:daily)))
   begin_editing(tab, "Swim")
   is_deleting = each(false, true)
   if is_deleting { tab.click("Delete") }
@@ -72,10 +65,9 @@ test "a form for a habit whose adding was undone doesn't rename the next one" {
 
 // Stretch has id 1 and Swim has 2, which has a target and a pause. Today is March 5.
 fn stretch_and(name: Str) -> Tracker {
-  var tracker = only("Stretch")
+  var tracker = one_habit("Stretch", Schedule(:daily), done: [2])
   tracker.add_habit(Label { name }, daily(20, "laps"), march(3))
   tracker.add_pause(Pause { reason: "Sprain", first: march(3), last: march(3), scope: :only([2]) })
-  tracker.check(1, march(2), march(5))
   tracker
 }
 
@@ -128,8 +120,8 @@ fn pick_for_pause(tab: BrowserTab, name: Str) {
 test "a new pause is refused if one of its habits has gone, and not if another has" {
   set_time_limit(120s)
   (is_for_swim, is_heard) = (each(true, false), each(true, false))
-  tab = open_on(march(5), only("Stretch"))
-  other = open_elsewhere(only("Stretch"))
+  tab = open_on(march(5), one_habit("Stretch", Schedule(:daily)))
+  other = open_elsewhere(one_habit("Stretch", Schedule(:daily)))
   for target in ["Plan a pause", "Only some"] { tab.click(target) }
   add_by_form(other, "Swim")
   pass_on(other, tab)
@@ -150,7 +142,7 @@ fn add_by_form(tab: BrowserTab, name: Str) {
 }
 
 test "a pause of every habit is refused if one of them has gone, and covers one that's been added" {
-  var tracker = only("Stretch")
+  var tracker = one_habit("Stretch", Schedule(:daily))
   tracker.add_habit(Label { name: "Swim" }, Schedule(:weekly(3)), march(1))
   tab = open_on(march(5), tracker)
   tab.click("Plan a pause")
@@ -171,10 +163,7 @@ test "a pause of every habit is refused if one of them has gone, and covers one 
 }
 
 test "a restore closes a form even if the backup has its habit, and undoing that doesn't reopen it" {
-  var tracker = Tracker()
-  tracker.add_habit(Label { name: "Swim" }, Schedule(:weekly(3)), march(1))
-  tracker.check(1, march(1), march(1))
-  tab = open_on(march(1), tracker)
+  tab = open_on(march(1), one_habit("Swim", Schedule(:weekly(3)), done: [1]))
   tab.click("Download a backup")
   begin_editing(tab, "Swim")
   tab.type("Name", "Pool")
@@ -209,7 +198,7 @@ test "an amount that was typed on Swim's card isn't left on Piano's" {
 }
 
 test "a form closes if the example takes the place of habits that can't be read" {
-  tab = open_on(march(5), only("Swim"))
+  tab = open_on(march(5), one_habit("Swim", Schedule(:daily)))
   begin_editing(tab, "Swim")
   tab.store(:unsent, "habits", `{"habits":[`)
   other = open_tab("/")
@@ -228,10 +217,10 @@ test "an unsaved habit's form and check mark don't pass to one that another tab 
 }
 
 test "an unsaved check mark doesn't pass to a habit that another tab restores" {
-  tab = open_on(march(5), only("Swim"))
+  tab = open_on(march(5), one_habit("Swim", Schedule(:daily)))
   tab.set_storage_full(true)
   tab.click("Swim today")
   tab.set_storage_full(false)
-  restore(open_tab("/"), only("Piano"))
+  restore(open_tab("/"), one_habit("Piano", Schedule(:daily)))
   expect not tab.is_checked("Piano today") and tab.has_text(css("body"), "are lost")
 }

@@ -1,22 +1,12 @@
 // What the page does when there's no room to save.
 import json
 import test_tabs { BrowserTab, css, open_tab, role, wait }
-import ./fixtures {
-  add_on_card, aiming_at, begin_editing, march, open_on, so_far, streaks_shown, wall_row,
-}
-import ./rules/habits { Label }
+import ./fixtures { add_on_card, begin_editing, open_on, so_far, streaks_shown, wall_row }
 import ./rules/schedules { Schedule }
+import ./rules/sketches { daily, march, one_habit }
 import ./rules/tracker { Tracker }
 
 with test_tabs
-
-// Stretch is daily from March 1, and is checked off on that day.
-fn stretching() -> Tracker {
-  var tracker = Tracker()
-  tracker.add_habit(Label { name: "Stretch" }, Schedule(:daily), march(1))
-  tracker.check(1, march(1), march(1))
-  tracker
-}
 
 fn this_week(tab: BrowserTab) -> Text { wall_row(tab, 1).replace("_______ ", "") }
 
@@ -28,7 +18,7 @@ fn is_warning(tab: BrowserTab) -> Bool {
 }
 
 test "after a failed save, later check marks are saved, along with another tab's" {
-  first = open_on(march(6), stretching())
+  first = open_on(march(6), one_habit("Stretch", Schedule(:daily), done: [1]))
   second = open_tab("/")
   first.set_storage_full(true)
   first.click("Stretch, Mar 2: Missed")
@@ -40,7 +30,7 @@ test "after a failed save, later check marks are saved, along with another tab's
 }
 
 test "a warning that can't be dismissed offers a backup, until there's room for the next change" {
-  tab = open_on(march(6), stretching())
+  tab = open_on(march(6), one_habit("Stretch", Schedule(:daily), done: [1]))
   expect not is_warning(tab)
   tab.set_storage_full(true)
   tab.click("Stretch, Mar 2: Missed")
@@ -55,7 +45,7 @@ test "a warning that can't be dismissed offers a backup, until there's room for 
 }
 
 test "an unsaved change that can't be kept stops showing, and is reported until that's dismissed" {
-  first = open_on(march(6), stretching())
+  first = open_on(march(6), one_habit("Stretch", Schedule(:daily), done: [1]))
   first.set_storage_full(true)
   act_in(first, :check, 2)
   act_in(first, :rename, 0)
@@ -68,7 +58,7 @@ test "an unsaved change that can't be kept stops showing, and is reported until 
 }
 
 test "an unsaved amount gives way to another tab's for the same day, and then nothing is unsaved" {
-  first = open_on(march(1), aiming_at("Read", 20, "pages"))
+  first = open_on(march(1), one_habit("Read", daily(20, "pages")))
   second = open_tab("/")
   first.set_storage_full(true)
   add_on_card(first, "Read", "5")
@@ -82,9 +72,7 @@ test "an unsaved amount gives way to another tab's for the same day, and then no
 }
 
 test "an unsaved clearing outlasts another tab's save, and an unsaved pause doesn't" {
-  var tracker = stretching()
-  tracker.check(1, march(2), march(2))
-  first = open_on(march(6), tracker)
+  first = open_on(march(6), one_habit("Stretch", Schedule(:daily), done: [1, 2]))
   second = open_tab("/")
   first.set_storage_full(true)
   first.click("Stretch, Mar 1: Done")
@@ -103,7 +91,7 @@ test "an unsaved clearing outlasts another tab's save, and an unsaved pause does
 }
 
 test "a backup has both what's unsaved and what another tab has saved, and nothing is lost" {
-  tab = open_on(march(6), stretching())
+  tab = open_on(march(6), one_habit("Stretch", Schedule(:daily), done: [1]))
   tab.set_storage_full(true)
   tab.click("Stretch, Mar 2: Missed")
   tab.set_storage_full(false)
@@ -126,7 +114,7 @@ test "a change is saved once discarding unreadable habits has made room" {
 }
 
 test "unreadable habits that turn up while there's no room aren't saved over" {
-  tab = open_on(march(6), stretching())
+  tab = open_on(march(6), one_habit("Stretch", Schedule(:daily), done: [1]))
   tab.set_storage_full(true)
   tab.click("Stretch, Mar 2: Missed")
   tab.set_storage_full(false)
@@ -199,7 +187,7 @@ test "whatever two tabs do as room comes and goes, each shows what's saved or wa
   later: Steps,
 ) {
   set_time_limit(120s)
-  tabs = [open_on(march(7), stretching()), open_tab("/")]
+  tabs = [open_on(march(7), one_habit("Stretch", Schedule(:daily), done: [1])), open_tab("/")]
   for tab in tabs { tab.resize(390, 800) }
   var is_full = false, were_showing = tabs.map(showing), was_saved = saved(tabs[0])
   for day, step in [Step.fill, :in_first(:check)] + later {

@@ -2,12 +2,11 @@
 import json
 import test_tabs { BrowserTab, css, open_blank_tab, open_tab, wait }
 import ./fixtures {
-  begin_editing, choose_file, choose_start, march, open_on, open_on_friday, streaks_shown,
-  swim_unheard, three_habits, wall_row,
+  begin_editing, choose_file, choose_start, open_on, open_on_friday, streaks_shown, swim_unheard,
+  three_habits, wall_row,
 }
-import ./rules/habits { Label }
 import ./rules/schedules { Schedule }
-import ./rules/tracker { Tracker }
+import ./rules/sketches { march, one_habit }
 
 with test_tabs
 
@@ -116,9 +115,7 @@ test "a quota that begins on Friday has room for two" {
 }
 
 test "a habit on set days keeps them, and one Undo brings back Monday" {
-  var tracker = Tracker()
-  tracker.add_habit(Label { name: "Call home" }, Schedule(:on_days([7])), march(1))
-  tracker.check(1, march(7), march(7))
+  var tracker = one_habit("Call home", Schedule(:on_days([7])), done: [7])
   tab = open_on(march(10), tracker)
   choose_start(tab, "Sunday")
   expect card(tab) == "Next due Sunday" and streaks_shown(tab) == ["1/1"]
@@ -194,10 +191,7 @@ test "choosing keeps what another tab saved while this one was frozen" {
 }
 
 test "choosing midweek recounts this week, and keeps earlier days, scores and streaks" {
-  var tracker = Tracker()
-  tracker.add_habit(Label { name: "Swim" }, Schedule(:weekly(3)), march(1))
-  for day in [2, 4, 7, 9] { tracker.check(1, march(day), march(day)) }
-  tab = open_on(march(10), tracker)
+  tab = open_on(march(10), one_habit("Swim", Schedule(:weekly(3)), done: [2, 4, 7, 9]))
   expect card(tab) == "2 needed with 5 days left. Can wait until Saturday"
   choose_start(tab, "Sunday")
   expect card(tab) == "1 needed with 4 days left. Can wait until Saturday"
@@ -210,10 +204,7 @@ test "choosing midweek recounts this week, and keeps earlier days, scores and st
 
 // Swim is 3 times a week from March 1, and Sunday is chosen on Wednesday the 17th.
 fn choose_sunday_after_two_weeks() -> BrowserTab {
-  var tracker = Tracker()
-  tracker.add_habit(Label { name: "Swim" }, Schedule(:weekly(3)), march(1))
-  for day in [2, 4, 7, 9, 11, 13] { tracker.check(1, march(day), march(day)) }
-  tab = open_on(march(17), tracker)
+  tab = open_on(march(17), one_habit("Swim", Schedule(:weekly(3)), done: [2, 4, 7, 9, 11, 13]))
   choose_start(tab, "Sunday")
   tab
 }
@@ -243,10 +234,7 @@ test "a finished week keeps its score when I change back too" {
 }
 
 test "a swim on the Sunday when I choose Sunday counts in both weeks, and so does clearing it" {
-  var tracker = Tracker()
-  tracker.add_habit(Label { name: "Swim" }, Schedule(:weekly(3)), march(1))
-  for day in [2, 4, 7] { tracker.check(1, march(day), march(day)) }
-  tab = open_on(march(7), tracker)
+  tab = open_on(march(7), one_habit("Swim", Schedule(:weekly(3)), done: [2, 4, 7]))
   choose_start(tab, "Sunday")
   expect scores(tab) == ["3 of 3 Monday to Sunday", "1 of 3"]
   expect card(tab) == "Done for today, 2 more this week" and streaks_shown(tab) == ["3/3"]
@@ -255,10 +243,8 @@ test "a swim on the Sunday when I choose Sunday counts in both weeks, and so doe
 }
 
 test "choosing Monday on a Sunday takes the place of the week that just ended, until it's undone" {
-  var tracker = Tracker()
+  var tracker = one_habit("Swim", Schedule(:weekly(2)), from: march(7), done: [7, 9])
   tracker.choose_week_start(:sunday, march(1))
-  tracker.add_habit(Label { name: "Swim" }, Schedule(:weekly(2)), march(7))
-  for day in [7, 9] { tracker.check(1, march(day), march(day)) }
   tab = open_on(march(14), tracker)
   expect scores(tab) == ["2 of 2", "0 of 2"]
   choose_start(tab, "Monday")

@@ -1,4 +1,4 @@
-import ./sketches { daily, mark, monday }
+import ./sketches { daily, mark, monday, one_habit }
 import ./streaks { history }
 import ./tiles { Score, WallScore, wall_score }
 
@@ -106,24 +106,20 @@ test "ending a pause keeps its past, and doesn't bring back one that has gone" {
   expect tracker.pauses == [Pause { ..trip, last: monday + 2 }]
 }
 
-fn reading() -> Tracker {
-  var tracker = Tracker()
-  tracker.add_habit(Label { name: "Read" }, daily(20, "pages"), monday)
-  tracker
-}
+const reading = one_habit("Read", daily(20, "pages"), from: monday)
 
 test "checking off a day raises its amount to the target and never lowers it, and unchecking clears it" {
   (logged, raised) = each((7, 20), (25, 25))
-  var tracker = reading()
+  var tracker = reading
   tracker.set_amount(1, monday, targets.Quantity(logged), "pages", monday)
   tracker.check(1, monday, monday)
   expect tracker.habits[0].amount_on(monday) == targets.Quantity(raised)
   tracker.uncheck(1, monday)
-  expect tracker == reading()
+  expect tracker == reading
 }
 
 test "amounts add up exactly, to 1,000,000 and no further" {
-  var tracker = reading()
+  var tracker = reading
   for _ in 0..10 { tracker.add_amount(1, monday, 0.1, "pages", monday) }
   tracker.add_amount(1, monday, 999_999, "pages", monday)
   expect tracker.add_amount(1, monday, 0.01, "pages", monday) fails :too_much
@@ -131,18 +127,18 @@ test "amounts add up exactly, to 1,000,000 and no further" {
 }
 
 test "an amount needs a day that has come, under a target in its unit" {
-  var tracker = reading()
+  var tracker = reading
   expect tracker.set_amount(1, monday + 1, 5, "pages", monday) fails :amount_too_soon
   expect tracker.set_amount(1, monday - 1, 5, "pages", monday) fails :not_started
   expect tracker.set_amount(1, monday, 5, "minutes", monday) fails :unit_changed
   expect tracker.start_earlier_with(1, monday - 1, 5, "minutes", monday) fails :unit_changed
-  expect tracker == reading()
+  expect tracker == reading
   var plain = two_habits()
   expect plain.add_amount(1, monday, 1, "pages", monday) fails :unit_changed
 }
 
 test "a day that's added by starting earlier is judged by the first target" {
-  var tracker = reading()
+  var tracker = reading
   tracker.reschedule(1, daily(5, "pages"), monday + 1, monday + 1)
   tracker.start_earlier_with(1, monday - 2, 19, "pages", monday + 1)
   expect tracker.logbook(tracker.habits[0]).verdict(monday - 2, monday + 1) == :missed
@@ -155,8 +151,7 @@ test "a target can't be added, dropped or given another unit from a day that's b
     (daily(20, "pages"), daily(20, "Pages")),
   )
 
-  var tracker = Tracker()
-  tracker.add_habit(Label { name: "Read" }, before, monday)
+  var tracker = one_habit("Read", before, from: monday)
   tracker.check(1, monday, monday)
   plan = Change { from: monday, schedule: after }
   expect tracker.replan(1, plan, monday) fails :already_logged(20_851)
@@ -169,7 +164,7 @@ test "a target can't be added, dropped or given another unit from a day that's b
 }
 
 test "a short amount stands in the way of a new unit too, but not of a new number or rhythm" {
-  var tracker = reading()
+  var tracker = reading
   tracker.set_amount(1, monday, 5, "pages", monday)
   expect tracker.replan(
     1,
@@ -182,7 +177,7 @@ test "a short amount stands in the way of a new unit too, but not of a new numbe
 }
 
 test "a planned unit can't be put off or taken back once it's been logged in, as after a flight west" {
-  var tracker = reading()
+  var tracker = reading
   plan = Change { from: monday + 1, schedule: daily(10, "minutes") }
   tracker.replan(1, plan, monday)
   tracker.set_amount(1, monday + 1, 5, "minutes", monday + 1)
@@ -192,8 +187,7 @@ test "a planned unit can't be put off or taken back once it's been logged in, as
 
 // Swims once a week, and only on Sundays or Mondays, which would leave a week from Sunday empty.
 fn swimming_late_then_early() -> Tracker {
-  var tracker = Tracker()
-  tracker.add_habit(Label { name: "Swim" }, Schedule(:weekly(1)), monday)
+  var tracker = one_habit("Swim", Schedule(:weekly(1)), from: monday)
   for day in [6, 7, 20, 21] { tracker.check(1, monday + day, monday + day) }
   tracker
 }
@@ -219,8 +213,7 @@ test "a habit that's added after choosing goes by the new weeks, even in the pas
 }
 
 test "a habit with no past has no days to hold to the old weeks" {
-  var tracker = Tracker()
-  tracker.add_habit(Label { name: "Run" }, Schedule(:weekly(1)), monday + 14)
+  var tracker = one_habit("Run", Schedule(:weekly(1)), from: monday + 14)
   tracker.choose_week_start(:sunday, monday + 14)
   tracker.start_earlier(1, monday, monday + 14)
   expect drawn(tracker, 0, 14) == "x...........!.."
@@ -245,9 +238,9 @@ test "after a flight west, a new choice applies from the new today" {
 }
 
 test "an unsaved amount is carried over, unless the other tab changed its day, its unit or its habit" {
-  var mine = reading()
+  var mine = reading
   mine.add_amount(1, monday + 1, 5, "pages", monday + 1)
-  var theirs = reading()
+  var theirs = reading
   step = each(0..4)
   match step {
     0 => theirs.add_amount(1, monday, 5, "pages", monday + 1)
@@ -258,7 +251,7 @@ test "an unsaved amount is carried over, unless the other tab changed its day, i
 
   var expected = copy theirs
   if step == 0 { expected.add_amount(1, monday + 1, 5, "pages", monday + 1) }
-  is_whole = theirs.carry_over(reading(), mine)
+  is_whole = theirs.carry_over(reading, mine)
   expect is_whole == (step == 0) and theirs == expected
 }
 
@@ -279,8 +272,7 @@ test "the wall's scores agree with a plain model, whenever the week's first day 
   changed_on: Set<InFourWeeks>,
   swims: Set<InFourWeeks>,
 ) {
-  var tracker = Tracker()
-  tracker.add_habit(Label { name: "Swim" }, Schedule(:weekly(3)), monday - 7)
+  var tracker = one_habit("Swim", Schedule(:weekly(3)), from: monday - 7)
 
   // Each day, its week takes the place of any other that has the same Saturday.
   var places = Map<Int, (WeekStart, Int)>()

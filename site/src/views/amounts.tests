@@ -1,13 +1,13 @@
 import json
 import test_tabs { css, open_tab, wait }
-import ../fixtures { add_on_card, aiming_at, march, open_on, so_far, streaks_shown, wall_row }
+import ../fixtures { add_on_card, open_on, so_far, streaks_shown, wall_row }
 import ../rules/pauses { Pause }
-import ../rules/sketches { daily }
+import ../rules/sketches { daily, march, one_habit }
 
 with test_tabs
 
 test "amounts add up to a check mark, and the offer for yesterday makes up a short day" {
-  tab = open_on(march(1), aiming_at("Read", 20, "pages"))
+  tab = open_on(march(1), one_habit("Read", daily(20, "pages")))
   add_on_card(tab, "Read", "8")
   add_on_card(tab, "Read", "7")
   expect so_far(tab) == "15 of 20 pages" and tab.texts(css(".must .advice")) == ["Due today"]
@@ -31,7 +31,7 @@ test "amounts add up to a check mark, and the offer for yesterday makes up a sho
 }
 
 test "amounts are exact, a bad one changes nothing, and unchecking the card clears them" {
-  tab = open_on(march(1), aiming_at("Run", 0.8, "km"))
+  tab = open_on(march(1), one_habit("Run", daily(0.8, "km")))
   add_on_card(tab, "Run", "0.7")
   add_on_card(tab, "Run", "0.1")
   expect so_far(tab) == "0.8 of 0.8 km" and tab.is_checked("Run today")
@@ -55,7 +55,7 @@ test "amounts are exact, a bad one changes nothing, and unchecking the card clea
 }
 
 test "each entry is one Undo, and checking off the card raises the amount to the target" {
-  tab = open_on(march(1), aiming_at("Water", 8, "glasses"))
+  tab = open_on(march(1), one_habit("Water", daily(8, "glasses")))
   tab.click("Add 1 to Water")
   tab.type("Amount to add to Water", "2")
   tab.press("enter")
@@ -69,13 +69,13 @@ test "each entry is one Undo, and checking off the card raises the amount to the
 }
 
 test "two tabs add to each other's amounts" {
-  tabs = [open_on(march(1), aiming_at("Water", 8, "glasses")), open_tab("/")]
+  tabs = [open_on(march(1), one_habit("Water", daily(8, "glasses"))), open_tab("/")]
   for at in [0, 1, 1, 0] { tabs[at].click("Add 1 to Water") }
   for tab in tabs { expect so_far(tab) == "4 of 8 glasses" }
 }
 
 test "a tab that was frozen builds on what another has saved" {
-  var tracker = aiming_at("Read", 20, "pages")
+  var tracker = one_habit("Read", daily(20, "pages"))
   tab = open_on(march(1), tracker)
   tracker.set_amount(1, march(1), 25, "pages", march(1))
   tab.store(:unsent, "habits", json.encode(tracker), is_heard: false)
@@ -85,7 +85,7 @@ test "a tab that was frozen builds on what another has saved" {
 }
 
 test "pages aren't logged as minutes, if another tab changed the unit unnoticed" {
-  var tracker = aiming_at("Read", 20, "pages")
+  var tracker = one_habit("Read", daily(20, "pages"))
   tab = open_on(march(1), tracker)
   tracker.reschedule(1, daily(30, "minutes"), march(1), march(1))
   tab.store(:unsent, "habits", json.encode(tracker), is_heard: false)
@@ -95,7 +95,7 @@ test "pages aren't logged as minutes, if another tab changed the unit unnoticed"
 }
 
 test "a paused card shows its amount, and takes no more" {
-  var tracker = aiming_at("Read", 20, "pages")
+  var tracker = one_habit("Read", daily(20, "pages"))
   tracker.set_amount(1, march(1), 25, "pages", march(1))
   tracker.add_pause(Pause { reason: "Flu", first: march(1), last: march(1) })
   tab = open_on(march(1), tracker)

@@ -1,9 +1,10 @@
 import test_tabs { BrowserTab, css, open_tab, wait }
 import ../fixtures {
-  add_on_card, begin_editing, fill_in_target, march, open_on, open_on_friday, so_far, streaks_shown,
+  add_on_card, begin_editing, fill_in_target, open_on, open_on_friday, so_far, streaks_shown,
   swim_unheard, wall_row,
 }
 import ../rules/example { example_tracker }
+import ../rules/sketches { march }
 
 with test_tabs
 

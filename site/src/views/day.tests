@@ -1,10 +1,10 @@
 import test_tabs { BrowserTab, css, open_blank_tab, open_tab, role, wait }
 import ../fixtures {
-  add_on_card, aiming_at, begin_editing, choose_file, fill_in_target, march, open_on, set_on_wall,
-  so_far, streaks_shown, wall_row,
+  add_on_card, begin_editing, choose_file, fill_in_target, open_on, set_on_wall, so_far,
+  streaks_shown, wall_row,
 }
-import ../rules/habits { Label }
 import ../rules/schedules { Schedule }
+import ../rules/sketches { daily, march, one_habit }
 import ../rules/tracker { Tracker }
 
 with test_tabs
@@ -12,10 +12,7 @@ with test_tabs
 fn explanation(tab: BrowserTab) -> Text? { tab.texts(css("#day-explanation")).first() }
 
 test "a target begins after the last check mark, and the days before it still toggle at once" {
-  var tracker = Tracker()
-  tracker.add_habit(Label { name: "Stretch" }, Schedule(:daily), march(1))
-  for day in [1, 2] { tracker.check(1, march(day), march(2)) }
-  tab = open_on(march(2), tracker)
+  tab = open_on(march(2), one_habit("Stretch", Schedule(:daily), done: [1, 2]))
   begin_editing(tab, "Stretch")
   fill_in_target(tab, "10", "minutes")
   tab.click("Save")
@@ -66,7 +63,7 @@ test "an amount before the start asks to start earlier, and outlasts a reload an
 }
 
 test "starting earlier with an amount is one Undo, and 0 doesn't move the start" {
-  tab = open_on(march(1), aiming_at("Read", 20, "pages"))
+  tab = open_on(march(1), one_habit("Read", daily(20, "pages")))
   set_on_wall(tab, "Read, Feb 27: Not started", "0")
   expect tab.count(css("dialog")) == 0 and tab.is_disabled("Undo the last change")
   set_on_wall(tab, "Read, Feb 27: Not started", "3")
@@ -76,7 +73,7 @@ test "starting earlier with an amount is one Undo, and 0 doesn't move the start"
 }
 
 test "an amount is set and cleared by keyboard, and the focus goes back to its day" {
-  tab = open_on(march(2), aiming_at("Read", 20, "pages"))
+  tab = open_on(march(2), one_habit("Read", daily(20, "pages")))
   tab.focus("Read, Mar 2: Due")
   tab.press("left")
   for (typed, tile) in [("21", "Read, Mar 1: Done"), ("0", "Read, Mar 1: Missed")] {
@@ -92,7 +89,7 @@ test "an amount is set and cleared by keyboard, and the focus goes back to its d
 }
 
 test "a bad amount is refused with a reason, and the day keeps what it had" {
-  tab = open_on(march(1), aiming_at("Read", 20, "pages"))
+  tab = open_on(march(1), one_habit("Read", daily(20, "pages")))
   set_on_wall(tab, "Read, Mar 1: Due", "12")
   for typed in ["", "-1", "1.234", "1000000.01"] {
     set_on_wall(tab, "Read, Mar 1: Due", typed)
@@ -103,7 +100,7 @@ test "a bad amount is refused with a reason, and the day keeps what it had" {
 }
 
 test "an amount that's dated after today, as after a flight west, can only be cleared" {
-  var tracker = aiming_at("Read", 20, "pages")
+  var tracker = one_habit("Read", daily(20, "pages"))
   tracker.set_amount(1, march(2), 5, "pages", march(2))
   tab = open_on(march(1), tracker)
   set_on_wall(tab, "Read, Mar 2: Still to come", "6")
@@ -138,7 +135,7 @@ test "on a phone, a day can be read by touch, and stays as it was" {
 }
 
 test "just explaining a day under a target asks for no amount" {
-  tab = open_on(march(2), aiming_at("Read", 20, "pages"))
+  tab = open_on(march(2), one_habit("Read", daily(20, "pages")))
   tab.click("Just explain")
   tab.click("Read, Mar 1: Missed")
   expect explanation(tab) == "Mon, Mar 1 · Missed · 0 of 20 pages · Every day"

@@ -1,11 +1,11 @@
 import test_tabs { BrowserTab, css, wait }
 import ../fixtures {
-  add_on_card, aiming_at, begin_editing, march, mark_at, open_on, open_on_friday, set_on_wall,
-  so_far, streaks_shown, three_habits, wall_row,
+  add_on_card, begin_editing, mark_at, open_on, open_on_friday, set_on_wall, so_far, streaks_shown,
+  three_habits, wall_row,
 }
 import ../rules/habits { Label }
 import ../rules/schedules { Change, Schedule }
-import ../rules/sketches { daily }
+import ../rules/sketches { daily, march, one_habit }
 
 with test_tabs
 
@@ -43,7 +43,7 @@ test "a habit with no days yet has a record too" {
 
 test "a raised target judges today's amount, and each target has its own row and total" {
   set_time_limit(120s)
-  tab = open_on(march(1), aiming_at("Read", 10, "pages"))
+  tab = open_on(march(1), one_habit("Read", daily(10, "pages")))
   for amount in ["10", "12", "9"] {
     add_on_card(tab, "Read", amount)
     wait(24h)
@@ -75,7 +75,7 @@ fn totals(tab: BrowserTab, name: Str) -> List<Text> {
 
 test "a large amount is one check mark, and a total has short days but not paused ones" {
   set_time_limit(120s)
-  var tracker = aiming_at("Swim", 40, "laps", rhythm: :weekly(3))
+  var tracker = one_habit("Swim", Schedule { ..daily(40, "laps"), rhythm: :weekly(3) })
   tracker.add_amount(1, march(1), 120, "laps", march(1))
   tracker.add_amount(1, march(3), 25, "laps", march(3))
   tab = open_on(march(6), tracker)

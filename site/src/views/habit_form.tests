@@ -1,10 +1,9 @@
 import json
 import test_tabs { BrowserTab, css, open_tab, role, wait }
 import ../fixtures {
-  begin_editing, fill_in_target, march, open_on, open_on_friday, streaks_shown, three_habits,
-  wall_row,
+  begin_editing, fill_in_target, open_on, open_on_friday, streaks_shown, three_habits, wall_row,
 }
-import ../rules/habits { Label }
+import ../rules/sketches { march, one_habit }
 import ../rules/tracker { Tracker }
 
 with test_tabs
@@ -99,9 +98,7 @@ test "a planned change outlasts a new name, and can be put off or taken back" {
 }
 
 test "a habit that has yet to start can be put off, and misses nothing meanwhile" {
-  var tracker = Tracker()
-  tracker.add_habit(Label { name: "Read" }, Schedule(:daily), march(2))
-  tab = open_on(march(1), tracker)
+  tab = open_on(march(1), one_habit("Read", Schedule(:daily), from: march(2)))
   begin_editing(tab, "Read")
   tab.type("Schedule applies from", "2027-03-05")
   tab.click("Save")
@@ -189,8 +186,7 @@ fn fill_in(tab: BrowserTab, field: Field, choice: Int) {
 test "two forms that are open at once save what they would have, one after the other" {
   set_time_limit(120s)
   (earlier, later) = (Field.all[each(0..4)], Field.all[each(0..4)])
-  var tracker = Tracker()
-  tracker.add_habit(Label { name: "Swim" }, Schedule(:weekly(3)), march(1))
+  var tracker = one_habit("Swim", Schedule(:weekly(3)))
   tabs = [open_on(march(1), tracker), open_tab("/")]
   for at, field in [earlier, later] {
     begin_editing(tabs[at], "Swim")

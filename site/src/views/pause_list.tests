@@ -1,7 +1,7 @@
 import test_tabs { BrowserTab, css, open_tab, role }
-import ../fixtures { begin_editing, march, open_on_friday, streaks_shown, three_habits, wall_row }
+import ../fixtures { begin_editing, open_on_friday, streaks_shown, three_habits, wall_row }
 import ../rules/pauses { Pause }
-import ../rules/sketches { daily }
+import ../rules/sketches { daily, march }
 
 with test_tabs
 

@@ -1,8 +1,9 @@
 import test_tabs { css, open_blank_tab, open_tab, wait }
-import ../fixtures { march, open_on_friday, three_habits }
+import ../fixtures { open_on_friday, three_habits }
 import ../rules/habits { Label }
 import ../rules/pauses { Pause }
 import ../rules/schedules { Schedule }
+import ../rules/sketches { march }
 
 with test_tabs
 

@@ -1,11 +1,9 @@
 import test_tabs { BoundingBox, css, open_blank_tab, wait }
-import ../fixtures {
-  aiming_at, march, open_on, open_on_friday, streaks_shown, three_habits, wall_row,
-}
+import ../fixtures { open_on, open_on_friday, streaks_shown, three_habits, wall_row }
 import ../rules/habits { Label }
 import ../rules/pauses { Pause }
 import ../rules/schedules { Schedule }
-import ../rules/sketches { daily }
+import ../rules/sketches { daily, march, one_habit }
 import ../rules/tracker { Tracker }
 
 with test_tabs
@@ -154,7 +152,7 @@ fn are_apart(a: BoundingBox, b: BoundingBox) -> Bool {
 
 test "on a phone, the line between weeks touches no schedule, label or score" {
   set_time_limit(120s)
-  var tracker = aiming_at("Read", 20, "pages")
+  var tracker = one_habit("Read", daily(20, "pages"))
   tracker.add_habit(Label { name: "Swim" }, Schedule(:weekly(3)), march(1))
   tracker.reschedule(2, daily(20, "lengths"), march(8), march(8))
   tracker.add_habit(Label { name: "Run" }, Schedule(:weekly(3)), march(1))
@@ -171,7 +169,7 @@ test "on a phone, the line between weeks touches no schedule, label or score" {
 test "labels that are close together are shortened, and don't touch" {
   set_time_limit(120s)
   (width, first, second) = each((1280, 3, 5), (1280, 9, 14), (720, 4, 5), (390, 3, 5), (390, 6, 9))
-  var tracker = aiming_at("Read", 10, "pages")
+  var tracker = one_habit("Read", daily(10, "pages"))
   tracker.reschedule(1, daily(15, "pages"), march(first), march(first))
   tracker.reschedule(1, daily(20, "pages"), march(second), march(first))
   tab = open_on(march(9), tracker)
