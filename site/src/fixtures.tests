@@ -26,6 +26,31 @@ pub fn three_habits() -> Tracker {
   tracker
 }
 
+// A save that can't be read.
+pub const cut_off = `{"habits":[`
+
+pub fn saved_text(tab: BrowserTab) -> Text? { tab.stored(:unsent, "habits") }
+
+pub fn saved_tracker(tab: BrowserTab) -> Tracker {
+  json.decode<Tracker>(saved_text(tab) else panic("nothing is saved"))
+}
+
+// Writes a text as another tab would. A tab that's frozen doesn't hear of it.
+pub fn store_from_elsewhere(tab: BrowserTab, text: Str, is_heard: Bool = true) {
+  tab.store(:unsent, "habits", text, is_heard: is_heard)
+}
+
+pub fn save_from_elsewhere(tab: BrowserTab, tracker: Tracker, is_heard: Bool = true) {
+  store_from_elsewhere(tab, json.encode(tracker), is_heard: is_heard)
+}
+
+// Another tab checks off a day of the habit with this id, while this one is frozen.
+pub fn check_unheard(tab: BrowserTab, id: Int, day: Day) {
+  var tracker = saved_tracker(tab)
+  tracker.check(id, day, day)
+  save_from_elsewhere(tab, tracker, is_heard: false)
+}
+
 pub fn open_on_friday(tracker: Tracker) -> BrowserTab { open_on(march(5), tracker) }
 
 // Opens the page on March 1 or a later day, with this tracker saved.
@@ -33,7 +58,7 @@ pub fn open_on(day: Day, tracker: Tracker) -> BrowserTab {
   tab = open_blank_tab()
   wait(24h * (day - march(1)))
   tab.visit("/")
-  tab.store(:unsent, "habits", json.encode(tracker))
+  save_from_elsewhere(tab, tracker)
   tab.reload()
   tab
 }
@@ -62,6 +87,14 @@ pub fn streaks_shown(tab: BrowserTab) -> List<Text> {
   List.filled_by(current.size, at => "{current[at]}/{best[at]}")
 }
 
+pub fn scores(tab: BrowserTab) -> List<Text> { tab.texts(css(".score")) }
+
+// Reads the first card's advice.
+pub fn card(tab: BrowserTab) -> Text { tab.texts(css(".advice"))[0] }
+
+// Reads the first card that has a target.
+pub fn so_far(tab: BrowserTab) -> Text { tab.texts(css(".so-far"))[0] }
+
 pub fn choose_start(tab: BrowserTab, day: Str) { tab.type("Weeks start on", day) }
 
 pub fn begin_editing(tab: BrowserTab, name: Str) {
@@ -84,17 +117,6 @@ pub fn set_on_wall(tab: BrowserTab, tile: Str, amount: Str) {
   tab.click(tile)
   tab.type("Set the day’s amount", amount)
   tab.click("Save")
-}
-
-// Reads the first card that has a target.
-pub fn so_far(tab: BrowserTab) -> Text { tab.texts(css(".so-far"))[0] }
-
-// Another tab checks off Swim on Friday, while this one is frozen and doesn't hear of it.
-pub fn swim_unheard(tab: BrowserTab) {
-  text = tab.stored(:unsent, "habits") else panic("nothing is saved")
-  var saved = json.decode<Tracker>(text)
-  saved.check(2, march(5), march(5))
-  tab.store(:unsent, "habits", json.encode(saved), is_heard: false)
 }
 
 pub fn choose_file(tab: BrowserTab, contents: [u8]) {

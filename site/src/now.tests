@@ -1,7 +1,9 @@
 // A page that was left open on Friday morning, on a device that then slept until Saturday.
 import json
 import test_tabs { BrowserTab, css, open_tab, wait }
-import ./fixtures { begin_editing, choose_start, so_far, three_habits, wall_row }
+import ./fixtures {
+  begin_editing, choose_start, save_from_elsewhere, saved_tracker, so_far, three_habits, wall_row,
+}
 import ./rules/pauses { Pause }
 import ./rules/schedules { Schedule }
 import ./rules/sketches { daily, march, one_habit }
@@ -18,7 +20,7 @@ FakeCalendar is Calendar {
 // It doesn't reload, since a fake can't answer a page that's on its way out.
 fn open_with(tracker: Tracker) -> BrowserTab {
   tab = open_tab("/")
-  tab.store(:unsent, "habits", json.encode(tracker))
+  save_from_elsewhere(tab, tracker)
   tab
 }
 
@@ -232,6 +234,5 @@ test "however the date moves under a form, a habit begins on the day chosen, or 
   }
 
   tab.click("Add habit")
-  saved = json.decode<Tracker>(tab.stored(:unsent, "habits") else panic("nothing is saved"))
-  expect saved.habits[0].timeline.start == march(first)
+  expect saved_tracker(tab).habits[0].timeline.start == march(first)
 }

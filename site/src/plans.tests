@@ -1,17 +1,13 @@
 // A habit's form that's open while its planned schedule or start changes, or comes.
-import json
 import test_tabs { BrowserTab, css, open_tab, role, wait }
-import ./fixtures { begin_editing, fill_in_target, open_on, streaks_shown }
+import ./fixtures { begin_editing, fill_in_target, open_on, saved_tracker, streaks_shown }
 import ./rules/schedules { Change, Schedule }
 import ./rules/sketches { march, one_habit }
 import ./rules/tracker { Opening, Tracker }
 
 with test_tabs
 
-fn saved_plan(tab: BrowserTab) -> Change {
-  text = tab.stored(:unsent, "habits") else panic("nothing is saved")
-  json.decode<Tracker>(text).habits[0].timeline.latest()
-}
+fn saved_plan(tab: BrowserTab) -> Change { saved_tracker(tab).habits[0].timeline.latest() }
 
 fn daily_from(day: Int) -> Change { Change { from: march(day), schedule: Schedule(:daily) } }
 

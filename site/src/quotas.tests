@@ -1,6 +1,6 @@
 // The figures that a week is planned by, as a weekly habit's card and the wall show them.
 import test_tabs { BrowserTab, css, role, wait }
-import ./fixtures { begin_editing, fill_in_target, open_on, streaks_shown, wall_row }
+import ./fixtures { begin_editing, card, fill_in_target, open_on, streaks_shown, wall_row }
 import ./rules/days { Day }
 import ./rules/pauses { Pause }
 import ./rules/schedules { Schedule }
@@ -8,8 +8,6 @@ import ./rules/sketches { march, one_habit }
 import ./rules/tracker { Tracker }
 
 with test_tabs
-
-fn card(tab: BrowserTab) -> Text { tab.texts(css(".advice"))[0] }
 
 fn met(tab: BrowserTab) -> List<Text> { tab.texts(css(".score.met")) }
 

@@ -1,7 +1,10 @@
 // What's open in one tab, while another puts a different habit in its habit's place.
 import json
 import test_tabs { BrowserTab, css, open_tab, role }
-import ./fixtures { begin_editing, choose_file, open_on, streaks_shown }
+import ./fixtures {
+  begin_editing, choose_file, cut_off, open_on, save_from_elsewhere, saved_text, saved_tracker,
+  store_from_elsewhere, streaks_shown,
+}
 import ./rules/example { example_tracker }
 import ./rules/habits { Label }
 import ./rules/pauses { Pause }
@@ -22,15 +25,12 @@ fn click_if_there(tab: BrowserTab, targets: [Text]) {
   }
 }
 
-// A tab in another browser stands in for one that this tab doesn't hear, since it's frozen.
-fn open_elsewhere(tracker: Tracker) -> BrowserTab {
+// A tab in another browser stands in for one that this tab doesn't hear, since it's frozen. A
+// test passes on what it has saved.
+fn open_in_other_browser(tracker: Tracker) -> BrowserTab {
   other = open_tab("/", browser: "other")
-  other.store(:unsent, "habits", json.encode(tracker))
+  save_from_elsewhere(other, tracker)
   other
-}
-
-fn pass_on(other: BrowserTab, tab: BrowserTab, is_heard: Bool = true) {
-  tab.store(:unsent, "habits", other.stored(:unsent, "habits"), is_heard: is_heard)
 }
 
 test "a form or a question about Swim leaves Piano alone, once a backup has put it in Swim's place" {
@@ -50,14 +50,14 @@ test "a form or a question about Swim leaves Piano alone, once a backup has put 
 
 test "a form for a habit whose adding was undone doesn't rename the next one" {
   tab = open_on(march(3), Tracker())
-  other = open_elsewhere(Tracker())
+  other = open_in_other_browser(Tracker())
   other.click("Start with Swim")
-  pass_on(other, tab)
+  save_from_elsewhere(tab, saved_tracker(other))
   begin_editing(tab, "Swim")
   tab.type("Name", "Pool")
   other.click("Undo the last change")
   other.click("Start with Stretch")
-  pass_on(other, tab, is_heard: false)
+  save_from_elsewhere(tab, saved_tracker(other), is_heard: false)
   tab.click("Save")
   expect tab.texts(css(".wall strong")) == ["Stretch"]
   expect tab.count(css("dialog")) == 0 and tab.has_text(css("body"), "nothing was changed")
@@ -99,16 +99,16 @@ test "each way of acting on a habit works if it's still there, and changes nothi
   if meanwhile == :heard_restore and way.leading_up.is_empty() { return }
   tab = open_on(march(5), stretch_and("Swim"))
   for target in way.leading_up { tab.click(target) }
-  other = open_elsewhere(stretch_and("Swim"))
+  other = open_in_other_browser(stretch_and("Swim"))
   if meanwhile == :nothing_is_replaced {
     other.click("Stretch today")
   } else {
     restore(other, stretch_and("Piano"))
   }
 
-  pass_on(other, tab, is_heard: meanwhile == :heard_restore)
+  save_from_elsewhere(tab, saved_tracker(other), is_heard: meanwhile == :heard_restore)
   click_if_there(tab, [way.last])
-  is_unchanged = tab.stored(:unsent, "habits") == other.stored(:unsent, "habits")
+  is_unchanged = saved_text(tab) == saved_text(other)
   expect is_unchanged == (meanwhile != :nothing_is_replaced)
 }
 
@@ -121,15 +121,15 @@ test "a new pause is refused if one of its habits has gone, and not if another h
   set_time_limit(120s)
   (is_for_swim, is_heard) = (each(true, false), each(true, false))
   tab = open_on(march(5), one_habit("Stretch", Schedule(:daily)))
-  other = open_elsewhere(one_habit("Stretch", Schedule(:daily)))
+  other = open_in_other_browser(one_habit("Stretch", Schedule(:daily)))
   for target in ["Plan a pause", "Only some"] { tab.click(target) }
   add_by_form(other, "Swim")
-  pass_on(other, tab)
+  save_from_elsewhere(tab, saved_tracker(other))
   pick_for_pause(tab, "Stretch")
   if is_for_swim { pick_for_pause(tab, "Swim") }
   other.click("Undo the last change")
   add_by_form(other, "Piano")
-  pass_on(other, tab, is_heard: is_heard)
+  save_from_elsewhere(tab, saved_tracker(other), is_heard: is_heard)
   tab.click("Save pause")
   expect tab.texts(css(".off strong")) == if is_for_swim { [] } else { ["Stretch"] }
   expect tab.has_text(css("body"), "nothing was changed") == is_for_swim
@@ -182,11 +182,11 @@ test "the question about clearing the example leaves a restored one alone" {
   example.check(1, march(5), march(5))
   tab = open_on(march(5), example)
   tab.click("Clear the example")
-  other = open_elsewhere(example)
+  other = open_in_other_browser(example)
   restore(other, example)
-  pass_on(other, tab, is_heard: each(true, false))
+  save_from_elsewhere(tab, saved_tracker(other), is_heard: each(true, false))
   click_if_there(tab, [each("Keep mine", "Clear the whole example")])
-  expect tab.stored(:unsent, "habits") == other.stored(:unsent, "habits")
+  expect saved_text(tab) == saved_text(other)
   expect tab.count(css("dialog")) == 0
 }
 
@@ -200,7 +200,7 @@ test "an amount that was typed on Swim's card isn't left on Piano's" {
 test "a form closes if the example takes the place of habits that can't be read" {
   tab = open_on(march(5), one_habit("Swim", Schedule(:daily)))
   begin_editing(tab, "Swim")
-  tab.store(:unsent, "habits", `{"habits":[`)
+  store_from_elsewhere(tab, cut_off)
   other = open_tab("/")
   for target in ["Discard them", "Discard"] { other.click(target) }
   expect tab.is_visible("Clear the example") and tab.count(css("dialog")) == 0

@@ -1,20 +1,28 @@
 // What the page does when there's no room to save.
-import json
 import test_tabs { BrowserTab, css, open_tab, role, wait }
-import ./fixtures { add_on_card, begin_editing, open_on, so_far, streaks_shown, wall_row }
+import ./fixtures {
+  add_on_card, begin_editing, check_unheard, cut_off, open_on, saved_tracker, so_far,
+  store_from_elsewhere, streaks_shown, wall_row,
+}
 import ./rules/schedules { Schedule }
 import ./rules/sketches { daily, march, one_habit }
-import ./rules/tracker { Tracker }
 
 with test_tabs
 
 fn this_week(tab: BrowserTab) -> Text { wall_row(tab, 1).replace("_______ ", "") }
 
 // The page either warns that something is unsaved, or says that everything is saved.
-fn is_warning(tab: BrowserTab) -> Bool {
+fn warns_of_unsaved(tab: BrowserTab) -> Bool {
   is_shown = tab.count(role(:alert), showing: "couldn't be saved") > 0
   expect is_shown != tab.has_text(css("footer"), "Your habits are saved")
   is_shown
+}
+
+// These tabs hear of the check mark only when they wake.
+fn check_while_hidden(tabs: [BrowserTab], day: Int) {
+  for tab in tabs { tab.hide() }
+  check_unheard(tabs[0], 1, march(day))
+  for tab in tabs { tab.show() }
 }
 
 test "after a failed save, later check marks are saved, along with another tab's" {
@@ -31,17 +39,17 @@ test "after a failed save, later check marks are saved, along with another tab's
 
 test "a warning that can't be dismissed offers a backup, until there's room for the next change" {
   tab = open_on(march(6), one_habit("Stretch", Schedule(:daily), done: [1]))
-  expect not is_warning(tab)
+  expect not warns_of_unsaved(tab)
   tab.set_storage_full(true)
   tab.click("Stretch, Mar 2: Missed")
   if tab.is_visible("Dismiss") { tab.click("Dismiss") }
   wait(1m)
-  expect is_warning(tab)
+  expect warns_of_unsaved(tab)
   tab.click(css("[role=alert] button"))
   expect tab.downloads()[0].text().contains("[{march(1)},{march(2)}]")
   tab.set_storage_full(false)
   tab.click("Stretch, Mar 4: Missed")
-  expect not is_warning(tab)
+  expect not warns_of_unsaved(tab)
 }
 
 test "an unsaved change that can't be kept stops showing, and is reported until that's dismissed" {
@@ -54,7 +62,7 @@ test "an unsaved change that can't be kept stops showing, and is reported until 
   wait(10m)
   expect first.texts(css(".wall strong")) == ["Stretch"] and this_week(first) == "xxx!!?>"
   expect first.has_text(css("body"), "changes that this one had no room for are lost")
-  expect is_warning(first) and first.is_disabled("Undo the last change")
+  expect warns_of_unsaved(first) and first.is_disabled("Undo the last change")
 }
 
 test "an unsaved amount gives way to another tab's for the same day, and then nothing is unsaved" {
@@ -62,10 +70,10 @@ test "an unsaved amount gives way to another tab's for the same day, and then no
   second = open_tab("/")
   first.set_storage_full(true)
   add_on_card(first, "Read", "5")
-  expect so_far(first) == "5 of 20 pages" and is_warning(first)
+  expect so_far(first) == "5 of 20 pages" and warns_of_unsaved(first)
   first.set_storage_full(false)
   add_on_card(second, "Read", "8")
-  expect so_far(first) == "8 of 20 pages" and not is_warning(first)
+  expect so_far(first) == "8 of 20 pages" and not warns_of_unsaved(first)
   expect first.has_text(css("body"), "are lost")
   first.click("Add 1 to Read")
   expect so_far(second) == "9 of 20 pages"
@@ -84,9 +92,9 @@ test "an unsaved clearing outlasts another tab's save, and an unsaved pause does
   first.set_storage_full(false)
   second.click("Stretch, Mar 5: Missed")
   expect this_week(first) == "!x!!x?>" and first.count(css(".pauses :is(li, summary)")) == 0
-  expect first.has_text(css("body"), "are lost") and is_warning(first)
+  expect first.has_text(css("body"), "are lost") and warns_of_unsaved(first)
   first.click("Stretch today")
-  expect not is_warning(first)
+  expect not warns_of_unsaved(first)
   expect this_week(second) == "!x!!xx>" and streaks_shown(second) == ["2/2"]
 }
 
@@ -95,7 +103,7 @@ test "a backup has both what's unsaved and what another tab has saved, and nothi
   tab.set_storage_full(true)
   tab.click("Stretch, Mar 2: Missed")
   tab.set_storage_full(false)
-  check_unheard([tab], 3)
+  check_while_hidden([tab], 3)
   tab.click("Get a backup")
   expect tab.downloads()[0].text().contains("[{march(1)},{march(3)},{march(2)}]")
   expect not tab.has_text(css("body"), "are lost")
@@ -103,7 +111,7 @@ test "a backup has both what's unsaved and what another tab has saved, and nothi
 
 test "a change is saved once discarding unreadable habits has made room" {
   tab = open_tab("/")
-  tab.store(:unsent, "habits", `{"habits":[`)
+  store_from_elsewhere(tab, cut_off)
   tab.set_storage_full(true)
   tab.click("Stretch today")
   for target in ["Discard them", "Discard"] { tab.click(target) }
@@ -118,11 +126,11 @@ test "unreadable habits that turn up while there's no room aren't saved over" {
   tab.set_storage_full(true)
   tab.click("Stretch, Mar 2: Missed")
   tab.set_storage_full(false)
-  tab.store(:unsent, "habits", `{"habits":[`, is_heard: each(true, false))
+  store_from_elsewhere(tab, cut_off, is_heard: each(true, false))
   tab.click("Stretch, Mar 3: Missed")
   tab.reload()
   tab.click("Download them")
-  expect this_week(tab) == "xxx!!?>" and tab.downloads()[0].text() == `{"habits":[`
+  expect this_week(tab) == "xxx!!?>" and tab.downloads()[0].text() == cut_off
 }
 
 test "the warning is in sight on a phone, wherever the page has scrolled to" {
@@ -152,10 +160,6 @@ fn showing(tab: BrowserTab) -> Sight {
   }
 }
 
-fn saved_tracker(tab: BrowserTab) -> Tracker {
-  json.decode<Tracker>(tab.stored(:unsent, "habits") else panic("nothing is saved"))
-}
-
 fn saved(tab: BrowserTab) -> Sight {
   habit = saved_tracker(tab).habits[0]
   Sight { name: habit.label.name, done: Set.of(habit.checks.keys().map(day => day - march(0))) }
@@ -174,15 +178,6 @@ fn act_in(tab: BrowserTab, act: Act, day: Int) {
   }
 }
 
-// A third tab checks off a day, and these two hear of it only when they wake.
-fn check_unheard(tabs: [BrowserTab], day: Int) {
-  var tracker = saved_tracker(tabs[0])
-  tracker.check(1, march(day), march(day))
-  for tab in tabs { tab.hide() }
-  tabs[0].store(:unsent, "habits", json.encode(tracker), is_heard: false)
-  for tab in tabs { tab.show() }
-}
-
 test "whatever two tabs do as room comes and goes, each shows what's saved or warns that it doesn't" (
   later: Steps,
 ) {
@@ -198,11 +193,14 @@ test "whatever two tabs do as room comes and goes, each shows what's saved or wa
       }
       :in_first(act) => act_in(tabs[0], act, day + 1)
       :in_second(act) => act_in(tabs[1], act, day + 1)
-      :check_unheard => if not is_full { check_unheard(tabs, day + 1) }
+      :check_unheard => if not is_full { check_while_hidden(tabs, day + 1) }
     }
 
     (now_showing, now_saved) = (tabs.map(showing), saved(tabs[0]))
-    for at, tab in tabs { expect is_warning(tab) == (now_showing[at] != now_saved) }
+    for at, tab in tabs {
+      expect warns_of_unsaved(tab) == (now_showing[at] != now_saved)
+    }
+
     if step is not :in_first(:undo | :reload) | :in_second(:undo | :reload) {
       // No check mark goes, whether it was saved or only showing, and each tab shows the saved
       // ones.

@@ -1,5 +1,6 @@
 import test_tabs { BrowserTab, css, open_tab, role, wait }
-import ./fixtures { begin_editing, open_on_friday, streaks_shown, swim_unheard, three_habits }
+import ./fixtures { begin_editing, check_unheard, open_on_friday, streaks_shown, three_habits }
+import ./rules/sketches { march }
 
 with test_tabs
 
@@ -52,7 +53,7 @@ test "Undo and Redo don't erase what another tab saved while this one was frozen
   tab.click("Stretch today")
   tab.click("Call home today")
   tab.click("Undo the last change")
-  swim_unheard(tab)
+  check_unheard(tab, 2, march(5))
   tab.click(each("Undo the last change", "Redo"))
   tab.reload()
   expect streaks_shown(tab) == ["5/6", "5/5", "1/1"]
@@ -61,7 +62,7 @@ test "Undo and Redo don't erase what another tab saved while this one was frozen
 test "a tab that was frozen catches up with the others when it's shown" {
   tab = open_on_friday(three_habits())
   tab.hide()
-  swim_unheard(tab)
+  check_unheard(tab, 2, march(5))
   tab.show()
   expect tab.is_checked("Swim today")
 }

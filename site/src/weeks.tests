@@ -2,8 +2,8 @@
 import json
 import test_tabs { BrowserTab, css, open_blank_tab, open_tab, wait }
 import ./fixtures {
-  begin_editing, choose_file, choose_start, open_on, open_on_friday, streaks_shown, swim_unheard,
-  three_habits, wall_row,
+  begin_editing, card, check_unheard, choose_file, choose_start, open_on, open_on_friday,
+  saved_text, scores, streaks_shown, three_habits, wall_row,
 }
 import ./rules/schedules { Schedule }
 import ./rules/sketches { march, one_habit }
@@ -32,10 +32,6 @@ fn add_quota(tab: BrowserTab, name: Str, quota: Int) {
 }
 
 fn chosen(tab: BrowserTab) -> Text { tab.value("Weeks start on") }
-
-fn card(tab: BrowserTab) -> Text { tab.texts(css(".advice"))[0] }
-
-fn scores(tab: BrowserTab) -> List<Text> { tab.texts(css(".score")) }
 
 fn listed_days(tab: BrowserTab) -> Text {
   tab.texts(css("dialog label:has([type=checkbox])")).join(" ")
@@ -125,7 +121,7 @@ test "a habit on set days keeps them, and one Undo brings back Monday" {
   tab.click("Cancel")
   tab.click(each("Undo", "Undo the last change"))
   expect chosen(tab) == "monday" and tab.is_disabled("Undo the last change")
-  expect tab.stored(:unsent, "habits") == json.encode(tracker)
+  expect saved_text(tab) == json.encode(tracker)
 }
 
 test "the wall's weeks and the year's columns begin on Sunday, and a phone still ends today" {
@@ -184,7 +180,7 @@ test "the choice stays when the example is cleared, either way" {
 
 test "choosing keeps what another tab saved while this one was frozen" {
   tab = open_on_friday(three_habits())
-  swim_unheard(tab)
+  check_unheard(tab, 2, march(5))
   choose_start(tab, "Sunday")
   tab.reload()
   expect chosen(tab) == "sunday" and streaks_shown(tab) == ["4/6", "5/5", "1/1"]

@@ -1,6 +1,5 @@
-import json
 import test_tabs { css, open_tab, wait }
-import ../fixtures { add_on_card, open_on, so_far, streaks_shown, wall_row }
+import ../fixtures { add_on_card, open_on, save_from_elsewhere, so_far, streaks_shown, wall_row }
 import ../rules/pauses { Pause }
 import ../rules/sketches { daily, march, one_habit }
 
@@ -78,7 +77,7 @@ test "a tab that was frozen builds on what another has saved" {
   var tracker = one_habit("Read", daily(20, "pages"))
   tab = open_on(march(1), tracker)
   tracker.set_amount(1, march(1), 25, "pages", march(1))
-  tab.store(:unsent, "habits", json.encode(tracker), is_heard: false)
+  save_from_elsewhere(tab, tracker, is_heard: false)
   (control, amount) = each(("Add 1 to Read", 26), ("Read today", 25))
   tab.click(control)
   expect so_far(tab) == "{amount} of 20 pages"
@@ -88,7 +87,7 @@ test "pages aren't logged as minutes, if another tab changed the unit unnoticed"
   var tracker = one_habit("Read", daily(20, "pages"))
   tab = open_on(march(1), tracker)
   tracker.reschedule(1, daily(30, "minutes"), march(1), march(1))
-  tab.store(:unsent, "habits", json.encode(tracker), is_heard: false)
+  save_from_elsewhere(tab, tracker, is_heard: false)
   add_on_card(tab, "Read", "12")
   expect tab.is_visible("That day’s target has changed, so nothing was logged.")
   expect so_far(tab) == "0 of 30 minutes"

@@ -1,8 +1,10 @@
 import json
 import test_tabs { BrowserTab, css, open_tab, role }
 import ../fixtures {
-  choose_file, open_on_friday, streaks_shown, swim_unheard, three_habits, wall_row,
+  check_unheard, choose_file, cut_off, open_on_friday, saved_text, store_from_elsewhere,
+  streaks_shown, three_habits, wall_row,
 }
+import ../rules/sketches { march }
 
 with test_tabs
 
@@ -32,24 +34,24 @@ test "a file that isn't a backup changes nothing" {
 
 test "saved habits that can't be read are reported" {
   tab = open_on_friday(three_habits())
-  tab.store(:unsent, "habits", `{"habits":[`)
+  store_from_elsewhere(tab, cut_off)
   tab.reload()
   expect tab.has_text(role(:alert), "couldn’t be read")
 }
 
 test "a backup has what another tab saved while this one was frozen" {
   tab = open_on_friday(three_habits())
-  swim_unheard(tab)
+  check_unheard(tab, 2, march(5))
   tab.click("Download a backup")
-  expect tab.downloads()[0].text() == tab.stored(:unsent, "habits")
+  expect tab.downloads()[0].text() == saved_text(tab)
 }
 
 test "a backup of habits that can't be read isn't the example" {
   tab = open_on_friday(three_habits())
-  tab.store(:unsent, "habits", `{"habits":[`)
+  store_from_elsewhere(tab, cut_off)
   tab.reload()
   tab.click("Download a backup")
-  expect tab.downloads()[0].text() == `{"habits":[`
+  expect tab.downloads()[0].text() == cut_off
 }
 
 test "a backup is just what's saved, whether or not the page can read it or has heard of it" {
@@ -62,14 +64,14 @@ test "a backup is just what's saved, whether or not the page can read it or has 
   ][each(0..4)]
 
   tab = open_tab("/")
-  tab.store(:unsent, "habits", text, is_heard: each(true, false))
+  store_from_elsewhere(tab, text, is_heard: each(true, false))
   tab.click("Download a backup")
   expect tab.downloads()[0].text() == text
 }
 
 test "a backup also has the changes that there was no room to save" {
   tab = open_on_friday(three_habits())
-  if each(true, false) { tab.store(:unsent, "habits", `{"habits":[`) }
+  if each(true, false) { store_from_elsewhere(tab, cut_off) }
   tab.set_storage_full(true)
   tab.click("New habit")
   tab.type("Name", "Floss")
@@ -84,7 +86,7 @@ test "a save or a backup from before there were amounts opens as it did" {
     + `"checks":[20871,20873,20874,20878],"is_example":false}],"pauses":[],"next_id":2}`
   tab = open_tab("/")
   if each(true, false) {
-    tab.store(:unsent, "habits", older)
+    store_from_elsewhere(tab, older)
     tab.reload()
   } else {
     choose_file(tab, older)

@@ -1,7 +1,7 @@
 import test_tabs { BrowserTab, css, open_tab, wait }
 import ../fixtures {
-  add_on_card, begin_editing, fill_in_target, open_on, open_on_friday, so_far, streaks_shown,
-  swim_unheard, wall_row,
+  add_on_card, begin_editing, check_unheard, fill_in_target, open_on, open_on_friday, saved_text,
+  scores, so_far, streaks_shown, wall_row,
 }
 import ../rules/example { example_tracker }
 import ../rules/sketches { march }
@@ -37,18 +37,18 @@ test "clearing the example asks first about my check marks" {
 test "canceling changes nothing, and one Undo takes back either way of clearing" {
   set_time_limit(120s)
   tab = use_for_three_days()
-  saved = tab.stored(:unsent, "habits")
+  saved = saved_text(tab)
   tab.click("Clear the example")
   tab.click("Cancel")
-  expect question(tab) is none and tab.stored(:unsent, "habits") == saved
+  expect question(tab) is none and saved_text(tab) == saved
   tab.click("Clear the example")
   tab.click("Clear the whole example")
   expect question(tab) is none and tab.is_visible("What would you like to keep up?")
   tab.click("Undo")
-  expect tab.stored(:unsent, "habits") == saved
+  expect saved_text(tab) == saved
   clear_keeping_mine(tab)
   tab.click("Undo the last change")
-  expect tab.stored(:unsent, "habits") == saved
+  expect saved_text(tab) == saved
 }
 
 test "filling in the made-up history is only play, so clearing asks nothing" {
@@ -60,7 +60,7 @@ test "filling in the made-up history is only play, so clearing asks nothing" {
 
 test "clearing asks about a check mark that another tab made while this one was frozen" {
   tab = open_on_friday(example_tracker(march(5)))
-  swim_unheard(tab)
+  check_unheard(tab, 2, march(5))
   tab.click("Clear the example")
   expect question(tab) == "You’ve used Swim, with 1 check mark of your own."
 }
@@ -69,7 +69,7 @@ test "clearing it all asks again if there's a check mark that the question left 
   tab = open_on_friday(example_tracker(march(5)))
   tab.click("Stretch today")
   tab.click("Clear the example")
-  swim_unheard(tab)
+  check_unheard(tab, 2, march(5))
   tab.click("Clear the whole example")
   expect tab.is_visible("The example has just changed in another tab, so nothing was cleared.")
   expect question(tab) == "You’ve used Stretch and Swim, with 2 check marks of your own."
@@ -94,7 +94,7 @@ test "a habit that I keep begins at my first check mark, with nothing that was m
       == ["Stretch", "Every day", "Swim", "3 times a week"]
     expect wall_row(tab, 1) == "_______ _______ _______ xxx>>>>"
     expect wall_row(tab, 2) == "_______ _______ _______ _x.>>>>"
-    expect streaks_shown(tab) == ["3/3", "1/1"] and tab.texts(css(".score")) == ["1 of 3"]
+    expect streaks_shown(tab) == ["3/3", "1/1"] and scores(tab) == ["1 of 3"]
     expect tab.is_visible("2 needed with 5 days left. Can wait until Saturday")
     expect tab.count(css(".pauses :is(li, summary)")) == 0
       and not tab.is_visible("Clear the example")
@@ -115,7 +115,7 @@ test "keeping mine keeps a check mark that the question left out" {
   tab = open_on_friday(example_tracker(march(5)))
   tab.click("Stretch today")
   tab.click("Clear the example")
-  swim_unheard(tab)
+  check_unheard(tab, 2, march(5))
   tab.click("Keep mine")
   expect tab.is_checked("Stretch today") and tab.is_checked("Swim today")
 }

@@ -1,7 +1,7 @@
 import test_tabs { BrowserTab, css, wait }
 import ../fixtures {
-  add_on_card, begin_editing, mark_at, open_on, open_on_friday, set_on_wall, so_far, streaks_shown,
-  three_habits, wall_row,
+  add_on_card, begin_editing, mark_at, open_on, open_on_friday, scores, set_on_wall, so_far,
+  streaks_shown, three_habits, wall_row,
 }
 import ../rules/habits { Label }
 import ../rules/schedules { Change, Schedule }
@@ -79,14 +79,14 @@ test "a large amount is one check mark, and a total has short days but not pause
   tracker.add_amount(1, march(1), 120, "laps", march(1))
   tracker.add_amount(1, march(3), 25, "laps", march(3))
   tab = open_on(march(6), tracker)
-  expect wall_row(tab, 1).ends_with(" x....?>") and tab.texts(css(".score")) == ["1 of 3"]
+  expect wall_row(tab, 1).ends_with(" x....?>") and scores(tab) == ["1 of 3"]
   expect tab.texts(css(".must .advice")) == ["2 needed with 2 days left"]
   expect totals(tab, "Swim") == ["145 laps"]
 
   tab.click("Plan a pause")
   for field in ["First day", "Last day"] { tab.type(field, "2027-03-03") }
   tab.click("Save pause")
-  expect tab.texts(css(".score")) == ["1 of 2"] and totals(tab, "Swim") == ["120 laps"]
+  expect scores(tab) == ["1 of 2"] and totals(tab, "Swim") == ["120 laps"]
   expect tab.texts(css(".advice"))
     == ["1 needed with 2 days left, allowing for a pause. Can wait until tomorrow"]
   expect tab.attribute("Swim, Mar 3: Paused", "data-tip")

@@ -1,7 +1,7 @@
-import json
 import test_tabs { BrowserTab, css, open_tab, role, wait }
 import ../fixtures {
-  begin_editing, fill_in_target, open_on, open_on_friday, streaks_shown, three_habits, wall_row,
+  begin_editing, fill_in_target, open_on, open_on_friday, save_from_elsewhere, saved_text,
+  streaks_shown, three_habits, wall_row,
 }
 import ../rules/sketches { march, one_habit }
 import ../rules/tracker { Tracker }
@@ -194,9 +194,9 @@ test "two forms that are open at once save what they would have, one after the o
   }
 
   for tab in tabs { tab.click("Save") }
-  at_once = tabs[0].stored(:unsent, "habits")
+  at_once = saved_text(tabs[0])
 
-  tabs[0].store(:unsent, "habits", json.encode(tracker))
+  save_from_elsewhere(tabs[0], tracker)
   for at, field in [earlier, later] {
     tabs[0].click(css("#habit-1 .name"))
     tabs[0].click("Edit")
@@ -204,7 +204,7 @@ test "two forms that are open at once save what they would have, one after the o
     tabs[0].click("Save")
   }
 
-  expect at_once == tabs[0].stored(:unsent, "habits")
+  expect at_once == saved_text(tabs[0])
 }
 
 test "a habit that's saved just after midnight begins that day, unless another was chosen" {
@@ -258,13 +258,13 @@ test "a target that breaks the rules is refused with a reason" {
 test "a target that's refused leaves the form open, and saves nothing else from it" {
   tab = open_on_friday(three_habits())
   tab.click("Stretch today")
-  saved = tab.stored(:unsent, "habits")
+  saved = saved_text(tab)
   begin_editing(tab, "Stretch")
   tab.type("Name", "Yoga")
   fill_in_target(tab, "10", "minutes")
   tab.click("Save")
   expect tab.has_text(role(:alert), "The first day that would work is March 6, 2027.")
-  expect tab.value("Name") == "Yoga" and tab.stored(:unsent, "habits") == saved
+  expect tab.value("Name") == "Yoga" and saved_text(tab) == saved
   expect tab.texts(css("#habit-1 strong")) == ["Stretch"]
 }
 

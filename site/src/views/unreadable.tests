@@ -1,12 +1,10 @@
 import json
 import test_tabs { BrowserTab, css, open_tab, wait }
-import ../fixtures { choose_file, streaks_shown, three_habits }
+import ../fixtures { choose_file, cut_off, store_from_elsewhere, streaks_shown, three_habits }
 
 with test_tabs
 
-const cut_off = `{"habits":[`
-
-fn is_warning(tab: BrowserTab) -> Bool { tab.has_text(css("main"), "couldn’t be read") }
+fn warns_of_unreadable(tab: BrowserTab) -> Bool { tab.has_text(css("main"), "couldn’t be read") }
 
 // Returns the text of each file that the button downloads.
 fn download(tab: BrowserTab) -> List<Text> {
@@ -22,15 +20,15 @@ fn discard(tab: BrowserTab) {
 
 test "habits that can't be read outlast a check mark and a reload, until they're discarded" {
   tab = open_tab("/")
-  tab.store(:unsent, "habits", cut_off)
+  store_from_elsewhere(tab, cut_off)
   tab.reload()
   tab.click("Stretch today")
   tab.reload()
-  expect is_warning(tab)
+  expect warns_of_unreadable(tab)
   expect download(tab) == [cut_off]
   discard(tab)
   tab.reload()
-  expect not is_warning(tab) and tab.is_checked("Stretch today")
+  expect not warns_of_unreadable(tab) and tab.is_checked("Stretch today")
 }
 
 type Step = check | undo | restore | clear | check_with_no_room | check_elsewhere | decline
@@ -57,41 +55,41 @@ test "whatever is done short of discarding, each unreadable text can be download
   set_time_limit(120s)
   texts: List<Text> = [cut_off, " Crème brûlée 🍮\r\n"]
   tab = open_tab("/")
-  tab.store(:unsent, "habits", texts[0])
+  store_from_elsewhere(tab, texts[0])
   tab.click("Stretch today")
-  tab.store(:unsent, "habits", texts[1])
+  store_from_elsewhere(tab, texts[1])
   take_step(tab, Step.all[each(0..Step.all.size)])
-  expect is_warning(tab) and download(tab) == texts
+  expect warns_of_unreadable(tab) and download(tab) == texts
   tab.reload()
   expect download(tab) == texts
   discard(tab)
   tab.reload()
-  expect not is_warning(tab)
+  expect not warns_of_unreadable(tab)
 }
 
 test "they can be discarded before any change, and the next one doesn't bring them back" {
   tab = open_tab("/")
-  tab.store(:unsent, "habits", each(cut_off, ""))
+  store_from_elsewhere(tab, each(cut_off, ""))
   discard(tab)
-  expect not is_warning(tab)
+  expect not warns_of_unreadable(tab)
   tab.click("Stretch today")
   tab.reload()
-  expect not is_warning(tab) and tab.is_checked("Stretch today")
+  expect not warns_of_unreadable(tab) and tab.is_checked("Stretch today")
 }
 
 test "each tab warns of them, even one that hadn't heard, until any tab discards them" {
   first = open_tab("/")
-  first.store(:unsent, "habits", cut_off, is_heard: false)
+  store_from_elsewhere(first, cut_off, is_heard: false)
   first.click("Stretch today")
-  expect is_warning(first)
+  expect warns_of_unreadable(first)
   discard(open_tab("/"))
-  expect not is_warning(first)
+  expect not warns_of_unreadable(first)
 }
 
 test "discarding spares what was saved while the question was open" {
   (is_mended, is_heard) = (each(true, false), each(true, false))
   tab = open_tab("/")
-  tab.store(:unsent, "habits", cut_off)
+  store_from_elsewhere(tab, cut_off)
   if each(true, false) {
     take_step(tab, :check_with_no_room)
     tab.set_storage_full(false)
@@ -99,12 +97,12 @@ test "discarding spares what was saved while the question was open" {
 
   tab.click("Discard them")
   text = if is_mended { json.encode(three_habits()) } else { "other" }
-  tab.store(:unsent, "habits", text, is_heard: is_heard)
+  store_from_elsewhere(tab, text, is_heard: is_heard)
   tab.click("Discard")
-  expect is_warning(tab) == not is_mended
+  expect warns_of_unreadable(tab) == not is_mended
   tab.reload()
   if is_mended {
-    expect not is_warning(tab) and streaks_shown(tab).size == 3
+    expect not warns_of_unreadable(tab) and streaks_shown(tab).size == 3
   } else {
     expect download(tab) == ["other"]
   }
@@ -112,11 +110,11 @@ test "discarding spares what was saved while the question was open" {
 
 test "discarding keeps the changes that there was no room to save" {
   tab = open_tab("/")
-  tab.store(:unsent, "habits", cut_off)
+  store_from_elsewhere(tab, cut_off)
   take_step(tab, :check_with_no_room)
   discard(tab)
   wait(1s)
-  expect not is_warning(tab) and tab.is_checked("Stretch today")
+  expect not warns_of_unreadable(tab) and tab.is_checked("Stretch today")
 }
 
 test "none is lost if it happens many times" {
@@ -124,7 +122,7 @@ test "none is lost if it happens many times" {
   texts = List.filled_by(12, at => "text {at}")
   tab = open_tab("/")
   for text in texts {
-    tab.store(:unsent, "habits", text)
+    store_from_elsewhere(tab, text)
     tab.click("Stretch today")
   }
 

@@ -1,5 +1,5 @@
 import test_tabs { BoundingBox, css, open_blank_tab, wait }
-import ../fixtures { open_on, open_on_friday, streaks_shown, three_habits, wall_row }
+import ../fixtures { open_on, open_on_friday, scores, streaks_shown, three_habits, wall_row }
 import ../rules/habits { Label }
 import ../rules/pauses { Pause }
 import ../rules/schedules { Schedule }
@@ -15,7 +15,7 @@ test "the wall shows each day's verdict, each week's score and the streaks" {
   expect wall_row(tab, 1) == "_______ _______ xxxxxx! xxxx?>>"
   expect wall_row(tab, 2) == "_______ _______ x.x..x. .x...>>"
   expect wall_row(tab, 3) == "_______ _______ ......x .....>>"
-  expect tab.texts(css(".score")) == ["3 of 3", "1 of 3"]
+  expect scores(tab) == ["3 of 3", "1 of 3"]
   expect tab.texts(css(".score.met")) == ["3 of 3"]
   expect streaks_shown(tab) == ["4/6", "4/4", "1/1"]
   expect [1, 2, 3].map(id => tab.count(css("#habit-{id} .in-streak"))) == [11, 12, 6]
@@ -62,7 +62,7 @@ test "a streak runs through a pause, whose check marks aren't counted" {
   tab = open_on_friday(tracker)
   expect wall_row(tab, 1) == "_______ _______ xxxx~~~ xxxx?>>"
   expect streaks_shown(tab) == ["8/8", "3/3", "0/0"]
-  expect tab.texts(css(".score")) == ["2 done, none needed", "1 of 3"]
+  expect scores(tab) == ["2 done, none needed", "1 of 3"]
   expect tab.attribute("Swim, Feb 27: Paused", "data-tip")
     == "Sat, Feb 27 · Paused · Away, so this check mark isn’t counted"
   expect tab.attribute("Swim, Feb 27: Paused", "aria-pressed") == "true"
@@ -73,12 +73,12 @@ test "a phone shows seven days at a time, and a streak carries in from the weeks
   tab = open_on_friday(three_habits())
   tab.resize(390, 800)
   expect wall_row(tab, 2) == "x. .x..." and tab.count(css("#habit-2 .in-streak")) == 7
-  expect tab.texts(css(".score")) == ["3 of 3", "1 of 3"]
+  expect scores(tab) == ["3 of 3", "1 of 3"]
   tab.click("Earlier")
   expect wall_row(tab, 2) == "__ x.x.."
   tab.click("This week")
   tab.click("Later")
-  expect tab.texts(css(".range")) == ["Mar 6 – Mar 12"] and tab.texts(css(".score")) == ["1 of 3"]
+  expect tab.texts(css(".range")) == ["Mar 6 – Mar 12"] and scores(tab) == ["1 of 3"]
 }
 
 test "a phone opens on today and the six days before, with the example's miss" {
@@ -118,7 +118,7 @@ test "each week is scored by its own quota, up to Sunday, and not by one that's 
   tracker.reschedule(2, Schedule(:weekly(2)), march(1), march(1))
   tracker.reschedule(2, Schedule(:weekly(5)), march(7), march(5))
   tab = open_on_friday(tracker)
-  expect tab.texts(css(".score")) == ["4 of 3", "1 of 2"]
+  expect scores(tab) == ["4 of 3", "1 of 2"]
   expect tab.texts(css(".score.met")) == ["4 of 3"]
   expect tab.texts(css("#habit-2 .name small")) == ["Twice a week"]
 }
