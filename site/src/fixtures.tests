@@ -123,3 +123,10 @@ pub fn choose_file(tab: BrowserTab, contents: [u8]) {
   tab.add_file("backup.json", "application/json", contents)
   tab.type(css("input[type=file]"), "backup.json")
 }
+
+pub fn restore(tab: BrowserTab, backup: Tracker) {
+  choose_file(tab, json.encode(backup).bytes)
+  tab.click("Restore")
+}
+
+pub fn warns_of_unreadable(tab: BrowserTab) -> Bool { tab.has_text(css("main"), "couldn’t be read") }

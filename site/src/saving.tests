@@ -1,11 +1,13 @@
 // What the page does when there's no room to save.
 import test_tabs { BrowserTab, css, open_tab, role, wait }
 import ./fixtures {
-  add_on_card, begin_editing, check_unheard, cut_off, open_on, saved_tracker, so_far,
-  store_from_elsewhere, streaks_shown, wall_row,
+  add_on_card, begin_editing, check_unheard, cut_off, open_on, open_on_friday, restore,
+  saved_tracker, so_far, store_from_elsewhere, streaks_shown, three_habits, wall_row,
+  warns_of_unreadable,
 }
 import ./rules/schedules { Schedule }
 import ./rules/sketches { daily, march, one_habit }
+import ./rules/tracker { Tracker }
 
 with test_tabs
 
@@ -23,6 +25,21 @@ fn check_while_hidden(tabs: [BrowserTab], day: Int) {
   for tab in tabs { tab.hide() }
   check_unheard(tabs[0], 1, march(day))
   for tab in tabs { tab.show() }
+}
+
+test "changes that there was no room to save are kept, and can be undone" {
+  tab = open_on_friday(three_habits())
+  tab.set_storage_full(true)
+  tab.click("Stretch today")
+  tab.click("Swim today")
+  expect tab.has_text(role(:alert), "couldn't be saved")
+  tab.hide()
+  tab.show()
+  tab.click("Undo the last change")
+  tab.set_storage_full(false)
+  tab.click("Call home today")
+  tab.reload()
+  expect streaks_shown(tab) == ["5/6", "4/4", "2/2"]
 }
 
 test "after a failed save, later check marks are saved, along with another tab's" {
@@ -98,6 +115,36 @@ test "an unsaved clearing outlasts another tab's save, and an unsaved pause does
   expect this_week(second) == "!x!!xx>" and streaks_shown(second) == ["2/2"]
 }
 
+test "an unsaved habit's form and check mark don't pass to one that another tab adds" {
+  tab = open_on(march(5), Tracker())
+  tab.set_storage_full(true)
+  for target in ["Start with Swim", "Swim today"] { tab.click(target) }
+  begin_editing(tab, "Swim")
+  tab.set_storage_full(false)
+  open_tab("/").click("Start with Stretch")
+  expect tab.count(css("dialog")) == 0 and not tab.is_checked("Stretch today")
+}
+
+test "an unsaved check mark doesn't pass to a habit that another tab restores" {
+  tab = open_on(march(5), one_habit("Swim", Schedule(:daily)))
+  tab.set_storage_full(true)
+  tab.click("Swim today")
+  tab.set_storage_full(false)
+  restore(open_tab("/"), one_habit("Piano", Schedule(:daily)))
+  expect not tab.is_checked("Piano today") and tab.has_text(css("body"), "are lost")
+}
+
+test "a backup also has the changes that there was no room to save" {
+  tab = open_on_friday(three_habits())
+  if each(true, false) { store_from_elsewhere(tab, cut_off) }
+  tab.set_storage_full(true)
+  tab.click("New habit")
+  tab.type("Name", "Floss")
+  tab.click("Add habit")
+  tab.click("Download a backup")
+  expect tab.downloads()[0].text().contains("Floss")
+}
+
 test "a backup has both what's unsaved and what another tab has saved, and nothing is lost" {
   tab = open_on(march(6), one_habit("Stretch", Schedule(:daily), done: [1]))
   tab.set_storage_full(true)
@@ -107,6 +154,15 @@ test "a backup has both what's unsaved and what another tab has saved, and nothi
   tab.click("Get a backup")
   expect tab.downloads()[0].text().contains("[{march(1)},{march(3)},{march(2)}]")
   expect not tab.has_text(css("body"), "are lost")
+}
+
+test "discarding unreadable habits keeps the changes that there was no room to save" {
+  tab = open_tab("/")
+  store_from_elsewhere(tab, cut_off)
+  tab.set_storage_full(true)
+  for target in ["Stretch today", "Discard them", "Discard"] { tab.click(target) }
+  wait(1s)
+  expect not warns_of_unreadable(tab) and tab.is_checked("Stretch today")
 }
 
 test "a change is saved once discarding unreadable habits has made room" {

@@ -1,4 +1,4 @@
-import test_tabs { BrowserTab, css, open_tab, role, wait }
+import test_tabs { BrowserTab, css, open_tab, wait }
 import ./fixtures { begin_editing, check_unheard, open_on_friday, streaks_shown, three_habits }
 import ./rules/sketches { march }
 
@@ -65,21 +65,6 @@ test "a tab that was frozen catches up with the others when it's shown" {
   check_unheard(tab, 2, march(5))
   tab.show()
   expect tab.is_checked("Swim today")
-}
-
-test "changes that there was no room to save are kept, and can be undone" {
-  tab = open_on_friday(three_habits())
-  tab.set_storage_full(true)
-  tab.click("Stretch today")
-  tab.click("Swim today")
-  expect tab.has_text(role(:alert), "couldn't be saved")
-  tab.hide()
-  tab.show()
-  tab.click("Undo the last change")
-  tab.set_storage_full(false)
-  tab.click("Call home today")
-  tab.reload()
-  expect streaks_shown(tab) == ["5/6", "4/4", "2/2"]
 }
 
 test "yesterday's change of schedule can't be undone" {

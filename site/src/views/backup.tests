@@ -69,17 +69,6 @@ test "a backup is just what's saved, whether or not the page can read it or has 
   expect tab.downloads()[0].text() == text
 }
 
-test "a backup also has the changes that there was no room to save" {
-  tab = open_on_friday(three_habits())
-  if each(true, false) { store_from_elsewhere(tab, cut_off) }
-  tab.set_storage_full(true)
-  tab.click("New habit")
-  tab.type("Name", "Floss")
-  tab.click("Add habit")
-  tab.click("Download a backup")
-  expect tab.downloads()[0].text().contains("Floss")
-}
-
 test "a save or a backup from before there were amounts opens as it did" {
   older = `{"habits":[{"id":1,"label":{"name":"Swim","symbol":"swim","color":"blue"},`
     + `"timeline":{"start":20871,"first":"daily","changes":[{"from":20875,"schedule":{"weekly":3}}]},`

@@ -1,10 +1,10 @@
 import json
 import test_tabs { BrowserTab, css, open_tab, wait }
-import ../fixtures { choose_file, cut_off, store_from_elsewhere, streaks_shown, three_habits }
+import ../fixtures {
+  cut_off, restore, store_from_elsewhere, streaks_shown, three_habits, warns_of_unreadable,
+}
 
 with test_tabs
-
-fn warns_of_unreadable(tab: BrowserTab) -> Bool { tab.has_text(css("main"), "couldn’t be read") }
 
 // Returns the text of each file that the button downloads.
 fn download(tab: BrowserTab) -> List<Text> {
@@ -37,10 +37,7 @@ fn take_step(tab: BrowserTab, step: Step) {
   match step {
     :check => tab.click("Stretch today")
     :undo => for target in ["Stretch today", "Undo the last change"] { tab.click(target) }
-    :restore => {
-      choose_file(tab, json.encode(three_habits()).bytes)
-      tab.click("Restore")
-    }
+    :restore => restore(tab, three_habits())
     :clear => for target in ["Clear the example", "Clear the whole example"] { tab.click(target) }
     :check_with_no_room => {
       tab.set_storage_full(true)
@@ -106,15 +103,6 @@ test "discarding spares what was saved while the question was open" {
   } else {
     expect download(tab) == ["other"]
   }
-}
-
-test "discarding keeps the changes that there was no room to save" {
-  tab = open_tab("/")
-  store_from_elsewhere(tab, cut_off)
-  take_step(tab, :check_with_no_room)
-  discard(tab)
-  wait(1s)
-  expect not warns_of_unreadable(tab) and tab.is_checked("Stretch today")
 }
 
 test "none is lost if it happens many times" {

@@ -1,23 +1,18 @@
-// What's open in one tab, while another puts a different habit in its habit's place.
-import json
+// A form, a question or a button that's left open in one tab, while another deletes its habit or
+// puts a different one in its place.
 import test_tabs { BrowserTab, css, open_tab, role }
-import ./fixtures {
-  begin_editing, choose_file, cut_off, open_on, save_from_elsewhere, saved_text, saved_tracker,
-  store_from_elsewhere, streaks_shown,
+import ../fixtures {
+  begin_editing, choose_file, cut_off, open_on, restore, save_from_elsewhere, saved_text,
+  saved_tracker, store_from_elsewhere, streaks_shown,
 }
-import ./rules/example { example_tracker }
-import ./rules/habits { Label }
-import ./rules/pauses { Pause }
-import ./rules/schedules { Schedule }
-import ./rules/sketches { daily, march, one_habit }
-import ./rules/tracker { Tracker }
+import ../rules/example { example_tracker }
+import ../rules/habits { Label }
+import ../rules/pauses { Pause }
+import ../rules/schedules { Schedule }
+import ../rules/sketches { daily, march, one_habit }
+import ../rules/tracker { Tracker }
 
 with test_tabs
-
-fn restore(tab: BrowserTab, backup: Tracker) {
-  choose_file(tab, json.encode(backup).bytes)
-  tab.click("Restore")
-}
 
 fn click_if_there(tab: BrowserTab, targets: [Text]) {
   for target in targets {
@@ -204,23 +199,4 @@ test "a form closes if the example takes the place of habits that can't be read"
   other = open_tab("/")
   for target in ["Discard them", "Discard"] { other.click(target) }
   expect tab.is_visible("Clear the example") and tab.count(css("dialog")) == 0
-}
-
-test "an unsaved habit's form and check mark don't pass to one that another tab adds" {
-  tab = open_on(march(5), Tracker())
-  tab.set_storage_full(true)
-  for target in ["Start with Swim", "Swim today"] { tab.click(target) }
-  begin_editing(tab, "Swim")
-  tab.set_storage_full(false)
-  open_tab("/").click("Start with Stretch")
-  expect tab.count(css("dialog")) == 0 and not tab.is_checked("Stretch today")
-}
-
-test "an unsaved check mark doesn't pass to a habit that another tab restores" {
-  tab = open_on(march(5), one_habit("Swim", Schedule(:daily)))
-  tab.set_storage_full(true)
-  tab.click("Swim today")
-  tab.set_storage_full(false)
-  restore(open_tab("/"), one_habit("Piano", Schedule(:daily)))
-  expect not tab.is_checked("Piano today") and tab.has_text(css("body"), "are lost")
 }

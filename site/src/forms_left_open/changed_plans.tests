@@ -1,9 +1,9 @@
-// A habit's form that's open while its planned schedule or start changes, or comes.
+// A habit's form that's left open while its planned schedule or start changes, or comes.
 import test_tabs { BrowserTab, css, open_tab, role, wait }
-import ./fixtures { begin_editing, fill_in_target, open_on, saved_tracker, streaks_shown }
-import ./rules/schedules { Change, Schedule }
-import ./rules/sketches { march, one_habit }
-import ./rules/tracker { Opening, Tracker }
+import ../fixtures { begin_editing, fill_in_target, open_on, saved_tracker, streaks_shown }
+import ../rules/schedules { Change, Schedule }
+import ../rules/sketches { march, one_habit }
+import ../rules/tracker { Opening, Tracker }
 
 with test_tabs
 
