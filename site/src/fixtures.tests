@@ -129,4 +129,6 @@ pub fn restore(tab: BrowserTab, backup: Tracker) {
   tab.click("Restore")
 }
 
-pub fn warns_of_unreadable(tab: BrowserTab) -> Bool { tab.has_text(css("main"), "couldn’t be read") }
+pub fn warns_of_unreadable(tab: BrowserTab) -> Bool {
+  tab.has_text(css("main"), "couldn’t be read")
+}

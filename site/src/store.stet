@@ -31,11 +31,26 @@ live slot = storage.slot(
   on.outside_change: forget_history(),
 )
 
-// After a save has failed, the slot stops reading what other tabs save. So until one works, this
-// stands in for it. `showing` is `base` with the changes that there was no room for.
-data Held { base: Tracker, showing: Tracker, is_saved: Bool }
+// What this tab has of the habits, and how that stands to what's in storage.
+data State {
+  base: Tracker,        // This was last read or saved.
+  showing: Tracker,     // This is `base` with any changes that there was no room to save.
+  is_saved: Bool,       // A reload would lose nothing.
+  is_unreadable: Bool,  // Storage has a text that can't be read.
+  is_default: Bool,     // The example is showing, since no habits have been read or changed.
+}
 
-var held: Held? = none
+// After a save has failed, the slot stops reading what other tabs save. So until one works, the
+// state is worked out by hand and kept here.
+var after_failure: State? = none
+
+live state = @after_failure else State {
+  base: @slot.value,
+  showing: @slot.value,
+  is_saved: true,
+  is_unreadable: @slot.is_unreadable,
+  is_default: @slot.found is none,
+}
 
 // Each saved text that couldn't be read, and hasn't been discarded.
 pub var unreadable = find_unreadable()
@@ -44,8 +59,8 @@ live other_tabs = storage.watch(storage_key, on.outside_change: catch_up())
 var history = undo.History<Tracker>.new(max_steps: 50)
 var history_day = now.today
 
-pub live tracker = @held?.showing else @slot.value
-pub live is_saved = @held?.is_saved else true
+pub live tracker = @state.showing
+pub live is_saved = @state.is_saved
 pub live week_start = @tracker.week_start
 pub live standings = agenda.standings(@tracker, now.today)
 pub live can_undo = @history.can_undo()
@@ -58,22 +73,35 @@ pub fn standing_of(habit: Identity) -> agenda.Standing? {
 // A tab that's frozen doesn't hear what the others save.
 pub fn catch_up() {
   @slot.read_again()
-  if @held is some(it) { @held = caught_up(it) }
+  if @after_failure is some(stale) { @after_failure = caught_up(stale) }
   @unreadable = find_unreadable()
 }
 
-fn read_saved() -> Tracker? {
+// What another tab has saved comes first, and this one's unsaved changes go on top if they can.
+fn caught_up(stale: State) -> State {
+  stored = read_stored()
+  if stored is some(theirs) and theirs != stale.base {
+    forget_history()
+    var merged = copy theirs
+    if not merged.carry_over(stale.base, stale.showing) { report_loss() }
+    return state_by_hand(theirs, merged, stored)
+  }
+
+  state_by_hand(stale.base, stale.showing, stored)
+}
+
+fn read_stored() -> Tracker? {
   json.try_decode<Tracker>(try Storage.get(:unsent, storage_key))
 }
 
-// What another tab has saved comes first, and this one's unsaved changes go on top if they can.
-fn caught_up(stale: Held) -> Held {
-  saved = read_saved() else return Held { ..stale, is_saved: false }
-  if saved == stale.base { return Held { ..stale, is_saved: saved == stale.showing } }
-  forget_history()
-  var showing = copy saved
-  if not showing.carry_over(stale.base, stale.showing) { report_loss() }
-  Held { is_saved: showing == saved, base: saved, showing }
+fn state_by_hand(base: Tracker, showing: Tracker, stored: read Tracker?) -> State {
+  State {
+    base,
+    showing,
+    is_saved: stored == showing,
+    is_unreadable: stored is none and Storage.get(:unsent, storage_key) is not none,
+    is_default: false,
+  }
 }
 
 // This stays until it's dismissed, since the tab may be in the background.
@@ -85,13 +113,9 @@ fn report_loss() {
 
 // This writes over what's there, so its callers catch up first.
 fn save(changed: Tracker) {
-  base = @held?.base else @slot.value
+  base = @state.base
   @slot.set(changed)
-  @held = if @slot.has_failed {
-    Held { base, showing: changed, is_saved: read_saved() == changed }
-  } else {
-    none
-  }
+  @after_failure = if @slot.has_failed { state_by_hand(base, changed, read_stored()) } else { none }
 }
 
 task catch_up_on_waking {
@@ -104,18 +128,13 @@ task catch_up_on_waking {
 // Habits that can't be read are handed over as they are, since someone may yet mend them.
 pub fn backup_text() -> Text {
   catch_up()
-  if @slot.found is none and Storage.get(:unsent, storage_key) is some(text) { return text }
+  if @state.is_default and Storage.get(:unsent, storage_key) is some(text) { return text }
   json.encode(@tracker)
 }
 
 fn keys_of_unreadable() -> List<Text> {
   copies = Storage.keys(:unsent).filter(key => key.starts_with(unreadable_key))
-  if is_latest_save_unreadable() { copies + [storage_key] } else { copies }
-}
-
-fn is_latest_save_unreadable() -> Bool {
-  if @held is none { return @slot.is_unreadable }
-  Storage.get(:unsent, storage_key) is not none and read_saved() is none
+  if @state.is_unreadable { copies + [storage_key] } else { copies }
 }
 
 fn find_unreadable() -> List<Text> {

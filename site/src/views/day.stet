@@ -89,14 +89,14 @@ view AmountForm(habit: Habit, day: Day, target: Target) {
 action save_amount(habit: Habit, day: Day, amount: Amount, unit: Text) {
   skip if running
 
-  is_saved = if moves_the_start(habit, day) {
+  is_accepted = if moves_the_start(habit, day) {
     await confirm_earlier_start(habit, day)
       and store.start_earlier_with(habit.identity(), day, amount, unit)
   } else {
     store.set_amount(habit.identity(), day, amount, unit)
   }
 
-  if is_saved { dialogs.close() }
+  if is_accepted { dialogs.close() }
 }
 
 pub fn moves_the_start(habit: Habit, day: Day) -> Bool {

@@ -52,8 +52,8 @@ pub view PauseForm(saved: Pause?) {
   // If one of its habits has gone, the form is refused, and there's no use in trying it again.
   fn save() {
     habits = @saved_for + if @is_for_all { @all_at_opening } else { @picked }
-    is_saved = store.save_pause(chosen_pause(), saved, habits)
-    if is_saved or not store.tracker.has_all(habits) { dialogs.close() }
+    is_accepted = store.save_pause(chosen_pause(), saved, habits)
+    if is_accepted or not store.tracker.has_all(habits) { dialogs.close() }
   }
 
   <dialog.AlertDialog aria-labelledby="form-title" class="tint-orange" on.close={dialogs.close()}>
