@@ -10,6 +10,9 @@ import ./rules/habits { Habit }
 import ./rules/schedules { Timeline }
 import ./rules/tracker { Tracker }
 import ./store
+import ./store/history
+import ./store/saving
+import ./store/unreadable_texts
 import ./views/backup { Backup, UnsavedWarning }
 import ./views/clearing { ClearingQuestion }
 import ./views/day { DayDialog }
@@ -68,28 +71,28 @@ claim before undo.History.undo { has_seen_the_date() }
 claim before undo.History.redo { has_seen_the_date() }
 
 spec fn has_seen_the_date() -> Bool {
-  any DeviceCalendar.today returned day { store.forget_other_days(day) called }
+  any DeviceCalendar.today returned day { history.forget_other_days(day) called }
 }
 
 // A change, Undo and Redo write over everything, and a backup has to hold everything. So they first
 // see what other tabs have saved.
-claim before undo.History.undo { store.catch_up called }
-claim before undo.History.redo { store.catch_up called }
-claim before store.save { store.catch_up called }
-claim before Files.download { store.catch_up called }
+claim before undo.History.undo { saving.catch_up called }
+claim before undo.History.redo { saving.catch_up called }
+claim before saving.save { saving.catch_up called }
+claim before Files.download { saving.catch_up called }
 
 // Habits that can't be read are discarded only once the person has agreed. Nothing else writes to
 // storage, apart from a change, Undo and Redo.
-claim before store.discard_unreadable { dialog.confirm returned true }
+claim before unreadable_texts.discard { dialog.confirm returned true }
 
-claim never uses Storage.set except [store.discard_unreadable, store.save]
-claim never uses store.save except [store.try_change, store.step_through_history]
+claim never uses Storage.set except [unreadable_texts.discard, saving.save]
+claim never uses saving.save except [store.try_change, history.step]
 
 view Page() {
   <div class="page" on.keydown={commands.press(event)}>
     <Masthead/>
     <main>
-      if not store.unreadable.is_empty() { <UnreadableWarning/> }
+      if not saving.unreadable.is_empty() { <UnreadableWarning/> }
       if store.tracker.habits.any(habit => habit.is_example) { <ExampleNotice/> }
       if store.tracker.habits.is_empty() {
         <Welcome/>
@@ -99,7 +102,7 @@ view Page() {
         <PauseList/>
       }
     </main>
-    if not store.is_saved { <UnsavedWarning/> }
+    if not saving.state.is_saved { <UnsavedWarning/> }
     <Backup/>
     <OpenDialog/>
     <dialog.ConfirmDialog/>

@@ -2,6 +2,7 @@
 import widgets/shortcuts { Command }
 import ./dialogs
 import ./store
+import ./store/history
 import ./views/paging
 
 pub type Action = new_habit | new_pause | earlier | later | this_week | undo | redo | help
@@ -27,8 +28,8 @@ pub fn press(event: KeyEvent) {
     :earlier => paging.go_earlier()
     :later => paging.go_later()
     :this_week => paging.go_to_this_week()
-    :undo => store.undo_change()
-    :redo => store.redo_change()
+    :undo => history.undo_change()
+    :redo => history.redo_change()
     :help => dialogs.open(:help)
   }
 }

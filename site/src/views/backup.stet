@@ -10,6 +10,7 @@ import ../now
 import ../rules/days { date_of }
 import ../rules/tracker { Tracker }
 import ../store
+import ../store/saving
 
 pub view Backup() {
   <footer>
@@ -21,7 +22,7 @@ pub view Backup() {
       </select>
     </label>
     <p>
-      if store.is_saved { "Your habits are saved in this browser, and nowhere else." }
+      if saving.state.is_saved { "Your habits are saved in this browser, and nowhere else." }
     </p>
     <button class="ghost small" on.click={download()}>
       <Icon name={icons.download}/>"Download a backup"
@@ -47,7 +48,7 @@ pub view UnsavedWarning() {
 }
 
 fn download() {
-  Files.download(File([store.backup_text()], "fair-streaks-{date_of(now.today)}.json"))
+  Files.download(File([saving.backup_text()], "fair-streaks-{date_of(now.today)}.json"))
 }
 
 action restore(file: File) {

@@ -5,9 +5,10 @@ import ../dialogs
 import ../rules/clearing { Used, used_habits }
 import ../rules/habits { Identity }
 import ../store
+import ../store/saving
 
 pub fn clear_or_ask() {
-  store.catch_up()
+  saving.catch_up()
   if used_habits(store.tracker).is_empty() {
     store.clear_example([], [])
   } else {

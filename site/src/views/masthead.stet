@@ -1,6 +1,6 @@
 import icons { Icon }
 import ../dialogs
-import ../store
+import ../store/history
 
 pub view Masthead() {
   <header class="masthead">
@@ -9,8 +9,8 @@ pub view Masthead() {
       class="ghost icon"
       aria-label="Undo the last change"
       data-tip="Undo"
-      disabled={not store.can_undo}
-      on.click={store.undo_change()}
+      disabled={not history.can_undo}
+      on.click={history.undo_change()}
     >
       <Icon name={icons.undo_2}/>
     </button>
@@ -18,8 +18,8 @@ pub view Masthead() {
       class="ghost icon"
       aria-label="Redo"
       data-tip="Redo"
-      disabled={not store.can_redo}
-      on.click={store.redo_change()}
+      disabled={not history.can_redo}
+      on.click={history.redo_change()}
     >
       <Icon name={icons.redo_2}/>
     </button>

@@ -1,7 +1,8 @@
 // The warning about saved habits that couldn't be read.
 import browser
 import widgets/dialog
-import ../store
+import ../store/saving
+import ../store/unreadable_texts
 
 pub view UnreadableWarning() {
   <div role="alert" class="alert danger">
@@ -9,13 +10,13 @@ pub view UnreadableWarning() {
       "Your saved habits couldn’t be read, and are kept until you discard them. If you have a backup, restore it at the foot of the page."
     </p>
     <button on.click={download_all()}>"Download them"</button>
-    <button on.click={ask_to_discard(store.unreadable)}>"Discard them"</button>
+    <button on.click={ask_to_discard(saving.unreadable)}>"Discard them"</button>
   </div>
 }
 
 fn download_all() {
-  store.catch_up()
-  for at, text in store.unreadable {
+  saving.catch_up()
+  for at, text in saving.unreadable {
     Files.download(File([text], "fair-streaks-unreadable-{at + 1}.json"))
   }
 }
@@ -29,6 +30,6 @@ action ask_to_discard(texts: List<Text>) {
     accept: "Discard",
     is_destructive: true,
   ) {
-    store.discard_unreadable(texts)
+    unreadable_texts.discard(texts)
   }
 }

@@ -1,6 +1,6 @@
 import test_tabs { BrowserTab, css, open_tab, wait }
-import ./fixtures { begin_editing, check_unheard, open_on_friday, streaks_shown, three_habits }
-import ./rules/sketches { march }
+import ../fixtures { begin_editing, check_unheard, open_on_friday, streaks_shown, three_habits }
+import ../rules/sketches { march }
 
 with test_tabs
 

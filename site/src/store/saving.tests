@@ -1,13 +1,12 @@
 // What the page does when there's no room to save.
 import test_tabs { BrowserTab, css, open_tab, role, wait }
-import ./fixtures {
+import ../fixtures {
   add_on_card, begin_editing, check_unheard, cut_off, open_on, open_on_friday, restore,
   saved_tracker, so_far, store_from_elsewhere, streaks_shown, three_habits, wall_row,
   warns_of_unreadable,
 }
-import ./rules/schedules { Schedule }
-import ./rules/sketches { daily, march, one_habit }
-import ./rules/tracker { Tracker }
+import ../rules/schedules { Schedule }
+import ../rules/sketches { daily, march, one_habit }
 
 with test_tabs
 
