@@ -31,16 +31,21 @@ with Calendar = DeviceCalendar {}
 
 // The rules take today's date on trust, so every handler has to give them one that it has read from
 // the device. The claim can't see a wait in between, so read the date after any `await`.
-claim before Tracker.replan(_, _, _, today) {
+claim before Tracker.replace_plans(_, _, _, today) {
   any DeviceCalendar.today returned day { day == today }
 }
 
 // Nothing else edits a schedule, apart from making up the example's past or cutting it off.
-claim never uses Timeline.change except [Tracker.replan, example.example_tracker]
-claim never uses Timeline.new except [Tracker.add_habit, Tracker.replan, example.example_tracker]
+claim never uses Timeline.change except [Tracker.replace_plans, example.example_tracker]
+
+claim never uses Timeline.new except [
+  Tracker.add_habit,
+  Tracker.replace_plans,
+  example.example_tracker,
+]
 
 // A new schedule always answers to what its form was showing.
-claim never uses Tracker.replan except [Tracker.replan_from_form]
+claim never uses Tracker.replace_plans except [Tracker.save_schedule_edits]
 
 // Only keeping an example habit cuts off a habit's past, and it too goes by the device's date.
 claim never uses Timeline.starting_on except [Tracker.keep_mine]
@@ -63,7 +68,7 @@ claim before Tracker.start_earlier_with { dialog.confirm returned true }
 claim never uses Timeline.start_by except [
   Tracker.start_earlier,
   Tracker.start_earlier_with,
-  Tracker.replan,
+  Tracker.replace_plans,
 ]
 
 // Undo and Redo could bring back a schedule too, so they first see whether the day has changed.

@@ -73,7 +73,7 @@ test "a paused day is no room for a quota that begins late" {
 
 test "a quota that's planned for late in the week doesn't lower today's goal" {
   var tracker = one_habit("Swim", Schedule(:weekly(3)))
-  tracker.reschedule(1, Schedule(:weekly(5)), march(7), march(1))
+  tracker.set_schedule_from(1, Schedule(:weekly(5)), march(7), march(1))
   tab = open_on(march(2), tracker)
   expect card(tab) == "3 needed with 6 days left. Can wait until Friday"
   expect unmet(tab) == ["0 of 3"]
@@ -100,7 +100,7 @@ test "a card asks for no more if the rest of the week is paused" {
 
 test "the week isn't done if a planned schedule will make one of its days urgent" {
   var tracker = one_habit("Swim", Schedule(:weekly(1)))
-  tracker.reschedule(1, Schedule(:daily), march(3), march(1))
+  tracker.set_schedule_from(1, Schedule(:daily), march(3), march(1))
   tab = open_on(march(1), tracker)
   tab.click("Swim today")
   expect card(tab) == "Next due Wednesday" and met(tab) == ["1 of 1"]
@@ -110,7 +110,7 @@ test "the week isn't done if a planned schedule will make one of its days urgent
 
 test "a schedule that's planned for next week leaves this one done" {
   var tracker = one_habit("Swim", Schedule(:weekly(1)))
-  tracker.reschedule(1, Schedule(:daily), march(8), march(1))
+  tracker.set_schedule_from(1, Schedule(:daily), march(8), march(1))
   tab = open_on(march(1), tracker)
   tab.click("Swim today")
   expect card(tab) == "Done for the week"
@@ -121,7 +121,7 @@ test "a schedule that's planned for next week leaves this one done" {
 test "a pause doesn't cover the rest if a higher quota is planned for this week" {
   var tracker = one_habit("Swim", Schedule(:weekly(2)))
   tracker.add_pause(Pause { reason: "Away", first: march(2), last: march(2) })
-  tracker.reschedule(1, Schedule(:weekly(3)), march(4), march(1))
+  tracker.set_schedule_from(1, Schedule(:weekly(3)), march(4), march(1))
   tab = open_on(march(1), tracker)
   tab.click("Swim today")
   expect card(tab) == "Next due Sunday"

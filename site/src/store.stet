@@ -127,7 +127,7 @@ pub fn edit_habit(
   try_change((it, today) => {
     id = it.id_of(habit)
     it.relabel(id, it.label_of(id).with_edits(label_at_opening, label))
-    if plan is some(edited) { it.replan_from_form(id, opening, edited, today) }
+    if plan is some(edited) { it.save_schedule_edits(id, opening, edited, today) }
   })
 }
 

@@ -14,7 +14,7 @@ fn daily_from(day: Int) -> Change { Change { from: march(day), schedule: Schedul
 // Swim is 3 times a week, with a streak of 2, and perhaps a plan that was made on March 3.
 fn swim_with(plan: Change?) -> Tracker {
   var tracker = one_habit("Swim", Schedule(:weekly(3)), done: [1, 2])
-  if plan is some(it) { tracker.replan(1, it, march(3)) }
+  if plan is some(it) { tracker.replace_plans(1, it, march(3)) }
   tracker
 }
 
@@ -95,11 +95,11 @@ test "a plan that's been added, changed, removed or reached refuses a form, and 
   var tracker = swim_with(present)
   edited = Change { from: march(25), schedule: Schedule(:weekly(1)) }
   if shown != present {
-    expect tracker.replan_from_form(1, opening, edited, today) fails :plan_changed
+    expect tracker.save_schedule_edits(1, opening, edited, today) fails :plan_changed
   } else if shown is some(plan) and plan.from <= today {
-    expect tracker.replan_from_form(1, opening, edited, today) fails :plan_begun
+    expect tracker.save_schedule_edits(1, opening, edited, today) fails :plan_begun
   } else {
-    tracker.replan_from_form(1, opening, edited, today)
+    tracker.save_schedule_edits(1, opening, edited, today)
     expect tracker.habits[0].timeline.changes == [edited]
   }
 }

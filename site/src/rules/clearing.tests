@@ -42,8 +42,8 @@ test "a kept habit is just like one that I added on the day of its first check m
     added.check(2, day, monday + 9)
   }
 
-  tracker.replan(2, plan, monday + 9)
-  added.replan(2, plan, monday + 9)
+  tracker.replace_plans(2, plan, monday + 9)
+  added.replace_plans(2, plan, monday + 9)
   tracker.keep_mine(monday + 9)
   expect tracker.habits == added.habits and tracker.pauses == []
 }
@@ -123,7 +123,7 @@ test "a habit that was renamed in an older save keeps its year and its pauses, e
 test "a new name is asked about, and a new look or schedule isn't" {
   var tracker = example_tracker(monday)
   tracker.relabel(1, Label { name: "Stretch", color: :gold })
-  tracker.replan(2, Change { from: monday, schedule: Schedule(:daily) }, monday)
+  tracker.replace_plans(2, Change { from: monday, schedule: Schedule(:daily) }, monday)
   tracker.relabel(4, Label { name: "Swim" })
   expect used_habits(tracker).map(used => used.id) == [4]
   expect tracker.clear_example([]) fails :example_changed
@@ -134,7 +134,7 @@ test "a new name is asked about, and a new look or schedule isn't" {
 test "a kept habit begins at its first amount, under the target of that day" {
   var tracker = example_tracker(monday)
   for (day, schedule) in [(monday, daily(10, "minutes")), (monday + 2, daily(20, "minutes"))] {
-    tracker.replan(1, Change { from: day, schedule }, day)
+    tracker.replace_plans(1, Change { from: day, schedule }, day)
     tracker.add_amount(1, day + 1, 4, "minutes", day + 1)
   }
 

@@ -47,8 +47,8 @@ fn make_example(today: Day) -> Tracker {
   }
 
   (stretch, swim, book) = (1, 2, 4)
-  tracker.reschedule(swim, Schedule(:weekly(3)), monday - 84, start)
-  tracker.reschedule(book, Schedule(:weekly(5)), monday - 7, start)
+  tracker.set_schedule_from(swim, Schedule(:weekly(3)), monday - 84, start)
+  tracker.set_schedule_from(book, Schedule(:weekly(5)), monday - 7, start)
   tracker.mark_as_example(today)
 
   // The pauses name their habits, so that they never cover one that the visitor adds.

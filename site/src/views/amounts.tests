@@ -86,7 +86,7 @@ test "a tab that was frozen builds on what another has saved" {
 test "pages aren't logged as minutes, if another tab changed the unit unnoticed" {
   var tracker = one_habit("Read", daily(20, "pages"))
   tab = open_on(march(1), tracker)
-  tracker.reschedule(1, daily(30, "minutes"), march(1), march(1))
+  tracker.set_schedule_from(1, daily(30, "minutes"), march(1), march(1))
   save_from_elsewhere(tab, tracker, is_heard: false)
   add_on_card(tab, "Read", "12")
   expect tab.is_visible("That day’s target has changed, so nothing was logged.")

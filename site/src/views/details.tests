@@ -17,8 +17,8 @@ fn year_column(tab: BrowserTab, week: Int) -> Text {
 
 test "a habit's record has its figures, its year and each of its schedules" {
   var tracker = three_habits()
-  tracker.reschedule(1, Schedule(:on_days([1, 2, 3, 4, 5])), march(1), march(1))
-  tracker.reschedule(1, Schedule(:weekly(2)), march(8), march(5))
+  tracker.set_schedule_from(1, Schedule(:on_days([1, 2, 3, 4, 5])), march(1), march(1))
+  tracker.set_schedule_from(1, Schedule(:weekly(2)), march(8), march(5))
   tab = open_on_friday(tracker)
   tab.click("Open Stretch")
   expect tab.texts(css("dialog hgroup p")) == ["Weekdays"]
@@ -100,7 +100,7 @@ test "a large amount is one check mark, and a total has short days but not pause
 
 test "a schedule with no target has no total, and an amount after today isn't in one yet" {
   var tracker = three_habits()
-  tracker.replan(1, Change { from: march(5), schedule: daily(10, "minutes") }, march(5))
+  tracker.replace_plans(1, Change { from: march(5), schedule: daily(10, "minutes") }, march(5))
   for day in [5, 6] {
     tracker.add_amount(1, march(day), 2.5, "minutes", march(day))
   }

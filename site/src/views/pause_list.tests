@@ -141,7 +141,7 @@ test "a pause that another tab has ended isn't brought back, or said to be remov
 
 test "the form warns of amounts that the pause would cover too, even short ones" {
   var tracker = three_habits()
-  tracker.reschedule(2, daily(40, "laps"), march(4), march(4))
+  tracker.set_schedule_from(2, daily(40, "laps"), march(4), march(4))
   for day in [4, 5] { tracker.add_amount(2, march(day), 25, "laps", march(5)) }
   tab = open_on_friday(tracker)
   tab.click("Plan a pause")

@@ -114,7 +114,7 @@ test "the morning after a miss offers to fill it in" {
 
 test "a card shows today's schedule and not tomorrow's, and no streak once it's broken" {
   var tracker = three_habits()
-  tracker.reschedule(1, Schedule(:weekly(2)), march(6), march(5))
+  tracker.set_schedule_from(1, Schedule(:weekly(2)), march(6), march(5))
   tracker.uncheck(1, march(4))
   tracker.uncheck(2, march(2))
   tab = open_on_friday(tracker)

@@ -115,8 +115,8 @@ test "the headings name each day, and give the year if it isn't this one" {
 test "each week is scored by its own quota, up to Sunday, and not by one that's still planned" {
   var tracker = three_habits()
   tracker.check(2, march(0), march(5))
-  tracker.reschedule(2, Schedule(:weekly(2)), march(1), march(1))
-  tracker.reschedule(2, Schedule(:weekly(5)), march(7), march(5))
+  tracker.set_schedule_from(2, Schedule(:weekly(2)), march(1), march(1))
+  tracker.set_schedule_from(2, Schedule(:weekly(5)), march(7), march(5))
   tab = open_on_friday(tracker)
   expect scores(tab) == ["4 of 3", "1 of 2"]
   expect tab.texts(css(".score.met")) == ["4 of 3"]
@@ -125,7 +125,7 @@ test "each week is scored by its own quota, up to Sunday, and not by one that's 
 
 test "a day is explained by the schedule that it had, or would be given" {
   var tracker = three_habits()
-  tracker.reschedule(1, Schedule(:weekly(2)), march(1), march(1))
+  tracker.set_schedule_from(1, Schedule(:weekly(2)), march(1), march(1))
   tab = open_on_friday(tracker)
   expect tab.attribute("Stretch, Feb 28: Missed", "data-tip") == "Sun, Feb 28 · Missed · Every day"
   expect tab.attribute("Stretch, Feb 20: Not started", "data-tip")
@@ -154,7 +154,7 @@ test "on a phone, the line between weeks touches no schedule, label or score" {
   set_time_limit(120s)
   var tracker = one_habit("Read", daily(20, "pages"))
   tracker.add_habit(Label { name: "Swim" }, Schedule(:weekly(3)), march(1))
-  tracker.reschedule(2, daily(20, "lengths"), march(8), march(8))
+  tracker.set_schedule_from(2, daily(20, "lengths"), march(8), march(8))
   tracker.add_habit(Label { name: "Run" }, Schedule(:weekly(3)), march(1))
   tracker.choose_week_start(each(:monday, :sunday), march(1))
   tab = open_on(march(11), tracker)
@@ -170,8 +170,8 @@ test "labels that are close together are shortened, and don't touch" {
   set_time_limit(120s)
   (width, first, second) = each((1280, 3, 5), (1280, 9, 14), (720, 4, 5), (390, 3, 5), (390, 6, 9))
   var tracker = one_habit("Read", daily(10, "pages"))
-  tracker.reschedule(1, daily(15, "pages"), march(first), march(first))
-  tracker.reschedule(1, daily(20, "pages"), march(second), march(first))
+  tracker.set_schedule_from(1, daily(15, "pages"), march(first), march(first))
+  tracker.set_schedule_from(1, daily(20, "pages"), march(second), march(first))
   tab = open_on(march(9), tracker)
   tab.resize(width, 800)
   [one, other] = tab.bounding_boxes(css(".new-schedule")) else panic("there aren't two labels")

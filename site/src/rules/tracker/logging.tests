@@ -47,7 +47,7 @@ test "an amount needs a day that has come, under a target in its unit" {
 
 test "a day that's added by starting earlier is judged by the first target" {
   var tracker = reading
-  tracker.reschedule(1, daily(5, "pages"), monday + 1, monday + 1)
+  tracker.set_schedule_from(1, daily(5, "pages"), monday + 1, monday + 1)
   tracker.start_earlier_with(1, monday - 2, 19, "pages", monday + 1)
   expect tracker.logbook(tracker.habits[0]).verdict(monday - 2, monday + 1) == :missed
 }

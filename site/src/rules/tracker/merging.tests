@@ -8,7 +8,7 @@ test "an unsaved amount is carried over, unless the other tab changed its day, i
   match step {
     0 => theirs.add_amount(1, monday, 5, "pages", monday + 1)
     1 => theirs.add_amount(1, monday + 1, 5, "pages", monday + 1)
-    2 => theirs.reschedule(1, daily(20, "minutes"), monday + 1, monday + 1)
+    2 => theirs.set_schedule_from(1, daily(20, "minutes"), monday + 1, monday + 1)
     else => theirs.remove_habit(1)
   }
 

@@ -2,8 +2,13 @@ import ../sketches { daily, monday, one_habit }
 
 test "a schedule can't be backdated" {
   var tracker = two_habits()
-  expect tracker.reschedule(1, Schedule(:weekly(1)), monday + 2, monday + 3) fails :in_the_past
-  tracker.reschedule(1, Schedule(:weekly(1)), monday + 3, monday + 3)
+  expect tracker.set_schedule_from(
+    1,
+    Schedule(:weekly(1)),
+    monday + 2,
+    monday + 3,
+  ) fails :in_the_past
+  tracker.set_schedule_from(1, Schedule(:weekly(1)), monday + 3, monday + 3)
   log = tracker.logbook(tracker.habits[0])
   expect log.verdict(monday + 2, monday + 5) == :missed
   expect log.verdict(monday + 3, monday + 5) == :rest
@@ -12,22 +17,26 @@ test "a schedule can't be backdated" {
 test "a plan that's refused leaves the one that was there" {
   var tracker = two_habits()
   planned = Change { from: monday + 7, schedule: Schedule(:weekly(2)) }
-  tracker.replan(1, planned, monday + 3)
-  expect tracker.replan(1, Change { ..planned, from: monday + 2 }, monday + 3) fails :in_the_past
+  tracker.replace_plans(1, planned, monday + 3)
+  expect tracker.replace_plans(
+    1,
+    Change { ..planned, from: monday + 2 },
+    monday + 3,
+  ) fails :in_the_past
   expect tracker.habits[0].timeline.changes == [planned]
 }
 
 test "a habit that has yet to start can be brought forward" {
   var tracker = two_habits()
-  tracker.replan(1, Change { from: monday - 2, schedule: Schedule(:weekly(2)) }, monday - 5)
+  tracker.replace_plans(1, Change { from: monday - 2, schedule: Schedule(:weekly(2)) }, monday - 5)
   expect tracker.habits[0].timeline == Timeline(monday - 2, Schedule(:weekly(2)))
 }
 
 test "planning a second schedule, or taking it back, doesn't put off a habit's start" {
   var tracker = two_habits()
-  tracker.replan(1, Change { from: monday + 7, schedule: Schedule(:weekly(2)) }, monday - 5)
+  tracker.replace_plans(1, Change { from: monday + 7, schedule: Schedule(:weekly(2)) }, monday - 5)
   expect tracker.habits[0].timeline.on(monday) == Schedule(:daily)
-  tracker.replan(1, Change { from: monday + 7, schedule: Schedule(:daily) }, monday - 5)
+  tracker.replace_plans(1, Change { from: monday + 7, schedule: Schedule(:daily) }, monday - 5)
   expect tracker == two_habits()
 }
 
@@ -41,33 +50,33 @@ test "a target can't be added, dropped or given another unit from a day that's b
   var tracker = one_habit("Read", before, from: monday)
   tracker.check(1, monday, monday)
   plan = Change { from: monday, schedule: after }
-  expect tracker.replan(1, plan, monday) fails :already_logged(20_851)
+  expect tracker.replace_plans(1, plan, monday) fails :already_logged(20_851)
 
   // A check mark can be dated after today, as after a flight west.
   tracker.check(1, monday + 1, monday + 1)
-  expect tracker.replan(1, plan, monday) fails :already_logged(20_852)
-  tracker.replan(1, Change { ..plan, from: monday + 2 }, monday)
+  expect tracker.replace_plans(1, plan, monday) fails :already_logged(20_852)
+  tracker.replace_plans(1, Change { ..plan, from: monday + 2 }, monday)
   expect tracker.habits[0].timeline.changes == [Change { ..plan, from: monday + 2 }]
 }
 
 test "a short amount stands in the way of a new unit too, but not of a new number or rhythm" {
   var tracker = reading
   tracker.set_amount(1, monday, 5, "pages", monday)
-  expect tracker.replan(
+  expect tracker.replace_plans(
     1,
     Change { from: monday, schedule: daily(5, "minutes") },
     monday,
   ) fails :already_logged(_)
   easier = Schedule { ..daily(5, "pages"), rhythm: :weekly(2) }
-  tracker.replan(1, Change { from: monday, schedule: easier }, monday)
+  tracker.replace_plans(1, Change { from: monday, schedule: easier }, monday)
   expect tracker.habits[0].amount_on(monday) == 5 and tracker.habits[0].is_checked(monday)
 }
 
 test "a planned unit can't be put off or taken back once it's been logged in, as after a flight west" {
   var tracker = reading
   plan = Change { from: monday + 1, schedule: daily(10, "minutes") }
-  tracker.replan(1, plan, monday)
+  tracker.replace_plans(1, plan, monday)
   tracker.set_amount(1, monday + 1, 5, "minutes", monday + 1)
   other = each(Change { ..plan, from: monday + 2 }, Change { ..plan, schedule: daily(20, "pages") })
-  expect tracker.replan(1, other, monday) fails :plan_in_use
+  expect tracker.replace_plans(1, other, monday) fails :plan_in_use
 }
