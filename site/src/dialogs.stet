@@ -32,7 +32,7 @@ pub fn close() { @showing = none }
 
 // Another tab may delete or replace the habit that a dialog is about.
 task close_if_gone {
-  run while @habit is some(it) and not store.tracker.has(it)
+  run while @habit is some(it) and not store.tracker.has_identity(it)
 
   close()
 }

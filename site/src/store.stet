@@ -33,7 +33,7 @@ fn try_change(
   saving.catch_up()
   today = now.refresh()
   history.forget_other_days(today)
-  if not @tracker.has_all(about) { fail Refusal.no_such_habit }
+  if not @tracker.has_identities(about) { fail Refusal.no_such_habit }
   var changed = copy @tracker
   make_change(edit changed, today)
   if changed == @tracker { return }

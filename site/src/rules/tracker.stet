@@ -26,6 +26,7 @@ pub type Tracker {
   claim every later in 0..@habits.size {
     every earlier in 0..later { @habits[earlier].id != @habits[later].id }
   }
+  claim every method except [choose_week_start] { @week_start == old @week_start }
 
 pub Tracker is Json
 
@@ -57,11 +58,15 @@ pub fn Tracker.logbook(self, habit: Habit) -> Logbook {
   Logbook { habit, pauses: @pauses, week_start: @week_start }
 }
 
-pub fn Tracker.has_habit(self, id: Int) -> Bool { @habits.any(habit => habit.id == id) }
+pub fn Tracker.has_id(self, id: Int) -> Bool { @habits.any(habit => habit.id == id) }
 
-pub fn Tracker.has(self, wanted: Identity) -> Bool { @habits.any(it => it.identity() == wanted) }
+pub fn Tracker.has_identity(self, wanted: Identity) -> Bool {
+  @habits.any(it => it.identity() == wanted)
+}
 
-pub fn Tracker.has_all(self, wanted: [Identity]) -> Bool { wanted.all(it => @has(it)) }
+pub fn Tracker.has_identities(self, wanted: [Identity]) -> Bool {
+  wanted.all(it => @has_identity(it))
+}
 
 pub fn Tracker.id_of(self, wanted: Identity) -> Int {
   claim succeeds == any habit in @habits { habit.id == wanted.id and habit.stamp == wanted.stamp }
@@ -72,7 +77,7 @@ pub fn Tracker.id_of(self, wanted: Identity) -> Int {
       and every habit in @habits { habit.id != result or habit.stamp == wanted.stamp }
   }
 
-  if not @has(wanted) { fail Refusal.no_such_habit }
+  if not @has_identity(wanted) { fail Refusal.no_such_habit }
   wanted.id
 }
 

@@ -24,7 +24,7 @@ pub view ClearingQuestion() {
 
   // Another tab may leave nothing to ask about, or delete or replace what was asked about.
   task close_if_settled {
-    run while @used.is_empty() or not store.tracker.has_all(@asked_about)
+    run while @used.is_empty() or not store.tracker.has_identities(@asked_about)
 
     dialogs.close()
   }

@@ -13,7 +13,7 @@ var visited: Spot? = none
 
 // The day that Tab lands on. It's always one that's showing.
 pub live tab_stop = Spot {
-  habit_id: if @visited is some(spot) and store.tracker.has_habit(spot.habit_id) {
+  habit_id: if @visited is some(spot) and store.tracker.has_id(spot.habit_id) {
     spot.habit_id
   } else {
     store.tracker.habits.first()?.id else 0

@@ -45,7 +45,7 @@ pub view PauseForm(saved: Pause?) {
 
   fn chosen_scope() -> Scope {
     if @is_for_all { return :every_habit }
-    if not @picked.any(it => store.tracker.has(it)) { fail Mistake.no_habits }
+    if not @picked.any(it => store.tracker.has_identity(it)) { fail Mistake.no_habits }
     :only(@picked.map(it => it.id))
   }
 
@@ -53,7 +53,7 @@ pub view PauseForm(saved: Pause?) {
   fn save() {
     habits = @saved_for + if @is_for_all { @all_at_opening } else { @picked }
     is_accepted = store.save_pause(chosen_pause(), saved, habits)
-    if is_accepted or not store.tracker.has_all(habits) { dialogs.close() }
+    if is_accepted or not store.tracker.has_identities(habits) { dialogs.close() }
   }
 
   <dialog.AlertDialog aria-labelledby="form-title" class="tint-orange" on.close={dialogs.close()}>

@@ -16,18 +16,9 @@ pub fn Tracker.clear_example(edit self, given_up: [Used]) {
     identical(@habits, old @habits.filter(habit => not habit.is_example))
   }
 
+  claim if succeeds { gives_up_every_own_day(given_up, old self) }
   claim keeps_paused_days(old self, self)
   claim keeps_verdicts(old self, self)
-  claim @week_start == old @week_start
-
-  // No check mark or amount that's dated after the made-up history is lost, unless it was given up.
-  claim every habit in old @habits {
-    every day: Day {
-      if succeeds and habit.is_example and habit.is_logged(day) and day >= made_on(old self) {
-        any used in given_up { used.id == habit.id and used.checks.has(day) }
-      }
-    }
-  }
 
   if used_habits(self) != given_up { fail Refusal.example_changed }
   @remove_example()
@@ -43,36 +34,9 @@ pub fn Tracker.keep_mine(edit self, today: Day) {
       .filter(habit => not habit.is_example),
   )
 
-  // No check mark or amount that's dated after the made-up history is lost, or left before its
-  // habit's start.
-  claim every habit in old @habits {
-    every day: Day {
-      if habit.is_example and habit.is_logged(day) and day >= made_on(old self) {
-        any kept in @habits {
-          kept.id == habit.id
-            and kept.checks.has(day) == habit.checks.has(day)
-            and kept.amounts.get(day) == habit.amounts.get(day)
-            and kept.is_checked(day) == habit.is_checked(day)
-            and kept.timeline.start <= day
-        }
-      }
-    }
-  }
-
-  // A day stays paused, unless the pause was made up and the day wasn't lived through.
-  claim every habit in @habits {
-    every day: Int {
-      @logbook(habit).is_paused(day) == stays_paused(old self, habit.id, day, today)
-    }
-  }
-
-  claim @week_start == old @week_start
-
-  // The habits that weren't in the example are untouched.
-  claim every habit in old @habits {
-    habit.is_example
-      or (@habits.has(habit) and always_judged_alike((old self).logbook(habit), @logbook(habit)))
-  }
+  claim keeps_every_own_day(old self, self)
+  claim keeps_real_pauses(today, old self, self)
+  claim keeps_own_habits(old self, self)
 
   before = copy self
   @pauses = pauses_to_keep(before, today)
@@ -95,4 +59,55 @@ fn Tracker.remove_example(edit self) {
   proof filter_same(@habits, habit => not ids.has(habit.id), habit => not habit.is_example)
   @remove_habits(ids)
   @example_made_on = none
+}
+
+// Says that an example habit has a check mark or an amount on a day after the made-up history.
+spec fn is_own_day(tracker: Tracker, habit: Habit, day: Day) -> Bool {
+  habit.is_example and habit.is_logged(day) and day >= made_on(tracker)
+}
+
+// No such day is lost, unless it was given up.
+spec fn gives_up_every_own_day(given_up: [Used], before: Tracker) -> Bool {
+  every habit in before.habits {
+    every day: Day {
+      if is_own_day(before, habit, day) {
+        any used in given_up { used.id == habit.id and used.checks.has(day) }
+      }
+    }
+  }
+}
+
+// No such day is lost, or left before its habit's start.
+spec fn keeps_every_own_day(before: Tracker, after: Tracker) -> Bool {
+  every habit in before.habits {
+    every day: Day {
+      if is_own_day(before, habit, day) {
+        any kept in after.habits {
+          kept.id == habit.id
+            and kept.checks.has(day) == habit.checks.has(day)
+            and kept.amounts.get(day) == habit.amounts.get(day)
+            and kept.is_checked(day) == habit.is_checked(day)
+            and kept.timeline.start <= day
+        }
+      }
+    }
+  }
+}
+
+// A day stays paused, unless the pause was made up and the day wasn't lived through.
+spec fn keeps_real_pauses(today: Day, before: Tracker, after: Tracker) -> Bool {
+  every habit in after.habits {
+    every day: Int {
+      after.logbook(habit).is_paused(day) == stays_paused(before, habit.id, day, today)
+    }
+  }
+}
+
+// The habits that weren't in the example are untouched.
+spec fn keeps_own_habits(before: Tracker, after: Tracker) -> Bool {
+  every habit in before.habits {
+    habit.is_example
+      or (after.habits.has(habit)
+        and always_judged_alike(before.logbook(habit), after.logbook(habit)))
+  }
 }

@@ -9,8 +9,7 @@ pub fn Tracker.add_habit(
   start: Day,
   stamp: Int = 0,
 ) -> ignorable Int {
-  claim not (old self).has_habit(result) and @pauses == old @pauses
-  claim @week_start == old @week_start
+  claim not (old self).has_id(result) and @pauses == old @pauses
   claim @habits.size == old @habits.size + 1
     and identical(@habits[..old @habits.size], old @habits[..])
   claim @habits.last() is some(added)
@@ -29,7 +28,7 @@ pub fn Tracker.add_habit(
 }
 
 pub fn Tracker.relabel(edit self, id: Int, label: Label) {
-  claim fails == not (old self).has_habit(id)
+  claim fails == not (old self).has_id(id)
   claim changes_only(id, old self, self)
   claim every at, before in old @habits {
     before.id != id or @habits[at] == Habit { ..before, label }
@@ -41,9 +40,8 @@ pub fn Tracker.relabel(edit self, id: Int, label: Label) {
 
 // Puts a habit just before another, or last if there's no such other.
 pub fn Tracker.move_habit(edit self, id: Int, before: Int?) {
-  claim fails == not (old self).has_habit(id)
+  claim fails == not (old self).has_id(id)
   claim is_permutation(@habits, old @habits) and @pauses == old @pauses
-  claim @week_start == old @week_start
 
   habit = @habits.remove(@position_of(id))
   @habits.insert(@habits.find_where(other => other.id == before) else @habits.size, habit)
@@ -51,7 +49,7 @@ pub fn Tracker.move_habit(edit self, id: Int, before: Int?) {
 
 // A pause that was only for this habit goes with it.
 pub fn Tracker.remove_habit(edit self, id: Int) {
-  claim fails == not (old self).has_habit(id)
+  claim fails == not (old self).has_id(id)
   claim identical(@habits, old @habits.filter(habit => habit.id != id))
   claim if succeeds {
     every pause in @pauses { pause.scope == :every_habit or not pause.applies_to(id) }
@@ -59,9 +57,8 @@ pub fn Tracker.remove_habit(edit self, id: Int) {
 
   claim keeps_paused_days(old self, self)
   claim keeps_verdicts(old self, self)
-  claim @week_start == old @week_start
 
-  if not @has_habit(id) { fail Refusal.no_such_habit }
+  if not @has_id(id) { fail Refusal.no_such_habit }
   @remove_habits([id])
   proof the_rest_are_judged_as_before(old self, self)
 }

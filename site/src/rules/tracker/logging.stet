@@ -17,7 +17,7 @@ pub fn Tracker.check(edit self, id: Int, day: Day, today: Day) {
 
 // Moves a habit's start back to a day, and checks that day off.
 pub fn Tracker.start_earlier(edit self, id: Int, day: Day, today: Day) {
-  claim fails == (day > today or not (old self).has_habit(id))
+  claim fails == (day > today or not (old self).has_id(id))
   claim if fails { identical(self, old self) } else { checks_off(id, day, old self, self) }
   claim adds_no_miss(old self, self)
 
@@ -29,7 +29,7 @@ pub fn Tracker.start_earlier(edit self, id: Int, day: Day, today: Day) {
 }
 
 pub fn Tracker.uncheck(edit self, id: Int, day: Day) {
-  claim fails == not (old self).has_habit(id)
+  claim fails == not (old self).has_id(id)
   claim clears(id, day, old self, self)
   claim rejudges_only_that_week(day, old self, self)
 

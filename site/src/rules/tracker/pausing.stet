@@ -8,21 +8,9 @@ pub fn Tracker.add_pause(edit self, pause: Pause) {
     other == pause or @pauses.has(other) == old @pauses.has(other)
   }
 
-  // It pauses the days that it covers, and no others.
-  claim every habit in @habits {
-    every day: Int {
-      @logbook(habit).is_paused(day)
-        == (pause.covers(habit.id, day) or (old self).logbook(habit).is_paused(day))
-    }
-  }
-
-  // A new pause never breaks a streak, even on the days around it.
-  claim every habit in @habits {
-    has_no_new_misses((old self).logbook(habit), @logbook(habit))
-  }
-
+  claim pauses_just_its_days(pause, old self, self)
+  claim breaks_no_streak(old self, self)
   claim is_confined_to(pause, old self, self)
-  claim @week_start == old @week_start
 
   if not @pauses.has(pause) { @pauses.push(pause) }
   proof a_pause_is_confined(pause, old self, self)
@@ -41,7 +29,6 @@ pub fn Tracker.remove_pause(edit self, pause: Pause) {
   }
 
   claim is_confined_to(pause, old self, self)
-  claim @week_start == old @week_start
 
   if not @pauses.has(pause) { fail Refusal.no_such_pause }
   @pauses.retain(other => other != pause)
@@ -51,17 +38,7 @@ pub fn Tracker.remove_pause(edit self, pause: Pause) {
 // Makes yesterday a pause's last day, or removes it if it hadn't begun by then.
 pub fn Tracker.end_pause(edit self, pause: Pause, today: Day) {
   claim identical(@habits, old @habits)
-  claim @week_start == old @week_start
-
-  // From today on, only the other pauses count.
-  claim every habit in @habits {
-    every day: Int {
-      if day >= today {
-        @logbook(habit).is_paused(day)
-          == any other in old @pauses { other != pause and other.covers(habit.id, day) }
-      }
-    }
-  }
+  claim is_lifted_from(pause, today, old self, self)
 
   // Coming back early never changes how an earlier day was judged.
   claim every habit in @habits {
@@ -90,6 +67,35 @@ pub fn Tracker.checks_under(self, pause: Pause) -> Int {
 
 pub fn Tracker.amounts_under(self, pause: Pause) -> Int {
   @habits.sum(habit => habit.amounts.count((day, _) => pause.covers(habit.id, day)))
+}
+
+// Says that the days that the pause covers are now paused, and no others that weren't before.
+spec fn pauses_just_its_days(pause: Pause, before: Tracker, after: Tracker) -> Bool {
+  every habit in after.habits {
+    every day: Int {
+      after.logbook(habit).is_paused(day)
+        == (pause.covers(habit.id, day) or before.logbook(habit).is_paused(day))
+    }
+  }
+}
+
+// A new pause never breaks a streak, even on the days around it.
+spec fn breaks_no_streak(before: Tracker, after: Tracker) -> Bool {
+  every habit in after.habits {
+    has_no_new_misses(before.logbook(habit), after.logbook(habit))
+  }
+}
+
+// Says that from today on, only the other pauses count.
+spec fn is_lifted_from(pause: Pause, today: Day, before: Tracker, after: Tracker) -> Bool {
+  every habit in after.habits {
+    every day: Int {
+      if day >= today {
+        after.logbook(habit).is_paused(day)
+          == any other in before.pauses { other != pause and other.covers(habit.id, day) }
+      }
+    }
+  }
 }
 
 // Says that no verdict differs before the pause, or for a habit that it isn't for.

@@ -76,7 +76,7 @@ pub fn Tracker.replace_plans(edit self, id: Int, change: Change, today: Day) {
 }
 
 pub fn Tracker.set_schedule_from(edit self, id: Int, schedule: Schedule, from: Day, today: Day) {
-  claim fails == (from < today or not (old self).has_habit(id))
+  claim fails == (from < today or not (old self).has_id(id))
   claim changes_only_the_timeline(id, old self, self)
   claim if fails { identical(self, old self) } else { is_in_force(id, schedule, from, self) }
   claim keeps_the_past(from, old self, self)
