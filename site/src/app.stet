@@ -17,7 +17,7 @@ import ./views/backup { Backup, UnsavedWarning }
 import ./views/clearing { ClearingQuestion }
 import ./views/day { DayDialog }
 import ./views/details { Details }
-import ./views/habit_form { HabitForm }
+import ./views/habit_form { EditHabitForm, NewHabitForm }
 import ./views/help { Help }
 import ./views/masthead { Masthead }
 import ./views/pause_form { PauseForm }
@@ -130,9 +130,9 @@ view OpenDialog() {
     }
     :new_pause => <PauseForm key="new" saved={none}/>
     :edit_pause(pause) => <PauseForm key={pause.first} saved={pause}/>
-    :new_habit => <HabitForm key="new" habit={none}/>
+    :new_habit => <NewHabitForm/>
     :edit_habit(habit) => if store.standing_of(habit) is some(standing) {
-      <HabitForm key={habit.id} habit={standing.log.habit}/>
+      <EditHabitForm key={habit.id} habit={standing.log.habit}/>
     }
   }
 }

@@ -115,19 +115,13 @@ pub fn add_habit(label: Label, schedule: Schedule, start: Day? = none) {
   })
 }
 
-// Only what a form has edited is saved, since another tab may have changed the rest. So `plan` is
+// Only what a form has edited is saved, since another tab may have changed the rest. So `edited` is
 // none if the schedule is to stay as it is.
-pub fn edit_habit(
-  habit: Identity,
-  label_at_opening: Label,
-  label: Label,
-  opening: Opening,
-  plan: Change?,
-) {
+pub fn edit_habit(opening: Opening, label: Label, edited: Change?) {
   try_change((it, today) => {
-    id = it.id_of(habit)
-    it.relabel(id, it.label_of(id).with_edits(label_at_opening, label))
-    if plan is some(edited) { it.save_schedule_edits(id, opening, edited, today) }
+    id = it.id_of(opening.habit.identity())
+    it.relabel(id, it.label_of(id).with_edits(opening.habit.label, label))
+    if edited is some(wanted) { it.save_schedule_edits(id, opening, wanted, today) }
   })
 }
 

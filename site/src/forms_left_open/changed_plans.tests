@@ -91,7 +91,7 @@ test "a plan that's been added, changed, removed or reached refuses a form, and 
   ]
 
   (shown, present, today) = (plans[each(0..4)], plans[each(0..4)], march(each(3, 7, 8, 9)))
-  opening = Opening { timeline: swim_with(shown).habits[0].timeline, day: march(3) }
+  opening = Opening { habit: swim_with(shown).habits[0], day: march(3) }
   var tracker = swim_with(present)
   edited = Change { from: march(25), schedule: Schedule(:weekly(1)) }
   if shown != present {

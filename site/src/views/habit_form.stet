@@ -1,4 +1,4 @@
-// The dialog that adds a habit or edits one.
+// The form that adds a habit, and the one that edits it.
 import time { Date }
 import unicode
 import widgets/dialog
@@ -19,80 +19,135 @@ table Mistake | message: Str {
   no_date     | "Choose a date from 1970 to 2999."
 }
 
-// `habit` is none for a new one.
-pub view HabitForm(habit: Habit?) {
-  var label_at_opening = habit?.label else Label { name: "", color: least_used_color() }
-  var label = @label_at_opening
-  var opening = habit.map(it => Opening { timeline: it.timeline, day: now.today })
-  var plan_at_opening = plan_of(habit)
-  var draft = ScheduleDraft(@plan_at_opening.schedule)
-  var from: Date? = date_of(@plan_at_opening.from)
-  var is_first_day_chosen = false
-  var mistake: Text? = none
+// What both forms have had filled in, and why it was last turned down.
+data HabitDraft { label: Label, schedule_draft: ScheduleDraft, mistake: Text? = none }
 
-  live drafted: Schedule? = @draft.schedule() catch _ { none }
-  live is_replanned =
-    @drafted != @plan_at_opening.schedule or @from != date_of(@plan_at_opening.from)
+// Trims the name, and returns the schedule from a date. If there's a mistake, it notes that
+// instead.
+fn HabitDraft.finish(edit self, date: Date?) -> Change? {
+  @label.name = unicode.trim(@label.name)
+  @change_from(date) catch found {
+    @mistake = match found {
+      Mistake(it) => it.message
+      ScheduleMistake(it) => it.message
+    }
+
+    return none
+  }
+}
+
+fn HabitDraft.change_from(self, date: Date?) -> Change {
+  if @label.name.is_empty() { fail Mistake.no_name }
+  schedule = @schedule_draft.schedule()
+  Change { schedule, from: day_of(date else fail Mistake.no_date) else fail Mistake.no_date }
+}
+
+pub view NewHabitForm() {
+  var draft = HabitDraft {
+    label: Label { name: "", color: least_used_color() },
+    schedule_draft: ScheduleDraft(Schedule(:daily)),
+  }
+
+  var first_day: Date? = date_of(now.today)
+  var is_first_day_chosen = false
 
   // Unless its first day is chosen, a new habit begins on the day when it's saved.
   task show_today_as_first_day {
-    run while habit is none and not @is_first_day_chosen
+    run while not @is_first_day_chosen
     restart on now.today
 
-    @from = date_of(now.today)
+    @first_day = date_of(now.today)
   }
 
-  fn chosen_plan() -> Change {
-    schedule = @draft.schedule()
-    date = @from else fail Mistake.no_date
-    Change { schedule, from: day_of(date) else fail Mistake.no_date }
-  }
-
-  fn save() {
-    @label.name = unicode.trim(@label.name)
-    if @label.name.is_empty() { fail Mistake.no_name }
-    plan = chosen_plan()
-    if habit is some(saved) and @opening is some(opening) {
-      store.edit_habit(
-        saved.identity(),
-        @label_at_opening,
-        @label,
-        opening,
-        if @is_replanned { plan } else { none },
-      )
-    } else {
-      start: Day? = if @is_first_day_chosen { plan.from } else { none }
-      store.add_habit(@label, plan.schedule, start: start)
-    }
-
+  fn add() {
+    first = @draft.finish(@first_day) else return
+    start: Day? = if @is_first_day_chosen { first.from } else { none }
+    store.add_habit(@draft.label, first.schedule, start: start)
     dialogs.close()
   }
 
-  fn submit() {
-    save() catch found {
-      // The form is about to close, so it can't show this one.
-      if found is Refusal(:no_such_habit) {
-        return toasts.show(wording.refusal_text(:no_such_habit), kind: :error)
-      }
+  <HabitDialog title="Add a habit" draft={edit @draft} on.submit={add()}>
+    view date_field() {
+      <DateField
+        label="First day"
+        date={edit @first_day}
+        hint="Choose an earlier day if you have check marks to fill in."
+        on.input={@is_first_day_chosen = true}
+      />
+    }
+    view buttons() {
+      <button type="button" on.click={dialogs.close()}>"Cancel"</button>
+      <button class="primary">"Add habit"</button>
+    }
+  </HabitDialog>
+}
 
-      @mistake = match found {
-        Mistake(it) => it.message
-        ScheduleMistake(it) => it.message
-        Refusal(it) => wording.refusal_text(it)
-      }
+// `habit` follows what other tabs save, and `opening` doesn't. That's how it tells its own edits.
+pub view EditHabitForm(habit: Habit) {
+  var opening = Opening { habit, day: now.today }
+  live offered = change_to_offer(@opening)
+  var draft = HabitDraft { label: habit.label, schedule_draft: ScheduleDraft(@offered.schedule) }
+  var applies_from: Date? = date_of(@offered.from)
+
+  live drafted: Schedule? = @draft.schedule_draft.schedule() catch _ { none }
+  live is_schedule_edited = @drafted != @offered.schedule or @applies_from != date_of(@offered.from)
+
+  fn save() {
+    change = @draft.finish(@applies_from) else return
+    edited: Change? = if @is_schedule_edited { change } else { none }
+    store.edit_habit(@opening, @draft.label, edited) catch refusal { return explain(refusal) }
+    dialogs.close()
+  }
+
+  // If its habit has gone, the form is about to close, and so can't show why.
+  fn explain(refusal: Refusal) {
+    reason = wording.refusal_text(refusal)
+    if refusal == :no_such_habit {
+      toasts.show(reason, kind: :error)
+    } else {
+      @draft.mistake = reason
     }
   }
 
+  <HabitDialog title="Edit habit" draft={edit @draft} on.submit={save()}>
+    view date_field() {
+      if @is_schedule_edited or @offered.from > now.today {
+        <DateField
+          label="Schedule applies from"
+          date={edit @applies_from}
+          hint="Earlier days stay as they were judged, and your streak carries on."
+        />
+      }
+    }
+    view buttons() {
+      <button
+        type="button"
+        class="ghost danger apart"
+        on.click={ask_to_delete(habit.identity(), habit.label.name)}
+      >
+        "Delete"
+      </button>
+      <button type="button" on.click={dialogs.close()}>"Cancel"</button>
+      <button class="primary">"Save"</button>
+    }
+  </HabitDialog>
+}
+
+view HabitDialog(
+  title: Str,
+  edit draft: HabitDraft,
+  date_field: view(),
+  buttons: view(),
+  on.submit,
+) {
   // A stray click outside this kind of dialog doesn't throw away what's been filled in.
   <dialog.AlertDialog
     aria-labelledby="form-title"
-    class="tint-{@label.color.name}"
+    class="tint-{@draft.label.color.name}"
     on.close={dialogs.close()}
   >
-    <form novalidate on.submit={submit()} on.input={@mistake = none}>
-      <h2 id="form-title">
-        if habit is none { "Add a habit" } else { "Edit habit" }
-      </h2>
+    <form novalidate on.submit={on.submit()} on.input={@draft.mistake = none}>
+      <h2 id="form-title">{title}</h2>
       <label>
         "Name"
         <input
@@ -100,40 +155,15 @@ pub view HabitForm(habit: Habit?) {
           autocomplete="off"
           maxlength="60"
           placeholder="Water the plants"
-          value={edit @label.name}
+          value={edit @draft.label.name}
         />
       </label>
-      <ScheduleFields draft={edit @draft}/>
-      if habit is none {
-        <DateField
-          label="First day"
-          date={edit @from}
-          hint="Choose an earlier day if you have check marks to fill in."
-          on.input={@is_first_day_chosen = true}
-        />
-      } else if @is_replanned or @plan_at_opening.from > now.today {
-        <DateField
-          label="Schedule applies from"
-          date={edit @from}
-          hint="Earlier days stay as they were judged, and your streak carries on."
-        />
-      }
-      <LookFields label={edit @label}/>
+      <ScheduleFields draft={edit @draft.schedule_draft}/>
+      date_field()
+      <LookFields label={edit @draft.label}/>
       <footer>
-        if @mistake is some(mistake) { <p role="alert" class="alert danger">{mistake}</p> }
-        if habit is some(saved) {
-          <button
-            type="button"
-            class="ghost danger apart"
-            on.click={ask_to_delete(saved.identity(), saved.label.name)}
-          >
-            "Delete"
-          </button>
-        }
-        <button type="button" on.click={dialogs.close()}>"Cancel"</button>
-        <button class="primary">
-          if habit is none { "Add habit" } else { "Save" }
-        </button>
+        if @draft.mistake is some(mistake) { <p role="alert" class="alert danger">{mistake}</p> }
+        buttons()
       </footer>
     </form>
   </dialog.AlertDialog>
@@ -156,10 +186,9 @@ action ask_to_delete(habit: Identity, name: Text) {
 
 // If a change of schedule is planned, the form opens on that, so that it can be moved or taken
 // back.
-fn plan_of(habit: Habit?) -> Change {
-  latest = habit?.timeline.latest()
-    else return Change { from: now.today, schedule: Schedule(:daily) }
-  Change { ..latest, from: max(latest.from, now.today) }
+fn change_to_offer(opening: Opening) -> Change {
+  latest = opening.habit.timeline.latest()
+  Change { ..latest, from: max(latest.from, opening.day) }
 }
 
 fn least_used_color() -> Color {

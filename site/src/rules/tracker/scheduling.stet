@@ -7,8 +7,8 @@
 //   to backdate.
 part of tracker
 
-// A habit's schedules as they were when its form was opened, on `day`.
-pub data Opening { timeline: Timeline, day: Day }
+// A habit as it was when its form was opened, on `day`.
+pub data Opening { habit: Habit, day: Day }
 
 // Saves what a form has edited of the latest schedule. Another tab may have changed the rest.
 pub fn Tracker.save_schedule_edits(
@@ -28,7 +28,7 @@ pub fn Tracker.save_schedule_edits(
 
   // If nothing has happened meanwhile, it's accepted as any new schedule is.
   claim every habit in old @habits {
-    if habit.id == id and opening == Opening { timeline: habit.timeline, day: today } {
+    if habit.id == id and habit.timeline == opening.habit.timeline and today == opening.day {
       succeeds == (edited.from >= today and keeps_units(habit, edited, today))
     }
   }
@@ -38,10 +38,10 @@ pub fn Tracker.save_schedule_edits(
   // The date may have gone back, as after a flight west.
   since = min(opening.day, today)
   plans = timeline.plans_after(since)
-  if plans != opening.timeline.plans_after(since) { fail Refusal.plan_changed }
+  if plans != opening.habit.timeline.plans_after(since) { fail Refusal.plan_changed }
   if plans.any(plan => plan.from <= today) { fail Refusal.plan_begun }
   schedule =
-    timeline.latest().schedule.with_edits(opening.timeline.latest().schedule, edited.schedule)
+    timeline.latest().schedule.with_edits(opening.habit.timeline.latest().schedule, edited.schedule)
   @replace_plans(id, Change { ..edited, schedule }, today)
 }
 
@@ -207,7 +207,7 @@ spec fn has_the_same_plans(id: Int, opening: Opening, today: Day, tracker: Track
   every habit in tracker.habits {
     every plan: Change {
       if habit.id == id and plan.from > opening.day {
-        is_start_or_change(habit.timeline, plan) == is_start_or_change(opening.timeline, plan)
+        is_start_or_change(habit.timeline, plan) == is_start_or_change(opening.habit.timeline, plan)
           and (plan.from > today or not is_start_or_change(habit.timeline, plan))
       }
     }
