@@ -20,16 +20,18 @@ table Mistake | message: Str {
 
 // `saved` is none for a new pause.
 pub view PauseForm(saved: Pause?) {
+  // A pause names its habits by ids, which can pass to others while the form is open.
+  var habits_at_opening = store.tracker.habits.map(it => it.identity())
+  live saved_for = @habits_at_opening.filter(it => saved is some(pause) and pause.applies_to(it.id))
+
   var reason = saved?.reason else ""
   var first: Date? = date_of(saved?.first else now.today)
   var last: Date? = date_of(saved?.last else now.today)
   var is_for_all = saved?.scope is none | some(:every_habit)
-  var all_at_opening = store.tracker.habits.map(it => it.identity())
-  var saved_for: List<Identity> = saved.map(it => store.tracker.habits_under(it)) else []
   var picked: List<Identity> = if @is_for_all { [] } else { @saved_for }
+  var mistake: Mistake? = none
 
   live preview: Pause? = chosen_pause() catch _ { none }
-  var mistake: Mistake? = none
 
   fn chosen_pause() -> Pause {
     (from, to) = (entered_day(@first), entered_day(@last))
@@ -43,17 +45,21 @@ pub view PauseForm(saved: Pause?) {
     }
   }
 
+  // The picker shows only the habits that are still there. So if none is, it looks empty, and the
+  // form asks for a habit. If just some have gone, it's `save` that's refused.
   fn chosen_scope() -> Scope {
     if @is_for_all { return :every_habit }
-    if not @picked.any(it => store.tracker.has_identity(it)) { fail Mistake.no_habits }
+    is_picker_empty = not @picked.any(it => store.tracker.has_identity(it))
+    if is_picker_empty { fail Mistake.no_habits }
     :only(@picked.map(it => it.id))
   }
 
-  // If one of its habits has gone, the form is refused, and there's no use in trying it again.
+  // It needs every habit that the pause had or is to have. If one has gone, it's refused, and the
+  // form closes, since there's no use in trying it again.
   fn save() {
-    habits = @saved_for + if @is_for_all { @all_at_opening } else { @picked }
-    is_accepted = store.save_pause(chosen_pause(), saved, habits)
-    if is_accepted or not store.tracker.has_identities(habits) { dialogs.close() }
+    needed = @saved_for + if @is_for_all { @habits_at_opening } else { @picked }
+    is_accepted = store.save_pause(chosen_pause(), saved, needed)
+    if is_accepted or not store.tracker.has_identities(needed) { dialogs.close() }
   }
 
   <dialog.AlertDialog aria-labelledby="form-title" class="tint-orange" on.close={dialogs.close()}>
