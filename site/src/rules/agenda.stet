@@ -32,7 +32,7 @@ pub fn standings(tracker: Tracker, today: Day) -> List<Standing> {
 // A habit stays in its group all day, so that the list doesn't jump when it's checked off.
 pub data Agenda { must: List<Standing>, can_wait: List<Standing>, off: List<Standing> }
 
-pub fn plan_day(standings: [Standing], today: Day) -> Agenda {
+pub fn agenda_for(standings: [Standing], today: Day) -> Agenda {
   claim result.must == standings.filter(it => it.log.demand(today) == :urgent)
   claim result.can_wait == standings.filter(it => it.log.demand(today) == :can_wait)
   claim result.off == standings.filter(it => it.log.demand(today) is :paused | :not_started)

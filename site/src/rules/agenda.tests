@@ -11,12 +11,12 @@ test "each habit is in one group" {
   tracker.add_habit(Label { name: "Read" }, Schedule(:daily), monday + 7)
   tracker.add_pause(Pause { reason: "Sprain", first: monday, last: monday + 9, scope: :only([3]) })
 
-  thursday = plan_day(standings(tracker, monday + 3), monday + 3)
+  thursday = agenda_for(standings(tracker, monday + 3), monday + 3)
   expect thursday.must.map(it => it.id) == [1]
   expect thursday.can_wait.map(it => it.id) == [2]
   expect thursday.off.map(it => it.id) == [3, 4]
 
-  friday = plan_day(standings(tracker, monday + 4), monday + 4)
+  friday = agenda_for(standings(tracker, monday + 4), monday + 4)
   expect friday.must.map(it => it.id) == [1, 2]
 }
 

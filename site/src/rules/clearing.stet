@@ -15,11 +15,11 @@ pub fn made_on(tracker: Tracker) -> Int {
   (starts.max() else 0) + 7 * weeks_lived
 }
 
-// An example habit that the person has used, with just the check marks that are their own. Here a
-// day with any amount counts as a check mark.
-pub data Used { id: Int, name: Text, checks: Set<Day> }
+// An example habit that the person has used, with just the days on which a check mark or an amount
+// is their own.
+pub data Used { id: Int, name: Text, logged_days: Set<Day> }
 
-fn own_checks(tracker: Tracker, habit: Habit) -> Set<Day> {
+fn own_days(tracker: Tracker, habit: Habit) -> Set<Day> {
   first = made_on(tracker)
   Set.of(habit.logged_days().filter(day => day >= first))
 }
@@ -30,14 +30,16 @@ fn has_new_name(habit: Habit) -> Bool {
 }
 
 fn is_used(tracker: Tracker, habit: Habit) -> Bool {
-  habit.is_example and (has_new_name(habit) or not own_checks(tracker, habit).is_empty())
+  habit.is_example and (has_new_name(habit) or not own_days(tracker, habit).is_empty())
 }
 
 // Returns what clearing has to ask about.
 pub fn used_habits(tracker: Tracker) -> List<Used> {
-  tracker.habits
-    .filter(habit => is_used(tracker, habit))
-    .map(habit => Used { id: habit.id, name: habit.label.name, checks: own_checks(tracker, habit) })
+  tracker.habits.filter(habit => is_used(tracker, habit)).map(habit => Used {
+    id: habit.id,
+    name: habit.label.name,
+    logged_days: own_days(tracker, habit),
+  })
 }
 
 // Returns a used habit as if the person had added it themselves, and any other as it is.
@@ -64,11 +66,11 @@ pub fn made_own(tracker: Tracker, habit: Habit, today: Day) -> Habit {
   }
 
   claim every day: Day {
-    if day >= result.timeline.start { result.timeline.on(day) == habit.timeline.current(day) }
+    if day >= result.timeline.start { result.timeline.on(day) == habit.timeline.on_or_first(day) }
   }
 
   if not is_used(tracker, habit) { return habit }
-  own = own_checks(tracker, habit)
+  own = own_days(tracker, habit)
   start = min(own.keys().min() else today, today)
   Habit {
     ..habit,

@@ -16,7 +16,7 @@ test "a check mark is mine from the day that the example was made" {
   for id in 1..=4 { tracker.check(id, today - 1, today) }
   expect used_habits(tracker) == []
   tracker.check(2, today, today)
-  expect used_habits(tracker) == [Used { id: 2, name: "Swim", checks: Set.of([today]) }]
+  expect used_habits(tracker) == [Used { id: 2, name: "Swim", logged_days: Set.of([today]) }]
 }
 
 test "an older save's example counts as made on that week's Monday" {

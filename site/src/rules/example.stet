@@ -23,7 +23,10 @@ pub const made_up_pauses: List<(Text, Int, Int)> = [
   ("Flu", -110, -104), ("Lisbon", -18, -14), ("Cabin trip", 11, 13),
 ]
 
-// It's the same each day, and differs from that of an older save, whose place the example may take.
+// The example is made afresh each day until it's saved. With a random stamp, its habits would count
+// as replaced at midnight, and a form that's open on one would close. Nor can the stamp be 0, which
+// habits have if they were saved before there were stamps. The example shows once a save has gone,
+// with the same ids, and mustn't pass for those habits.
 const stamp = -1
 
 // The recent days have just one miss, which is there for the visitor to fill in.

@@ -116,8 +116,9 @@ proof fn done_days_are_counted(log: Logbook, first: Int, last: Int, today: Day) 
   if first <= last { done_days_are_counted(log, first, last - 1, today) }
 }
 
-// Says that each week that's over before `until` has the same score.
-pub spec fn scored_alike(before: Logbook, after: Logbook, until: Day) -> Bool {
+// Says that any seven days that are over before `until` have the same score, whether or not the
+// wall shows them as a week.
+pub spec fn week_scores_alike(before: Logbook, after: Logbook, until: Day) -> Bool {
   every last: Day {
     every today: Day {
       if last < until {
@@ -138,7 +139,7 @@ pub proof fn past_scores_stand(before: Logbook, after: Logbook, until: Day) {
     now.on(day) == was.on(day) and now.rhythm_since(day) == was.rhythm_since(day)
   }
 
-  claim scored_alike(before, after, until)
+  claim week_scores_alike(before, after, until)
 
   prove every day: Int { day >= until or after.is_done(day) == before.is_done(day) }
   prove every last: Day {
@@ -168,7 +169,7 @@ proof fn the_same_week(before: Logbook, after: Logbook, began: Int, day: Day, qu
 
 // Says that the wall has the same score, counted by the same days, for each week that's over before
 // `until` whichever day it begins on.
-pub spec fn shown_alike(before: Logbook, after: Logbook, until: Day) -> Bool {
+pub spec fn wall_scores_alike(before: Logbook, after: Logbook, until: Day) -> Bool {
   every saturday: Day {
     every today: Day {
       if weekday(saturday) == 6 and saturday + 1 < until {
@@ -187,7 +188,7 @@ pub proof fn finished_weeks_stand(before: Logbook, after: Logbook, until: Day) {
     }
   }
 
-  claim shown_alike(before, after, until)
+  claim wall_scores_alike(before, after, until)
 }
 
 // A week that was judged by one choice through to its last day is scored by its own days, under the

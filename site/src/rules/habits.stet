@@ -55,9 +55,9 @@ pub data Identity { id: Int, stamp: Int }
 pub fn Habit.identity(self) -> Identity { Identity { id: @id, stamp: @stamp } }
 
 // A day before the start has the first target, as it would if the habit started earlier.
-pub fn Habit.target_on(self, day: Day) -> Target? { @timeline.current(day).target }
+pub fn Habit.target_on(self, day: Day) -> Target? { @timeline.on_or_first(day).target }
 
-pub fn Habit.unit_on(self, day: Day) -> Text? { @timeline.current(day).unit() }
+pub fn Habit.unit_on(self, day: Day) -> Text? { @timeline.on_or_first(day).unit() }
 
 pub fn Habit.amount_on(self, day: Day) -> Quantity { @amounts.get(day) else 0 }
 
@@ -85,7 +85,10 @@ fn Habit.is_logged_alike(self, other: Habit, day: Day) -> Bool {
 pub fn Habit.carry_over(edit self, before: Habit, after: Habit) -> Bool {
   claim identical(self, Habit { ..old self, checks: @checks, amounts: @amounts })
   claim every day: Day {
-    @is_logged_alike(if (old self).can_take(before, after, day) { after } else { old self }, day)
+    @is_logged_alike(
+      if (old self).can_carry_over(before, after, day) { after } else { old self },
+      day,
+    )
   }
 
   claim if result {
@@ -100,11 +103,11 @@ pub fn Habit.carry_over(edit self, before: Habit, after: Habit) -> Bool {
 
   // Two check marks on a day are the same one, but two equal amounts may have been meant to add up.
   is_whole = changed.all(
-    day => @can_take(before, after, day)
+    day => @can_carry_over(before, after, day)
       or (@is_logged_alike(after, day) and not after.amounts.has(day))
   )
 
-  taken = changed.filter(day => @can_take(before, after, day))
+  taken = changed.filter(day => @can_carry_over(before, after, day))
   for at, day in taken {
     invariant every other: Day {
       @is_logged_alike(if taken[..at].has(other) { after } else { old self }, other)
@@ -118,7 +121,10 @@ pub fn Habit.carry_over(edit self, before: Habit, after: Habit) -> Bool {
   is_whole
 }
 
-fn Habit.can_take(self, before: Habit, after: Habit, day: Day) -> Bool {
+// Says that what `after` has on a day can go here. The day has to be as it was in `before`, or that
+// would overwrite another tab's entry. It also has to be one of this habit's days, in the same
+// unit.
+fn Habit.can_carry_over(self, before: Habit, after: Habit, day: Day) -> Bool {
   @is_logged_alike(before, day) and day >= @timeline.start and @unit_on(day) == after.unit_on(day)
 }
 

@@ -1,7 +1,7 @@
 // How a habit went under each of its schedules.
 import ./days { Day }
 import ./judging { Logbook }
-import ./schedules { Change, Schedule }
+import ./schedules { Schedule }
 import ./streaks { Tally, days_judged, tally_between }
 import ./targets { Quantity }
 
@@ -31,8 +31,7 @@ pub fn periods(log: Logbook, today: Day) -> List<Period> {
       and period.total.units == amount_between(log, period.first, last)
   }
 
-  timeline = log.habit.timeline
-  changes = [Change { from: timeline.start, schedule: timeline.first }] + timeline.changes
+  changes = log.habit.timeline.start_and_changes()
   List.filled_by(changes.size, at => {
     first = changes[at].from
     last: Day? = if changes.get(at + 1) is some(next) { next.from - 1 } else { none }

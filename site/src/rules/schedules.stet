@@ -48,6 +48,7 @@ pub Schedule is StandIn {
   }
 }
 
+// A schedule and its first day. A change or a start that's still to come is called a plan.
 pub data Change { from: Day, schedule: Schedule }
 
 // Every schedule that a habit has had. `first` applies from `start` until the first change.
@@ -87,8 +88,8 @@ pub fn Timeline.rhythm_since(self, day: Int) -> Day {
     else @start
 }
 
-// Returns today's schedule, or the first if the habit has yet to start.
-pub fn Timeline.current(self, today: Day) -> Schedule { @on(today) else @first }
+// Returns the schedule in force on a day, or the first one for a day before the start.
+pub fn Timeline.on_or_first(self, day: Day) -> Schedule { @on(day) else @first }
 
 // Puts a schedule in force from a day on, in place of any that were planned for then or later.
 pub fn Timeline.change(edit self, from: Day, schedule: Schedule) {
@@ -111,28 +112,31 @@ pub fn Timeline.change(edit self, from: Day, schedule: Schedule) {
   if @latest().schedule != schedule { @changes.push(Change { from, schedule }) }
 }
 
+fn Timeline.start_as_change(self) -> Change { Change { from: @start, schedule: @first } }
+
+// Returns every schedule with the day that it begins, oldest first.
+pub fn Timeline.start_and_changes(self) -> List<Change> { [@start_as_change()] + @changes }
+
 // Returns the last schedule and the day that it begins, which may still be to come.
-pub fn Timeline.latest(self) -> Change {
-  @changes.last() else Change { from: @start, schedule: @first }
-}
+pub fn Timeline.latest(self) -> Change { @changes.last() else @start_as_change() }
 
 // Returns the start and the changes that are still to come on a day.
 pub fn Timeline.plans_after(self, day: Day) -> List<Change> {
   claim result.last() == if @latest().from > day { some(@latest()) } else { none }
 
-  ([Change { from: @start, schedule: @first }] + @changes).filter(plan => plan.from > day)
+  @start_and_changes().filter(change => change.from > day)
 }
 
 // Returns the timeline of a habit that begins on this day instead.
 pub fn Timeline.starting_on(self, start: Day) -> Timeline {
   claim result.start == start
   claim every day: Day {
-    if day >= start { result.on(day) == @current(day) }
+    if day >= start { result.on(day) == @on_or_first(day) }
   }
 
   Timeline {
     start,
-    first: @current(start),
+    first: @on_or_first(start),
     changes: @changes.filter(change => change.from > start),
   }
 }

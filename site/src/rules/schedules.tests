@@ -55,7 +55,7 @@ test "schedules that were saved before there were targets are read and written a
   saved = `{"start":10,"first":"daily","changes":[{"from":20,"schedule":{"weekly":3}},`
     + `{"from":30,"schedule":{"on_days":[6,7]}}]}`
   timeline = json.decode<Timeline>(saved)
-  expect [10, 20, 30].map(day => timeline.current(day))
+  expect [10, 20, 30].map(day => timeline.on_or_first(day))
     == [Schedule(:daily), Schedule(:weekly(3)), Schedule(:on_days([6, 7]))]
   expect json.encode(timeline) == saved
 }

@@ -4,7 +4,7 @@ import json { Json }
 import ./clearing { Used, made_on, made_own, pauses_to_keep, stays_paused, used_habits }
 import ./days { Day, WeekStart }
 import ./fairness { always_judged_alike, differ_only_that_week, has_no_new_misses, judged_alike }
-import ./goals { scored_alike, shown_alike }
+import ./goals { wall_scores_alike, week_scores_alike }
 import ./habits { Habit, Identity, Label }
 import ./judging { Logbook }
 import ./pauses { Pause }
@@ -26,6 +26,7 @@ pub type Tracker {
   claim every later in 0..@habits.size {
     every earlier in 0..later { @habits[earlier].id != @habits[later].id }
   }
+  // Only choosing it changes the week's first day.
   claim every method except [choose_week_start] { @week_start == old @week_start }
 
 pub Tracker is Json

@@ -57,7 +57,8 @@ fn keep_mine(asked_about: [Identity]) {
   dialogs.close()
 }
 
+// It counts a day with any amount as a check mark.
 fn used_text(used: [Used]) -> Text {
-  marks = used.sum(habit => habit.checks.size).with_noun("check mark", "check marks")
+  marks = used.sum(habit => habit.logged_days.size).with_noun("check mark", "check marks")
   "You’ve used {locale.list(used.map(habit => habit.name))}, with {marks} of your own."
 }

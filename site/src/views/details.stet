@@ -28,7 +28,7 @@ pub view Details(standing: Standing) {
         <Emblem symbol={@habit.label.symbol}/>
         <hgroup>
           <h2 id="details-title">{@habit.label.name}</h2>
-          <p>{wording.schedule_text(@habit.timeline.current(now.today))}</p>
+          <p>{wording.schedule_text(@habit.timeline.on_or_first(now.today))}</p>
         </hgroup>
         <button on.click={dialogs.open(:edit_habit(@habit.identity()))}>
           <Icon name={icons.pencil}/>"Edit"

@@ -2,19 +2,19 @@
 import icons { Icon }
 import locale
 import ../now
-import ../rules/agenda { Standing, missed_yesterday, plan_day }
+import ../rules/agenda { Standing, agenda_for, missed_yesterday }
 import ../rules/days { date_of }
 import ../store
 import ../wording
 import ./amounts { Amounts }
 import ./emblem { Emblem }
 
-live plan = plan_day(store.standings, now.today)
-live still_due = @plan.must.count(standing => not standing.log.is_done(now.today))
+live groups = agenda_for(store.standings, now.today)
+live still_due = @groups.must.count(standing => not standing.log.is_done(now.today))
 
 live headline = if @still_due > 0 {
   "{@still_due.with_noun("thing", "things")} must happen today."
-} else if @plan.must.is_empty() {
+} else if @groups.must.is_empty() {
   "Nothing has to happen today."
 } else {
   "That’s today taken care of."
@@ -31,7 +31,7 @@ pub view Today() {
         <Group
           class="must"
           title="Must happen today"
-          standings={@plan.must}
+          standings={@groups.must}
           if_empty="No streak is at stake today."
         />
         <Forgotten/>
@@ -40,11 +40,11 @@ pub view Today() {
         <Group
           class="can-wait"
           title="Can safely wait"
-          standings={@plan.can_wait}
+          standings={@groups.can_wait}
           if_empty="Nothing is waiting."
         />
-        if not @plan.off.is_empty() {
-          <Group class="off" title="Off today" standings={@plan.off}/>
+        if not @groups.off.is_empty() {
+          <Group class="off" title="Off today" standings={@groups.off}/>
         }
       </div>
     </div>

@@ -91,7 +91,7 @@ view Dates() {
 
 view Row(standing: Standing) {
   live habit = standing.log.habit
-  live schedule = @habit.timeline.current(now.today)
+  live schedule = @habit.timeline.on_or_first(now.today)
 
   <div id="habit-{@habit.id}" class="wall-row tint-{@habit.label.color.name}">
     <button

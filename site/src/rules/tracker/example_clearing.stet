@@ -71,7 +71,7 @@ spec fn gives_up_every_own_day(given_up: [Used], before: Tracker) -> Bool {
   every habit in before.habits {
     every day: Day {
       if is_own_day(before, habit, day) {
-        any used in given_up { used.id == habit.id and used.checks.has(day) }
+        any used in given_up { used.id == habit.id and used.logged_days.has(day) }
       }
     }
   }

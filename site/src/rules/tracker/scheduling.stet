@@ -59,7 +59,7 @@ pub fn Tracker.replace_plans(edit self, id: Int, change: Change, today: Day) {
   if change.from < today { fail Refusal.in_the_past }
   position = @position_of(id)
   if clash_of_units(@habits[position], change, today) is some(refusal) { fail refusal }
-  current = @habits[position].timeline.current(today)
+  current = @habits[position].timeline.on_or_first(today)
   if change.schedule == current and @habits[position].is_only_planned(today) {
     @habits[position].timeline = Timeline(change.from, change.schedule)
     return
@@ -87,7 +87,7 @@ pub fn Tracker.set_schedule_from(edit self, id: Int, schedule: Schedule, from: D
   // Each earlier day still has its own schedule, and no other schedule bears on its verdict.
   prove every at, habit in old @habits {
     judged_alike((old self).logbook(habit), @logbook(@habits[at]), from)
-      and scored_alike((old self).logbook(habit), @logbook(@habits[at]), from)
+      and week_scores_alike((old self).logbook(habit), @logbook(@habits[at]), from)
   } by {
     fairness.the_past_stands((old self).logbook(habit), @logbook(@habits[at]), from)
     goals.past_scores_stand((old self).logbook(habit), @logbook(@habits[at]), from)
@@ -104,7 +104,7 @@ fn clash_of_units(habit: Habit, change: Change, today: Day) -> Refusal? {
     }
   }
 
-  unit = habit.timeline.current(today).unit()
+  unit = habit.timeline.on_or_first(today).unit()
   logged = habit.logged_days().filter(day => day >= today)
   last = logged.max() else return none
   if logged.all(
@@ -121,7 +121,7 @@ fn clash_of_units(habit: Habit, change: Change, today: Day) -> Refusal? {
 // Says that a change leaves each day that has a check mark or an amount with the unit that it has.
 spec fn keeps_units(habit: Habit, change: Change, today: Day) -> Bool {
   every day: Day {
-    schedule = if day >= change.from { change.schedule } else { habit.timeline.current(today) }
+    schedule = if day >= change.from { change.schedule } else { habit.timeline.on_or_first(today) }
     if day >= today and habit.is_logged(day) { habit.unit_on(day) == schedule.unit() }
   }
 }
@@ -137,7 +137,7 @@ spec fn changes_only_the_timeline(id: Int, before: Tracker, after: Tracker) -> B
 spec fn keeps_the_past(until: Day, before: Tracker, after: Tracker) -> Bool {
   after.habits.size == before.habits.size and every at, was in before.habits {
     judged_alike(before.logbook(was), after.logbook(after.habits[at]), until)
-      and scored_alike(before.logbook(was), after.logbook(after.habits[at]), until)
+      and week_scores_alike(before.logbook(was), after.logbook(after.habits[at]), until)
   }
 }
 
@@ -229,7 +229,7 @@ spec fn applies_nothing_unseen(
   after: Tracker,
 ) -> Bool {
   after.habits.size == before.habits.size and every at, was in before.habits {
-    present = was.timeline.current(today)
+    present = was.timeline.on_or_first(today)
     if was.id == id {
       after.habits[at].timeline.on(edited.from) is some(saved)
         and (saved.rhythm == edited.schedule.rhythm or saved.rhythm == present.rhythm)

@@ -49,14 +49,14 @@ test "a target can't be added, dropped or given another unit from a day that's b
 
   var tracker = one_habit("Read", before, from: monday)
   tracker.check(1, monday, monday)
-  plan = Change { from: monday, schedule: after }
-  expect tracker.replace_plans(1, plan, monday) fails :already_logged(20_851)
+  change = Change { from: monday, schedule: after }
+  expect tracker.replace_plans(1, change, monday) fails :already_logged(20_851)
 
   // A check mark can be dated after today, as after a flight west.
   tracker.check(1, monday + 1, monday + 1)
-  expect tracker.replace_plans(1, plan, monday) fails :already_logged(20_852)
-  tracker.replace_plans(1, Change { ..plan, from: monday + 2 }, monday)
-  expect tracker.habits[0].timeline.changes == [Change { ..plan, from: monday + 2 }]
+  expect tracker.replace_plans(1, change, monday) fails :already_logged(20_852)
+  tracker.replace_plans(1, Change { ..change, from: monday + 2 }, monday)
+  expect tracker.habits[0].timeline.changes == [Change { ..change, from: monday + 2 }]
 }
 
 test "a short amount stands in the way of a new unit too, but not of a new number or rhythm" {

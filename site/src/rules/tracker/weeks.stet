@@ -26,7 +26,7 @@ pub fn Tracker.choose_week_start(edit self, start: WeekStart, today: Day) {
 
   // Nor is a finished week ever counted again by other days.
   claim every at, habit in old @habits {
-    shown_alike((old self).logbook(habit), @logbook(@habits[at]), today)
+    wall_scores_alike((old self).logbook(habit), @logbook(@habits[at]), today)
   }
 
   if start == @week_start { return }
@@ -34,7 +34,7 @@ pub fn Tracker.choose_week_start(edit self, start: WeekStart, today: Day) {
 
   @week_start = start
   prove every at, habit in old @habits {
-    shown_alike((old self).logbook(habit), @logbook(@habits[at]), today)
+    wall_scores_alike((old self).logbook(habit), @logbook(@habits[at]), today)
   } by {
     goals.finished_weeks_stand((old self).logbook(habit), @logbook(@habits[at]), today)
   }
