@@ -13,10 +13,11 @@ import ./store
 import ./store/history
 import ./store/saving
 import ./store/unreadable_texts
-import ./views/backup { Backup, UnsavedWarning }
+import ./views/backup { UnsavedWarning }
 import ./views/clearing { ClearingQuestion }
 import ./views/day { DayDialog }
 import ./views/details { Details }
+import ./views/footer { Footer }
 import ./views/habit_form { EditHabitForm, NewHabitForm }
 import ./views/help { Help }
 import ./views/masthead { Masthead }
@@ -108,7 +109,7 @@ view Page() {
       }
     </main>
     if not saving.state.is_saved { <UnsavedWarning/> }
-    <Backup/>
+    <Footer/>
     <OpenDialog/>
     <dialog.ConfirmDialog/>
     <toasts.ToastList/>

@@ -1,5 +1,5 @@
-// The foot of the page, where the week's first day is chosen, and everything can be saved to a
-// file or read back from one.
+// Saving everything to a file and reading it back, and the warning that offers a file while there's
+// no room to save.
 import browser
 import icons { Icon }
 import json
@@ -12,30 +12,18 @@ import ../rules/tracker { Tracker }
 import ../store
 import ../store/saving
 
-pub view Backup() {
-  <footer>
-    <label>
-      "Weeks start on"
-      <select value={store.week_start} on.change={store.choose_week_start(value)}>
-        <option value="monday">"Monday"</option>
-        <option value="sunday">"Sunday"</option>
-      </select>
-    </label>
-    <p>
-      if saving.state.is_saved { "Your habits are saved in this browser, and nowhere else." }
-    </p>
-    <button class="ghost small" on.click={download()}>
-      <Icon name={icons.download}/>"Download a backup"
-    </button>
-    <uploads.FileButton
-      class="ghost small"
-      accept=".json,application/json"
-      multiple={false}
-      on.files={for file in value { restore(file) }}
-    >
-      <Icon name={icons.upload}/>"Restore a backup"
-    </uploads.FileButton>
-  </footer>
+pub view BackupButtons() {
+  <button class="ghost small" on.click={download()}>
+    <Icon name={icons.download}/>"Download a backup"
+  </button>
+  <uploads.FileButton
+    class="ghost small"
+    accept=".json,application/json"
+    multiple={false}
+    on.files={for file in value { restore(file) }}
+  >
+    <Icon name={icons.upload}/>"Restore a backup"
+  </uploads.FileButton>
 }
 
 pub view UnsavedWarning() {
